@@ -1,0 +1,41 @@
+# Notes
+
+## Open questions
+The brief leaves these open. Each says what the program does today.
+
+- **What does an outing cost?** As many credits as the closing handed out, which is 100 for each
+  voter. If its supporters hold less than that, it costs all that they hold. The committee sets no
+  price in credits, since a price could keep a group from ever getting its turn.
+- **Who is a voter?** A member who ticked something, or who said "None of these for me". Someone who
+  doesn't take part gains nothing that month, and keeps what they have.
+- **May anyone see the totals?** No, not even the committee. In a small group, the credit behind an
+  outing can be one person's balance. Everyone sees the winner and how many voted.
+- **Does "monthly" need enforcing?** The committee sets the dates. It may hold a second vote in a
+  month, as after a cancellation, and that one hands out credits like any other.
+
+## Rules that must always hold
+
+### Who may see and do what
+- A **visitor** sees how the vote works, and can sign in. Nobody joins without an invitation.
+- A **member** sees each vote's outings, dates, winner and number of voters. They tick outings,
+  suggest new ones, and see their own ticks and credits.
+- The **committee** are members too. They also keep the list of outings, open, close and call off
+  votes, change dates, cancel outings, and invite and disable members.
+- An **admin** is on the committee, and also gives out roles.
+- Nobody sees my ticks or my balance but me, whatever their role.
+- Nobody changes my ticks but me, and I can only do so while voting is open.
+
+### Credits
+- When a vote closes, everyone who voted gains the same 100 credits, once.
+- The outing with the most credit behind it wins.
+- I never pay for an outing that I didn't tick, or for one that didn't win.
+- Those who ticked the winner pay the same share, or all that they hold if that's less.
+- The credits that I've earned always equal those I've spent plus those I hold.
+- My balance is never negative.
+- Canceling an outing returns exactly what I paid for it, once.
+- Nothing else moves credits. Nobody can give, take or edit them.
+
+### Votes
+- Only one vote is open at a time.
+- The outings on a ballot never change once it's open, so a tick means what it meant when it was made.
+- A result is final. The outing can be canceled, but another never takes its place.
