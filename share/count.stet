@@ -1,0 +1,96 @@
+// How a vote is counted. The server closes each vote with this, and the page's worked example runs
+// the same code.
+
+// What each voter gains when a vote closes.
+pub const grant = 100
+
+pub type Credits = Int where it >= 0
+
+// `credits` is the voter's balance, with this closing's grant already in it.
+pub data Voter { ticks: List<Text>, credits: Credits }
+
+// Each voter who ticked `winner` pays `share`, or all that they hold if that's less.
+pub data Decision { winner: Text, share: Credits }
+
+// `choices` are the outings' ids, in the ballot's order. Returns none if nobody ticked any.
+pub fn decide(choices: [Text], voters: [Voter]) -> Decision? {
+  claim (result is none) == every choice in choices { backing(voters, choice) == 0 }
+  claim if result is some(decision) {
+    choices.has(decision.winner)
+      and every choice in choices { backing(voters, choice) <= backing(voters, decision.winner) }
+  }
+
+  // The supporters cover the cost, and a share of one credit less wouldn't have.
+  claim if result is some(Decision { winner, share }) {
+    cost = min(grant * voters.size, backing(voters, winner))
+    collected(voters, winner, share - 1) < cost <= collected(voters, winner, share)
+  }
+
+  winner = choices[try leader(choices, voters)]
+  Decision { winner, share: smallest_share(voters, winner) }
+}
+
+pub fn Decision.payment(self, voter: Voter) -> Credits {
+  claim if voter.ticks.has(@winner) { result == min(@share, voter.credits) }
+
+  // Nobody pays for what they didn't tick, or is left in debt.
+  claim if result > 0 { voter.ticks.has(@winner) }
+  claim result <= voter.credits
+
+  min(@share, voter.credits_behind(@winner))
+}
+
+// A voter's whole balance stands behind each outing that they tick, so a second tick never weakens
+// the first.
+fn Voter.credits_behind(self, outing_id: Str) -> Credits {
+  claim result == if @ticks.has(outing_id) { @credits } else { 0 }
+
+  if @ticks.has(outing_id) { @credits } else { 0 }
+}
+
+pub fn backing(voters: [Voter], outing_id: Str) -> Int {
+  voters.sum(voter => voter.credits_behind(outing_id))
+}
+
+fn collected(voters: [Voter], outing_id: Str, share: Int) -> Int {
+  voters.sum(voter => min(share, voter.credits_behind(outing_id)))
+}
+
+// Returns the winner's place on the ballot. A tie goes to the one that's listed first.
+fn leader(choices: [Text], voters: [Voter]) -> Size? {
+  claim if result is some(place) {
+    place < choices.size and every i in 0..place {
+      backing(voters, choices[i]) < backing(voters, choices[place])
+    }
+  }
+
+  var best: Size? = none, most = 0
+  for place, choice in choices {
+    invariant every i in 0..place { backing(voters, choices[i]) <= most }
+    invariant if best is some(at) {
+      at < place and most == backing(voters, choices[at]) > 0
+    } else {
+      most == 0
+    }
+
+    credits = backing(voters, choice)
+    if credits > most { (best, most) = (place, credits) }
+  }
+
+  best
+}
+
+// An outing costs as many credits as the closing handed out, so a group's turns come about as often
+// as its size deserves. Supporters who hold less than that pay what they have. The share is rounded
+// up to a whole credit, so that nobody has to be picked to pay the odd ones.
+fn smallest_share(voters: [Voter], winner: Str) -> Credits {
+  cost = min(grant * voters.size, backing(voters, winner))
+  var share = 0
+  while collected(voters, winner, share) < cost {
+    invariant share >= 0 and (share == 0 or collected(voters, winner, share - 1) < cost)
+
+    share += 1
+  }
+
+  share
+}
