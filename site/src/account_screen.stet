@@ -1,18 +1,15 @@
 // A user's own account.
 import ../../src/account
-import ./layout { Field, Layout }
+import ./layout { Field, MemberLayout }
 
-view AccountScreen() at "/account" in Layout {
-  live is_committee = await Server.account.is_committee()
+view AccountScreen() at "/account" in MemberLayout {
   var is_changed = false
 
   <title>"Your account"</title>
-  <nav class="row">
-    <a href="/">"Back"</a>
-    if @is_committee { <a href="/people">"People"</a> }
-  </nav>
-  <h1>"Your account"</h1>
-  <button on.click={Server.sign_out("/")}>"Sign out"</button>
+  <header>
+    <h1>"Your account"</h1>
+    <button on.click={Server.sign_out("/")}>"Sign out"</button>
+  </header>
   <form
     class="card"
     on.submit={
