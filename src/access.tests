@@ -4,15 +4,17 @@ import server/two_worlds
 import ./account { joined, signed_in }
 import ./main { play }
 import ./people { invited }
+import ./votes { open_vote }
 
 // This fails if a user can see or change what's another's, or use what's only for staff. It finds
-// each export by itself, so keep it when you replace the example. If the app is meant to share
-// something, list that here.
+// each export by itself. What every member is meant to see is listed here.
 test "each route keeps users apart" with scenarios {
   set_time_limit(5m)
-  access_test.run(play, set_up_users, [
+  access_test.run(play_with_a_vote, set_up_users, [
     :shared("/_calls/account/join"),
     :shared("/_calls/reset/*"),
+    :shared("/_calls/votes/one"),
+    :shared("/_calls/votes/current"),
   ])
 }
 
@@ -38,6 +40,13 @@ const only_for_admins = """
   /_calls/people/set_disabled
   """
 
+fn play_with_a_vote(scene: fn()) {
+  play(() => {
+    _ = open_vote(signed_in("admin"))
+    scene()
+  })
+}
+
 // This is called for each of two users, on one server. If the test can't make an export work, it
 // prints a line to add here, and a release waits for that.
 fn set_up_users(name: Str) -> Customer {
@@ -48,7 +57,13 @@ fn set_up_users(name: Str) -> Customer {
   Customer {
     people: [user],
     staff: [copy admin, copy clerk],  // They may see every user's data.
-    staff_only: ["/_calls/people/*", "/_calls/outings/*"],
+    staff_only: [
+      "/_calls/people/*",
+      "/_calls/outings/*",
+      "/_calls/votes/open",
+      "/_calls/votes/reschedule",
+      "/_calls/votes/call_off",
+    ],
     refused: [(signed_out, "/_calls/account/my_name"), (clerk, only_for_admins)],
     leavers: [(leaver, admin.new_call(Server.people.set_disabled(leaver_id, true)))],
   }

@@ -1,9 +1,13 @@
-// What the server saves, and the rules that it follows. Rows are held in memory, and each change is
-// synced to a log on disk before the reply is sent.
+// What the server saves. rules.stet says how it may change. Rows are held in memory, and each
+// change is synced to a log on disk before the reply is sent.
+part rules
+
+import calls
 import server/members
 import server/saved_state
 import server/store
 import ../share/outing { Details }
+import ../share/vote { Choice, Schedule, Status }
 import ./roles { Role }
 
 // A form shows the message that follows each `where`.
@@ -12,12 +16,36 @@ pub type UserName = Text
 
 pub data Outing { details: Details }
 
+pub data Vote { choices: List<Choice>, schedule: Schedule, status: Status }
+
+// The job that closes a vote can run late, so this goes by the time as well as the status.
+pub fn Vote.check_open(self, now: Moment) {
+  if @status is :called_off {
+    fail calls.invalid("The committee has called off this vote.")
+  }
+
+  if @status is not :open or now >= @schedule.closes_at { fail calls.invalid("Voting has closed.") }
+}
+
+pub data VoteIndexes { status: store.Index<Text> }
+
+const open_key = "open"
+
+pub VoteIndexes is store.Indexes<Text, Vote> {
+  fn add_keys(edit self, _id: Text, vote: Vote) {
+    if vote.status is :open { @status.add(open_key) }
+  }
+}
+
 pub type State {
   // By user id. Show these to others, and not email addresses.
   pub names: store.Table<Text, UserName> = store.Table(),
 
   // What the committee can put on a ballot, by id.
   pub outings: store.Table<Text, Outing> = store.Table(),
+
+  // By id, which puts them in the order that they opened.
+  pub votes: store.Table<Text, Vote, store.InMemory, VoteIndexes> = store.Table(),
 }
 
 pub State is store.Tables
@@ -34,22 +62,20 @@ pub const store_options: saved_state.Options = saved_state.Options {
   },
 }
 
-pub State is saved_state.Stored {
-  keeps_members = true
-  keeps_jobs = true
-  staff_role = Role.committee.rank()  // The lowest rank for an export that takes `Staff`.
+pub fn State.vote(self, id: Str) -> Vote {
+  @votes.get(id) else fail calls.not_found("There's no such vote.")
+}
 
-  // This runs after every change, whichever mutation, job or sign-up made it. If a rule is broken,
-  // nothing is saved.
-  fn rules(before: State, after: State, edit tx: saved_state.Tx) {
-    // A new table won't compile until it's listed here.
-    State { names, outings } = after
-    is_committee = tx.role >= Role.committee.rank()
+pub fn State.open_vote_id(self) -> Text? {
+  @votes.all_with_key(it => it.status, open_key).keys().first()
+}
 
-    only_own_name = names.all_changes(before.names, (member_id, _, _) => member_id == tx.user_id)
-    tx.guard_rule("only the committee sets someone else's name", only_own_name or is_committee)
-
-    same_outings = outings.all_changes(before.outings, (_, _, _) => false)
-    tx.guard_rule("only the committee changes the list of outings", same_outings or is_committee)
+// Returns the day that each outing last took place, or is going to, by its id.
+pub fn State.last_turns(self) -> Map<Text, Moment> {
+  var turns = Map<Text, Moment>()
+  for vote in @votes.all().values() {
+    if vote.status is :chosen(winner) { turns[winner] = vote.schedule.leaves_at }
   }
+
+  turns
 }

@@ -1,8 +1,27 @@
 // These tests break each rule on purpose. The mutations never do, so nothing else would notice if a
 // rule were weakened or removed.
 
-fn is_allowed(user_id: Str, role: Role = :member, make_edit: fn(edit State)) -> Bool {
-  before = State {}
+import ../share/outing { Details }
+
+const deadline = Moment.epoch() + 24h
+
+fn vote_with(status: Status) -> Vote {
+  choices = ["zoo", "farm"].map(id => Choice { id, details: Details { title: id } })
+  Vote { choices, schedule: Schedule { closes_at: deadline, leaves_at: deadline + 24h }, status }
+}
+
+fn state_with(status: Status) -> State {
+  var db = State {}
+  db.votes.insert("may", vote_with(status))
+  db
+}
+
+fn is_allowed(
+  user_id: Str,
+  role: Role = :member,
+  before: State = state_with(:open),
+  make_edit: fn(edit State),
+) -> Bool {
   var after = copy before, tx = saved_state.fake_tx(user_id, Moment.epoch(), role.rank())
   make_edit(edit after)
   saved_state.run_rules(before, after, edit tx)
@@ -19,4 +38,36 @@ test "only the committee changes the list of outings" {
   zoo = Outing { details: Details { title: "Zoo" } }
   expect is_allowed("ann", :committee, db => db.outings.put("zoo", zoo))
   expect not is_allowed("ann", db => db.outings.put("zoo", zoo))
+}
+
+test "only the committee runs a vote" {
+  expect is_allowed("ann", :committee, db => db.votes.put("may", vote_with(:called_off)))
+  expect not is_allowed("ann", db => db.votes.put("may", vote_with(:called_off)))
+}
+
+test "only one vote is open at a time" {
+  expect not is_allowed("ann", :admin, db => db.votes.put("june", vote_with(:open)))
+  expect is_allowed(
+    "ann",
+    :admin,
+    state_with(:no_winner),
+    db => db.votes.put("june", vote_with(:open)),
+  )
+}
+
+test "a ballot's outings and its result are final" {
+  shorter = Vote { ..vote_with(:open), choices: [] }
+  expect not is_allowed("ann", :admin, db => db.votes.put("may", shorter))
+  expect not is_allowed("ann", :admin, db => db.votes.remove("may"))
+  expect not is_allowed("ann", :admin, db => db.votes.put("june", vote_with(:chosen("zoo"))))
+
+  chosen = state_with(:chosen("zoo"))
+  expect is_allowed(
+    "ann",
+    :admin,
+    chosen,
+    db => db.votes.put("may", vote_with(:canceled("zoo", deadline))),
+  )
+  other = vote_with(each(Status.open, :called_off, :chosen("farm"), :canceled("farm", deadline)))
+  expect not is_allowed("ann", :admin, chosen, db => db.votes.put("may", other))
 }

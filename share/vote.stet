@@ -1,0 +1,25 @@
+// The parts of a vote that every member may see.
+import ./outing { Details }
+
+// An outing on a ballot, worded as it was when the vote opened.
+pub data Choice { key id: Text, details: Details }
+
+// Once the vote has closed, `closes_at` is when it did.
+pub data Schedule { closes_at: Moment, leaves_at: Moment }
+
+// A `winner` is the id of one of the vote's choices.
+pub type Status =
+  | open
+  | called_off  // It was never counted.
+  | no_winner   // It was counted, but nobody had ticked anything.
+  | chosen(winner: Text)
+  | canceled(winner: Text, at: Moment)
+
+pub fn Status.winner(self) -> Text? {
+  match self {
+    :chosen(winner) | :canceled(winner, _) => winner
+    :open | :called_off | :no_winner => none
+  }
+}
+
+pub fn Status.is_counted(self) -> Bool { self is not :open and self is not :called_off }

@@ -1,0 +1,104 @@
+// How the committee runs a vote.
+import calls { Edit, Seen }
+import server/backend { Staff, Tx, User }
+import ../share/vote { Choice, Schedule, Status }
+import ./state { State, Vote }
+
+const fewest_choices = 2
+const furthest_ahead = 366 * 24h
+
+pub data ShownVote { key id: Text, choices: List<Choice>, schedule: Schedule, status: Status }
+
+pub fn ShownVote.new(id: Str, vote: Vote) -> ShownVote {
+  ShownVote { id, choices: vote.choices, schedule: vote.schedule, status: vote.status }
+}
+
+export query one(_: User, db: State, id: Text) -> ShownVote { ShownVote(id, db.vote(id)) }
+
+export query current(_: User, db: State) -> ShownVote? {
+  id = try db.open_vote_id()
+  ShownVote(id, db.vote(id))
+}
+
+export mutation open(
+  _: Staff,
+  edit db: State,
+  edit tx: Tx,
+  outing_ids: List<Text>,
+  schedule: Schedule,
+) -> Text {
+  if db.open_vote_id() is not none { fail calls.invalid("Another vote is already open.") }
+  choices = choices_for(db, outing_ids)
+  check_closing_time(schedule, tx.now)
+  check_leaving_time(schedule, tx.now)
+
+  id = tx.new_id()
+  db.votes.insert(id, Vote { choices, schedule, status: :open })
+  id
+}
+
+// A tie goes to the outing that's listed first, so those that have waited longest come first.
+fn choices_for(db: State, outing_ids: [Text]) -> List<Choice> {
+  var choices = List<Choice>()
+  for id in Set.of(outing_ids) {
+    outing = db.outings.get(id)
+      else fail calls.invalid("One of those is no longer on the list.", field: "outing_ids")
+    choices.push(Choice { id, details: outing.details })
+  }
+
+  if choices.size < fewest_choices {
+    fail calls.invalid("Tick at least two outings to vote on.", field: "outing_ids")
+  }
+
+  last_turns = db.last_turns()
+  choices.sorted_by(choice => (last_turns.get(choice.id) else Moment.epoch(), choice.id[..]))
+}
+
+// After the vote has closed, only the outing can be moved, as for bad weather.
+export mutation reschedule(
+  _: Staff,
+  edit db: State,
+  edit tx: Tx,
+  id: Text,
+  change: Edit<Schedule>,
+) -> Schedule {
+  vote = db.vote(id)
+  schedule = change.over(vote.schedule)
+  if vote.status is not :chosen(_) or schedule.closes_at != vote.schedule.closes_at {
+    vote.check_open(tx.now)
+    check_closing_time(schedule, tx.now)
+  }
+
+  check_leaving_time(schedule, tx.now)
+  db.votes.put(id, Vote { ..vote, schedule })
+  schedule
+}
+
+fn check_closing_time(schedule: Schedule, now: Moment) {
+  if schedule.closes_at <= now {
+    fail calls.invalid("That time has already passed.", field: "closes_at")
+  }
+}
+
+fn check_leaving_time(schedule: Schedule, now: Moment) {
+  if schedule.leaves_at <= now {
+    fail calls.invalid("That time has already passed.", field: "leaves_at")
+  }
+
+  if schedule.leaves_at <= schedule.closes_at {
+    fail calls.invalid("The outing has to come after voting closes.", field: "leaves_at")
+  }
+
+  if schedule.leaves_at > now + furthest_ahead {
+    fail calls.invalid("That's over a year away. Please check the year.", field: "leaves_at")
+  }
+}
+
+// This is for a vote that was opened by mistake. Its ballots are never counted.
+export mutation call_off(_: Staff, edit db: State, edit tx: Tx, seen: Seen<ShownVote>) {
+  id = seen.value.id
+  vote = db.vote(id)
+  vote.check_open(tx.now)
+  seen.check_unchanged(ShownVote(id, vote))
+  db.votes.put(id, Vote { ..vote, status: :called_off })
+}

@@ -1,0 +1,90 @@
+import server/scenarios { TestClient, wait }
+import ./account { joined, signed_in }
+import ./main { play }
+import ./outings { add_outing }
+
+pub fn days_ahead(closes: Int, leaves: Int) -> Schedule {
+  today = Moment.from_ms(Clock.now().ms() / 60_000 * 60_000)
+  Schedule { closes_at: today + 24h * closes, leaves_at: today + 24h * leaves }
+}
+
+// Opens a vote that closes in a week, on the outings with these titles. It lists any that are new.
+pub fn open_vote(committee: TestClient, titles: [Str] = ["Garden", "Museum"]) -> ShownVote {
+  listed = committee.send(Server.outings.list())
+  ids = titles.map(title => {
+    listed.first_where(it => it.details.title == title)?.id else add_outing(committee, title)
+  })
+
+  shown(committee, committee.send(Server.votes.open(ids, days_ahead(7, 14))))
+}
+
+pub fn shown(member: TestClient, id: Str) -> ShownVote { member.send(Server.votes.one(id)) }
+
+pub fn titles(vote: ShownVote) -> List<Text> { vote.choices.map(it => Text(it.details.title)) }
+
+test "a vote needs two different outings that are on the list" with scenarios {
+  play(() => {
+    admin = signed_in("admin")
+    (zoo, farm) = (add_outing(admin, "Zoo"), add_outing(admin, "Farm"))
+    attempts: List<List<Text>> = [[], [zoo], [zoo, zoo], [zoo, farm, "casino"]]
+    for ids in attempts {
+      expect admin.send(Server.votes.open(ids, days_ahead(7, 14))) fails e and e.kind is :invalid
+    }
+
+    expect admin.send(Server.votes.current()) is none
+  })
+}
+
+test "a vote's dates have to make sense" with scenarios {
+  play(() => {
+    admin = signed_in("admin")
+    ids: List<Text> = [add_outing(admin, "Zoo"), add_outing(admin, "Farm")]
+    for (closes, leaves, reason) in [(0, 9, "passed"), (7, 7, "after voting"), (7, 400, "a year")] {
+      expect admin.send(Server.votes.open(ids, days_ahead(closes, leaves))) fails e
+        and e.message.contains(reason)
+    }
+  })
+}
+
+test "a second vote can't open until the first is called off" with scenarios {
+  play(() => {
+    admin = signed_in("admin")
+    first = open_vote(admin)
+    expect open_vote(admin) fails e and e.message == "Another vote is already open."
+    admin.send(Server.votes.call_off(Seen.of(first)))
+    second = open_vote(admin)
+    expect admin.send(Server.votes.current()) == second
+  })
+}
+
+test "a ballot keeps its wording when the list of outings changes" with scenarios {
+  play(() => {
+    admin = signed_in("admin")
+    vote = open_vote(admin)
+    [garden, museum] = admin.send(Server.outings.list()) else panic("two were added")
+    _ = admin.send(Server.outings.update(garden.id, Edit.of(garden.details, museum.details)))
+    admin.send(Server.outings.remove(Seen.of(museum)))
+    expect titles(shown(admin, vote.id)) == ["Garden", "Museum"]
+  })
+}
+
+test "a vote isn't called off by someone who hasn't seen its new dates" with scenarios {
+  play(() => {
+    admin = signed_in("admin")
+    (vote, later) = (open_vote(admin), days_ahead(9, 20))
+    _ = admin.send(Server.votes.reschedule(vote.id, Edit.of(vote.schedule, later)))
+    expect admin.send(Server.votes.call_off(Seen.of(vote))) fails e
+      and e.code == "changed_elsewhere"
+    expect shown(admin, vote.id) == ShownVote { ..vote, schedule: later }
+  })
+}
+
+test "a member can't open, move or call off a vote" with scenarios {
+  play(() => {
+    (ann, vote) = (joined("ann"), open_vote(signed_in("admin")))
+    moving = Server.votes.reschedule(vote.id, Edit.of(vote.schedule, days_ahead(1, 2)))
+    expect ann.send(moving) fails e and e.kind is :forbidden
+    expect ann.send(Server.votes.call_off(Seen.of(vote))) fails e and e.kind is :forbidden
+    expect ann.send(Server.votes.open([], vote.schedule)) fails e and e.kind is :forbidden
+  })
+}
