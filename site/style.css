@@ -32,6 +32,27 @@ input[type=checkbox] { width: 1.4rem; height: 1.4rem }
 .cards { display: grid; gap: 0.875rem; padding: 0; list-style: none }
 .cards > li { margin: 0 }
 
+fieldset.cards { border: 0; margin: 0 }
+fieldset.cards > legend { padding: 0; margin-bottom: 0.875rem; font-size: 1em; font-weight: 400 }
+
+/* A card that's one big checkbox. */
+label.tickable {
+  display: flex;
+  align-items: center;
+  justify-content: space-between;
+  gap: 1rem;
+  font-size: 1em;
+  cursor: pointer;
+}
+.tickable input[type=checkbox] { flex: none; width: 2.25rem; height: 2.25rem; margin: 0 }
+.tickable .badge { justify-self: start }
+.tickable:hover { border-color: var(--primary) }
+.tickable:has(:checked) {
+  border-color: var(--primary);
+  background: var(--selected);
+  box-shadow: 0 0 0 2px var(--primary);
+}
+
 /* A card with its buttons at the end, or below it where there's no room. */
 .with-buttons { display: flex; flex-wrap: wrap; align-items: center; gap: 1rem }
 .with-buttons > :first-child { flex: 1 1 20rem; min-width: 0 }

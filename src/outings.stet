@@ -4,10 +4,14 @@ import server/backend { Staff, Tx }
 import ../share/outing { Details }
 import ./state { State }
 
-pub data Outing { key id: Text, details: Details }
+// `last_turn` is none if it has never been chosen, or was canceled each time.
+pub data Outing { key id: Text, details: Details, last_turn: Moment? = none }
 
 export query list(_: Staff, db: State) -> List<Outing> {
-  db.outings.all().map(row => Outing { id: row.key(), details: row.value().details })
+  last_turns = db.last_turns()
+  db.outings.all()
+    .to_list()
+    .map(((id, saved)) => Outing { id, details: saved.details, last_turn: last_turns.get(id) })
 }
 
 export query details_of(_: Staff, db: State, id: Text) -> Details { saved_details(db, id) }
@@ -27,7 +31,7 @@ export mutation update(_: Staff, edit db: State, id: Text, change: Edit<Details>
 // Each ballot has its own copy of its outings, so this changes no vote.
 export mutation remove(_: Staff, edit db: State, seen: Seen<Outing>) {
   id = seen.value.id
-  seen.check_unchanged(Outing { id, details: saved_details(db, id) })
+  seen.check_unchanged(Outing { ..seen.value, details: saved_details(db, id) })
   db.outings.remove(id)
 }
 

@@ -1,3 +1,4 @@
+import test_tabs { css }
 import server/scenarios { TestClient, wait }
 import ./account { joined, signed_in }
 import ./main { play }
@@ -86,5 +87,39 @@ test "a member can't open, move or call off a vote" with scenarios {
     expect ann.send(moving) fails e and e.kind is :forbidden
     expect ann.send(Server.votes.call_off(Seen.of(vote))) fails e and e.kind is :forbidden
     expect ann.send(Server.votes.open([], vote.schedule)) fails e and e.kind is :forbidden
+  })
+}
+
+// ## Through the page
+
+test "the committee opens a vote, changes its dates and calls it off" with scenarios, test_tabs {
+  play(() => {
+    admin = signed_in("admin")
+    tab = admin.open_tab("/committee")
+    expect tab.is_visible("A vote needs at least two outings to choose from.")
+    for title in ["Zoo", "Farm", "Opera"] { _ = add_outing(admin, title) }
+    tab.reload()
+    tab.click("Opera")
+    tab.click("Open the vote")
+    expect tab.is_visible("Tick at least two outings to vote on.")
+    tab.click("Zoo")
+    tab.click("Open the vote")
+    expect tab.texts(css(".on-ballot li")) == ["Zoo", "Opera"]
+    expect tab.texts(css("dd"))
+      == ["Thursday, March 11, 2027 at 5:00 PM", "Monday, March 22, 2027 at 10:00 AM"]
+
+    tab.click("Change the dates")
+    tab.type("Voting closes", "2027-03-25T12:00")
+    tab.click("Save")
+    expect tab.is_visible("The outing has to come after voting closes.")
+    tab.type("The outing leaves", "2027-04-02T09:30")
+    tab.click("Save")
+    expect tab.texts(css("h1")) == ["The vote for April 2027 is open"]
+    expect tab.texts(css("dd"))
+      == ["Thursday, March 25, 2027 at 12:00 PM", "Friday, April 2, 2027 at 9:30 AM"]
+
+    tab.click("Call off the vote")
+    tab.click("Call it off")
+    expect tab.texts(css("h1")) == ["Open the next vote"]
   })
 }

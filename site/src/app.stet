@@ -4,6 +4,7 @@ import calls { CallError }
 import site
 import ./layout { VisitorLayout }
 import ./account_screen
+import ./committee_screen
 import ./home_screen
 import ./outings_screen
 import ./people_screen

@@ -37,7 +37,7 @@ pub view MemberLayout(children: view()) in Layout {
       <a class="brand" href="/"><Icon name={icons.bus}/>"Everyone's Turn"</a>
       <nav aria-label="Main">
         if @is_committee {
-          <a href="/committee/outings" aria-current={current_if(0, "committee")}>
+          <a href="/committee" aria-current={current_if(0, "committee")}>
             <Icon name={icons.clipboard_list}/>
             "Committee"
           </a>
@@ -54,6 +54,7 @@ pub view MemberLayout(children: view()) in Layout {
 
 pub view CommitteeLayout(children: view()) in MemberLayout {
   <nav class="sections" aria-label="Committee">
+    <a href="/committee" aria-current={current_if(1, "")}>"Votes"</a>
     <a href="/committee/outings" aria-current={current_if(1, "outings")}>"Outings"</a>
     <a href="/committee/people" aria-current={current_if(1, "people")}>"People"</a>
   </nav>

@@ -1,0 +1,54 @@
+// Where the committee opens a vote, and looks after the one that's open.
+import calls
+import widgets/dialog
+import ../../src/votes { ShownVote }
+import ./dates { day_and_time, month_of }
+import ./layout { CommitteeLayout }
+import ./outing_summary { KindPicture }
+import ./vote_forms { ChangeDates, NewVoteForm }
+import ../../src/outings
+
+view CommitteeScreen() at "/committee" in CommitteeLayout {
+  live current = await Server.votes.current()
+  live listed = await Server.outings.list()
+
+  <title>"Committee"</title>
+  if @current is some(vote) {
+    <OpenVote vote={vote} key={vote.id}/>
+  } else {
+    <h1>"Open the next vote"</h1>
+    <NewVoteForm listed={@listed}/>
+  }
+}
+
+view OpenVote(vote: ShownVote) {
+  live decision = calls.deciding_on(vote)
+
+  fn call_off() {
+    is_sure = await dialog.confirm(
+      "Call off this vote?",
+      "Its ticks won't be counted, and nobody will gain or spend any credits.",
+      accept: "Call it off",
+      decline: "Keep it open",
+      is_destructive: true,
+    )
+    if is_sure { await Server.votes.call_off(@decision.seen) }
+  }
+
+  <h1>"The vote for {month_of(vote.schedule)} is open"</h1>
+  <div class="card stack">
+    <dl class="columns">
+      <div><dt>"Voting closes"</dt><dd>{day_and_time(vote.schedule.closes_at)}</dd></div>
+      <div><dt>"The outing leaves"</dt><dd>{day_and_time(vote.schedule.leaves_at)}</dd></div>
+    </dl>
+    <ul class="on-ballot" aria-label="On the ballot">
+      for choice in vote.choices {
+        <li><KindPicture kind={choice.details.kind}/>{choice.details.title}</li>
+      }
+    </ul>
+    <div class="row">
+      <ChangeDates vote={vote}/>
+      <button class="ghost end" on.click={await call_off()}>"Call off the vote"</button>
+    </div>
+  </div>
+}
