@@ -11,7 +11,7 @@ pub State is saved_state.Stored {
   // These say who may change what, and when.
   fn rules(before: State, after: State, edit tx: saved_state.Tx) {
     // A new table won't compile until it's listed here.
-    State { names, outings, votes } = after
+    State { names, outings, votes, ballots } = after
     is_committee = tx.role >= Role.committee.rank()
 
     only_own_name = names.all_changes(before.names, (member_id, _, _) => member_id == tx.user_id)
@@ -26,6 +26,21 @@ pub State is saved_state.Stored {
     is_final = votes.all_changes(before.votes, (_, was, now) => may_follow(was, now))
     kept_final = tx.keeps_rule("a ballot's outings and its result are final", is_final)
     proved require kept_final
+
+    only_own_ticks = ballots.all_changes(before.ballots, ((vote_id, member_id), was, now) => {
+      ballot = now else return false
+      is_voting = member_id == tx.user_id and before.is_open_at(vote_id, tx.now)
+      has_same_ticks = was is some(earlier) and unsealed(earlier).ticks == unsealed(ballot).ticks
+      if is_voting {
+        ballot.owner == member_id
+      } else {
+        has_same_ticks and was?.owner == ballot.owner
+      }
+    })
+
+    kept_own_ticks =
+      tx.keeps_rule("only I change my ticks, and only while voting is open", only_own_ticks)
+    proved require kept_own_ticks
   }
 
   // These say how the rows agree with one another. A release also tests them on the saved rows.
@@ -39,6 +54,10 @@ pub State is saved_state.Stored {
     )
     checks.guard_rule("only one vote is open at a time", is_only_one)
   }
+}
+
+fn State.is_open_at(self, vote_id: Str, now: Moment) -> Bool {
+  @votes.get(vote_id) is some(vote) and vote.status is :open and now < vote.schedule.closes_at
 }
 
 // Returns whether a vote may go from `was` to `now`. It's none before it opens.

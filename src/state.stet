@@ -4,6 +4,7 @@ part rules
 
 import calls
 import server/members
+import server/private_rows { Private }
 import server/saved_state
 import server/store
 import ../share/outing { Details }
@@ -17,6 +18,8 @@ pub type UserName = Text
 pub data Outing { details: Details }
 
 pub data Vote { choices: List<Choice>, schedule: Schedule, status: Status }
+
+pub fn Vote.offers(self, outing_id: Str) -> Bool { @choices.any(choice => choice.id == outing_id) }
 
 // The job that closes a vote can run late, so this goes by the time as well as the status.
 pub fn Vote.check_open(self, now: Moment) {
@@ -37,6 +40,9 @@ pub VoteIndexes is store.Indexes<Text, Vote> {
   }
 }
 
+// One member's part in one vote.
+pub data Ballot { ticks: List<Text> }
+
 pub type State {
   // By user id. Show these to others, and not email addresses.
   pub names: store.Table<Text, UserName> = store.Table(),
@@ -46,6 +52,9 @@ pub type State {
 
   // By id, which puts them in the order that they opened.
   pub votes: store.Table<Text, Vote, store.InMemory, VoteIndexes> = store.Table(),
+
+  // By vote and member. Each belongs to its member.
+  pub ballots: store.Table<(Text, Text), Private<Ballot>> = store.Table(),
 }
 
 pub State is store.Tables
@@ -78,4 +87,11 @@ pub fn State.last_turns(self) -> Map<Text, Moment> {
   }
 
   turns
+}
+
+// Looks inside anyone's row. A claim in main.stet lists the few functions that may get here.
+pub fn unsealed<T>(stored: Private<T>) -> read T {
+  from stored
+
+  stored.read(private_rows.read_as(stored.owner)) else panic("its owner can read it")
 }

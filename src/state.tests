@@ -20,9 +20,10 @@ fn is_allowed(
   user_id: Str,
   role: Role = :member,
   before: State = state_with(:open),
+  now: Moment = Moment.epoch(),
   make_edit: fn(edit State),
 ) -> Bool {
-  var after = copy before, tx = saved_state.fake_tx(user_id, Moment.epoch(), role.rank())
+  var after = copy before, tx = saved_state.fake_tx(user_id, now, role.rank())
   make_edit(edit after)
   saved_state.run_rules(before, after, edit tx)
   tx.broken_rule is none
@@ -70,4 +71,30 @@ test "a ballot's outings and its result are final" {
   )
   other = vote_with(each(Status.open, :called_off, :chosen("farm"), :canceled("farm", deadline)))
   expect not is_allowed("ann", :admin, chosen, db => db.votes.put("may", other))
+}
+
+fn put_ballot(edit db: State, member_id: Str, ballot: Ballot) {
+  db.ballots.put(("may", member_id), Private(member_id, ballot))
+}
+
+test "only I change my ticks, and only while voting is open" {
+  (zoo, farm) = (Ballot { ticks: ["zoo"] }, Ballot { ticks: ["farm"] })
+  var voted = state_with(:open)
+  put_ballot(edit voted, "ann", zoo)
+  expect is_allowed("ann", :member, voted, db => put_ballot(edit db, "ann", farm))
+  expect not is_allowed("bo", :admin, voted, db => put_ballot(edit db, each("ann", "cy"), farm))
+  expect not is_allowed("bo", :admin, voted, db => db.ballots.remove(("may", "ann")))
+  expect not is_allowed(
+    "bo",
+    :admin,
+    voted,
+    db => db.ballots.put(("may", "ann"), Private("bo", zoo)),
+  )
+  expect not is_allowed("ann", :member, voted, deadline, db => put_ballot(edit db, "ann", farm))
+  expect not is_allowed(
+    "ann",
+    :member,
+    state_with(:called_off),
+    db => put_ballot(edit db, "ann", zoo),
+  )
 }

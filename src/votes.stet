@@ -20,6 +20,9 @@ export query current(_: User, db: State) -> ShownVote? {
   ShownVote(id, db.vote(id))
 }
 
+// This is all that anyone learns of other people's ballots, apart from the winner.
+export query turnout(_: User, db: State, id: Text) -> Int { db.ballots.count_under(id) }
+
 export mutation open(
   _: Staff,
   edit db: State,

@@ -1,0 +1,20 @@
+// Who may see what. Ballots and accounts are private rows, and this is the only way for a query to
+// look inside one, so no role gives a view of anyone else's. What's only for the committee takes
+// `Staff`.
+import server/backend { User }
+import server/private_rows { Private }
+import ./state { Ballot, State }
+
+// Returns none if the row is someone else's.
+pub fn own<T>(user: User, stored: Private<T>) -> read T? {
+  from stored
+
+  claim (result is not none) == (stored.owner == user.id)
+
+  stored.read(private_rows.read_as(user.id))
+}
+
+// Returns none if the user hasn't taken part in that vote.
+pub fn own_ballot(db: State, user: User, vote_id: Str) -> Ballot? {
+  own(user, try db.ballots.get((vote_id, user.id)))
+}

@@ -1,0 +1,42 @@
+// A member's own ballot in the vote that's open.
+import calls
+import server/backend { Tx, User }
+import server/private_rows { Private }
+import ./access
+import ./state { Ballot, State }
+import ./votes { ShownVote }
+
+// `ticks` is none until the member has voted, and empty if they'd enjoy none of the outings.
+pub data OwnBallot { vote: ShownVote, ticks: List<Text>? }
+
+export query current(user: User, db: State) -> OwnBallot? {
+  id = try db.open_vote_id()
+  OwnBallot { vote: ShownVote(id, db.vote(id)), ticks: access.own_ballot(db, user, id)?.ticks }
+}
+
+// Each tick is saved by itself, so a screen that's out of date can't undo the others.
+export mutation set_tick(
+  user: User,
+  edit db: State,
+  edit tx: Tx,
+  outing_id: Text,
+  vote_id: Text,
+  is_ticked: Bool,
+) {
+  vote = db.vote(vote_id)
+  vote.check_open(tx.now)
+  if not vote.offers(outing_id) { fail calls.invalid("That outing isn't on this ballot.") }
+
+  var ticks = access.own_ballot(db, user, vote_id)?.ticks else []
+  ticks.retain(id => id != outing_id)
+  if is_ticked { ticks.push(outing_id) }
+  db.ballots.put((vote_id, tx.user_id), Private(tx.user_id, Ballot { ticks }))
+}
+
+// Someone who'd enjoy none of the outings still counts as a voter, and gains credits. If they've
+// ticked something on another device meanwhile, that stays.
+export mutation vote_for_none(edit db: State, edit tx: Tx, vote_id: Text) {
+  db.vote(vote_id).check_open(tx.now)
+  if db.ballots.has((vote_id, tx.user_id)) { return }
+  db.ballots.insert((vote_id, tx.user_id), Private(tx.user_id, Ballot { ticks: [] }))
+}

@@ -1,0 +1,63 @@
+import calls { Seen }
+import server/scenarios { TestClient, anonymous }
+import ./account { joined, signed_in }
+import ./main { play }
+import ./votes { open_vote }
+
+pub fn outing_id(vote: ShownVote, title: Str) -> Text {
+  vote.choices.first_where(it => it.details.title == title)?.id else panic("it's on the ballot")
+}
+
+pub fn tick(member: TestClient, vote: ShownVote, title: Str, is_ticked: Bool = true) {
+  member.send(Server.ballots.set_tick(outing_id(vote, title), vote.id, is_ticked))
+}
+
+// Returns the titles of the outings that a member has ticked in the open vote.
+pub fn ticked(member: TestClient) -> List<Text>? {
+  ballot = try member.send(Server.ballots.current())
+  ticks = try ballot.ticks
+  ballot.vote.choices.filter(it => ticks.has(it.id)).map(it => Text(it.details.title))
+}
+
+test "each member has their own ticks, and can change their mind" with scenarios {
+  play(() => {
+    (admin, ann, bo) = (signed_in("admin"), joined("ann"), joined("bo"))
+    vote = open_vote(admin)
+    for title in ["Garden", "Museum", "Garden"] { tick(ann, vote, title) }
+    tick(bo, vote, "Museum")
+    expect ticked(ann) == some(["Garden", "Museum"])
+
+    tick(ann, vote, "Garden", is_ticked: false)
+    tick(bo, vote, "Museum", is_ticked: false)
+    expect ticked(ann) == some(["Museum"]) and ticked(bo) == some([]) and ticked(admin) is none
+    expect admin.send(Server.votes.turnout(vote.id)) == 2
+  })
+}
+
+test "voting for none counts as voting, and never wipes a tick" with scenarios {
+  play(() => {
+    (ann, vote) = (joined("ann"), open_vote(signed_in("admin")))
+    ann.send(Server.ballots.vote_for_none(vote.id))
+    expect ticked(ann) == some([])
+    tick(ann, vote, "Garden")
+    ann.send(Server.ballots.vote_for_none(vote.id))
+    expect ticked(ann) == some(["Garden"])
+  })
+}
+
+test "a tick needs an account, an open vote and an outing that's on its ballot" with scenarios {
+  play(() => {
+    (admin, ann) = (signed_in("admin"), joined("ann"))
+    vote = open_vote(admin)
+    expect tick(anonymous(), vote, "Garden") fails e and e.kind is :signed_out
+    expect ann.send(Server.ballots.set_tick("casino", vote.id, true)) fails e
+      and e.message == "That outing isn't on this ballot."
+    expect ann.send(Server.ballots.vote_for_none("no-such-vote")) fails e and e.kind is :not_found
+
+    admin.send(Server.votes.call_off(Seen.of(vote)))
+    _ = open_vote(admin)
+    expect tick(ann, vote, "Garden") fails e
+      and e.message == "The committee has called off this vote."
+    expect ticked(ann) is none
+  })
+}
