@@ -57,6 +57,16 @@ label.tickable {
 .with-buttons { display: flex; flex-wrap: wrap; align-items: center; gap: 1rem }
 .with-buttons > :first-child { flex: 1 1 20rem; min-width: 0 }
 
+/* A main column, with a narrower one beside it where there's room. */
+.with-aside { display: grid; gap: 1.5rem; align-items: start; grid-template-columns: minmax(0, 1fr) }
+@media (width >= 60rem) {
+  .with-aside { grid-template-columns: minmax(0, 1fr) 21rem }
+}
+
+/* Short facts, each under its label. */
+.terms dt { color: var(--muted-foreground); font-size: 1rem }
+.terms dd { margin: 0; font-weight: 600 }
+
 .sign-in { width: 100%; max-width: 26rem; margin-inline: auto }
 .signed-out { visibility: hidden }
 .sign-in-again { width: 28rem; border: 0; background: none; box-shadow: none }

@@ -5,7 +5,7 @@ import ./account { joined, signed_in }
 import ./main { play }
 import ./people { invited }
 import ./votes { open_vote }
-import ./ballots
+import ./ballots { tick }
 
 // This fails if a user can see or change what's another's, or use what's only for staff. It finds
 // each export by itself. What every member is meant to see is listed here.
@@ -69,6 +69,8 @@ fn set_up_users(name: Str) -> Customer {
   expect signed_out.post("/_calls/sign_out", "").status() == 204
   ((clerk, _), (leaver, leaver_id)) =
     (invited("clerk-{name}", :committee), invited("left-{name}", :committee))
+  vote = user.send(Server.votes.current()) else panic("play_with_a_vote opened one")
+  tick(user, vote, "Garden")
   Customer {
     people: [user],
     staff: [copy admin, copy clerk],  // They may see every user's data.

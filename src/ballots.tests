@@ -1,5 +1,6 @@
 import calls { Seen }
-import server/scenarios { TestClient, anonymous }
+import test_tabs { css }
+import server/scenarios { TestClient, anonymous, becomes_true, wait }
 import ./account { joined, signed_in }
 import ./main { play }
 import ./votes { open_vote }
@@ -59,5 +60,56 @@ test "a tick needs an account, an open vote and an outing that's on its ballot" 
     expect tick(ann, vote, "Garden") fails e
       and e.message == "The committee has called off this vote."
     expect ticked(ann) is none
+  })
+}
+
+// ## Through the page
+
+const standing = css(".standing p")
+
+test "a member ticks and unticks, and is told what's saved" with scenarios, test_tabs {
+  play(() => {
+    (ann, bo, vote) = (joined("ann"), joined("bo"), open_vote(signed_in("admin")))
+    tab = ann.open_tab("/")
+    expect tab.texts(css("h1")) == ["Where shall we go in March?"]
+    expect tab.texts(css(".terms dd"))
+      == ["Monday, March 8, 2027 at 9:00 AM", "Monday, March 15, 2027 at 9:00 AM", "Nobody yet"]
+    expect tab.texts(standing) == ["You haven't voted yet."]
+
+    tab.click("None of these for me")
+    expect tab.has_text(standing, "You've ticked nothing, but you'll still gain credits.")
+    for title in ["Garden", "Museum"] { tab.click(title) }
+    expect tab.texts(standing) == ["Your vote is saved. You've ticked 2 outings."]
+    tab.click("Garden")
+    tab.reload()
+    expect tab.is_checked("Museum") and not tab.is_checked("Garden")
+
+    tick(bo, vote, "Garden")
+    expect becomes_true(15s, () => tab.is_visible("2 members"))
+    expect not tab.is_checked("Garden")
+  })
+}
+
+test "a tick is saved, whatever the network does" with scenarios, test_tabs {
+  play(() => {
+    (ann, _) = (joined("ann"), open_vote(signed_in("admin")))
+    tab = ann.open_tab("/")
+    tab.set_network(each(:lost_request(1), :lost_reply(1), :repeat(5s), :late_request(5s)))
+    for title in ["Garden", "Museum", "Garden"] { tab.click(title) }
+    wait(45s)
+    expect ticked(ann) == some(["Museum"])
+    expect tab.texts(standing) == ["Your vote is saved. You've ticked 1 outing."]
+  })
+}
+
+test "a tick that can't be saved is never called saved, and goes back" with scenarios, test_tabs {
+  play(() => {
+    (ann, _) = (joined("ann"), open_vote(signed_in("admin")))
+    tab = ann.open_tab("/")
+    tab.set_network(:offline)
+    tab.click("Garden")
+    expect tab.is_checked("Garden") and tab.texts(standing) == ["Saving…"]
+    wait(1m)
+    expect not tab.is_checked("Garden") and tab.texts(standing) == ["You haven't voted yet."]
   })
 }

@@ -106,7 +106,7 @@ test "the committee opens a vote, changes its dates and calls it off" with scena
     tab.click("Open the vote")
     expect tab.texts(css(".on-ballot li")) == ["Zoo", "Opera"]
     expect tab.texts(css("dd"))
-      == ["Thursday, March 11, 2027 at 5:00 PM", "Monday, March 22, 2027 at 10:00 AM"]
+      == ["Thursday, March 11, 2027 at 5:00 PM", "Monday, March 22, 2027 at 10:00 AM", "Nobody yet"]
 
     tab.click("Change the dates")
     tab.type("Voting closes", "2027-03-25T12:00")
@@ -116,7 +116,7 @@ test "the committee opens a vote, changes its dates and calls it off" with scena
     tab.click("Save")
     expect tab.texts(css("h1")) == ["The vote for April 2027 is open"]
     expect tab.texts(css("dd"))
-      == ["Thursday, March 25, 2027 at 12:00 PM", "Friday, April 2, 2027 at 9:30 AM"]
+      == ["Thursday, March 25, 2027 at 12:00 PM", "Friday, April 2, 2027 at 9:30 AM", "Nobody yet"]
 
     tab.click("Call off the vote")
     tab.click("Call it off")

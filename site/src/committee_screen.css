@@ -1,6 +1,3 @@
-dt { color: var(--muted-foreground); font-size: 1rem }
-dd { margin: 0; font-weight: 600 }
-
 .on-ballot {
   display: grid;
   grid-template-columns: repeat(auto-fill, minmax(min(17rem, 100%), 1fr));

@@ -2,6 +2,7 @@
 import calls
 import widgets/dialog
 import ../../src/votes { ShownVote }
+import ./ballot { Turnout }
 import ./dates { day_and_time, month_of }
 import ./layout { CommitteeLayout }
 import ./outing_summary { KindPicture }
@@ -37,9 +38,10 @@ view OpenVote(vote: ShownVote) {
 
   <h1>"The vote for {month_of(vote.schedule)} is open"</h1>
   <div class="card stack">
-    <dl class="columns">
+    <dl class="columns terms">
       <div><dt>"Voting closes"</dt><dd>{day_and_time(vote.schedule.closes_at)}</dd></div>
       <div><dt>"The outing leaves"</dt><dd>{day_and_time(vote.schedule.leaves_at)}</dd></div>
+      <div><dt>"Voted so far"</dt><dd><Turnout vote_id={vote.id}/></dd></div>
     </dl>
     <ul class="on-ballot" aria-label="On the ballot">
       for choice in vote.choices {
