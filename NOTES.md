@@ -9,7 +9,8 @@ The brief leaves these open. Each says what the program does today.
 - **Who is a voter?** A member who ticked something, or who said "None of these for me". Someone who
   doesn't take part gains nothing that month, and keeps what they have.
 - **May anyone see the totals?** No, not even the committee. In a small group, the credit behind an
-  outing can be one person's balance. Everyone sees the winner and how many voted.
+  outing can be one person's balance. Everyone sees the winner and how many voted. Those, and
+  the size of one's own share, can still hint at the ticks when only two or three people vote.
 - **Does "monthly" need enforcing?** The committee sets the dates. It may hold a second vote in a
   month, as after a cancellation, and that one hands out credits like any other.
 

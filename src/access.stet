@@ -3,7 +3,7 @@
 // `Staff`.
 import server/backend { User }
 import server/private_rows { Private }
-import ./state { Ballot, State }
+import ./state { Account, Ballot, State }
 
 // Returns none if the row is someone else's.
 pub fn own<T>(user: User, stored: Private<T>) -> read T? {
@@ -17,4 +17,9 @@ pub fn own<T>(user: User, stored: Private<T>) -> read T? {
 // Returns none if the user hasn't taken part in that vote.
 pub fn own_ballot(db: State, user: User, vote_id: Str) -> Ballot? {
   own(user, try db.ballots.get((vote_id, user.id)))
+}
+
+pub fn own_account(db: State, user: User) -> Account {
+  stored = db.accounts.get(user.id) else return Account {}
+  own(user, stored) else panic("an account is saved under its owner's id")
 }

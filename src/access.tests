@@ -4,8 +4,9 @@ import server/two_worlds
 import ./account { joined, signed_in }
 import ./main { play }
 import ./people { invited }
+import ./settling { close_vote }
 import ./votes { open_vote }
-import ./ballots { tick }
+import ./ballots { outing_id, tick }
 
 // This fails if a user can see or change what's another's, or use what's only for staff. It finds
 // each export by itself. What every member is meant to see is listed here.
@@ -35,17 +36,23 @@ test "only staff can tell what a member's email address is" with scenarios {
   })
 }
 
-test "nobody else can tell what I've ticked, whatever their role" with scenarios {
+// The winner is public, so Bo and Cy see to it that Ann's tick doesn't decide it. Once the vote is
+// counted, she holds 0 in one world and 100 in the other.
+test "nobody else can tell what I ticked or what I hold, whatever their role" with scenarios {
   set_time_limit(5m)
+  is_counted = each(false, true)
   two_worlds.run(play, worlds => {
-    (admin, ann, bo) = (signed_in("admin"), joined("ann"), joined("bo"))
+    (admin, ann, bo, cy) = (signed_in("admin"), joined("ann"), joined("bo"), joined("cy"))
     vote = open_vote(admin)
+    for member in [copy bo, cy] { tick(member, vote, "Garden") }
     _ = worlds.secretly_either(
       owner: ann,
-      outsiders: [admin, bo, anonymous()],
-      () => ann.post_call(Server.ballots.set_tick(vote.choices[0].id, vote.id, true)),
-      () => ann.post_call(Server.ballots.set_tick(vote.choices[1].id, vote.id, true)),
+      outsiders: [copy admin, bo, anonymous()],
+      () => ann.post_call(Server.ballots.set_tick(outing_id(vote, "Garden"), vote.id, true)),
+      () => ann.post_call(Server.ballots.set_tick(outing_id(vote, "Museum"), vote.id, true)),
     )
+
+    if is_counted { _ = close_vote(admin, vote) }
   })
 }
 
@@ -79,6 +86,7 @@ fn set_up_users(name: Str) -> Customer {
       "/_calls/outings/*",
       "/_calls/votes/open",
       "/_calls/votes/reschedule",
+      "/_calls/votes/close_now",
       "/_calls/votes/call_off",
     ],
     refused: [(signed_out, "/_calls/account/my_name"), (clerk, only_for_admins)],

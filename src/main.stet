@@ -15,10 +15,17 @@ import server/saved_state
 import ./access
 import ./people
 import ./routes
+import ./settling
 import ./state { database }
 
-// A member can look inside their own ballots, and the rules can check anyone's. No other code can.
-claim never uses private_rows.read_as except [access.own, state.State.rules]
+// A member can look inside their own ballots and account. The only other code that can is the count
+// and the rules, and they return nothing.
+claim never uses private_rows.read_as except [
+  access.own,
+  settling.close,
+  state.State.rules,
+  state.State.invariants,
+]
 
 fn main() {
   system.private_file_modes()  // so that this machine's other users can't read what it saves

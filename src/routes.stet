@@ -1,12 +1,15 @@
 // The server's routes.
 import server/backend
 import server/http
+import server/jobs
 import ./account
 import ./account_mail
 import ./ballots
+import ./credits
 import ./outings
 import ./people
 import ./reset
+import ./settling
 import ./state { database }
 import ./votes
 
@@ -21,11 +24,15 @@ pub fn config() -> http.Config {
 pub fn add(edit router: backend.Router) {
   account.add_routes(edit router)
   ballots.add_routes(edit router)
+  credits.add_routes(edit router)
   outings.add_routes(edit router)
   people.add_routes(edit router)
   reset.add_routes(edit router)
   votes.add_routes(edit router)
   backend.add_sign_out(edit router, database)
+  router.background(
+    () => jobs.when_due(database, db => db.votes.times(it => it.closes), settling.close)
+  )
   router.background(() => account_mail.send_codes(database))
   router.background(() => account_mail.send_links(database))
 }

@@ -11,7 +11,7 @@ pub State is saved_state.Stored {
   // These say who may change what, and when.
   fn rules(before: State, after: State, edit tx: saved_state.Tx) {
     // A new table won't compile until it's listed here.
-    State { names, outings, votes, ballots } = after
+    State { names, outings, votes, ballots, accounts: _ } = after
     is_committee = tx.role >= Role.committee.rank()
 
     only_own_name = names.all_changes(before.names, (member_id, _, _) => member_id == tx.user_id)
@@ -20,8 +20,14 @@ pub State is saved_state.Stored {
     same_outings = outings.all_changes(before.outings, (_, _, _) => false)
     tx.guard_rule("only the committee changes the list of outings", same_outings or is_committee)
 
-    same_votes = votes.all_changes(before.votes, (_, _, _) => false)
-    tx.guard_rule("only the committee runs a vote", same_votes or is_committee)
+    only_closes_due = votes.all_changes(before.votes, (_, was, now) => {
+      was is some(due)
+        and due.status is :open
+        and due.schedule.closes_at <= tx.now
+        and now?.status.is_counted() == true
+    })
+
+    tx.guard_rule("only the committee runs a vote, until it's due", only_closes_due or is_committee)
 
     is_final = votes.all_changes(before.votes, (_, was, now) => may_follow(was, now))
     kept_final = tx.keeps_rule("a ballot's outings and its result are final", is_final)
@@ -45,7 +51,7 @@ pub State is saved_state.Stored {
 
   // These say how the rows agree with one another. A release also tests them on the saved rows.
   fn invariants(before: State, after: State, edit checks: saved_state.Checks) {
-    State { votes, .. } = after
+    State { votes, ballots, accounts, .. } = after
 
     is_only_one = votes.all_new_values(
       before.votes,
@@ -53,7 +59,54 @@ pub State is saved_state.Stored {
       is_open => not is_open or votes.count_by(it => it.status, open_key) <= 1,
     )
     checks.guard_rule("only one vote is open at a time", is_only_one)
+
+    is_equal = all_ballots_obey(before, after, gains_the_grant)
+    checks.guard_rule("every voter gains the same credits when a vote is counted", is_equal)
+
+    is_ticked = all_ballots_obey(before, after, pays_only_for_own_winner)
+    checks.guard_rule("I only pay for an outing that I ticked, and that won", is_ticked)
+
+    earned_adds_up = ballots.totals_match(
+      before.ballots,
+      key: row => row.owner,
+      amount: row => unsealed(row).earned,
+      totals: accounts,
+      totals_before: before.accounts,
+      total: row => unsealed(row).earned,
+    )
+    checks.guard_rule("I've earned just what my votes gave me", earned_adds_up)
+
+    spent_adds_up = ballots.totals_match(
+      before.ballots,
+      key: row => row.owner,
+      amount: row => unsealed(row).paid,
+      totals: accounts,
+      totals_before: before.accounts,
+      total: row => unsealed(row).spent,
+    )
+    checks.guard_rule("I've spent just what I paid for outings", spent_adds_up)
   }
+}
+
+fn gains_the_grant(ballot: Ballot, status: Status) -> Bool {
+  ballot.earned == if status.is_counted() { grant } else { 0 }
+}
+
+fn pays_only_for_own_winner(ballot: Ballot, status: Status) -> Bool {
+  ballot.paid == 0 or (status.winner() is some(winner) and ballot.ticks.has(winner))
+}
+
+// A rule about a ballot and its vote's status can be broken by a change to either of them.
+fn all_ballots_obey(before: State, after: State, rule: fn(Ballot, Status) -> Bool) -> Bool {
+  changed_ballots_obey = after.ballots.all_changes(before.ballots, ((vote_id, _), _, now) => {
+    now is some(row) and after.votes.get(vote_id) is some(vote) and rule(unsealed(row), vote.status)
+  })
+
+  changed_ballots_obey and after.votes.all_changes(before.votes, (id, was, now) => {
+    vote = now else return false
+    was?.status == vote.status
+      or after.ballots.all().under(id).values().all(row => rule(unsealed(row), vote.status))
+  })
 }
 
 fn State.is_open_at(self, vote_id: Str, now: Moment) -> Bool {

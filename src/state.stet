@@ -7,6 +7,7 @@ import server/members
 import server/private_rows { Private }
 import server/saved_state
 import server/store
+import ../share/count { Credits, grant }
 import ../share/outing { Details }
 import ../share/vote { Choice, Schedule, Status }
 import ./roles { Role }
@@ -30,18 +31,24 @@ pub fn Vote.check_open(self, now: Moment) {
   if @status is not :open or now >= @schedule.closes_at { fail calls.invalid("Voting has closed.") }
 }
 
-pub data VoteIndexes { status: store.Index<Text> }
+pub data VoteIndexes { status: store.Index<Text>, closes: store.Due }
 
 const open_key = "open"
 
 pub VoteIndexes is store.Indexes<Text, Vote> {
   fn add_keys(edit self, _id: Text, vote: Vote) {
-    if vote.status is :open { @status.add(open_key) }
+    if vote.status is not :open { return }
+    @status.add(open_key)
+    @closes.add(vote.schedule.closes_at)
   }
 }
 
-// One member's part in one vote.
-pub data Ballot { ticks: List<Text> }
+// One member's part in one vote. `earned` and `paid` are 0 until it's counted.
+pub data Ballot { ticks: List<Text>, earned: Credits = 0, paid: Credits = 0 }
+
+// What a member's ballots add up to. Credits are never negative.
+pub data Account { earned: Credits = 0, spent: Credits = 0, held: Credits = 0 }
+  where earned == spent + held
 
 pub type State {
   // By user id. Show these to others, and not email addresses.
@@ -55,6 +62,9 @@ pub type State {
 
   // By vote and member. Each belongs to its member.
   pub ballots: store.Table<(Text, Text), Private<Ballot>> = store.Table(),
+
+  // By member. There's none until their first vote has been counted.
+  pub accounts: store.Table<Text, Private<Account>> = store.Table(),
 }
 
 pub State is store.Tables

@@ -41,7 +41,11 @@ test "only the committee changes the list of outings" {
   expect not is_allowed("ann", db => db.outings.put("zoo", zoo))
 }
 
-test "only the committee runs a vote" {
+test "only the committee runs a vote, until it's due" {
+  closed = vote_with(:no_winner)
+  expect is_allowed("", now: deadline, db => db.votes.put("may", closed))
+  expect not is_allowed("", db => db.votes.put("may", closed))
+  expect not is_allowed("", now: deadline, db => db.votes.put("may", vote_with(:called_off)))
   expect is_allowed("ann", :committee, db => db.votes.put("may", vote_with(:called_off)))
   expect not is_allowed("ann", db => db.votes.put("may", vote_with(:called_off)))
 }
@@ -97,4 +101,39 @@ test "only I change my ticks, and only while voting is open" {
     state_with(:called_off),
     db => put_ballot(edit db, "ann", zoo),
   )
+}
+
+fn put_account(edit db: State, member_id: Str, earned: Credits, spent: Credits) {
+  db.accounts.put(member_id, Private(member_id, Account { earned, spent, held: earned - spent }))
+}
+
+// Ann has ticked the zoo. Returns whether the vote may close like this, with books that add up.
+fn may_close(status: Status, earned: Credits, paid: Credits) -> Bool {
+  var voted = state_with(:open)
+  put_ballot(edit voted, "ann", Ballot { ticks: ["zoo"] })
+  is_allowed("bo", :committee, voted, db => {
+    db.votes.put("may", vote_with(status))
+    put_ballot(edit db, "ann", Ballot { ticks: ["zoo"], earned, paid })
+    put_account(edit db, "ann", earned, paid)
+  })
+}
+
+test "every voter gains the same credits when a vote is counted" {
+  expect may_close(each(Status.no_winner, :chosen("farm")), 100, 0)
+  expect not may_close(:chosen("farm"), each(0, 99, 200), 0)
+  expect not may_close(each(Status.open, :called_off), 100, 0)
+}
+
+test "I only pay for an outing that I ticked, and that won" {
+  expect may_close(:chosen("zoo"), 100, 60)
+  expect not may_close(each(Status.no_winner, :chosen("farm")), 100, 60)
+}
+
+test "nobody can give, take or edit credits" {
+  var counted = state_with(:no_winner)
+  put_ballot(edit counted, "ann", Ballot { ticks: [], earned: 100 })
+  put_account(edit counted, "ann", 100, 0)
+  expect not is_allowed("bo", :admin, counted, db => put_account(edit db, "ann", 500, 0))
+  expect not is_allowed("bo", :admin, counted, db => put_account(edit db, "ann", 100, 40))
+  expect not is_allowed("bo", :admin, counted, db => db.accounts.remove("ann"))
 }

@@ -2,6 +2,7 @@
 import calls { Edit, Seen }
 import server/backend { Staff, Tx, User }
 import ../share/vote { Choice, Schedule, Status }
+import ./settling
 import ./state { State, Vote }
 
 const fewest_choices = 2
@@ -95,6 +96,14 @@ fn check_leaving_time(schedule: Schedule, now: Moment) {
   if schedule.leaves_at > now + furthest_ahead {
     fail calls.invalid("That's over a year away. Please check the year.", field: "leaves_at")
   }
+}
+
+export mutation close_now(_: Staff, edit db: State, edit tx: Tx, seen: Seen<ShownVote>) {
+  id = seen.value.id
+  vote = db.vote(id)
+  vote.check_open(tx.now)
+  seen.check_unchanged(ShownVote(id, vote))
+  settling.close(edit db, edit tx, id)
 }
 
 // This is for a vote that was opened by mistake. Its ballots are never counted.

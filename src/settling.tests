@@ -1,0 +1,108 @@
+import calls { Edit, Seen }
+import server/scenarios { TestClient, kill, start, wait }
+import ./account { joined, signed_in }
+import ./ballots { outing_id, tick }
+import ./credits { Balance }
+import ./main { play }
+import ./votes { ShownVote, days_ahead, open_vote, shown, titles }
+
+// Closes a vote, and returns it as it then is.
+pub fn close_vote(committee: TestClient, vote: ShownVote) -> ShownVote {
+  committee.send(Server.votes.close_now(Seen.of(vote)))
+  shown(committee, vote.id)
+}
+
+// Holds a whole vote, in which each of the gardeners ticks Garden and each historian Museum.
+pub fn hold_vote(
+  committee: TestClient,
+  gardeners: [TestClient],
+  historians: [TestClient],
+) -> ShownVote {
+  vote = open_vote(committee)
+  for member in gardeners { tick(member, vote, "Garden") }
+  for member in historians { tick(member, vote, "Museum") }
+  close_vote(committee, vote)
+}
+
+pub fn winning_title(vote: ShownVote) -> Text? {
+  winner = try vote.status.winner()
+  Text((try vote.choices.first_where(it => it.id == winner)).details.title)
+}
+
+pub fn balance(member: TestClient) -> Balance { member.send(Server.credits.balance()) }
+
+test "a member who keeps losing builds up credit until their choice wins" with scenarios {
+  play(() => {
+    (admin, ann, bo, cy) = (signed_in("admin"), joined("ann"), joined("bo"), joined("cy"))
+    gardeners = [copy ann, bo]
+    expect winning_title(hold_vote(admin, gardeners, [copy cy])) == "Garden"
+    expect balance(ann) == Balance { earned: 100, spent: 100, held: 0 }
+    expect balance(cy) == Balance { earned: 100, spent: 0, held: 100 }
+
+    // It's 200 against 200, and the museum has waited longer.
+    second = hold_vote(admin, gardeners, [copy cy])
+    expect titles(second) == ["Museum", "Garden"] and winning_title(second) == "Museum"
+    expect balance(ann) == Balance { earned: 200, spent: 100, held: 100 }
+    expect balance(cy) == Balance { earned: 200, spent: 200, held: 0 }
+
+    // The garden has 400 behind it, but costs only the 300 that were handed out.
+    expect winning_title(hold_vote(admin, gardeners, [copy cy])) == "Garden"
+    expect balance(ann) == Balance { earned: 300, spent: 250, held: 50 }
+    expect balance(admin) == Balance { earned: 0, spent: 0, held: 0 }
+  })
+}
+
+test "a vote in which nothing is ticked has no winner, but its voters gain credits" with scenarios {
+  play(() => {
+    (admin, ann) = (signed_in("admin"), joined("ann"))
+    expect hold_vote(admin, [], []).status is :no_winner
+    vote = open_vote(admin)
+    ann.send(Server.ballots.vote_for_none(vote.id))
+    expect close_vote(admin, vote).status is :no_winner
+    expect balance(ann) == Balance { earned: 100, spent: 0, held: 100 }
+  })
+}
+
+test "a vote closes by itself at its latest deadline, even if the server was down" with scenarios {
+  play(() => {
+    (admin, ann) = (signed_in("admin"), joined("ann"))
+    vote = open_vote(admin)
+    tick(ann, vote, "Museum")
+    _ = admin.send(Server.votes.reschedule(vote.id, Edit.of(vote.schedule, days_ahead(9, 14))))
+    wait(8 * 24h)
+    expect shown(ann, vote.id).status is :open
+
+    is_down = each(false, true)
+    if is_down { kill() }
+    wait(24h)
+    if is_down { start([]) }
+    expect tick(ann, vote, "Garden") fails e and e.message == "Voting has closed."
+    wait(1m)
+    expect winning_title(shown(ann, vote.id)) == "Museum" and balance(ann).earned == 100
+  })
+}
+
+test "a closed vote can't be closed again, called off or reopened" with scenarios {
+  play(() => {
+    (admin, ann) = (signed_in("admin"), joined("ann"))
+    vote = hold_vote(admin, [copy ann], [])
+    expect close_vote(admin, vote) fails e and e.message == "Voting has closed."
+    expect admin.send(Server.votes.call_off(Seen.of(vote))) fails e
+      and e.message == "Voting has closed."
+    reopening = Server.votes.reschedule(vote.id, Edit.of(vote.schedule, days_ahead(7, 14)))
+    expect admin.send(reopening) fails e and e.message == "Voting has closed."
+    expect balance(ann).earned == 100
+  })
+}
+
+test "a vote that's called off is never counted, and a member can't close one" with scenarios {
+  play(() => {
+    (admin, ann) = (signed_in("admin"), joined("ann"))
+    vote = open_vote(admin)
+    tick(ann, vote, "Garden")
+    expect close_vote(ann, vote) fails e and e.kind is :forbidden
+    admin.send(Server.votes.call_off(Seen.of(vote)))
+    wait(8 * 24h)
+    expect shown(ann, vote.id).status is :called_off and balance(ann).earned == 0
+  })
+}
