@@ -88,6 +88,7 @@ fn set_up_users(name: Str) -> Customer {
       "/_calls/votes/reschedule",
       "/_calls/votes/close_now",
       "/_calls/votes/call_off",
+      "/_calls/votes/cancel_outing",
     ],
     refused: [(signed_out, "/_calls/account/my_name"), (clerk, only_for_admins)],
     leavers: [(leaver, admin.new_call(Server.people.set_disabled(leaver_id, true)))],

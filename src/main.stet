@@ -18,11 +18,12 @@ import ./routes
 import ./settling
 import ./state { database }
 
-// A member can look inside their own ballots and account. The only other code that can is the count
-// and the rules, and they return nothing.
+// A member can look inside their own ballots and account. The only other code that can is what
+// settles credits and the rules, and those return nothing.
 claim never uses private_rows.read_as except [
   access.own,
   settling.close,
+  settling.cancel,
   state.State.rules,
   state.State.invariants,
 ]

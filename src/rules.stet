@@ -47,6 +47,13 @@ pub State is saved_state.Stored {
     kept_own_ticks =
       tx.keeps_rule("only I change my ticks, and only while voting is open", only_own_ticks)
     proved require kept_own_ticks
+
+    same_payments = ballots.all_changes(before.ballots, ((vote_id, _), was, now) => {
+      before.votes.get(vote_id)?.status is some(:open)
+        or was.map(row => unsealed(row).paid) == now.map(row => unsealed(row).paid)
+    })
+
+    tx.guard_rule("what I paid never changes once the vote is counted", same_payments)
   }
 
   // These say how the rows agree with one another. A release also tests them on the saved rows.
@@ -66,6 +73,9 @@ pub State is saved_state.Stored {
     is_ticked = all_ballots_obey(before, after, pays_only_for_own_winner)
     checks.guard_rule("I only pay for an outing that I ticked, and that won", is_ticked)
 
+    is_returned = all_ballots_obey(before, after, is_refunded_if_canceled)
+    checks.guard_rule("canceling an outing returns exactly what I paid", is_returned)
+
     earned_adds_up = ballots.totals_match(
       before.ballots,
       key: row => row.owner,
@@ -79,12 +89,12 @@ pub State is saved_state.Stored {
     spent_adds_up = ballots.totals_match(
       before.ballots,
       key: row => row.owner,
-      amount: row => unsealed(row).paid,
+      amount: row => unsealed(row).paid - unsealed(row).returned,
       totals: accounts,
       totals_before: before.accounts,
       total: row => unsealed(row).spent,
     )
-    checks.guard_rule("I've spent just what I paid for outings", spent_adds_up)
+    checks.guard_rule("I've spent just what I paid and didn't get back", spent_adds_up)
   }
 }
 
@@ -94,6 +104,10 @@ fn gains_the_grant(ballot: Ballot, status: Status) -> Bool {
 
 fn pays_only_for_own_winner(ballot: Ballot, status: Status) -> Bool {
   ballot.paid == 0 or (status.winner() is some(winner) and ballot.ticks.has(winner))
+}
+
+fn is_refunded_if_canceled(ballot: Ballot, status: Status) -> Bool {
+  ballot.returned == if status is :canceled(_, _) { ballot.paid } else { 0 }
 }
 
 // A rule about a ballot and its vote's status can be broken by a change to either of them.

@@ -31,6 +31,24 @@ fn settle(edit db: State, key: (Text, Text), decision: Decision?) {
   save(edit db, key, ballot, account)
 }
 
+// Cancels the outing that a vote chose. Its supporters get back what they paid, and everyone keeps
+// what they earned.
+pub fn cancel(edit db: State, tx: Tx, vote_id: Str) {
+  vote = db.votes.get(vote_id) else panic("a vote is never removed")
+  :chosen(winner) = vote.status else panic("an outing is only canceled once")
+
+  for key in db.ballots.keys_in(:under(vote_id)) { refund(edit db, key) }
+
+  db.votes.put(vote_id, Vote { ..vote, status: :canceled(winner, tx.now) })
+}
+
+fn refund(edit db: State, key: (Text, Text)) {
+  ballot = ballot_at(db, key)
+  Account { earned, spent, held } = account_of(db, key.1)
+  account = Account { earned, spent: spent - ballot.paid, held: held + ballot.paid }
+  save(edit db, key, Ballot { ..ballot, returned: ballot.paid }, account)
+}
+
 fn ballot_at(db: State, key: (Text, Text)) -> Ballot {
   unsealed(db.ballots.get(key) else panic("the key was just listed"))
 }

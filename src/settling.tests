@@ -106,3 +106,44 @@ test "a vote that's called off is never counted, and a member can't close one" w
     expect shown(ann, vote.id).status is :called_off and balance(ann).earned == 0
   })
 }
+
+// ## Canceling
+
+pub fn cancel_outing(committee: TestClient, vote: ShownVote) {
+  committee.send(Server.votes.cancel_outing(Seen.of(vote)))
+}
+
+test "canceling returns what each supporter paid, however unequal and however late" with scenarios {
+  play(() => {
+    (admin, ann, bo, cy) = (signed_in("admin"), joined("ann"), joined("bo"), joined("cy"))
+    _ = hold_vote(admin, [copy ann, copy bo], [copy cy])
+
+    // Bo pays all of his 100, and Cy all of her 200.
+    museum = hold_vote(admin, [copy ann], [copy bo, copy cy])
+    _ = hold_vote(admin, [copy ann, copy cy], [])
+    expect [balance(ann).held, balance(bo).held, balance(cy).held] == [100, 0, 0]
+
+    wait(20 * 24h)
+    cancel_outing(admin, museum)
+    expect balance(ann) == Balance { earned: 300, spent: 200, held: 100 }
+    expect balance(bo) == Balance { earned: 200, spent: 100, held: 100 }
+    expect balance(cy) == Balance { earned: 300, spent: 100, held: 200 }
+  })
+}
+
+test "only the committee cancels, only a chosen outing, and only once" with scenarios {
+  play(() => {
+    (admin, ann) = (signed_in("admin"), joined("ann"))
+    vote = hold_vote(admin, [copy ann], [])
+    expect cancel_outing(ann, vote) fails e and e.kind is :forbidden
+    cancel_outing(admin, vote)
+    expect cancel_outing(admin, vote) fails e
+      and e.message == "That outing has already been canceled."
+    expect balance(ann) == Balance { earned: 100, spent: 0, held: 100 }
+
+    // The garden never had its turn, so it's still first in line for a tie.
+    next = open_vote(admin)
+    expect titles(next) == ["Garden", "Museum"]
+    expect cancel_outing(admin, next) fails e and e.message == "That vote hasn't chosen an outing."
+  })
+}

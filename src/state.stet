@@ -43,10 +43,11 @@ pub VoteIndexes is store.Indexes<Text, Vote> {
   }
 }
 
-// One member's part in one vote. `earned` and `paid` are 0 until it's counted.
-pub data Ballot { ticks: List<Text>, earned: Credits = 0, paid: Credits = 0 }
+// One member's part in one vote. `earned` and `paid` are 0 until it's counted, and `returned` is 0
+// unless the outing is canceled.
+pub data Ballot { ticks: List<Text>, earned: Credits = 0, paid: Credits = 0, returned: Credits = 0 }
 
-// What a member's ballots add up to. Credits are never negative.
+// What a member's ballots add up to. What was returned doesn't count as spent.
 pub data Account { earned: Credits = 0, spent: Credits = 0, held: Credits = 0 }
   where earned == spent + held
 

@@ -137,3 +137,26 @@ test "nobody can give, take or edit credits" {
   expect not is_allowed("bo", :admin, counted, db => put_account(edit db, "ann", 100, 40))
   expect not is_allowed("bo", :admin, counted, db => db.accounts.remove("ann"))
 }
+
+// Ann has paid 60 for the zoo. Returns whether the vote may then be left like this.
+fn may_amend(status: Status, paid: Credits, returned: Credits) -> Bool {
+  var chosen = state_with(:chosen("zoo"))
+  put_ballot(edit chosen, "ann", Ballot { ticks: ["zoo"], earned: 100, paid: 60 })
+  put_account(edit chosen, "ann", 100, 60)
+  is_allowed("bo", :committee, chosen, db => {
+    db.votes.put("may", vote_with(status))
+    put_ballot(edit db, "ann", Ballot { ticks: ["zoo"], earned: 100, paid, returned })
+    put_account(edit db, "ann", 100, paid - returned)
+  })
+}
+
+test "canceling an outing returns exactly what I paid" {
+  expect may_amend(:canceled("zoo", deadline), 60, 60)
+  expect not may_amend(:canceled("zoo", deadline), 60, each(0, 59))
+  expect not may_amend(:chosen("zoo"), 60, 60)
+}
+
+test "what I paid never changes once the vote is counted" {
+  expect not may_amend(:chosen("zoo"), 70, 0)
+  expect not may_amend(:canceled("zoo", deadline), 10, 10)
+}

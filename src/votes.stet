@@ -68,6 +68,7 @@ export mutation reschedule(
 ) -> Schedule {
   vote = db.vote(id)
   schedule = change.over(vote.schedule)
+  if vote.status is :canceled(_, _) { fail calls.invalid("That outing has been canceled.") }
   if vote.status is not :chosen(_) or schedule.closes_at != vote.schedule.closes_at {
     vote.check_open(tx.now)
     check_closing_time(schedule, tx.now)
@@ -113,4 +114,17 @@ export mutation call_off(_: Staff, edit db: State, edit tx: Tx, seen: Seen<Shown
   vote.check_open(tx.now)
   seen.check_unchanged(ShownVote(id, vote))
   db.votes.put(id, Vote { ..vote, status: :called_off })
+}
+
+// An outing can still be canceled after its day, since bad weather may only be recorded later.
+export mutation cancel_outing(_: Staff, edit db: State, edit tx: Tx, seen: Seen<ShownVote>) {
+  id = seen.value.id
+  vote = db.vote(id)
+  match vote.status {
+    :chosen(_) => seen.check_unchanged(ShownVote(id, vote))
+    :canceled(_, _) => fail calls.invalid("That outing has already been canceled.")
+    :open | :called_off | :no_winner => fail calls.invalid("That vote hasn't chosen an outing.")
+  }
+
+  settling.cancel(edit db, tx, id)
 }
