@@ -16,7 +16,8 @@ pub fn own<T>(user: User, stored: Private<T>) -> read T? {
 
 // Returns none if the user hasn't taken part in that vote.
 pub fn own_ballot(db: State, user: User, vote_id: Str) -> Ballot? {
-  own(user, try db.ballots.get((vote_id, user.id)))
+  stored = try db.ballots.get((vote_id, user.id))
+  own(user, stored) else panic("a ballot is saved under its owner's id")
 }
 
 pub fn own_account(db: State, user: User) -> Account {

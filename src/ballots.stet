@@ -27,10 +27,10 @@ export mutation set_tick(
   vote.check_open(tx.now)
   if not vote.offers(outing_id) { fail calls.invalid("That outing isn't on this ballot.") }
 
-  var ticks = access.own_ballot(db, user, vote_id)?.ticks else []
-  ticks.retain(id => id != outing_id)
-  if is_ticked { ticks.push(outing_id) }
-  db.ballots.put((vote_id, tx.user_id), Private(tx.user_id, Ballot { ticks }))
+  var ballot = access.own_ballot(db, user, vote_id) else Ballot { ticks: [] }
+  ballot.ticks.retain(id => id != outing_id)
+  if is_ticked { ballot.ticks.push(outing_id) }
+  db.ballots.put((vote_id, user.id), Private(user.id, ballot))
 }
 
 // Someone who'd enjoy none of the outings still counts as a voter, and gains credits. If they've

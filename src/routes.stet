@@ -31,7 +31,7 @@ pub fn add(edit router: backend.Router) {
   votes.add_routes(edit router)
   backend.add_sign_out(edit router, database)
   router.background(
-    () => jobs.when_due(database, db => db.votes.times(it => it.closes), settling.close)
+    () => jobs.when_due(database, db => db.votes.times(it => it.closes), settling.close_when_due)
   )
   router.background(() => account_mail.send_codes(database))
   router.background(() => account_mail.send_links(database))

@@ -15,10 +15,14 @@ pub State is saved_state.Stored {
     is_committee = tx.role >= Role.committee.rank()
 
     only_own_name = names.all_changes(before.names, (member_id, _, _) => member_id == tx.user_id)
-    tx.guard_rule("only the committee sets someone else's name", only_own_name or is_committee)
+    kept_names =
+      tx.keeps_rule("only the committee sets someone else's name", only_own_name or is_committee)
+    proved require kept_names
 
     same_outings = outings.all_changes(before.outings, (_, _, _) => false)
-    tx.guard_rule("only the committee changes the list of outings", same_outings or is_committee)
+    kept_outings =
+      tx.keeps_rule("only the committee changes the list of outings", same_outings or is_committee)
+    proved require kept_outings
 
     only_closes_due = votes.all_changes(before.votes, (_, was, now) => {
       was is some(due)
@@ -27,7 +31,11 @@ pub State is saved_state.Stored {
         and now?.status.is_counted() == true
     })
 
-    tx.guard_rule("only the committee runs a vote, until it's due", only_closes_due or is_committee)
+    kept_votes = tx.keeps_rule(
+      "only the committee runs a vote, until it's due",
+      only_closes_due or is_committee,
+    )
+    proved require kept_votes
 
     is_final = votes.all_changes(before.votes, (_, was, now) => may_follow(was, now))
     kept_final = tx.keeps_rule("a ballot's outings and its result are final", is_final)
@@ -36,12 +44,8 @@ pub State is saved_state.Stored {
     only_own_ticks = ballots.all_changes(before.ballots, ((vote_id, member_id), was, now) => {
       ballot = now else return false
       is_voting = member_id == tx.user_id and before.is_open_at(vote_id, tx.now)
-      has_same_ticks = was is some(earlier) and unsealed(earlier).ticks == unsealed(ballot).ticks
-      if is_voting {
-        ballot.owner == member_id
-      } else {
-        has_same_ticks and was?.owner == ballot.owner
-      }
+      (is_voting and ballot.owner == member_id)
+        or (was is some(earlier) and have_same_ticks(earlier, ballot))
     })
 
     kept_own_ticks =
@@ -53,7 +57,13 @@ pub State is saved_state.Stored {
         or was.map(row => unsealed(row).paid) == now.map(row => unsealed(row).paid)
     })
 
-    tx.guard_rule("what I paid never changes once the vote is counted", same_payments)
+    kept_payments =
+      tx.keeps_rule("what I paid never changes once the vote is counted", same_payments)
+    proved require kept_payments
+
+    if not tx.skips_proof {
+      proved require if before.is_sound() { after.is_sound() }
+    }
   }
 
   // These say how the rows agree with one another. A release also tests them on the saved rows.
@@ -65,7 +75,8 @@ pub State is saved_state.Stored {
       vote => vote.status is :open,
       is_open => not is_open or votes.count_by(it => it.status, open_key) <= 1,
     )
-    checks.guard_rule("only one vote is open at a time", is_only_one)
+    kept_only_one = checks.keeps_rule("only one vote is open at a time", is_only_one)
+    proved require kept_only_one
 
     is_equal = all_ballots_obey(before, after, gains_the_grant)
     checks.guard_rule("every voter gains the same credits when a vote is counted", is_equal)
@@ -98,6 +109,23 @@ pub State is saved_state.Stored {
   }
 }
 
+// Every ballot is its voter's, and follows the three rules below.
+pub spec fn State.is_sound(self) -> Bool {
+  every key: BallotKey {
+    if @ballots.row(key) is some(row) {
+      row.owner == key.1 and @votes.row(key.0) is some(vote) and fits(unsealed(row), vote.status)
+    }
+  }
+}
+
+pub proof fn new_state_is_sound() { claim State {}.is_sound() }
+
+pub spec fn fits(ballot: Ballot, status: Status) -> Bool {
+  gains_the_grant(ballot, status)
+    and pays_only_for_own_winner(ballot, status)
+    and is_refunded_if_canceled(ballot, status)
+}
+
 fn gains_the_grant(ballot: Ballot, status: Status) -> Bool {
   ballot.earned == if status.is_counted() { grant } else { 0 }
 }
@@ -121,6 +149,10 @@ fn all_ballots_obey(before: State, after: State, rule: fn(Ballot, Status) -> Boo
     was?.status == vote.status
       or after.ballots.all().under(id).values().all(row => rule(unsealed(row), vote.status))
   })
+}
+
+fn have_same_ticks(a: Private<Ballot>, b: Private<Ballot>) -> Bool {
+  a.owner == b.owner and unsealed(a).ticks == unsealed(b).ticks
 }
 
 fn State.is_open_at(self, vote_id: Str, now: Moment) -> Bool {

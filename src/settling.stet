@@ -1,29 +1,56 @@
 // The only code that moves credits. It reads everyone's ballots and accounts, so it returns
-// nothing.
+// nothing. settling_claims.stet spells out what it promises each member.
+part settling_claims
+
 import server/backend { Tx }
 import server/private_rows { Private }
 import ../share/count { Decision, Voter, grant }
-import ./state { Account, Ballot, State, Vote, unsealed }
+import ./state { Account, Ballot, BallotKey, State, unsealed }
+
+// The server runs this for each open vote whose time has come.
+pub fn close_when_due(edit db: State, edit tx: Tx, vote_id: Str) {
+  if db.votes.get(vote_id) is some(vote) and vote.schedule.closes_at <= tx.now {
+    close(edit db, tx, vote_id)
+  }
+}
 
 // Counts a vote that's open. Every voter gains the grant, and the winner's supporters pay for it.
-pub fn close(edit db: State, edit tx: Tx, vote_id: Str) {
+pub fn close(edit db: State, tx: Tx, vote_id: Str) {
+  spec voters = (old db).ballots.keys_in(:under(vote_id))
+  claim every key in voters {
+    is_settled(old db, db, key, db.votes.row(vote_id)?.status.winner())
+  }
+
+  claim leaves_the_rest(old db, db, vote_id, voters)
+
   var vote = db.votes.get(vote_id) else panic("a vote is never removed")
   if vote.status is not :open { panic("a vote is only counted once") }
 
   keys = db.ballots.keys_in(:under(vote_id))
   decision = count.decide(vote.choices.map(it => Text(it.id)), keys.map(key => voter_at(db, key)))
-  for key in keys { settle(edit db, key, decision) }
+  for done, key in keys {
+    invariant every i in 0..done { is_settled(old db, db, keys[i], decision?.winner) }
+    invariant leaves_the_rest(old db, db, vote_id, keys[..done])
+
+    prove key.0 == vote_id and every i in 0..done { keys[i].0 == vote_id and keys[i].1 != key.1 }
+    prove not keys[..done].has(key)
+    prove identical(db.ballots.row(key), (old db).ballots.row(key))
+    prove identical(db.accounts.row(key.1), (old db).accounts.row(key.1))
+    settle(edit db, key, decision)
+  }
 
   vote.status = if decision is some(it) { :chosen(it.winner) } else { :no_winner }
   vote.schedule.closes_at = tx.now
   db.votes.put(vote_id, vote)
 }
 
-fn voter_at(db: State, key: (Text, Text)) -> Voter {
+fn voter_at(db: State, key: BallotKey) -> Voter {
   Voter { ticks: ballot_at(db, key).ticks, credits: account_of(db, key.1).held + grant }
 }
 
-fn settle(edit db: State, key: (Text, Text), decision: Decision?) {
+fn settle(edit db: State, key: BallotKey, decision: Decision?) {
+  claim is_settled(old db, db, key, decision?.winner) and changes_only(old db, db, key)
+
   paid = decision?.payment(voter_at(db, key)) else 0
   Account { earned, spent, held } = account_of(db, key.1)
   ballot = Ballot { ..ballot_at(db, key), earned: grant, paid }
@@ -34,31 +61,49 @@ fn settle(edit db: State, key: (Text, Text), decision: Decision?) {
 // Cancels the outing that a vote chose. Its supporters get back what they paid, and everyone keeps
 // what they earned.
 pub fn cancel(edit db: State, tx: Tx, vote_id: Str) {
-  vote = db.votes.get(vote_id) else panic("a vote is never removed")
-  :chosen(winner) = vote.status else panic("an outing is only canceled once")
+  spec voters = (old db).ballots.keys_in(:under(vote_id))
+  claim every key in voters { is_refunded(old db, db, key) }
+  claim leaves_the_rest(old db, db, vote_id, voters)
 
-  for key in db.ballots.keys_in(:under(vote_id)) { refund(edit db, key) }
+  var vote = db.votes.get(vote_id) else panic("a vote is never removed")
+  :chosen(winner) = copy vote.status else panic("an outing is only canceled once")
 
-  db.votes.put(vote_id, Vote { ..vote, status: :canceled(winner, tx.now) })
+  keys = db.ballots.keys_in(:under(vote_id))
+  for done, key in keys {
+    invariant every i in 0..done { is_refunded(old db, db, keys[i]) }
+    invariant leaves_the_rest(old db, db, vote_id, keys[..done])
+
+    prove key.0 == vote_id and every i in 0..done { keys[i].0 == vote_id and keys[i].1 != key.1 }
+    prove not keys[..done].has(key)
+    prove identical(db.ballots.row(key), (old db).ballots.row(key))
+    prove identical(db.accounts.row(key.1), (old db).accounts.row(key.1))
+    refund(edit db, key)
+  }
+
+  vote.status = :canceled(winner, tx.now)
+  db.votes.put(vote_id, vote)
 }
 
-fn refund(edit db: State, key: (Text, Text)) {
+fn refund(edit db: State, key: BallotKey) {
+  claim is_refunded(old db, db, key) and changes_only(old db, db, key)
+
   ballot = ballot_at(db, key)
   Account { earned, spent, held } = account_of(db, key.1)
   account = Account { earned, spent: spent - ballot.paid, held: held + ballot.paid }
   save(edit db, key, Ballot { ..ballot, returned: ballot.paid }, account)
 }
 
-fn ballot_at(db: State, key: (Text, Text)) -> Ballot {
-  unsealed(db.ballots.get(key) else panic("the key was just listed"))
+fn row_at(db: State, key: BallotKey) -> Private<Ballot> {
+  db.ballots.get(key) else panic("the key was just listed")
 }
+
+fn ballot_at(db: State, key: BallotKey) -> Ballot { unsealed(row_at(db, key)) }
 
 fn account_of(db: State, member_id: Str) -> Account {
   unsealed(db.accounts.get(member_id) else return Account {})
 }
 
-fn save(edit db: State, key: (Text, Text), ballot: Ballot, account: Account) {
-  member_id = key.1
-  db.ballots.put(key, Private(member_id, ballot))
-  db.accounts.put(member_id, Private(member_id, account))
+fn save(edit db: State, key: BallotKey, ballot: Ballot, account: Account) {
+  db.ballots.put(key, Private(row_at(db, key).owner, ballot))
+  db.accounts.put(key.1, Private(key.1, account))
 }

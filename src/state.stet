@@ -43,6 +43,9 @@ pub VoteIndexes is store.Indexes<Text, Vote> {
   }
 }
 
+// The vote's id and the member's, so that one vote's ballots are next to each other.
+pub type BallotKey = (Text, Text)
+
 // One member's part in one vote. `earned` and `paid` are 0 until it's counted, and `returned` is 0
 // unless the outing is canceled.
 pub data Ballot { ticks: List<Text>, earned: Credits = 0, paid: Credits = 0, returned: Credits = 0 }
@@ -61,8 +64,8 @@ pub type State {
   // By id, which puts them in the order that they opened.
   pub votes: store.Table<Text, Vote, store.InMemory, VoteIndexes> = store.Table(),
 
-  // By vote and member. Each belongs to its member.
-  pub ballots: store.Table<(Text, Text), Private<Ballot>> = store.Table(),
+  // Each belongs to its voter.
+  pub ballots: store.Table<BallotKey, Private<Ballot>> = store.Table(),
 
   // By member. There's none until their first vote has been counted.
   pub accounts: store.Table<Text, Private<Account>> = store.Table(),

@@ -104,7 +104,7 @@ export mutation close_now(_: Staff, edit db: State, edit tx: Tx, seen: Seen<Show
   vote = db.vote(id)
   vote.check_open(tx.now)
   seen.check_unchanged(ShownVote(id, vote))
-  settling.close(edit db, edit tx, id)
+  settling.close(edit db, tx, id)
 }
 
 // This is for a vote that was opened by mistake. Its ballots are never counted.

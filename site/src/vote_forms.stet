@@ -20,6 +20,7 @@ pub view NewVoteForm(listed: List<Outing>) {
     return
   }
 
+  // allow(unchecked-edit): the dates are only suggestions, and the form replaces nothing.
   <form on.submit={_ = await Server.votes.open(form)}>
     <fieldset name="outing_ids" class="cards">
       <legend>

@@ -1,0 +1,51 @@
+// What closing a vote and canceling an outing do to each member. Only proofs use these.
+part of settling
+
+// The voter gains the grant. They pay nothing unless they ticked the winner, and their account is
+// charged just what their ballot says that they paid.
+spec fn is_settled(before: State, after: State, key: BallotKey, winner: Text?) -> Bool {
+  was = before.ballots.row(key) else return false
+  now = after.ballots.row(key) else return false
+  paid = unsealed(now).paid
+  now.owner == was.owner
+    and unsealed(now) == Ballot { ..unsealed(was), earned: grant, paid }
+    and (paid == 0 or (winner is some(id) and unsealed(was).ticks.has(id)))
+    and earned_by(after, key.1) == earned_by(before, key.1) + grant
+    and held_by(after, key.1) == held_by(before, key.1) + grant - paid
+}
+
+// The voter gets back what they paid, and keeps what they earned.
+spec fn is_refunded(before: State, after: State, key: BallotKey) -> Bool {
+  was = before.ballots.row(key) else return false
+  now = after.ballots.row(key) else return false
+  paid = unsealed(was).paid
+  now.owner == was.owner
+    and unsealed(now) == Ballot { ..unsealed(was), returned: paid }
+    and earned_by(after, key.1) == earned_by(before, key.1)
+    and held_by(after, key.1) == held_by(before, key.1) + paid
+}
+
+// Only the ballots at `keys` and their voters' accounts have changed.
+spec fn leaves_the_rest(before: State, after: State, vote_id: Str, keys: [BallotKey]) -> Bool {
+  same_ballots = every key: BallotKey {
+    keys.has(key) or identical(after.ballots.row(key), before.ballots.row(key))
+  }
+
+  same_ballots and every member_id: Text {
+    keys.has((vote_id, member_id))
+      or identical(after.accounts.row(member_id), before.accounts.row(member_id))
+  }
+}
+
+spec fn changes_only(before: State, after: State, key: BallotKey) -> Bool {
+  after.ballots.differs_only_at(before.ballots, key)
+    and after.accounts.differs_only_at(before.accounts, key.1)
+}
+
+spec fn earned_by(db: State, member_id: Str) -> Int {
+  if db.accounts.row(member_id) is some(row) { unsealed(row).earned } else { 0 }
+}
+
+spec fn held_by(db: State, member_id: Str) -> Int {
+  if db.accounts.row(member_id) is some(row) { unsealed(row).held } else { 0 }
+}
