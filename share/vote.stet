@@ -23,3 +23,8 @@ pub fn Status.winner(self) -> Text? {
 }
 
 pub fn Status.is_counted(self) -> Bool { self is not :open and self is not :called_off }
+
+pub fn Status.winner_among(self, choices: [Choice]) -> Choice? {
+  winner = try @winner()
+  choices.first_where(choice => choice.id == winner)
+}

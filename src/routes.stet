@@ -9,6 +9,7 @@ import ./credits
 import ./outings
 import ./people
 import ./reset
+import ./results
 import ./settling
 import ./state { database }
 import ./votes
@@ -28,6 +29,7 @@ pub fn add(edit router: backend.Router) {
   outings.add_routes(edit router)
   people.add_routes(edit router)
   reset.add_routes(edit router)
+  results.add_routes(edit router)
   votes.add_routes(edit router)
   backend.add_sign_out(edit router, database)
   router.background(

@@ -25,8 +25,7 @@ pub fn hold_vote(
 }
 
 pub fn winning_title(vote: ShownVote) -> Text? {
-  winner = try vote.status.winner()
-  Text((try vote.choices.first_where(it => it.id == winner)).details.title)
+  Text((try vote.status.winner_among(vote.choices)).details.title)
 }
 
 pub fn balance(member: TestClient) -> Balance { member.send(Server.credits.balance()) }

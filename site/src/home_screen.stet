@@ -1,37 +1,58 @@
-// The first screen that a member sees.
+// The first screen that a member sees. It has the ballot if a vote is open, and the latest results.
 import locale
 import ../../src/ballots { OwnBallot }
+import ../../src/results { Result }
 import ./ballot { BallotPaper, Turnout }
 import ./dates { day_and_time }
 import ./layout { MemberLayout }
+import ./result_card { ResultCard }
 
 view Home() at "/" in MemberLayout {
   live current = await Server.ballots.current()
+  live news = await Server.results.news()
 
-  if @current is some(ballot) {
-    <OpenVote ballot={ballot} key={ballot.vote.id}/>
-  } else {
-    <h1>"There's no vote open just now"</h1>
-  }
-}
-
-view OpenVote(ballot: OwnBallot) {
-  live schedule = ballot.vote.schedule
-
-  <hgroup>
-    <h1>"Where shall we go in {locale.moment_date(@schedule.leaves_at, :month)}?"</h1>
-    <p>"Tick every outing that you'd enjoy. Nobody else can see your ticks."</p>
-  </hgroup>
+  <Heading current={@current} has_news={not @news.is_empty()}/>
   <div class="with-aside">
-    <BallotPaper ballot={ballot}/>
+    <div class="cards">
+      if @current is some(ballot) {
+        <BallotPaper ballot={ballot} key={ballot.vote.id}/>
+        if not @news.is_empty() { <h2 class="also">"Already decided"</h2> }
+      } else if @news.is_empty() {
+        <p class="empty">"When the committee opens the first vote, its outings will be here."</p>
+      }
+      for ended in @news key ended.vote.id { <ResultCard ended={ended}/> }
+    </div>
     <aside class="stack">
-      <dl class="card stack terms">
-        <div>
-          <dt>"You can change your ticks until"</dt><dd>{day_and_time(@schedule.closes_at)}</dd>
-        </div>
-        <div><dt>"The outing leaves"</dt><dd>{day_and_time(@schedule.leaves_at)}</dd></div>
-        <div><dt>"Voted so far"</dt><dd><Turnout vote_id={ballot.vote.id}/></dd></div>
-      </dl>
+      if @current is some(ballot) { <Dates ballot={ballot}/> }
     </aside>
   </div>
+}
+
+view Heading(current: OwnBallot?, has_news: Bool) {
+  <hgroup>
+    if current is some(ballot) {
+      month = locale.moment_date(ballot.vote.schedule.leaves_at, :month)
+      <h1>"Where shall we go in {month}?"</h1>
+      <p>"Tick every outing that you'd enjoy. Nobody else can see your ticks."</p>
+    } else if has_news {
+      <h1>"How the last vote went"</h1>
+      <p>"The next ballot will be here when the committee opens it."</p>
+    } else {
+      <h1>"Welcome"</h1>
+      <p>"There's no vote open just now."</p>
+    }
+  </hgroup>
+}
+
+view Dates(ballot: OwnBallot) {
+  live schedule = ballot.vote.schedule
+
+  <dl class="card stack terms">
+    <div>
+      <dt>"You can change your ticks until"</dt>
+      <dd>{day_and_time(@schedule.closes_at)}</dd>
+    </div>
+    <div><dt>"The outing leaves"</dt><dd>{day_and_time(@schedule.leaves_at)}</dd></div>
+    <div><dt>"Voted so far"</dt><dd><Turnout vote_id={ballot.vote.id}/></dd></div>
+  </dl>
 }

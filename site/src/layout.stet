@@ -37,6 +37,9 @@ pub view MemberLayout(children: view()) in Layout {
       <a class="brand" href="/"><Icon name={icons.bus}/>"Everyone's Turn"</a>
       <nav aria-label="Main">
         <a href="/" aria-current={current_if(0, "")}><Icon name={icons.vote}/>"Vote"</a>
+        <a href="/results" aria-current={current_if(0, "results")}>
+          <Icon name={icons.calendar_check}/>"Results"
+        </a>
         if @is_committee {
           <a href="/committee" aria-current={current_if(0, "committee")}>
             <Icon name={icons.clipboard_list}/>

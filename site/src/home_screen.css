@@ -1,0 +1,1 @@
+.also { margin-top: 1.5rem }
