@@ -1,4 +1,5 @@
 import calls { Edit, Seen }
+import test_tabs { css }
 import server/scenarios { TestClient, kill, start, wait }
 import ./account { joined, signed_in }
 import ./ballots { outing_id, tick }
@@ -144,5 +145,36 @@ test "only the committee cancels, only a chosen outing, and only once" with scen
     next = open_vote(admin)
     expect titles(next) == ["Garden", "Museum"]
     expect cancel_outing(admin, next) fails e and e.message == "That vote hasn't chosen an outing."
+  })
+}
+
+// ## Through the page
+
+test "the committee closes a vote early, moves its outing, and cancels it"
+    with scenarios, test_tabs {
+  play(() => {
+    (admin, ann) = (signed_in("admin"), joined("ann"))
+    tick(ann, open_vote(admin), "Museum")
+    tab = admin.open_tab("/committee")
+    expect tab.is_visible("1 member")
+    tab.click("Close it early")
+    tab.click("Close and count")
+    expect tab.address() == "/" and tab.texts(css(".result h3")) == ["Museum"]
+
+    tab.click("Committee")
+    expect tab.texts(css("form .badge")) == ["Hasn't had a turn yet", "Last chosen for March 2027"]
+    tab.click("Move Museum, Monday, March 15, 2027 at 9:00 AM")
+    tab.type(css("dialog input"), "2027-02-20T09:00")
+    tab.click("Save")
+    expect tab.is_visible("That time has already passed.")
+    tab.type(css("dialog input"), "2027-03-16T13:00")
+    tab.click("Save")
+    expect balance(ann).held == 0
+
+    tab.click("Cancel Museum, Tuesday, March 16, 2027 at 1:00 PM")
+    tab.set_network(each(:ok, :lost_reply(1)), optional: true)
+    tab.click("Cancel the outing")
+    wait(30s)
+    expect tab.texts(css(".chosen .badge")) == ["Canceled"] and balance(ann).held == 100
   })
 }

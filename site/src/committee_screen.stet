@@ -1,16 +1,20 @@
 // Where the committee opens a vote, and looks after the one that's open.
 import calls
+import router
 import widgets/dialog
 import ../../src/votes { ShownVote }
 import ./ballot { Turnout }
+import ./chosen_outings { ChosenOutings }
 import ./dates { day_and_time, month_of }
 import ./layout { CommitteeLayout }
 import ./outing_summary { KindPicture }
 import ./vote_forms { ChangeDates, NewVoteForm }
 import ../../src/outings
+import ../../src/results
 
 view CommitteeScreen() at "/committee" in CommitteeLayout {
   live current = await Server.votes.current()
+  live all_ended = await Server.results.list()
   live listed = await Server.outings.list()
 
   <title>"Committee"</title>
@@ -20,10 +24,24 @@ view CommitteeScreen() at "/committee" in CommitteeLayout {
     <h1>"Open the next vote"</h1>
     <NewVoteForm listed={@listed}/>
   }
+  <ChosenOutings all_ended={@all_ended}/>
 }
 
 view OpenVote(vote: ShownVote) {
   live decision = calls.deciding_on(vote)
+
+  fn close_now() {
+    is_sure = await dialog.confirm(
+      "Close the vote now?",
+      "It will be counted at once, and can't be reopened. Members who haven't voted yet will miss this month's credits.",
+      accept: "Close and count",
+      decline: "Keep it open",
+    )
+    if is_sure {
+      await Server.votes.close_now(@decision.seen)
+      router.push("/")
+    }
+  }
 
   fn call_off() {
     is_sure = await dialog.confirm(
@@ -36,7 +54,10 @@ view OpenVote(vote: ShownVote) {
     if is_sure { await Server.votes.call_off(@decision.seen) }
   }
 
-  <h1>"The vote for {month_of(vote.schedule)} is open"</h1>
+  <hgroup>
+    <h1>"The vote for {month_of(vote.schedule)} is open"</h1>
+    <p>"It closes and is counted by itself. Nobody can see which outing is ahead."</p>
+  </hgroup>
   <div class="card stack">
     <dl class="columns terms">
       <div><dt>"Voting closes"</dt><dd>{day_and_time(vote.schedule.closes_at)}</dd></div>
@@ -50,6 +71,7 @@ view OpenVote(vote: ShownVote) {
     </ul>
     <div class="row">
       <ChangeDates vote={vote}/>
+      <button on.click={await close_now()}>"Close it early"</button>
       <button class="ghost end" on.click={await call_off()}>"Call off the vote"</button>
     </div>
   </div>

@@ -1,0 +1,68 @@
+// The outings that have won, which the committee can move or cancel.
+import calls
+import widgets/dialog
+import widgets/toasts
+import ../../share/outing { Details }
+import ../../src/results { Result }
+import ../../src/votes { ShownVote }
+import ./dates { day_and_time }
+import ./outing_summary { KindPicture }
+import ./result_card { StatusBadge }
+import ./vote_forms { ChangeDates }
+
+pub view ChosenOutings(all_ended: List<Result>) {
+  if all_ended.all(ended => ended.vote.status.winner() is none) { return }
+
+  <section class="stack">
+    <h2>"Outings that were chosen"</h2>
+    <ul class="cards">
+      for ended in all_ended key ended.vote.id {
+        winner = ended.vote.status.winner_among(ended.vote.choices) else continue
+        <ChosenOuting vote={ended.vote} details={winner.details}/>
+      }
+    </ul>
+  </section>
+}
+
+view ChosenOuting(vote: ShownVote, details: Details) {
+  live decision = calls.deciding_on(vote)
+  live leaves = day_and_time(vote.schedule.leaves_at)
+
+  fn cancel() {
+    is_sure = await dialog.confirm(
+      "Cancel {details.title}?",
+      "Each member who paid for it gets those credits back. This can't be undone.",
+      accept: "Cancel the outing",
+      decline: "Keep the outing",
+      is_destructive: true,
+    )
+    if not is_sure { return }
+    await Server.votes.cancel_outing(@decision.seen)
+    toasts.show("It's canceled, and its credits have been returned.", kind: :success, duration: 10s)
+  }
+
+  <li class="card with-buttons chosen">
+    <div class="what">
+      <KindPicture kind={details.kind}/>
+      <div><h3>{details.title}</h3><p class="muted">{@leaves}</p></div>
+    </div>
+    if vote.status is :chosen(_) {
+      <div class="row">
+        <ChangeDates
+          vote={vote}
+          label="Move the outing"
+          aria-label="Move {details.title}, {@leaves}"
+        />
+        <button
+          class="ghost"
+          aria-label="Cancel {details.title}, {@leaves}"
+          on.click={await cancel()}
+        >
+          "Cancel it"
+        </button>
+      </div>
+    } else {
+      <StatusBadge status={vote.status}/>
+    }
+  </li>
+}
