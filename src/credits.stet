@@ -1,11 +1,63 @@
 // A member's own credits.
+import fields
 import server/backend { User }
 import ./access
-import ./state { State }
+import ./state { Ballot, State, Vote }
 
 pub data Balance { earned: Int, spent: Int, held: Int }
 
 export query balance(user: User, db: State) -> Balance {
   account = access.own_account(db, user)
   Balance { earned: account.earned, spent: account.spent, held: account.held }
+}
+
+// A closing or a cancellation, and the balance that it left. `title` is the winner's, or "".
+pub data Entry {
+  id: Text,
+  at: Moment,
+  title: Text,
+  gained: Int = 0,
+  paid: Int = 0,
+  returned: Int = 0,
+  balance: Int = 0,
+}
+
+pub Entry is fields.Fields
+
+// Gives everything that has changed the member's balance, oldest first.
+export query statement(user: User, db: State) -> List<Entry> {
+  var entries = List<Entry>()
+  for (id, vote) in db.votes.all().to_list() {
+    ballot = access.own_ballot(db, user, id) else continue
+    entries.append(entries_for(id, vote, ballot))
+  }
+
+  // An outing may be canceled after later votes have closed.
+  entries.sort_by(entry => entry.at)
+  var held = 0
+  for edit entry in entries {
+    held += entry.gained - entry.paid + entry.returned
+    entry.balance = held
+  }
+
+  entries
+}
+
+fn entries_for(id: Str, vote: Vote, ballot: Ballot) -> List<Entry> {
+  if not vote.status.is_counted() { return [] }
+
+  title = Text(vote.status.winner_among(vote.choices)?.details.title else "")
+  closing = Entry {
+    id,
+    at: vote.schedule.closes_at,
+    title,
+    gained: ballot.earned,
+    paid: ballot.paid,
+  }
+
+  if vote.status is :canceled(_, at) and ballot.returned > 0 {
+    [closing, Entry { id: "{id}-canceled", at, title, returned: ballot.returned }]
+  } else {
+    [closing]
+  }
 }

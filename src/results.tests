@@ -56,7 +56,9 @@ test "an open ballot gives way to the result, which stays until the outing has l
 
     wait(10 * 24h)
     _ = open_vote(admin)
-    expect ann.open_tab("/").texts(css(".result h3")) == ["Museum"]
+    later = ann.open_tab("/")
+    expect later.texts(css(".result h3")) == ["Museum"]
+    later.close()  // An open tab would run its queries again at each jump of the clock.
     wait(5 * 24h)
     expect ann.send(Server.results.news()).is_empty()
   })

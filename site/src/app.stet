@@ -5,6 +5,7 @@ import site
 import ./layout { VisitorLayout }
 import ./account_screen
 import ./committee_screen
+import ./credits_screen
 import ./home_screen
 import ./outings_screen
 import ./people_screen

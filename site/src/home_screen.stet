@@ -5,10 +5,13 @@ import ../../src/results { Result }
 import ./ballot { BallotPaper, Turnout }
 import ./dates { day_and_time }
 import ./layout { MemberLayout }
+import ./purse { Purse }
 import ./result_card { ResultCard }
+import ../../src/credits
 
 view Home() at "/" in MemberLayout {
   live current = await Server.ballots.current()
+  live balance = await Server.credits.balance()
   live news = await Server.results.news()
 
   <Heading current={@current} has_news={not @news.is_empty()}/>
@@ -23,6 +26,7 @@ view Home() at "/" in MemberLayout {
       for ended in @news key ended.vote.id { <ResultCard ended={ended}/> }
     </div>
     <aside class="stack">
+      <Purse held={@balance.held} is_vote_open={@current is not none}/>
       if @current is some(ballot) { <Dates ballot={ballot}/> }
     </aside>
   </div>

@@ -40,6 +40,9 @@ pub view MemberLayout(children: view()) in Layout {
         <a href="/results" aria-current={current_if(0, "results")}>
           <Icon name={icons.calendar_check}/>"Results"
         </a>
+        <a href="/credits" aria-current={current_if(0, "credits")}>
+          <Icon name={icons.coins}/>"Credits"
+        </a>
         if @is_committee {
           <a href="/committee" aria-current={current_if(0, "committee")}>
             <Icon name={icons.clipboard_list}/>

@@ -1,0 +1,56 @@
+import test_tabs { css }
+import server/scenarios { wait }
+import ./account { joined, signed_in }
+import ./ballots { tick }
+import ./main { play }
+import ./settling { cancel_outing, close_vote, hold_vote }
+import ./votes { open_vote }
+
+test "a newcomer has no credits, and is told how to gain some" with scenarios, test_tabs {
+  play(() => {
+    tab = joined("ann").open_tab("/")
+    expect tab.texts(css(".purse strong")) == ["0", "100"] and tab.count(css(".coin")) == 1
+    tab.click("See where they came from")
+    expect tab.texts(css(".sum dd")) == ["0", "0", "0"]
+    expect tab.has_text(css(".empty"), "You'll gain 100 credits")
+  })
+}
+
+test "the statement, the chart and the purse all follow a member's credits"
+    with scenarios, test_tabs {
+  play(() => {
+    (admin, ann, bo, cy) = (signed_in("admin"), joined("ann"), joined("bo"), joined("cy"))
+    _ = hold_vote(admin, [copy bo, copy cy], [copy ann])
+    wait(24h)
+    museum = hold_vote(admin, [copy bo, copy cy], [copy ann])
+    wait(24h)
+
+    // Ann has 100 and Bo has 200, and they split a cost of 200.
+    _ = hold_vote(admin, [copy ann, copy bo], [])
+    wait(24h)
+    cancel_outing(admin, museum)
+    wait(24h)
+
+    // Ann has 300 and Bo has 200, and they split a cost of 300.
+    _ = hold_vote(admin, [copy cy], [copy ann, copy bo])
+    tick(ann, open_vote(admin), "Garden")
+
+    tab = ann.open_tab("/")
+    expect tab.texts(css(".purse strong")) == ["150", "250"]
+    expect tab.count(css(".coin")) == 3
+    expect tab.attribute(css(".coin:nth-child(2)"), "style")?.contains("50%") == true
+
+    tab.click("Credits")
+    expect tab.texts(css(".sum dd")) == ["400", "250", "150"]
+    expect tab.texts(css(".statement tbody td")).chunks(6).map(row => row.join("|")) == [
+      "Museum won|Mar 5, 2027|+100|−150||150",
+      "Museum was canceled|Mar 4, 2027|||+200|200",
+      "Garden won|Mar 3, 2027|+100|−100||0",
+      "Museum won|Mar 2, 2027|+100|−200||0",
+      "Garden won|Mar 1, 2027|+100|||100",
+    ]
+
+    expect tab.texts(css(".bar")) == ["100", "0", "0", "200", "150"]
+    expect tab.attribute(css(".column:last-child .bar"), "style")?.contains("75%") == true
+  })
+}
