@@ -40,3 +40,20 @@ The brief leaves these open. Each says what the program does today.
 - Only one vote is open at a time.
 - The outings on a ballot never change once it's open, so a tick means what it meant when it was made.
 - A result is final. The outing can be canceled, but another never takes its place.
+
+## Other rules
+- A tick counts with the voter's whole balance, this closing's 100 included, behind every outing
+  that they ticked.
+- Shares are rounded up to a whole credit, so that supporters pay alike. An outing can so collect a
+  few credits over its cost.
+- A ballot lists the outings that have waited longest for a turn first, and a tie goes to the one
+  that's listed first. A canceled outing hasn't had its turn.
+- A vote needs at least two outings. It closes by itself at its deadline, or earlier if the committee
+  says so. Its outing has to leave after that, and within a year.
+- Unticking everything still counts as voting. If nobody ticks anything, nothing wins, and the
+  voters still gain their credits.
+- A vote that's called off is never counted, and moves no credits.
+- An outing can be canceled even after its day. Everyone keeps the credits that its vote gave them.
+- A disabled member keeps their credits, and a ballot that they've already cast still counts.
+- A suggestion is seen by its author, and by the committee with the author's name. A member can have
+  five waiting for an answer.

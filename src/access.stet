@@ -3,7 +3,7 @@
 // `Staff`.
 import server/backend { User }
 import server/private_rows { Private }
-import ./state { Account, Ballot, State }
+import ./state { Account, Ballot, Idea, State }
 
 // Returns none if the row is someone else's.
 pub fn own<T>(user: User, stored: Private<T>) -> read T? {
@@ -23,4 +23,9 @@ pub fn own_ballot(db: State, user: User, vote_id: Str) -> Ballot? {
 pub fn own_account(db: State, user: User) -> Account {
   stored = db.accounts.get(user.id) else return Account {}
   own(user, stored) else panic("an account is saved under its owner's id")
+}
+
+// Returns the ideas that the user has suggested, oldest first, with their ids.
+pub fn own_ideas(db: State, user: User) -> List<(Text, Idea)> {
+  db.ideas.all_with_key(it => it.author, user.id).to_list()
 }

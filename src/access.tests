@@ -84,6 +84,9 @@ fn set_up_users(name: Str) -> Customer {
     staff_only: [
       "/_calls/people/*",
       "/_calls/outings/*",
+      "/_calls/ideas/waiting",
+      "/_calls/ideas/accept",
+      "/_calls/ideas/decline",
       "/_calls/votes/open",
       "/_calls/votes/reschedule",
       "/_calls/votes/close_now",

@@ -6,6 +6,7 @@ import ./account
 import ./account_mail
 import ./ballots
 import ./credits
+import ./ideas
 import ./outings
 import ./people
 import ./reset
@@ -26,6 +27,7 @@ pub fn add(edit router: backend.Router) {
   account.add_routes(edit router)
   ballots.add_routes(edit router)
   credits.add_routes(edit router)
+  ideas.add_routes(edit router)
   outings.add_routes(edit router)
   people.add_routes(edit router)
   reset.add_routes(edit router)

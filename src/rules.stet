@@ -11,7 +11,7 @@ pub State is saved_state.Stored {
   // These say who may change what, and when.
   fn rules(before: State, after: State, edit tx: saved_state.Tx) {
     // A new table won't compile until it's listed here.
-    State { names, outings, votes, ballots, accounts: _ } = after
+    State { names, outings, ideas, votes, ballots, accounts: _ } = after
     is_committee = tx.role >= Role.committee.rank()
 
     only_own_name = names.all_changes(before.names, (member_id, _, _) => member_id == tx.user_id)
@@ -23,6 +23,17 @@ pub State is saved_state.Stored {
     kept_outings =
       tx.keeps_rule("only the committee changes the list of outings", same_outings or is_committee)
     proved require kept_outings
+
+    is_fair_to_ideas = ideas.all_changes(before.ideas, (_, was, now) => match (was, now) {
+      (none, some(idea)) => idea.author_id == tx.user_id and idea.answer is :waiting
+      (some(idea), some(answered)) => is_committee
+        and answered == Idea { ..idea, answer: answered.answer }
+      (_, none) => false
+    })
+
+    kept_ideas =
+      tx.keeps_rule("an idea is its author's, and only the committee answers it", is_fair_to_ideas)
+    proved require kept_ideas
 
     only_closes_due = votes.all_changes(before.votes, (_, was, now) => {
       was is some(due)

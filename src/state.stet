@@ -8,7 +8,7 @@ import server/private_rows { Private }
 import server/saved_state
 import server/store
 import ../share/count { Credits, grant }
-import ../share/outing { Details }
+import ../share/outing { Details, Title }
 import ../share/vote { Choice, Schedule, Status }
 import ./roles { Role }
 
@@ -17,6 +17,17 @@ pub type UserName = Text
   where not it.is_blank() and it.char_count() <= 100, "Enter a name of up to 100 characters."
 
 pub data Outing { details: Details }
+
+pub type Answer = waiting | listed | declined
+
+// An outing that a member has suggested.
+pub data Idea { author_id: Text, title: Title, answer: Answer = :waiting }
+
+pub data IdeaIndexes { author: store.Index<Text> }
+
+pub IdeaIndexes is store.Indexes<Text, Idea> {
+  fn add_keys(edit self, _id: Text, idea: Idea) { @author.add(idea.author_id) }
+}
 
 pub data Vote { choices: List<Choice>, schedule: Schedule, status: Status }
 
@@ -60,6 +71,7 @@ pub type State {
 
   // What the committee can put on a ballot, by id.
   pub outings: store.Table<Text, Outing> = store.Table(),
+  pub ideas: store.Table<Text, Idea, store.InMemory, IdeaIndexes> = store.Table(),
 
   // By id, which puts them in the order that they opened.
   pub votes: store.Table<Text, Vote, store.InMemory, VoteIndexes> = store.Table(),

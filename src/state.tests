@@ -41,6 +41,22 @@ test "only the committee changes the list of outings" {
   expect not is_allowed("ann", db => db.outings.put("zoo", zoo))
 }
 
+test "an idea is its author's, and only the committee answers it" {
+  idea = Idea { author_id: "ann", title: "Zoo" }
+  expect is_allowed("ann", db => db.ideas.put("1", idea))
+  expect not is_allowed("bo", :admin, db => db.ideas.put("1", idea))
+
+  var suggested = State {}
+  suggested.ideas.insert("1", idea)
+  listed = Idea { ..idea, answer: :listed }
+  expect is_allowed("bo", :committee, suggested, db => db.ideas.put("1", listed))
+  expect not is_allowed("ann", :member, suggested, db => db.ideas.put("1", listed))
+  expect not is_allowed("bo", :admin, suggested, db => db.ideas.put("1", Idea {
+    ..idea,
+    title: "Gym",
+  }))
+}
+
 test "only the committee runs a vote, until it's due" {
   closed = vote_with(:no_winner)
   expect is_allowed("", now: deadline, db => db.votes.put("may", closed))

@@ -7,6 +7,7 @@ import ./account_screen
 import ./committee_screen
 import ./credits_screen
 import ./home_screen
+import ./ideas_screen
 import ./outings_screen
 import ./people_screen
 import ./reset_screens

@@ -1,4 +1,5 @@
 // The first screen that a member sees. It has the ballot if a vote is open, and the latest results.
+import icons { Icon }
 import locale
 import ../../src/ballots { OwnBallot }
 import ../../src/results { Result }
@@ -28,6 +29,7 @@ view Home() at "/" in MemberLayout {
     <aside class="stack">
       <Purse held={@balance.held} is_vote_open={@current is not none}/>
       if @current is some(ballot) { <Dates ballot={ballot}/> }
+      <a class="button" href="/ideas"><Icon name={icons.lightbulb}/>"Suggest an outing"</a>
     </aside>
   </div>
 }

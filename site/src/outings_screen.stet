@@ -5,11 +5,14 @@ import router
 import widgets/dialog
 import ../../share/outing { Details, Kind, Walking }
 import ../../src/outings { Outing }
+import ./ideas_screen { WaitingIdeas }
 import ./layout { CommitteeLayout, Field }
 import ./outing_summary { OutingSummary }
+import ../../src/ideas
 
 view OutingsScreen() at "/committee/outings" in CommitteeLayout {
   live listed = await Server.outings.list()
+  live waiting = await Server.ideas.waiting()
 
   <title>"Possible outings"</title>
   <header>
@@ -19,6 +22,7 @@ view OutingsScreen() at "/committee/outings" in CommitteeLayout {
     </hgroup>
     <a class="button primary" href="/committee/outings/new">"Add an outing"</a>
   </header>
+  <WaitingIdeas waiting={@waiting}/>
   if @listed.is_empty() {
     <p class="empty">"The list is empty. Add a few outings, with something for every taste."</p>
   }

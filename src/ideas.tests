@@ -1,0 +1,54 @@
+import test_tabs { css }
+import server/scenarios
+import ./account { joined, signed_in }
+import ./main { play }
+import ./outings
+
+test "a member suggests outings, and reads the committee's answers" with scenarios, test_tabs {
+  play(() => {
+    (ann, bo) = (joined("ann").open_tab("/"), joined("bo"))
+    ann.click("Suggest an outing")
+    for title in ["Planetarium", "Skydiving", "Tram museum"] {
+      ann.type("Where would you like to go?", title)
+      ann.click("Send it to the committee")
+    }
+
+    office = signed_in("admin").open_tab("/committee/outings", browser: "office")
+    expect office.texts(css(".ideas small")) == ["From ann", "From ann", "From ann"]
+    office.click("Decline Skydiving")
+    office.click("Add Planetarium to the list")
+    expect office.value("Name") == "Planetarium"
+    office.click("Cancel")
+    expect office.texts(css("h3")) == ["Planetarium"] and office.count(css(".ideas li")) == 1
+
+    ann.reload()
+    expect ann.texts(css(".ideas div")) == ["Tram museum", "Skydiving", "Planetarium"]
+    expect ann.texts(css(".ideas .badge"))
+      == ["Waiting for an answer", "Not this time", "Added to the list"]
+    expect bo.send(Server.ideas.mine()).is_empty()
+  })
+}
+
+test "only the committee answers an idea, and only once" with scenarios {
+  play(() => {
+    (admin, ann) = (signed_in("admin"), joined("ann"))
+    ann.send(Server.ideas.suggest("Planetarium"))
+    id = copy ann.send(Server.ideas.mine())[0].id
+    expect ann.send(Server.ideas.accept(id)) fails e and e.kind is :forbidden
+    _ = admin.send(Server.ideas.accept(id))
+    expect admin.send(Server.ideas.accept(id)) fails e
+      and e.message.contains("already been answered")
+    expect admin.send(Server.outings.list()).size == 1
+  })
+}
+
+test "a member can have five ideas waiting, and no more" with scenarios {
+  play(() => {
+    (admin, ann) = (signed_in("admin"), joined("ann"))
+    for number in 1..=5 { ann.send(Server.ideas.suggest("Idea {number}")) }
+    expect ann.send(Server.ideas.suggest("Idea 6")) fails e
+      and e.message.contains("5 ideas waiting")
+    admin.send(Server.ideas.decline(admin.send(Server.ideas.waiting())[0].id))
+    ann.send(Server.ideas.suggest("Idea 6"))
+  })
+}
