@@ -1,6 +1,8 @@
 // Scenes run the real main on a simulated network, disk and clock.
+import test_tabs { css, open_tab }
 import server/scenarios
-import ./account { joined }  // so that stet eval has it
+import ./account { joined, signed_in }
+import ./votes { open_vote }
 
 // Starts the server and runs a scene.
 pub fn play(scene: fn()) {
@@ -13,4 +15,28 @@ pub fn play(scene: fn()) {
   ]
 
   scenarios.run(main, settings: settings, scene)
+}
+
+test "a visitor is told how it works and how to get in, and nothing more"
+    with scenarios, test_tabs {
+  play(() => {
+    _ = open_vote(signed_in("admin"))
+    tab = open_tab(each("/", "/results", "/committee"))
+    expect tab.count(css(".steps li")) == 3 and tab.is_visible("Sign in")
+    expect tab.is_visible("New here? Ask someone on the committee to invite you.")
+    expect not tab.screen().contains("Garden")
+  })
+}
+
+test "the worked example shows each month's winner and credits" with scenarios, test_tabs {
+  play(() => {
+    tab = joined("ann").open_tab("/help")
+    tab.type("Museum lovers", "4")
+
+    // The 16 gardeners spend their 1,600 each month, until the museum's 400 a month has caught up.
+    expect tab.texts(css(".score"))[..5]
+      == ["1,600 to 400", "1,600 to 800", "1,600 to 1,200", "1,600 to 1,600", "3,200 to 400"]
+    expect tab.texts(css(".year strong"))[..5] == ["Garden", "Garden", "Garden", "Museum", "Garden"]
+    expect tab.has_text(css("main [role=status]"), "gets 2 turns in the year.")
+  })
 }

@@ -43,6 +43,9 @@ pub view MemberLayout(children: view()) in Layout {
         <a href="/credits" aria-current={current_if(0, "credits")}>
           <Icon name={icons.coins}/>"Credits"
         </a>
+        <a href="/help" aria-current={current_if(0, "help")}>
+          <Icon name={icons.circle_question_mark}/>"Help"
+        </a>
         if @is_committee {
           <a href="/committee" aria-current={current_if(0, "committee")}>
             <Icon name={icons.clipboard_list}/>

@@ -1,0 +1,42 @@
+// How the vote works, for a member who wants to be sure that it's fair.
+import ../../share/count { grant }
+import ./example_year { ExampleYear }
+import ./layout { MemberLayout }
+import ./steps { Steps }
+
+view HelpScreen() at "/help" in MemberLayout {
+  <title>"How it works"</title>
+  <h1>"How it works"</h1>
+  <Steps/>
+  <ExampleYear/>
+  <h2>"Questions"</h2>
+  <div class="card">
+    <Question asked="Does ticking more outings weaken my vote?">
+      "No. All of your credits stand behind each outing that you tick, and you only pay if one of them wins."
+    </Question>
+    <Question asked="How much does the winning outing cost?">
+      "It costs {grant} credits for each member who voted, so 2,000 if there were twenty. Those who ticked it pay equal shares, rounded up. Anyone who has less than a share pays what they have, and the others make up the rest as far as they can. Nobody ever owes anything."
+    </Question>
+    <Question asked="What if I don't like any of the outings?">
+      "Press “None of these for me”. You still gain your {grant} credits. You can also "
+      <a href="/ideas">"suggest an outing"</a>
+      "."
+    </Question>
+    <Question asked="What if I miss a month?">
+      "You keep all your credits, but you don't gain any that month."
+    </Question>
+    <Question asked="What if there's a tie?">
+      "The outing that has waited longest for a turn wins. That's the one that's higher on the ballot."
+    </Question>
+    <Question asked="What if the outing is canceled?">
+      "You get back exactly the credits that you paid for it."
+    </Question>
+    <Question asked="Can the committee see my ticks?">
+      "No. The app shows them which outing won and how many members voted, just as it shows you."
+    </Question>
+  </div>
+}
+
+view Question(asked: Str, children: view()) {
+  <details name="questions"><summary>{asked}</summary><p>children()</p></details>
+}
