@@ -57,3 +57,4 @@ The brief leaves these open. Each says what the program does today.
 - A disabled member keeps their credits, and a ballot that they've already cast still counts.
 - A suggestion is seen by its author, and by the committee with the author's name. A member can have
   five waiting for an answer.
+- A member stays signed in for a year, unless they sign out or stay away for 100 days.

@@ -1,4 +1,4 @@
-import test_tabs { open_tab }
+import test_tabs { css }
 import server/scenarios { TestClient, anonymous, checkpoint }
 import ./account { mailed_code, signed_in }
 import ./main { play }
@@ -26,15 +26,21 @@ test "an admin invites someone to the committee, demotes them, and disables them
     office.click("People")
     office.type("Their name", "ann")
     office.type("Their email", "ann@example.com")
-    office.type("Their role", "committee")
+    office.type("Their role", "Committee")
     office.click("Invite")
     anonymous().send(Server.reset.set_password(mailed_code("ann", since), "a-password"))
 
     ann = signed_in("ann")
     expect ann.send(Server.people.list()).size == 2
-    office.click("Make ann@example.com member")
+    office.click("Change ann@example.com")
+    office.click("Set role to Member")
     expect ann.send(Server.people.list()) fails e and e.kind is :forbidden
-    office.click("Disable ann@example.com")
+    office.click("Change ann@example.com")
+    office.click("Disable their account")
+    expect office.texts(css("tbody td")) == [
+      "Admin", "admin@example.com", "Admin", "", "ann", "ann@example.com", "Member Disabled",
+      "Change",
+    ]
     expect ann.send(Server.people.list()) fails e and e.kind is :signed_out
   })
 }

@@ -92,6 +92,9 @@ pub const store_options: saved_state.Options = saved_state.Options {
   members: members.Options {
     token_transport: :cookie,
     names: :confirmed_emails,
+    // Members come once a month, so the usual 30 days would ask for a password at most visits.
+    lifetime: 365 * 24h,
+    idle_timeout: 100 * 24h,
     // So that an admin who leaves can be removed by another.
     top_role: Role.admin.rank(),
   },

@@ -1,15 +1,43 @@
-// A user's own account.
+// A member's own account.
+import editing { Draft }
+import widgets/toasts
 import ../../src/account
 import ./layout { Field, MemberLayout }
 
 view AccountScreen() at "/account" in MemberLayout {
-  var is_changed = false
+  live name = await Server.account.my_name()
 
   <title>"Your account"</title>
   <header>
     <h1>"Your account"</h1>
     <button on.click={Server.sign_out("/")}>"Sign out"</button>
   </header>
+  <p class="muted">
+    "If others use this computer, sign out when you're done, so that your ticks stay private."
+  </p>
+  <div class="columns"><NameForm name={@name}/><PasswordForm/></div>
+}
+
+view NameForm(name: account.UserName) {
+  var draft = Draft.of(name)
+
+  <form
+    class="card"
+    edits={edit @draft}
+    key={1}
+    on.submit={
+      await Server.account.rename(form)
+      toasts.show("Your name has been saved.", kind: :success)
+    }
+  >
+    <Field label="Your name" value={edit @draft} required autocomplete="name"/>
+    <footer><button>"Save name"</button></footer>
+  </form>
+}
+
+view PasswordForm() {
+  var is_changed = false
+
   <form
     class="card"
     on.submit={
@@ -33,9 +61,11 @@ view AccountScreen() at "/account" in MemberLayout {
       required
       autocomplete="new-password"
     />
-    <button class="primary">"Change password"</button>
-    <p role="status">
-      if @is_changed { "Your password has been changed." }
-    </p>
+    <footer>
+      <button>"Change password"</button>
+      <p role="status">
+        if @is_changed { "Your password has been changed." }
+      </p>
+    </footer>
   </form>
 }
