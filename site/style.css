@@ -19,21 +19,27 @@
 }
 
 body { background: var(--paper) }
-h1 { font-size: 2.25rem; line-height: 1.15 }
+h1 { font-size: clamp(1.8rem, 7vw, 2.4rem); line-height: 1.15; letter-spacing: -0.01em }
 h2 { font-size: 1.5rem; line-height: 1.25 }
 h3 { font-size: 1.3rem; line-height: 1.25 }
 small, .badge { font-size: 1rem }
 input[type=checkbox] { width: 1.4rem; height: 1.4rem }
+.shell form { max-width: none }
+form button, .card .row > button, .button { min-height: 2.75rem }
 .card { background: var(--card) }
-.shell > main { max-width: 70rem }
+.shell > main { max-width: 74rem }
 .brand { font-family: var(--font-heading); font-size: 1.35rem; color: var(--primary-text) }
+
+@media (width < 40rem) {
+  .card { padding: 1rem }
+  .shell > header > nav > a { font-size: 0.85rem }
+}
 
 /* A list whose items are cards. */
 .cards { display: grid; gap: 0.875rem; padding: 0; list-style: none }
 .cards > li { margin: 0 }
 
 fieldset.cards { border: 0; margin: 0 }
-fieldset.cards > legend { padding: 0; margin-bottom: 0.875rem; font-size: 1em; font-weight: 400 }
 
 /* A card that's one big checkbox. */
 label.tickable {
@@ -44,7 +50,7 @@ label.tickable {
   font-size: 1em;
   cursor: pointer;
 }
-.tickable input[type=checkbox] { flex: none; width: 2.25rem; height: 2.25rem; margin: 0 }
+.tickable input[type=checkbox] { flex: none; width: 2.25rem; height: 2.25rem; margin: 0; border-width: 2px }
 .tickable .badge { justify-self: start }
 .tickable:hover { border-color: var(--primary) }
 .tickable:has(:checked) {
@@ -60,8 +66,11 @@ label.tickable {
 /* A main column, with a narrower one beside it where there's room. */
 .with-aside { display: grid; gap: 1.5rem; align-items: start; grid-template-columns: minmax(0, 1fr) }
 @media (width >= 60rem) {
-  .with-aside { grid-template-columns: minmax(0, 1fr) 21rem }
+  .with-aside { grid-template-columns: minmax(0, 1fr) 23rem }
 }
+
+/* A data table takes its color from the card that it's in. */
+.card:has(table) { --background: var(--card) }
 
 /* Short facts, each under its label. */
 .terms dt { color: var(--muted-foreground); font-size: 1rem }

@@ -11,4 +11,17 @@
 }
 .standing p { display: flex; align-items: center; gap: 0.6rem }
 .standing :global(svg) { flex: none; width: 1.75rem; height: 1.75rem }
-.voted { background: var(--success-soft); color: var(--success) }
+
+/* On a long ballot, this stays in view as the member ticks. */
+.voted {
+  position: sticky;
+  bottom: 0.5rem;
+  min-height: 3.5rem;
+  background: var(--primary);
+  color: var(--primary-foreground);
+  box-shadow: 0 0 0 0.4rem var(--paper);
+}
+
+@media (width < 40rem) {
+  .voted { bottom: 3.9rem; min-height: 0; padding: 0.5rem 0.8rem; font-size: 1rem }
+}

@@ -13,15 +13,13 @@ import ./vote_forms { ChangeDates }
 pub view ChosenOutings(all_ended: List<Result>) {
   if all_ended.all(ended => ended.vote.status.winner() is none) { return }
 
-  <section class="stack">
-    <h2>"Outings that were chosen"</h2>
-    <ul class="cards">
-      for ended in all_ended key ended.vote.id {
-        winner = ended.vote.status.winner_among(ended.vote.choices) else continue
-        <ChosenOuting vote={ended.vote} details={winner.details}/>
-      }
-    </ul>
-  </section>
+  <h2>"Outings that were chosen"</h2>
+  <ul class="cards">
+    for ended in all_ended key ended.vote.id {
+      winner = ended.vote.status.winner_among(ended.vote.choices) else continue
+      <ChosenOuting vote={ended.vote} details={winner.details}/>
+    }
+  </ul>
 }
 
 view ChosenOuting(vote: ShownVote, details: Details) {
@@ -53,11 +51,7 @@ view ChosenOuting(vote: ShownVote, details: Details) {
           label="Move the outing"
           aria-label="Move {details.title}, {@leaves}"
         />
-        <button
-          class="ghost"
-          aria-label="Cancel {details.title}, {@leaves}"
-          on.click={await cancel()}
-        >
+        <button aria-label="Cancel {details.title}, {@leaves}" on.click={await cancel()}>
           "Cancel it"
         </button>
       </div>

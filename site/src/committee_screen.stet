@@ -21,7 +21,10 @@ view CommitteeScreen() at "/committee" in CommitteeLayout {
   if @current is some(vote) {
     <OpenVote vote={vote} key={vote.id}/>
   } else {
-    <h1>"Open the next vote"</h1>
+    <hgroup>
+      <h1>"Open the next vote"</h1>
+      <p>"Tick the outings to offer. Keep offering those that lose, so they can get their turn."</p>
+    </hgroup>
     <NewVoteForm listed={@listed}/>
   }
   <ChosenOutings all_ended={@all_ended}/>
@@ -72,7 +75,7 @@ view OpenVote(vote: ShownVote) {
     <div class="row">
       <ChangeDates vote={vote}/>
       <button on.click={await close_now()}>"Close it early"</button>
-      <button class="ghost end" on.click={await call_off()}>"Call off the vote"</button>
+      <button class="end" on.click={await call_off()}>"Call off the vote"</button>
     </div>
   </div>
 }

@@ -36,7 +36,7 @@ view BalanceChart(entries: [Entry]) {
   live tallest = max(grant, entries.map(entry => entry.balance).max() else 0)
 
   <div class="card stack" aria-hidden="true">
-    <h2>"What you had saved after each vote"</h2>
+    <h2>"Your credits over time"</h2>
     <div class="chart">
       for entry in entries key entry.id {
         <div class="column">
@@ -63,11 +63,13 @@ view Statement(entries: List<Entry>) {
   ]
   live table = data_table.table(entries.reversed(), entry => entry.id, @columns)
 
-  <h2>"Your statement"</h2>
-  <data_table.Table table={@table} label="Your statement" class="statement">
-    view cell(entry, field) { "{cell_text(entry, field)}" }
-  </data_table.Table>
-  if @table.page_count > 1 { <data_table.Footer table={@table}/> }
+  <div class="card stack">
+    <h2>"Your statement"</h2>
+    <data_table.Table table={@table} label="Your statement" class="statement">
+      view cell(entry, field) { "{cell_text(entry, field)}" }
+    </data_table.Table>
+    if @table.page_count > 1 { <data_table.Footer table={@table}/> }
+  </div>
 }
 
 fn cell_text(entry: Entry, field: Str) -> Text {

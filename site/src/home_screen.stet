@@ -20,11 +20,11 @@ view Home() at "/" in MemberLayout {
     <div class="cards">
       if @current is some(ballot) {
         <BallotPaper ballot={ballot} key={ballot.vote.id}/>
-        if not @news.is_empty() { <h2 class="also">"Already decided"</h2> }
       } else if @news.is_empty() {
         <p class="empty">"When the committee opens the first vote, its outings will be here."</p>
+      } else {
+        for ended in @news key ended.vote.id { <ResultCard ended={ended}/> }
       }
-      for ended in @news key ended.vote.id { <ResultCard ended={ended}/> }
     </div>
     <aside class="stack">
       <Purse held={@balance.held} is_vote_open={@current is not none}/>
@@ -32,6 +32,10 @@ view Home() at "/" in MemberLayout {
       <a class="button" href="/ideas"><Icon name={icons.lightbulb}/>"Suggest an outing"</a>
     </aside>
   </div>
+  if @current is not none and not @news.is_empty() {
+    <h2>"Already decided"</h2>
+    for ended in @news key ended.vote.id { <ResultCard ended={ended}/> }
+  }
 }
 
 view Heading(current: OwnBallot?, has_news: Bool) {

@@ -1,5 +1,6 @@
 .outing { display: flex; align-items: start; gap: 1.1rem; min-width: 0 }
 .words { display: grid; gap: 0.35rem; min-width: 0; overflow-wrap: anywhere; font-weight: 400 }
+.words > * { margin: 0 }
 
 .facts { display: flex; flex-wrap: wrap; gap: 0.2rem 1.1rem; color: var(--muted-foreground); font-size: 1rem }
 .facts span { display: inline-flex; align-items: center; gap: 0.35rem }

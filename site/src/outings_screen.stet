@@ -40,7 +40,6 @@ view OutingRow(outing: Outing) {
     <div class="row">
       <a class="button" href="/committee/outings/{outing.id}" aria-label="Edit {@title}">"Edit"</a>
       <button
-        class="ghost"
         aria-label="Remove {@title}"
         on.click={
           detail = "It stays on any ballot that already has it."

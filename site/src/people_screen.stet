@@ -49,10 +49,10 @@ view InviteForm(is_admin: Bool) {
       </label>
     </div>
     <footer>
-      <button class="primary">"Invite"</button>
       if is_admin {
         <p class="muted">"An admin can demote or disable any other admin, including you."</p>
       }
+      <button class="primary">"Invite"</button>
     </footer>
   </form>
 }

@@ -10,11 +10,11 @@ pub view ResultCard(ended: Result, children: view()) {
   live vote = ended.vote
   live is_canceled = @vote.status is :canceled(_, _)
 
-  <article class="card stack result" class.canceled={@is_canceled}>
-    <header class="row">
+  <div class="card stack result" class.canceled={@is_canceled}>
+    <div class="row heading">
       <h2>{month_of(@vote.schedule)}</h2>
       <StatusBadge status={@vote.status}/>
-    </header>
+    </div>
     if @vote.status.winner_among(@vote.choices) is some(winner) {
       <OutingSummary details={winner.details}>
         <p class="when">
@@ -27,7 +27,7 @@ pub view ResultCard(ended: Result, children: view()) {
     }
     <p class="own-part">{what_it_meant(@vote.status, ended.own)}</p>
     children()
-  </article>
+  </div>
 }
 
 pub view StatusBadge(status: Status) {

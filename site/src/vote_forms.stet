@@ -21,14 +21,11 @@ pub view NewVoteForm(listed: List<Outing>) {
   }
 
   // allow(unchecked-edit): the dates are only suggestions, and the form replaces nothing.
-  <form on.submit={_ = await Server.votes.open(form)}>
-    <fieldset name="outing_ids" class="cards">
-      <legend>
-        "Tick the outings to offer. Keep offering those that lose, so that they can get their turn."
-      </legend>
+  <form class="with-aside" on.submit={_ = await Server.votes.open(form)}>
+    <fieldset name="outing_ids" class="cards" aria-label="Outings to offer">
       for outing in listed { <OfferedOuting outing={outing}/> }
     </fieldset>
-    <div class="card columns">
+    <div class="card stack">
       <Field
         label="Voting closes"
         name="closes_at"
@@ -43,11 +40,9 @@ pub view NewVoteForm(listed: List<Outing>) {
         value={@leaves_at}
         required
       />
-    </div>
-    <footer>
-      <button class="primary">"Open the vote"</button>
       <p class="muted">"You can change the dates later, but not the outings."</p>
-    </footer>
+      <button class="primary">"Open the vote"</button>
+    </div>
   </form>
 }
 

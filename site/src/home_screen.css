@@ -1,1 +1,0 @@
-.also { margin-top: 1.5rem }
