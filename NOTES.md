@@ -58,3 +58,5 @@ The brief leaves these open. Each says what the program does today.
 - A suggestion is seen by its author, and by the committee with the author's name. A member can have
   five waiting for an answer.
 - A member stays signed in for a year, unless they sign out or stay away for 100 days.
+- Members are emailed when a vote opens, and when an outing is chosen, moved or canceled, unless they
+  turn that off. Everyone gets the same words.

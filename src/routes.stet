@@ -4,6 +4,7 @@ import server/http
 import server/jobs
 import ./account
 import ./account_mail
+import ./announcements
 import ./ballots
 import ./credits
 import ./ideas
@@ -11,11 +12,9 @@ import ./outings
 import ./people
 import ./reset
 import ./results
-import ./settling
 import ./state { database }
 import ./votes
 
-// To keep one user from filling the server, add `calls_per_tenant` (`stet doc OVERLOAD`).
 pub fn config() -> http.Config {
   http.Config {
     logged_params: ["id"],  // The log shows each mutation's id, so it mustn't be a secret.
@@ -25,6 +24,7 @@ pub fn config() -> http.Config {
 // A file's add_routes serves its queries and mutations.
 pub fn add(edit router: backend.Router) {
   account.add_routes(edit router)
+  announcements.add_routes(edit router)
   ballots.add_routes(edit router)
   credits.add_routes(edit router)
   ideas.add_routes(edit router)
@@ -35,8 +35,9 @@ pub fn add(edit router: backend.Router) {
   votes.add_routes(edit router)
   backend.add_sign_out(edit router, database)
   router.background(
-    () => jobs.when_due(database, db => db.votes.times(it => it.closes), settling.close_when_due)
+    () => jobs.when_due(database, db => db.votes.times(it => it.closes), votes.close_when_due)
   )
+  router.background(() => announcements.send_letters())
   router.background(() => account_mail.send_codes(database))
   router.background(() => account_mail.send_links(database))
 }

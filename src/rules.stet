@@ -11,13 +11,17 @@ pub State is saved_state.Stored {
   // These say who may change what, and when.
   fn rules(before: State, after: State, edit tx: saved_state.Tx) {
     // A new table won't compile until it's listed here.
-    State { names, outings, ideas, votes, ballots, accounts: _ } = after
+    State { names, mail_choices, outings, ideas, votes, ballots, accounts: _ } = after
     is_committee = tx.role >= Role.committee.rank()
 
     only_own_name = names.all_changes(before.names, (member_id, _, _) => member_id == tx.user_id)
     kept_names =
       tx.keeps_rule("only the committee sets someone else's name", only_own_name or is_committee)
     proved require kept_names
+
+    only_own_mail = mail_choices.all_changes(before.mail_choices, (id, _, _) => id == tx.user_id)
+    kept_mail = tx.keeps_rule("only I choose whether I get email", only_own_mail)
+    proved require kept_mail
 
     same_outings = outings.all_changes(before.outings, (_, _, _) => false)
     kept_outings =

@@ -7,13 +7,6 @@ import server/private_rows { Private }
 import ../share/count { Decision, Voter, grant }
 import ./state { Account, Ballot, BallotKey, State, unsealed }
 
-// The server runs this for each open vote whose time has come.
-pub fn close_when_due(edit db: State, edit tx: Tx, vote_id: Str) {
-  if db.votes.get(vote_id) is some(vote) and vote.schedule.closes_at <= tx.now {
-    close(edit db, tx, vote_id)
-  }
-}
-
 // Counts a vote that's open. Every voter gains the grant, and the winner's supporters pay for it.
 pub fn close(edit db: State, tx: Tx, vote_id: Str) {
   spec voters = (old db).ballots.keys_in(:under(vote_id))

@@ -69,6 +69,9 @@ pub type State {
   // By user id. Show these to others, and not email addresses.
   pub names: store.Table<Text, UserName> = store.Table(),
 
+  // By user id, for those who have said whether they want to hear of votes by email.
+  pub mail_choices: store.Table<Text, Bool> = store.Table(),
+
   // What the committee can put on a ballot, by id.
   pub outings: store.Table<Text, Outing> = store.Table(),
   pub ideas: store.Table<Text, Idea, store.InMemory, IdeaIndexes> = store.Table(),
@@ -99,6 +102,8 @@ pub const store_options: saved_state.Options = saved_state.Options {
     top_role: Role.admin.rank(),
   },
 }
+
+pub fn State.wants_mail(self, member_id: Str) -> Bool { @mail_choices.get(member_id) else true }
 
 pub fn State.vote(self, id: Str) -> Vote {
   @votes.get(id) else fail calls.not_found("There's no such vote.")

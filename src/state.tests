@@ -35,6 +35,11 @@ test "only the committee sets someone else's name" {
   expect is_allowed("bo", :committee, db => db.names.put("ann", "Ann"))
 }
 
+test "only I choose whether I get email" {
+  expect is_allowed("ann", db => db.mail_choices.put("ann", false))
+  expect not is_allowed("bo", :admin, db => db.mail_choices.put("ann", false))
+}
+
 test "only the committee changes the list of outings" {
   zoo = Outing { details: Details { title: "Zoo" } }
   expect is_allowed("ann", :committee, db => db.outings.put("zoo", zoo))

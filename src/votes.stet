@@ -2,6 +2,7 @@
 import calls { Edit, Seen }
 import server/backend { Staff, Tx, User }
 import ../share/vote { Choice, Schedule, Status }
+import ./announcements { announce }
 import ./settling
 import ./state { State, Vote }
 
@@ -38,6 +39,7 @@ export mutation open(
 
   id = tx.new_id()
   db.votes.insert(id, Vote { choices, schedule, status: :open })
+  announce(db, edit tx, id, :opened)
   id
 }
 
@@ -76,6 +78,7 @@ export mutation reschedule(
 
   check_leaving_time(schedule, tx.now)
   db.votes.put(id, Vote { ..vote, schedule })
+  if schedule != vote.schedule { announce(db, edit tx, id, :moved) }
   schedule
 }
 
@@ -105,6 +108,15 @@ export mutation close_now(_: Staff, edit db: State, edit tx: Tx, seen: Seen<Show
   vote.check_open(tx.now)
   seen.check_unchanged(ShownVote(id, vote))
   settling.close(edit db, tx, id)
+  announce(db, edit tx, id, :closed)
+}
+
+// The server runs this for each open vote whose time has come.
+pub fn close_when_due(edit db: State, edit tx: Tx, id: Str) {
+  vote = db.votes.get(id) else return
+  if tx.now < vote.schedule.closes_at { return }
+  settling.close(edit db, tx, id)
+  announce(db, edit tx, id, :closed)
 }
 
 // This is for a vote that was opened by mistake. Its ballots are never counted.
@@ -127,4 +139,5 @@ export mutation cancel_outing(_: Staff, edit db: State, edit tx: Tx, seen: Seen<
   }
 
   settling.cancel(edit db, tx, id)
+  announce(db, edit tx, id, :canceled)
 }

@@ -3,9 +3,11 @@ import editing { Draft }
 import widgets/toasts
 import ../../src/account
 import ./layout { Field, MemberLayout }
+import ../../src/announcements
 
 view AccountScreen() at "/account" in MemberLayout {
   live name = await Server.account.my_name()
+  live wants_mail = await Server.announcements.is_wanted()
 
   <title>"Your account"</title>
   <header>
@@ -16,6 +18,16 @@ view AccountScreen() at "/account" in MemberLayout {
     "If others use this computer, sign out when you're done, so that your ticks stay private."
   </p>
   <div class="columns"><NameForm name={@name}/><PasswordForm/></div>
+  <MailSwitch is_saved={@wants_mail}/>
+}
+
+view MailSwitch(is_saved: Bool) {
+  live is_on = Server.announcements.set_wanted.pending.last()?.args.is_wanted else is_saved
+
+  <label class="card tickable">
+    "Email me when a vote opens, and when an outing is chosen or changed"
+    <input type="checkbox" checked={@is_on} on.change={Server.announcements.set_wanted(checked)}/>
+  </label>
 }
 
 view NameForm(name: account.UserName) {

@@ -1,0 +1,86 @@
+// The email that tells members of a vote, since those who have stopped coming wouldn't otherwise
+// look. Everyone gets the same words, so a mail gives away nobody's ticks or credits. It has no
+// dates, since only the page knows the reader's time zone.
+import error
+import json { Json }
+import smtp
+import server/backend { Tx, User }
+import server/jobs
+import server/mail
+import ./mail_settings { Mailer }
+import ./state { State, Vote, database }
+
+pub type Event = opened | closed | moved | canceled
+
+data Letter { member_id: Text, subject: Text, text: Text }
+Letter is Json { is_saved = true }
+
+data Letters {}
+
+Letters is jobs.Queue {
+  name = "letters"
+  Value = Letter
+}
+
+export query is_wanted(user: User, db: State) -> Bool { db.wants_mail(user.id) }
+
+export mutation set_wanted(user: User, edit db: State, is_wanted: Bool) {
+  db.mail_choices.put(user.id, is_wanted)
+}
+
+// Queues the mail in the change that it's about, so that a crash can't lose one without the other.
+pub fn announce(db: State, edit tx: Tx, vote_id: Str, event: Event) {
+  (subject, text) = wording(db.votes.get(vote_id) else return, event) else return
+  for member_id in db.names.all().keys() {
+    Letters {}.add(edit tx, "everyone", Letter { member_id, subject, text })
+  }
+}
+
+// Returns the subject and the text, or none if there's nothing worth a mail.
+fn wording(vote: Vote, event: Event) -> (Text, Text)? {
+  if event is :opened {
+    outings = vote.choices.map(choice => "- {choice.details.title}").join("\n")
+    return (
+      "Where shall we go next?",
+      "A new vote is open. Tick each outing that you'd enjoy:\n\n{outings}",
+    )
+  }
+
+  title = (try vote.status.winner_among(vote.choices)).details.title
+  match event {
+    :moved => ("Our outing has a new date", "{title} has been moved. Please check the new date.")
+    :canceled => (
+      "Our outing is canceled",
+      "{title} is canceled. Any credits that you paid for it have been returned.",
+    )
+    :opened | :closed =>
+      ("Our next outing has been chosen", "{title} won the vote. See the date, and your credits.")
+  }
+}
+
+// Sends the queued mail until the server stops. account_mail logs what's wrong with the settings.
+pub fn send_letters() {
+  mailer = mail_settings.mailer() catch _ { return }
+  site_url = mail_settings.site_url() catch _ { return }
+  Letters {}.run_calls(database, :one_peer, job => send(mailer, site_url, job))
+}
+
+// Someone may have left, or asked for no more mail, since this was queued.
+fn send(mailer: Mailer, site_url: Href, job: jobs.Job<Letter>) {
+  Letter { member_id, subject, text } = job.value
+  member = database.members().get(member_id) else return
+  if member.disabled or member.invited or not database.state().wants_mail(member_id) { return }
+
+  address = smtp.Address.parse_international(member.name)
+    else fail jobs.give_up(error.other("a member's address can't be read"))
+  message = smtp.Mail {
+    sender: smtp.Mailbox { name: "Everyone's Turn", address: mailer.sender },
+    to: [smtp.Mailbox { name: "", address }],
+    subject,
+    text: "{text}\n\n{site_url}\n\nYou can turn these emails off there, under your name.\n",
+  }
+
+  with mail.Transport = mailer.relay {
+    jobs.require_sent(mail.try_send(job.idempotency_key, message))
+  }
+}

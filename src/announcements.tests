@@ -1,0 +1,55 @@
+import calls { Edit }
+import test_tabs
+import server/scenarios { Checkpoint, checkpoint, wait }
+import ./account { joined, signed_in }
+import ./ballots { tick }
+import ./main { play }
+import ./people { invited }
+import ./settling { cancel_outing, hold_vote }
+import ./votes { days_ahead, open_vote, shown }
+
+// Returns the first line of each mail that someone has been sent.
+fn mail_to(name: Str, since: Checkpoint) -> List<Text> {
+  wait(1m)
+  since.outgoing_calls("MAIL {name}@example.com").map(sent => Text(sent.body.lines()[0]))
+}
+
+test "a member hears when a vote opens or closes, and when its outing changes" with scenarios {
+  play(() => {
+    (admin, ann, _) = (signed_in("admin"), joined("ann"), joined("bo"))
+    since = checkpoint()
+    opened = open_vote(admin)
+    tick(ann, opened, "Museum")
+    wait(7 * 24h)
+    expect mail_to("bo", since).size == 2
+
+    schedule = shown(admin, opened.id).schedule
+    var later = copy schedule
+    later.leaves_at += 24h
+    _ = admin.send(Server.votes.reschedule(opened.id, Edit.of(schedule, later)))
+    wait(1m)
+    cancel_outing(admin, shown(admin, opened.id))
+    expect mail_to("bo", since) == [
+      "A new vote is open. Tick each outing that you'd enjoy:",
+      "Museum won the vote. See the date, and your credits.",
+      "Museum has been moved. Please check the new date.",
+      "Museum is canceled. Any credits that you paid for it have been returned.",
+    ]
+
+    expect mail_to("ann", since) == mail_to("bo", since)
+  })
+}
+
+test "no mail goes to a member who has turned it off, or who has left" with scenarios, test_tabs {
+  play(() => {
+    (admin, ann, (_, bo_id), cy) = (signed_in("admin"), joined("ann"), invited("bo"), joined("cy"))
+    tab = ann.open_tab("/account")
+    tab.click("Email me when a vote opens, and when an outing is chosen or changed")
+    admin.send(Server.people.set_disabled(bo_id, true))
+
+    since = checkpoint()
+    _ = hold_vote(admin, [cy], [])
+    expect mail_to("cy", since).size == 2
+    expect mail_to("ann", since).is_empty() and mail_to("bo", since).is_empty()
+  })
+}
