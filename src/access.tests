@@ -4,9 +4,10 @@ import server/two_worlds
 import ./account { joined, signed_in }
 import ./main { play }
 import ./people { invited }
-import ./settling { close_vote }
+import ./settling { cancel_outing, close_vote }
 import ./votes { open_vote }
 import ./ballots { outing_id, tick }
+import ./ideas
 
 // This fails if a user can see or change what's another's, or use what's only for staff. It finds
 // each export by itself. What every member is meant to see is listed here.
@@ -37,10 +38,10 @@ test "only staff can tell what a member's email address is" with scenarios {
 }
 
 // The winner is public, so Bo and Cy see to it that Ann's tick doesn't decide it. Once the vote is
-// counted, she holds 0 in one world and 100 in the other.
+// counted, she has paid 100 in one world and nothing in the other.
 test "nobody else can tell what I ticked or what I hold, whatever their role" with scenarios {
   set_time_limit(5m)
-  is_counted = each(false, true)
+  (is_counted, is_canceled) = each((false, false), (true, false), (true, true))
   two_worlds.run(play, worlds => {
     (admin, ann, bo, cy) = (signed_in("admin"), joined("ann"), joined("bo"), joined("cy"))
     vote = open_vote(admin)
@@ -52,7 +53,11 @@ test "nobody else can tell what I ticked or what I hold, whatever their role" wi
       () => ann.post_call(Server.ballots.set_tick(outing_id(vote, "Museum"), vote.id, true)),
     )
 
-    if is_counted { _ = close_vote(admin, vote) }
+    if is_counted {
+      chosen = close_vote(admin, vote)
+      expect cancel_outing(bo, chosen) fails e and e.kind is :forbidden
+      if is_canceled { cancel_outing(admin, chosen) }
+    }
   })
 }
 
@@ -78,6 +83,7 @@ fn set_up_users(name: Str) -> Customer {
     (invited("clerk-{name}", :committee), invited("left-{name}", :committee))
   vote = user.send(Server.votes.current()) else panic("play_with_a_vote opened one")
   tick(user, vote, "Garden")
+  for number in 1..=3 { user.send(Server.ideas.suggest("{name}'s idea {number}")) }
   Customer {
     people: [user],
     staff: [copy admin, copy clerk],  // They may see every user's data.

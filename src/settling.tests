@@ -1,10 +1,12 @@
 import calls { Edit, Seen }
+import tasks
 import test_tabs { css }
 import server/scenarios { TestClient, kill, start, wait }
 import ./account { joined, signed_in }
 import ./ballots { outing_id, tick }
 import ./credits { Balance }
 import ./main { play }
+import ./people { invited }
 import ./votes { ShownVote, days_ahead, open_vote, shown, titles }
 
 // Closes a vote, and returns it as it then is.
@@ -145,6 +147,68 @@ test "only the committee cancels, only a chosen outing, and only once" with scen
     next = open_vote(admin)
     expect titles(next) == ["Garden", "Museum"]
     expect cancel_outing(admin, next) fails e and e.message == "That vote hasn't chosen an outing."
+  })
+}
+
+// ## At the same time, and when things break
+
+test "of ticks that race with two closings, just those that were accepted count, once"
+    with scenarios {
+  play(() => {
+    (admin, (clerk, _)) = (signed_in("admin"), invited("clerk", :committee))
+    members = ["ann", "bo", "cy"].map(name => joined(name))
+    vote = open_vote(admin)
+    ticking = Server.ballots.set_tick(outing_id(vote, "Garden"), vote.id, true)
+    closing = Server.votes.close_now(Seen.of(vote))
+    simulate(only: [], () => {
+      is_accepted = tasks.map_index(5, i => match i {
+        1 => admin.post_call(closing).status() == 200
+        3 => clerk.post_call(closing).status() == 200
+        else => members[i / 2].post_call(ticking).status() == 200
+      })
+
+      expect is_accepted[1] != is_accepted[3]
+      for i, member in members {
+        credits = if is_accepted[2 * i] { 100 } else { 0 }
+        expect balance(member) == Balance { earned: credits, spent: credits, held: 0 }
+      }
+    })
+  })
+}
+
+test "a cancellation that races with another, and with a closing, refunds once" with scenarios {
+  play(() => {
+    (admin, (clerk, _), ann) = (signed_in("admin"), invited("clerk", :committee), joined("ann"))
+    first = hold_vote(admin, [copy ann], [])
+    second = open_vote(admin)
+    tick(ann, second, "Museum")
+    canceling = Server.votes.cancel_outing(Seen.of(first))
+    simulate(only: [], () => {
+      is_accepted = tasks.map_index(3, i => match i {
+        0 => admin.post_call(canceling).status() == 200
+        1 => admin.post_call(Server.votes.close_now(Seen.of(second))).status() == 200
+        else => clerk.post_call(canceling).status() == 200
+      })
+
+      expect is_accepted[1] and is_accepted[0] != is_accepted[2]
+      expect balance(ann) == Balance { earned: 200, spent: 100, held: 100 }
+      expect ann.send(Server.credits.statement()).last()?.balance == 100
+    })
+  })
+}
+
+test "a vote is counted once, even if the server crashes or its disk fails" with scenarios {
+  set_time_limit(5m)
+  play(() => {
+    (admin, ann, bo) = (signed_in("admin"), joined("ann"), joined("bo"))
+    vote = open_vote(admin)
+    tick(ann, vote, "Garden")
+    tick(bo, vote, "Museum")
+    same_call = admin.with_header("idempotency-key", "closing")
+    _ = simulate(() => same_call.post_call(Server.votes.close_now(Seen.of(vote))))
+    _ = close_vote(same_call, vote)
+    expect balance(ann) == Balance { earned: 100, spent: 100, held: 0 }
+    expect balance(bo) == Balance { earned: 100, spent: 0, held: 100 }
   })
 }
 
