@@ -1,5 +1,6 @@
 // What the server saves. rules.stet says how it may change. Rows are held in memory, and each
 // change is synced to a log on disk before the reply is sent.
+part ballot_rules
 part rules
 
 import calls
