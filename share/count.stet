@@ -49,10 +49,17 @@ fn Voter.credits_behind(self, outing_id: Str) -> Credits {
 }
 
 pub fn backing(voters: [Voter], outing_id: Str) -> Int {
+  claim result == voters.filter(voter => voter.ticks.has(outing_id)).sum(voter => voter.credits)
+
   voters.sum(voter => voter.credits_behind(outing_id))
 }
 
 fn collected(voters: [Voter], outing_id: Str, share: Int) -> Int {
+  claim if share >= 0 {
+    result
+      == voters.filter(voter => voter.ticks.has(outing_id)).sum(voter => min(share, voter.credits))
+  }
+
   voters.sum(voter => min(share, voter.credits_behind(outing_id)))
 }
 
