@@ -30,7 +30,7 @@ form button, .card .row > button, .button { min-height: 2.75rem }
 .shell > main { max-width: 74rem }
 .brand { font-family: var(--font-heading); font-size: 1.35rem; color: var(--primary-text) }
 
-@media (width < 40rem) {
+@media (width <= 48rem) {
   .card { padding: 1rem }
   .shell > header > nav > a { font-size: 0.85rem }
 }
@@ -47,6 +47,7 @@ label.tickable {
   align-items: center;
   justify-content: space-between;
   gap: 1rem;
+  max-width: none;
   font-size: 1em;
   cursor: pointer;
 }
@@ -73,6 +74,7 @@ label.tickable {
 .card:has(table) { --background: var(--card) }
 
 /* Short facts, each under its label. */
+.terms { --column-width: 15rem }
 .terms dt { color: var(--muted-foreground); font-size: 1rem }
 .terms dd { margin: 0; font-weight: 600 }
 

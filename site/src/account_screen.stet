@@ -11,14 +11,16 @@ view AccountScreen() at "/account" in MemberLayout {
 
   <title>"Your account"</title>
   <header>
-    <h1>"Your account"</h1>
-    <button on.click={Server.sign_out("/")}>"Sign out"</button>
+    <hgroup>
+      <h1>"Your account"</h1>
+      <p>"If others use this computer, sign out when you're done."</p>
+    </hgroup>
+    <button class="primary" on.click={Server.sign_out("/")}>"Sign out"</button>
   </header>
-  <p class="muted">
-    "If others use this computer, sign out when you're done, so that your ticks stay private."
-  </p>
-  <div class="columns"><NameForm name={@name}/><PasswordForm/></div>
-  <MailSwitch is_saved={@wants_mail}/>
+  <div class="columns" style.align-items="start">
+    <div class="stack"><NameForm name={@name}/><MailSwitch is_saved={@wants_mail}/></div>
+    <PasswordForm/>
+  </div>
 }
 
 view MailSwitch(is_saved: Bool) {
@@ -73,11 +75,9 @@ view PasswordForm() {
       required
       autocomplete="new-password"
     />
-    <footer>
-      <button>"Change password"</button>
-      <p role="status">
-        if @is_changed { "Your password has been changed." }
-      </p>
-    </footer>
+    <p role="status">
+      if @is_changed { "Your password has been changed." }
+    </p>
+    <footer><button>"Change password"</button></footer>
   </form>
 }

@@ -8,6 +8,7 @@ import ./dates { day_and_time }
 import ./layout { MemberLayout }
 import ./purse { Purse }
 import ./result_card { ResultCard }
+import ./steps { Steps }
 import ../../src/credits
 
 view Home() at "/" in MemberLayout {
@@ -21,7 +22,7 @@ view Home() at "/" in MemberLayout {
       if @current is some(ballot) {
         <BallotPaper ballot={ballot} key={ballot.vote.id}/>
       } else if @news.is_empty() {
-        <p class="empty">"When the committee opens the first vote, its outings will be here."</p>
+        <div class="card"><Steps/></div>
       } else {
         for ended in @news key ended.vote.id { <ResultCard ended={ended}/> }
       }
@@ -49,7 +50,7 @@ view Heading(current: OwnBallot?, has_news: Bool) {
       <p>"The next ballot will be here when the committee opens it."</p>
     } else {
       <h1>"Welcome"</h1>
-      <p>"There's no vote open just now."</p>
+      <p>"When the committee opens the first vote, its outings will be here."</p>
     }
   </hgroup>
 }

@@ -55,7 +55,7 @@ pub view MemberLayout(children: view()) in Layout {
       </nav>
       <a class="row account-link" href="/account" aria-label="Your account">
         <Avatar name={@name}/>
-        <span class="wide-only">{@name}</span>
+        <span class="name">{@name}</span>
       </a>
     </header>
     <main class="flow">children()</main>

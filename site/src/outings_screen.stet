@@ -64,7 +64,10 @@ view NewOuting() at "/committee/outings/new" in CommitteeLayout {
   var draft = Draft<Details>.blank()
 
   <title>"Add an outing"</title>
-  <h1>"Add an outing"</h1>
+  <hgroup>
+    <h1>"Add an outing"</h1>
+    <p>"Members will read this on the ballot."</p>
+  </hgroup>
   <form
     class="card"
     edits={edit @draft}

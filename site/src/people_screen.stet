@@ -48,12 +48,10 @@ view InviteForm(is_admin: Bool) {
         </select>
       </label>
     </div>
-    <footer>
-      if is_admin {
-        <p class="muted">"An admin can demote or disable any other admin, including you."</p>
-      }
-      <button class="primary">"Invite"</button>
-    </footer>
+    if is_admin {
+      <p class="muted">"An admin can demote or disable any other admin, including you."</p>
+    }
+    <footer><button class="primary">"Invite"</button></footer>
   </form>
 }
 

@@ -1,4 +1,5 @@
 .past-ballot { display: grid; gap: 0.5rem; font-size: 1rem }
+.past-ballot > * { margin: 0 }
 ul { display: flex; flex-wrap: wrap; gap: 0.5rem; padding: 0; list-style: none }
 li {
   display: flex;

@@ -22,7 +22,10 @@ view ResultsScreen() at "/results" in MemberLayout {
 
 view PastBallot(ended: Result) {
   <div class="past-ballot">
-    <p class="muted">"{ended.voters.with_noun("member", "members")} voted on:"</p>
+    <p class="muted">
+      "{ended.voters.with_noun("member", "members")} voted. "
+      if ended.own is none { "These were on the ballot:" } else { "This was your ballot:" }
+    </p>
     <ul>
       for choice in ended.vote.choices {
         is_ticked = ended.own?.ticks.has(choice.id) else false

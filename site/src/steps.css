@@ -1,6 +1,6 @@
 .steps {
   display: grid;
-  grid-template-columns: repeat(auto-fit, minmax(min(17rem, 100%), 1fr));
+  grid-template-columns: repeat(auto-fit, minmax(min(20.5rem, 100%), 1fr));
   gap: 1.5rem;
   padding: 0.5rem 0;
   list-style: none;

@@ -2,8 +2,8 @@
 import icons { Icon }
 import ../../share/count { grant }
 
-pub view Steps(...ol) {
-  <ol class="steps" ...>
+pub view Steps() {
+  <ol class="steps">
     <Step icon={icons.square_check_big} title="Tick what you'd enjoy">
       "Tick as many outings as you like. Nobody else sees your ticks."
     </Step>
