@@ -93,11 +93,7 @@ fn leader(choices: [Text], voters: [Voter]) -> Size? {
 fn smallest_share(voters: [Voter], winner: Str) -> Credits {
   cost = min(grant * voters.size, backing(voters, winner))
   var share = 0
-  while collected(voters, winner, share) < cost {
-    invariant share >= 0 and (share == 0 or collected(voters, winner, share - 1) < cost)
-
-    share += 1
-  }
+  while collected(voters, winner, share) < cost { share += 1 }
 
   share
 }

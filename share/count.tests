@@ -77,3 +77,8 @@ test "one member gets a turn against any steady majority" (others: [(Bool, Bool)
   ballots.push(["museum"])
   expect winners(ballots, 2 * ballots.size).has("museum")
 }
+
+test "a large center's vote is counted, with one supporter who has saved for ten years" {
+  voters = List.filled(499, voter(100, [])) + [voter(12_000, ["museum"])]
+  expect decide(choices, voters) == Decision { winner: "museum", share: 12_000 }
+}

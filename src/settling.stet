@@ -25,6 +25,7 @@ pub fn close(edit db: State, tx: Tx, vote_id: Str) {
     invariant every i in 0..done { is_settled(old db, db, keys[i], decision?.winner) }
     invariant leaves_the_rest(old db, db, vote_id, keys[..done])
 
+    // No voter comes twice, so this one's ballot and account are still as they were.
     prove key.0 == vote_id and every i in 0..done { keys[i].0 == vote_id and keys[i].1 != key.1 }
     prove not keys[..done].has(key)
     prove identical(db.ballots.row(key), (old db).ballots.row(key))
@@ -66,6 +67,7 @@ pub fn cancel(edit db: State, tx: Tx, vote_id: Str) {
     invariant every i in 0..done { is_refunded(old db, db, keys[i]) }
     invariant leaves_the_rest(old db, db, vote_id, keys[..done])
 
+    // No voter comes twice, so this one's ballot and account are still as they were.
     prove key.0 == vote_id and every i in 0..done { keys[i].0 == vote_id and keys[i].1 != key.1 }
     prove not keys[..done].has(key)
     prove identical(db.ballots.row(key), (old db).ballots.row(key))
