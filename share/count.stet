@@ -1,7 +1,8 @@
 // How a vote is counted. The server closes each vote with this, and the page's worked example runs
 // the same code.
 
-// What each voter gains when a vote closes.
+// What each voter gains when a vote closes. Saved ballots are checked against this, so changing it
+// after a release takes a migration.
 pub const grant = 100
 
 pub type Credits = Int where it >= 0
