@@ -1,3 +1,4 @@
+import calls { Seen }
 import test_tabs { css }
 import server/scenarios { wait }
 import ./account { joined, signed_in }
@@ -33,6 +34,11 @@ test "the statement, the chart and the purse all follow a member's credits"
 
     // Ann has 300 and Bo has 200, and they split a cost of 300.
     _ = hold_vote(admin, [copy cy], [copy ann, copy bo])
+
+    // Neither a vote that was called off nor one that's still open is in the statement.
+    mistake = open_vote(admin)
+    tick(ann, mistake, "Garden")
+    admin.send(Server.votes.call_off(Seen.of(mistake)))
     tick(ann, open_vote(admin), "Garden")
 
     tab = ann.open_tab("/")

@@ -79,3 +79,15 @@ test "a tick that arrives after the closing is refused, and the member is told"
     expect tab.has_text(own_part, "You didn't vote this time")
   })
 }
+
+test "between votes, the first screen has the last result, however old" with scenarios, test_tabs {
+  play(() => {
+    (admin, ann) = (signed_in("admin"), joined("ann"))
+    _ = hold_vote(admin, [copy ann], [])
+    cancel_outing(admin, hold_vote(admin, [], [copy ann]))
+    wait(20 * 24h)
+    tab = ann.open_tab("/")
+    expect tab.texts(css(".result h3")) == ["Museum"]
+    expect tab.texts(css(".when")) == ["Was planned for Monday, March 15, 2027 at 9:00 AM"]
+  })
+}

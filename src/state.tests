@@ -181,3 +181,9 @@ test "what I paid never changes once the vote is counted" {
   expect not may_amend(:chosen("zoo"), 70, 0)
   expect not may_amend(:canceled("zoo", deadline), 10, 10)
 }
+
+test "voting ends at the deadline, even if the vote hasn't been counted yet" {
+  vote = vote_with(:open)
+  vote.check_open(deadline - 1ms)
+  expect vote.check_open(deadline) fails e and e.message == "Voting has closed."
+}
