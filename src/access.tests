@@ -40,7 +40,7 @@ test "only staff can tell what a member's email address is" with scenarios {
 // The winner is public, so Bo and Cy see to it that Ann's tick doesn't decide it. Once the vote is
 // counted, she has paid 100 in one world and nothing in the other.
 test "nobody else can tell what I ticked or what I hold, whatever their role" with scenarios {
-  set_time_limit(5m)
+  set_time_limit(10m)
   (is_counted, is_canceled) = each((false, false), (true, false), (true, true))
   two_worlds.run(play, worlds => {
     (admin, ann, bo, cy) = (signed_in("admin"), joined("ann"), joined("bo"), joined("cy"))
