@@ -1,5 +1,6 @@
 // These tests break each rule on purpose. The mutations never do, so nothing else would notice if a
-// rule were weakened or removed.
+// rule were weakened or removed. Each names the rule that it expects to refuse a change, since
+// another might refuse it too.
 
 import ../share/outing { Details }
 
@@ -16,123 +17,124 @@ fn state_with(status: Status) -> State {
   db
 }
 
-fn is_allowed(
+// Returns the name of the first rule that the edit breaks, or none if it may be saved.
+fn broken(
   user_id: Str,
   role: Role = :member,
   before: State = state_with(:open),
   now: Moment = Moment.epoch(),
   make_edit: fn(edit State),
-) -> Bool {
+) -> Text? {
   var after = copy before, tx = saved_state.fake_tx(user_id, now, role.rank())
   make_edit(edit after)
   saved_state.run_rules(before, after, edit tx)
-  tx.broken_rule is none
+  tx.broken_rule.map(rule => Text(rule.text()))
 }
 
 test "only the committee sets someone else's name" {
-  expect is_allowed("ann", db => db.names.put("ann", "Ann"))
-  expect not is_allowed("bo", db => db.names.put("ann", "Ann"))
-  expect is_allowed("bo", :committee, db => db.names.put("ann", "Ann"))
+  rule = "only the committee sets someone else's name"
+  expect broken("ann", db => db.names.put("ann", "Ann")) is none
+  expect broken("bo", db => db.names.put("ann", "Ann")) == rule
+  expect broken("bo", :committee, db => db.names.put("ann", "Ann")) is none
 }
 
 test "only I choose whether I get email" {
-  expect is_allowed("ann", db => db.mail_choices.put("ann", false))
-  expect not is_allowed("bo", :admin, db => db.mail_choices.put("ann", false))
+  rule = "only I choose whether I get email"
+  expect broken("ann", db => db.mail_choices.put("ann", false)) is none
+  expect broken("bo", :admin, db => db.mail_choices.put("ann", false)) == rule
 }
 
 test "only the committee changes the list of outings" {
+  rule = "only the committee changes the list of outings"
   zoo = Outing { details: Details { title: "Zoo" } }
-  expect is_allowed("ann", :committee, db => db.outings.put("zoo", zoo))
-  expect not is_allowed("ann", db => db.outings.put("zoo", zoo))
+  expect broken("ann", :committee, db => db.outings.put("zoo", zoo)) is none
+  expect broken("ann", db => db.outings.put("zoo", zoo)) == rule
 }
 
 test "an idea is its author's, and only the committee answers it" {
+  rule = "an idea is its author's, and only the committee answers it"
   idea = Idea { author_id: "ann", title: "Zoo" }
-  expect is_allowed("ann", db => db.ideas.put("1", idea))
-  expect not is_allowed("bo", :admin, db => db.ideas.put("1", idea))
+  expect broken("ann", db => db.ideas.put("1", idea)) is none
+  expect broken("bo", :admin, db => db.ideas.put("1", idea)) == rule
 
   var suggested = State {}
   suggested.ideas.insert("1", idea)
-  listed = Idea { ..idea, answer: :listed }
-  expect is_allowed("bo", :committee, suggested, db => db.ideas.put("1", listed))
-  expect not is_allowed("ann", :member, suggested, db => db.ideas.put("1", listed))
-  expect not is_allowed("bo", :admin, suggested, db => db.ideas.put("1", Idea {
-    ..idea,
-    title: "Gym",
-  }))
+  (listed, reworded) = (Idea { ..idea, answer: :listed }, Idea { ..idea, title: "Gym" })
+  expect broken("bo", :committee, suggested, db => db.ideas.put("1", listed)) is none
+  expect broken("ann", :member, suggested, db => db.ideas.put("1", listed)) == rule
+  expect broken("bo", :admin, suggested, db => db.ideas.put("1", reworded)) == rule
 }
 
+// ## Votes
+
 test "only the committee runs a vote, until it's due" {
-  closed = vote_with(:no_winner)
-  expect is_allowed("", now: deadline, db => db.votes.put("may", closed))
-  expect not is_allowed("", db => db.votes.put("may", closed))
-  expect not is_allowed("", now: deadline, db => db.votes.put("may", vote_with(:called_off)))
-  expect is_allowed("ann", :committee, db => db.votes.put("may", vote_with(:called_off)))
-  expect not is_allowed("ann", db => db.votes.put("may", vote_with(:called_off)))
+  rule = "only the committee runs a vote, until it's due"
+  (closed, called_off) = (vote_with(:no_winner), vote_with(:called_off))
+  expect broken("", now: deadline, db => db.votes.put("may", closed)) is none
+  expect broken("", db => db.votes.put("may", closed)) == rule
+  expect broken("", now: deadline, db => db.votes.put("may", called_off)) == rule
+  expect broken("ann", :committee, db => db.votes.put("may", called_off)) is none
+  expect broken("ann", db => db.votes.put("may", called_off)) == rule
 }
 
 test "only one vote is open at a time" {
-  expect not is_allowed("ann", :admin, db => db.votes.put("june", vote_with(:open)))
-  expect is_allowed(
-    "ann",
-    :admin,
-    state_with(:no_winner),
-    db => db.votes.put("june", vote_with(:open)),
-  )
+  rule = "only one vote is open at a time"
+  (june, ended) = (vote_with(:open), state_with(:no_winner))
+  expect broken("ann", :admin, db => db.votes.put("june", june)) == rule
+  expect broken("ann", :admin, ended, db => db.votes.put("june", june)) is none
 }
 
 test "a ballot's outings and its result are final" {
+  rule = "a ballot's outings and its result are final"
   shorter = Vote { ..vote_with(:open), choices: [] }
-  expect not is_allowed("ann", :admin, db => db.votes.put("may", shorter))
-  expect not is_allowed("ann", :admin, db => db.votes.remove("may"))
-  expect not is_allowed("ann", :admin, db => db.votes.put("june", vote_with(:chosen("zoo"))))
+  expect broken("ann", :admin, db => db.votes.put("may", shorter)) == rule
+  expect broken("ann", :admin, db => db.votes.remove("may")) == rule
+  expect broken("ann", :admin, db => db.votes.put("june", vote_with(:chosen("zoo")))) == rule
 
-  chosen = state_with(:chosen("zoo"))
-  expect is_allowed(
-    "ann",
-    :admin,
-    chosen,
-    db => db.votes.put("may", vote_with(:canceled("zoo", deadline))),
-  )
+  (chosen, canceled) = (state_with(:chosen("zoo")), vote_with(:canceled("zoo", deadline)))
+  expect broken("ann", :admin, chosen, deadline, db => db.votes.put("may", canceled)) is none
   other = vote_with(each(Status.open, :called_off, :chosen("farm"), :canceled("farm", deadline)))
-  expect not is_allowed("ann", :admin, chosen, db => db.votes.put("may", other))
+  expect broken("ann", :admin, chosen, deadline, db => db.votes.put("may", other)) == rule
 }
+
+test "voting ends at the deadline, even if the vote hasn't been counted yet" {
+  vote = vote_with(:open)
+  vote.check_open(deadline - 1ms)
+  expect vote.check_open(deadline) fails e and e.message == "Voting has closed."
+}
+
+// ## Ballots and credits
 
 fn put_ballot(edit db: State, member_id: Str, ballot: Ballot) {
   db.ballots.put(("may", member_id), Private(member_id, ballot))
 }
 
 test "only I change my ticks, and only while voting is open" {
+  rule = "only I change my ticks, and only while voting is open"
   (zoo, farm) = (Ballot { ticks: ["zoo"] }, Ballot { ticks: ["farm"] })
   var voted = state_with(:open)
   put_ballot(edit voted, "ann", zoo)
-  expect is_allowed("ann", :member, voted, db => put_ballot(edit db, "ann", farm))
-  expect not is_allowed("bo", :admin, voted, db => put_ballot(edit db, each("ann", "cy"), farm))
-  expect not is_allowed("bo", :admin, voted, db => db.ballots.remove(("may", "ann")))
-  expect not is_allowed(
-    "bo",
-    :admin,
-    voted,
-    db => db.ballots.put(("may", "ann"), Private("bo", zoo)),
-  )
-  expect not is_allowed("ann", :member, voted, deadline, db => put_ballot(edit db, "ann", farm))
-  expect not is_allowed(
-    "ann",
-    :member,
-    state_with(:called_off),
-    db => put_ballot(edit db, "ann", zoo),
-  )
+  expect broken("ann", :member, voted, db => put_ballot(edit db, "ann", farm)) is none
+  expect broken("bo", :admin, voted, db => put_ballot(edit db, each("ann", "cy"), farm)) == rule
+  expect broken("bo", :admin, voted, db => db.ballots.remove(("may", "ann"))) == rule
+
+  as_bos = Private("bo", zoo)
+  expect broken("bo", :admin, voted, db => db.ballots.put(("may", "ann"), as_bos)) == rule
+  expect broken("ann", :member, voted, deadline, db => put_ballot(edit db, "ann", farm)) == rule
+
+  called_off = state_with(:called_off)
+  expect broken("ann", :member, called_off, db => put_ballot(edit db, "ann", zoo)) == rule
 }
 
 fn put_account(edit db: State, member_id: Str, earned: Credits, spent: Credits) {
   db.accounts.put(member_id, Private(member_id, Account { earned, spent, held: earned - spent }))
 }
 
-// Ann has ticked the zoo. Returns whether the vote may close like this, with books that add up.
-fn may_close(status: Status, earned: Credits, paid: Credits) -> Bool {
+// Ann has ticked the zoo. The vote then closes like this, with books that add up.
+fn broken_by_closing(status: Status, earned: Credits, paid: Credits) -> Text? {
   var voted = state_with(:open)
   put_ballot(edit voted, "ann", Ballot { ticks: ["zoo"] })
-  is_allowed("bo", :committee, voted, db => {
+  broken("bo", :committee, voted, db => {
     db.votes.put("may", vote_with(status))
     put_ballot(edit db, "ann", Ballot { ticks: ["zoo"], earned, paid })
     put_account(edit db, "ann", earned, paid)
@@ -140,31 +142,35 @@ fn may_close(status: Status, earned: Credits, paid: Credits) -> Bool {
 }
 
 test "every voter gains the same credits when a vote is counted" {
-  expect may_close(each(Status.no_winner, :chosen("farm")), 100, 0)
-  expect not may_close(:chosen("farm"), each(0, 99, 200), 0)
-  expect not may_close(each(Status.open, :called_off), 100, 0)
+  rule = "every voter gains the same credits when a vote is counted"
+  expect broken_by_closing(each(Status.no_winner, :chosen("farm")), 100, 0) is none
+  expect broken_by_closing(:chosen("farm"), each(0, 99, 200), 0) == rule
+  expect broken_by_closing(each(Status.open, :called_off), 100, 0) == rule
 }
 
 test "I only pay for an outing that I ticked, and that won" {
-  expect may_close(:chosen("zoo"), 100, 60)
-  expect not may_close(each(Status.no_winner, :chosen("farm")), 100, 60)
+  rule = "I only pay for an outing that I ticked, and that won"
+  expect broken_by_closing(:chosen("zoo"), 100, 60) is none
+  expect broken_by_closing(each(Status.no_winner, :chosen("farm")), 100, 60) == rule
 }
 
 test "nobody can give, take or edit credits" {
+  earning_rule = "I've earned just what my votes gave me"
+  spending_rule = "I've spent just what I paid and didn't get back"
   var counted = state_with(:no_winner)
   put_ballot(edit counted, "ann", Ballot { ticks: [], earned: 100 })
   put_account(edit counted, "ann", 100, 0)
-  expect not is_allowed("bo", :admin, counted, db => put_account(edit db, "ann", 500, 0))
-  expect not is_allowed("bo", :admin, counted, db => put_account(edit db, "ann", 100, 40))
-  expect not is_allowed("bo", :admin, counted, db => db.accounts.remove("ann"))
+  expect broken("bo", :admin, counted, db => put_account(edit db, "ann", 500, 0)) == earning_rule
+  expect broken("bo", :admin, counted, db => put_account(edit db, "ann", 100, 40)) == spending_rule
+  expect broken("bo", :admin, counted, db => db.accounts.remove("ann")) == earning_rule
 }
 
-// Ann has paid 60 for the zoo. Returns whether the vote may then be left like this.
-fn may_amend(status: Status, paid: Credits, returned: Credits) -> Bool {
+// Ann has paid 60 for the zoo. The vote is then left like this.
+fn broken_by_amending(status: Status, paid: Credits, returned: Credits) -> Text? {
   var chosen = state_with(:chosen("zoo"))
   put_ballot(edit chosen, "ann", Ballot { ticks: ["zoo"], earned: 100, paid: 60 })
   put_account(edit chosen, "ann", 100, 60)
-  is_allowed("bo", :committee, chosen, db => {
+  broken("bo", :committee, chosen, deadline, db => {
     db.votes.put("may", vote_with(status))
     put_ballot(edit db, "ann", Ballot { ticks: ["zoo"], earned: 100, paid, returned })
     put_account(edit db, "ann", 100, paid - returned)
@@ -172,18 +178,14 @@ fn may_amend(status: Status, paid: Credits, returned: Credits) -> Bool {
 }
 
 test "canceling an outing returns exactly what I paid" {
-  expect may_amend(:canceled("zoo", deadline), 60, 60)
-  expect not may_amend(:canceled("zoo", deadline), 60, each(0, 59))
-  expect not may_amend(:chosen("zoo"), 60, 60)
+  rule = "canceling an outing returns exactly what I paid"
+  expect broken_by_amending(:canceled("zoo", deadline), 60, 60) is none
+  expect broken_by_amending(:canceled("zoo", deadline), 60, each(0, 59)) == rule
+  expect broken_by_amending(:chosen("zoo"), 60, 60) == rule
 }
 
 test "what I paid never changes once the vote is counted" {
-  expect not may_amend(:chosen("zoo"), 70, 0)
-  expect not may_amend(:canceled("zoo", deadline), 10, 10)
-}
-
-test "voting ends at the deadline, even if the vote hasn't been counted yet" {
-  vote = vote_with(:open)
-  vote.check_open(deadline - 1ms)
-  expect vote.check_open(deadline) fails e and e.message == "Voting has closed."
+  rule = "what I paid never changes once the vote is counted"
+  expect broken_by_amending(:chosen("zoo"), 70, 0) == rule
+  expect broken_by_amending(:canceled("zoo", deadline), 10, 10) == rule
 }
