@@ -43,6 +43,15 @@ pub State is saved_state.Stored {
     kept_final = tx.keeps_rule("a ballot's outings and its result are final", is_final)
     proved require kept_final
 
+    is_on_time = votes.all_changes(before.votes, (_, was, now) => heeds_deadline(was, now, tx.now))
+    kept_deadline = tx.keeps_rule("once a vote is due, it can only be counted", is_on_time)
+    proved require kept_deadline
+
+    // A member's statement takes its dates and its order from these.
+    is_dated = votes.all_changes(before.votes, (_, was, now) => is_dated_truly(was, now, tx.now))
+    kept_dates = tx.keeps_rule("a closing or a cancellation keeps the time it happened", is_dated)
+    proved require kept_dates
+
     own_ticks = ballots.all_changes(before.ballots, ((vote_id, member_id), was, now) => {
       is_own = member_id == tx.user_id and now?.owner == member_id
       (is_own and before.is_open_at(vote_id, tx.now)) or have_same_ticks(was, now)
@@ -119,8 +128,11 @@ fn is_answered(was: Idea?, now: Idea?) -> Bool {
 }
 
 fn is_counted_when_due(was: Vote?, now: Vote?, time: Moment) -> Bool {
-  due = was else return false
-  due.status is :open and due.schedule.closes_at <= time and now?.status.is_counted() == true
+  (some(due), some(counted)) = (was, now) else return false
+  due.status is :open
+    and due.schedule.closes_at <= time
+    and counted.status.is_counted()
+    and counted.schedule.leaves_at == due.schedule.leaves_at
 }
 
 fn State.is_open_at(self, vote_id: Str, now: Moment) -> Bool {
@@ -136,5 +148,22 @@ fn may_follow(was: Vote?, now: Vote?) -> Bool {
     (:open, _) => true
     (:chosen(winner), :canceled(canceled, _)) => canceled == winner
     else => later.status == earlier.status
+  }
+}
+
+// Otherwise the committee could reopen a vote, or call it off, while its count was running late.
+fn heeds_deadline(was: Vote?, now: Vote?, time: Moment) -> Bool {
+  (some(earlier), some(later)) = (was, now) else return true
+  earlier.status is not :open or time < earlier.schedule.closes_at or later.status.is_counted()
+}
+
+// Once a vote has ended, the only date that can change is that of an outing which is still on.
+fn is_dated_truly(was: Vote?, now: Vote?, time: Moment) -> Bool {
+  (some(earlier), some(later)) = (was, now) else return true
+  match (earlier.status, later.status) {
+    (:open, _) => not later.status.is_counted() or later.schedule.closes_at == time
+    (:chosen(_), :canceled(_, at)) => at == time and later.schedule == earlier.schedule
+    (:chosen(_), _) => later.schedule.closes_at == earlier.schedule.closes_at
+    else => later.schedule == earlier.schedule
   }
 }

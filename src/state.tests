@@ -11,6 +11,13 @@ fn vote_with(status: Status) -> Vote {
   Vote { choices, schedule: Schedule { closes_at: deadline, leaves_at: deadline + 24h }, status }
 }
 
+fn rescheduled(status: Status, closes: Duration = 0s, leaves: Duration = 0s) -> Vote {
+  var vote = vote_with(status)
+  vote.schedule.closes_at += closes
+  vote.schedule.leaves_at += leaves
+  vote
+}
+
 fn state_with(status: Status) -> State {
   var db = State {}
   db.votes.insert("may", vote_with(status))
@@ -75,6 +82,9 @@ test "only the committee runs a vote, until it's due" {
   expect broken("", now: deadline, db => db.votes.put("may", called_off)) == rule
   expect broken("ann", :committee, db => db.votes.put("may", called_off)) is none
   expect broken("ann", db => db.votes.put("may", called_off)) == rule
+
+  moved = rescheduled(:no_winner, leaves: 1h)
+  expect broken("", now: deadline, db => db.votes.put("may", moved)) == rule
 }
 
 test "only one vote is open at a time" {
@@ -95,6 +105,38 @@ test "a ballot's outings and its result are final" {
   expect broken("ann", :admin, chosen, deadline, db => db.votes.put("may", canceled)) is none
   other = vote_with(each(Status.open, :called_off, :chosen("farm"), :canceled("farm", deadline)))
   expect broken("ann", :admin, chosen, deadline, db => db.votes.put("may", other)) == rule
+}
+
+test "once a vote is due, it can only be counted" {
+  rule = "once a vote is due, it can only be counted"
+  later = each(rescheduled(:open, closes: 1h), vote_with(:called_off))
+  expect broken("ann", :admin, now: deadline - 1ms, db => db.votes.put("may", later)) is none
+  expect broken("ann", :admin, now: deadline, db => db.votes.put("may", later)) == rule
+}
+
+const dating_rule = "a closing or a cancellation keeps the time it happened"
+
+test "a closing or a cancellation is given the time that it happens" {
+  (early, late) = (deadline - 1h, deadline + 1h)
+  closed = rescheduled(:no_winner, closes: -1h)
+  expect broken("ann", :admin, now: early, db => db.votes.put("may", closed)) is none
+  expect broken("ann", :admin, now: late, db => db.votes.put("may", closed)) == dating_rule
+
+  (chosen, canceled) = (state_with(:chosen("zoo")), vote_with(:canceled("zoo", late)))
+  expect broken("ann", :admin, chosen, late, db => db.votes.put("may", canceled)) is none
+  expect broken("ann", :admin, chosen, early, db => db.votes.put("may", canceled)) == dating_rule
+
+  redated = rescheduled(:canceled("zoo", late), closes: 1h)
+  expect broken("ann", :admin, chosen, late, db => db.votes.put("may", redated)) == dating_rule
+}
+
+test "once a vote has ended, only an outing that's still on can be given a new date" {
+  status = each(Status.chosen("zoo"), :canceled("zoo", deadline), :no_winner, :called_off)
+  (ended, redated) = (state_with(status), rescheduled(status, closes: 1h))
+  expect broken("ann", :admin, ended, db => db.votes.put("may", redated)) == dating_rule
+
+  moving = broken("ann", :admin, ended, db => db.votes.put("may", rescheduled(status, leaves: 1h)))
+  expect if status is :chosen(_) { moving is none } else { moving == dating_rule }
 }
 
 test "voting ends at the deadline, even if the vote hasn't been counted yet" {
@@ -134,8 +176,8 @@ fn put_account(edit db: State, member_id: Str, earned: Credits, spent: Credits) 
 fn broken_by_closing(status: Status, earned: Credits, paid: Credits) -> Text? {
   var voted = state_with(:open)
   put_ballot(edit voted, "ann", Ballot { ticks: ["zoo"] })
-  broken("bo", :committee, voted, db => {
-    db.votes.put("may", vote_with(status))
+  broken("bo", :committee, voted, deadline - 1h, db => {
+    db.votes.put("may", rescheduled(status, closes: -1h))
     put_ballot(edit db, "ann", Ballot { ticks: ["zoo"], earned, paid })
     put_account(edit db, "ann", earned, paid)
   })
