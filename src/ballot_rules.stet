@@ -1,45 +1,67 @@
 // How a ballot has to agree with its vote, and what may change in one. rules.stet applies these.
 part of state
 
-// Every ballot is its voter's, and follows the three rules below.
+// Every ballot is its voter's and fits its vote, every account is its member's, and every winner
+// was on its ballot.
 spec fn State.is_sound(self) -> Bool {
-  every key: BallotKey {
+  ballots_fit = every key: BallotKey {
     if @ballots.row(key) is some(row) {
-      row.owner == key.1 and @votes.row(key.0) is some(vote) and fits(unsealed(row), vote.status)
+      row.owner == key.1 and @votes.row(key.0) is some(vote) and fits(unsealed(row), vote)
     }
   }
+
+  ballots_fit
+    and every id: Text {
+      if @accounts.row(id) is some(row) { row.owner == id }
+    }
+    and every id: Text {
+      if @votes.row(id) is some(vote) { offers_its_winner(vote) }
+    }
 }
 
 pub proof fn new_state_is_sound() { claim State {}.is_sound() }
 
-spec fn fits(ballot: Ballot, status: Status) -> Bool {
-  gains_the_grant(ballot, status)
-    and pays_only_for_own_winner(ballot, status)
-    and is_refunded_if_canceled(ballot, status)
+fn offers_its_winner(vote: Vote) -> Bool {
+  winner = vote.status.winner() else return true
+  vote.choices.any(choice => choice.id == winner)
 }
 
-fn gains_the_grant(ballot: Ballot, status: Status) -> Bool {
-  ballot.earned == if status.is_counted() { grant } else { 0 }
+spec fn fits(ballot: Ballot, vote: Vote) -> Bool {
+  ticks_what_is_offered(ballot, vote)
+    and gains_the_grant(ballot, vote)
+    and pays_only_for_own_winner(ballot, vote)
+    and is_refunded_if_canceled(ballot, vote)
 }
 
-fn pays_only_for_own_winner(ballot: Ballot, status: Status) -> Bool {
-  ballot.paid == 0 or (status.winner() is some(winner) and ballot.ticks.has(winner))
+fn ticks_what_is_offered(ballot: Ballot, vote: Vote) -> Bool {
+  are_among(ballot.ticks, vote.choices)
 }
 
-fn is_refunded_if_canceled(ballot: Ballot, status: Status) -> Bool {
-  ballot.returned == if status is :canceled(_, _) { ballot.paid } else { 0 }
+pub fn are_among(ticks: [Text], choices: [Choice]) -> Bool {
+  ticks.all(tick => choices.any(choice => choice.id == tick) and ticks.count(it => it == tick) <= 1)
 }
 
-// A rule about a ballot and its vote's status can be broken by a change to either of them.
-fn all_ballots_obey(before: State, after: State, rule: fn(Ballot, Status) -> Bool) -> Bool {
+fn gains_the_grant(ballot: Ballot, vote: Vote) -> Bool {
+  ballot.earned == if vote.status.is_counted() { grant } else { 0 }
+}
+
+fn pays_only_for_own_winner(ballot: Ballot, vote: Vote) -> Bool {
+  ballot.paid == 0 or (vote.status.winner() is some(winner) and ballot.ticks.has(winner))
+}
+
+fn is_refunded_if_canceled(ballot: Ballot, vote: Vote) -> Bool {
+  ballot.returned == if vote.status is :canceled(_, _) { ballot.paid } else { 0 }
+}
+
+// A rule about a ballot and its vote can be broken by a change to either of them.
+fn all_ballots_obey(before: State, after: State, rule: fn(Ballot, Vote) -> Bool) -> Bool {
   changed_ballots_obey = after.ballots.all_changes(before.ballots, ((vote_id, _), _, now) => {
-    now is some(row) and after.votes.get(vote_id) is some(vote) and rule(unsealed(row), vote.status)
+    now is some(row) and after.votes.get(vote_id) is some(vote) and rule(unsealed(row), vote)
   })
 
-  changed_ballots_obey and after.votes.all_changes(before.votes, (id, was, now) => {
-    vote = now else return false
-    was?.status == vote.status
-      or after.ballots.all().under(id).values().all(row => rule(unsealed(row), vote.status))
+  changed_ballots_obey and after.votes.all_changes(before.votes, (id, _, now) => {
+    now is some(vote)
+      and after.ballots.all().under(id).values().all(row => rule(unsealed(row), vote))
   })
 }
 

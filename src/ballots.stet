@@ -3,7 +3,7 @@ import calls
 import server/backend { Tx, User }
 import server/private_rows { Private }
 import ./access
-import ./state { Ballot, State }
+import ./state { Ballot, State, Vote, are_among }
 import ./votes { ShownVote }
 
 // `ticks` is none until the member has voted, and empty if they'd enjoy none of the outings.
@@ -25,12 +25,26 @@ export mutation set_tick(
 ) {
   vote = db.vote(vote_id)
   vote.check_open(tx.now)
-  if not vote.offers(outing_id) { fail calls.invalid("That outing isn't on this ballot.") }
 
   var ballot = access.own_ballot(db, user, vote_id) else Ballot { ticks: [] }
-  ballot.ticks.retain(id => id != outing_id)
-  if is_ticked { ballot.ticks.push(outing_id) }
+  ballot.ticks = with_tick(ballot.ticks, vote, outing_id, is_ticked)
   db.ballots.put((vote_id, user.id), Private(user.id, ballot))
+}
+
+fn with_tick(ticks: [Text], vote: Vote, outing_id: Text, is_ticked: Bool) -> List<Text> {
+  claim succeeds == vote.offers(outing_id)
+  claim if succeeds {
+    every id: Text {
+      result.has(id) == if id == outing_id { is_ticked } else { ticks.has(id) }
+    }
+  }
+
+  claim if succeeds and are_among(ticks, vote.choices) { are_among(result, vote.choices) }
+
+  if not vote.offers(outing_id) { fail calls.invalid("That outing isn't on this ballot.") }
+  var changed = ticks.filter(id => id != outing_id)
+  if is_ticked { changed.push(outing_id) }
+  changed
 }
 
 // Someone who'd enjoy none of the outings still counts as a voter, and gains credits. If they've

@@ -68,7 +68,7 @@ pub State is saved_state.Stored {
       tx.keeps_rule("what I paid never changes once the vote is counted", same_payments)
     proved require kept_payments
 
-    // This proves the three invariants below that use `all_ballots_obey`.
+    // This proves the invariants below that `is_sound` spells out.
     if not tx.skips_proof {
       proved require if before.is_sound() { after.is_sound() }
     }
@@ -85,6 +85,18 @@ pub State is saved_state.Stored {
     )
     kept_only_one = checks.keeps_rule("only one vote is open at a time", is_only_one)
     proved require kept_only_one
+
+    // The compiler goes by a row's owner in deciding who may look inside it.
+    is_owned = ballots.all_changes(before.ballots, (key, _, now) => now?.owner == key.1)
+      and accounts.all_changes(before.accounts, (id, _, now) => now is none or now?.owner == id)
+    checks.guard_rule("my ballots and my account are saved as mine", is_owned)
+
+    has_real_winner =
+      votes.all_new_values(before.votes, offers_its_winner, is_offered => is_offered)
+    checks.guard_rule("a vote's winner was on its ballot", has_real_winner)
+
+    is_offered = all_ballots_obey(before, after, ticks_what_is_offered)
+    checks.guard_rule("I only tick an outing that's on the ballot, and only once", is_offered)
 
     is_equal = all_ballots_obey(before, after, gains_the_grant)
     checks.guard_rule("every voter gains the same credits when a vote is counted", is_equal)

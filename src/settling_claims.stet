@@ -8,6 +8,7 @@ spec fn is_settled(before: State, after: State, key: BallotKey, winner: Text?) -
   now = after.ballots.row(key) else return false
   paid = unsealed(now).paid
   now.owner == was.owner
+    and after.accounts.row(key.1)?.owner == key.1
     and unsealed(now) == Ballot { ..unsealed(was), earned: grant, paid }
     and (paid == 0 or (winner is some(id) and unsealed(was).ticks.has(id)))
     and earned_by(after, key.1) == earned_by(before, key.1) + grant
@@ -20,6 +21,7 @@ spec fn is_refunded(before: State, after: State, key: BallotKey) -> Bool {
   now = after.ballots.row(key) else return false
   paid = unsealed(was).paid
   now.owner == was.owner
+    and after.accounts.row(key.1)?.owner == key.1
     and unsealed(now) == Ballot { ..unsealed(was), returned: paid }
     and earned_by(after, key.1) == earned_by(before, key.1)
     and held_by(after, key.1) == held_by(before, key.1) + paid

@@ -168,6 +168,13 @@ test "only I change my ticks, and only while voting is open" {
   expect broken("ann", :member, called_off, db => put_ballot(edit db, "ann", zoo)) == rule
 }
 
+test "I only tick an outing that's on the ballot, and only once" {
+  rule = "I only tick an outing that's on the ballot, and only once"
+  expect broken("ann", db => put_ballot(edit db, "ann", Ballot { ticks: ["farm", "zoo"] })) is none
+  wrong = Ballot { ticks: ["zoo", each("casino", "zoo")] }
+  expect broken("ann", db => put_ballot(edit db, "ann", wrong)) == rule
+}
+
 fn put_account(edit db: State, member_id: Str, earned: Credits, spent: Credits) {
   db.accounts.put(member_id, Private(member_id, Account { earned, spent, held: earned - spent }))
 }
@@ -194,6 +201,19 @@ test "I only pay for an outing that I ticked, and that won" {
   rule = "I only pay for an outing that I ticked, and that won"
   expect broken_by_closing(:chosen("zoo"), 100, 60) is none
   expect broken_by_closing(each(Status.no_winner, :chosen("farm")), 100, 60) == rule
+}
+
+test "a vote's winner was on its ballot" {
+  expect broken_by_closing(:chosen("casino"), 100, 0) == "a vote's winner was on its ballot"
+}
+
+test "my account can't be saved as someone else's" {
+  var counted = state_with(:no_winner)
+  put_ballot(edit counted, "ann", Ballot { ticks: [], earned: 100 })
+  put_account(edit counted, "ann", 100, 0)
+  as_bos = Private("bo", Account { earned: 100, held: 100 })
+  expect broken("bo", :admin, counted, db => db.accounts.put("ann", as_bos))
+    == "my ballots and my account are saved as mine"
 }
 
 test "nobody can give, take or edit credits" {
