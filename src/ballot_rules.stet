@@ -3,7 +3,7 @@ part of state
 
 // Every ballot is its voter's and fits its vote, every account is its member's, and every winner
 // was on its ballot.
-spec fn State.is_sound(self) -> Bool {
+pub spec fn State.is_sound(self) -> Bool {
   ballots_fit = every key: BallotKey {
     if @ballots.row(key) is some(row) {
       row.owner == key.1 and @votes.row(key.0) is some(vote) and fits(unsealed(row), vote)

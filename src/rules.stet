@@ -68,9 +68,10 @@ pub State is saved_state.Stored {
       tx.keeps_rule("what I paid never changes once the vote is counted", same_payments)
     proved require kept_payments
 
-    // This proves the invariants below that `is_sound` spells out.
+    // This proves the invariants below that only have a guard there.
     if not tx.skips_proof {
       proved require if before.is_sound() { after.is_sound() }
+      proved require if before.is_sound() and before.books_add_up() { after.books_add_up() }
     }
   }
 

@@ -15,6 +15,7 @@ pub fn close(edit db: State, tx: Tx, vote_id: Str) {
   }
 
   claim leaves_the_rest(old db, db, vote_id, voters)
+  claim if (old db).is_sound() and (old db).books_add_up() { db.books_add_up() }
 
   var vote = db.votes.get(vote_id) else panic("a vote is never removed")
   if vote.status is not :open { panic("a vote is only counted once") }
@@ -24,6 +25,7 @@ pub fn close(edit db: State, tx: Tx, vote_id: Str) {
   for done, key in keys {
     invariant every i in 0..done { is_settled(old db, db, keys[i], decision?.winner) }
     invariant leaves_the_rest(old db, db, vote_id, keys[..done])
+    invariant if (old db).is_sound() and (old db).books_add_up() { db.books_add_up() }
 
     // No voter comes twice, so this one's ballot and account are still as they were.
     prove key.0 == vote_id and every i in 0..done { keys[i].0 == vote_id and keys[i].1 != key.1 }
@@ -44,6 +46,7 @@ fn voter_at(db: State, key: BallotKey) -> Voter {
 
 fn settle(edit db: State, key: BallotKey, decision: Decision?) {
   claim is_settled(old db, db, key, decision?.winner) and changes_only(old db, db, key)
+  claim if (old db).books_add_up() and is_uncounted(old db, key) { db.books_add_up() }
 
   paid = decision?.payment(voter_at(db, key)) else 0
   Account { earned, spent, held } = account_of(db, key.1)
@@ -58,6 +61,7 @@ pub fn cancel(edit db: State, tx: Tx, vote_id: Str) {
   spec voters = (old db).ballots.keys_in(:under(vote_id))
   claim every key in voters { is_refunded(old db, db, key) }
   claim leaves_the_rest(old db, db, vote_id, voters)
+  claim if (old db).is_sound() and (old db).books_add_up() { db.books_add_up() }
 
   var vote = db.votes.get(vote_id) else panic("a vote is never removed")
   :chosen(winner) = copy vote.status else panic("an outing is only canceled once")
@@ -66,6 +70,7 @@ pub fn cancel(edit db: State, tx: Tx, vote_id: Str) {
   for done, key in keys {
     invariant every i in 0..done { is_refunded(old db, db, keys[i]) }
     invariant leaves_the_rest(old db, db, vote_id, keys[..done])
+    invariant if (old db).is_sound() and (old db).books_add_up() { db.books_add_up() }
 
     // No voter comes twice, so this one's ballot and account are still as they were.
     prove key.0 == vote_id and every i in 0..done { keys[i].0 == vote_id and keys[i].1 != key.1 }
@@ -81,6 +86,7 @@ pub fn cancel(edit db: State, tx: Tx, vote_id: Str) {
 
 fn refund(edit db: State, key: BallotKey) {
   claim is_refunded(old db, db, key) and changes_only(old db, db, key)
+  claim if (old db).books_add_up() and is_unrefunded(old db, key) { db.books_add_up() }
 
   ballot = ballot_at(db, key)
   Account { earned, spent, held } = account_of(db, key.1)

@@ -51,3 +51,11 @@ spec fn earned_by(db: State, member_id: Str) -> Int {
 spec fn held_by(db: State, member_id: Str) -> Int {
   if db.accounts.row(member_id) is some(row) { unsealed(row).held } else { 0 }
 }
+
+spec fn is_uncounted(db: State, key: BallotKey) -> Bool {
+  is_unrefunded(db, key) and db.ballots.row(key) is some(row) and unsealed(row).earned == 0 and unsealed(row).paid == 0
+}
+
+spec fn is_unrefunded(db: State, key: BallotKey) -> Bool {
+  db.ballots.row(key) is some(row) and row.owner == key.1 and unsealed(row).returned == 0
+}

@@ -1,5 +1,6 @@
 // What the server saves. rules.stet says how it may change. Rows are held in memory, and each
 // change is synced to a log on disk before the reply is sent.
+part account_rules
 part ballot_rules
 part rules
 
@@ -127,6 +128,8 @@ pub fn State.last_turns(self) -> Map<Text, Moment> {
 // Looks inside anyone's row. A claim in main.stet lists the few functions that may get here.
 pub fn unsealed<T>(stored: Private<T>) -> read T {
   from stored
+
+  claim never panics
 
   stored.read(private_rows.read_as(stored.owner)) else panic("its owner can read it")
 }

@@ -1,0 +1,27 @@
+// How each account has to agree with its member's ballots. Only proofs use these.
+part of state
+
+// Everyone has earned just what their ballots gave them, and spent just what they paid and didn't
+// get back.
+pub spec fn State.books_add_up(self) -> Bool {
+  every member_id: Text {
+    @account(member_id).earned == @earned_on_ballots(member_id)
+      and @account(member_id).spent == @spent_on_ballots(member_id)
+  }
+}
+
+pub proof fn new_books_add_up() { claim State {}.books_add_up() }
+
+pub spec fn State.account(self, member_id: Text) -> Account {
+  if @accounts.row(member_id) is some(row) { unsealed(row) } else { Account {} }
+}
+
+spec fn State.earned_on_ballots(self, member_id: Text) -> Int {
+  @ballots.sum(row => if row.owner == member_id { unsealed(row).earned } else { 0 })
+}
+
+spec fn State.spent_on_ballots(self, member_id: Text) -> Int {
+  @ballots.sum(row => {
+    if row.owner == member_id { unsealed(row).paid - unsealed(row).returned } else { 0 }
+  })
+}
