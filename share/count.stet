@@ -15,20 +15,33 @@ pub data Decision { winner: Text, share: Credits }
 
 // `choices` are the outings' ids, in the ballot's order. Returns none if nobody ticked any.
 pub fn decide(choices: [Text], voters: [Voter]) -> Decision? {
-  claim (result is none) == every choice in choices { backing(voters, choice) == 0 }
-  claim if result is some(decision) {
-    choices.has(decision.winner)
-      and every choice in choices { backing(voters, choice) <= backing(voters, decision.winner) }
-  }
-
-  // The supporters cover the cost, and a share of one credit less wouldn't have.
-  claim if result is some(Decision { winner, share }) {
-    cost = min(grant * voters.size, backing(voters, winner))
-    collected(voters, winner, share - 1) < cost <= collected(voters, winner, share)
-  }
+  claim is_fair(choices, voters, result)
 
   winner = choices[try leader(choices, voters)]
   Decision { winner, share: smallest_share(voters, winner) }
+}
+
+pub spec fn is_fair(choices: [Text], voters: [Voter], decision: Decision?) -> Bool {
+  some(Decision { winner, share }) = decision
+    else return every choice in choices { total_behind(voters, choice) == 0 }
+  place = choices.find(winner) else return false
+  most = total_behind(voters, winner)
+  cost = min(grant * voters.size, most)
+
+  // No outing has more behind it, and none that's listed earlier has as much. The supporters cover
+  // the cost, and a share of one credit less wouldn't have.
+  most > 0
+    and every choice in choices { total_behind(voters, choice) <= most }
+    and every i in 0..place { total_behind(voters, choices[i]) < most }
+    and total_paid(voters, winner, share - 1) < cost <= total_paid(voters, winner, share)
+}
+
+pub spec fn total_behind(voters: [Voter], outing_id: Str) -> Int {
+  voters.sum(voter => if voter.ticks.has(outing_id) { voter.credits } else { 0 })
+}
+
+pub spec fn total_paid(voters: [Voter], outing_id: Str, share: Int) -> Int {
+  voters.sum(voter => min(share, if voter.ticks.has(outing_id) { voter.credits } else { 0 }))
 }
 
 pub fn Decision.payment(self, voter: Voter) -> Credits {
@@ -51,11 +64,13 @@ fn Voter.credits_behind(self, outing_id: Str) -> Credits {
 
 pub fn backing(voters: [Voter], outing_id: Str) -> Int {
   claim result == voters.filter(voter => voter.ticks.has(outing_id)).sum(voter => voter.credits)
+  claim result == total_behind(voters, outing_id)
 
   voters.sum(voter => voter.credits_behind(outing_id))
 }
 
 fn collected(voters: [Voter], outing_id: Str, share: Int) -> Int {
+  claim result == total_paid(voters, outing_id, share)
   claim if share >= 0 {
     result
       == voters.filter(voter => voter.ticks.has(outing_id)).sum(voter => min(share, voter.credits))
@@ -68,15 +83,15 @@ fn collected(voters: [Voter], outing_id: Str, share: Int) -> Int {
 fn leader(choices: [Text], voters: [Voter]) -> Size? {
   claim if result is some(place) {
     place < choices.size and every i in 0..place {
-      backing(voters, choices[i]) < backing(voters, choices[place])
+      total_behind(voters, choices[i]) < total_behind(voters, choices[place])
     }
   }
 
   var best: Size? = none, most = 0
   for place, choice in choices {
-    invariant every i in 0..place { backing(voters, choices[i]) <= most }
+    invariant every i in 0..place { total_behind(voters, choices[i]) <= most }
     invariant if best is some(at) {
-      at < place and most == backing(voters, choices[at]) > 0
+      at < place and most == total_behind(voters, choices[at]) > 0
     } else {
       most == 0
     }
@@ -94,7 +109,11 @@ fn leader(choices: [Text], voters: [Voter]) -> Size? {
 fn smallest_share(voters: [Voter], winner: Str) -> Credits {
   cost = min(grant * voters.size, backing(voters, winner))
   var share = 0
-  while collected(voters, winner, share) < cost { share += 1 }
+  while collected(voters, winner, share) < cost {
+    invariant share == 0 or total_paid(voters, winner, share - 1) < cost
+
+    share += 1
+  }
 
   share
 }

@@ -4,19 +4,18 @@ part of state
 // Every ballot is its voter's and fits its vote, every account is its member's, and every winner
 // was on its ballot.
 pub spec fn State.is_sound(self) -> Bool {
-  ballots_fit = every key: BallotKey {
-    if @ballots.row(key) is some(row) {
-      row.owner == key.1 and @votes.row(key.0) is some(vote) and fits(unsealed(row), vote)
-    }
-  }
-
-  ballots_fit
+  every key: BallotKey { @has_sound_ballot(key) }
     and every id: Text {
       if @accounts.row(id) is some(row) { row.owner == id }
     }
     and every id: Text {
       if @votes.row(id) is some(vote) { offers_its_winner(vote) }
     }
+}
+
+pub spec fn State.has_sound_ballot(self, key: BallotKey) -> Bool {
+  row = @ballots.row(key) else return true
+  row.owner == key.1 and @votes.row(key.0) is some(vote) and fits(unsealed(row), vote)
 }
 
 pub proof fn new_state_is_sound() { claim State {}.is_sound() }

@@ -1,6 +1,6 @@
 // The rules that every change has to follow, whichever mutation or job makes it. A change that
 // breaks one saves nothing. Those with a `proved require` are also proved for every mutation and
-// job, including any that's added later. ballot_rules.stet has the details of those about ballots.
+// job, including any that's added later. The other files that end in _rules have the details.
 part of state
 
 pub State is saved_state.Stored {
@@ -54,7 +54,10 @@ pub State is saved_state.Stored {
 
     own_ticks = ballots.all_changes(before.ballots, ((vote_id, member_id), was, now) => {
       is_own = member_id == tx.user_id and now?.owner == member_id
-      (is_own and before.is_open_at(vote_id, tx.now)) or have_same_ticks(was, now)
+
+      // The count goes by the ticks as they were, so a closing can't change any.
+      is_open = before.is_open_at(vote_id, tx.now) and after.is_open_at(vote_id, tx.now)
+      (is_own and is_open) or have_same_ticks(was, now)
     })
 
     kept_ticks = tx.keeps_rule("only I change my ticks, and only while voting is open", own_ticks)
@@ -67,6 +70,22 @@ pub State is saved_state.Stored {
     kept_payments =
       tx.keeps_rule("what I paid never changes once the vote is counted", same_payments)
     proved require kept_payments
+
+    is_won = votes.all_changes(before.votes, (id, was, now) => {
+      vote = just_counted(was, now) else return true
+      has_right_winner(before, before.voters(id), vote)
+    })
+
+    kept_winner = tx.keeps_rule("the outing with the most credit behind it wins", is_won)
+    proved require kept_winner
+
+    is_shared = votes.all_changes(before.votes, (id, was, now) => {
+      winner = just_counted(was, now)?.status.winner() else return true
+      has_right_shares(before, after, before.voters(id), winner)
+    })
+
+    kept_shares = tx.keeps_rule("the winner's supporters share its cost equally", is_shared)
+    proved require kept_shares
 
     // This proves the invariants below that only have a guard there.
     if not tx.skips_proof {
@@ -93,7 +112,7 @@ pub State is saved_state.Stored {
     checks.guard_rule("my ballots and my account are saved as mine", is_owned)
 
     has_real_winner =
-      votes.all_new_values(before.votes, offers_its_winner, is_offered => is_offered)
+      votes.all_changes(before.votes, (_, _, now) => now is some(vote) and offers_its_winner(vote))
     checks.guard_rule("a vote's winner was on its ballot", has_real_winner)
 
     is_offered = all_ballots_obey(before, after, ticks_what_is_offered)

@@ -1,11 +1,12 @@
 // The only code that moves credits. It reads everyone's ballots and accounts, so it returns
 // nothing. settling_claims.stet spells out what it promises each member.
 part settling_claims
+part settling_lemmas
 
 import server/backend { Tx }
 import server/private_rows { Private }
 import ../share/count { Decision, Voter, grant }
-import ./state { Account, Ballot, BallotKey, State, unsealed }
+import ./state { Account, Ballot, BallotKey, State, Vote, unsealed }
 
 // Counts a vote that's open. Every voter gains the grant, and the winner's supporters pay for it.
 pub fn close(edit db: State, tx: Tx, vote_id: Str) {
@@ -15,15 +16,24 @@ pub fn close(edit db: State, tx: Tx, vote_id: Str) {
   }
 
   claim leaves_the_rest(old db, db, vote_id, voters)
+  claim db.votes.row(vote_id) is some(counted) and state.has_right_winner(old db, voters, counted)
+  claim if db.votes.row(vote_id)?.status.winner() is some(winner) {
+    state.has_right_shares(old db, db, voters, winner)
+  }
+
+  claim if (old db).is_sound() { db.is_sound() }
   claim if (old db).is_sound() and (old db).books_add_up() { db.books_add_up() }
 
   var vote = db.votes.get(vote_id) else panic("a vote is never removed")
   if vote.status is not :open { panic("a vote is only counted once") }
 
   keys = db.ballots.keys_in(:under(vote_id))
-  decision = count.decide(vote.choices.map(it => Text(it.id)), keys.map(key => voter_at(db, key)))
+  (choices, cast) = (vote.choices.map(it => Text(it.id)), keys.map(key => voter_at(db, key)))
+  decision = count.decide(choices, cast)
+  prove are_gathered(old db, keys, cast)
   for done, key in keys {
     invariant every i in 0..done { is_settled(old db, db, keys[i], decision?.winner) }
+    invariant every i in 0..done { is_charged(old db, db, keys[i], decision) }
     invariant leaves_the_rest(old db, db, vote_id, keys[..done])
     invariant if (old db).is_sound() and (old db).books_add_up() { db.books_add_up() }
 
@@ -37,7 +47,10 @@ pub fn close(edit db: State, tx: Tx, vote_id: Str) {
 
   vote.status = if decision is some(it) { :chosen(it.winner) } else { :no_winner }
   vote.schedule.closes_at = tx.now
+  proof winner_is_right(old db, keys, cast, choices, decision, vote)
   db.votes.put(vote_id, vote)
+  proof if decision is some(it) { shares_are_right(old db, db, keys, cast, choices, it) }
+  proof if (old db).is_sound() { stays_sound(old db, db, vote_id, keys) }
 }
 
 fn voter_at(db: State, key: BallotKey) -> Voter {
@@ -46,6 +59,7 @@ fn voter_at(db: State, key: BallotKey) -> Voter {
 
 fn settle(edit db: State, key: BallotKey, decision: Decision?) {
   claim is_settled(old db, db, key, decision?.winner) and changes_only(old db, db, key)
+  claim is_charged(old db, db, key, decision)
   claim if (old db).books_add_up() and is_uncounted(old db, key) { db.books_add_up() }
 
   paid = decision?.payment(voter_at(db, key)) else 0
@@ -61,6 +75,7 @@ pub fn cancel(edit db: State, tx: Tx, vote_id: Str) {
   spec voters = (old db).ballots.keys_in(:under(vote_id))
   claim every key in voters { is_refunded(old db, db, key) }
   claim leaves_the_rest(old db, db, vote_id, voters)
+  claim if (old db).is_sound() { db.is_sound() }
   claim if (old db).is_sound() and (old db).books_add_up() { db.books_add_up() }
 
   var vote = db.votes.get(vote_id) else panic("a vote is never removed")
@@ -82,6 +97,7 @@ pub fn cancel(edit db: State, tx: Tx, vote_id: Str) {
 
   vote.status = :canceled(winner, tx.now)
   db.votes.put(vote_id, vote)
+  proof if (old db).is_sound() { stays_sound(old db, db, vote_id, keys) }
 }
 
 fn refund(edit db: State, key: BallotKey) {

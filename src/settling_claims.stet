@@ -15,6 +15,12 @@ spec fn is_settled(before: State, after: State, key: BallotKey, winner: Text?) -
     and held_by(after, key.1) == held_by(before, key.1) + grant - paid
 }
 
+// The voter pays the share, or all that they had behind the winner if that's less.
+spec fn is_charged(before: State, after: State, key: BallotKey, decision: Decision?) -> Bool {
+  some(Decision { winner, share }) = decision else return true
+  after.paid_by(key) == min(share, before.stake(key, winner))
+}
+
 // The voter gets back what they paid, and keeps what they earned.
 spec fn is_refunded(before: State, after: State, key: BallotKey) -> Bool {
   was = before.ballots.row(key) else return false
@@ -53,7 +59,10 @@ spec fn held_by(db: State, member_id: Str) -> Int {
 }
 
 spec fn is_uncounted(db: State, key: BallotKey) -> Bool {
-  is_unrefunded(db, key) and db.ballots.row(key) is some(row) and unsealed(row).earned == 0 and unsealed(row).paid == 0
+  is_unrefunded(db, key)
+    and db.ballots.row(key) is some(row)
+    and unsealed(row).earned == 0
+    and unsealed(row).paid == 0
 }
 
 spec fn is_unrefunded(db: State, key: BallotKey) -> Bool {

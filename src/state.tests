@@ -179,32 +179,108 @@ fn put_account(edit db: State, member_id: Str, earned: Credits, spent: Credits) 
   db.accounts.put(member_id, Private(member_id, Account { earned, spent, held: earned - spent }))
 }
 
-// Ann has ticked the zoo. The vote then closes like this, with books that add up.
-fn broken_by_closing(status: Status, earned: Credits, paid: Credits) -> Text? {
+// Someone who has `held` credits from earlier votes, and whom a closing leaves like this.
+data Voter { ticks: List<Text>, held: Credits = 0, earned: Credits = 100, paid: Credits = 0 }
+
+// The books add up after this closing, so only the rules about a count can refuse it.
+fn broken_by_closing(status: Status, voters: [Voter]) -> Text? {
   var voted = state_with(:open)
-  put_ballot(edit voted, "ann", Ballot { ticks: ["zoo"] })
+  for i, voter in voters {
+    put_ballot(edit voted, "{i}", Ballot { ticks: voter.ticks })
+    put_account(edit voted, "{i}", voter.held, 0)
+  }
+
   broken("bo", :committee, voted, deadline - 1h, db => {
     db.votes.put("may", rescheduled(status, closes: -1h))
-    put_ballot(edit db, "ann", Ballot { ticks: ["zoo"], earned, paid })
-    put_account(edit db, "ann", earned, paid)
+    for i, Voter { ticks, held, earned, paid } in voters {
+      put_ballot(edit db, "{i}", Ballot { ticks, earned, paid })
+      put_account(edit db, "{i}", held + earned, paid)
+    }
   })
 }
 
 test "every voter gains the same credits when a vote is counted" {
   rule = "every voter gains the same credits when a vote is counted"
-  expect broken_by_closing(each(Status.no_winner, :chosen("farm")), 100, 0) is none
-  expect broken_by_closing(:chosen("farm"), each(0, 99, 200), 0) == rule
-  expect broken_by_closing(each(Status.open, :called_off), 100, 0) == rule
+  expect broken_by_closing(:no_winner, [Voter { ticks: [] }]) is none
+  expect broken_by_closing(:no_winner, [Voter { ticks: [], earned: each(0, 99, 200) }]) == rule
+  expect broken_by_closing(each(Status.open, :called_off), [Voter { ticks: [] }]) == rule
+}
+
+const winning_rule = "the outing with the most credit behind it wins"
+const sharing_rule = "the winner's supporters share its cost equally"
+
+test "the only outing that's ticked wins, and isn't free" {
+  unpaid = [Voter { ticks: ["zoo"] }]
+  expect broken_by_closing(:chosen("zoo"), [Voter { ticks: ["zoo"], paid: 100 }]) is none
+  expect broken_by_closing(:chosen("zoo"), unpaid) == sharing_rule
+  other = each(Status.no_winner, :chosen("farm"), :chosen("casino"))
+  expect broken_by_closing(other, unpaid) == winning_rule
+}
+
+test "credit wins, and not the number of ticks, and a tie goes to the first on the ballot" {
+  (zoo, zoo_payer) = (Voter { ticks: ["zoo"] }, Voter { ticks: ["zoo"], paid: 100 })
+  (ahead, level) = (Voter { ticks: ["farm"], held: 101 }, Voter { ticks: ["farm"], held: 100 })
+  expect broken_by_closing(:chosen("farm"), [zoo, zoo, Voter { ..ahead, paid: 201 }]) is none
+  expect broken_by_closing(:chosen("zoo"), [zoo_payer, zoo_payer, ahead]) == winning_rule
+  expect broken_by_closing(:chosen("zoo"), [zoo_payer, zoo_payer, level]) is none
+  expect broken_by_closing(:chosen("farm"), [zoo, zoo, Voter { ..level, paid: 200 }])
+    == winning_rule
+  expect broken_by_closing(:chosen("zoo"), [Voter { ticks: [] }]) == winning_rule
+}
+
+// The zoo costs 400. The first supporter only has 101, and the last voter wanted the farm.
+fn broken_by_charging(payments: [Credits]) -> Text? {
+  broken_by_closing(:chosen("zoo"), [
+    Voter { ticks: ["zoo"], held: 1, paid: payments[0] },
+    Voter { ticks: ["zoo"], held: 800, paid: payments[1] },
+    Voter { ticks: ["farm", "zoo"], held: 400, paid: payments[2] },
+    Voter { ticks: ["farm"], paid: payments[3] },
+  ])
+}
+
+test "supporters pay the smallest equal share that covers the cost, or all that they hold" {
+  expect broken_by_charging([101, 150, 150, 0]) is none
+  expect broken_by_charging([101, 149, 149, 0]) == sharing_rule
+  expect broken_by_charging([101, 151, 151, 0]) == sharing_rule
+  expect broken_by_charging([101, 150, 149, 0]) == sharing_rule
+  expect broken_by_charging([100, 150, 150, 0]) == sharing_rule
+  expect broken_by_charging([101, 150, 150, 1]) == sharing_rule
+}
+
+test "whoever closes a vote can't slip in a tick of their own" {
+  closing = broken("bo", :committee, now: deadline - 1h, db => {
+    db.votes.put("may", rescheduled(:no_winner, closes: -1h))
+    put_ballot(edit db, "bo", Ballot { ticks: ["zoo"], earned: 100 })
+    put_account(edit db, "bo", 100, 0)
+  })
+
+  expect closing == "only I change my ticks, and only while voting is open"
+}
+
+// The rules about a count refuse a wrong closing first. So this starts from rows that are already
+// saved, and has the invariants look at them again by moving the outing.
+fn broken_by_rows(winner: Text, ballot: Ballot) -> Text? {
+  var saved = state_with(:chosen(winner))
+  put_ballot(edit saved, "ann", ballot)
+  broken(
+    "bo",
+    :committee,
+    saved,
+    db => db.votes.put("may", rescheduled(:chosen(winner), leaves: 1h)),
+  )
 }
 
 test "I only pay for an outing that I ticked, and that won" {
   rule = "I only pay for an outing that I ticked, and that won"
-  expect broken_by_closing(:chosen("zoo"), 100, 60) is none
-  expect broken_by_closing(each(Status.no_winner, :chosen("farm")), 100, 60) == rule
+  ballot = Ballot { ticks: ["zoo"], earned: 100, paid: 60 }
+  expect broken_by_rows("zoo", ballot) is none
+  expect broken_by_rows("farm", ballot) == rule
+  expect broken_by_closing(:no_winner, [Voter { ticks: [], paid: 60 }]) == rule
 }
 
 test "a vote's winner was on its ballot" {
-  expect broken_by_closing(:chosen("casino"), 100, 0) == "a vote's winner was on its ballot"
+  ballot = Ballot { ticks: ["zoo"], earned: 100 }
+  expect broken_by_rows("casino", ballot) == "a vote's winner was on its ballot"
 }
 
 test "my account can't be saved as someone else's" {
