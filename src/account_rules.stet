@@ -25,3 +25,18 @@ spec fn State.spent_on_ballots(self, member_id: Text) -> Int {
     if row.owner == member_id { unsealed(row).paid - unsealed(row).returned } else { 0 }
   })
 }
+
+// So a refund can't leave anyone having spent less than nothing.
+pub proof fn spent_covers_payment(db: State, key: BallotKey) {
+  require db.is_sound(), db.books_add_up()
+  claim if db.ballots.row(key) is some(row) {
+    unsealed(row).paid - unsealed(row).returned <= db.account(key.1).spent
+  }
+
+  prove db.has_sound_ballot(key)
+  prove every other, row in db.ballots.contents() {
+    unsealed(row).returned <= unsealed(row).paid
+  } by {
+    prove db.has_sound_ballot(other)
+  }
+}

@@ -2,14 +2,16 @@
 // nothing. settling_claims.stet spells out what it promises each member.
 part settling_claims
 part settling_lemmas
+part settling_success
 
 import server/backend { Tx }
 import server/private_rows { Private }
-import ../share/count { Decision, Voter, grant }
+import server/store
+import ../share/count { Credits, Decision, Voter, grant }
 import ./state { Account, Ballot, BallotKey, State, Vote, unsealed }
 
 // Counts a vote that's open. Every voter gains the grant, and the winner's supporters pay for it.
-pub fn close(edit db: State, tx: Tx, vote_id: Str) {
+pub inline fn close(edit db: State, tx: Tx, vote_id: Str) {
   spec voters = (old db).ballots.keys_in(:under(vote_id))
   claim every key in voters {
     is_settled(old db, db, key, db.votes.row(vote_id)?.status.winner())
@@ -53,11 +55,13 @@ pub fn close(edit db: State, tx: Tx, vote_id: Str) {
   proof if (old db).is_sound() { stays_sound(old db, db, vote_id, keys) }
 }
 
-fn voter_at(db: State, key: BallotKey) -> Voter {
-  Voter { ticks: ballot_at(db, key).ticks, credits: account_of(db, key.1).held + grant }
+inline fn voter_at(db: State, key: BallotKey) -> Voter {
+  Voter { ticks: ballot_at(db, key).ticks, credits: with_grant(account_of(db, key.1).held) }
 }
 
-fn settle(edit db: State, key: BallotKey, decision: Decision?) {
+fn with_grant(credits: Credits) -> Credits { credits + grant }
+
+inline fn settle(edit db: State, key: BallotKey, decision: Decision?) {
   claim is_settled(old db, db, key, decision?.winner) and changes_only(old db, db, key)
   claim is_charged(old db, db, key, decision)
   claim if (old db).books_add_up() and is_uncounted(old db, key) { db.books_add_up() }
@@ -65,13 +69,18 @@ fn settle(edit db: State, key: BallotKey, decision: Decision?) {
   paid = decision?.payment(voter_at(db, key)) else 0
   Account { earned, spent, held } = account_of(db, key.1)
   ballot = Ballot { ..ballot_at(db, key), earned: grant, paid }
-  account = Account { earned: earned + grant, spent: spent + paid, held: held + grant - paid }
+  account = Account {
+    earned: with_grant(earned),
+    spent: spent + paid,
+    held: with_grant(held) - paid,
+  }
+
   save(edit db, key, ballot, account)
 }
 
 // Cancels the outing that a vote chose. Its supporters get back what they paid, and everyone keeps
 // what they earned.
-pub fn cancel(edit db: State, tx: Tx, vote_id: Str) {
+pub inline fn cancel(edit db: State, tx: Tx, vote_id: Str) {
   spec voters = (old db).ballots.keys_in(:under(vote_id))
   claim every key in voters { is_refunded(old db, db, key) }
   claim leaves_the_rest(old db, db, vote_id, voters)
@@ -92,6 +101,10 @@ pub fn cancel(edit db: State, tx: Tx, vote_id: Str) {
     prove not keys[..done].has(key)
     prove identical(db.ballots.row(key), (old db).ballots.row(key))
     prove identical(db.accounts.row(key.1), (old db).accounts.row(key.1))
+    proof if (old db).is_sound() and (old db).books_add_up() {
+      state.spent_covers_payment(old db, key)
+    }
+
     refund(edit db, key)
   }
 
@@ -100,7 +113,7 @@ pub fn cancel(edit db: State, tx: Tx, vote_id: Str) {
   proof if (old db).is_sound() { stays_sound(old db, db, vote_id, keys) }
 }
 
-fn refund(edit db: State, key: BallotKey) {
+inline fn refund(edit db: State, key: BallotKey) {
   claim is_refunded(old db, db, key) and changes_only(old db, db, key)
   claim if (old db).books_add_up() and is_unrefunded(old db, key) { db.books_add_up() }
 
@@ -110,17 +123,17 @@ fn refund(edit db: State, key: BallotKey) {
   save(edit db, key, Ballot { ..ballot, returned: ballot.paid }, account)
 }
 
-fn row_at(db: State, key: BallotKey) -> Private<Ballot> {
+inline fn row_at(db: State, key: BallotKey) -> Private<Ballot> {
   db.ballots.get(key) else panic("the key was just listed")
 }
 
-fn ballot_at(db: State, key: BallotKey) -> Ballot { unsealed(row_at(db, key)) }
+inline fn ballot_at(db: State, key: BallotKey) -> Ballot { unsealed(row_at(db, key)) }
 
 fn account_of(db: State, member_id: Str) -> Account {
   unsealed(db.accounts.get(member_id) else return Account {})
 }
 
-fn save(edit db: State, key: BallotKey, ballot: Ballot, account: Account) {
+inline fn save(edit db: State, key: BallotKey, ballot: Ballot, account: Account) {
   db.ballots.put(key, Private(row_at(db, key).owner, ballot))
   db.accounts.put(key.1, Private(key.1, account))
 }
