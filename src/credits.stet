@@ -26,11 +26,13 @@ pub Entry is fields.Fields
 
 // Gives everything that has changed the member's balance, oldest first.
 export query statement(user: User, db: State) -> List<Entry> {
-  var entries = List<Entry>()
-  for (id, vote) in db.votes.all().to_list() {
-    ballot = access.own_ballot(db, user, id) else continue
-    entries.append(entries_for(id, vote, ballot))
-  }
+  votes = db.votes.all().to_list()
+  in_order(votes.map(((id, vote)) => entries_for(id, vote, access.own_ballot(db, user, id))))
+}
+
+// Puts each vote's entries into one list, and works out the balance after each.
+fn in_order(by_vote: [List<Entry>]) -> List<Entry> {
+  var entries = by_vote.flat_map(it => it)
 
   // An outing may be canceled after later votes have closed.
   entries.sort_by(entry => entry.at)
@@ -43,7 +45,8 @@ export query statement(user: User, db: State) -> List<Entry> {
   entries
 }
 
-fn entries_for(id: Str, vote: Vote, ballot: Ballot) -> List<Entry> {
+fn entries_for(id: Str, vote: Vote, own_ballot: Ballot?) -> List<Entry> {
+  ballot = own_ballot else return []
   if not vote.status.is_counted() { return [] }
 
   title = Text(vote.status.winner_among(vote.choices)?.details.title else "")

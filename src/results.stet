@@ -17,11 +17,16 @@ export query list(user: User, db: State) -> List<Result> {
 // Gives the outings that are still to come, or were until they were canceled. Between votes, it
 // always has the last result.
 export query news(user: User, db: State, now: Now) -> List<Result> {
-  var found = List<Result>()
-  for age, (id, vote) in ended_votes(db) {
+  newsworthy(ended_votes(db), db.open_vote_id() is none, now)
+    .map(((id, vote)) => result_for(db, user, id, vote))
+}
+
+fn newsworthy(ended: [(Text, Vote)], is_between_votes: Bool, now: Moment) -> List<(Text, Vote)> {
+  var found = List<(Text, Vote)>()
+  for age, (id, vote) in ended {
     is_to_come = vote.status.winner() is not none and now < vote.schedule.leaves_at
-    is_last_word = age == 0 and db.open_vote_id() is none
-    if is_to_come or is_last_word { found.push(result_for(db, user, id, vote)) }
+    is_last_word = age == 0 and is_between_votes
+    if is_to_come or is_last_word { found.push((id, vote)) }
   }
 
   found

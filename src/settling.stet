@@ -8,16 +8,18 @@ import server/backend { Tx }
 import server/private_rows { Private }
 import server/store
 import ../share/count { Credits, Decision, Voter, grant }
+import ../share/vote { Schedule }
 import ./state { Account, Ballot, BallotKey, State, Vote, unsealed }
 
 // Counts a vote that's open. Every voter gains the grant, and the winner's supporters pay for it.
-pub inline fn close(edit db: State, tx: Tx, vote_id: Str) {
+pub inline fn close(edit db: State, tx: Tx, vote_id: Str) fails nothing {
   spec voters = (old db).ballots.keys_in(:under(vote_id))
   claim every key in voters {
     is_settled(old db, db, key, db.votes.row(vote_id)?.status.winner())
   }
 
   claim leaves_the_rest(old db, db, vote_id, voters)
+    and tells_only_the_result(old db, db, vote_id, tx.now)
   claim db.votes.row(vote_id) is some(counted) and state.has_right_winner(old db, voters, counted)
   claim if db.votes.row(vote_id)?.status.winner() is some(winner) {
     state.has_right_shares(old db, db, voters, winner)
@@ -80,10 +82,11 @@ inline fn settle(edit db: State, key: BallotKey, decision: Decision?) {
 
 // Cancels the outing that a vote chose. Its supporters get back what they paid, and everyone keeps
 // what they earned.
-pub inline fn cancel(edit db: State, tx: Tx, vote_id: Str) {
+pub inline fn cancel(edit db: State, tx: Tx, vote_id: Str) fails nothing {
   spec voters = (old db).ballots.keys_in(:under(vote_id))
   claim every key in voters { is_refunded(old db, db, key) }
   claim leaves_the_rest(old db, db, vote_id, voters)
+    and tells_only_the_result(old db, db, vote_id, tx.now)
   claim if (old db).is_sound() { db.is_sound() }
   claim if (old db).is_sound() and (old db).books_add_up() { db.books_add_up() }
 

@@ -45,6 +45,20 @@ spec fn leaves_the_rest(before: State, after: State, vote_id: Str, keys: [Ballot
   }
 }
 
+// All that's saved outside the private tables is the vote's new status, and when it got that.
+spec fn tells_only_the_result(before: State, after: State, vote_id: Str, time: Moment) -> Bool {
+  (some(was), some(now)) = (before.votes.row(vote_id), after.votes.row(vote_id)) else return false
+  closes_at = if was.status is :open { time } else { was.schedule.closes_at }
+  now == Vote { ..was, status: now.status, schedule: Schedule { ..was.schedule, closes_at } }
+    and after.votes.differs_only_at(before.votes, vote_id)
+    and identical(after, State {
+      ..before,
+      votes: after.votes,
+      ballots: after.ballots,
+      accounts: after.accounts,
+    })
+}
+
 spec fn changes_only(before: State, after: State, key: BallotKey) -> Bool {
   after.ballots.differs_only_at(before.ballots, key)
     and after.accounts.differs_only_at(before.accounts, key.1)

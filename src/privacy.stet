@@ -1,0 +1,139 @@
+// Proves that no reply depends on what's in another member's ballot or account, whatever the
+// caller's role. Nothing calls this code. Add each new query here, and each mutation that reads
+// either table.
+import calls { Seen }
+import server/backend { Now, Staff, Tx, User }
+import server/private_rows { Private }
+import ./account
+import ./announcements
+import ./ballots
+import ./credits
+import ./ideas
+import ./outings
+import ./results
+import ./state { Account, Ballot, State }
+import ./votes { ShownVote }
+
+// Any other ballot and account, for a member who took part in a vote.
+pub data Secret { member_id: Text, vote_id: Text, ballot: Ballot, account: Account }
+
+// Every query that takes the State. `id` stands for any argument.
+pub type Query =
+  | ballot
+  | balance
+  | statement
+  | results
+  | news
+  | open_vote
+  | vote
+  | turnout
+  | name
+  | mail
+  | own_ideas
+  | waiting_ideas
+  | outings
+  | outing
+
+pub fn no_query_tells(
+  db: State,
+  secret: Secret,
+  user: User,
+  staff: Staff,
+  query: Query,
+  id: Text,
+  now: Now,
+) -> ProofOnly<Bool> fails nothing {
+  claim result
+
+  other = with_secret(db, secret, user.id)
+  match query {
+    :ballot => reply_alike(db, other, rows => ballots.current(user, rows))
+    :balance => reply_alike(db, other, rows => credits.balance(user, rows))
+    :statement => reply_alike(db, other, rows => credits.statement(user, rows))
+    :results => reply_alike(db, other, rows => results.list(user, rows))
+    :news => reply_alike(db, other, rows => results.news(user, rows, now))
+    :open_vote => reply_alike(db, other, rows => votes.current(user, rows))
+    :vote => reply_alike(db, other, rows => votes.one(user, rows, id))
+    :turnout => reply_alike(db, other, rows => votes.turnout(user, rows, id))
+    :name => reply_alike(db, other, rows => account.my_name(user, rows))
+    :mail => reply_alike(db, other, rows => announcements.is_wanted(user, rows))
+    :own_ideas => reply_alike(db, other, rows => ideas.mine(user, rows))
+    :waiting_ideas => reply_alike(db, other, rows => ideas.waiting(staff, rows))
+    :outings => reply_alike(db, other, rows => outings.list(staff, rows))
+    :outing => reply_alike(db, other, rows => outings.details_of(staff, rows, id))
+  }
+}
+
+// With no `tick`, this is "None of these for me".
+pub fn no_tick_tells(
+  db: State,
+  secret: Secret,
+  user: User,
+  tx: Tx,
+  vote_id: Text,
+  tick: (Text, Bool)?,
+) -> ProofOnly<Bool> fails nothing {
+  claim result
+
+  end_alike(db, with_secret(db, secret, user.id), tx, (rows, own_tx) => match tick {
+    some((id, is_ticked)) => ballots.set_tick(user, edit rows, edit own_tx, id, vote_id, is_ticked)
+    none => ballots.vote_for_none(edit rows, edit own_tx, vote_id)
+  })
+}
+
+pub type Ending = close | call_off | cancel
+
+// This is about the reply alone. Who won does depend on the secret, and everyone sees that next.
+pub fn no_ending_tells(
+  db: State,
+  secret: Secret,
+  staff: Staff,
+  tx: Tx,
+  ending: Ending,
+  seen: Seen<ShownVote>,
+) -> ProofOnly<Bool> fails nothing {
+  claim result
+
+  end_alike(db, with_secret(db, secret, staff.id), tx, (rows, own_tx) => match ending {
+    :close => votes.close_now(staff, edit rows, edit own_tx, seen)
+    :call_off => votes.call_off(staff, edit rows, edit own_tx, seen)
+    :cancel => votes.cancel_outing(staff, edit rows, edit own_tx, seen)
+  })
+}
+
+// Returns the rows with the secret in place of what's saved, unless it's the caller's own. It adds
+// no ballot, since everyone sees how many have voted.
+fn with_secret(db: State, secret: Secret, caller_id: Str) -> State {
+  Secret { member_id, vote_id, .. } = secret
+  var other = copy db
+  if member_id == caller_id or not db.ballots.has((vote_id, member_id)) { return other }
+  other.ballots.put((vote_id, member_id), Private(member_id, secret.ballot))
+  other.accounts.put(member_id, Private(member_id, secret.account))
+  other
+}
+
+fn reply_alike<T, E>(db: State, other: State, query: fn(State) -> T fails E) -> ProofOnly<Bool> {
+  (first, second) = (outcome(() => query(db)), outcome(() => query(other)))
+  proof_only(identical(first, second))
+}
+
+fn end_alike<T, E>(
+  db: State,
+  other: State,
+  tx: Tx,
+  mutation: fn(edit State, edit Tx) -> T fails E,
+) -> ProofOnly<Bool> {
+  reply_alike(db, other, rows => {
+    var own_rows = copy rows, own_tx = copy tx
+
+    // allow(lost-edit): only the reply is compared.
+    mutation(edit own_rows, edit own_tx)
+  })
+}
+
+// A refusal could give a secret away too.
+type Outcome<T, E> = replied(T) | refused(E)
+
+fn outcome<T, E>(call: fn() -> T fails E) -> Outcome<T, E> {
+  :replied(call() catch refusal { return :refused(refusal) })
+}
