@@ -4,9 +4,9 @@ import server/two_worlds
 import ./account { joined, signed_in }
 import ./main { play }
 import ./people { invited }
-import ./settling { cancel_outing, close_vote }
+import ./settling { hold_vote }
 import ./votes { open_vote }
-import ./ballots { outing_id, tick }
+import ./ballots { tick }
 import ./ideas
 
 // This fails if a user can see or change what's another's, or use what's only for staff. It finds
@@ -22,8 +22,9 @@ test "each route keeps users apart" with scenarios {
   ])
 }
 
-// The test above lets a `:shared` route send anything. The next ones play a scene twice, changing
-// only a secret, and fail if any route then sends an outsider something different.
+// The test above lets a `:shared` route send anything. This one plays a scene twice, changing only
+// a secret, and fails if any route then sends an outsider something different. privacy.tests does
+// that for ticks and balances.
 test "only staff can tell what a member's email address is" with scenarios {
   set_time_limit(5m)
   two_worlds.run(play, worlds => {
@@ -34,30 +35,6 @@ test "only staff can tell what a member's email address is" with scenarios {
       () => admin.post_call(Server.people.invite("Ann", "ann@example.com", :member)),
       () => admin.post_call(Server.people.invite("Ann", "amy@example.com", :member)),
     )
-  })
-}
-
-// The winner is public, so Bo and Cy see to it that Ann's tick doesn't decide it. Once the vote is
-// counted, she has paid 100 in one world and nothing in the other.
-test "nobody else can tell what I ticked or what I hold, whatever their role" with scenarios {
-  set_time_limit(10m)
-  (is_counted, is_canceled) = each((false, false), (true, false), (true, true))
-  two_worlds.run(play, worlds => {
-    (admin, ann, bo, cy) = (signed_in("admin"), joined("ann"), joined("bo"), joined("cy"))
-    vote = open_vote(admin)
-    for member in [copy bo, cy] { tick(member, vote, "Garden") }
-    _ = worlds.secretly_either(
-      owner: ann,
-      outsiders: [copy admin, bo, anonymous()],
-      () => ann.post_call(Server.ballots.set_tick(outing_id(vote, "Garden"), vote.id, true)),
-      () => ann.post_call(Server.ballots.set_tick(outing_id(vote, "Museum"), vote.id, true)),
-    )
-
-    if is_counted {
-      chosen = close_vote(admin, vote)
-      expect cancel_outing(bo, chosen) fails e and e.kind is :forbidden
-      if is_canceled { cancel_outing(admin, chosen) }
-    }
   })
 }
 

@@ -1,0 +1,82 @@
+// Each of these plays a scene twice on the real server, changing only what Ann ticks, and fails if
+// any route then sends someone else something different. That also covers what privacy.stet's
+// proofs don't: signing in, the lists of people, and whatever a mutation saves.
+import calls { Seen }
+import server/scenarios { Reply, TestClient, anonymous }
+import server/two_worlds { Worlds }
+import ./account { joined, signed_in }
+import ./ballots { outing_id, tick }
+import ./main { play }
+import ./settling { cancel_outing, close_vote, hold_vote }
+import ./votes { open_vote }
+
+// What Ann does in one world, and what she does in the other.
+type Difference = garden_or_museum | garden_or_none | one_tick_or_two
+
+data Center { admin: TestClient, ann: TestClient, bo: TestClient, cy: TestClient }
+
+fn Center.new() -> Center {
+  Center { admin: signed_in("admin"), ann: joined("ann"), bo: joined("bo"), cy: joined("cy") }
+}
+
+// The winner and one's own share are meant to be seen. So everyone else ticks the garden, which
+// then wins whatever Ann does, and costs each of them all that they hold.
+fn Center.open_for_garden(self) -> ShownVote {
+  vote = open_vote(@admin)
+  for member in [@admin, @bo, @cy] { tick(member, vote, "Garden") }
+  vote
+}
+
+fn Center.vote_in_secret(self, edit worlds: Worlds, difference: Difference) -> ShownVote {
+  // This leaves an outing for the outsiders to try canceling, and everyone with no credits.
+  _ = hold_vote(@admin, [@admin, @ann, @bo, @cy], [])
+
+  vote = @open_for_garden()
+  if difference is :one_tick_or_two { tick(@ann, vote, "Museum") }
+  _ = worlds.secretly_either(
+    owner: @ann,
+    outsiders: [@admin, @bo, anonymous()],
+    () => post_tick(@ann, vote, "Garden"),
+    () => match difference {
+      :garden_or_museum | :one_tick_or_two => post_tick(@ann, vote, "Museum")
+      :garden_or_none => @ann.post_call(Server.ballots.vote_for_none(vote.id))
+    },
+  )
+
+  vote
+}
+
+fn post_tick(member: TestClient, vote: ShownVote, title: Str) -> Reply {
+  member.post_call(Server.ballots.set_tick(outing_id(vote, title), vote.id, true))
+}
+
+// Once the vote is counted, Ann has paid 100 in one world and nothing in the other.
+test "nobody else can tell what I ticked, how many or whether any, whatever their role"
+    with scenarios {
+  set_time_limit(10m)
+  difference = each(Difference.garden_or_museum, :garden_or_none, :one_tick_or_two)
+  (is_counted, is_canceled) = each((false, false), (true, false), (true, true))
+  two_worlds.run(play, worlds => {
+    center = Center()
+    vote = center.vote_in_secret(edit worlds, difference)
+    if is_counted {
+      chosen = close_vote(center.admin, vote)
+      expect cancel_outing(center.bo, chosen) fails e and e.kind is :forbidden
+      if is_canceled { cancel_outing(center.admin, chosen) }
+    }
+  })
+}
+
+// Ann does the same in both worlds' later vote, but her tick counts for 100 in one and 200 in the
+// other.
+test "nobody else can tell what I carry into a later vote" with scenarios {
+  set_time_limit(10m)
+  (title, is_counted) = each(("Museum", false), ("Museum", true), ("Garden", true))
+  two_worlds.run(play, worlds => {
+    center = Center()
+    _ = close_vote(center.admin, center.vote_in_secret(edit worlds, :garden_or_museum))
+    later = center.open_for_garden()
+    tick(center.ann, later, title)
+    if is_counted { _ = close_vote(center.admin, later) }
+  })
+}
