@@ -1,10 +1,11 @@
+import calls { Seen }
 import server/access_test { Customer }
-import server/scenarios { anonymous }
+import server/scenarios { TestClient, anonymous, as_user }
 import server/two_worlds
 import ./account { joined, signed_in }
 import ./main { play }
 import ./people { invited }
-import ./settling { hold_vote }
+import ./settling { close_vote, hold_vote }
 import ./votes { open_vote }
 import ./ballots { tick }
 import ./ideas
@@ -19,6 +20,9 @@ test "each route keeps users apart" with scenarios {
     :shared("/_calls/votes/one"),
     :shared("/_calls/votes/current"),
     :shared("/_calls/votes/turnout"),
+
+    // Everyone sees how many voted. privacy.stet proves that these show no more of anyone else.
+    :shared_reply("/_calls/results/*"),
   ])
 }
 
@@ -51,15 +55,30 @@ fn play_with_a_vote(scene: fn()) {
   })
 }
 
+// The user pays for one outing, saves up in another vote, and has a tick in a third. They vote
+// alone, so that the next user's coming can't change their credits.
+fn give_credits(admin: TestClient, user: TestClient) {
+  earlier = admin.send(Server.votes.current()) else panic("one is always left open")
+  admin.send(Server.votes.call_off(Seen.of(earlier)))
+  _ = hold_vote(admin, [copy user], [])
+  second = open_vote(admin)
+  user.send(Server.ballots.vote_for_none(second.id))
+  _ = close_vote(admin, second)
+  tick(user, open_vote(admin), "Garden")
+}
+
 // This is called for each of two users, on one server. If the test can't make an export work, it
 // prints a line to add here, and a release waits for that.
 fn set_up_users(name: Str) -> Customer {
-  (user, signed_out, admin) = (joined(name), joined("old-{name}"), signed_in("admin"))
+  (signed_out, admin) = (joined("old-{name}"), signed_in("admin"))
+
+  // The test can't make up a change of password that works, so it copies this one.
+  changing = Server.account.change_password("a-password", "a-password")
+  user = as_user(name).with_login(joined(name).post_call(changing))
   expect signed_out.post("/_calls/sign_out", "").status() == 204
   ((clerk, _), (leaver, leaver_id)) =
     (invited("clerk-{name}", :committee), invited("left-{name}", :committee))
-  vote = user.send(Server.votes.current()) else panic("play_with_a_vote opened one")
-  tick(user, vote, "Garden")
+  give_credits(admin, user)
   for number in 1..=3 { user.send(Server.ideas.suggest("{name}'s idea {number}")) }
   Customer {
     people: [user],
