@@ -1,12 +1,14 @@
 // Compares the real books with a slow, plain model, over generated years of votes and
 // cancellations.
-import server/private_rows { Private }
+import server/backend { Tx }
 import server/saved_state
 import ../share/outing { Details }
 import ../share/vote { Choice, Schedule }
+import ./ballots
+import ./credits
 import ./roles { Role }
 import ./settling
-import ./state { Account, Ballot, State, Vote, unsealed }
+import ./state { State, Vote }
 
 type Member = Size where it < 5
 type Place = Size where it < 3
@@ -15,13 +17,18 @@ type Place = Size where it < 3
 type Step = vote(List<(Member, List<Place>)>) | cancel(vote_number: u8)
 
 // `payments` has what each member paid in each vote, or none if there's nothing to cancel.
-data Model { held: List<Int> = List.filled(5, 0), payments: List<List<Int>?> = [] }
+// `statements` has each member's balance after each of their votes and refunds.
+data Model {
+  held: List<Int> = List.filled(5, 0),
+  payments: List<List<Int>?> = [],
+  statements: List<List<Int>> = List<List<Int>>.filled(5, []),
+}
 
 // Returns the winner's place. A hat goes round its supporters, and each who still has a credit
 // drops one in, until a round ends with the cost in the hat or nobody has any left.
-fn Model.hold_vote(edit self, ballots: Map<Member, List<Place>>) -> Place? {
+fn Model.hold_vote(edit self, cast: Map<Member, List<Place>>) -> Place? {
   var behind = [0, 0, 0]
-  for member, ticks in ballots {
+  for member, ticks in cast {
     @held[member] += 100
     for place in Set.of(ticks) { behind[place] += @held[member] }
   }
@@ -34,8 +41,8 @@ fn Model.hold_vote(edit self, ballots: Map<Member, List<Place>>) -> Place? {
 
   winner = behind.find(most) else panic("that's one of them")
   var paid = List.filled(5, 0)
-  while paid.sum() < 100 * ballots.size and paid.sum() < most {
-    for member, ticks in ballots {
+  while paid.sum() < 100 * cast.size and paid.sum() < most {
+    for member, ticks in cast {
       if not ticks.has(winner) or @held[member] == 0 { continue }
       @held[member] -= 1
       paid[member] += 1
@@ -50,40 +57,66 @@ fn Model.hold_vote(edit self, ballots: Map<Member, List<Place>>) -> Place? {
 fn Model.cancel(edit self, vote_number: Size) -> Bool {
   if vote_number >= @payments.size { return false }
   paid = @payments[vote_number].take() else return false
-  for member, credits in paid { @held[member] += credits }
+  for member, amount in paid {
+    @held[member] += amount
+    if amount > 0 { @statements[member].push(@held[member]) }
+  }
+
   true
 }
 
-fn add_vote(edit db: State, id: Str, ballots: Map<Member, List<Place>>) {
+// The real rows, and the time of their last change.
+data Center { db: State = State {}, now: Moment = Moment.epoch() }
+
+// Makes a change an hour after the last one, and expects the rules to accept it.
+fn Center.change<E>(edit self, user_id: Str, make_edit: fn(edit State, edit Tx) fails E) {
+  @now += 1h
+  var tx = saved_state.fake_tx(user_id, @now, Role.committee.rank())
+  before = copy @db
+  make_edit(edit @db, edit tx)
+  saved_state.run_rules(before, @db, edit tx)
+  expect tx.broken_rule is none
+}
+
+fn Center.hold_vote(edit self, id: Text, cast: Map<Member, List<Place>>) {
   choices = ["0", "1", "2"].map(place => Choice { id: place, details: Details { title: place } })
-  schedule = Schedule { closes_at: Moment.epoch(), leaves_at: Moment.epoch() }
-  db.votes.insert(id, Vote { choices, schedule, status: :open })
-  for member, places in ballots {
-    ballot = Ballot { ticks: places.map(place => "{place}") }
-    db.ballots.insert((id, "{member}"), Private("{member}", ballot))
+  schedule = Schedule { closes_at: @now + 300 * 24h, leaves_at: @now + 301 * 24h }
+  @change("clerk", (db, _) => db.votes.insert(id, Vote { choices, schedule, status: :open }))
+  for member, places in cast {
+    user = backend.fake_user("{member}")
+    if places.is_empty() {
+      @change(user.id, (db, tx) => ballots.vote_for_none(edit db, edit tx, id))
+    }
+
+    for place in places {
+      @change(user.id, (db, tx) => ballots.set_tick(user, edit db, edit tx, "{place}", id, true))
+    }
   }
+
+  @change("clerk", (db, tx) => settling.close(edit db, tx, id))
 }
 
-fn held_by(db: State, member: Member) -> Int {
-  unsealed(db.accounts.get("{member}") else return 0).held
-}
-
-test "every winner and every balance is the model's" (steps: [Step]) {
-  var db = State {}, model = Model {}
-  tx = saved_state.fake_tx("ann", Moment.epoch(), Role.committee.rank())
+test "every winner, balance and statement is the model's" (steps: [Step]) {
+  var center = Center {}, model = Model {}
   for step in steps {
     match step {
-      :vote(cast) => {
-        (id, ballots) = ("{model.payments.size}", Map.of(cast, it => it))
-        add_vote(edit db, id, ballots)
-        settling.close(edit db, tx, id)
-        expect db.vote(id).status.winner() == model.hold_vote(ballots).map(place => "{place}")
+      :vote(listed) => {
+        (id, cast) = ("{model.payments.size}", Map.of(listed, it => it))
+        center.hold_vote(id, cast)
+        expect center.db.vote(id).status.winner() == model.hold_vote(cast).map(place => "{place}")
+        for member, _ in cast { model.statements[member].push(model.held[member]) }
       }
       :cancel(number) => if model.cancel(number % 8) {
-        settling.cancel(edit db, tx, "{number % 8}")
+        center.change("clerk", (db, tx) => settling.cancel(edit db, tx, "{number % 8}"))
       }
     }
 
-    for member, held in model.held { expect held_by(db, member) == held }
+    for member, held in model.held {
+      user = backend.fake_user("{member}")
+      (balance, statement) = (credits.balance(user, center.db), credits.statement(user, center.db))
+      expect balance.held == held and statement.map(it => it.balance) == model.statements[member]
+      expect balance.earned == statement.sum(it => it.gained)
+      expect balance.spent == statement.sum(it => it.paid - it.returned)
+    }
   }
 }
