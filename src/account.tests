@@ -97,3 +97,22 @@ test "a member who skips a month or two is still signed in" with scenarios {
     expect ann.send(Server.account.my_name()) == "ann"
   })
 }
+
+test "a member is signed out after 100 days away, or a year in all" with scenarios {
+  play(() => {
+    (ann, bo) = (joined("ann"), joined("bo"))
+    for _ in 0..2 {
+      wait(51 * 24h)
+      expect ann.send(Server.account.my_name()) == "ann"
+    }
+
+    expect bo.send(Server.account.my_name()) fails e and e.kind is :signed_out
+    for _ in 0..3 {
+      wait(87 * 24h)
+      expect ann.send(Server.account.my_name()) == "ann"
+    }
+
+    wait(3 * 24h)
+    expect ann.send(Server.account.my_name()) fails e and e.kind is :signed_out
+  })
+}

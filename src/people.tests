@@ -64,3 +64,15 @@ test "an admin can disable another, even the first, but not themselves" with sce
     expect ann.send(Server.people.set_disabled(ann_id, true)) fails e and e.kind is :forbidden
   })
 }
+
+// Either would give one person a second vote, or part them from their credits.
+test "a member who has joined can't be invited again, or withdrawn" with scenarios {
+  play(() => {
+    (admin, (ann, ann_id)) = (signed_in("admin"), invited("ann"))
+    again = Server.people.invite("Amy", each("ann@example.com", "Ann@Example.com"), :member)
+    expect admin.send(again) fails e and e.kind is :invalid
+    expect admin.send(Server.people.withdraw(ann_id)) fails e and e.kind is :invalid
+    expect admin.send(Server.people.list()).size == 2
+    expect ann.send(Server.account.my_name()) == "ann"
+  })
+}

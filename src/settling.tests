@@ -109,6 +109,38 @@ test "a vote that's called off is never counted, and a member can't close one" w
   })
 }
 
+test "a disabled member's ballot still counts, and they keep their credits" with scenarios {
+  play(() => {
+    (admin, (ann, ann_id), bo) = (signed_in("admin"), invited("ann"), joined("bo"))
+    _ = hold_vote(admin, [copy bo], [copy ann])
+    vote = open_vote(admin, ["Zoo", "Museum"])
+    tick(bo, vote, "Zoo")
+    for title in ["Zoo", "Museum"] { tick(ann, vote, title) }
+    admin.send(Server.people.set_disabled(ann_id, true))
+    expect tick(ann, vote, "Zoo", is_ticked: false) fails e and e.kind is :signed_out
+
+    // Ann has 200 and Bo has 100, and they split a cost of 200.
+    expect winning_title(close_vote(admin, vote)) == "Zoo"
+    admin.send(Server.people.set_disabled(ann_id, false))
+    expect balance(signed_in("ann")) == Balance { earned: 200, spent: 100, held: 100 }
+  })
+}
+
+test "a ballot lists the outings that have waited longest first" with scenarios {
+  play(() => {
+    (admin, ann) = (signed_in("admin"), joined("ann"))
+    for title in ["Zoo", "Garden", "Museum"] {
+      vote = open_vote(admin, ["Garden", "Museum", "Zoo", "Boat"])
+      tick(ann, vote, title)
+      _ = close_vote(admin, vote)
+      wait(24h)
+    }
+
+    expect titles(open_vote(admin, ["Museum", "Garden", "Boat", "Zoo"]))
+      == ["Boat", "Zoo", "Garden", "Museum"]
+  })
+}
+
 // ## Canceling
 
 pub fn cancel_outing(committee: TestClient, vote: ShownVote) {
