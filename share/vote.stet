@@ -15,14 +15,22 @@ pub type Status =
   | chosen(winner: Text)
   | canceled(winner: Text, at: Moment)
 
+// The rules and the code that they judge both call these two, so each has a claim of its own.
 pub fn Status.winner(self) -> Text? {
+  claim (result is not none) == (self is :chosen(_) or self is :canceled(_, _))
+  claim if self is :chosen(id) | :canceled(id, _) { result == id }
+
   match self {
     :chosen(winner) | :canceled(winner, _) => winner
     :open | :called_off | :no_winner => none
   }
 }
 
-pub fn Status.is_counted(self) -> Bool { self is not :open and self is not :called_off }
+pub fn Status.is_counted(self) -> Bool {
+  claim result == (self is :no_winner or @winner() is not none)
+
+  self is not :open and self is not :called_off
+}
 
 pub fn Status.winner_among(self, choices: [Choice]) -> Choice? {
   winner = try @winner()
