@@ -25,6 +25,7 @@ The brief leaves these open. Each says what the program does today.
 - An **admin** is on the committee, and also gives out roles.
 - Nobody sees my ticks or my balance but me, whatever their role.
 - Nobody changes my ticks but me, and I can only do so while voting is open.
+- I can only tick an outing that's on the ballot, and it counts once.
 
 ### Credits
 - When a vote closes, everyone who voted gains the same 100 credits, once.
@@ -40,6 +41,9 @@ The brief leaves these open. Each says what the program does today.
 - Only one vote is open at a time.
 - The outings on a ballot never change once it's open, so a tick means what it meant when it was made.
 - A result is final. The outing can be canceled, but another never takes its place.
+- Once a vote's deadline has passed, it can't be extended or called off.
+- The time of a closing or a cancellation never changes. Once a vote has ended, the only date that
+  can be moved is that of an outing which is still on.
 
 ## Other rules
 - A tick counts with the voter's whole balance, this closing's 100 included, behind every outing

@@ -15,27 +15,32 @@ That needs Node 22.15 or later. Open http://127.0.0.1:8081 and sign in as that a
 ## What's proved, and what's tested
 
 **Proved for every mutation and job** (src/rules.stet), and checked again as each change is saved:
-- I never pay for an outing that I didn't tick, or that didn't win.
+- The winner is the outing on the ballot with the most credit behind it, going by the saved ticks and balances. A tie goes to the one that's listed first, and nothing wins only if nothing was ticked.
+- Its supporters pay the smallest equal share that covers the cost, or all that they hold if that's less. I never pay for an outing that I didn't tick, or that didn't win.
 - Once a vote is counted, each of its ballots has earned 100 credits, and none has before that.
 - Once an outing is canceled, each ballot has had back just what it paid, and none has before that.
-- Only I change my ticks, and only while voting is open.
-- Only the committee lists outings and runs a vote, apart from its closing on time. One vote is open at most. Its outings, its winner and what each member paid never change.
+- I've earned just what my ballots gave me, and spent just what I paid and didn't get back. So nothing else moves credits.
+- Only I change my ticks, only while voting is open, and only among the outings on the ballot. My ballots and my account are saved as mine.
+- Only the committee lists outings and runs a vote, apart from its closing on time. One vote is open at most, and once it's due it can only be counted.
+- A vote's outings, its winner and what each member paid never change. A closing or a cancellation is given the server's time, and keeps it.
 
-**Proved for the code that counts and settles** (share/count.stet and src/settling.stet):
-- Given the voters' ticks and credits, no outing has more credit behind it than the winner. Its supporters' share is the smallest that covers the cost, and nobody pays more than they hold. Gathering those ticks and credits from the saved rows is only tested, against a plain model. So is breaking a tie.
-- Closing adds 100 to each voter's balance, and takes off just what their ballot says they paid. Canceling adds just that back. Neither touches anyone else's.
+**Proved for closing and canceling** (src/settling_success.stet): my credits earned equal those spent plus those held, and none of those is negative. An account's type checks that whenever one is made, and it's proved that neither step can trip that check or loop forever, from any rows that the rules above allow. That leaves out a total too large for 64 bits, and the store's own limits. Nothing else saves an account today. New code that did would only be checked as it ran.
 
-**Checked on every change, and not proved:** my credits earned equal those spent plus those held, none of those is negative, and they match my ballots. A change that broke this would save nothing.
+**Privacy.** Ballots and accounts are private rows. The compiler checks that only settling, the rules and one function can look inside them. These are proved:
+- That function opens only the given user's own rows, and settling saves nothing outside the private rows but the result and its time.
+- Changing what's in another member's ballot or account changes nothing that I'm sent, whatever my role, and no refusal either (src/privacy.stet). That covers each query that takes the saved rows, and the replies to ticking, closing, calling off and canceling. A new export isn't covered until it's listed there.
 
-**Privacy.** Ballots and accounts are private rows. The compiler checks that only settling, the rules and one function can look inside them, and that function is proved to open only the given user's own. That no reply gives another member or an admin my ticks or my balance, beyond what the winner shows, is tested. Whoever runs the server can read its files.
+That proof starts from a vote's result and my own payment as they are, so it doesn't hide what those give away. Nor does it cover signing in, the list of people, the other mutations or how long a reply takes. All but the last are tested on the whole server, with secrets that differ in which outing, how many, "None of these for me", and a balance carried into a later vote. Whoever runs the server can read its files.
 
-**Only tested:** that groups get turns in proportion to their sizes, closing on time, the statement, email, accounts, races, crashes, lost replies and everything on the page.
+**Where the proofs stop.** They take the store's word for its tables, and the sign-in's for who is calling. Those about totals and about rows agreeing start from an empty server. Rows that another release saved are only checked, as the server starts, and that doesn't count their votes again.
+
+**Only tested:** that a valid request is accepted, that the balance, statement and results which I'm shown match my saved rows, and that a tick is saved as I sent it. So are that groups get turns in proportion to their sizes, the order of a ballot, closing on time, email, signing in, races, crashes, lost replies and everything on the page. The winners, balances and statements are compared with a plain model.
 
 The app trusts the committee to invite each member once, and to offer a fair ballot. Admins give roles, and can demote or disable each other.
 
 ## Finding your way
 - share/count.stet is the count. The server closes votes with it, and the page's worked example runs it too.
-- src/state.stet is what's saved, src/rules.stet how it may change, and src/access.stet who may see it. src/settling.stet is the only code that moves credits. Most other files in src/ export what the page calls.
+- src/state.stet is what's saved, src/rules.stet how it may change, and src/access.stet who may see it. src/settling.stet is the only code that moves credits. The files that end in _rules spell out the rules, and privacy.stet and settling's parts hold proofs that never run. Most other files in src/ export what the page calls.
 - site/src/ is the page, which starts in app.stet.
 
 The page uses Stet's look, data_table, dialog, toasts, menus, icons and avatar. It leaves out tabs, since each of the committee's sections has its own address, and so is a link. It leaves out combobox's MultiSelect, since outings are easier to pick with their descriptions in view, and tooltips, since many members use a touch screen.
