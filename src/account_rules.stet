@@ -21,9 +21,11 @@ spec fn State.earned_on_ballots(self, member_id: Text) -> Int {
 }
 
 spec fn State.spent_on_ballots(self, member_id: Text) -> Int {
-  @ballots.sum(row => {
-    if row.owner == member_id { unsealed(row).paid - unsealed(row).returned } else { 0 }
-  })
+  @ballots.sum(row => spent_on(row, member_id))
+}
+
+spec fn spent_on(row: Private<Ballot>, member_id: Text) -> Int {
+  if row.owner == member_id { unsealed(row).paid - unsealed(row).returned } else { 0 }
 }
 
 // So a refund can't leave anyone having spent less than nothing.
@@ -34,9 +36,16 @@ pub proof fn spent_covers_payment(db: State, key: BallotKey) {
   }
 
   prove db.has_sound_ballot(key)
-  prove every other, row in db.ballots.contents() {
-    unsealed(row).returned <= unsealed(row).paid
-  } by {
+  prove every other, row in db.ballots.contents() { spent_on(row, key.1) >= 0 } by {
     prove db.has_sound_ballot(other)
+  }
+
+  total_covers_each(db, key, key.1)
+}
+
+proof fn total_covers_each(db: State, key: BallotKey, member_id: Text) {
+  require every _, row in db.ballots.contents() { spent_on(row, member_id) >= 0 }
+  claim if db.ballots.row(key) is some(row) {
+    spent_on(row, member_id) <= db.spent_on_ballots(member_id)
   }
 }
