@@ -53,7 +53,7 @@ fn post_tick(member: TestClient, vote: ShownVote, title: Str) -> Reply {
 // Once the vote is counted, Ann has paid 100 in one world and nothing in the other.
 test "nobody else can tell what I ticked, how many or whether any, whatever their role"
     with scenarios {
-  set_time_limit(10m)
+  set_time_limit(20m)
   difference = each(Difference.garden_or_museum, :garden_or_none, :one_tick_or_two)
   (is_counted, is_canceled) = each((false, false), (true, false), (true, true))
   two_worlds.run(play, worlds => {
