@@ -2,11 +2,12 @@
 // any route then sends someone else something different. That also covers what privacy.stet's
 // proofs don't: signing in, the lists of people, and whatever a mutation saves.
 import calls { Seen }
-import server/scenarios { Reply, TestClient, anonymous }
+import server/scenarios { Reply, TestClient, anonymous, checkpoint, wait }
 import server/two_worlds { Worlds }
 import ./account { joined, signed_in }
 import ./ballots { outing_id, tick }
 import ./main { play }
+import ./people { invited }
 import ./settling { cancel_outing, close_vote, hold_vote }
 import ./votes { open_vote }
 
@@ -78,5 +79,16 @@ test "nobody else can tell what I carry into a later vote" with scenarios {
     later = center.open_for_garden()
     tick(center.ann, later, title)
     if is_counted { _ = close_vote(center.admin, later) }
+  })
+}
+
+// The log goes to the hosting service, and the committee's list says whose each id is.
+test "the log doesn't say who ticked nothing" with scenarios {
+  play(() => {
+    (vote, (ann, ann_id)) = (open_vote(signed_in("admin")), invited("ann"))
+    since = checkpoint()
+    ann.send(Server.ballots.vote_for_none(vote.id))
+    wait(1m)
+    expect since.log_lines().filter(line => line.contains(ann_id)).is_empty()
   })
 }
