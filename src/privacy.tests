@@ -1,4 +1,4 @@
-// Each of these plays a scene twice on the real server, changing only what Ann ticks, and fails if
+// The first two play a scene twice on the real server, changing only what Ann ticks, and fail if
 // any route then sends someone else something different. That also covers what privacy.stet's
 // proofs don't: signing in, the lists of people, and whatever a mutation saves.
 import calls { Seen }
@@ -90,5 +90,34 @@ test "the log doesn't say who ticked nothing" with scenarios {
     ann.send(Server.ballots.vote_for_none(vote.id))
     wait(1m)
     expect since.log_lines().filter(line => line.contains(ann_id)).is_empty()
+  })
+}
+
+type Press = tick(is_garden: Bool, is_ticked: Bool) | none_of_these
+
+fn post_press(member: TestClient, vote: ShownVote, press: Press) -> Reply {
+  match press {
+    :tick(is_garden, is_ticked) => {
+      id = outing_id(vote, if is_garden { "Garden" } else { "Museum" })
+      member.post_call(Server.ballots.set_tick(id, vote.id, is_ticked))
+    }
+    :none_of_these => member.post_call(Server.ballots.vote_for_none(vote.id))
+  }
+}
+
+test "the log names no voter and no outing, from the first tick to a refund" (presses: [Press; 3])
+    with scenarios {
+  set_time_limit(5m)
+  play(() => {
+    (admin, (ann, ann_id)) = (signed_in("admin"), invited("ann"))
+    (vote, since) = (open_vote(admin), checkpoint())
+    for press in presses { expect post_press(ann, vote, press).status() == 200 }
+    ended = close_vote(admin, vote)
+    for press in presses { expect post_press(ann, vote, press).status() == 400 }
+    if ended.status is :chosen(_) { cancel_outing(admin, ended) }
+    wait(1m)
+    for id in vote.choices.map(it => Text(it.id)) + [ann_id] {
+      expect since.log_lines().filter(line => line.contains(id)).is_empty()
+    }
   })
 }
