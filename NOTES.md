@@ -61,6 +61,8 @@ The brief leaves these open. Each says what the program does today.
 - A disabled member keeps their credits, and a ballot that they've already cast still counts.
 - A suggestion is seen by its author, and by the committee with the author's name. A member can have
   five waiting for an answer.
+- The server's log never says who voted, or how. It says who opened, moved, closed or called off a
+  vote, and who canceled an outing.
 - A member stays signed in for a year, unless they sign out or stay away for 100 days.
 - Members are emailed when a vote opens, and when an outing is chosen, moved or canceled, unless they
   turn that off. Everyone gets the same words.

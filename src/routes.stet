@@ -17,7 +17,8 @@ import ./votes
 
 pub fn config() -> http.Config {
   http.Config {
-    logged_params: ["id"],  // The log shows each mutation's id, so it mustn't be a secret.
+    // A line for each write would say who ticked nothing, and how many ticks the others made.
+    audit_before_write: false,
   }
 }
 

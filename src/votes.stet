@@ -40,6 +40,7 @@ export mutation open(
   id = tx.new_id()
   db.votes.insert(id, Vote { choices, schedule, status: :open })
   announce(db, edit tx, id, :opened)
+  log_step(edit tx, "opened", id)
   id
 }
 
@@ -79,6 +80,7 @@ export mutation reschedule(
   check_leaving_time(schedule, tx.now)
   db.votes.put(id, Vote { ..vote, schedule })
   if schedule != vote.schedule { announce(db, edit tx, id, :moved) }
+  log_step(edit tx, "set the dates of", id)
   schedule
 }
 
@@ -109,6 +111,7 @@ export mutation close_now(_: Staff, edit db: State, edit tx: Tx, seen: Seen<Show
   seen.check_unchanged(ShownVote(id, vote))
   settling.close(edit db, tx, id)
   announce(db, edit tx, id, :closed)
+  log_step(edit tx, "closed", id)
 }
 
 // The server runs this for each open vote whose time has come.
@@ -126,6 +129,7 @@ export mutation call_off(_: Staff, edit db: State, edit tx: Tx, seen: Seen<Shown
   vote.check_open(tx.now)
   seen.check_unchanged(ShownVote(id, vote))
   db.votes.put(id, Vote { ..vote, status: :called_off })
+  log_step(edit tx, "called off", id)
 }
 
 // An outing can still be canceled after its day, since bad weather may only be recorded later.
@@ -140,4 +144,10 @@ export mutation cancel_outing(_: Staff, edit db: State, edit tx: Tx, seen: Seen<
 
   settling.cancel(edit db, tx, id)
   announce(db, edit tx, id, :canceled)
+  log_step(edit tx, "canceled the outing of", id)
+}
+
+// The server doesn't log who calls a mutation, so this is the record of who ran a vote.
+fn log_step(edit tx: Tx, step: Literal, vote_id: Str) {
+  tx.log_after_commit("member {tx.user_id} {step} vote {vote_id}")
 }

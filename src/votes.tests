@@ -1,8 +1,10 @@
 import test_tabs { css }
-import server/scenarios { TestClient, wait }
+import server/scenarios { TestClient, checkpoint, wait }
 import ./account { joined, signed_in }
 import ./main { play }
 import ./outings { add_outing }
+import ./people { invited }
+import ./settling { cancel_outing, hold_vote }
 
 pub fn days_ahead(closes: Int, leaves: Int) -> Schedule {
   today = Moment.from_ms(Clock.now().ms() / 60_000 * 60_000)
@@ -87,6 +89,25 @@ test "a member can't open, move or call off a vote" with scenarios {
     expect ann.send(moving) fails e and e.kind is :forbidden
     expect ann.send(Server.votes.call_off(Seen.of(vote))) fails e and e.kind is :forbidden
     expect ann.send(Server.votes.open([], vote.schedule)) fails e and e.kind is :forbidden
+  })
+}
+
+test "the log says who on the committee took each step" with scenarios {
+  play(() => {
+    ((clerk, clerk_id), since) = (invited("clerk", :committee), checkpoint())
+    chosen = hold_vote(clerk, [copy clerk], [])
+    cancel_outing(clerk, chosen)
+    next = open_vote(clerk)
+    _ = clerk.send(Server.votes.reschedule(next.id, Edit.of(next.schedule, days_ahead(9, 20))))
+    clerk.send(Server.votes.call_off(Seen.of(shown(clerk, next.id))))
+    expect since.log_lines().filter_map(line => line.cut_text("{clerk_id} ").1) == [
+      "opened vote {chosen.id}",
+      "closed vote {chosen.id}",
+      "canceled the outing of vote {chosen.id}",
+      "opened vote {next.id}",
+      "set the dates of vote {next.id}",
+      "called off vote {next.id}",
+    ]
   })
 }
 
