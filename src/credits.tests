@@ -1,6 +1,6 @@
 import calls { Seen }
 import test_tabs { css }
-import server/scenarios { wait }
+import server/scenarios { move_clock, wait }
 import ./account { joined, signed_in }
 import ./ballots { tick }
 import ./main { play }
@@ -58,5 +58,16 @@ test "the statement, the chart and the purse all follow a member's credits"
 
     expect tab.texts(css(".bar")) == ["100", "0", "0", "200", "150"]
     expect tab.attribute(css(".column:last-child .bar"), "style")?.contains("75%") == true
+  })
+}
+
+test "a statement keeps its order when the server's clock is put back" with scenarios {
+  play(() => {
+    (admin, ann, bo) = (signed_in("admin"), joined("ann"), joined("bo"))
+    move_clock(48h)
+    _ = hold_vote(admin, [copy bo], [copy ann])
+    move_clock(-48h)
+    _ = hold_vote(admin, [copy bo], [copy ann])
+    expect ann.send(Server.credits.statement()).map(it => it.balance) == [100, 0]
   })
 }

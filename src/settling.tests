@@ -1,7 +1,7 @@
 import calls { Edit, Seen }
 import tasks
 import test_tabs { css }
-import server/scenarios { TestClient, kill, start, wait }
+import server/scenarios { TestClient, kill, move_clock, start, wait }
 import ./account { joined, signed_in }
 import ./ballots { outing_id, tick }
 import ./credits { Balance }
@@ -81,6 +81,22 @@ test "a vote closes by itself at its latest deadline, even if the server was dow
     expect tick(ann, vote, "Garden") fails e and e.message == "Voting has closed."
     wait(1m)
     expect winning_title(shown(ann, vote.id)) == "Museum" and balance(ann).earned == 100
+  })
+}
+
+test "an outing can be moved after a fast clock has closed its vote" with scenarios {
+  play(() => {
+    (admin, ann) = (signed_in("admin"), joined("ann"))
+    vote = open_vote(admin)
+    tick(ann, vote, "Garden")
+    move_clock(60 * 24h)
+    wait(1m)
+    move_clock(-60 * 24h)
+
+    schedule = shown(admin, vote.id).schedule
+    var later = copy schedule
+    later.leaves_at += 24h
+    expect admin.send(Server.votes.reschedule(vote.id, Edit.of(schedule, later))) == later
   })
 }
 
