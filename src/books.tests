@@ -1,5 +1,5 @@
 // Compares the real books with a slow, plain model, over generated years of votes and
-// cancellations.
+// cancellations, on a clock that can be set either way.
 import server/backend { Tx }
 import server/saved_state
 import ../share/outing { Details }
@@ -14,7 +14,7 @@ type Member = Size where it < 5
 type Place = Size where it < 3
 
 // A vote has the members who took part, each with the places that they ticked.
-type Step = vote(List<(Member, List<Place>)>) | cancel(vote_number: u8)
+type Step = vote(List<(Member, List<Place>)>) | cancel(vote_number: u8) | set_clock(hours: i8)
 
 // `payments` has what each member paid in each vote, or none if there's nothing to cancel.
 // `statements` has each member's balance after each of their votes and refunds.
@@ -109,6 +109,7 @@ test "every winner, balance and statement is the model's" (steps: [Step]) {
       :cancel(number) => if model.cancel(number % 8) {
         center.change("clerk", (db, tx) => settling.cancel(edit db, tx, "{number % 8}"))
       }
+      :set_clock(hours) => center.now += 1h * Int(hours)
     }
 
     for member, held in model.held {

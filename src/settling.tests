@@ -100,6 +100,26 @@ test "an outing can be moved after a fast clock has closed its vote" with scenar
   })
 }
 
+type Days = Int where -90 <= it <= 400
+
+test "an outing can be moved to just the days of the coming year, whatever the clock said at closing" (
+  clock_error: Days,
+  ahead: Days,
+) with scenarios {
+  set_time_limit(5m)
+  play(() => {
+    move_clock(24h * clock_error)
+    admin = signed_in("admin")
+    vote = hold_vote(admin, [copy admin], [])
+    move_clock(-24h * clock_error)
+
+    moved = Schedule { ..vote.schedule, leaves_at: days_ahead(0, ahead).leaves_at }
+    moving = Server.votes.reschedule(vote.id, Edit.of(vote.schedule, moved))
+    expect signed_in("admin").post_call(moving).status()
+      == if 1 <= ahead <= 366 { 200 } else { 400 }
+  })
+}
+
 test "a closed vote can't be closed again, called off or reopened" with scenarios {
   play(() => {
     (admin, ann) = (signed_in("admin"), joined("ann"))
