@@ -56,6 +56,8 @@ The brief leaves these open. Each says what the program does today.
   says so. Its outing has to leave after that, and within a year.
 - Unticking everything still counts as voting. If nobody ticks anything, nothing wins, and the
   voters still gain their credits.
+- A statement lists closings and refunds in the order that they happened, even if the server's clock
+  gave one of them a wrong date.
 - A vote that's called off is never counted, and moves no credits.
 - An outing can be canceled even after its day. Everyone keeps the credits that its vote gave them.
 - A disabled member keeps their credits, and a ballot that they've already cast still counts.

@@ -22,7 +22,7 @@ That needs Node 22.15 or later. Open http://127.0.0.1:8081 and sign in as that a
 - I've earned just what my ballots gave me, and spent just what I paid and didn't get back. So nothing else moves credits.
 - Only I change my ticks, only while voting is open, and only among the outings on the ballot. My ballots and my account are saved as mine.
 - Only the committee lists outings and runs a vote, apart from its closing on time. One vote is open at most, and once it's due it can only be counted.
-- A vote's outings, its winner and what each member paid never change. A closing or a cancellation is given the server's time, and keeps it.
+- A vote's outings, its winner and what each member paid never change. A closing or a cancellation is given the server's time and the next place in their order, and keeps both.
 
 **Proved for closing and canceling** (src/settling_success.stet): my credits earned equal those spent plus those held, and none of those is negative. An account's type checks that whenever one is made, and it's proved that neither step can trip that check or loop forever, from any rows that the rules above allow. That leaves out a total too large for 64 bits, and the store's own limits. Nothing else saves an account today. New code that did would only be checked as it ran.
 

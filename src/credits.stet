@@ -30,12 +30,14 @@ export query statement(user: User, db: State) -> List<Entry> {
   in_order(votes.map(((id, vote)) => entries_for(id, vote, access.own_ballot(db, user, id))))
 }
 
-// Puts each vote's entries into one list, and works out the balance after each.
-fn in_order(by_vote: [List<Entry>]) -> List<Entry> {
-  var entries = by_vote.flat_map(it => it)
+data Numbered { number: Int, entry: Entry }
 
-  // An outing may be canceled after later votes have closed.
-  entries.sort_by(entry => entry.at)
+// Puts each vote's entries into one list, and works out the balance after each.
+fn in_order(by_vote: [List<Numbered>]) -> List<Entry> {
+  // An outing may be canceled after later votes have closed. The time only decides between the
+  // oldest entries, which have no numbers.
+  sorted = by_vote.flat_map(it => it).sorted_by(it => (it.number, it.entry.at))
+  var entries = sorted.map(it => it.entry)
   var held = 0
   for edit entry in entries {
     held += entry.gained - entry.paid + entry.returned
@@ -45,7 +47,7 @@ fn in_order(by_vote: [List<Entry>]) -> List<Entry> {
   entries
 }
 
-fn entries_for(id: Str, vote: Vote, own_ballot: Ballot?) -> List<Entry> {
+fn entries_for(id: Str, vote: Vote, own_ballot: Ballot?) -> List<Numbered> {
   ballot = own_ballot else return []
   if not vote.status.is_counted() { return [] }
 
@@ -58,9 +60,11 @@ fn entries_for(id: Str, vote: Vote, own_ballot: Ballot?) -> List<Entry> {
     paid: ballot.paid,
   }
 
+  var entries: List<Numbered> = [Numbered { number: vote.closing_number, entry: closing }]
   if vote.status is :canceled(_, at) and ballot.returned > 0 {
-    [closing, Entry { id: "{id}-canceled", at, title, returned: ballot.returned }]
-  } else {
-    [closing]
+    refund = Entry { id: "{id}-canceled", at, title, returned: ballot.returned }
+    entries.push(Numbered { number: vote.cancellation_number, entry: refund })
   }
+
+  entries
 }

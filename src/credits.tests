@@ -1,6 +1,9 @@
 import calls { Seen }
 import test_tabs { css }
+import server/backend
+import server/private_rows { Private }
 import server/scenarios { move_clock, wait }
+import ../share/vote { Schedule }
 import ./account { joined, signed_in }
 import ./ballots { tick }
 import ./main { play }
@@ -70,4 +73,16 @@ test "a statement keeps its order when the server's clock is put back" with scen
     _ = hold_vote(admin, [copy bo], [copy ann])
     expect ann.send(Server.credits.statement()).map(it => it.balance) == [100, 0]
   })
+}
+
+test "entries that were saved with no numbers come first, in the order of their times" {
+  var db = State {}
+  for (id, hours, closing_number) in [("a", 3, 0), ("b", 2, 0), ("c", 1, 3)] {
+    at = Moment.epoch() + 1h * hours
+    schedule = Schedule { closes_at: at, leaves_at: at + 24h }
+    db.votes.insert(id, Vote { choices: [], schedule, status: :no_winner, closing_number })
+    db.ballots.insert((id, "ann"), Private("ann", Ballot { ticks: [], earned: 100 }))
+  }
+
+  expect statement(backend.fake_user("ann"), db).map(it => it.id).join("") == "bac"
 }

@@ -47,10 +47,15 @@ pub State is saved_state.Stored {
     kept_deadline = tx.keeps_rule("once a vote is due, it can only be counted", is_on_time)
     proved require kept_deadline
 
-    // A member's statement takes its dates and its order from these.
+    // A member's statement takes its dates and its order from these two.
     is_dated = votes.all_changes(before.votes, (_, was, now) => is_dated_truly(was, now, tx.now))
     kept_dates = tx.keeps_rule("a closing or a cancellation keeps the time it happened", is_dated)
     proved require kept_dates
+
+    is_in_order = votes.all_changes(before.votes, (_, was, now) => is_numbered(before, was, now))
+    kept_order =
+      tx.keeps_rule("a closing or a cancellation keeps its place in the order", is_in_order)
+    proved require kept_order
 
     own_ticks = ballots.all_changes(before.ballots, ((vote_id, member_id), was, now) => {
       is_own = member_id == tx.user_id and now?.owner == member_id
@@ -198,4 +203,14 @@ fn is_dated_truly(was: Vote?, now: Vote?, time: Moment) -> Bool {
     (:chosen(_), _) => later.schedule.closes_at == earlier.schedule.closes_at
     else => later.schedule == earlier.schedule
   }
+}
+
+// A vote gets the next number as it's counted, and as it's canceled. Neither changes otherwise.
+fn is_numbered(before: State, was: Vote?, now: Vote?) -> Bool {
+  (some(earlier), some(later)) = (was, now) else return true
+  is_closing = earlier.status is :open and later.status.is_counted()
+  is_canceling = earlier.status is :chosen(_) and later.status is :canceled(_, _)
+  closing = if is_closing { before.next_number() } else { earlier.closing_number }
+  cancellation = if is_canceling { before.next_number() } else { earlier.cancellation_number }
+  later.closing_number == closing and later.cancellation_number == cancellation
 }

@@ -31,6 +31,8 @@ pub inline fn close(edit db: State, tx: Tx, vote_id: Str) fails nothing {
   var vote = db.votes.get(vote_id) else panic("a vote is never removed")
   if vote.status is not :open { panic("a vote is only counted once") }
 
+  vote.closing_number = db.next_number()
+
   keys = db.ballots.keys_in(:under(vote_id))
   (choices, cast) = (vote.choices.map(it => Text(it.id)), keys.map(key => voter_at(db, key)))
   decision = count.decide(choices, cast)
@@ -92,6 +94,8 @@ pub inline fn cancel(edit db: State, tx: Tx, vote_id: Str) fails nothing {
 
   var vote = db.votes.get(vote_id) else panic("a vote is never removed")
   :chosen(winner) = copy vote.status else panic("an outing is only canceled once")
+
+  vote.cancellation_number = db.next_number()
 
   keys = db.ballots.keys_in(:under(vote_id))
   for done, key in keys {

@@ -49,7 +49,14 @@ spec fn leaves_the_rest(before: State, after: State, vote_id: Str, keys: [Ballot
 spec fn tells_only_the_result(before: State, after: State, vote_id: Str, time: Moment) -> Bool {
   (some(was), some(now)) = (before.votes.row(vote_id), after.votes.row(vote_id)) else return false
   closes_at = if was.status is :open { time } else { was.schedule.closes_at }
-  now == Vote { ..was, status: now.status, schedule: Schedule { ..was.schedule, closes_at } }
+  ended = Vote { ..was, status: now.status, schedule: Schedule { ..was.schedule, closes_at } }
+  numbered = if was.status is :open {
+    Vote { ..ended, closing_number: before.next_number() }
+  } else {
+    Vote { ..ended, cancellation_number: before.next_number() }
+  }
+
+  now == numbered
     and after.votes.differs_only_at(before.votes, vote_id)
     and identical(after, State {
       ..before,

@@ -32,7 +32,16 @@ pub IdeaIndexes is store.Indexes<Text, Idea> {
   fn add_keys(edit self, _id: Text, idea: Idea) { @author.add(idea.author_id) }
 }
 
-pub data Vote { choices: List<Choice>, schedule: Schedule, status: Status }
+// The numbers put all closings and cancellations in the order that they happened, which their
+// times don't if the clock has been put back. Each is 0 until then, or if a release that had no
+// numbers saved it.
+pub data Vote {
+  choices: List<Choice>,
+  schedule: Schedule,
+  status: Status,
+  closing_number: Int = 0,
+  cancellation_number: Int = 0,
+}
 
 pub fn Vote.offers(self, outing_id: Str) -> Bool { @choices.any(choice => choice.id == outing_id) }
 
@@ -114,6 +123,14 @@ pub fn State.vote(self, id: Str) -> Vote {
 
 pub fn State.open_vote_id(self) -> Text? {
   @votes.all_with_key(it => it.status, open_key).keys().first()
+}
+
+// Returns the number for the next closing or cancellation. Neither is ever undone, so this only
+// grows.
+pub fn State.next_number(self) -> Int {
+  ids = @votes.keys_in(:all)
+  closings: Int = ids.count(id => @votes.get(id)?.status.is_counted() == true)
+  closings + ids.count(id => @votes.get(id)?.status is some(:canceled(_, _))) + 1
 }
 
 // Returns the day that each outing last took place, or is going to, by its id.

@@ -8,7 +8,13 @@ const deadline = Moment.epoch() + 24h
 
 fn vote_with(status: Status) -> Vote {
   choices = ["zoo", "farm"].map(id => Choice { id, details: Details { title: id } })
-  Vote { choices, schedule: Schedule { closes_at: deadline, leaves_at: deadline + 24h }, status }
+  Vote {
+    choices,
+    schedule: Schedule { closes_at: deadline, leaves_at: deadline + 24h },
+    status,
+    closing_number: if status.is_counted() { 1 } else { 0 },
+    cancellation_number: if status is :canceled(_, _) { 2 } else { 0 },
+  }
 }
 
 fn rescheduled(status: Status, closes: Duration = 0s, leaves: Duration = 0s) -> Vote {
@@ -137,6 +143,20 @@ test "once a vote has ended, only an outing that's still on can be given a new d
 
   moving = broken("ann", :admin, ended, db => db.votes.put("may", rescheduled(status, leaves: 1h)))
   expect if status is :chosen(_) { moving is none } else { moving == dating_rule }
+}
+
+test "a closing or a cancellation gets the next number, and keeps it" {
+  rule = "a closing or a cancellation keeps its place in the order"
+  closed = Vote { ..vote_with(:no_winner), closing_number: each(0, 2) }
+  expect broken("", now: deadline, db => db.votes.put("may", closed)) == rule
+
+  (chosen, canceled) = (state_with(:chosen("zoo")), vote_with(:canceled("zoo", deadline)))
+  wrong = each(
+    Vote { ..canceled, cancellation_number: 1 },
+    Vote { ..canceled, closing_number: 2 },
+    Vote { ..vote_with(:chosen("zoo")), closing_number: 2 },
+  )
+  expect broken("ann", :admin, chosen, deadline, db => db.votes.put("may", wrong)) == rule
 }
 
 test "voting ends at the deadline, even if the vote hasn't been counted yet" {

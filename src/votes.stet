@@ -88,15 +88,15 @@ fn check_closing_time(schedule: Schedule, now: Moment) {
   if schedule.closes_at <= now {
     fail calls.invalid("That time has already passed.", field: "closes_at")
   }
+
+  if schedule.leaves_at <= schedule.closes_at {
+    fail calls.invalid("The outing has to come after voting closes.", field: "leaves_at")
+  }
 }
 
 fn check_leaving_time(schedule: Schedule, now: Moment) {
   if schedule.leaves_at <= now {
     fail calls.invalid("That time has already passed.", field: "leaves_at")
-  }
-
-  if schedule.leaves_at <= schedule.closes_at {
-    fail calls.invalid("The outing has to come after voting closes.", field: "leaves_at")
   }
 
   if schedule.leaves_at > now + furthest_ahead {
