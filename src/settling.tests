@@ -177,6 +177,22 @@ test "a ballot lists the outings that have waited longest first" with scenarios 
   })
 }
 
+test "an outing's wait starts from its latest trip, even one that was put off" with scenarios {
+  play(() => {
+    (admin, ann) = (signed_in("admin"), joined("ann"))
+    garden = hold_vote(admin, [copy ann], [])
+    put_off = Schedule { ..garden.schedule, leaves_at: days_ahead(0, 90).leaves_at }
+    _ = admin.send(Server.votes.reschedule(garden.id, Edit.of(garden.schedule, put_off)))
+    _ = hold_vote(admin, [copy ann], [])
+    wait(30 * 24h)
+    _ = hold_vote(admin, [], [copy ann])
+    wait(65 * 24h)
+
+    // The garden's trips were on days 14 and 90, and the museum's was on day 44.
+    expect titles(open_vote(admin)) == ["Museum", "Garden"]
+  })
+}
+
 // ## Canceling
 
 pub fn cancel_outing(committee: TestClient, vote: ShownVote) {
