@@ -1,5 +1,6 @@
 import test_tabs { css }
 import server/scenarios { TestClient }
+import ../share/vote { Schedule }
 import ./account { joined, signed_in }
 import ./main { play }
 
@@ -59,3 +60,22 @@ test "a member isn't offered the committee's screens, and is refused them"
     expect not ann.open_tab("/committee/outings").is_visible("Add an outing")
   })
 }
+
+data Trip { is_zoo: Bool, day: u8, is_canceled: Bool }
+
+test "an outing's last turn is the latest of its trips that weren't canceled" (trips: [Trip]) {
+  var db = State {}
+  for i, trip in trips {
+    (winner, leaves_at) = (if trip.is_zoo { "zoo" } else { "farm" }, start_of(trip.day))
+    db.votes.insert("{i}", state.Vote {
+      choices: [],
+      schedule: Schedule { closes_at: Moment.epoch(), leaves_at },
+      status: if trip.is_canceled { :canceled(winner, leaves_at) } else { :chosen(winner) },
+    })
+  }
+
+  days = trips.filter(trip => trip.is_zoo and not trip.is_canceled).map(trip => trip.day)
+  expect db.last_turns().get("zoo") == days.max().map(day => start_of(day))
+}
+
+fn start_of(day: u8) -> Moment { Moment.epoch() + 24h * Int(day) }
