@@ -50,8 +50,9 @@ The brief leaves these open. Each says what the program does today.
   that they ticked.
 - Shares are rounded up to a whole credit, so that supporters pay alike. An outing can so collect a
   few credits over its cost.
-- A ballot lists the outings that have waited longest for a turn first, and a tie goes to the one
-  that's listed first. A canceled outing hasn't had its turn.
+- A ballot lists the outings that have waited longest for a turn first, as of the day that it opens,
+  and a tie goes to the one that's listed first. An outing's wait starts from its latest trip, even
+  one that's still to come. A canceled outing hasn't had its turn.
 - A vote needs at least two outings. It closes by itself at its deadline, or earlier if the committee
   says so. Its outing has to leave after that, and within a year.
 - Unticking everything still counts as voting. If nobody ticks anything, nothing wins, and the

@@ -137,7 +137,11 @@ pub fn State.next_number(self) -> Int {
 pub fn State.last_turns(self) -> Map<Text, Moment> {
   var turns = Map<Text, Moment>()
   for vote in @votes.all().values() {
-    if vote.status is :chosen(winner) { turns[winner] = vote.schedule.leaves_at }
+    :chosen(winner) = vote.status else continue
+
+    // An earlier vote's outing may have been put off past a later one's.
+    day = vote.schedule.leaves_at
+    turns[winner] = max(day, turns.get(winner) else day)
   }
 
   turns
