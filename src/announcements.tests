@@ -1,6 +1,6 @@
 import calls { Edit }
 import test_tabs
-import server/scenarios { Checkpoint, checkpoint, wait }
+import server/scenarios { Checkpoint, checkpoint, set_peer, wait }
 import ./account { joined, signed_in }
 import ./ballots { tick }
 import ./main { play }
@@ -51,5 +51,22 @@ test "no mail goes to a member who has turned it off, or who has left" with scen
     _ = hold_vote(admin, [cy], [])
     expect mail_to("cy", since).size == 2
     expect mail_to("ann", since).is_empty() and mail_to("bo", since).is_empty()
+  })
+}
+
+test "after an outage of mail, nobody is told that a canceled outing is on" with scenarios {
+  play(() => {
+    (admin, ann) = (signed_in("admin"), joined("ann"))
+    set_peer("smtp", :down)
+    vote = hold_vote(admin, [ann], [])
+    wait(1m)
+    cancel_outing(admin, vote)
+    wait(5s)
+
+    since = checkpoint()
+    set_peer("smtp", :ok)
+    wait(1h)
+    expect mail_to("ann", since)
+      == ["Garden is canceled. Any credits that you paid for it have been returned."]
   })
 }
