@@ -1,11 +1,11 @@
-import calls { Edit }
+import calls { Edit, Seen }
 import test_tabs
-import server/scenarios { Checkpoint, checkpoint, set_peer, wait }
+import server/scenarios { Checkpoint, TestClient, checkpoint, set_peer, wait }
 import ./account { joined, signed_in }
 import ./ballots { tick }
 import ./main { play }
 import ./people { invited }
-import ./settling { cancel_outing, hold_vote }
+import ./settling { cancel_outing, close_vote, hold_vote }
 import ./votes { days_ahead, open_vote, shown }
 
 // Returns the first line of each mail that someone has been sent.
@@ -68,5 +68,50 @@ test "after an outage of mail, nobody is told that a canceled outing is on" with
     wait(1h)
     expect mail_to("ann", since)
       == ["Garden is canceled. Any credits that you paid for it have been returned."]
+  })
+}
+
+type Fate = called_off | no_winner | chosen(is_moved: Bool, is_canceled: Bool)
+
+// Runs a vote to that end, and returns what's still worth saying of it.
+fn run_vote(admin: TestClient, title: Str, fate: Fate) -> List<Text> {
+  vote = open_vote(admin, [title, "Museum"])
+  if fate is :called_off { admin.send(Server.votes.call_off(Seen.of(vote))) }
+  if fate is :no_winner { _ = close_vote(admin, vote) }
+  :chosen(is_moved, is_canceled) = fate else return []
+
+  tick(admin, vote, title)
+  schedule = close_vote(admin, vote).schedule
+  var news: List<Text> = ["{title} won the vote. See the date, and your credits."]
+  if is_moved {
+    var later = copy schedule
+    later.leaves_at += 24h
+    _ = admin.send(Server.votes.reschedule(vote.id, Edit.of(schedule, later)))
+    news.push("{title} has been moved. Please check the new date.")
+  }
+
+  if not is_canceled { return news }
+  cancel_outing(admin, shown(admin, vote.id))
+  ["{title} is canceled. Any credits that you paid for it have been returned."]
+}
+
+test "mail that was held up says all that's still true, and nothing else" (
+  fates: [Fate; 2],
+  is_next_open: Bool,
+) with scenarios {
+  set_time_limit(5m)
+  play(() => {
+    admin = signed_in("admin")
+    set_peer("smtp", :down)
+    var news = run_vote(admin, "Zoo", fates[0]) + run_vote(admin, "Farm", fates[1])
+    if is_next_open {
+      _ = open_vote(admin)
+      news.push("A new vote is open. Tick each outing that you'd enjoy:")
+    }
+
+    since = checkpoint()
+    set_peer("smtp", :ok)
+    wait(1h)
+    expect mail_to("admin", since).sorted() == news.sorted()
   })
 }
