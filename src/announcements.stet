@@ -11,8 +11,13 @@ import ./mail_settings { Mailer }
 import ./state { State, Vote, database }
 
 pub type Event = opened | closed | moved | canceled
+pub Event is Json
 
-data Letter { member_id: Text, subject: Text, text: Text }
+// What a letter is about. One that an earlier release queued doesn't say.
+data Topic { vote_id: Text, event: Event }
+Topic is Json
+
+data Letter { member_id: Text, subject: Text, text: Text, topic: Topic? = none }
 Letter is Json { is_saved = true }
 
 data Letters {}
@@ -31,8 +36,9 @@ export mutation set_wanted(user: User, edit db: State, is_wanted: Bool) {
 // Queues the mail in the change that it's about, so that a crash can't lose one without the other.
 pub fn announce(db: State, edit tx: Tx, vote_id: Str, event: Event) {
   (subject, text) = wording(db.votes.get(vote_id) else return, event) else return
+  topic = Topic { vote_id, event }
   for member_id in db.names.all().keys() {
-    Letters {}.add(edit tx, "everyone", Letter { member_id, subject, text })
+    Letters {}.add(edit tx, "everyone", Letter { member_id, subject, text, topic })
   }
 }
 
@@ -65,9 +71,22 @@ pub fn send_letters() {
   Letters {}.run_calls(database, :one_peer, job => send(mailer, site_url, job))
 }
 
-// Someone may have left, or asked for no more mail, since this was queued.
+// Letters can wait for days, and then go out in any order.
+fn Topic.is_current(self, db: State) -> Bool {
+  status = (db.votes.get(@vote_id) else panic("a vote is never removed")).status
+  match @event {
+    :opened => status is :open
+    :closed | :moved => status is :chosen(_)
+    :canceled => true
+  }
+}
+
+// Since this was queued, its news may have changed, and its reader may have left or asked for no
+// more mail.
 fn send(mailer: Mailer, site_url: Href, job: jobs.Job<Letter>) {
-  Letter { member_id, subject, text } = job.value
+  Letter { member_id, subject, text, topic } = job.value
+  if topic is some(it) and not it.is_current(database.state()) { return }
+
   member = database.members().get(member_id) else return
   if member.disabled or member.invited or not database.state().wants_mail(member_id) { return }
 
