@@ -26,11 +26,11 @@ That needs Node 22.15 or later. Open http://127.0.0.1:8081 and sign in as that a
 
 **Proved for closing and canceling** (src/settling_success.stet): my credits earned equal those spent plus those held, and none of those is negative. An account's type checks that whenever one is made, and it's proved that neither step can trip that check or loop forever, from any rows that the rules above allow. That leaves out a total too large for 64 bits, and the store's own limits. Nothing else saves an account today. New code that did would only be checked as it ran.
 
-**Privacy.** Ballots and accounts are private rows. The compiler checks that only settling, the rules and one function can look inside them. These are proved:
+**Privacy.** Ballots and accounts are private rows. The compiler checks that only settling, the rules and one function can open them, and that only closing and canceling call settling. It doesn't stop other code from comparing a row with a guess, or from closing a vote on a copy of the rows. These are proved:
 - That function opens only the given user's own rows, and settling saves nothing outside the private rows but the result and its time.
 - Changing what's in another member's ballot or account changes nothing that I'm sent, whatever my role, and no refusal either (src/privacy.stet). That covers each query that takes the saved rows, and the replies to ticking, closing, calling off and canceling. A new export isn't covered until it's listed there.
 
-That proof starts from a vote's result and my own payment as they are, so it doesn't hide what those give away. Nor does it cover signing in, the list of people, the other mutations or how long a reply takes. All but the last are tested on the whole server, with secrets that differ in which outing, how many, "None of these for me", and a balance carried into a later vote. Whoever runs the server can read its files.
+That proof starts from a vote's result and my own payment as they are, so it doesn't hide what those give away. Nor does it cover signing in, the list of people, the other mutations or how long a reply takes. All but the last are tested on the whole server, as is any new export, with secrets that differ in which outing, how many, "None of these for me", which outing is ahead, and a balance carried into a later vote. Neither the proof nor those tests would stop a new export from saying who has voted. That the log names no voter is only tested, and whoever runs the server can read its files.
 
 **Where the proofs stop.** They take the store's word for its tables, and the sign-in's for who is calling. Those about totals and about rows agreeing start from an empty server. Rows that another release saved are only checked, as the server starts, and that doesn't count their votes again.
 

@@ -18,6 +18,7 @@ import ./privacy
 import ./routes
 import ./settling
 import ./state { database }
+import ./votes
 
 // A member can look inside their own ballots and account. The only other code that can is what
 // settles credits and the rules, and those return nothing.
@@ -28,6 +29,10 @@ claim never uses private_rows.read_as except [
   state.State.rules,
   state.State.invariants,
 ]
+
+// Other code could settle a copy of the rows, and so learn which outing is ahead.
+claim never uses settling.close except [votes.close_now, votes.close_when_due]
+claim never uses settling.cancel except [votes.cancel_outing]
 
 fn main() {
   system.private_file_modes()  // so that this machine's other users can't read what it saves

@@ -1,4 +1,4 @@
-// The first two play a scene twice on the real server, changing only what Ann ticks, and fail if
+// The first three play a scene twice on the real server, changing only what Ann ticks, and fail if
 // any route then sends someone else something different. That also covers what privacy.stet's
 // proofs don't: signing in, the lists of people, and whatever a mutation saves.
 import calls { Seen }
@@ -80,6 +80,27 @@ test "nobody else can tell what I carry into a later vote" with scenarios {
     tick(center.ann, later, title)
     if is_counted { _ = close_vote(center.admin, later) }
   })
+}
+
+// The garden wins in both worlds above, so they'd miss an export that gave away the leader. Here
+// Ann's tick decides it, and only closing the vote may tell.
+test "nobody can tell which outing is ahead" with scenarios {
+  set_time_limit(10m)
+  two_worlds.run(
+    play,
+    worlds => {
+      (admin, ann, bo) = (signed_in("admin"), joined("ann"), joined("bo"))
+      _ = hold_vote(admin, [copy bo], [])  // so that there's an outing to try canceling
+      vote = open_vote(admin)
+      _ = worlds.secretly_either(
+        owner: ann,
+        outsiders: [admin, bo, anonymous()],
+        () => post_tick(ann, vote, "Garden"),
+        () => post_tick(ann, vote, "Museum"),
+      )
+    },
+    except: ["POST /_calls/votes/close_now"],
+  )
 }
 
 // The log goes to the hosting service, and the committee's list says whose each id is.
