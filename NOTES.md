@@ -1,8 +1,20 @@
 # Notes
 
 ## Open questions
-The brief leaves these open. Each says what the program does today.
+The brief leaves these open. Each says what the program does today. The first three let the committee
+do harm that no rule forbids, so the owner should answer them before a release.
 
+- **Does "monthly" need enforcing?** Today the committee may hold any number of votes, and each hands
+  out credits. So one of them can open a vote, say "None of these for me" and close it, twenty times
+  over, and then outvote nineteen members alone. Members are emailed at each opening, and see each
+  result. The alternative is to count one vote a month, and a second only after a cancellation.
+- **May the committee close a vote early, however few have voted?** Today it may, and it sees the
+  turnout as it grows. If it knows who voted first and closes then, the winner is something that
+  this member ticked, and nobody else gains that vote's credits. The alternative is a least turnout,
+  or a deadline that can't be brought forward.
+- **May an outing that took place be canceled?** Today it may, at any time, since the app can't tell
+  whether the bus left. A committee of garden lovers could so refund each garden trip, and the
+  museum's turn would never come. The alternative is to refuse a few days after the outing's date.
 - **What does an outing cost?** As many credits as the closing handed out, which is 100 for each
   voter. If its supporters hold less than that, it costs all that they hold. The committee sets no
   price in credits, since a price could keep a group from ever getting its turn.
@@ -10,9 +22,8 @@ The brief leaves these open. Each says what the program does today.
   doesn't take part gains nothing that month, and keeps what they have.
 - **May anyone see the totals?** No, not even the committee. In a small group, the credit behind an
   outing can be one person's balance. Everyone sees the winner and how many voted. Those, and
-  the size of one's own share, can still hint at the ticks when only two or three people vote.
-- **Does "monthly" need enforcing?** The committee sets the dates. It may hold a second vote in a
-  month, as after a cancellation, and that one hands out credits like any other.
+  the size of one's own share, can still give ticks away. That's likeliest when few vote, but it can
+  happen at any turnout: if I hold more than 100 and pay just 100, every voter ticked the winner.
 
 ## Rules that must always hold
 
@@ -23,7 +34,8 @@ The brief leaves these open. Each says what the program does today.
 - The **committee** are members too. They also keep the list of outings, open, close and call off
   votes, change dates, cancel outings, and invite and disable members.
 - An **admin** is on the committee, and also gives out roles.
-- Nobody sees my ticks or my balance but me, whatever their role.
+- Nobody is shown my ticks or my balance but me, whatever their role. A result can give some of them
+  away, as the open questions say.
 - Nobody changes my ticks but me, and I can only do so while voting is open.
 - I can only tick an outing that's on the ballot, and it counts once.
 
@@ -42,8 +54,8 @@ The brief leaves these open. Each says what the program does today.
 - The outings on a ballot never change once it's open, so a tick means what it meant when it was made.
 - A result is final. The outing can be canceled, but another never takes its place.
 - Once a vote's deadline has passed, it can't be extended or called off.
-- The time of a closing or a cancellation never changes. Once a vote has ended, the only date that
-  can be moved is that of an outing which is still on.
+- The time of a closing or a cancellation never changes, nor its place in the order. Once a vote has
+  ended, the only date that can be moved is that of an outing which is still on.
 
 ## Other rules
 - A tick counts with the voter's whole balance, this closing's 100 included, behind every outing

@@ -22,7 +22,7 @@ That needs Node 22.15 or later. Open http://127.0.0.1:8081 and sign in as that a
 - I've earned just what my ballots gave me, and spent just what I paid and didn't get back. So nothing else moves credits.
 - Only I change my ticks, only while voting is open, and only among the outings on the ballot. My ballots and my account are saved as mine.
 - Only the committee lists outings and runs a vote, apart from its closing on time. One vote is open at most, and once it's due it can only be counted.
-- A vote's outings, its winner and what each member paid never change. A closing or a cancellation is given the server's time and the next place in their order, and keeps both.
+- A vote's outings, its winner and what each member paid never change. A closing or a cancellation is given the server's time and a number, and keeps both.
 
 **Proved for closing and canceling** (src/settling_success.stet): my credits earned equal those spent plus those held, and none of those is negative. An account's type checks that whenever one is made, and it's proved that neither step can trip that check or loop forever, from any rows that the rules above allow. That leaves out a total too large for 64 bits, and the store's own limits. Nothing else saves an account today. New code that did would only be checked as it ran.
 
@@ -34,9 +34,9 @@ That proof starts from a vote's result and my own payment as they are, so it doe
 
 **Where the proofs stop.** They take the store's word for its tables, and the sign-in's for who is calling. Those about totals and about rows agreeing start from an empty server. Rows that another release saved are only checked, as the server starts, and that doesn't count their votes again.
 
-**Only tested:** that a valid request is accepted, that the balance, statement and results which I'm shown match my saved rows, and that a tick is saved as I sent it. So are that groups get turns in proportion to their sizes, the order of a ballot, closing on time, email, signing in, races, crashes, lost replies and everything on the page. The winners, balances and statements are compared with a plain model.
+**Only tested:** that a valid request is accepted, that the balance, statement and results which I'm shown match my saved rows, that those numbers put a statement in order, and that a tick is saved as I sent it. So are that groups get turns in proportion to their sizes, the order of a ballot, closing on time, email, signing in, races, crashes, lost replies and everything on the page. The winners, balances and statements are compared with a plain model.
 
-The app trusts the committee to invite each member once, and to offer a fair ballot. Admins give roles, and can demote or disable each other.
+The app trusts the committee to invite each member once, to offer a fair ballot, to hold one vote a month, to leave it open long enough, and to cancel only an outing that didn't happen. NOTES.md says what it could do otherwise. Admins give roles, and can demote or disable each other.
 
 ## Finding your way
 - share/count.stet is the count. The server closes votes with it, and the page's worked example runs it too.
