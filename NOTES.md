@@ -80,5 +80,5 @@ do harm that no rule forbids, so the owner should answer them before a release.
   vote, and who canceled an outing.
 - A member stays signed in for a year, unless they sign out or stay away for 100 days.
 - Members are emailed when a vote opens, and when an outing is chosen, moved or canceled, unless they
-  turn that off. Everyone gets the same words. A mail that's held up is dropped once its vote is no
-  longer open, if it says that it is, or once the outing that it announces is canceled.
+  turn that off. Everyone gets the same words. A mail that's held up isn't sent if it would invite
+  them to a vote that has ended, or announce an outing that has since been canceled.
