@@ -1,7 +1,7 @@
 # Notes
 
 ## Open questions
-The brief leaves these open. Each says what the program does today. The first three let the committee
+The brief leaves these open. Each says what the program does today. They let the committee
 do harm that no rule forbids, so the owner should answer them before a release.
 
 - **Does "monthly" need enforcing?** Today the committee may hold any number of votes, and each hands
@@ -15,15 +15,6 @@ do harm that no rule forbids, so the owner should answer them before a release.
 - **May an outing that took place be canceled?** Today it may, at any time, since the app can't tell
   whether the bus left. A committee of garden lovers could so refund each garden trip, and the
   museum's turn would never come. The alternative is to refuse a few days after the outing's date.
-- **What does an outing cost?** As many credits as the closing handed out, which is 100 for each
-  voter. If its supporters hold less than that, it costs all that they hold. The committee sets no
-  price in credits, since a price could keep a group from ever getting its turn.
-- **Who is a voter?** A member who ticked something, or who said "None of these for me". Someone who
-  doesn't take part gains nothing that month, and keeps what they have.
-- **May anyone see the totals?** No, not even the committee. In a small group, the credit behind an
-  outing can be one person's balance. Everyone sees the winner and how many voted. Those, and
-  the size of one's own share, can still give ticks away. That's likeliest when few vote, but it can
-  happen at any turnout: if I hold more than 100 and pay just 100, every voter ticked the winner.
 
 ## Rules that must always hold
 
@@ -34,14 +25,22 @@ do harm that no rule forbids, so the owner should answer them before a release.
 - The **committee** are members too. They also keep the list of outings, open, close and call off
   votes, change dates, cancel outings, and invite and disable members.
 - An **admin** is on the committee, and also gives out roles.
-- Nobody is shown my ticks or my balance but me, whatever their role. A result can give some of them
-  away, as the open questions say.
+- Nobody is shown my ticks or my balance but me, whatever their role.
+- Nobody is shown a total of ticks or credits, not even the committee. In a small group, the credit
+  behind an outing can be one person's balance.
+- Everyone sees the winner and how many voted. Those, and the size of one's own share, can still give
+  ticks away. That's likeliest when few vote, but it can happen at any turnout: if I hold more than
+  100 and pay just 100, every voter ticked the winner.
 - Nobody changes my ticks but me, and I can only do so while voting is open.
 - I can only tick an outing that's on the ballot, and it counts once.
 
 ### Credits
+- A voter is a member who ticked something, or who said "None of these for me". Someone who doesn't
+  take part gains nothing from that vote, and keeps what they have.
 - When a vote closes, everyone who voted gains the same 100 credits, once.
 - The outing with the most credit behind it wins.
+- It costs as many credits as the closing handed out, which is 100 for each voter. If its supporters
+  hold less than that, it costs all that they hold. The committee sets no price in credits.
 - I never pay for an outing that I didn't tick, or for one that didn't win.
 - Those who ticked the winner pay the same share, or all that they hold if that's less.
 - The credits that I've earned always equal those I've spent plus those I hold.
