@@ -1,4 +1,4 @@
-import calls { Seen }
+import calls { Edit, Seen }
 import server/access_test { Customer }
 import server/scenarios { TestClient, anonymous, as_user }
 import server/two_worlds
@@ -6,7 +6,7 @@ import ./account { joined, signed_in }
 import ./main { play }
 import ./people { invited }
 import ./settling { close_vote, hold_vote }
-import ./votes { open_vote }
+import ./votes { days_ahead, open_vote }
 import ./ballots { tick }
 import ./ideas
 
@@ -64,7 +64,11 @@ fn give_credits(admin: TestClient, user: TestClient) {
   second = open_vote(admin)
   user.send(Server.ballots.vote_for_none(second.id))
   _ = close_vote(admin, second)
-  tick(user, open_vote(admin), "Garden")
+
+  // This has to stay open for as long as the next user's votes take.
+  third = open_vote(admin)
+  _ = admin.send(Server.votes.reschedule(third.id, Edit.of(third.schedule, days_ahead(90, 97))))
+  tick(user, third, "Garden")
 }
 
 // This is called for each of two users, on one server. If the test can't make an export work, it

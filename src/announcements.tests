@@ -6,7 +6,7 @@ import ./ballots { tick }
 import ./main { play }
 import ./people { invited }
 import ./settling { cancel_outing, close_vote, hold_vote }
-import ./votes { days_ahead, open_vote, shown }
+import ./votes { ShownVote, move_outing, open_vote, shown }
 
 // Returns the first line of each mail that someone has been sent.
 fn mail_to(name: Str, since: Checkpoint) -> List<Text> {
@@ -71,39 +71,46 @@ test "after an outage of mail, nobody is told that a canceled outing is on" with
   })
 }
 
-type Fate = called_off | no_winner | chosen(is_moved: Bool, is_canceled: Bool)
+data Changes { is_moved: Bool, is_canceled: Bool }
+type Fate = called_off | no_winner | chosen(Changes)
 
 // Runs a vote to that end, and returns what's still worth saying of it.
 fn run_vote(admin: TestClient, title: Str, fate: Fate) -> List<Text> {
   vote = open_vote(admin, [title, "Museum"])
   if fate is :called_off { admin.send(Server.votes.call_off(Seen.of(vote))) }
   if fate is :no_winner { _ = close_vote(admin, vote) }
-  :chosen(is_moved, is_canceled) = fate else return []
+  :chosen(changes) = fate else return []
 
   tick(admin, vote, title)
-  schedule = close_vote(admin, vote).schedule
-  var news: List<Text> = ["{title} won the vote. See the date, and your credits."]
-  if is_moved {
-    var later = copy schedule
-    later.leaves_at += 24h
-    _ = admin.send(Server.votes.reschedule(vote.id, Edit.of(schedule, later)))
-    news.push("{title} has been moved. Please check the new date.")
-  }
-
-  if not is_canceled { return news }
-  cancel_outing(admin, shown(admin, vote.id))
-  ["{title} is canceled. Any credits that you paid for it have been returned."]
+  news = change_outing(admin, close_vote(admin, vote), title, changes)
+  if changes.is_canceled { return news }
+  news + ["{title} won the vote. See the date, and your credits."]
 }
 
+// Returns what's still worth saying of those changes.
+fn change_outing(admin: TestClient, vote: ShownVote, title: Str, changes: Changes) -> List<Text> {
+  if changes.is_moved { _ = move_outing(admin, vote, 90) }
+  if changes.is_canceled {
+    cancel_outing(admin, shown(admin, vote.id))
+    return ["{title} is canceled. Any credits that you paid for it have been returned."]
+  }
+
+  if changes.is_moved { ["{title} has been moved. Please check the new date."] } else { [] }
+}
+
+// A letter is only tried for three days, so the letters of two closings can't both be waiting.
 test "mail that was held up says all that's still true, and nothing else" (
-  fates: [Fate; 2],
+  earlier: Changes,
+  fate: Fate,
   is_next_open: Bool,
 ) with scenarios {
   set_time_limit(5m)
   play(() => {
     admin = signed_in("admin")
+    garden = move_outing(admin, hold_vote(admin, [copy admin], []), 60)
+    wait(1m)
     set_peer("smtp", :down)
-    var news = run_vote(admin, "Zoo", fates[0]) + run_vote(admin, "Farm", fates[1])
+    var news = run_vote(admin, "Farm", fate) + change_outing(admin, garden, "Garden", earlier)
     if is_next_open {
       _ = open_vote(admin)
       news.push("A new vote is open. Tick each outing that you'd enjoy:")

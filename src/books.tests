@@ -14,7 +14,7 @@ type Member = Size where it < 5
 type Place = Size where it < 3
 
 // A vote has the members who took part, each with the places that they ticked.
-type Step = vote(List<(Member, List<Place>)>) | cancel(vote_number: u8) | set_clock(hours: i8)
+type Step = vote(List<(Member, List<Place>)>) | cancel(vote_number: u8) | set_clock(days: i8)
 
 // `payments` has what each member paid in each vote, or none if there's nothing to cancel.
 // `statements` has each member's balance after each of their votes and refunds.
@@ -80,7 +80,7 @@ fn Center.change<E>(edit self, user_id: Str, make_edit: fn(edit State, edit Tx) 
 
 fn Center.hold_vote(edit self, id: Text, cast: Map<Member, List<Place>>) {
   choices = ["0", "1", "2"].map(place => Choice { id: place, details: Details { title: place } })
-  schedule = Schedule { closes_at: @now + 300 * 24h, leaves_at: @now + 301 * 24h }
+  schedule = Schedule { closes_at: @now + 22 * 24h, leaves_at: @now + 100 * 24h }
   @change("clerk", (db, _) => db.votes.insert(id, Vote { choices, schedule, status: :open }))
   for member, places in cast {
     user = backend.fake_user("{member}")
@@ -93,6 +93,7 @@ fn Center.hold_vote(edit self, id: Text, cast: Map<Member, List<Place>>) {
     }
   }
 
+  @now = schedule.closes_at
   @change("clerk", (db, tx) => settling.close(edit db, tx, id))
 }
 
@@ -109,7 +110,7 @@ test "every winner, balance and statement is the model's" (steps: [Step]) {
       :cancel(number) => if model.cancel(number % 8) {
         center.change("clerk", (db, tx) => settling.cancel(edit db, tx, "{number % 8}"))
       }
-      :set_clock(hours) => center.now += 1h * Int(hours)
+      :set_clock(days) => center.now += 24h * Int(days)
     }
 
     for member, held in model.held {

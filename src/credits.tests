@@ -8,7 +8,7 @@ import ./account { joined, signed_in }
 import ./ballots { tick }
 import ./main { play }
 import ./settling { cancel_outing, close_vote, hold_vote }
-import ./votes { open_vote }
+import ./votes { move_outing, open_vote }
 
 test "a newcomer has no credits, and is told how to gain some" with scenarios, test_tabs {
   play(() => {
@@ -25,15 +25,12 @@ test "the statement, the chart and the purse all follow a member's credits"
   play(() => {
     (admin, ann, bo, cy) = (signed_in("admin"), joined("ann"), joined("bo"), joined("cy"))
     _ = hold_vote(admin, [copy bo, copy cy], [copy ann])
-    wait(24h)
-    museum = hold_vote(admin, [copy bo, copy cy], [copy ann])
-    wait(24h)
+    museum = move_outing(admin, hold_vote(admin, [copy bo, copy cy], [copy ann]), 30)
 
     // Ann has 100 and Bo has 200, and they split a cost of 200.
     _ = hold_vote(admin, [copy ann, copy bo], [])
     wait(24h)
     cancel_outing(admin, museum)
-    wait(24h)
 
     // Ann has 300 and Bo has 200, and they split a cost of 300.
     _ = hold_vote(admin, [copy cy], [copy ann, copy bo])
@@ -52,11 +49,11 @@ test "the statement, the chart and the purse all follow a member's credits"
     tab.click("Credits")
     expect tab.texts(css(".sum dd")) == ["400", "250", "150"]
     expect tab.texts(css(".statement tbody td")).chunks(6).map(row => row.join("|")) == [
-      "Museum won|Mar 5, 2027|+100|−150||150",
-      "Museum was canceled|Mar 4, 2027|||+200|200",
-      "Garden won|Mar 3, 2027|+100|−100||0",
-      "Museum won|Mar 2, 2027|+100|−200||0",
-      "Garden won|Mar 1, 2027|+100|||100",
+      "Museum won|May 14, 2027|+100|−150||150",
+      "Museum was canceled|Apr 22, 2027|||+200|200",
+      "Garden won|Apr 21, 2027|+100|−100||0",
+      "Museum won|Mar 30, 2027|+100|−200||0",
+      "Garden won|Mar 8, 2027|+100|||100",
     ]
 
     expect tab.texts(css(".bar")) == ["100", "0", "0", "200", "150"]
@@ -67,9 +64,9 @@ test "the statement, the chart and the purse all follow a member's credits"
 test "a statement keeps its order when the server's clock is put back" with scenarios {
   play(() => {
     (admin, ann, bo) = (signed_in("admin"), joined("ann"), joined("bo"))
-    move_clock(48h)
+    move_clock(48 * 24h)
     _ = hold_vote(admin, [copy bo], [copy ann])
-    move_clock(-48h)
+    move_clock(-48 * 24h)
     _ = hold_vote(admin, [copy bo], [copy ann])
     expect ann.send(Server.credits.statement()).map(it => it.balance) == [100, 0]
   })

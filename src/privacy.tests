@@ -9,7 +9,7 @@ import ./ballots { outing_id, tick }
 import ./main { play }
 import ./people { invited }
 import ./settling { cancel_outing, close_vote, hold_vote }
-import ./votes { open_vote }
+import ./votes { move_outing, open_vote }
 
 // What Ann does in one world, and what she does in the other.
 type Difference = garden_or_museum | garden_or_none | one_tick_or_two
@@ -30,7 +30,7 @@ fn Center.open_for_garden(self) -> ShownVote {
 
 fn Center.vote_in_secret(self, edit worlds: Worlds, difference: Difference) -> ShownVote {
   // This leaves an outing for the outsiders to try canceling, and everyone with no credits.
-  _ = hold_vote(@admin, [@admin, @ann, @bo, @cy], [])
+  _ = move_outing(@admin, hold_vote(@admin, [@admin, @ann, @bo, @cy], []), 90)
 
   vote = @open_for_garden()
   if difference is :one_tick_or_two { tick(@ann, vote, "Museum") }

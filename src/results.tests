@@ -5,7 +5,7 @@ import ./account { joined, signed_in }
 import ./ballots { tick }
 import ./main { play }
 import ./settling { cancel_outing, close_vote, hold_vote }
-import ./votes { open_vote }
+import ./votes { open_vote, skip_to }
 
 const own_part = css(".own-part")
 
@@ -54,7 +54,7 @@ test "an open ballot gives way to the result, which stays until the outing has l
     expect tab.texts(css(".when")) == ["Monday, March 15, 2027 at 9:00 AM"]
     tab.close()
 
-    wait(10 * 24h)
+    wait(3 * 24h)
     _ = open_vote(admin)
     later = ann.open_tab("/")
     expect later.texts(css(".result h3")) == ["Museum"]
@@ -68,11 +68,13 @@ test "a tick that arrives after the closing is refused, and the member is told"
     with scenarios, test_tabs {
   play(() => {
     (admin, ann, bo) = (signed_in("admin"), joined("ann"), joined("bo"))
-    (vote, tab) = (open_vote(admin), ann.open_tab("/"))
+    vote = open_vote(admin)
     tick(bo, vote, "Garden")
+    skip_to(vote.schedule.closes_at - 1m)
+    tab = ann.open_tab("/")
+    wait(vote.schedule.closes_at - 1s - Clock.now())  // The page tries again after 2 seconds.
     tab.set_network(:late_request(5s))
     tab.click("Garden")
-    _ = close_vote(admin, vote)
     tab.set_network(:ok)
     wait(10s)
     expect tab.has_text(css("body"), "Voting has closed.")
@@ -88,6 +90,6 @@ test "between votes, the first screen has the last result, however old" with sce
     wait(20 * 24h)
     tab = ann.open_tab("/")
     expect tab.texts(css(".result h3")) == ["Museum"]
-    expect tab.texts(css(".when")) == ["Was planned for Monday, March 15, 2027 at 9:00 AM"]
+    expect tab.texts(css(".when")) == ["Was planned for Tuesday, April 6, 2027 at 9:00 AM"]
   })
 }

@@ -7,12 +7,12 @@ import ./ballots { outing_id, tick }
 import ./credits { Balance }
 import ./main { play }
 import ./people { invited }
-import ./votes { ShownVote, days_ahead, open_vote, shown, titles }
+import ./votes { ShownVote, days_ahead, move_outing, open_vote, shown, skip_to, titles }
 
-// Closes a vote, and returns it as it then is.
-pub fn close_vote(committee: TestClient, vote: ShownVote) -> ShownVote {
-  committee.send(Server.votes.close_now(Seen.of(vote)))
-  shown(committee, vote.id)
+// Goes on to a vote's deadline, and returns the vote as it then is.
+pub fn close_vote(member: TestClient, vote: ShownVote) -> ShownVote {
+  skip_to(vote.schedule.closes_at)
+  shown(member, vote.id)
 }
 
 // Holds a whole vote, in which each of the gardeners ticks Garden and each historian Museum.
@@ -124,7 +124,8 @@ test "a closed vote can't be closed again, called off or reopened" with scenario
   play(() => {
     (admin, ann) = (signed_in("admin"), joined("ann"))
     vote = hold_vote(admin, [copy ann], [])
-    expect close_vote(admin, vote) fails e and e.message == "Voting has closed."
+    expect admin.send(Server.votes.close_now(Seen.of(vote))) fails e
+      and e.message == "Voting has closed."
     expect admin.send(Server.votes.call_off(Seen.of(vote))) fails e
       and e.message == "Voting has closed."
     reopening = Server.votes.reschedule(vote.id, Edit.of(vote.schedule, days_ahead(7, 14)))
@@ -138,7 +139,7 @@ test "a vote that's called off is never counted, and a member can't close one" w
     (admin, ann) = (signed_in("admin"), joined("ann"))
     vote = open_vote(admin)
     tick(ann, vote, "Garden")
-    expect close_vote(ann, vote) fails e and e.kind is :forbidden
+    expect ann.send(Server.votes.close_now(Seen.of(vote))) fails e and e.kind is :forbidden
     admin.send(Server.votes.call_off(Seen.of(vote)))
     wait(8 * 24h)
     expect shown(ann, vote.id).status is :called_off and balance(ann).earned == 0
@@ -169,7 +170,6 @@ test "a ballot lists the outings that have waited longest first" with scenarios 
       vote = open_vote(admin, ["Garden", "Museum", "Zoo", "Boat"])
       tick(ann, vote, title)
       _ = close_vote(admin, vote)
-      wait(24h)
     }
 
     expect titles(open_vote(admin, ["Museum", "Garden", "Boat", "Zoo"]))
@@ -180,15 +180,12 @@ test "a ballot lists the outings that have waited longest first" with scenarios 
 test "an outing's wait starts from its latest trip, even one that was put off" with scenarios {
   play(() => {
     (admin, ann) = (signed_in("admin"), joined("ann"))
-    garden = hold_vote(admin, [copy ann], [])
-    put_off = Schedule { ..garden.schedule, leaves_at: days_ahead(0, 90).leaves_at }
-    _ = admin.send(Server.votes.reschedule(garden.id, Edit.of(garden.schedule, put_off)))
+    _ = move_outing(admin, hold_vote(admin, [copy ann], []), 90)
     _ = hold_vote(admin, [copy ann], [])
-    wait(30 * 24h)
     _ = hold_vote(admin, [], [copy ann])
-    wait(65 * 24h)
+    wait(50 * 24h)
 
-    // The garden's trips were on days 14 and 90, and the museum's was on day 44.
+    // The garden's trips were on days 36 and 97, and the museum's was on day 58.
     expect titles(open_vote(admin)) == ["Museum", "Garden"]
   })
 }
@@ -205,7 +202,7 @@ test "canceling returns what each supporter paid, however unequal and however la
     _ = hold_vote(admin, [copy ann, copy bo], [copy cy])
 
     // Bo pays all of his 100, and Cy all of her 200.
-    museum = hold_vote(admin, [copy ann], [copy bo, copy cy])
+    museum = move_outing(admin, hold_vote(admin, [copy ann], [copy bo, copy cy]), 36)
     _ = hold_vote(admin, [copy ann, copy cy], [])
     expect [balance(ann).held, balance(bo).held, balance(cy).held] == [100, 0, 0]
 
@@ -263,7 +260,7 @@ test "of ticks that race with two closings, just those that were accepted count,
 test "a cancellation that races with another, and with a closing, refunds once" with scenarios {
   play(() => {
     (admin, (clerk, _), ann) = (signed_in("admin"), invited("clerk", :committee), joined("ann"))
-    first = hold_vote(admin, [copy ann], [])
+    first = move_outing(admin, hold_vote(admin, [copy ann], []), 30)
     second = open_vote(admin)
     tick(ann, second, "Museum")
     canceling = Server.votes.cancel_outing(Seen.of(first))
@@ -290,7 +287,7 @@ test "a vote is counted once, even if the server crashes or its disk fails" with
     tick(bo, vote, "Museum")
     same_call = admin.with_header("idempotency-key", "closing")
     _ = simulate(() => same_call.post_call(Server.votes.close_now(Seen.of(vote))))
-    _ = close_vote(same_call, vote)
+    same_call.send(Server.votes.close_now(Seen.of(vote)))
     expect balance(ann) == Balance { earned: 100, spent: 100, held: 0 }
     expect balance(bo) == Balance { earned: 100, spent: 0, held: 100 }
   })

@@ -1,9 +1,10 @@
 import test_tabs { css }
-import server/scenarios { TestClient, checkpoint, wait }
+import server/scenarios { TestClient, checkpoint, move_clock, wait }
 import ./account { joined, signed_in }
 import ./main { play }
 import ./outings { add_outing }
 import ./people { invited }
+import ./results
 import ./settling { cancel_outing, hold_vote }
 
 pub fn days_ahead(closes: Int, leaves: Int) -> Schedule {
@@ -11,14 +12,30 @@ pub fn days_ahead(closes: Int, leaves: Int) -> Schedule {
   Schedule { closes_at: today + 24h * closes, leaves_at: today + 24h * leaves }
 }
 
-// Opens a vote that closes in a week, on the outings with these titles. It lists any that are new.
+// Opens a vote on the outings with these titles, and lists any that are new. The first closes in a
+// week, and one that follows a closing in 22 days. Its outing leaves a week after that.
 pub fn open_vote(committee: TestClient, titles: [Str] = ["Garden", "Museum"]) -> ShownVote {
   listed = committee.send(Server.outings.list())
   ids = titles.map(title => {
     listed.first_where(it => it.details.title == title)?.id else add_outing(committee, title)
   })
 
-  shown(committee, committee.send(Server.votes.open(ids, days_ahead(7, 14))))
+  is_first = not committee.send(Server.results.list()).any(it => it.vote.status.is_counted())
+  schedule = if is_first { days_ahead(7, 14) } else { days_ahead(22, 29) }
+  shown(committee, committee.send(Server.votes.open(ids, schedule)))
+}
+
+// Sets the server's clock, and gives its jobs the time to notice.
+pub fn skip_to(at: Moment) {
+  move_clock(at - Clock.now())
+  wait(3s)
+}
+
+// Moves a vote's outing to that many days from now, and returns the vote as it then is.
+pub fn move_outing(committee: TestClient, vote: ShownVote, days: Int) -> ShownVote {
+  moved = Schedule { ..vote.schedule, leaves_at: days_ahead(0, days).leaves_at }
+  _ = committee.send(Server.votes.reschedule(vote.id, Edit.of(vote.schedule, moved)))
+  shown(committee, vote.id)
 }
 
 pub fn shown(member: TestClient, id: Str) -> ShownVote { member.send(Server.votes.one(id)) }
@@ -98,11 +115,10 @@ test "the log says who on the committee took each step" with scenarios {
     chosen = hold_vote(clerk, [copy clerk], [])
     cancel_outing(clerk, chosen)
     next = open_vote(clerk)
-    _ = clerk.send(Server.votes.reschedule(next.id, Edit.of(next.schedule, days_ahead(9, 20))))
+    _ = clerk.send(Server.votes.reschedule(next.id, Edit.of(next.schedule, days_ahead(30, 40))))
     clerk.send(Server.votes.call_off(Seen.of(shown(clerk, next.id))))
     expect since.log_lines().filter_map(line => line.cut_text("{clerk_id} ").1) == [
       "opened vote {chosen.id}",
-      "closed vote {chosen.id}",
       "canceled the outing of vote {chosen.id}",
       "opened vote {next.id}",
       "set the dates of vote {next.id}",
