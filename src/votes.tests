@@ -1,6 +1,7 @@
 import test_tabs { css }
 import server/scenarios { TestClient, checkpoint, move_clock, wait }
 import ./account { joined, signed_in }
+import ./ballots { tick }
 import ./main { play }
 import ./outings { add_outing }
 import ./people { invited }
@@ -124,6 +125,34 @@ test "the log says who on the committee took each step" with scenarios {
       "set the dates of vote {next.id}",
       "called off vote {next.id}",
     ]
+  })
+}
+
+// ## Time to vote
+
+test "a vote can't be closed as soon as the first member has voted" with scenarios {
+  play(() => {
+    (admin, ann, bob) = (signed_in("admin"), joined("ann"), joined("bob"))
+    vote = open_vote(admin)
+    tick(ann, vote, "Museum")
+    _ = admin.post_call(Server.votes.close_now(Seen.of(vote)))
+    wait(5 * 24h)
+    expect tick(bob, vote, "Garden") succeeds
+  })
+}
+
+test "a deadline can't be two seconds away, as a vote opens or afterward" with scenarios {
+  play(() => {
+    admin = signed_in("admin")
+    soon = Schedule { ..days_ahead(7, 14), closes_at: Clock.now() + 2s }
+    if each(true, false) {
+      ids: List<Text> = [add_outing(admin, "Zoo"), add_outing(admin, "Farm")]
+      expect admin.send(Server.votes.open(ids, soon)) fails e and e.kind is :invalid
+    } else {
+      vote = open_vote(admin)
+      expect admin.send(Server.votes.reschedule(vote.id, Edit.of(vote.schedule, soon))) fails e
+        and e.kind is :invalid
+    }
   })
 }
 
