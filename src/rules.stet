@@ -57,6 +57,16 @@ pub State is saved_state.Stored {
       tx.keeps_rule("a closing or a cancellation keeps its place in the order", is_in_order)
     proved require kept_order
 
+    has_time =
+      votes.all_changes(before.votes, (_, was, now) => gives_time_to_vote(was, now, tx.now))
+    kept_time = tx.keeps_rule("a vote opens at least 3 days before its deadline", has_time)
+    proved require kept_time
+
+    is_as_promised =
+      votes.all_changes(before.votes, (_, was, now) => keeps_promised_deadline(was, now, tx.now))
+    kept_promise = tx.keeps_rule("I can vote until the deadline that I was shown", is_as_promised)
+    proved require kept_promise
+
     own_ticks = ballots.all_changes(before.ballots, ((vote_id, member_id), was, now) => {
       is_own = member_id == tx.user_id and now?.owner == member_id
 

@@ -4,6 +4,7 @@ part account_rules
 part ballot_rules
 part closing_rules
 part rules
+part timing_rules
 
 import calls
 import server/members
@@ -47,6 +48,8 @@ pub fn Vote.offers(self, outing_id: Str) -> Bool { @choices.any(choice => choice
 
 // The job that closes a vote can run late, so this goes by the time as well as the status.
 pub fn Vote.check_open(self, now: Moment) {
+  claim succeeds == (@status is :open and now < @schedule.closes_at)
+
   if @status is :called_off {
     fail calls.invalid("The committee has called off this vote.")
   }

@@ -4,7 +4,7 @@
 
 import ../share/outing { Details }
 
-const deadline = Moment.epoch() + 24h
+const deadline = Moment.epoch() + 30 * 24h
 
 fn vote_with(status: Status) -> Vote {
   choices = ["zoo", "farm"].map(id => Choice { id, details: Details { title: id } })
@@ -124,9 +124,9 @@ const dating_rule = "a closing or a cancellation keeps the time it happened"
 
 test "a closing or a cancellation is given the time that it happens" {
   (early, late) = (deadline - 1h, deadline + 1h)
-  closed = rescheduled(:no_winner, closes: -1h)
-  expect broken("ann", :admin, now: early, db => db.votes.put("may", closed)) is none
-  expect broken("ann", :admin, now: late, db => db.votes.put("may", closed)) == dating_rule
+  closed = rescheduled(:no_winner, closes: 1h)
+  expect broken("ann", :admin, now: late, db => db.votes.put("may", closed)) is none
+  expect broken("ann", :admin, now: deadline, db => db.votes.put("may", closed)) == dating_rule
 
   (chosen, canceled) = (state_with(:chosen("zoo")), vote_with(:canceled("zoo", late)))
   expect broken("ann", :admin, chosen, late, db => db.votes.put("may", canceled)) is none
@@ -163,6 +163,20 @@ test "voting ends at the deadline, even if the vote hasn't been counted yet" {
   vote = vote_with(:open)
   vote.check_open(deadline - 1ms)
   expect vote.check_open(deadline) fails e and e.message == "Voting has closed."
+}
+
+test "a vote opens at least 3 days before its deadline" {
+  rule = "a vote opens at least 3 days before its deadline"
+  (may, in_time) = (vote_with(:open), deadline - 3 * 24h)
+  expect broken("ann", :admin, State {}, in_time, db => db.votes.put("may", may)) is none
+  expect broken("ann", :admin, State {}, in_time + 1ms, db => db.votes.put("may", may)) == rule
+}
+
+test "I can vote until the deadline that I was shown" {
+  rule = "I can vote until the deadline that I was shown"
+  expect broken("ann", :admin, db => db.votes.put("may", rescheduled(:open, closes: 1ms))) is none
+  sooner = rescheduled(each(Status.open, :no_winner), closes: -1ms)
+  expect broken("ann", :admin, now: deadline - 1ms, db => db.votes.put("may", sooner)) == rule
 }
 
 // ## Ballots and credits
@@ -210,8 +224,8 @@ fn broken_by_closing(status: Status, voters: [Voter]) -> Text? {
     put_account(edit voted, "{i}", voter.held, 0)
   }
 
-  broken("bo", :committee, voted, deadline - 1h, db => {
-    db.votes.put("may", rescheduled(status, closes: -1h))
+  broken("bo", :committee, voted, deadline, db => {
+    db.votes.put("may", vote_with(status))
     for i, Voter { ticks, held, earned, paid } in voters {
       put_ballot(edit db, "{i}", Ballot { ticks, earned, paid })
       put_account(edit db, "{i}", held + earned, paid)
@@ -223,7 +237,17 @@ test "every voter gains the same credits when a vote is counted" {
   rule = "every voter gains the same credits when a vote is counted"
   expect broken_by_closing(:no_winner, [Voter { ticks: [] }]) is none
   expect broken_by_closing(:no_winner, [Voter { ticks: [], earned: each(0, 99, 200) }]) == rule
-  expect broken_by_closing(each(Status.open, :called_off), [Voter { ticks: [] }]) == rule
+
+  var voted = state_with(:open)
+  put_ballot(edit voted, "ann", Ballot { ticks: [] })
+  uncounted = vote_with(each(Status.open, :called_off))
+  granting = broken("bo", :committee, voted, db => {
+    db.votes.put("may", uncounted)
+    put_ballot(edit db, "ann", Ballot { ticks: [], earned: 100 })
+    put_account(edit db, "ann", 100, 0)
+  })
+
+  expect granting == rule
 }
 
 const winning_rule = "the outing with the most credit behind it wins"
@@ -268,8 +292,8 @@ test "supporters pay the smallest equal share that covers the cost, or all that 
 }
 
 test "whoever closes a vote can't slip in a tick of their own" {
-  closing = broken("bo", :committee, now: deadline - 1h, db => {
-    db.votes.put("may", rescheduled(:no_winner, closes: -1h))
+  closing = broken("bo", :committee, now: deadline, db => {
+    db.votes.put("may", vote_with(:no_winner))
     put_ballot(edit db, "bo", Ballot { ticks: ["zoo"], earned: 100 })
     put_account(edit db, "bo", 100, 0)
   })

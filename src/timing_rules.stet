@@ -1,0 +1,16 @@
+// When the committee may do what. These spell out their own numbers of days, so that a mistake in
+// the server's can't also be one here.
+part of state
+
+fn gives_time_to_vote(was: Vote?, now: Vote?, time: Moment) -> Bool {
+  (none, some(opened)) = (was, now) else return true
+  opened.schedule.closes_at >= time + 3 * 24h
+}
+
+// An open vote's deadline is never put earlier, and the vote isn't counted before it.
+fn keeps_promised_deadline(was: Vote?, now: Vote?, time: Moment) -> Bool {
+  (some(earlier), some(later)) = (was, now) else return true
+  if earlier.status is not :open { return true }
+  promised = earlier.schedule.closes_at
+  later.schedule.closes_at >= promised and (time >= promised or not later.status.is_counted())
+}
