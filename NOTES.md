@@ -8,10 +8,6 @@ do harm that no rule forbids, so the owner should answer them before a release.
   out credits. So one of them can open a vote, say "None of these for me" and close it, twenty times
   over, and then outvote nineteen members alone. Members are emailed at each opening, and see each
   result. The alternative is to count one vote a month, and a second only after a cancellation.
-- **May the committee close a vote early, however few have voted?** Today it may, and it sees the
-  turnout as it grows. If it knows who voted first and closes then, the winner is something that
-  this member ticked, and nobody else gains that vote's credits. The alternative is a least turnout,
-  or a deadline that can't be brought forward.
 - **May an outing that took place be canceled?** Today it may, at any time, since the app can't tell
   whether the bus left. A committee of garden lovers could so refund each garden trip, and the
   museum's turn would never come. The alternative is to refuse a few days after the outing's date.
@@ -22,7 +18,7 @@ do harm that no rule forbids, so the owner should answer them before a release.
 - A **visitor** sees how the vote works, and can sign in. Nobody joins without an invitation.
 - A **member** sees each vote's outings, dates, winner and number of voters. They tick outings,
   suggest new ones, and see their own ticks and credits.
-- The **committee** are members too. They also keep the list of outings, open, close and call off
+- The **committee** are members too. They also keep the list of outings, open and call off
   votes, change dates, cancel outings, and invite and disable members.
 - An **admin** is on the committee, and also gives out roles.
 - Nobody is shown my ticks or my balance but me, whatever their role.
@@ -49,7 +45,11 @@ do harm that no rule forbids, so the owner should answer them before a release.
 - Nothing else moves credits. Nobody can give, take or edit them.
 
 ### Votes
+A day is 24 hours.
 - Only one vote is open at a time.
+- I can vote until the deadline that I was first shown, unless the vote is called off or my account
+  is disabled. Only its deadline closes a vote, and there's no least turnout.
+- A deadline is at least 3 days after the vote opens. It can be put later, and never earlier.
 - The outings on a ballot never change once it's open, so a tick means what it meant when it was made.
 - A result is final. The outing can be canceled, but another never takes its place.
 - Once a vote's deadline has passed, it can't be extended or called off.
@@ -64,8 +64,9 @@ do harm that no rule forbids, so the owner should answer them before a release.
 - A ballot lists the outings that have waited longest for a turn first, as of the day that it opens,
   and a tie goes to the one that's listed first. An outing's wait starts from its latest trip, even
   one that's still to come. A canceled outing hasn't had its turn.
-- A vote needs at least two outings. It closes by itself at its deadline, or earlier if the committee
-  says so. Its outing has to leave after that, and within a year.
+- A vote needs at least two outings. Its outing has to leave after its deadline, and within a year.
+- The form that opens a vote rounds the earliest deadline up to a whole minute. It suggests 5 PM a
+  week after that, and an outing 11 days later at 10 AM.
 - Unticking everything still counts as voting. If nobody ticks anything, nothing wins, and the
   voters still gain their credits.
 - A statement lists closings and refunds in the order that they happened, even if the server's clock
@@ -75,7 +76,7 @@ do harm that no rule forbids, so the owner should answer them before a release.
 - A disabled member keeps their credits, and a ballot that they've already cast still counts.
 - A suggestion is seen by its author, and by the committee with the author's name. A member can have
   five waiting for an answer.
-- The server's log never says who voted, or how. It says who opened, moved, closed or called off a
+- The server's log never says who voted, or how. It says who opened, moved or called off a
   vote, and who canceled an outing.
 - A member stays signed in for a year, unless they sign out or stay away for 100 days.
 - Members are emailed when a vote opens, and when an outing is chosen, moved or canceled, unless they

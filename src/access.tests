@@ -33,6 +33,10 @@ test "only staff can tell what a member's email address is" with scenarios {
   set_time_limit(5m)
   two_worlds.run(play, worlds => {
     (admin, (bo, _)) = (signed_in("admin"), invited("bo"))
+
+    // The test can't make up a vote, so this leaves it an outing to cancel and a vote to call off.
+    _ = hold_vote(admin, [copy bo], [])
+    _ = open_vote(admin)
     _ = worlds.secretly_either(
       owner: admin,
       outsiders: [bo, anonymous()],
@@ -93,9 +97,9 @@ fn set_up_users(name: Str) -> Customer {
       "/_calls/ideas/waiting",
       "/_calls/ideas/accept",
       "/_calls/ideas/decline",
+      "/_calls/votes/earliest_deadline",
       "/_calls/votes/open",
       "/_calls/votes/reschedule",
-      "/_calls/votes/close_now",
       "/_calls/votes/call_off",
       "/_calls/votes/cancel_outing",
     ],

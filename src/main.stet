@@ -31,7 +31,7 @@ claim never uses private_rows.read_as except [
 ]
 
 // Other code could settle a copy of the rows, and so learn which outing is ahead.
-claim never uses settling.close except [votes.close_now, votes.close_when_due]
+claim never uses settling.close except [votes.close_when_due]
 claim never uses settling.cancel except [votes.cancel_outing]
 
 fn main() {

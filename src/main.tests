@@ -40,3 +40,17 @@ test "the worked example shows each month's winner and credits" with scenarios, 
     expect tab.has_text(css("main [role=status]"), "gets 2 turns in the year.")
   })
 }
+
+test "the help page tells members what the committee can't do, and what a result gives away"
+    with scenarios, test_tabs {
+  play(() => {
+    tab = joined("ann").open_tab("/help")
+    for (question, answer) in [
+      ("Can the committee see my ticks?", "can give ticks away, most of all when few members vote"),
+      ("How long do I have to vote?", "at least 3 days after the vote opens"),
+    ] {
+      tab.click(question)
+      expect tab.has_text(css("details[open] p"), answer)
+    }
+  })
+}

@@ -81,9 +81,8 @@ pub fn no_tick_tells(
   })
 }
 
-pub type Ending = close | call_off | cancel
+pub type Ending = call_off | cancel
 
-// This is about the reply alone. Who won does depend on the secret, and everyone sees that next.
 pub fn no_ending_tells(
   db: State,
   secret: Secret,
@@ -95,7 +94,6 @@ pub fn no_ending_tells(
   claim result
 
   end_alike(db, with_secret(db, secret, staff.id), tx, (rows, own_tx) => match ending {
-    :close => votes.close_now(staff, edit rows, edit own_tx, seen)
     :call_off => votes.call_off(staff, edit rows, edit own_tx, seen)
     :cancel => votes.cancel_outing(staff, edit rows, edit own_tx, seen)
   })

@@ -51,6 +51,11 @@ fn post_tick(member: TestClient, vote: ShownVote, title: Str) -> Reply {
   member.post_call(Server.ballots.set_tick(outing_id(vote, title), vote.id, true))
 }
 
+// The outsiders can't make up a vote that's accepted, so between votes they copy these calls.
+fn open_and_call_off(committee: TestClient) {
+  committee.send(Server.votes.call_off(Seen.of(open_vote(committee))))
+}
+
 // Once the vote is counted, Ann has paid 100 in one world and nothing in the other.
 test "nobody else can tell what I ticked, how many or whether any, whatever their role"
     with scenarios {
@@ -64,6 +69,7 @@ test "nobody else can tell what I ticked, how many or whether any, whatever thei
       chosen = close_vote(center.admin, vote)
       expect cancel_outing(center.bo, chosen) fails e and e.kind is :forbidden
       if is_canceled { cancel_outing(center.admin, chosen) }
+      open_and_call_off(center.admin)
     }
   })
 }
@@ -78,7 +84,10 @@ test "nobody else can tell what I carry into a later vote" with scenarios {
     _ = close_vote(center.admin, center.vote_in_secret(edit worlds, :garden_or_museum))
     later = center.open_for_garden()
     tick(center.ann, later, title)
-    if is_counted { _ = close_vote(center.admin, later) }
+    if is_counted {
+      _ = close_vote(center.admin, later)
+      open_and_call_off(center.admin)
+    }
   })
 }
 
@@ -86,21 +95,17 @@ test "nobody else can tell what I carry into a later vote" with scenarios {
 // Ann's tick decides it, and only closing the vote may tell.
 test "nobody can tell which outing is ahead" with scenarios {
   set_time_limit(10m)
-  two_worlds.run(
-    play,
-    worlds => {
-      (admin, ann, bo) = (signed_in("admin"), joined("ann"), joined("bo"))
-      _ = hold_vote(admin, [copy bo], [])  // so that there's an outing to try canceling
-      vote = open_vote(admin)
-      _ = worlds.secretly_either(
-        owner: ann,
-        outsiders: [admin, bo, anonymous()],
-        () => post_tick(ann, vote, "Garden"),
-        () => post_tick(ann, vote, "Museum"),
-      )
-    },
-    except: ["POST /_calls/votes/close_now"],
-  )
+  two_worlds.run(play, worlds => {
+    (admin, ann, bo) = (signed_in("admin"), joined("ann"), joined("bo"))
+    _ = hold_vote(admin, [copy bo], [])  // so that there's an outing to try canceling
+    vote = open_vote(admin)
+    _ = worlds.secretly_either(
+      owner: ann,
+      outsiders: [admin, bo, anonymous()],
+      () => post_tick(ann, vote, "Garden"),
+      () => post_tick(ann, vote, "Museum"),
+    )
+  })
 }
 
 // The log goes to the hosting service, and the committee's list says whose each id is.

@@ -1,7 +1,8 @@
-import calls { Edit, Seen }
+import calls { Edit, ExportCall, Seen }
+import sim
 import tasks
 import test_tabs { css }
-import server/scenarios { TestClient, kill, move_clock, start, wait }
+import server/scenarios { TestClient, becomes_true, kill, move_clock, start, wait }
 import ./account { joined, signed_in }
 import ./ballots { outing_id, tick }
 import ./credits { Balance }
@@ -120,12 +121,10 @@ test "an outing can be moved to just the days of the coming year, whatever the c
   })
 }
 
-test "a closed vote can't be closed again, called off or reopened" with scenarios {
+test "a closed vote can't be called off or reopened" with scenarios {
   play(() => {
     (admin, ann) = (signed_in("admin"), joined("ann"))
     vote = hold_vote(admin, [copy ann], [])
-    expect admin.send(Server.votes.close_now(Seen.of(vote))) fails e
-      and e.message == "Voting has closed."
     expect admin.send(Server.votes.call_off(Seen.of(vote))) fails e
       and e.message == "Voting has closed."
     reopening = Server.votes.reschedule(vote.id, Edit.of(vote.schedule, days_ahead(7, 14)))
@@ -134,12 +133,11 @@ test "a closed vote can't be closed again, called off or reopened" with scenario
   })
 }
 
-test "a vote that's called off is never counted, and a member can't close one" with scenarios {
+test "a vote that's called off is never counted" with scenarios {
   play(() => {
     (admin, ann) = (signed_in("admin"), joined("ann"))
     vote = open_vote(admin)
     tick(ann, vote, "Garden")
-    expect ann.send(Server.votes.close_now(Seen.of(vote))) fails e and e.kind is :forbidden
     admin.send(Server.votes.call_off(Seen.of(vote)))
     wait(8 * 24h)
     expect shown(ann, vote.id).status is :called_off and balance(ann).earned == 0
@@ -233,24 +231,25 @@ test "only the committee cancels, only a chosen outing, and only once" with scen
 
 // ## At the same time, and when things break
 
-test "of ticks that race with two closings, just those that were accepted count, once"
+// Sends a call within a few milliseconds of a deadline, and returns whether it was accepted.
+fn is_accepted_near<T: Owned>(deadline: Moment, member: TestClient, call: ExportCall<T>) -> Bool {
+  wait(deadline - Clock.now() + 1ms * (Sim.below(5) - 3))
+  member.post_call(call).status() == 200
+}
+
+test "of ticks that race with the closing, just those that were accepted count, once"
     with scenarios {
   play(() => {
-    (admin, (clerk, _)) = (signed_in("admin"), invited("clerk", :committee))
     members = ["ann", "bo", "cy"].map(name => joined(name))
-    vote = open_vote(admin)
+    vote = open_vote(signed_in("admin"))
     ticking = Server.ballots.set_tick(outing_id(vote, "Garden"), vote.id, true)
-    closing = Server.votes.close_now(Seen.of(vote))
+    skip_to(vote.schedule.closes_at - 5s)
     simulate(only: [], () => {
-      is_accepted = tasks.map_index(5, i => match i {
-        1 => admin.post_call(closing).status() == 200
-        3 => clerk.post_call(closing).status() == 200
-        else => members[i / 2].post_call(ticking).status() == 200
-      })
-
-      expect is_accepted[1] != is_accepted[3]
+      is_accepted =
+        tasks.map(members, member => is_accepted_near(vote.schedule.closes_at, member, ticking))
+      wait(3s)
       for i, member in members {
-        credits = if is_accepted[2 * i] { 100 } else { 0 }
+        credits = if is_accepted[i] { 100 } else { 0 }
         expect balance(member) == Balance { earned: credits, spent: credits, held: 0 }
       }
     })
@@ -264,14 +263,14 @@ test "a cancellation that races with another, and with a closing, refunds once" 
     second = open_vote(admin)
     tick(ann, second, "Museum")
     canceling = Server.votes.cancel_outing(Seen.of(first))
+    skip_to(second.schedule.closes_at - 5s)
     simulate(only: [], () => {
-      is_accepted = tasks.map_index(3, i => match i {
-        0 => admin.post_call(canceling).status() == 200
-        1 => admin.post_call(Server.votes.close_now(Seen.of(second))).status() == 200
-        else => clerk.post_call(canceling).status() == 200
+      is_accepted = tasks.map([copy admin, copy clerk], member => {
+        is_accepted_near(second.schedule.closes_at, member, canceling)
       })
 
-      expect is_accepted[1] and is_accepted[0] != is_accepted[2]
+      wait(3s)
+      expect is_accepted[0] != is_accepted[1]
       expect balance(ann) == Balance { earned: 200, spent: 100, held: 100 }
       expect ann.send(Server.credits.statement()).last()?.balance == 100
     })
@@ -285,9 +284,9 @@ test "a vote is counted once, even if the server crashes or its disk fails" with
     vote = open_vote(admin)
     tick(ann, vote, "Garden")
     tick(bo, vote, "Museum")
-    same_call = admin.with_header("idempotency-key", "closing")
-    _ = simulate(() => same_call.post_call(Server.votes.close_now(Seen.of(vote))))
-    same_call.send(Server.votes.close_now(Seen.of(vote)))
+    skip_to(vote.schedule.closes_at - 5s)
+    simulate(() => wait(3s))
+    expect becomes_true(15m, () => shown(ann, vote.id).status is :chosen(_))
     expect balance(ann) == Balance { earned: 100, spent: 100, held: 0 }
     expect balance(bo) == Balance { earned: 100, spent: 0, held: 100 }
   })
@@ -295,18 +294,11 @@ test "a vote is counted once, even if the server crashes or its disk fails" with
 
 // ## Through the page
 
-test "the committee closes a vote early, moves its outing, and cancels it"
-    with scenarios, test_tabs {
+test "the committee moves an outing, and cancels it" with scenarios, test_tabs {
   play(() => {
     (admin, ann) = (signed_in("admin"), joined("ann"))
-    tick(ann, open_vote(admin), "Museum")
+    _ = hold_vote(admin, [], [copy ann])
     tab = admin.open_tab("/committee")
-    expect tab.is_visible("1 member")
-    tab.click("Close it early")
-    tab.click("Close and count")
-    expect tab.address() == "/" and tab.texts(css(".result h3")) == ["Museum"]
-
-    tab.click("Committee")
     expect tab.texts(css("form .badge")) == ["Hasn't had a turn yet", "Last chosen for March 2027"]
     tab.click("Move Museum, Monday, March 15, 2027 at 9:00 AM")
     tab.type(css("dialog input"), "2027-02-20T09:00")

@@ -1,7 +1,7 @@
 // How the committee runs a vote.
 import calls { Edit, Seen }
-import server/backend { Staff, Tx, User }
-import ../share/vote { Choice, Schedule, Status }
+import server/backend { Now, Staff, Tx, User }
+import ../share/vote { Choice, Schedule, Status, least_days_to_vote }
 import ./announcements { announce }
 import ./settling
 import ./state { State, Vote }
@@ -36,12 +36,28 @@ export mutation open(
   choices = choices_for(db, outing_ids)
   check_closing_time(schedule, tx.now)
   check_leaving_time(schedule, tx.now)
+  limit = deadline_limit(tx.now)
+  if schedule.closes_at < limit.earliest { fail calls.invalid(limit.reason, field: "closes_at") }
 
   id = tx.new_id()
   db.votes.insert(id, Vote { choices, schedule, status: :open })
   announce(db, edit tx, id, :opened)
   log_step(edit tx, "opened", id)
   id
+}
+
+// This is for a vote that opens now. It's rounded up, since the form only takes whole minutes.
+export query earliest_deadline(_: Staff, now: Now) -> Moment {
+  deadline_limit(now).earliest.round_up(1m)
+}
+
+data DeadlineLimit { earliest: Moment, reason: Text }
+
+fn deadline_limit(now: Moment) -> DeadlineLimit {
+  DeadlineLimit {
+    earliest: now + least_days_to_vote * 24h,
+    reason: "Members need at least {least_days_to_vote} days to vote.",
+  }
 }
 
 // A tie goes to the outing that's listed first, so those that have waited longest come first.
@@ -77,6 +93,13 @@ export mutation reschedule(
     check_closing_time(schedule, tx.now)
   }
 
+  if schedule.closes_at < vote.schedule.closes_at {
+    fail calls.invalid(
+      "Members were promised that time, so it can be put later, but never earlier.",
+      field: "closes_at",
+    )
+  }
+
   check_leaving_time(schedule, tx.now)
   db.votes.put(id, Vote { ..vote, schedule })
   if schedule != vote.schedule { announce(db, edit tx, id, :moved) }
@@ -104,17 +127,7 @@ fn check_leaving_time(schedule: Schedule, now: Moment) {
   }
 }
 
-export mutation close_now(_: Staff, edit db: State, edit tx: Tx, seen: Seen<ShownVote>) {
-  id = seen.value.id
-  vote = db.vote(id)
-  vote.check_open(tx.now)
-  seen.check_unchanged(ShownVote(id, vote))
-  settling.close(edit db, tx, id)
-  announce(db, edit tx, id, :closed)
-  log_step(edit tx, "closed", id)
-}
-
-// The server runs this for each open vote whose time has come.
+// The server runs this for each open vote whose time has come. Nothing else closes one.
 pub fn close_when_due(edit db: State, edit tx: Tx, id: Str) {
   vote = db.votes.get(id) else return
   if tx.now < vote.schedule.closes_at { return }

@@ -1,6 +1,6 @@
-import test_tabs { css }
+import test_tabs { css, open_blank_tab }
 import server/scenarios { TestClient, checkpoint, move_clock, wait }
-import ./account { joined, signed_in }
+import ./account { joined, sign_in_by_form, signed_in }
 import ./ballots { tick }
 import ./main { play }
 import ./outings { add_outing }
@@ -130,12 +130,18 @@ test "the log says who on the committee took each step" with scenarios {
 
 // ## Time to vote
 
-test "a vote can't be closed as soon as the first member has voted" with scenarios {
+test "not even an admin can close a vote before its deadline" with scenarios, test_tabs {
   play(() => {
     (admin, ann, bob) = (signed_in("admin"), joined("ann"), joined("bob"))
     vote = open_vote(admin)
     tick(ann, vote, "Museum")
-    _ = admin.post_call(Server.votes.close_now(Seen.of(vote)))
+    tab = admin.open_tab("/committee")
+    expect tab.is_visible("1 member")
+    expect tab.texts(css("main button")) == ["Change the dates", "Call off the vote"]
+    tab.close()
+
+    // A page from before the button was removed would still send this.
+    expect admin.post("/_calls/votes/close_now", "\{}").text_at("kind") == "out_of_date"
     wait(5 * 24h)
     expect tick(bob, vote, "Garden") succeeds
   })
@@ -175,6 +181,11 @@ test "the committee opens a vote, changes its dates and calls it off" with scena
       == ["Thursday, March 11, 2027 at 5:00 PM", "Monday, March 22, 2027 at 10:00 AM", "Nobody yet"]
 
     tab.click("Change the dates")
+    tab.type("Voting closes", "2027-03-11T16:59")
+    tab.click("Save")
+    expect tab.is_visible(
+      "Members were promised that time, so it can be put later, but never earlier."
+    )
     tab.type("Voting closes", "2027-03-25T12:00")
     tab.click("Save")
     expect tab.is_visible("The outing has to come after voting closes.")
@@ -187,5 +198,28 @@ test "the committee opens a vote, changes its dates and calls it off" with scena
     tab.click("Call off the vote")
     tab.click("Call it off")
     expect tab.texts(css("h1")) == ["Open the next vote"]
+  })
+}
+
+test "the form shows the earliest deadline in the reader's time, and takes no earlier one"
+    with scenarios, test_tabs {
+  play(() => {
+    admin = signed_in("admin")
+    for title in ["Zoo", "Farm"] { _ = add_outing(admin, title) }
+    tab = open_blank_tab()
+    tab.set_time_zone("Asia/Tokyo")
+    tab.visit("/committee")
+    sign_in_by_form(tab, "admin", "a-password")
+    expect tab.is_visible("The earliest that it can close is Thursday, March 4, 2027 at 6:01 PM.")
+    wait(2m + 5s)
+    expect tab.is_visible("The earliest that it can close is Thursday, March 4, 2027 at 6:03 PM.")
+
+    for title in ["Zoo", "Farm"] { tab.click(title) }
+    tab.type("Voting closes", "2027-03-04T18:02")
+    tab.click("Open the vote")
+    expect tab.is_visible("Members need at least 3 days to vote.")
+    tab.type("Voting closes", "2027-03-04T18:03")
+    tab.click("Open the vote")
+    expect tab.texts(css("dd"))[0] == "Thursday, March 4, 2027 at 6:03 PM"
   })
 }

@@ -1,6 +1,5 @@
 // Where the committee opens a vote, and looks after the one that's open.
 import calls
-import router
 import widgets/dialog
 import ../../src/votes { ShownVote }
 import ./ballot { Turnout }
@@ -16,6 +15,7 @@ view CommitteeScreen() at "/committee" in CommitteeLayout {
   live current = await Server.votes.current()
   live all_ended = await Server.results.list()
   live listed = await Server.outings.list()
+  live earliest_deadline = await Server.votes.earliest_deadline()
 
   <title>"Committee"</title>
   if @current is some(vote) {
@@ -25,26 +25,13 @@ view CommitteeScreen() at "/committee" in CommitteeLayout {
       <h1>"Open the next vote"</h1>
       <p>"Tick the outings to offer. Keep offering those that lose, so they can get their turn."</p>
     </hgroup>
-    <NewVoteForm listed={@listed}/>
+    <NewVoteForm listed={@listed} earliest_deadline={@earliest_deadline}/>
   }
   <ChosenOutings all_ended={@all_ended}/>
 }
 
 view OpenVote(vote: ShownVote) {
   live decision = calls.deciding_on(vote)
-
-  fn close_now() {
-    is_sure = await dialog.confirm(
-      "Close the vote now?",
-      "It will be counted at once, and can't be reopened. Members who haven't voted yet will miss this month's credits.",
-      accept: "Close and count",
-      decline: "Keep it open",
-    )
-    if is_sure {
-      await Server.votes.close_now(@decision.seen)
-      router.push("/")
-    }
-  }
 
   fn call_off() {
     is_sure = await dialog.confirm(
@@ -74,7 +61,6 @@ view OpenVote(vote: ShownVote) {
     </ul>
     <div class="row">
       <ChangeDates vote={vote}/>
-      <button on.click={await close_now()}>"Close it early"</button>
       <button class="end" on.click={await call_off()}>"Call off the vote"</button>
     </div>
   </div>

@@ -1,5 +1,6 @@
 // How the vote works, for a member who wants to be sure that it's fair.
 import ../../share/count { grant }
+import ../../share/vote { least_days_to_vote }
 import ./example_year { ExampleYear }
 import ./layout { MemberLayout }
 import ./steps { Steps }
@@ -32,7 +33,10 @@ view HelpScreen() at "/help" in MemberLayout {
       "You get back exactly the credits that you paid for it."
     </Question>
     <Question asked="Can the committee see my ticks?">
-      "No. The app shows them which outing won and how many members voted, just as it shows you."
+      "No. The app shows them which outing won and how many members voted, just as it shows you. But a result can give ticks away, most of all when few members vote. If you're the only one who votes, the winner is something that you ticked."
+    </Question>
+    <Question asked="How long do I have to vote?">
+      "Until the time that's shown beside your ballot, which is at least {least_days_to_vote} days after the vote opens. The committee can give you longer, but can't close the vote early. They can call it off, and then it isn't counted at all."
     </Question>
   </div>
 }

@@ -5,12 +5,14 @@ import time
 import widgets/dialog
 import ../../src/outings { Outing }
 import ../../src/votes { ShownVote }
+import ./dates { day_and_time }
 import ./layout { Field }
 import ./outing_summary { OutingSummary }
 
-pub view NewVoteForm(listed: List<Outing>) {
-  var closes_at = days_from_now(10, hour: 17)
-  var leaves_at = days_from_now(21, hour: 10)
+pub view NewVoteForm(listed: List<Outing>, earliest_deadline: Moment) {
+  // The week to spare means that these are still accepted if the form is left open.
+  live closes_at = days_after(earliest_deadline, 7, hour: 17)
+  live leaves_at = days_after(earliest_deadline, 18, hour: 10)
 
   if listed.size < 2 {
     <div class="empty">
@@ -31,8 +33,12 @@ pub view NewVoteForm(listed: List<Outing>) {
         name="closes_at"
         type="datetime-local"
         value={@closes_at}
+        aria-describedby="earliest-deadline"
         required
       />
+      <p id="earliest-deadline" class="muted">
+        "The earliest that it can close is {day_and_time(earliest_deadline)}."
+      </p>
       <Field
         label="The outing leaves"
         name="leaves_at"
@@ -40,7 +46,7 @@ pub view NewVoteForm(listed: List<Outing>) {
         value={@leaves_at}
         required
       />
-      <p class="muted">"You can change the dates later, but not the outings."</p>
+      <p class="muted">"Once it's open, you can give members more time, but never less. You can also move the outing, but not change what's on the ballot."</p>
       <button class="primary">"Open the vote"</button>
     </div>
   </form>
@@ -59,9 +65,9 @@ view OfferedOuting(outing: Outing) {
   </label>
 }
 
-fn days_from_now(days: Int, hour: Int) -> Moment? {
-  today = try locale.local_date(Clock.now())
-  locale.moment_at(try today.plus_days(days), try time.TimeOfDay.of(hour, 0, 0))
+fn days_after(start: Moment, days: Int, hour: Int) -> Moment? {
+  day = try locale.local_date(start)
+  locale.moment_at(try day.plus_days(days), try time.TimeOfDay.of(hour, 0, 0))
 }
 
 // A button that opens a form. Once the vote has closed, that has only the outing's date.
