@@ -6,7 +6,7 @@ import ./main { play }
 import ./outings { add_outing }
 import ./people { invited }
 import ./results
-import ./settling { cancel_outing, hold_vote }
+import ./settling { balance, cancel_outing, hold_vote }
 
 pub fn days_ahead(closes: Int, leaves: Int) -> Schedule {
   today = Moment.from_ms(Clock.now().ms() / 60_000 * 60_000)
@@ -159,6 +159,29 @@ test "a deadline can't be two seconds away, as a vote opens or afterward" with s
       expect admin.send(Server.votes.reschedule(vote.id, Edit.of(vote.schedule, soon))) fails e
         and e.kind is :invalid
     }
+  })
+}
+
+// ## Time between votes
+
+test "the committee can't make credits by holding one vote after another" with scenarios {
+  play(() => {
+    admin = signed_in("admin")
+    ids: List<Text> = [add_outing(admin, "Garden"), add_outing(admin, "Museum")]
+    for _ in 0..20 {
+      schedule = Schedule { ..days_ahead(3, 10), closes_at: Clock.now() + 3 * 24h + 1m }
+      _ = {
+        id = admin.send(Server.votes.open(ids, schedule))
+        admin.send(Server.ballots.vote_for_none(id))
+      } catch refusal {
+        expect refusal.kind is :invalid
+      }
+
+      skip_to(schedule.closes_at)
+    }
+
+    // Those closed on days 3, 24 and 45.
+    expect balance(admin).held == 300
   })
 }
 
