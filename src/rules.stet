@@ -67,6 +67,15 @@ pub State is saved_state.Stored {
     kept_promise = tx.keeps_rule("I can vote until the deadline that I was shown", is_as_promised)
     proved require kept_promise
 
+    // A change that both counted one vote and opened the next would hide that closing.
+    is_apart = votes.all_changes(before.votes, (_, was, _) => was is not none)
+      or votes.all_changes(before.votes, (_, was, now) => {
+        just_counted(was, now) is none and waits_after_closing(before, was, now, tx.now)
+      })
+
+    kept_apart = tx.keeps_rule("a deadline is at least 21 days after the last closing", is_apart)
+    proved require kept_apart
+
     own_ticks = ballots.all_changes(before.ballots, ((vote_id, member_id), was, now) => {
       is_own = member_id == tx.user_id and now?.owner == member_id
 

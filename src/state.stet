@@ -136,6 +136,26 @@ pub fn State.next_number(self) -> Int {
   closings + ids.count(id => @votes.get(id)?.status is some(:canceled(_, _))) + 1
 }
 
+// Returns when a vote was last counted, leaving out any that a fast clock dated after `now`. The
+// numbers say which was last, so that such a date doesn't start to count when its day comes. The
+// rules and the code that they judge both call this, so it has claims of its own.
+pub fn State.last_closing(self, now: Moment) -> Moment? {
+  spec closed =
+    @votes.all().values().filter(it => it.status.is_counted() and it.schedule.closes_at <= now)
+  claim (result is none) == closed.is_empty()
+  claim if result is some(at) {
+    any last in closed {
+      last.schedule.closes_at == at and every other in closed {
+        other.closing_number < last.closing_number
+          or (other.closing_number == last.closing_number and other.schedule.closes_at <= at)
+      }
+    }
+  }
+
+  past = @votes.all().values().filter(it => it.status.is_counted() and it.schedule.closes_at <= now)
+  past.max_by(it => (it.closing_number, it.schedule.closes_at))?.schedule.closes_at
+}
+
 // Returns the day that each outing last took place, or is going to, by its id.
 pub fn State.last_turns(self) -> Map<Text, Moment> {
   var turns = Map<Text, Moment>()

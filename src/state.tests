@@ -179,6 +179,44 @@ test "I can vote until the deadline that I was shown" {
   expect broken("ann", :admin, now: deadline - 1ms, db => db.votes.put("may", sooner)) == rule
 }
 
+const spacing_rule = "a deadline is at least 21 days after the last closing"
+
+// Opens a vote at `now`, whose deadline is that long after May's.
+fn broken_by_opening(before: State, now: Moment, gap: Duration) -> Text? {
+  june = rescheduled(:open, closes: gap, leaves: gap)
+  broken("ann", :admin, before, now, db => db.votes.put("june", june))
+}
+
+test "a deadline is at least 21 days after the last closing, however that vote ended" {
+  ended = state_with(each(Status.no_winner, :chosen("zoo"), :canceled("zoo", deadline)))
+  expect broken_by_opening(ended, deadline, 21 * 24h) is none
+  expect broken_by_opening(ended, deadline, 21 * 24h - 1ms) == spacing_rule
+  expect broken_by_opening(state_with(:called_off), deadline, 3 * 24h) is none
+}
+
+test "the 21 days can't be dodged by opening a vote in the change that counts the last" {
+  dodging = broken("ann", :admin, now: deadline, db => {
+    db.votes.put("may", vote_with(:no_winner))
+    db.votes.put("june", rescheduled(:open, closes: 3 * 24h, leaves: 3 * 24h))
+  })
+
+  expect dodging == spacing_rule
+}
+
+test "a closing that's dated in the future holds nothing up, and hides no other" {
+  var db = state_with(:no_winner)
+  fast = rescheduled(:no_winner, closes: 10 * 24h)
+  db.votes.insert("fast", Vote { ..fast, closing_number: 2 })
+  expect broken_by_opening(db, deadline - 1ms, 3 * 24h) is none
+  expect broken_by_opening(db, deadline, 21 * 24h) is none
+  expect broken_by_opening(db, deadline, 21 * 24h - 1ms) == spacing_rule
+
+  // Once another vote has closed, the wrong date doesn't count even after its day has come.
+  db.votes.put("fast", fast)
+  db.votes.put("may", Vote { ..vote_with(:no_winner), closing_number: 2 })
+  expect broken_by_opening(db, deadline + 11 * 24h, 21 * 24h) is none
+}
+
 // ## Ballots and credits
 
 fn put_ballot(edit db: State, member_id: Str, ballot: Ballot) {

@@ -14,3 +14,11 @@ fn keeps_promised_deadline(was: Vote?, now: Vote?, time: Moment) -> Bool {
   promised = earlier.schedule.closes_at
   later.schedule.closes_at >= promised and (time >= promised or not later.status.is_counted())
 }
+
+// It's enough to test this as a vote opens, since no other is open and its deadline only gets
+// later.
+fn waits_after_closing(before: State, was: Vote?, now: Vote?, time: Moment) -> Bool {
+  (none, some(opened)) = (was, now) else return true
+  closed_at = before.last_closing(time) else return true
+  opened.schedule.closes_at >= closed_at + 21 * 24h
+}
