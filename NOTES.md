@@ -4,10 +4,6 @@
 The brief leaves these open. Each says what the program does today. They let the committee
 do harm that no rule forbids, so the owner should answer them before a release.
 
-- **Does "monthly" need enforcing?** Today the committee may hold any number of votes, and each hands
-  out credits. So one of them can open a vote, say "None of these for me" and close it, twenty times
-  over, and then outvote nineteen members alone. Members are emailed at each opening, and see each
-  result. The alternative is to count one vote a month, and a second only after a cancellation.
 - **May an outing that took place be canceled?** Today it may, at any time, since the app can't tell
   whether the bus left. A committee of garden lovers could so refund each garden trip, and the
   museum's turn would never come. The alternative is to refuse a few days after the outing's date.
@@ -50,6 +46,9 @@ A day is 24 hours.
 - I can vote until the deadline that I was first shown, unless the vote is called off or my account
   is disabled. Only its deadline closes a vote, and there's no least turnout.
 - A deadline is at least 3 days after the vote opens. It can be put later, and never earlier.
+- A vote opens with a deadline at least 21 days after the last closing, whether or not that had a
+  winner, and even if its outing was canceled. So on a clock that's right, no vote gives me credits
+  within 21 days of the last closing. A vote that was called off isn't a closing.
 - The outings on a ballot never change once it's open, so a tick means what it meant when it was made.
 - A result is final. The outing can be canceled, but another never takes its place.
 - Once a vote's deadline has passed, it can't be extended or called off.
@@ -65,6 +64,11 @@ A day is 24 hours.
   and a tie goes to the one that's listed first. An outing's wait starts from its latest trip, even
   one that's still to come. A canceled outing hasn't had its turn.
 - A vote needs at least two outings. Its outing has to leave after its deadline, and within a year.
+- The 21 days run from when the last vote was counted, which is after its deadline if the server was
+  down. A closing that's dated in the future is passed over for the one before it. If its date comes
+  before another vote has closed, the server can't tell that it was wrong, and it counts from then.
+- The 3 days and the 21 days are only tested as a vote opens. So a vote that opened before there were
+  such limits closes at the deadline that it has, which can be put later by any amount.
 - The form that opens a vote rounds the earliest deadline up to a whole minute. It suggests 5 PM a
   week after that, and an outing 11 days later at 10 AM.
 - Unticking everything still counts as voting. If nobody ticks anything, nothing wins, and the

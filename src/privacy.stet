@@ -27,6 +27,7 @@ pub type Query =
   | open_vote
   | vote
   | turnout
+  | earliest_deadline
   | name
   | mail
   | own_ideas
@@ -55,6 +56,7 @@ pub fn no_query_tells(
     :open_vote => reply_alike(db, other, rows => votes.current(user, rows))
     :vote => reply_alike(db, other, rows => votes.one(user, rows, id))
     :turnout => reply_alike(db, other, rows => votes.turnout(user, rows, id))
+    :earliest_deadline => reply_alike(db, other, rows => votes.earliest_deadline(staff, rows, now))
     :name => reply_alike(db, other, rows => account.my_name(user, rows))
     :mail => reply_alike(db, other, rows => announcements.is_wanted(user, rows))
     :own_ideas => reply_alike(db, other, rows => ideas.mine(user, rows))

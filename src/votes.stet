@@ -1,7 +1,7 @@
 // How the committee runs a vote.
 import calls { Edit, Seen }
 import server/backend { Now, Staff, Tx, User }
-import ../share/vote { Choice, Schedule, Status, least_days_to_vote }
+import ../share/vote { Choice, Schedule, Status, least_days_between_closings, least_days_to_vote }
 import ./announcements { announce }
 import ./settling
 import ./state { State, Vote }
@@ -36,7 +36,7 @@ export mutation open(
   choices = choices_for(db, outing_ids)
   check_closing_time(schedule, tx.now)
   check_leaving_time(schedule, tx.now)
-  limit = deadline_limit(tx.now)
+  limit = deadline_limit(db, tx.now)
   if schedule.closes_at < limit.earliest { fail calls.invalid(limit.reason, field: "closes_at") }
 
   id = tx.new_id()
@@ -47,17 +47,23 @@ export mutation open(
 }
 
 // This is for a vote that opens now. It's rounded up, since the form only takes whole minutes.
-export query earliest_deadline(_: Staff, now: Now) -> Moment {
-  deadline_limit(now).earliest.round_up(1m)
+export query earliest_deadline(_: Staff, db: State, now: Now) -> Moment {
+  deadline_limit(db, now).earliest.round_up(1m)
 }
 
 data DeadlineLimit { earliest: Moment, reason: Text }
 
-fn deadline_limit(now: Moment) -> DeadlineLimit {
-  DeadlineLimit {
-    earliest: now + least_days_to_vote * 24h,
-    reason: "Members need at least {least_days_to_vote} days to vote.",
+// Returns whichever of the two limits is later, so that meeting its reason is enough.
+fn deadline_limit(db: State, now: Moment) -> DeadlineLimit {
+  after_opening = now + least_days_to_vote * 24h
+  after_closing = db.last_closing(now).map(at => at + least_days_between_closings * 24h)
+  if after_closing is some(earliest) and earliest > after_opening {
+    reason = "Voting can't close until {least_days_between_closings} days after the last vote did."
+    return DeadlineLimit { earliest, reason }
   }
+
+  reason = "Members need at least {least_days_to_vote} days to vote."
+  DeadlineLimit { earliest: after_opening, reason }
 }
 
 // A tie goes to the outing that's listed first, so those that have waited longest come first.

@@ -185,6 +185,18 @@ test "the committee can't make credits by holding one vote after another" with s
   })
 }
 
+test "a closing that a fast clock dated in the future holds nothing up" with scenarios {
+  play(() => {
+    admin = signed_in("admin")
+    ids: List<Text> = [add_outing(admin, "Garden"), add_outing(admin, "Museum")]
+    _ = open_vote(admin)
+    move_clock(60 * 24h)
+    wait(1m)
+    move_clock(-60 * 24h)
+    expect admin.send(Server.votes.open(ids, days_ahead(4, 11))) succeeds
+  })
+}
+
 // ## Through the page
 
 test "the committee opens a vote, changes its dates and calls it off" with scenarios, test_tabs {
@@ -244,5 +256,41 @@ test "the form shows the earliest deadline in the reader's time, and takes no ea
     tab.type("Voting closes", "2027-03-04T18:03")
     tab.click("Open the vote")
     expect tab.texts(css("dd"))[0] == "Thursday, March 4, 2027 at 6:03 PM"
+  })
+}
+
+test "after a closing, the form shows the later limit and suggests dates that are accepted"
+    with scenarios, test_tabs {
+  (days_since, earliest, suggested) = each(
+    (0, "Monday, March 29, 2027 at 9:01 AM", "Monday, April 5, 2027 at 5:00 PM"),
+    (19, "Tuesday, March 30, 2027 at 9:01 AM", "Tuesday, April 6, 2027 at 5:00 PM"),
+  )
+
+  play(() => {
+    admin = signed_in("admin")
+    vote = open_vote(admin)
+    skip_to(vote.schedule.closes_at + 5s)
+    move_clock(days_since * 24h)
+    tab = admin.open_tab("/committee")
+    expect tab.is_visible("The earliest that it can close is {earliest}.")
+    for title in ["Garden", "Museum"] { tab.click(title) }
+    tab.click("Open the vote")
+    expect tab.texts(css("dd"))[0] == suggested
+  })
+}
+
+test "the form that appears as a vote closes goes by that closing" with scenarios, test_tabs {
+  play(() => {
+    admin = signed_in("admin")
+    skip_to(open_vote(admin).schedule.closes_at - 10s)
+    tab = admin.open_tab("/committee")
+    wait(15s)
+    expect tab.value("Voting closes") == "2027-04-05T17:00"
+    expect tab.value("The outing leaves") == "2027-04-16T10:00"
+
+    for title in ["Garden", "Museum"] { tab.click(title) }
+    tab.type("Voting closes", "2027-03-29T08:59")
+    tab.click("Open the vote")
+    expect tab.is_visible("Voting can't close until 21 days after the last vote did.")
   })
 }

@@ -1,6 +1,6 @@
 // How the vote works, for a member who wants to be sure that it's fair.
 import ../../share/count { grant }
-import ../../share/vote { least_days_to_vote }
+import ../../share/vote { least_days_between_closings, least_days_to_vote }
 import ./example_year { ExampleYear }
 import ./layout { MemberLayout }
 import ./steps { Steps }
@@ -37,6 +37,9 @@ view HelpScreen() at "/help" in MemberLayout {
     </Question>
     <Question asked="How long do I have to vote?">
       "Until the time that's shown beside your ballot, which is at least {least_days_to_vote} days after the vote opens. The committee can give you longer, but can't close the vote early. They can call it off, and then it isn't counted at all."
+    </Question>
+    <Question asked="How often can there be a vote?">
+      "A vote can't close until {least_days_between_closings} days after the last one did, so nobody can pile up credits by holding extra votes."
     </Question>
   </div>
 }
