@@ -229,6 +229,21 @@ test "only the committee cancels, only a chosen outing, and only once" with scen
   })
 }
 
+test "a trip that took place can't be refunded a week later, even by moving it first"
+    with scenarios {
+  play(() => {
+    (admin, ann) = (signed_in("admin"), joined("ann"))
+    vote = hold_vote(admin, [copy ann], [])
+    skip_to(vote.schedule.leaves_at + 7 * 24h)
+    if each(false, true) {
+      expect move_outing(admin, vote, 1) fails e and e.kind is :invalid
+    }
+
+    expect cancel_outing(admin, vote) fails e and e.kind is :invalid
+    expect balance(ann) == Balance { earned: 100, spent: 100, held: 0 }
+  })
+}
+
 // ## At the same time, and when things break
 
 // Sends a call within a few milliseconds of a deadline, and returns whether it was accepted.
