@@ -80,7 +80,9 @@ fn Center.change<E>(edit self, user_id: Str, make_edit: fn(edit State, edit Tx) 
 
 fn Center.hold_vote(edit self, id: Text, cast: Map<Member, List<Place>>) {
   choices = ["0", "1", "2"].map(place => Choice { id: place, details: Details { title: place } })
-  schedule = Schedule { closes_at: @now + 22 * 24h, leaves_at: @now + 100 * 24h }
+
+  // The outing is so far off that it can still be canceled after any number of steps.
+  schedule = Schedule { closes_at: @now + 22 * 24h, leaves_at: @now + 1_000_000 * 24h }
   @change("clerk", (db, _) => db.votes.insert(id, Vote { choices, schedule, status: :open }))
   for member, places in cast {
     user = backend.fake_user("{member}")

@@ -76,6 +76,20 @@ pub State is saved_state.Stored {
     kept_apart = tx.keeps_rule("a deadline is at least 21 days after the last closing", is_apart)
     proved require kept_apart
 
+    stays_paid = ballots.all_changes(before.ballots, ((vote_id, _), was, now) => {
+      not is_past_undoing(before.votes.get(vote_id), tx.now) or was == now
+    })
+
+    kept_paid = tx.keeps_rule("once an outing is final, what I paid for it stays paid", stays_paid)
+    proved require kept_paid
+
+    stays_put = votes.all_changes(
+      before.votes,
+      (_, was, now) => not is_past_undoing(was, tx.now) or was == now,
+    )
+    kept_put = tx.keeps_rule("a final outing is neither canceled nor moved", stays_put)
+    proved require kept_put
+
     own_ticks = ballots.all_changes(before.ballots, ((vote_id, member_id), was, now) => {
       is_own = member_id == tx.user_id and now?.owner == member_id
 

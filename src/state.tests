@@ -217,6 +217,17 @@ test "a closing that's dated in the future holds nothing up, and hides no other"
   expect broken_by_opening(db, deadline + 11 * 24h, 21 * 24h) is none
 }
 
+// The outing leaves a day after the deadline.
+const final_at = deadline + 8 * 24h
+
+test "a final outing is neither canceled nor moved" {
+  rule = "a final outing is neither canceled nor moved"
+  (chosen, now) = (state_with(:chosen("zoo")), each(final_at - 1ms, final_at))
+  changed = each(vote_with(:canceled("zoo", now)), rescheduled(:chosen("zoo"), leaves: 30 * 24h))
+  changing = broken("ann", :admin, chosen, now, db => db.votes.put("may", changed))
+  expect if now < final_at { changing is none } else { changing == rule }
+}
+
 // ## Ballots and credits
 
 fn put_ballot(edit db: State, member_id: Str, ballot: Ballot) {
@@ -386,11 +397,16 @@ test "nobody can give, take or edit credits" {
 }
 
 // Ann has paid 60 for the zoo. The vote is then left like this.
-fn broken_by_amending(status: Status, paid: Credits, returned: Credits) -> Text? {
+fn broken_by_amending(
+  status: Status,
+  paid: Credits,
+  returned: Credits,
+  now: Moment = deadline,
+) -> Text? {
   var chosen = state_with(:chosen("zoo"))
   put_ballot(edit chosen, "ann", Ballot { ticks: ["zoo"], earned: 100, paid: 60 })
   put_account(edit chosen, "ann", 100, 60)
-  broken("bo", :committee, chosen, deadline, db => {
+  broken("bo", :committee, chosen, now, db => {
     db.votes.put("may", vote_with(status))
     put_ballot(edit db, "ann", Ballot { ticks: ["zoo"], earned: 100, paid, returned })
     put_account(edit db, "ann", 100, paid - returned)
@@ -408,4 +424,11 @@ test "what I paid never changes once the vote is counted" {
   rule = "what I paid never changes once the vote is counted"
   expect broken_by_amending(:chosen("zoo"), 70, 0) == rule
   expect broken_by_amending(:canceled("zoo", deadline), 10, 10) == rule
+}
+
+test "once an outing is final, what I paid for it stays paid" {
+  rule = "once an outing is final, what I paid for it stays paid"
+  in_time = final_at - 1ms
+  expect broken_by_amending(:canceled("zoo", in_time), 60, 60, now: in_time) is none
+  expect broken_by_amending(:canceled("zoo", final_at), 60, 60, now: final_at) == rule
 }

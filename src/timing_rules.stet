@@ -22,3 +22,7 @@ fn waits_after_closing(before: State, was: Vote?, now: Vote?, time: Moment) -> B
   closed_at = before.last_closing(time) else return true
   opened.schedule.closes_at >= closed_at + 21 * 24h
 }
+
+fn is_past_undoing(vote: Vote?, time: Moment) -> Bool {
+  vote is some(it) and it.status is :chosen(_) and time >= it.schedule.leaves_at + 7 * 24h
+}
