@@ -1,12 +1,12 @@
 # Notes
 
 ## Open questions
-The brief leaves these open. Each says what the program does today. They let the committee
-do harm that no rule forbids, so the owner should answer them before a release.
+Each says what the program does today.
 
-- **May an outing that took place be canceled?** Today it may, at any time, since the app can't tell
-  whether the bus left. A committee of garden lovers could so refund each garden trip, and the
-  museum's turn would never come. The alternative is to refuse a few days after the outing's date.
+- **Should an outing be final if its vote was counted too late for it?** Today it is. If the server is
+  down from before a deadline until 7 days after the outing was to leave, the winner's supporters pay
+  for a trip that nobody was told of, and it can't be canceled. The alternative is to count the 7 days
+  from the closing, where that's later.
 
 ## Rules that must always hold
 
@@ -38,6 +38,7 @@ do harm that no rule forbids, so the owner should answer them before a release.
 - The credits that I've earned always equal those I've spent plus those I hold.
 - My balance is never negative.
 - Canceling an outing returns exactly what I paid for it, once.
+- Once an outing is final, what I paid for it stays paid.
 - Nothing else moves credits. Nobody can give, take or edit them.
 
 ### Votes
@@ -50,7 +51,8 @@ A day is 24 hours.
   winner, and even if its outing was canceled. So on a clock that's right, no vote gives me credits
   within 21 days of the last closing. A vote that was called off isn't a closing.
 - The outings on a ballot never change once it's open, so a tick means what it meant when it was made.
-- A result is final. The outing can be canceled, but another never takes its place.
+- A result never changes. The outing can be canceled, but another never takes its place.
+- From 7 days after its leaving time, an outing is final: it can be neither canceled nor moved.
 - Once a vote's deadline has passed, it can't be extended or called off.
 - The time of a closing or a cancellation never changes, nor its place in the order. Once a vote has
   ended, the only date that can be moved is that of an outing which is still on.
@@ -76,7 +78,8 @@ A day is 24 hours.
 - A statement lists closings and refunds in the order that they happened, even if the server's clock
   gave one of them a wrong date.
 - A vote that's called off is never counted, and moves no credits.
-- An outing can be canceled even after its day. Everyone keeps the credits that its vote gave them.
+- Until it's final, an outing can be canceled or moved even after its day, and a move starts the 7
+  days again. If it's canceled, everyone keeps the credits that its vote gave them.
 - A disabled member keeps their credits, and a ballot that they've already cast still counts.
 - A suggestion is seen by its author, and by the committee with the author's name. A member can have
   five waiting for an answer.

@@ -4,6 +4,7 @@ import ./outing { Details }
 // These keep the committee from tilting a vote. A day is 24 hours.
 pub const least_days_to_vote = 3
 pub const least_days_between_closings = 21
+pub const days_until_final = 7
 
 // An outing on a ballot, worded as it was when the vote opened.
 pub data Choice { key id: Text, details: Details }

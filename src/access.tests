@@ -101,6 +101,7 @@ fn set_up_users(name: Str) -> Customer {
       "/_calls/votes/open",
       "/_calls/votes/reschedule",
       "/_calls/votes/call_off",
+      "/_calls/votes/final_ids",
       "/_calls/votes/cancel_outing",
     ],
     refused: [(signed_out, "/_calls/account/my_name"), (clerk, only_for_admins)],

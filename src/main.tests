@@ -49,6 +49,7 @@ test "the help page tells members what the committee can't do, and what a result
       ("Can the committee see my ticks?", "can give ticks away, most of all when few members vote"),
       ("How long do I have to vote?", "at least 3 days after the vote opens"),
       ("How often can there be a vote?", "until 21 days after the last one did"),
+      ("What if the outing is canceled?", "From 7 days after it leaves, an outing is final."),
     ] {
       tab.click(question)
       expect tab.has_text(css("details[open] p"), answer)

@@ -28,6 +28,7 @@ pub type Query =
   | vote
   | turnout
   | earliest_deadline
+  | final_ids
   | name
   | mail
   | own_ideas
@@ -57,6 +58,7 @@ pub fn no_query_tells(
     :vote => reply_alike(db, other, rows => votes.one(user, rows, id))
     :turnout => reply_alike(db, other, rows => votes.turnout(user, rows, id))
     :earliest_deadline => reply_alike(db, other, rows => votes.earliest_deadline(staff, rows, now))
+    :final_ids => reply_alike(db, other, rows => votes.final_ids(staff, rows, now))
     :name => reply_alike(db, other, rows => account.my_name(user, rows))
     :mail => reply_alike(db, other, rows => announcements.is_wanted(user, rows))
     :own_ideas => reply_alike(db, other, rows => ideas.mine(user, rows))

@@ -103,7 +103,7 @@ test "an outing can be moved after a fast clock has closed its vote" with scenar
 
 type Days = Int where -90 <= it <= 400
 
-test "an outing can be moved to just the days of the coming year, whatever the clock said at closing" (
+test "an outing can be moved to just the days of the coming year, unless it's final, whatever the clock said at closing" (
   clock_error: Days,
   ahead: Days,
 ) with scenarios {
@@ -116,8 +116,10 @@ test "an outing can be moved to just the days of the coming year, whatever the c
 
     moved = Schedule { ..vote.schedule, leaves_at: days_ahead(0, ahead).leaves_at }
     moving = Server.votes.reschedule(vote.id, Edit.of(vote.schedule, moved))
-    expect signed_in("admin").post_call(moving).status()
-      == if 1 <= ahead <= 366 { 200 } else { 400 }
+
+    // The outing was to leave a week after the closing, so a slow clock may have made it final.
+    is_allowed = 1 <= ahead <= 366 and clock_error > -14
+    expect signed_in("admin").post_call(moving).status() == if is_allowed { 200 } else { 400 }
   })
 }
 
@@ -194,7 +196,8 @@ pub fn cancel_outing(committee: TestClient, vote: ShownVote) {
   committee.send(Server.votes.cancel_outing(Seen.of(vote)))
 }
 
-test "canceling returns what each supporter paid, however unequal and however late" with scenarios {
+test "canceling returns what each supporter paid, however unequal, even after its day"
+    with scenarios {
   play(() => {
     (admin, ann, bo, cy) = (signed_in("admin"), joined("ann"), joined("bo"), joined("cy"))
     _ = hold_vote(admin, [copy ann, copy bo], [copy cy])
@@ -328,5 +331,19 @@ test "the committee moves an outing, and cancels it" with scenarios, test_tabs {
     tab.click("Cancel the outing")
     wait(30s)
     expect tab.texts(css(".chosen .badge")) == ["Canceled"] and balance(ann).held == 100
+  })
+}
+
+test "once an outing is final, the page offers neither to move it nor to cancel it"
+    with scenarios, test_tabs {
+  play(() => {
+    (admin, ann) = (signed_in("admin"), joined("ann"))
+    cancel_outing(admin, hold_vote(admin, [copy ann], []))
+    skip_to(hold_vote(admin, [], [copy ann]).schedule.leaves_at + 7 * 24h - 10s)
+    tab = admin.open_tab("/committee")
+    expect tab.texts(css(".chosen button")) == ["Move the outing", "Cancel it"]
+    wait(15s)
+    expect tab.count(css(".chosen button")) == 0
+    expect tab.texts(css(".chosen .badge")) == ["Final", "Canceled"]
   })
 }

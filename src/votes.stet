@@ -1,7 +1,9 @@
 // How the committee runs a vote.
 import calls { Edit, Seen }
 import server/backend { Now, Staff, Tx, User }
-import ../share/vote { Choice, Schedule, Status, least_days_between_closings, least_days_to_vote }
+import ../share/vote {
+  Choice, Schedule, Status, days_until_final, least_days_between_closings, least_days_to_vote,
+}
 import ./announcements { announce }
 import ./settling
 import ./state { State, Vote }
@@ -94,6 +96,7 @@ export mutation reschedule(
   vote = db.vote(id)
   schedule = change.over(vote.schedule)
   if vote.status is :canceled(_, _) { fail calls.invalid("That outing has been canceled.") }
+  check_not_final(vote, tx.now)
   if vote.status is not :chosen(_) or schedule.closes_at != vote.schedule.closes_at {
     vote.check_open(tx.now)
     check_closing_time(schedule, tx.now)
@@ -151,10 +154,29 @@ export mutation call_off(_: Staff, edit db: State, edit tx: Tx, seen: Seen<Shown
   log_step(edit tx, "called off", id)
 }
 
-// An outing can still be canceled after its day, since bad weather may only be recorded later.
+// An outing can still be canceled for some days after it leaves, since rain may be recorded late.
+fn is_final(vote: Vote, now: Moment) -> Bool {
+  vote.status is :chosen(_) and now >= vote.schedule.leaves_at + days_until_final * 24h
+}
+
+fn check_not_final(vote: Vote, now: Moment) {
+  if is_final(vote, now) {
+    fail calls.invalid(
+      "That outing left at least {days_until_final} days ago, so it's final. It can't be canceled or moved."
+    )
+  }
+}
+
+// Gives the ids of the votes whose outings are final. A query that takes `now` is run every few
+// seconds, so this is kept out of the results that every member reads.
+export query final_ids(_: Staff, db: State, now: Now) -> List<Text> {
+  db.votes.all().to_list().filter(((_, vote)) => is_final(vote, now)).map(((id, _)) => Text(id))
+}
+
 export mutation cancel_outing(_: Staff, edit db: State, edit tx: Tx, seen: Seen<ShownVote>) {
   id = seen.value.id
   vote = db.vote(id)
+  check_not_final(vote, tx.now)
   match vote.status {
     :chosen(_) => seen.check_unchanged(ShownVote(id, vote))
     :canceled(_, _) => fail calls.invalid("That outing has already been canceled.")

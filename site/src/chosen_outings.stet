@@ -1,8 +1,9 @@
-// The outings that have won, which the committee can move or cancel.
+// The outings that have won, which the committee can move or cancel until they're final.
 import calls
 import widgets/dialog
 import widgets/toasts
 import ../../share/outing { Details }
+import ../../share/vote { days_until_final }
 import ../../src/results { Result }
 import ../../src/votes { ShownVote }
 import ./dates { day_and_time }
@@ -10,19 +11,22 @@ import ./outing_summary { KindPicture }
 import ./result_card { StatusBadge }
 import ./vote_forms { ChangeDates }
 
-pub view ChosenOutings(all_ended: List<Result>) {
+pub view ChosenOutings(all_ended: List<Result>, final_ids: List<Text>) {
   if all_ended.all(ended => ended.vote.status.winner() is none) { return }
 
   <h2>"Outings that were chosen"</h2>
+  <p class="muted">
+    "An outing is final {days_until_final} days after it leaves. Until then, you can move it or cancel it."
+  </p>
   <ul class="cards">
     for ended in all_ended key ended.vote.id {
       winner = ended.vote.status.winner_among(ended.vote.choices) else continue
-      <ChosenOuting vote={ended.vote} details={winner.details}/>
+      <ChosenOuting vote={ended.vote} details={winner.details} is_final={final_ids.has(ended.vote.id)}/>
     }
   </ul>
 }
 
-view ChosenOuting(vote: ShownVote, details: Details) {
+view ChosenOuting(vote: ShownVote, details: Details, is_final: Bool) {
   live decision = calls.deciding_on(vote)
   live leaves = day_and_time(vote.schedule.leaves_at)
 
@@ -44,7 +48,9 @@ view ChosenOuting(vote: ShownVote, details: Details) {
       <KindPicture kind={details.kind}/>
       <div><h3>{details.title}</h3><p class="muted">{@leaves}</p></div>
     </div>
-    if vote.status is :chosen(_) {
+    if is_final {
+      <span class="badge">"Final"</span>
+    } else if vote.status is :chosen(_) {
       <div class="row">
         <ChangeDates
           vote={vote}

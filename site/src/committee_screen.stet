@@ -14,6 +14,7 @@ import ../../src/results
 view CommitteeScreen() at "/committee" in CommitteeLayout {
   live current = await Server.votes.current()
   live all_ended = await Server.results.list()
+  live final_ids = await Server.votes.final_ids()
   live listed = await Server.outings.list()
   live earliest_deadline = await Server.votes.earliest_deadline()
 
@@ -27,7 +28,7 @@ view CommitteeScreen() at "/committee" in CommitteeLayout {
     </hgroup>
     <NewVoteForm listed={@listed} earliest_deadline={@earliest_deadline}/>
   }
-  <ChosenOutings all_ended={@all_ended}/>
+  <ChosenOutings all_ended={@all_ended} final_ids={@final_ids}/>
 }
 
 view OpenVote(vote: ShownVote) {

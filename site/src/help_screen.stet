@@ -1,6 +1,6 @@
 // How the vote works, for a member who wants to be sure that it's fair.
 import ../../share/count { grant }
-import ../../share/vote { least_days_between_closings, least_days_to_vote }
+import ../../share/vote { days_until_final, least_days_between_closings, least_days_to_vote }
 import ./example_year { ExampleYear }
 import ./layout { MemberLayout }
 import ./steps { Steps }
@@ -30,7 +30,7 @@ view HelpScreen() at "/help" in MemberLayout {
       "The outing that has waited longest for a turn wins. That's the one that's higher on the ballot."
     </Question>
     <Question asked="What if the outing is canceled?">
-      "You get back exactly the credits that you paid for it."
+      "You get back exactly the credits that you paid for it. From {days_until_final} days after it leaves, an outing is final. It can't be canceled or moved, and what was paid stays paid."
     </Question>
     <Question asked="Can the committee see my ticks?">
       "No. The app shows them which outing won and how many members voted, just as it shows you. But a result can give ticks away, most of all when few members vote. If you're the only one who votes, the winner is something that you ticked."
