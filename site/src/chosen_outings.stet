@@ -21,7 +21,11 @@ pub view ChosenOutings(all_ended: List<Result>, final_ids: List<Text>) {
   <ul class="cards">
     for ended in all_ended key ended.vote.id {
       winner = ended.vote.status.winner_among(ended.vote.choices) else continue
-      <ChosenOuting vote={ended.vote} details={winner.details} is_final={final_ids.has(ended.vote.id)}/>
+      <ChosenOuting
+        vote={ended.vote}
+        details={winner.details}
+        is_final={final_ids.has(ended.vote.id)}
+      />
     }
   </ul>
 }

@@ -46,7 +46,9 @@ pub view NewVoteForm(listed: List<Outing>, earliest_deadline: Moment) {
         value={@leaves_at}
         required
       />
-      <p class="muted">"Once it's open, you can give members more time, but never less. You can also move the outing, but not change what's on the ballot."</p>
+      <p class="muted">
+        "Once it's open, you can give members more time, but never less. You can also move the outing, but not change what's on the ballot."
+      </p>
       <button class="primary">"Open the vote"</button>
     </div>
   </form>
