@@ -17,12 +17,13 @@ Each says what the program does today.
 - The **committee** are members too. They also keep the list of outings, open and call off
   votes, change dates, cancel outings, and invite and disable members.
 - An **admin** is on the committee, and also gives out roles.
-- Nobody is shown my ticks or my balance but me, whatever their role.
+- Nobody but me is shown my ticks, my balance or whether I voted, whatever their role.
 - Nobody is shown a total of ticks or credits, not even the committee. In a small group, the credit
   behind an outing can be one person's balance.
 - Everyone sees the winner and how many voted. Those, and the size of one's own share, can still give
   ticks away. That's likeliest when few vote, but it can happen at any turnout: if I hold more than
-  100 and pay just 100, every voter ticked the winner.
+  100 and pay just 100, every voter ticked the winner. The turnout can likewise give away who voted,
+  as when everyone has.
 - Nobody changes my ticks but me, and I can only do so while voting is open.
 - I can only tick an outing that's on the ballot, and it counts once.
 

@@ -1,6 +1,6 @@
-// Proves that no reply depends on what's in another member's ballot or account, whatever the
-// caller's role. Nothing calls this code. Add each new query here, and each mutation that reads
-// either table.
+// Proves that no reply depends on what's in another member's ballot or account, or on which other
+// members have voted, whatever the caller's role. Nothing calls this code. Add each new query here,
+// and each mutation that reads either table.
 import calls { Seen }
 import server/backend { Now, Staff, Tx, User }
 import server/private_rows { Private }
@@ -14,8 +14,15 @@ import ./results
 import ./state { Account, Ballot, State }
 import ./votes { ShownVote }
 
-// Any other ballot and account, for a member who took part in a vote.
-pub data Secret { member_id: Text, vote_id: Text, ballot: Ballot, account: Account }
+// Any other ballot and account, for a member who took part in a vote. They're saved for
+// `stand_in_id`, who is either that member or one who didn't take part.
+pub data Secret {
+  member_id: Text,
+  stand_in_id: Text,
+  vote_id: Text,
+  ballot: Ballot,
+  account: Account,
+}
 
 // Every query that takes the State. `id` stands for any argument.
 pub type Query =
@@ -48,6 +55,12 @@ pub fn no_query_tells(
   claim result
 
   other = with_secret(db, secret, user.id)
+
+  // Each vote's turnout is the same in both.
+  prove every vote_id: Str {
+    other.ballots.count_in(:under(vote_id)) == db.ballots.count_in(:under(vote_id))
+  }
+
   match query {
     :ballot => reply_alike(db, other, rows => ballots.current(user, rows))
     :balance => reply_alike(db, other, rows => credits.balance(user, rows))
@@ -103,14 +116,19 @@ pub fn no_ending_tells(
   })
 }
 
-// Returns the rows with the secret in place of what's saved, unless it's the caller's own. It adds
-// no ballot, since everyone sees how many have voted.
+// Returns the rows with the secret in place of what's saved, unless it's about the caller. It keeps
+// the number of ballots, since everyone sees how many have voted.
 fn with_secret(db: State, secret: Secret, caller_id: Str) -> State {
-  Secret { member_id, vote_id, .. } = secret
+  Secret { member_id, stand_in_id, vote_id, .. } = secret
   var other = copy db
-  if member_id == caller_id or not db.ballots.has((vote_id, member_id)) { return other }
-  other.ballots.put((vote_id, member_id), Private(member_id, secret.ballot))
-  other.accounts.put(member_id, Private(member_id, secret.account))
+  if member_id == caller_id or stand_in_id == caller_id { return other }
+  if not db.ballots.has((vote_id, member_id)) { return other }
+  if stand_in_id != member_id and db.ballots.has((vote_id, stand_in_id)) { return other }
+
+  other.ballots.remove((vote_id, member_id))
+  other.accounts.remove(member_id)
+  other.ballots.put((vote_id, stand_in_id), Private(stand_in_id, secret.ballot))
+  other.accounts.put(stand_in_id, Private(stand_in_id, secret.account))
   other
 }
 

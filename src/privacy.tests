@@ -1,6 +1,6 @@
-// The first three play a scene twice on the real server, changing only what Ann ticks, and fail if
-// any route then sends someone else something different. That also covers what privacy.stet's
-// proofs don't: signing in, the lists of people, and whatever a mutation saves.
+// The first four play a scene twice on the real server, changing only what Ann ticks or whether she
+// votes, and fail if any route then sends someone else something different. That also covers what
+// privacy.stet's proofs don't: signing in, the lists of people, and whatever a mutation saves.
 import calls { Seen }
 import server/scenarios { Reply, TestClient, anonymous, checkpoint, wait }
 import server/two_worlds { Worlds }
@@ -105,6 +105,35 @@ test "nobody can tell which outing is ahead" with scenarios {
       () => post_tick(ann, vote, "Garden"),
       () => post_tick(ann, vote, "Museum"),
     )
+  })
+}
+
+// Ann votes in one world and Bob in the other, so the turnout and the winner are the same. The
+// outsiders may have voted too, in case a list is only shown to voters.
+test "nobody else can tell whether I voted, whatever their role" with scenarios {
+  set_time_limit(20m)
+  (is_counted, have_outsiders_voted) =
+    each((false, false), (true, false), (false, true), (true, true))
+  two_worlds.run(play, worlds => {
+    (admin, (clerk, _), cy) = (signed_in("admin"), invited("clerk", :committee), joined("cy"))
+    (ann, bob) = (joined("ann"), joined("bob"))
+    _ = move_outing(admin, hold_vote(admin, [copy cy], []), 90)  // an outing to try canceling
+    vote = open_vote(admin)
+    if have_outsiders_voted {
+      for member in [copy admin, copy clerk, copy cy] { tick(member, vote, "Museum") }
+    }
+
+    _ = worlds.secretly_either(
+      owner: ann,
+      outsiders: [cy, clerk, admin, anonymous()],
+      () => post_tick(ann, vote, "Museum"),
+      () => post_tick(bob, vote, "Museum"),
+    )
+
+    if is_counted {
+      _ = close_vote(admin, vote)
+      open_and_call_off(admin)
+    }
   })
 }
 
