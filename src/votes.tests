@@ -216,6 +216,7 @@ test "the committee opens a vote, changes its dates and calls it off" with scena
       == ["Thursday, March 11, 2027 at 5:00 PM", "Monday, March 22, 2027 at 10:00 AM", "Nobody yet"]
 
     tab.click("Change the dates")
+    expect tab.is_visible("Once you've put this later, it can't be brought back.")
     tab.type("Voting closes", "2027-03-11T16:59")
     tab.click("Save")
     expect tab.is_visible(

@@ -98,6 +98,7 @@ view DatesForm(vote: ShownVote, on.close) {
   >
     if vote.status is :open {
       <Field label="Voting closes" type="datetime-local" value={edit @draft.closes_at} required/>
+      <p class="muted">"Once you've put this later, it can't be brought back."</p>
     }
     <Field label="The outing leaves" type="datetime-local" value={edit @draft.leaves_at} required/>
     <footer>
