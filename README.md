@@ -2,7 +2,16 @@
 
 A senior center's monthly vote on outings, in which those who keep losing get their turn. Members privately tick the outings that they'd enjoy. When the vote closes, each voter gains 100 credits, the outing with the most credit behind it wins, and those who ticked it share its cost. Everyone else saves up, and counts for more next time.
 
-Members also get a statement of their credits, a worked example, a way to suggest outings, and an email when there's news. The committee keeps the list of outings, runs the votes and invites members. NOTES.md has the rules, and the questions that the brief left open.
+Members also get a statement of their credits, a worked example, a way to suggest outings, and an email when there's news. The committee keeps the list of outings, runs the votes and invites members. NOTES.md has the rules, and any open question.
+
+## What the committee is trusted with
+The committee can't close a vote early, give members under 3 days to vote, hold closings under 21 days apart, or cancel or move an outing from 7 days after it leaves. The app still trusts it:
+- To invite each member once, and only real ones, and to disable only those who have left. A disabled member can't vote.
+- To open a vote each month, and to offer a fair ballot.
+- To call off a vote only if it was a mistake, and to put a deadline later only for a good reason. It sees the turnout as it decides, and may know who has just voted.
+- To give an outing its true date, and to move or cancel only one that didn't happen. Until an outing is final, the app can't tell whether the bus left, and each move starts the 7 days again.
+
+Admins give roles, and can demote or disable each other. Every limit goes by the server's clock, so whoever runs the server is trusted to keep that right.
 
 ## Starting it
 
@@ -22,21 +31,22 @@ That needs Node 22.15 or later. Open http://127.0.0.1:8081 and sign in as that a
 - I've earned just what my ballots gave me, and spent just what I paid and didn't get back. So nothing else moves credits.
 - Only I change my ticks, only while voting is open, and only among the outings on the ballot. My ballots and my account are saved as mine.
 - Only the committee lists outings and runs a vote, apart from its closing on time. One vote is open at most, and once it's due it can only be counted.
+- A vote opens at least 3 days before its deadline. That deadline is never put earlier, and the vote isn't counted before it.
+- A vote opens with a deadline at least 21 days after the last closing, leaving out any that's dated in the future. With the two rules above, that keeps credits 21 days apart on a clock that's right.
+- From 7 days after its leaving time, an outing is neither canceled nor moved, and what I paid for it stays paid.
 - A vote's outings, its winner and what each member paid never change. A closing or a cancellation is given the server's time and a number, and keeps both.
 
 **Proved for closing and canceling** (src/settling_success.stet): my credits earned equal those spent plus those held, and none of those is negative. An account's type checks that whenever one is made, and it's proved that neither step can trip that check or loop forever, from any rows that the rules above allow. That leaves out a total too large for 64 bits, and the store's own limits. Nothing else saves an account today. New code that did would only be checked as it ran.
 
 **Privacy.** Ballots and accounts are private rows. The compiler checks that only settling, the rules and one function can open them, and that only closing and canceling call settling. It doesn't stop other code from comparing a row with a guess, or from closing a vote on a copy of the rows. These are proved:
 - That function opens only the given user's own rows, and settling saves nothing outside the private rows but the result and its time.
-- Changing what's in another member's ballot or account changes nothing that I'm sent, whatever my role, and no refusal either (src/privacy.stet). That covers each query that takes the saved rows, and the replies to ticking, closing, calling off and canceling. A new export isn't covered until it's listed there.
+- Changing what's in another member's ballot or account changes nothing that I'm sent, whatever my role, and no refusal either (src/privacy.stet). Nor does it change if someone else voted in that member's place. That covers each query that takes the saved rows, and the replies to ticking, calling off and canceling. A new export isn't covered until it's listed there.
 
-That proof starts from a vote's result and my own payment as they are, so it doesn't hide what those give away. Nor does it cover signing in, the list of people, the other mutations or how long a reply takes. All but the last are tested on the whole server, as is any new export, with secrets that differ in which outing, how many, "None of these for me", which outing is ahead, and a balance carried into a later vote. Neither the proof nor those tests would stop a new export from saying who has voted. That the log names no voter is only tested, and whoever runs the server can read its files.
+That proof starts from a vote's turnout, its result and my own payment as they are, so it doesn't hide what those give away. Nor does it cover signing in, the list of people, the other mutations or how long a reply takes. All but the last are tested on the whole server, as is any new export, with secrets that differ in which outing, how many, "None of these for me", which outing is ahead, a balance carried into a later vote, and who voted. That the log names no voter is only tested, and whoever runs the server can read its files.
 
-**Where the proofs stop.** They take the store's word for its tables, and the sign-in's for who is calling. Those about totals and about rows agreeing start from an empty server. Rows that another release saved are only checked, as the server starts, and that doesn't count their votes again.
+**Where the proofs stop.** They take the store's word for its tables, and the sign-in's for who is calling. Those about totals and about rows agreeing start from an empty server. Rows that another release saved are only checked, as the server starts, and that doesn't count their votes again or hold them to the limits on dates.
 
-**Only tested:** that a valid request is accepted, that the balance, statement and results which I'm shown match my saved rows, that those numbers put a statement in order, and that a tick is saved as I sent it. So are that groups get turns in proportion to their sizes, the order of a ballot, closing on time, email, signing in, races, crashes, lost replies and everything on the page. The winners, balances and statements are compared with a plain model.
-
-The app trusts the committee to invite each member once, to offer a fair ballot, to hold one vote a month, to leave it open long enough, and to cancel only an outing that didn't happen. NOTES.md says what it could do otherwise. Admins give roles, and can demote or disable each other.
+**Only tested:** that a valid request is accepted, such as a tick just before the deadline, that a refusal gives its reason, that the balance, statement and results which I'm shown match my saved rows, that those numbers put a statement in order, and that a tick is saved as I sent it. So are that groups get turns in proportion to their sizes, the order of a ballot, closing on time, email, signing in, races, crashes, lost replies and everything on the page. The winners, balances and statements are compared with a plain model.
 
 ## Finding your way
 - share/count.stet is the count. The server closes votes with it, and the page's worked example runs it too.
