@@ -3,19 +3,22 @@
 ## Open questions
 Each says what the program does today.
 
-- **Should an outing be final if its vote was counted too late for it?** Today it is. If the server is
-  down from before a deadline until 7 days after the outing was to leave, the winner's supporters pay
-  for a trip that nobody was told of, and it can't be canceled. The alternative is to count the 7 days
-  from the closing, where that's later.
+- **Should seats be handed out if the server is down from before the handout until the outing has
+  left?** Today they aren't, since no booking can change from the leaving time, and nobody was told of
+  a seat. So everyone who asked gets a miss, unless the outing is then canceled, or moved, which hands
+  them out at once. The alternative is to record the seats anyway, which would clear those members'
+  misses.
 
 ## Rules that must always hold
 
 ### Who may see and do what
 - A **visitor** sees how the vote works, and can sign in. Nobody joins without an invitation.
 - A **member** sees each vote's outings, dates, winner and number of voters. They tick outings,
-  suggest new ones, and see their own ticks and credits.
+  suggest new ones, ask for seats, and see their own ticks, credits, places and misses. They see how
+  many seats are taken, but nobody else's name or misses.
 - The **committee** are members too. They also keep the list of outings, open and call off
-  votes, change dates, cancel outings, and invite and disable members.
+  votes, change dates, cancel outings, and invite and disable members. They open booking, set the
+  number of seats, and see who is seated and who is waiting.
 - An **admin** is on the committee, and also gives out roles.
 - Nobody but me is shown my ticks, my balance or whether I voted, whatever their role.
 - Nobody is shown a total of ticks or credits, not even the committee. In a small group, the credit
@@ -53,10 +56,31 @@ A day is 24 hours.
   within 21 days of the last closing. A vote that was called off isn't a closing.
 - The outings on a ballot never change once it's open, so a tick means what it meant when it was made.
 - A result never changes. The outing can be canceled, but another never takes its place.
-- From 7 days after its leaving time, an outing is final: it can be neither canceled nor moved.
+- From 7 days after its leaving time or its closing, whichever is later, an outing is final: it can be
+  neither canceled nor moved.
 - Once a vote's deadline has passed, it can't be extended or called off.
 - The time of a closing or a cancellation never changes, nor its place in the order. Once a vote has
   ended, the only date that can be moved is that of an outing which is still on.
+
+### Seats
+- Booking opens once on a chosen outing, with 1 to 500 seats. Its *handout* is 48 hours later, and
+  nobody has a seat before that. The outing leaves after the handout, however it's moved.
+- No outing has more seats taken than it has, and I have one place on it at most. A place is for me
+  alone, or for me and a companion.
+- Only I ask for my place, drop my companion or give up my place. Asking again changes nothing, and a
+  request after giving up is a new one.
+- Once I have a seat, I keep it unless I give it up, I'm disabled or the outing is canceled.
+- Those with the most misses come first in line, and then those who asked first. A line uses the
+  misses as they stood when its booking opened.
+- Nobody is given a seat while someone ahead of them waits. From the handout until booking ends, the
+  first in line never waits if their party fits. A pair is never split or passed over.
+- I have a miss for each outing that left while I was waiting on a request made before its handout. An
+  outing that leaves with me seated clears my earlier misses. A canceled outing does neither.
+- From the leaving time, or a cancellation, no place or number of seats changes. A move keeps the
+  seats and the line. An outing that's moved after its day hasn't left, and booking works again.
+- A disabled member loses their place on every outing that's still to leave, and enabling them doesn't
+  restore it.
+- Booking moves no credits, and never depends on ticks, balances or who voted.
 
 ## Other rules
 - A tick counts with the voter's whole balance, this closing's 100 included, behind every outing
@@ -81,6 +105,18 @@ A day is 24 hours.
 - A vote that's called off is never counted, and moves no credits.
 - Until it's final, an outing can be canceled or moved even after its day, and a move starts the 7
   days again. If it's canceled, everyone keeps the credits that its vote gave them.
+- If a fast clock dated a closing in the future, its outing isn't final until 7 days after that date.
+- A request after the handout takes its place in line by its misses too, so it can go ahead of those
+  who are waiting. It never takes a seat from anyone.
+- If the handout is late, as after a restart, it's made before any other change to that booking.
+- Misses go by the order in which outings left, and not that of their votes. If two leave at the same
+  moment, a seat on one doesn't clear a miss on the other.
+- Someone who is disabled after an outing left stays on its list. If it's then moved while they're
+  still disabled, they lose that place.
+- A canceled outing keeps its lists as they were, for the committee to see.
+- I'm not shown my place in line until the handout, since those who ask later may go ahead of me. The
+  committee sees the order all along, but nobody's misses.
+- The credits chart labels each bar with its month and day.
 - A disabled member keeps their credits, and a ballot that they've already cast still counts.
 - A suggestion is seen by its author, and by the committee with the author's name. A member can have
   five waiting for an answer.
@@ -90,3 +126,5 @@ A day is 24 hours.
 - Members are emailed when a vote opens, and when an outing is chosen, moved or canceled, unless they
   turn that off. Everyone gets the same words. A mail that's held up isn't sent if it would invite
   them to a vote that has ended, or announce an outing that has since been canceled.
+- The same choice covers the mail to everyone when booking opens, and to me alone when I get a seat.
+  If one is held up, it isn't sent once booking has ended, or if I no longer have a seat.
