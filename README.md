@@ -5,7 +5,7 @@ A senior center's monthly vote on outings, in which those who keep losing get th
 Members also get a statement of their credits, a worked example, a way to suggest outings, and an email when there's news. The committee keeps the list of outings, runs the votes and invites members. NOTES.md has the rules, and any open question.
 
 ## What the committee is trusted with
-The committee can't close a vote early, give members under 3 days to vote, hold closings under 21 days apart, or cancel or move an outing from 7 days after it leaves. The app still trusts it:
+The committee can't close a vote early, give members under 3 days to vote, hold closings under 21 days apart, or cancel or move an outing from 7 days after it leaves (or after its closing, if that's later). The app still trusts it:
 - To invite each member once, and only real ones, and to disable only those who have left. A disabled member can't vote.
 - To open a vote each month, and to offer a fair ballot.
 - To call off a vote only if it was a mistake, and to put a deadline later only for a good reason. It sees the turnout as it decides, and may know who has just voted.
@@ -33,7 +33,7 @@ That needs Node 22.15 or later. Open http://127.0.0.1:8081 and sign in as that a
 - Only the committee lists outings and runs a vote, apart from its closing on time. One vote is open at most, and once it's due it can only be counted.
 - A vote opens at least 3 days before its deadline. That deadline is never put earlier, and the vote isn't counted before it.
 - A vote opens with a deadline at least 21 days after the last closing, leaving out any that's dated in the future. With the two rules above, that keeps credits 21 days apart on a clock that's right.
-- From 7 days after its leaving time, an outing is neither canceled nor moved, and what I paid for it stays paid.
+- From 7 days after its leaving time or its closing, whichever is later, an outing is neither canceled nor moved, and what I paid for it stays paid.
 - A vote's outings, its winner and what each member paid never change. A closing or a cancellation is given the server's time and a number, and keeps both.
 
 **Proved for closing and canceling** (src/settling_success.stet): my credits earned equal those spent plus those held, and none of those is negative. An account's type checks that whenever one is made, and it's proved that neither step can trip that check or loop forever, from any rows that the rules above allow. That leaves out a total too large for 64 bits, and the store's own limits. Nothing else saves an account today. New code that did would only be checked as it ran.

@@ -1,7 +1,7 @@
 // The limits on when the committee may do what, tried on the real server. All times are UTC.
 import calls { Edit, Seen }
 import time
-import server/scenarios { TestClient, start_build, wait }
+import server/scenarios { TestClient, kill, start, start_build, wait }
 import ../share/vote { Schedule }
 import ./account { joined, signed_in }
 import ./ballots { tick }
@@ -87,6 +87,31 @@ test "a month meets each limit, from a minute on either side" with scenarios {
       expect cancel_outing(committee.admin, chosen) fails e and e.message == too_late
       expect committee.move(vote.id, leaves_at: at("04-10 09:00")) fails e and e.message == too_late
       expect shown(ann, vote.id) == chosen and balance(ann) == paid_up and balance(bob) == paid_up
+    }
+  })
+}
+
+test "an outing that wins after its day can be canceled for 7 days from its closing"
+    with scenarios {
+  play(() => {
+    (committee, ann) = (Committee(), joined("ann"))
+    vote = committee.open(at("03-10 17:00"), at("03-15 09:00"))
+    tick(ann, vote, "Garden")
+    kill()
+    wait(at("03-23 09:00") - Clock.now())
+    start([])
+    wait(3s)
+    chosen = shown(ann, vote.id)
+    expect winning_title(chosen) == "Garden" and balance(ann).spent == 100
+
+    if each(true, false) {
+      skip_to(at("03-30 08:59"))
+      cancel_outing(committee.admin, chosen)
+      expect balance(ann) == Balance { earned: 100, spent: 0, held: 100 }
+    } else {
+      skip_to(at("03-30 09:01"))
+      expect cancel_outing(committee.admin, chosen) fails e and e.message == too_late
+      expect committee.move(vote.id, leaves_at: at("04-10 09:00")) fails e and e.message == too_late
     }
   })
 }

@@ -228,6 +228,15 @@ test "a final outing is neither canceled nor moved" {
   expect if now < final_at { changing is none } else { changing == rule }
 }
 
+test "an outing that was chosen after its day is final 7 days after that closing" {
+  var late = State {}
+  late.votes.insert("may", rescheduled(:chosen("zoo"), leaves: -10 * 24h))
+  now = deadline + 7 * 24h - each(1ms, 0s)
+  moving = broken("ann", :admin, late, now, db => db.votes.put("may", vote_with(:chosen("zoo"))))
+  is_final = now == deadline + 7 * 24h
+  expect moving == if is_final { some("a final outing is neither canceled nor moved") } else { none }
+}
+
 // ## Ballots and credits
 
 fn put_ballot(edit db: State, member_id: Str, ballot: Ballot) {

@@ -24,5 +24,8 @@ fn waits_after_closing(before: State, was: Vote?, now: Vote?, time: Moment) -> B
 }
 
 fn is_past_undoing(vote: Vote?, time: Moment) -> Bool {
-  vote is some(it) and it.status is :chosen(_) and time >= it.schedule.leaves_at + 7 * 24h
+  vote is some(it)
+    and it.status is :chosen(_)
+    and time >= it.schedule.leaves_at + 7 * 24h
+    and time >= it.schedule.closes_at + 7 * 24h
 }

@@ -155,8 +155,10 @@ export mutation call_off(_: Staff, edit db: State, edit tx: Tx, seen: Seen<Shown
 }
 
 // An outing can still be canceled for some days after it leaves, since rain may be recorded late.
+// If the server was down, its vote may have closed later still.
 fn is_final(vote: Vote, now: Moment) -> Bool {
-  vote.status is :chosen(_) and now >= vote.schedule.leaves_at + days_until_final * 24h
+  Schedule { closes_at, leaves_at } = vote.schedule
+  vote.status is :chosen(_) and now >= max(leaves_at, closes_at) + days_until_final * 24h
 }
 
 fn check_not_final(vote: Vote, now: Moment) {

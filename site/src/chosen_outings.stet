@@ -16,7 +16,7 @@ pub view ChosenOutings(all_ended: List<Result>, final_ids: List<Text>) {
 
   <h2>"Outings that were chosen"</h2>
   <p class="muted">
-    "An outing is final {days_until_final} days after it leaves. Until then, you can move it or cancel it."
+    "An outing is final {days_until_final} days after it leaves, or after its vote closed if that's later. Until then, you can move it or cancel it."
   </p>
   <ul class="cards">
     for ended in all_ended key ended.vote.id {

@@ -30,7 +30,7 @@ view HelpScreen() at "/help" in MemberLayout {
       "The outing that has waited longest for a turn wins. That's the one that's higher on the ballot."
     </Question>
     <Question asked="What if the outing is canceled?">
-      "You get back exactly the credits that you paid for it. From {days_until_final} days after it leaves, an outing is final. It can't be canceled or moved, and what was paid stays paid."
+      "You get back exactly the credits that you paid for it. From {days_until_final} days after it leaves, an outing is final. It can't be canceled or moved, and what was paid stays paid. If its vote closed after it was to leave, the {days_until_final} days start from then."
     </Question>
     <Question asked="Can the committee see my ticks?">
       "No. The app shows them which outing won and how many members voted, just as it shows you. But a result can give ticks away, most of all when few members vote. If you're the only one who votes, the winner is something that you ticked."
