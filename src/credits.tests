@@ -57,6 +57,7 @@ test "the statement, the chart and the purse all follow a member's credits"
     ]
 
     expect tab.texts(css(".bar")) == ["100", "0", "0", "200", "150"]
+    expect tab.texts(css(".chart .label")) == ["Mar 8", "Mar 30", "Apr 21", "Apr 22", "May 14"]
     expect tab.attribute(css(".column:last-child .bar"), "style")?.contains("75%") == true
   })
 }

@@ -45,7 +45,7 @@ view BalanceChart(entries: [Entry]) {
               <span>{entry.balance.with_commas()}</span>
             </div>
           </div>
-          <span class="label">{locale.moment_date(entry.at, :short_month)}</span>
+          <span class="label">{locale.moment_date(entry.at, :month_and_day)}</span>
         </div>
       }
     </div>
