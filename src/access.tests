@@ -6,9 +6,10 @@ import ./account { joined, signed_in }
 import ./main { play }
 import ./people { invited }
 import ./settling { close_vote, hold_vote }
-import ./votes { days_ahead, open_vote }
+import ./votes { days_ahead, move_outing, open_vote }
 import ./ballots { tick }
 import ./ideas
+import ./bookings
 
 // This fails if a user can see or change what's another's, or use what's only for staff. It finds
 // each export by itself. What every member is meant to see is listed here.
@@ -23,6 +24,13 @@ test "each route keeps users apart" with scenarios {
 
     // Everyone sees how many voted. privacy.stet proves that these show no more of anyone else.
     :shared_reply("/_calls/results/*"),
+
+    // Any member may book on any outing, whose places are all in one row.
+    :shared_table("bookings"),
+    :shared_input("POST /_calls/bookings/ask", "id"),
+    :shared_input("POST /_calls/bookings/drop_companion", "id"),
+    :shared_input("POST /_calls/bookings/give_up", "id"),
+    :shared_input("POST /_calls/bookings/standing", "id"),
   ])
 }
 
@@ -59,12 +67,14 @@ fn play_with_a_vote(scene: fn()) {
   })
 }
 
-// The user pays for one outing, saves up in another vote, and has a tick in a third. They vote
-// alone, so that the next user's coming can't change their credits.
+// The user pays for one outing and has seats on it, saves up in another vote, and has a tick in a
+// third. They vote alone, so that the next user's coming can't change their credits.
 fn give_credits(admin: TestClient, user: TestClient) {
   earlier = admin.send(Server.votes.current()) else panic("one is always left open")
   admin.send(Server.votes.call_off(Seen.of(earlier)))
-  _ = hold_vote(admin, [copy user], [])
+  outing = move_outing(admin, hold_vote(admin, [copy user], []), 200)
+  admin.send(Server.bookings.open(outing.id, 4))
+  user.send(Server.bookings.ask(outing.id, true))
   second = open_vote(admin)
   user.send(Server.ballots.vote_for_none(second.id))
   _ = close_vote(admin, second)
@@ -103,6 +113,9 @@ fn set_up_users(name: Str) -> Customer {
       "/_calls/votes/call_off",
       "/_calls/votes/final_ids",
       "/_calls/votes/cancel_outing",
+      "/_calls/bookings/open",
+      "/_calls/bookings/set_seats",
+      "/_calls/bookings/roster",
     ],
     refused: [(signed_out, "/_calls/account/my_name"), (clerk, only_for_admins)],
     leavers: [(leaver, admin.new_call(Server.people.set_disabled(leaver_id, true)))],

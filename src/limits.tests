@@ -10,26 +10,27 @@ import ./main { play }
 import ./outings { add_outing }
 import ./settling { balance, cancel_outing, close_vote, winning_title }
 import ./votes { ShownVote, shown, skip_to }
+import ./bookings
 
 // Reads a time in 2027, such as "03-04 09:59".
-fn at(day_and_time: Str) -> Moment {
+pub fn at(day_and_time: Str) -> Moment {
   time.parse("2027-{day_and_time.replace(" ", "T")}:00Z") else panic("that isn't a time")
 }
 
-data Committee { admin: TestClient, outing_ids: List<Text> }
+pub data Committee { admin: TestClient, outing_ids: List<Text> }
 
-fn Committee.new() -> Committee {
+pub fn Committee.new() -> Committee {
   admin = signed_in("admin")
   Committee { outing_ids: [add_outing(admin, "Garden"), add_outing(admin, "Museum")], admin }
 }
 
 // The outing leaves on the day after the deadline, unless it's given.
-fn Committee.open(self, closes_at: Moment, leaves_at: Moment? = none) -> ShownVote {
+pub fn Committee.open(self, closes_at: Moment, leaves_at: Moment? = none) -> ShownVote {
   schedule = Schedule { closes_at, leaves_at: leaves_at else (closes_at + 24h) }
   shown(@admin, @admin.send(Server.votes.open(@outing_ids, schedule)))
 }
 
-fn Committee.move(self, id: Str, closes_at: Moment? = none, leaves_at: Moment? = none) {
+pub fn Committee.move(self, id: Str, closes_at: Moment? = none, leaves_at: Moment? = none) {
   was = shown(@admin, id).schedule
   moved = Schedule {
     closes_at: closes_at else was.closes_at,
@@ -103,6 +104,8 @@ test "an outing that wins after its day can be canceled for 7 days from its clos
     wait(3s)
     chosen = shown(ann, vote.id)
     expect winning_title(chosen) == "Garden" and balance(ann).spent == 100
+    expect committee.admin.send(Server.bookings.open(vote.id, 4)) fails e
+      and e.message == "That outing's leaving time has passed."
 
     if each(true, false) {
       skip_to(at("03-30 08:59"))

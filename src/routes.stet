@@ -6,6 +6,7 @@ import ./account
 import ./account_mail
 import ./announcements
 import ./ballots
+import ./bookings
 import ./credits
 import ./ideas
 import ./outings
@@ -27,6 +28,7 @@ pub fn add(edit router: backend.Router) {
   account.add_routes(edit router)
   announcements.add_routes(edit router)
   ballots.add_routes(edit router)
+  bookings.add_routes(edit router)
   credits.add_routes(edit router)
   ideas.add_routes(edit router)
   outings.add_routes(edit router)
@@ -38,6 +40,10 @@ pub fn add(edit router: backend.Router) {
   router.background(
     () => jobs.when_due(database, db => db.votes.times(it => it.closes), votes.close_when_due)
   )
+  router.background(() => {
+    jobs.when_due(database, db => db.bookings.times(it => it.handout), bookings.hand_out_when_due)
+  })
+
   router.background(() => announcements.send_letters())
   router.background(() => account_mail.send_codes(database))
   router.background(() => account_mail.send_links(database))

@@ -11,7 +11,7 @@ pub State is saved_state.Stored {
   // These say who may change what, and when.
   fn rules(before: State, after: State, edit tx: saved_state.Tx) {
     // A new table won't compile until it's listed here. The invariants tie accounts to ballots.
-    State { names, mail_choices, outings, ideas, votes, ballots, accounts: _ } = after
+    State { names, mail_choices, outings, ideas, votes, ballots, accounts: _, bookings: _ } = after
     is_committee = tx.role >= Role.committee.rank()
 
     own_name = is_committee or names.all_changes(before.names, (id, _, _) => id == tx.user_id)
@@ -134,7 +134,7 @@ pub State is saved_state.Stored {
 
   // These say how the rows agree with one another. A release also tests them on the saved rows.
   fn invariants(before: State, after: State, edit checks: saved_state.Checks) {
-    State { votes, ballots, accounts, .. } = after
+    State { votes, ballots, accounts, bookings, .. } = after
 
     is_only_one = votes.all_new_values(
       before.votes,
@@ -184,6 +184,12 @@ pub State is saved_state.Stored {
       total: row => unsealed(row).spent,
     )
     checks.guard_rule("I've spent just what I paid and didn't get back", spent_adds_up)
+
+    has_room = bookings.all_changes(before.bookings, (_, _, now) => {
+      now is some(booking) and booking.taken() <= booking.seats
+    })
+
+    checks.guard_rule("no outing has more seats taken than it has", has_room)
   }
 }
 

@@ -15,6 +15,7 @@ import ../share/count { Credits, grant }
 import ../share/outing { Details, Title }
 import ../share/vote { Choice, Schedule, Status }
 import ./roles { Role }
+import ./seating { Booking }
 
 // A form shows the message that follows each `where`.
 pub type UserName = Text
@@ -57,6 +58,11 @@ pub fn Vote.check_open(self, now: Moment) {
   if @status is not :open or now >= @schedule.closes_at { fail calls.invalid("Voting has closed.") }
 }
 
+// Returns whether it chose an outing that's still to leave. Only then can a booking change.
+pub fn Vote.is_to_leave(self, now: Moment) -> Bool {
+  @status is :chosen(_) and now < @schedule.leaves_at
+}
+
 pub data VoteIndexes { status: store.Index<Text>, closes: store.Due }
 
 const open_key = "open"
@@ -80,6 +86,14 @@ pub data Ballot { ticks: List<Text>, earned: Credits = 0, paid: Credits = 0, ret
 pub data Account { earned: Credits = 0, spent: Credits = 0, held: Credits = 0 }
   where earned == spent + held
 
+pub data BookingIndexes { handout: store.Due }
+
+pub BookingIndexes is store.Indexes<Text, Booking> {
+  fn add_keys(edit self, _id: Text, booking: Booking) {
+    if booking.is_gathering { @handout.add(booking.handout_at) }
+  }
+}
+
 pub type State {
   // By user id. Show these to others, and not email addresses.
   pub names: store.Table<Text, UserName> = store.Table(),
@@ -99,6 +113,9 @@ pub type State {
 
   // By member. There's none until their first vote has been counted.
   pub accounts: store.Table<Text, Private<Account>> = store.Table(),
+
+  // By the id of the vote that chose the outing. There's none until booking opens.
+  pub bookings: store.Table<Text, Booking, store.InMemory, BookingIndexes> = store.Table(),
 }
 
 pub State is store.Tables

@@ -234,7 +234,8 @@ test "an outing that was chosen after its day is final 7 days after that closing
   now = deadline + 7 * 24h - each(1ms, 0s)
   moving = broken("ann", :admin, late, now, db => db.votes.put("may", vote_with(:chosen("zoo"))))
   is_final = now == deadline + 7 * 24h
-  expect moving == if is_final { some("a final outing is neither canceled nor moved") } else { none }
+  expect moving
+    == if is_final { some("a final outing is neither canceled nor moved") } else { none }
 }
 
 // ## Ballots and credits

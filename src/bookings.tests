@@ -1,0 +1,237 @@
+// Booking on the real server. All times are UTC.
+import tasks
+import server/scenarios { TestClient, becomes_true, kill, start, wait }
+import ./account { joined }
+import ./ballots { tick }
+import ./limits { Committee, at }
+import ./main { play }
+import ./settling { balance, cancel_outing, close_vote }
+import ./votes { shown, skip_to }
+
+// `museum` is the id of the vote that it won.
+pub data Center {
+  committee: Committee,
+  ann: TestClient,
+  bob: TestClient,
+  cy: TestClient,
+  dee: TestClient,
+  eve: TestClient,
+  museum: Text,
+}
+
+// Museum wins on 10 March, and leaves on the 21st. Dee doesn't vote. It's then 10:00 on the 11th.
+pub fn Center.new() -> Center {
+  (committee, ann, bob, cy) = (Committee(), joined("ann"), joined("bob"), joined("cy"))
+  (dee, eve) = (joined("dee"), joined("eve"))
+  vote = committee.open(at("03-10 17:00"), at("03-21 09:00"))
+  for member in [copy ann, copy bob, copy cy] { tick(member, vote, "Museum") }
+  tick(eve, vote, "Garden")
+  _ = close_vote(ann, vote)
+  skip_to(at("03-11 10:00"))
+  Center { committee, ann, bob, cy, dee, eve, museum: vote.id }
+}
+
+pub fn Center.open(self, id: Str, seats: Seats) {
+  @committee.admin.send(Server.bookings.open(id, seats))
+}
+
+pub fn Center.roster(self, id: Str) -> Roster { @committee.admin.send(Server.bookings.roster(id)) }
+
+pub fn Center.set_seats(self, id: Str, seats: Seats) {
+  was = (@roster(id).count else panic("booking is open")).seats
+  _ = @committee.admin.send(Server.bookings.set_seats(id, Edit.of(was, seats)))
+}
+
+// Returns who is seated and then the line, as in "ann bob+1 | cy+1 dee".
+pub fn Center.lists(self, id: Str) -> Text {
+  roster = @roster(id)
+  "{roster.seated.map(label).sorted().join(" ")} | {roster.waiting.map(label).join(" ")}"
+}
+
+fn label(party: Party) -> Text {
+  if party.has_companion { "{party.name}+1" } else { party.name }
+}
+
+pub fn Center.members(self) -> List<TestClient> { [@ann, @bob, @cy, @dee, @eve] }
+
+pub fn ask_for(member: TestClient, id: Str, seats: Int) {
+  member.send(Server.bookings.ask(id, seats == 2))
+}
+
+// Opens Museum with 4 seats, and has four members ask.
+pub fn Center.gather(self) {
+  @open(@museum, 4)
+  for (member, seats) in [(@ann, 1), (@bob, 2), (@cy, 2), (@dee, 1)] {
+    ask_for(member, @museum, seats)
+  }
+}
+
+fn position_of(member: TestClient, id: Str) -> Position? {
+  member.send(Server.bookings.standing(id)).own?.position
+}
+
+test "only the committee opens booking, once, with 1 to 500 seats" with scenarios {
+  play(() => {
+    center = Center()
+    Center { ann, museum, .. } = center
+    expect ask_for(ann, museum, 1) fails e and e.message == "Booking isn't open yet."
+    expect ann.send(Server.bookings.open(museum, 4)) fails e and e.kind is :forbidden
+    for seats in [0, 501, each(1, 500)] {
+      expect center.roster(museum).stage is :not_open
+      body: Text = "\{\"id\":\"{museum}\",\"seats\":{seats}}"
+      reply = center.committee.admin.post("/_calls/bookings/open", body)
+      if seats is 1 | 500 {
+        expect reply.status() == 200
+      } else {
+        expect reply.status() == 400 and reply.contains("Give a number of seats from 1 to 500.")
+      }
+    }
+
+    expect center.open(museum, 4) fails e and e.message == "Booking has already been opened."
+    next = center.committee.open(at("04-07 17:00"), at("04-18 09:00"))
+    expect center.open(next.id, 4) fails e and e.message == "That vote hasn't chosen an outing."
+  })
+}
+
+test "booking only opens if the outing leaves after the handout" with scenarios {
+  play(() => {
+    center = Center()
+    skip_to(at("03-19 09:00"))
+    expect center.open(center.museum, 4) fails e and e.message.contains("48 hours")
+    skip_to(at("03-19 08:59"))
+    expect center.open(center.museum, 4) succeeds
+  })
+}
+
+test "requests gather until the handout, even if the server is down for it" with scenarios {
+  play(() => {
+    center = Center()
+    Center { ann, museum, .. } = center
+    center.gather()
+    ask_for(ann, museum, 2)
+    is_down = each(false, true)
+    skip_to(at(if is_down { "03-13 09:00" } else { "03-13 09:59" }))
+    expect center.lists(museum) == " | ann bob+1 cy+1 dee" and position_of(ann, museum) == :asked
+    if is_down {
+      kill()
+      wait(3h)
+      start([])
+    } else {
+      wait(2m)
+    }
+
+    expect center.lists(museum) == "ann bob+1 | cy+1 dee"
+    expect ann.send(Server.bookings.standing(museum)).count == SeatCount { seats: 4, taken: 3 }
+    expect center.members().map(it => position_of(it, museum))
+      == [some(:seated), some(:seated), some(:waiting(1)), some(:waiting(2)), none]
+  })
+}
+
+// Goes on from `gather`, to where Bob and Cy have Museum's seats.
+pub fn Center.trade_places(self) {
+  skip_to(at("03-14 10:00"))
+  ask_for(@eve, @museum, 1)
+  expect position_of(@eve, @museum) == :waiting(3)
+  expect @set_seats(@museum, 2) fails e
+    and e.message == "3 seats are taken, so there can't be fewer than that."
+  @ann.send(Server.bookings.give_up(@museum))
+  expect position_of(@cy, @museum) == :seated
+  ask_for(@ann, @museum, 1)
+}
+
+test "a seat that's given up goes to the first in line, and moves no credits" with scenarios {
+  play(() => {
+    center = Center()
+    balances = center.members().map(it => balance(it))
+    center.gather()
+    center.trade_places()
+    expect center.lists(center.museum) == "bob+1 cy+1 | dee eve ann"
+    expect center.roster(center.museum).count == SeatCount { seats: 4, taken: 4 }
+    expect center.members().map(it => balance(it)) == balances
+  })
+}
+
+test "dropping a companion keeps a place, and needs one" with scenarios {
+  play(() => {
+    center = Center()
+    Center { bob, cy, eve, museum, .. } = center
+    center.gather()
+    skip_to(at("03-13 10:01"))
+    cy.send(Server.bookings.drop_companion(museum))
+    expect center.lists(museum) == "ann bob+1 cy | dee"
+    bob.send(Server.bookings.drop_companion(museum))
+    expect center.lists(museum) == "ann bob cy dee | "
+    for call in [Server.bookings.drop_companion(museum), Server.bookings.give_up(museum)] {
+      expect eve.send(call) fails e and e.message == "You have no place on this outing."
+    }
+  })
+}
+
+test "nothing changes once the outing has left or been canceled" with scenarios {
+  play(() => {
+    center = Center()
+    Center { committee, bob, museum, .. } = center
+    center.gather()
+    center.trade_places()
+    reason = if each(true, false) {
+      skip_to(at("03-21 09:01"))
+      "That outing's leaving time has passed."
+    } else {
+      cancel_outing(committee.admin, shown(bob, museum))
+      "That outing has been canceled."
+    }
+
+    expect ask_for(committee.admin, museum, 1) fails e and e.message == reason
+    expect bob.send(Server.bookings.give_up(museum)) fails e and e.message == reason
+    expect bob.send(Server.bookings.drop_companion(museum)) fails e and e.message == reason
+    expect center.set_seats(museum, 9) fails e and e.message == reason
+    expect center.lists(museum) == "bob+1 cy+1 | dee eve ann"
+    expect center.roster(museum).stage is :ended
+  })
+}
+
+test "there's no handout for an outing that was canceled, or left while the server was down"
+    with scenarios {
+  play(() => {
+    center = Center()
+    center.gather()
+    if each(true, false) {
+      cancel_outing(center.committee.admin, shown(center.ann, center.museum))
+      skip_to(at("03-13 10:01"))
+    } else {
+      kill()
+      wait(10 * 24h)
+      start([])
+    }
+
+    wait(1m)
+    expect center.lists(center.museum) == " | ann bob+1 cy+1 dee"
+  })
+}
+
+test "of two who ask for the last seat at once, one is seated and the other is first in line"
+    with scenarios {
+  play(() => {
+    center = Center()
+    museum = center.museum
+    center.open(museum, 3)
+    ask_for(center.cy, museum, 2)
+    skip_to(at("03-13 10:01"))
+    simulate(only: [], () => {
+      _ = tasks.map([copy center.ann, copy center.bob], member => ask_for(member, museum, 1))
+      expect center.lists(museum) is "ann cy+1 | bob" | "bob cy+1 | ann"
+    })
+  })
+}
+
+test "the handout is made, even if the server crashes or its disk fails" with scenarios {
+  set_time_limit(5m)
+  play(() => {
+    center = Center()
+    center.gather()
+    :gathering(handout_at) = center.roster(center.museum).stage else panic("it has just opened")
+    skip_to(handout_at - 5s)
+    simulate(() => wait(3s))
+    expect becomes_true(15m, () => center.lists(center.museum) == "ann bob+1 | cy+1 dee")
+  })
+}
