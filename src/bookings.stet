@@ -49,6 +49,8 @@ fn own_place(booking: Booking, member_id: Text) -> OwnPlace? {
   OwnPlace { position, has_companion: place.has_companion }
 }
 
+export query my_misses(user: User, db: State, now: Now) -> Int { db.misses_of(user.id, now) }
+
 export mutation ask(edit db: State, edit tx: Tx, id: Text, has_companion: Bool) {
   booking = changeable(db, id, tx.now)
   apply(edit db, edit tx, id, booking, :ask(tx.user_id, has_companion))
@@ -84,7 +86,7 @@ export mutation open(_: Staff, edit db: State, edit tx: Tx, id: Text, seats: Sea
     )
   }
 
-  db.bookings.insert(id, Booking { seats, handout_at })
+  db.bookings.insert(id, Booking { seats, handout_at, misses: db.everyones_misses(tx.now) })
 }
 
 export mutation set_seats(

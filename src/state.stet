@@ -3,6 +3,7 @@
 part account_rules
 part ballot_rules
 part closing_rules
+part misses
 part rules
 part timing_rules
 
@@ -15,7 +16,7 @@ import ../share/count { Credits, grant }
 import ../share/outing { Details, Title }
 import ../share/vote { Choice, Schedule, Status }
 import ./roles { Role }
-import ./seating { Booking }
+import ./seating { Booking, Place }
 
 // A form shows the message that follows each `where`.
 pub type UserName = Text

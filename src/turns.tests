@@ -1,0 +1,130 @@
+// How misses carry from one outing to the next. All times are UTC.
+import server/scenarios { TestClient }
+import ../share/vote { Schedule }
+import ./ballots { tick }
+import ./bookings { Center, ask_for }
+import ./limits { at }
+import ./main { play }
+import ./seating { Booking, Place }
+import ./settling { balance, cancel_outing, close_vote }
+import ./state { State, Vote }
+import ./votes { shown, skip_to }
+
+// Museum has left with Bob and Cy. Dee had asked before its handout, and Eve and Ann after it.
+fn after_museum() -> Center {
+  center = Center()
+  center.gather()
+  center.trade_places()
+  skip_to(at("03-21 08:59"))
+  expect misses(center) == [0, 0, 0, 0, 0]
+  skip_to(at("03-21 09:01"))
+  expect misses(center) == [0, 0, 0, 1, 0]
+  skip_to(at("03-22 10:00"))
+  center
+}
+
+fn misses(center: Center) -> List<Int> { center.members().map(it => misses_of(it)) }
+
+fn misses_of(member: TestClient) -> Int { member.send(Server.bookings.my_misses()) }
+
+// Garden wins, and four members ask for its two seats. Returns its vote's id.
+fn gather_for_garden(center: Center) -> Text {
+  vote = center.committee.open(at("04-07 17:00"), at("04-18 09:00"))
+  tick(center.eve, vote, "Garden")
+  _ = close_vote(center.eve, vote)
+  skip_to(at("04-08 10:00"))
+  center.open(vote.id, 2)
+  for member in [center.bob, center.eve, center.ann, center.dee] { ask_for(member, vote.id, 1) }
+  vote.id
+}
+
+test "whoever was left behind comes first next time, until they've had a seat" with scenarios {
+  play(() => {
+    center = after_museum()
+    garden = gather_for_garden(center)
+    skip_to(at("04-10 10:01"))
+    expect center.lists(garden) == "bob dee | eve ann"
+    center.set_seats(garden, 3)
+    expect center.lists(garden) == "bob dee eve | ann"
+
+    expect misses_of(center.dee) == 1
+    skip_to(at("04-18 09:00"))
+    expect misses_of(center.dee) == 0
+  })
+}
+
+test "a canceled outing gives no miss, and returns what was paid, seated or not" with scenarios {
+  play(() => {
+    center = after_museum()
+    expect center.members().map(it => balance(it).held) == [0, 0, 0, 0, 100]
+    cancel_outing(center.committee.admin, shown(center.ann, center.museum))
+    expect center.members().map(it => balance(it).held) == [100, 100, 100, 0, 100]
+
+    garden = gather_for_garden(center)
+    skip_to(at("04-10 10:01"))
+    expect center.lists(garden) == "bob eve | ann dee"
+  })
+}
+
+test "a line keeps the misses that it opened with" with scenarios {
+  play(() => {
+    center = Center()
+    center.gather()
+    is_missed_first = each(true, false)
+    leaves_at = at(if is_missed_first { "04-08 09:00" } else { "04-09 09:00" })
+    center.committee.move(center.museum, leaves_at: leaves_at)
+    garden = gather_for_garden(center)
+    if is_missed_first {
+      cancel_outing(center.committee.admin, shown(center.ann, center.museum))
+    }
+
+    skip_to(at("04-09 10:00"))
+    ask_for(center.cy, garden, 1)
+    expect misses_of(center.cy) == if is_missed_first { 0 } else { 1 }
+    expect center.lists(garden)
+      == if is_missed_first { " | dee cy bob eve ann" } else { " | bob eve ann dee cy" }
+  })
+}
+
+// ## A plain model, from the ticket's words
+
+type Day = Int where 0 <= it <= 5
+data Outing { day: Day, is_canceled: Bool, has_asked: Bool, is_early: Bool, is_seated: Bool }
+
+fn start_of(day: Day) -> Moment { Moment.epoch() + day * 24h }
+
+test "misses match a count that's kept day by day, in any order of votes" (
+  outings: List<Outing>,
+  today: Day,
+) {
+  var db = State {}
+  db.names.insert("ann", "Ann")
+  for i, Outing { day, is_canceled, has_asked, is_early, is_seated } in outings {
+    db.votes.insert("{i}", Vote {
+      choices: [],
+      schedule: Schedule { closes_at: start_of(0), leaves_at: start_of(day) },
+      status: if is_canceled { :canceled("zoo", start_of(0)) } else { :chosen("zoo") },
+    })
+
+    var booking = Booking { seats: 1, handout_at: start_of(0) }
+    booking.places[if has_asked { "ann" } else { "bob" }] = Place {
+      has_companion: false,
+      misses: 0,
+      number: 0,
+      is_early,
+      is_seated,
+    }
+
+    db.bookings.insert("{i}", booking)
+  }
+
+  var count = 0
+  for day in 0..=today {
+    trips = outings.filter(it => it.day == day and it.has_asked and not it.is_canceled)
+    if trips.any(it => it.is_seated) { count = 0 }
+    count += trips.count(it => it.is_early and not it.is_seated)
+  }
+
+  expect db.misses_of("ann", start_of(today)) == count
+  expect (db.everyones_misses(start_of(today)).get("ann") else 0) == count
+}
