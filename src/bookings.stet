@@ -140,6 +140,19 @@ pub fn hand_out_when_due(edit db: State, edit tx: Tx, id: Str) {
   db.bookings.put(id, booking)
 }
 
+// Takes disabled members off every outing that's still to leave.
+pub fn release_all_disabled(edit db: State, edit tx: Tx) {
+  for id in db.bookings.keys_in(:all) { release_disabled(edit db, edit tx, id) }
+}
+
+// Does that for one outing, and seats whoever then fits.
+pub fn release_disabled(edit db: State, edit tx: Tx, id: Str) {
+  if not db.vote(id).is_to_leave(tx.now) { return }
+  booking = db.bookings.get(id) else return
+  disabled = booking.places.keys().filter(it => tx.members.get(it)?.disabled == true)
+  apply(edit db, edit tx, id, booking, :remove(disabled))
+}
+
 // Returns a booking, or fails with the reason that it can't be changed.
 fn changeable(db: State, id: Str, now: Moment) -> Booking {
   check_is_to_leave(db.vote(id), now)

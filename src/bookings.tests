@@ -1,10 +1,11 @@
 // Booking on the real server. All times are UTC.
 import tasks
 import server/scenarios { TestClient, becomes_true, kill, start, wait }
-import ./account { joined }
+import ./account { joined, signed_in }
 import ./ballots { tick }
 import ./limits { Committee, at }
 import ./main { play }
+import ./people { id_of }
 import ./settling { balance, cancel_outing, close_vote }
 import ./votes { shown, skip_to }
 
@@ -53,6 +54,10 @@ fn label(party: Party) -> Text {
 }
 
 pub fn Center.members(self) -> List<TestClient> { [@ann, @bob, @cy, @dee, @eve] }
+
+pub fn Center.set_disabled(self, name: Str, is_disabled: Bool) {
+  @committee.admin.send(Server.people.set_disabled(id_of(@committee.admin, name), is_disabled))
+}
 
 pub fn ask_for(member: TestClient, id: Str, seats: Int) {
   member.send(Server.bookings.ask(id, seats == 2))
@@ -109,6 +114,9 @@ test "requests gather until the handout, even if the server is down for it" with
     Center { ann, museum, .. } = center
     center.gather()
     ask_for(ann, museum, 2)
+    expect center.committee.move(museum, leaves_at: at("03-13 09:00")) fails e
+      and e.message == "The outing has to leave after its seats are handed out."
+
     is_down = each(false, true)
     skip_to(at(if is_down { "03-13 09:00" } else { "03-13 09:59" }))
     expect center.lists(museum) == " | ann bob+1 cy+1 dee" and position_of(ann, museum) == :asked
@@ -195,7 +203,8 @@ test "there's no handout for an outing that was canceled, or left while the serv
   play(() => {
     center = Center()
     center.gather()
-    if each(true, false) {
+    is_canceled = each(true, false)
+    if is_canceled {
       cancel_outing(center.committee.admin, shown(center.ann, center.museum))
       skip_to(at("03-13 10:01"))
     } else {
@@ -206,6 +215,48 @@ test "there's no handout for an outing that was canceled, or left while the serv
 
     wait(1m)
     expect center.lists(center.museum) == " | ann bob+1 cy+1 dee"
+    if not is_canceled {
+      center.committee.move(center.museum, leaves_at: at("04-25 09:00"))
+      expect center.lists(center.museum) == "ann bob+1 | cy+1 dee"
+    }
+  })
+}
+
+test "someone who was disabled after an outing's day loses their place if it's moved"
+    with scenarios {
+  play(() => {
+    center = Center()
+    center.gather()
+    skip_to(at("03-20 10:00"))
+    skip_to(at("03-22 10:00"))
+    center.set_disabled("bob", true)
+    expect center.lists(center.museum) == "ann bob+1 | cy+1 dee"
+
+    is_back = each(false, true)
+    if is_back { center.set_disabled("bob", false) }
+    center.committee.move(center.museum, leaves_at: at("04-25 09:00"))
+    expect center.lists(center.museum)
+      == if is_back { "ann bob+1 | cy+1 dee" } else { "ann cy+1 dee | " }
+  })
+}
+
+test "a request that races with its member's being disabled leaves them no place" with scenarios {
+  play(() => {
+    center = Center()
+    center.open(center.museum, 3)
+    admin = signed_in("admin")
+    disabling = Server.people.set_disabled(id_of(admin, "ann"), true)
+    simulate(only: [], () => {
+      _ = tasks.map([true, false], is_admin => {
+        if is_admin {
+          admin.send(disabling)
+        } else {
+          _ = center.ann.post_call(Server.bookings.ask(center.museum, false))
+        }
+      })
+
+      expect center.lists(center.museum) == " | "
+    })
   })
 }
 

@@ -46,6 +46,11 @@ test "whoever was left behind comes first next time, until they've had a seat" w
     expect center.lists(garden) == "bob dee | eve ann"
     center.set_seats(garden, 3)
     expect center.lists(garden) == "bob dee eve | ann"
+    for is_disabled in [true, false] {
+      center.set_disabled("bob", is_disabled)
+      expect center.lists(garden) == "ann dee eve | "
+      expect center.lists(center.museum) == "bob+1 cy+1 | dee eve ann"
+    }
 
     expect misses_of(center.dee) == 1
     skip_to(at("04-18 09:00"))
@@ -63,6 +68,24 @@ test "a canceled outing gives no miss, and returns what was paid, seated or not"
     garden = gather_for_garden(center)
     skip_to(at("04-10 10:01"))
     expect center.lists(garden) == "bob eve | ann dee"
+  })
+}
+
+test "an outing that's moved after its day gives no miss, and can be booked again" with scenarios {
+  play(() => {
+    center = after_museum()
+    museum = center.museum
+    center.committee.move(museum, leaves_at: at("04-25 09:00"))
+    garden = gather_for_garden(center)
+    skip_to(at("04-11 10:00"))
+    expect center.lists(garden) == "bob eve | ann dee"
+    expect center.lists(museum) == "bob+1 cy+1 | dee eve ann"
+    center.bob.send(Server.bookings.drop_companion(museum))
+    expect center.lists(museum) == "bob cy+1 dee | eve ann"
+
+    // Both are still to leave, and Eve is seated on one and waiting on the other.
+    center.set_disabled("eve", true)
+    expect center.lists(garden) == "ann bob | dee" and center.lists(museum) == "bob cy+1 dee | ann"
   })
 }
 

@@ -5,6 +5,7 @@ import ../share/vote {
   Choice, Schedule, Status, days_until_final, least_days_between_closings, least_days_to_vote,
 }
 import ./announcements { announce }
+import ./bookings
 import ./settling
 import ./state { State, Vote }
 
@@ -110,7 +111,17 @@ export mutation reschedule(
   }
 
   check_leaving_time(schedule, tx.now)
+  if db.bookings.get(id) is some(booking) and schedule.leaves_at <= booking.handout_at {
+    fail calls.invalid(
+      "The outing has to leave after its seats are handed out.",
+      field: "leaves_at",
+    )
+  }
+
   db.votes.put(id, Vote { ..vote, schedule })
+
+  // If its day had passed, its booking couldn't change until now.
+  bookings.release_disabled(edit db, edit tx, id)
   if schedule != vote.schedule { announce(db, edit tx, id, :moved) }
   log_step(edit tx, "set the dates of", id)
   schedule
