@@ -1,6 +1,6 @@
 // The email that tells members of a vote, since those who have stopped coming wouldn't otherwise
-// look. Everyone gets the same words, so a mail gives away nobody's ticks or credits. It has no
-// dates, since only the page knows the reader's time zone.
+// look. Everyone gets the same words, apart from the news of their own seat, so a mail gives away
+// nobody's ticks or credits. It has no dates, since only the page knows the reader's time zone.
 import error
 import json { Json }
 import smtp
@@ -10,7 +10,7 @@ import server/mail
 import ./mail_settings { Mailer }
 import ./state { State, Vote, database }
 
-pub type Event = opened | closed | moved | canceled
+pub type Event = opened | closed | moved | canceled | booking_opened | seated
 pub Event is Json
 
 // What a letter is about. One that an earlier release queued doesn't say.
@@ -33,11 +33,15 @@ export mutation set_wanted(user: User, edit db: State, is_wanted: Bool) {
   db.mail_choices.put(user.id, is_wanted)
 }
 
-// Queues the mail in the change that it's about, so that a crash can't lose one without the other.
 pub fn announce(db: State, edit tx: Tx, vote_id: Str, event: Event) {
+  tell(db, edit tx, db.names.all().keys(), vote_id, event)
+}
+
+// Queues the mail in the change that it's about, so that a crash can't lose one without the other.
+pub fn tell(db: State, edit tx: Tx, member_ids: [Text], vote_id: Str, event: Event) {
   (subject, text) = wording(db.votes.get(vote_id) else return, event) else return
   topic = Topic { vote_id, event }
-  for member_id in db.names.all().keys() {
+  for member_id in member_ids {
     Letters {}.add(edit tx, "everyone", Letter { member_id, subject, text, topic })
   }
 }
@@ -59,6 +63,14 @@ fn wording(vote: Vote, event: Event) -> (Text, Text)? {
       "Our outing is canceled",
       "{title} is canceled. Any credits that you paid for it have been returned.",
     )
+    :booking_opened => (
+      "Booking is open",
+      "You can now ask for a seat on {title}.\n\nPaying credits doesn't reserve one, so please ask if you'd like to come.",
+    )
+    :seated => (
+      "You have a seat",
+      "You have a seat on {title}.\n\nIf you can't come, please give it up, so that someone else can.",
+    )
     :opened | :closed =>
       ("Our next outing has been chosen", "{title} won the vote. See the date, and your credits.")
   }
@@ -72,12 +84,15 @@ pub fn send_letters() {
 }
 
 // Letters can wait for days, and then go out in any order.
-fn Topic.is_current(self, db: State) -> Bool {
-  status = (db.votes.get(@vote_id) else panic("a vote is never removed")).status
+fn Topic.is_current(self, db: State, member_id: Str, now: Moment) -> Bool {
+  vote = db.votes.get(@vote_id) else panic("a vote is never removed")
   match @event {
-    :opened => status is :open
-    :closed | :moved => status is :chosen(_)
+    :opened => vote.status is :open
+    :closed | :moved => vote.status is :chosen(_)
     :canceled => true
+    :booking_opened => vote.is_to_leave(now)
+    :seated =>
+      vote.is_to_leave(now) and db.bookings.read(@vote_id, it => it.is_seated(member_id)) == true
   }
 }
 
@@ -85,7 +100,7 @@ fn Topic.is_current(self, db: State) -> Bool {
 // more mail.
 fn send(mailer: Mailer, site_url: Href, job: jobs.Job<Letter>) {
   Letter { member_id, subject, text, topic } = job.value
-  if topic is some(it) and not it.is_current(database.state()) { return }
+  if topic is some(it) and not it.is_current(database.state(), member_id, Clock.now()) { return }
 
   member = database.members().get(member_id) else return
   if member.disabled or member.invited or not database.state().wants_mail(member_id) { return }

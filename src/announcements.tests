@@ -3,10 +3,12 @@ import test_tabs
 import server/scenarios { Checkpoint, TestClient, checkpoint, set_peer, wait }
 import ./account { joined, signed_in }
 import ./ballots { tick }
+import ./bookings { Center, ask_for }
+import ./limits { at }
 import ./main { play }
 import ./people { invited }
 import ./settling { cancel_outing, close_vote, hold_vote }
-import ./votes { ShownVote, move_outing, open_vote, shown }
+import ./votes { ShownVote, move_outing, open_vote, shown, skip_to }
 
 // Returns the first line of each mail that someone has been sent.
 fn mail_to(name: Str, since: Checkpoint) -> List<Text> {
@@ -44,7 +46,7 @@ test "no mail goes to a member who has turned it off, or who has left" with scen
   play(() => {
     (admin, ann, (_, bo_id), cy) = (signed_in("admin"), joined("ann"), invited("bo"), joined("cy"))
     tab = ann.open_tab("/account")
-    tab.click("Email me when a vote opens, and when an outing is chosen or changed")
+    tab.click("Email me about votes, outings and seats")
     admin.send(Server.people.set_disabled(bo_id, true))
 
     since = checkpoint()
@@ -120,5 +122,72 @@ test "mail that was held up says all that's still true, and nothing else" (
     set_peer("smtp", :ok)
     wait(1h)
     expect mail_to("admin", since).sorted() == news.sorted()
+  })
+}
+
+// ## Seats
+
+const booking_news = "You can now ask for a seat on Museum."
+const seat_news = "You have a seat on Museum."
+
+// Returns a name for each time that those words were mailed.
+fn who_heard(news: Str, since: Checkpoint) -> Text {
+  ["admin", "ann", "bob", "cy", "dee", "eve"]
+    .flat_map(name => mail_to(name, since).filter(it => it == news).map(_ => Text(name)))
+    .join(" ")
+}
+
+test "everyone hears that booking is open, and I alone that I have a seat" with scenarios {
+  play(() => {
+    (center, since) = (Center(), checkpoint())
+    center.gather()
+    expect who_heard(booking_news, since) == "admin ann bob cy dee eve"
+    expect who_heard(seat_news, since) == ""
+    skip_to(at("03-13 10:01"))
+    expect who_heard(seat_news, since) == "ann bob"
+    center.trade_places()
+    expect who_heard(seat_news, since) == "ann bob cy"
+    center.set_seats(center.museum, 5)
+    expect who_heard(seat_news, since) == "ann bob cy dee"
+    center.set_disabled("dee", true)
+    expect who_heard(seat_news, since) == "ann bob cy dee eve"
+  })
+}
+
+test "someone who has turned mail off hears nothing of booking" with scenarios {
+  play(() => {
+    (center, since) = (Center(), checkpoint())
+    center.ann.send(Server.announcements.set_wanted(false))
+    center.gather()
+    expect who_heard(booking_news, since) == "admin bob cy dee eve"
+    skip_to(at("03-13 10:01"))
+    expect who_heard(seat_news, since) == "bob"
+  })
+}
+
+type Meanwhile = nothing | gave_up | asked_again | canceled | left
+
+test "held-up mail about seats is only sent if it's still true" with scenarios {
+  meanwhile = each(Meanwhile.nothing, :gave_up, :asked_again, :canceled, :left)
+  play(() => {
+    center = Center()
+    Center { committee, ann, museum, .. } = center
+    committee.move(museum, leaves_at: at("03-13 15:00"))
+    set_peer("smtp", :down)
+    center.gather()
+    skip_to(at("03-13 10:01"))
+    if meanwhile is :gave_up | :asked_again { ann.send(Server.bookings.give_up(museum)) }
+    if meanwhile is :asked_again { ask_for(ann, museum, 1) }
+    if meanwhile is :canceled { cancel_outing(committee.admin, shown(ann, museum)) }
+    if meanwhile is :left { skip_to(at("03-13 15:00")) }
+
+    since = checkpoint()
+    set_peer("smtp", :ok)
+    wait(1h)
+    expect (who_heard(booking_news, since), who_heard(seat_news, since)) == match meanwhile {
+      :nothing => ("admin ann bob cy dee eve", "ann bob")
+      :gave_up | :asked_again => ("admin ann bob cy dee eve", "bob cy")
+      :canceled | :left => ("", "")
+    }
   })
 }

@@ -4,6 +4,7 @@ import calls { Edit }
 import server/backend { Now, Staff, Tx, User }
 import ../share/booking { Seats, hours_until_handout }
 import ./account
+import ./announcements { announce, tell }
 import ./seating { Booking, Change }
 import ./state { State, Vote }
 
@@ -87,6 +88,7 @@ export mutation open(_: Staff, edit db: State, edit tx: Tx, id: Text, seats: Sea
   }
 
   db.bookings.insert(id, Booking { seats, handout_at, misses: db.everyones_misses(tx.now) })
+  announce(db, edit tx, id, :booking_opened)
 }
 
 export mutation set_seats(
@@ -127,17 +129,18 @@ fn parties(db: State, booking: Booking, member_ids: [Text]) -> List<Party> {
 
 // The server runs this at each handout.
 pub fn hand_out_when_due(edit db: State, edit tx: Tx, id: Str) {
-  var booking = db.bookings.get(id) else return
+  booking = db.bookings.get(id) else return
   if tx.now < booking.handout_at { return }
   vote = db.votes.get(id) else panic("a vote is never removed")
+  var changed = copy booking
   if vote.is_to_leave(tx.now) {
-    booking.hand_out(tx.now)
+    changed.hand_out(tx.now)
   } else {
     // It was canceled, or it left while the server was down, so nobody is seated.
-    booking.is_gathering = false
+    changed.is_gathering = false
   }
 
-  db.bookings.put(id, booking)
+  save(edit db, edit tx, id, booking, changed)
 }
 
 // Takes disabled members off every outing that's still to leave.
@@ -173,5 +176,11 @@ fn apply(edit db: State, edit tx: Tx, id: Str, booking: Booking, change: Change)
     fail calls.invalid("{refusal.taken} seats are taken, so there can't be fewer than that.")
   }
 
+  save(edit db, edit tx, id, booking, changed)
+}
+
+fn save(edit db: State, edit tx: Tx, id: Str, was: Booking, changed: Booking) {
   db.bookings.put(id, changed)
+  newly_seated = changed.places.keys().filter(it => changed.is_seated(it) and not was.is_seated(it))
+  tell(db, edit tx, newly_seated, id, :seated)
 }

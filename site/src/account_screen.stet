@@ -27,7 +27,7 @@ view MailSwitch(is_saved: Bool) {
   live is_on = Server.announcements.set_wanted.pending.last()?.args.is_wanted else is_saved
 
   <label class="card tickable">
-    "Email me when a vote opens, and when an outing is chosen or changed"
+    "Email me about votes, outings and seats"
     <input type="checkbox" checked={@is_on} on.change={Server.announcements.set_wanted(checked)}/>
   </label>
 }
