@@ -41,7 +41,7 @@ test "the worked example shows each month's winner and credits" with scenarios, 
   })
 }
 
-test "the help page tells members what the committee can't do, and what a result gives away"
+test "the help page tells members what the committee can't do, what a result gives away, and who gets a seat"
     with scenarios, test_tabs {
   play(() => {
     tab = joined("ann").open_tab("/help")
@@ -49,6 +49,10 @@ test "the help page tells members what the committee can't do, and what a result
       ("Can the committee see my ticks?", "can give ticks away, most of all when few members vote"),
       ("How long do I have to vote?", "at least 3 days after the vote opens"),
       ("How often can there be a vote?", "until 21 days after the last one did"),
+      ("Does paying credits reserve a seat?", "No. Credits only choose the outing"),
+      ("How do I get a seat?", "Requests gather for 48 hours"),
+      ("Who comes first in line?", "the most misses when booking opened"),
+      ("What's a miss?", "if you asked before the handout"),
       ("What if the outing is canceled?", "From 7 days after it leaves, an outing is final."),
     ] {
       tab.click(question)

@@ -1,4 +1,5 @@
 // How the vote works, for a member who wants to be sure that it's fair.
+import ../../share/booking { hours_until_handout }
 import ../../share/count { grant }
 import ../../share/vote { days_until_final, least_days_between_closings, least_days_to_vote }
 import ./example_year { ExampleYear }
@@ -28,6 +29,18 @@ view HelpScreen() at "/help" in MemberLayout {
     </Question>
     <Question asked="What if there's a tie?">
       "The outing that has waited longest for a turn wins. That's the one that's higher on the ballot."
+    </Question>
+    <Question asked="Does paying credits reserve a seat?">
+      "No. Credits only choose the outing, so ask for a seat even if you paid for it. Asking costs no credits, and it makes no difference whether or how you voted. You don't get credits back if you have no seat."
+    </Question>
+    <Question asked="How do I get a seat?">
+      "Once booking opens, ask on the first screen for one seat, or for two with a companion. Requests gather for {hours_until_handout} hours, and then seats are handed out. You can still ask after that. Until the outing leaves, you can also drop your companion and keep your place, or give it up."
+    </Question>
+    <Question asked="Who comes first in line?">
+      "Those with the most misses when booking opened, and then those who asked first. So someone who asks later can go ahead of you, but can never take your seat. From the handout on, the first in line is seated as soon as there's room. A pair is never split or passed over, so one seat may stay empty."
+    </Question>
+    <Question asked="What's a miss?">
+      "You get one if you asked before the handout, and were still waiting when the outing left. When an outing leaves with you seated, your misses go back to none. A canceled outing does neither. Nobody else is shown your misses."
     </Question>
     <Question asked="What if the outing is canceled?">
       "You get back exactly the credits that you paid for it. From {days_until_final} days after it leaves, an outing is final. It can't be canceled or moved, and what was paid stays paid. If its vote closed after it was to leave, the {days_until_final} days start from then."

@@ -6,6 +6,7 @@ import ../../src/results { Result }
 import ./ballot { BallotPaper, Turnout }
 import ./dates { day_and_time }
 import ./layout { MemberLayout }
+import ./own_seat { OwnMisses, OwnSeat }
 import ./purse { Purse }
 import ./result_card { ResultCard }
 import ./steps { Steps }
@@ -24,19 +25,30 @@ view Home() at "/" in MemberLayout {
       } else if @news.is_empty() {
         <div class="card"><Steps/></div>
       } else {
-        for ended in @news key ended.vote.id { <ResultCard ended={ended}/> }
+        for ended in @news key ended.vote.id { <NewsCard ended={ended}/> }
       }
     </div>
     <aside class="stack">
       <Purse held={@balance.held} is_vote_open={@current is not none}/>
       if @current is some(ballot) { <Dates ballot={ballot}/> }
+      <OwnMisses/>
       <a class="button" href="/ideas"><Icon name={icons.lightbulb}/>"Suggest an outing"</a>
     </aside>
   </div>
   if @current is not none and not @news.is_empty() {
     <h2>"Already decided"</h2>
-    for ended in @news key ended.vote.id { <ResultCard ended={ended}/> }
+    for ended in @news key ended.vote.id { <NewsCard ended={ended}/> }
   }
+}
+
+view NewsCard(ended: Result) {
+  live vote = ended.vote
+
+  <ResultCard ended={ended}>
+    if @vote.status is :chosen(_) and @vote.status.winner_among(@vote.choices) is some(winner) {
+      <OwnSeat vote_id={@vote.id} title={winner.details.title}/>
+    }
+  </ResultCard>
 }
 
 view Heading(current: OwnBallot?, has_news: Bool) {
