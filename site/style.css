@@ -18,6 +18,10 @@
   :root { --paper: #121110; --gold-edge: #f5d488; --gold-soft: #332a16 }
 }
 
+@media print {
+  :root { --paper: none }
+}
+
 body { background: var(--paper) }
 h1 { font-size: clamp(1.8rem, 7vw, 2.4rem); line-height: 1.15; letter-spacing: -0.01em }
 h2 { font-size: 1.5rem; line-height: 1.25 }

@@ -1,4 +1,5 @@
 // Booking through the page. All times are UTC.
+import calls { Edit }
 import test_tabs { css }
 import server/scenarios { becomes_true, wait }
 import ./bookings { Center, ask_for }
@@ -6,6 +7,7 @@ import ./limits { at }
 import ./main { play }
 import ./settling { cancel_outing }
 import ./votes { shown, skip_to }
+import ./account
 
 const standing = css(".own-seat p")
 
@@ -66,5 +68,47 @@ test "once an outing has left, a member sees their own miss, until it's canceled
 
     cancel_outing(center.committee.admin, shown(center.dee, center.museum))
     expect becomes_true(15s, () => dees.count(css(".own-seat, .misses")) == 0)
+  })
+}
+
+test "the committee opens booking, and reads when the handout is" with scenarios, test_tabs {
+  play(() => {
+    tab = Center().committee.admin.open_tab("/committee")
+    tab.click("Seats on Museum, Sunday, March 21, 2027 at 9:00 AM")
+    tab.type("Number of seats", "501")
+    tab.click("Open booking")
+    expect tab.is_visible("Give a number of seats from 1 to 500.")
+    tab.type("Number of seats", "4")
+    tab.click("Open booking")
+    expect tab.is_visible("Seats will be handed out on Saturday, March 13, 2027 at 10:00 AM.")
+    expect tab.is_visible("0 of 4 seats taken.")
+    expect tab.is_visible("Nobody has a seat.") and tab.is_visible("Nobody is waiting.")
+  })
+}
+
+test "the committee reads the line in order, and prints the passengers by name"
+    with scenarios, test_tabs {
+  play(() => {
+    center = Center()
+    center.gather()
+    center.trade_places()
+    _ = center.eve.send(Server.account.rename(Edit.of("eve", "Álvarez")))
+    tab = center.committee.admin.open_tab("/committee/seats/{center.museum}")
+    expect tab.texts(css(".passengers li")) == ["bob and a companion", "cy and a companion"]
+    expect tab.is_visible("Head count, with companions: 4")
+    expect tab.texts(css(".waiting li")) == ["dee", "Álvarez", "ann"]
+
+    tab.type("Number of seats", "3")
+    tab.click("Change the seats")
+    expect tab.is_visible("4 seats are taken, so there can't be fewer than that.")
+    tab.type("Number of seats", "6")
+    tab.click("Change the seats")
+    expect tab.texts(css(".waiting li")) == ["ann"]
+    expect tab.texts(css("h1, hgroup p, .passengers p, .passengers li")) == [
+      "Museum", "Sunday, March 21, 2027 at 9:00 AM", "Head count, with companions: 6",
+      "Álvarez", "bob and a companion", "cy and a companion", "dee",
+    ]
+
+    tab.click("Print")
   })
 }

@@ -12,6 +12,7 @@ import ./outings_screen
 import ./people_screen
 import ./reset_screens
 import ./results_screen
+import ./seats_screen
 import ./welcome { Welcome }
 
 const config = site.Config {}

@@ -52,6 +52,9 @@ view ChosenOuting(vote: ShownVote, details: Details, is_final: Bool) {
       <KindPicture kind={details.kind}/>
       <div><h3>{details.title}</h3><p class="muted">{@leaves}</p></div>
     </div>
+    <a class="button" href="/committee/seats/{vote.id}" aria-label="Seats on {details.title}, {@leaves}">
+      "Seats"
+    </a>
     if is_final {
       <span class="badge">"Final"</span>
     } else if vote.status is :chosen(_) {

@@ -19,3 +19,7 @@
   font-weight: 600;
   box-shadow: 0 3px var(--primary-text);
 }
+
+@media print {
+  .sections, .account-link { display: none }
+}
