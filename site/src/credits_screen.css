@@ -13,7 +13,7 @@
 .plot { display: flex; align-items: end; height: 9rem; margin-top: 1.75rem; border-bottom: 2px solid var(--gold-edge) }
 .bar { position: relative; width: 100%; border-radius: 0.4rem 0.4rem 0 0; background: var(--gold) }
 .bar span { position: absolute; inset: auto 0 100%; font-weight: 600 }
-.label { color: var(--muted-foreground) }
+.label { display: block; width: min-content; margin-inline: auto; color: var(--muted-foreground) }
 
 @media (width < 40rem) {
   .sum { gap: 1.5rem }
