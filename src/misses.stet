@@ -12,7 +12,8 @@ pub fn State.misses_of(self, member_id: Str, now: Moment) -> Int {
 // Leaves out those who have none.
 pub fn State.everyones_misses(self, now: Moment) -> Map<Text, Int> {
   departures = @departures(now)
-  Map.of(@names.keys_in(:all), id => (id, count_misses(@trips_of(id, departures))))
+  Map
+    .of(@names.keys_in(:all), id => (id, count_misses(@trips_of(id, departures))))
     .filter((_, misses) => misses > 0)
 }
 

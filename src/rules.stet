@@ -11,7 +11,7 @@ pub State is saved_state.Stored {
   // These say who may change what, and when.
   fn rules(before: State, after: State, edit tx: saved_state.Tx) {
     // A new table won't compile until it's listed here. The invariants tie accounts to ballots.
-    State { names, mail_choices, outings, ideas, votes, ballots, accounts: _, bookings: _ } = after
+    State { names, mail_choices, outings, ideas, votes, ballots, accounts: _, bookings } = after
     is_committee = tx.role >= Role.committee.rank()
 
     own_name = is_committee or names.all_changes(before.names, (id, _, _) => id == tx.user_id)
@@ -125,6 +125,60 @@ pub State is saved_state.Stored {
     kept_shares = tx.keeps_rule("the winner's supporters share its cost equally", is_shared)
     proved require kept_shares
 
+    may_set_seats = is_committee
+      or bookings.all_changes(before.bookings, (_, was, now) => was?.seats == now?.seats)
+    tx.guard_rule("only the committee opens booking, or changes its seats", may_set_seats)
+
+    has_terms = bookings.all_changes(
+      before.bookings,
+      (_, was, now) => keeps_its_terms(before, was, now, tx.now),
+    )
+    tx.guard_rule("a booking keeps the handout and the misses that it opened with", has_terms)
+
+    is_bookable = bookings.all_changes(before.bookings, (id, was, now) => {
+      is_still_on(votes.get(id), tx.now) or have_same_places(was, now)
+    })
+
+    tx.guard_rule("a booking only changes while its outing is still to leave", is_bookable)
+
+    leaves_later = bookings.all_changes(
+      before.bookings,
+      (id, was, _) => was is not none or after.leaves_after_handout(id),
+    )
+      and votes.all_changes(before.votes, (id, was, now) => {
+        was is none
+          or was?.schedule.leaves_at == now?.schedule.leaves_at
+          or after.leaves_after_handout(id)
+      })
+
+    tx.guard_rule("an outing leaves after its handout", leaves_later)
+
+    is_gathered = all_edits_obey(before, after, (was, now) => waits_for_handout(was, now, tx.now))
+    tx.guard_rule("requests gather until the handout", is_gathered)
+
+    own_request =
+      all_edits_obey(before, after, (was, now) => joins_in_turn(was, now, tx.user_id, tx.now))
+    tx.guard_rule("only I ask for my place, and I join the line in turn", own_request)
+
+    stays_mine = all_edits_obey(before, after, (was, now) => {
+      leaves_places_alone(was, now, tx.user_id) and was.places.all((id, _) => {
+        now.places.has(id) or id == tx.user_id or tx.members.get(id)?.disabled == true
+      })
+    })
+
+    tx.guard_rule("I keep my place and my seat, unless I give up or am disabled", stays_mine)
+
+    is_in_turn = all_edits_obey(before, after, seats_in_order)
+    tx.guard_rule("nobody is given a seat while someone ahead of them waits", is_in_turn)
+
+    is_filled = all_bookings_obey(before, after, (booking, vote) => {
+      not is_still_on(vote, tx.now)
+        or is_before_handout(booking, tx.now)
+        or has_no_needless_wait(booking)
+    })
+
+    tx.guard_rule("the first in line never waits if their party fits", is_filled)
+
     // This proves the invariants below that only have a guard there.
     if not tx.skips_proof {
       proved require if before.is_sound() { after.is_sound() }
@@ -186,7 +240,7 @@ pub State is saved_state.Stored {
     checks.guard_rule("I've spent just what I paid and didn't get back", spent_adds_up)
 
     has_room = bookings.all_changes(before.bookings, (_, _, now) => {
-      now is some(booking) and booking.taken() <= booking.seats
+      now is some(booking) and head_count(booking) <= booking.seats
     })
 
     checks.guard_rule("no outing has more seats taken than it has", has_room)

@@ -2,6 +2,7 @@
 // change is synced to a log on disk before the reply is sent.
 part account_rules
 part ballot_rules
+part booking_rules
 part closing_rules
 part misses
 part rules

@@ -442,3 +442,148 @@ test "once an outing is final, what I paid for it stays paid" {
   expect broken_by_amending(:canceled("zoo", in_time), 60, 60, now: in_time) is none
   expect broken_by_amending(:canceled("zoo", final_at), 60, 60, now: final_at) == rule
 }
+
+// ## Seats
+
+const handout = deadline + 12h
+
+// Of three seats, Ann has two. Bo wants two as well, and Cy is behind him.
+fn booked() -> State {
+  var booking = Booking { seats: 3, handout_at: handout, is_gathering: false, next_number: 3 }
+  for number, id in ["ann", "bo", "cy"] {
+    booking.places[id] = Place {
+      has_companion: id != "cy",
+      misses: 0,
+      number,
+      is_early: true,
+      is_seated: id == "ann",
+    }
+  }
+
+  var db = state_with(:chosen("zoo"))
+  db.bookings.insert("may", booking)
+  db
+}
+
+fn broken_by_booking(
+  user_id: Str,
+  role: Role = :admin,
+  before: State = booked(),
+  now: Moment = handout,
+  make_edit: fn(edit Booking),
+) -> Text? {
+  broken(user_id, role, before, now, db => { _ = db.bookings.update("may", make_edit) })
+}
+
+fn seat(edit booking: Booking, seats: Int, member_ids: [Str]) {
+  booking.seats = seats
+  for id in member_ids { booking.places[id].is_seated = true }
+}
+
+const fresh = Booking { seats: 3, handout_at: handout }
+
+fn broken_by_new(
+  booking: Booking,
+  role: Role = :admin,
+  vote: Vote = vote_with(:chosen("zoo")),
+) -> Text? {
+  var before = State {}
+  before.votes.insert("may", vote)
+  broken("ann", role, before, handout - 48h, db => db.bookings.put("may", booking))
+}
+
+test "only the committee opens booking, or changes its seats" {
+  rule = "only the committee opens booking, or changes its seats"
+  expect broken_by_new(fresh, :committee) is none and broken_by_new(fresh, :member) == rule
+  expect broken_by_booking("dee", :committee, it => { it.seats = 2 }) is none
+  expect broken_by_booking("dee", :member, it => { it.seats = 2 }) == rule
+}
+
+test "a booking keeps the handout and the misses that it opened with" {
+  rule = "a booking keeps the handout and the misses that it opened with"
+  expect broken_by_new(Booking { ..fresh, handout_at: handout - 1ms }) == rule
+  expect broken_by_new(Booking { ..fresh, misses: Map.of(["ann"], id => (Text(id), 1)) }) == rule
+  expect broken_by_booking("dee", it => { it.handout_at -= 1ms }) == rule
+  expect broken_by_booking("dee", it => { it.misses["dee"] = 1 }) == rule
+  expect broken("dee", :admin, booked(), db => db.bookings.remove("may")) == rule
+}
+
+test "a booking only changes while its outing is still to leave" {
+  rule = "a booking only changes while its outing is still to leave"
+  leaves_at = deadline + 24h
+  expect broken_by_booking("cy", now: leaves_at - 1ms, it => { it.places.swap_remove("cy") })
+    is none
+  expect broken_by_booking("cy", now: leaves_at, it => { it.places.swap_remove("cy") }) == rule
+  expect broken_by_booking("cy", now: leaves_at, it => { it.seats = 2 }) == rule
+  expect broken_by_new(fresh, vote: vote_with(each(Status.open, :canceled("zoo", deadline))))
+    == rule
+}
+
+test "an outing leaves after its handout" {
+  rule = "an outing leaves after its handout"
+  too_soon = rescheduled(:chosen("zoo"), leaves: -12h)
+  expect broken_by_new(fresh, vote: too_soon) == rule
+  expect broken("dee", :admin, booked(), db => db.votes.put("may", too_soon)) == rule
+}
+
+test "requests gather until the handout" {
+  rule = "requests gather until the handout"
+  var gathering = booked()
+  _ = gathering.bookings.update("may", it => { it.is_gathering = true })
+  (now, is_gathering) = (each(handout - 1ms, handout), each(true, false))
+  seating = broken_by_booking("dee", :admin, gathering, now, it => {
+    it.is_gathering = is_gathering
+    seat(edit it, 4, ["bo"])
+  })
+
+  expect if now == handout and not is_gathering { seating is none } else { seating == rule }
+}
+
+fn broken_by_asking(user_id: Str, place: Place) -> Text? {
+  broken_by_booking(user_id, it => {
+    it.places["dee"] = place
+    it.next_number += 1
+  })
+}
+
+test "only I ask for my place, and I join the line in turn" {
+  rule = "only I ask for my place, and I join the line in turn"
+  last = Place { has_companion: true, misses: 0, number: 3, is_early: false }
+  expect broken_by_asking("dee", last) is none and broken_by_asking("ann", last) == rule
+  wrong =
+    each(Place { ..last, misses: 1 }, Place { ..last, number: 2 }, Place { ..last, is_early: true })
+  expect broken_by_asking("dee", wrong) == rule
+}
+
+test "I keep my place and my seat, unless I give up or am disabled" {
+  rule = "I keep my place and my seat, unless I give up or am disabled"
+  expect broken_by_booking("dee", it => { it.places.swap_remove(each("ann", "cy")) }) == rule
+  expect broken_by_booking("dee", it => { it.places["ann"].is_seated = false }) == rule
+  expect broken_by_booking("dee", it => { it.places["ann"].has_companion = false }) == rule
+  expect broken_by_booking("cy", it => { it.places["cy"].has_companion = true }) == rule
+  expect broken_by_booking("cy", it => { it.places["cy"].misses = 1 }) == rule
+}
+
+test "nobody is given a seat while someone ahead of them waits" {
+  expect broken_by_booking("dee", it => seat(edit it, 3, ["cy"]))
+    == "nobody is given a seat while someone ahead of them waits"
+}
+
+test "the first in line never waits if their party fits" {
+  rule = "the first in line never waits if their party fits"
+  expect broken_by_booking("dee", it => seat(edit it, 4, [])) == rule
+  expect broken_by_booking("dee", it => seat(edit it, 5, ["bo"])) == rule
+  expect broken_by_booking("dee", it => seat(edit it, 5, ["bo", "cy"])) is none
+
+  // Moving an outing after its day has to fill any seat that's free.
+  var unfilled = booked()
+  _ = unfilled.bookings.update("may", it => { it.seats = 4 })
+  moved = rescheduled(:chosen("zoo"), leaves: 9 * 24h)
+  expect broken("dee", :admin, unfilled, deadline + 48h, db => db.votes.put("may", moved)) == rule
+}
+
+test "no outing has more seats taken than it has" {
+  rule = "no outing has more seats taken than it has"
+  expect broken_by_booking("dee", it => seat(edit it, 3, ["bo"])) == rule
+  expect broken_by_booking("dee", it => seat(edit it, 1, [])) == rule
+}

@@ -1,0 +1,116 @@
+// How a booking may change. These work out the line and the head count for themselves, and call
+// nothing in seating.stet, so that a mistake there can't also be one here.
+part of state
+
+// Tests each booking that was edited, as it was and as it is now.
+fn all_edits_obey(before: State, after: State, rule: fn(Booking, Booking) -> Bool) -> Bool {
+  after.bookings.all_changes(before.bookings, (_, was, now) => {
+    (some(earlier), some(later)) = (was, now) else return true
+    rule(earlier, later)
+  })
+}
+
+// A rule about a booking and its outing can be broken by a change to either of them.
+fn all_bookings_obey(before: State, after: State, rule: fn(Booking, Vote) -> Bool) -> Bool {
+  changed_bookings_obey = after.bookings.all_changes(before.bookings, (id, _, now) => {
+    now is some(booking) and after.votes.get(id) is some(vote) and rule(booking, vote)
+  })
+
+  changed_bookings_obey and after.votes.all_changes(before.votes, (id, was, now) => {
+    if was?.status is not some(:chosen(_)) { return true }
+    booking = after.bookings.get(id) else return true
+    now is some(vote) and rule(booking, vote)
+  })
+}
+
+fn keeps_its_terms(before: State, was: Booking?, now: Booking?, time: Moment) -> Bool {
+  later = now else return false
+  if was is some(earlier) {
+    return later.handout_at == earlier.handout_at and later.misses == earlier.misses
+  }
+
+  later.handout_at == time + 48h
+    and later.misses == before.everyones_misses(time)
+    and later.is_gathering
+    and later.places.is_empty()
+}
+
+fn is_still_on(vote: Vote?, time: Moment) -> Bool {
+  vote is some(it) and it.status is :chosen(_) and time < it.schedule.leaves_at
+}
+
+fn have_same_places(was: Booking?, now: Booking?) -> Bool {
+  (some(earlier), some(later)) = (was, now) else return false
+  later.seats == earlier.seats and later.places == earlier.places
+}
+
+fn State.leaves_after_handout(self, vote_id: Str) -> Bool {
+  booking = @bookings.get(vote_id) else return true
+  @votes.get(vote_id) is some(vote) and booking.handout_at < vote.schedule.leaves_at
+}
+
+// Once the handout has been made, putting the clock back doesn't undo it.
+pub fn is_before_handout(booking: Booking, time: Moment) -> Bool {
+  booking.is_gathering and time < booking.handout_at
+}
+
+pub fn head_count(booking: Booking) -> Int {
+  booking.places.values()
+    .sum(it => if not it.is_seated { 0 } else if it.has_companion { 2 } else { 1 })
+}
+
+pub fn is_ahead(a: Place, b: Place) -> Bool {
+  a.misses > b.misses or (a.misses == b.misses and a.number < b.number)
+}
+
+fn is_newly_seated(was: Booking, member_id: Text, place: Place) -> Bool {
+  place.is_seated and was.places.get(member_id)?.is_seated != true
+}
+
+pub fn waits_for_handout(was: Booking, now: Booking, time: Moment) -> Bool {
+  now.is_gathering == is_before_handout(was, time)
+    and not (now.is_gathering and now.places.any((id, place) => is_newly_seated(was, id, place)))
+}
+
+// Each new place is the user's own, and is behind every earlier one that has as many misses.
+pub fn joins_in_turn(was: Booking, now: Booking, user_id: Str, time: Moment) -> Bool {
+  now.next_number >= was.next_number and now.places.all((id, place) => {
+    if was.places.has(id) { return true }
+    id == user_id
+      and place.misses == (was.misses.get(id) else 0)
+      and was.next_number <= place.number < now.next_number
+      and place.is_early == is_before_handout(was, time)
+  })
+}
+
+// A place that stays can only gain its seat, or have its own member drop their companion.
+pub fn leaves_places_alone(was: Booking, now: Booking, user_id: Str) -> Bool {
+  was.places.all((id, earlier) => {
+    later = now.places.get(id) else return true
+    later == Place {
+      ..earlier,
+      is_seated: earlier.is_seated or later.is_seated,
+      has_companion: earlier.has_companion and (later.has_companion or id != user_id),
+    }
+  })
+}
+
+pub fn seats_in_order(was: Booking, now: Booking) -> Bool {
+  now.places.all((id, place) => {
+    not is_newly_seated(was, id, place) or now.places.all((other_id, other) => {
+      // A handout that's late is saved along with the next request, but came before it.
+      came_after = was.is_gathering and was.places.has(id) and not was.places.has(other_id)
+      other.is_seated or came_after or not is_ahead(other, place)
+    })
+  })
+}
+
+// Nobody is waiting, or the first in line doesn't fit.
+pub fn has_no_needless_wait(booking: Booking) -> Bool {
+  taken = head_count(booking)
+  booking.places.all((_, place) => place.is_seated) or booking.places.any((_, first) => {
+    not first.is_seated
+      and taken > booking.seats - (if first.has_companion { 2 } else { 1 })
+      and booking.places.all((_, other) => other.is_seated or not is_ahead(other, first))
+  })
+}
