@@ -1,15 +1,17 @@
-// The first four play a scene twice on the real server, changing only what Ann ticks or whether she
-// votes, and fail if any route then sends someone else something different. That also covers what
-// privacy.stet's proofs don't: signing in, the lists of people, and whatever a mutation saves.
+// The first six play a scene twice on the real server, changing only what Ann ticks or whether she
+// votes or books, and fail if any route then sends someone else something different. That also
+// covers what privacy.stet's proofs don't: signing in, the lists of people, and whatever a mutation
+// saves.
 import calls { Seen }
 import server/scenarios { Reply, TestClient, anonymous, checkpoint, wait }
 import server/two_worlds { Worlds }
 import ./account { joined, signed_in }
 import ./ballots { outing_id, tick }
+import ./bookings { ask_for }
 import ./main { play }
 import ./people { invited }
 import ./settling { cancel_outing, close_vote, hold_vote }
-import ./votes { move_outing, open_vote }
+import ./votes { move_outing, open_vote, skip_to }
 
 // What Ann does in one world, and what she does in the other.
 type Difference = garden_or_museum | garden_or_none | one_tick_or_two
@@ -133,6 +135,65 @@ test "nobody else can tell whether I voted, whatever their role" with scenarios 
     if is_counted {
       _ = close_vote(admin, vote)
       open_and_call_off(admin)
+    }
+  })
+}
+
+test "booking gives away nobody's ticks, before the handout or after it" with scenarios {
+  set_time_limit(10m)
+  is_handed_out = each(false, true)
+  two_worlds.run(play, worlds => {
+    Center { admin, ann, bo, cy } = Center()
+    vote = open_vote(admin)
+    for member in [copy admin, copy bo, copy cy] { tick(member, vote, "Museum") }
+    _ = worlds.secretly_either(
+      owner: ann,
+      outsiders: [admin, bo, cy],
+      () => post_tick(ann, vote, "Museum"),
+      () => post_tick(ann, vote, "Garden"),
+    )
+
+    _ = close_vote(admin, vote)
+    admin.send(Server.bookings.open(vote.id, 4))
+
+    // The outsiders copy these calls.
+    for member in [copy admin, copy bo, copy cy] {
+      ask_for(member, vote.id, 2)
+      member.send(Server.bookings.drop_companion(vote.id))
+      member.send(Server.bookings.give_up(vote.id))
+    }
+
+    for (member, seats) in [(ann, 1), (bo, 2), (cy, 2), (admin, 1)] {
+      ask_for(member, vote.id, seats)
+    }
+
+    if is_handed_out { skip_to(Clock.now() + 48h) }
+    expect bo.send(Server.bookings.roster(vote.id)) fails e and e.kind is :forbidden
+    open_and_call_off(admin)
+  })
+}
+
+// Ann is left waiting in one world, and Cy in the other.
+test "a member can't tell who else has asked for a seat, or has a miss" with scenarios {
+  set_time_limit(10m)
+  has_left = each(false, true)
+  two_worlds.run(play, worlds => {
+    Center { admin, ann, bo, cy } = Center()
+    vote = hold_vote(admin, [copy bo], [])
+    admin.send(Server.bookings.open(vote.id, 1))
+    ask_for(bo, vote.id, 1)
+    _ = worlds.secretly_either(
+      owner: ann,
+      outsiders: [bo, anonymous()],
+      () => ann.post_call(Server.bookings.ask(vote.id, false)),
+      () => cy.post_call(Server.bookings.ask(vote.id, false)),
+    )
+
+    skip_to(Clock.now() + 48h)
+    if has_left {
+      next = hold_vote(admin, [copy bo], [])
+      admin.send(Server.bookings.open(next.id, 1))
+      ask_for(bo, next.id, 1)
     }
   })
 }
