@@ -2,6 +2,8 @@
 
 A senior center's monthly vote on outings, in which those who keep losing get their turn. Members privately tick the outings that they'd enjoy. When the vote closes, each voter gains 100 credits, the outing with the most credit behind it wins, and those who ticked it share its cost. Everyone else saves up, and counts for more next time.
 
+Members then ask for seats on the outing that won. Requests gather for 48 hours, and if the bus is full, those who were left behind come first next time. The committee can print a passenger list.
+
 Members also get a statement of their credits, a worked example, a way to suggest outings, and an email when there's news. The committee keeps the list of outings, runs the votes and invites members. NOTES.md has the rules, and any open question.
 
 ## What the committee is trusted with
@@ -9,7 +11,8 @@ The committee can't close a vote early, give members under 3 days to vote, hold 
 - To invite each member once, and only real ones, and to disable only those who have left. A disabled member can't vote.
 - To open a vote each month, and to offer a fair ballot.
 - To call off a vote only if it was a mistake, and to put a deadline later only for a good reason. It sees the turnout as it decides, and may know who has just voted.
-- To give an outing its true date, and to move or cancel only one that didn't happen. Until an outing is final, the app can't tell whether the bus left, and each move starts the 7 days again.
+- To give an outing its true date, and to move or cancel only one that didn't happen. Until an outing is final, the app can't tell whether the bus left, and each move starts the 7 days again. Canceling or moving a trip that took place also takes away the misses that it gave.
+- To open booking in good time, with the true number of seats. Disabling a member takes away their seat.
 
 Admins give roles, and can demote or disable each other. Every limit goes by the server's clock, so whoever runs the server is trusted to keep that right.
 
@@ -38,6 +41,8 @@ That needs Node 22.15 or later. Open http://127.0.0.1:8081 and sign in as that a
 
 **Proved for closing and canceling** (src/settling_success.stet): my credits earned equal those spent plus those held, and none of those is negative. An account's type checks that whenever one is made, and it's proved that neither step can trip that check or loop forever, from any rows that the rules above allow. That leaves out a total too large for 64 bits, and the store's own limits. Nothing else saves an account today. New code that did would only be checked as it ran.
 
+**Seats** (src/booking_rules.stet): the rules of the line are checked as each change is saved.
+
 **Privacy.** Ballots and accounts are private rows. The compiler checks that only settling, the rules and one function can open them, and that only closing and canceling call settling. It doesn't stop other code from comparing a row with a guess, or from closing a vote on a copy of the rows. These are proved:
 - That function opens only the given user's own rows, and settling saves nothing outside the private rows but the result and its time.
 - Changing what's in another member's ballot or account changes nothing that I'm sent, whatever my role, and no refusal either (src/privacy.stet). Nor does it change if someone else voted in that member's place. That covers each query that takes the saved rows, and the replies to ticking, calling off and canceling. A new export isn't covered until it's listed there.
@@ -46,14 +51,15 @@ That proof starts from a vote's turnout, its result and my own payment as they a
 
 **Where the proofs stop.** They take the store's word for its tables, and the sign-in's for who is calling. Those about totals and about rows agreeing start from an empty server. Rows that another release saved are only checked, as the server starts, and that doesn't count their votes again or hold them to the limits on dates.
 
-**Only tested:** that a valid request is accepted, such as a tick just before the deadline, that a refusal gives its reason, that the balance, statement and results which I'm shown match my saved rows, that those numbers put a statement in order, and that a tick is saved as I sent it. So are that groups get turns in proportion to their sizes, the order of a ballot, closing on time, email, signing in, races, crashes, lost replies and everything on the page. The winners, balances and statements are compared with a plain model.
+**Only tested:** that a valid request is accepted, such as a tick just before the deadline, that a refusal gives its reason, that the balance, statement and results which I'm shown match my saved rows, that those numbers put a statement in order, and that a tick is saved as I sent it. So are that groups get turns in proportion to their sizes, the order of a ballot, closing on time, email, signing in, races, crashes, lost replies and everything on the page. So is it that a disabled member loses their places, that the handout comes on time, that the line and passenger list which are shown match the saved places, and that members aren't sent each other's names or misses. The winners, balances, statements, seats and misses are compared with a plain model.
 
 ## Finding your way
 - share/count.stet is the count. The server closes votes with it, and the page's worked example runs it too.
 - src/state.stet is what's saved, src/rules.stet how it may change, and src/access.stet who may see it. src/settling.stet is the only code that moves credits. The files that end in _rules spell out the rules, and privacy.stet and settling's parts hold proofs that never run. Most other files in src/ export what the page calls.
+- src/seating.stet is one outing's seats and line, and src/misses.stet works out who has been left behind.
 - site/src/ is the page, which starts in app.stet.
 
-The page uses Stet's look, data_table, dialog, toasts, menus, icons and avatar. It leaves out tabs, since each of the committee's sections has its own address, and so is a link. It leaves out combobox's MultiSelect, since outings are easier to pick with their descriptions in view, and tooltips, since many members use a touch screen.
+The page uses Stet's look, data_table, dialog, toasts, menus, icons and avatar. It leaves out tabs, since each of the committee's sections has its own address, and so is a link. It leaves out combobox's MultiSelect, since outings are easier to pick with their descriptions in view, and tooltips, since many members use a touch screen. The passenger list and the line are numbered lists and not data tables, since each has one column in a fixed order, and a data table draws only a page or a window of its rows.
 
 ## Putting it online
 Stet's pages are experimental.
