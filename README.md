@@ -41,11 +41,18 @@ That needs Node 22.15 or later. Open http://127.0.0.1:8081 and sign in as that a
 
 **Proved for closing and canceling** (src/settling_success.stet): my credits earned equal those spent plus those held, and none of those is negative. An account's type checks that whenever one is made, and it's proved that neither step can trip that check or loop forever, from any rows that the rules above allow. That leaves out a total too large for 64 bits, and the store's own limits. Nothing else saves an account today. New code that did would only be checked as it ran.
 
-**Seats** (src/booking_rules.stet): the rules of the line are checked as each change is saved.
+**Proved of seats for every mutation and job** (src/booking_rules.stet), and checked again as each change is saved:
+- No outing has more seats taken than it has. Places are saved by member, so I can't have two on one outing.
+- Only the committee opens booking or changes the seats, and an outing leaves after its handout.
+- No place or number of seats changes once an outing has left or been canceled, unless it's moved.
+- From the handout until booking ends, no change leaves the first in line waiting if their party fits.
+
+**Proved of the code that changes one booking** (src/seating.stet): nobody is seated before the handout, or while someone ahead of them waits, and I keep my place and my seat unless the change removes me by name. For the server as a whole, those are checked on every change and not proved. So is it that only I or my being disabled can remove me, and that a booking opens with a handout 48 hours later and the misses as they stand. Counting misses from my past trips is proved, and finding those trips is only tested.
 
 **Privacy.** Ballots and accounts are private rows. The compiler checks that only settling, the rules and one function can open them, and that only closing and canceling call settling. It doesn't stop other code from comparing a row with a guess, or from closing a vote on a copy of the rows. These are proved:
 - That function opens only the given user's own rows, and settling saves nothing outside the private rows but the result and its time.
 - Changing what's in another member's ballot or account changes nothing that I'm sent, whatever my role, and no refusal either (src/privacy.stet). Nor does it change if someone else voted in that member's place. That covers each query that takes the saved rows, and the replies to ticking, calling off and canceling. A new export isn't covered until it's listed there.
+- What I'm shown of seats and misses is the same whatever is in anyone's ballot or account, my own included. That the changes to a booking ignore those too is only tested.
 
 That proof starts from a vote's turnout, its result and my own payment as they are, so it doesn't hide what those give away. Nor does it cover signing in, the list of people, the other mutations or how long a reply takes. All but the last are tested on the whole server, as is any new export, with secrets that differ in which outing, how many, "None of these for me", which outing is ahead, a balance carried into a later vote, and who voted. That the log names no voter is only tested, and whoever runs the server can read its files.
 

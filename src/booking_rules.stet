@@ -114,3 +114,11 @@ pub fn has_no_needless_wait(booking: Booking) -> Bool {
       and booking.places.all((_, other) => other.is_seated or not is_ahead(other, first))
   })
 }
+
+pub spec fn State.has_room_for_all(self) -> Bool {
+  every id: Text {
+    if @bookings.row(id) is some(booking) { head_count(booking) <= booking.seats }
+  }
+}
+
+pub proof fn new_state_has_room() { claim State {}.has_room_for_all() }

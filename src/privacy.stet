@@ -7,6 +7,7 @@ import server/private_rows { Private }
 import ./account
 import ./announcements
 import ./ballots
+import ./bookings
 import ./credits
 import ./ideas
 import ./outings
@@ -24,7 +25,7 @@ pub data Secret {
   account: Account,
 }
 
-// Every query that takes the State. `id` stands for any argument.
+// Every query that takes the State, apart from booking's. `id` stands for any argument.
 pub type Query =
   | ballot
   | balance
@@ -114,6 +115,35 @@ pub fn no_ending_tells(
     :call_off => votes.call_off(staff, edit rows, edit own_tx, seen)
     :cancel => votes.cancel_outing(staff, edit rows, edit own_tx, seen)
   })
+}
+
+pub type BookingQuery = standing | my_misses | roster
+
+// Booking shows the same with any ballots and accounts at all, including the caller's own.
+pub fn booking_ignores_votes(
+  db: State,
+  elsewhere: State,
+  user: User,
+  staff: Staff,
+  query: BookingQuery,
+  id: Text,
+  now: Now,
+) -> ProofOnly<Bool> fails nothing {
+  claim result
+
+  other = with_votes_of(db, elsewhere)
+  match query {
+    :standing => reply_alike(db, other, rows => bookings.standing(user, rows, now, id))
+    :my_misses => reply_alike(db, other, rows => bookings.my_misses(user, rows, now))
+    :roster => reply_alike(db, other, rows => bookings.roster(staff, rows, now, id))
+  }
+}
+
+fn with_votes_of(db: State, elsewhere: State) -> State {
+  var other = copy db
+  other.ballots = copy elsewhere.ballots
+  other.accounts = copy elsewhere.accounts
+  other
 }
 
 // Returns the rows with the secret in place of what's saved, unless it's about the caller. It keeps

@@ -127,7 +127,9 @@ pub State is saved_state.Stored {
 
     may_set_seats = is_committee
       or bookings.all_changes(before.bookings, (_, was, now) => was?.seats == now?.seats)
-    tx.guard_rule("only the committee opens booking, or changes its seats", may_set_seats)
+    kept_seats =
+      tx.keeps_rule("only the committee opens booking, or changes its seats", may_set_seats)
+    proved require kept_seats
 
     has_terms = bookings.all_changes(
       before.bookings,
@@ -139,7 +141,9 @@ pub State is saved_state.Stored {
       is_still_on(votes.get(id), tx.now) or have_same_places(was, now)
     })
 
-    tx.guard_rule("a booking only changes while its outing is still to leave", is_bookable)
+    kept_ending =
+      tx.keeps_rule("a booking only changes while its outing is still to leave", is_bookable)
+    proved require kept_ending
 
     leaves_later = bookings.all_changes(
       before.bookings,
@@ -151,14 +155,17 @@ pub State is saved_state.Stored {
           or after.leaves_after_handout(id)
       })
 
-    tx.guard_rule("an outing leaves after its handout", leaves_later)
+    kept_leaving = tx.keeps_rule("an outing leaves after its handout", leaves_later)
+    proved require kept_leaving
 
     is_gathered = all_edits_obey(before, after, (was, now) => waits_for_handout(was, now, tx.now))
     tx.guard_rule("requests gather until the handout", is_gathered)
 
     own_request =
       all_edits_obey(before, after, (was, now) => joins_in_turn(was, now, tx.user_id, tx.now))
-    tx.guard_rule("only I ask for my place, and I join the line in turn", own_request)
+    kept_requests =
+      tx.keeps_rule("only I ask for my place, and I join the line in turn", own_request)
+    proved require kept_requests
 
     stays_mine = all_edits_obey(before, after, (was, now) => {
       leaves_places_alone(was, now, tx.user_id) and was.places.all((id, _) => {
@@ -177,12 +184,14 @@ pub State is saved_state.Stored {
         or has_no_needless_wait(booking)
     })
 
-    tx.guard_rule("the first in line never waits if their party fits", is_filled)
+    kept_filled = tx.keeps_rule("the first in line never waits if their party fits", is_filled)
+    proved require kept_filled
 
     // This proves the invariants below that only have a guard there.
     if not tx.skips_proof {
       proved require if before.is_sound() { after.is_sound() }
       proved require if before.is_sound() and before.books_add_up() { after.books_add_up() }
+      proved require if before.has_room_for_all() { after.has_room_for_all() }
     }
   }
 

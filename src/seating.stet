@@ -1,5 +1,8 @@
 // One outing's seats, and the line for them.
+part seating_claims
+
 import ../share/booking { Seats }
+import ./state { has_no_needless_wait, head_count, is_ahead, is_before_handout }
 
 // A member's request. Its `number` says who asked first, which a time wouldn't if the clock were
 // put back. It's early if it was made before the handout.
@@ -41,6 +44,13 @@ pub fn Booking.is_seated(self, member_id: Str) -> Bool { @places.get(member_id)?
 
 // Returns the ids of those who are waiting, from the first in line to the last.
 pub fn Booking.line(self) -> List<Text> {
+  claim every id: Text { result.has(id) == (@places.get(id)?.is_seated == false) }
+  claim every j in 0..result.size {
+    every i in 0..j {
+      result[i] != result[j] and not is_ahead(@places[result[j]], @places[result[i]])
+    }
+  }
+
   @places.keys().filter(id => not @places[id].is_seated).sorted_by(id => @places[id].rank())
 }
 
@@ -54,24 +64,47 @@ pub data TooFewSeats { taken: Int }
 
 // Returns the booking after a change, with everyone seated who then can be.
 pub fn Booking.after(self, change: Change, now: Moment) -> Booking {
+  claim if succeeds { is_fair(self, result, now) }
+  claim if succeeds { does_only(self, result, change, now) }
+
   var booking = copy self
 
   // A handout that's running late comes first, so that its lateness changes nobody's seat.
+  if booking.is_gathering { booking.hand_out(now) }
+  spec caught_up = booking
+  booking.make(change)
+  spec changed = booking
   booking.hand_out(now)
+  proof stays_in_order(self, caught_up, changed, booking, change)
+  proof touches_no_others(self, caught_up, changed, booking, change, now)
+  booking
+}
+
+fn Booking.make(edit self, change: Change) {
+  claim if succeeds { is_made(old self, self, change) }
+  claim if succeeds and head_count(old self) <= old @seats { head_count(self) <= @seats }
+
   match change {
-    :ask(member_id, has_companion) => booking.add(member_id, has_companion)
+    :ask(member_id, has_companion) => @add(member_id, has_companion)
     :drop_companion(member_id) => {
-      if edit booking.places.get(member_id) is some(place) { place.has_companion = false }
+      if edit @places.get(member_id) is some(place) { place.has_companion = false }
     }
-    :remove(member_ids) => booking.places.retain((id, _) => not member_ids.has(id))
+    :remove(member_ids) => {
+      for done, id in member_ids {
+        invariant head_count(self) <= head_count(old self)
+        invariant every other: Text {
+          @places.get(other)
+            == if member_ids[..done].has(other) { none } else { (old self).places.get(other) }
+        }
+
+        @places.swap_remove(id)
+      }
+    }
     :set_seats(seats) => {
-      if seats < booking.taken() { fail TooFewSeats { taken: booking.taken() } }
-      booking.seats = seats
+      if seats < @taken() { fail TooFewSeats { taken: @taken() } }
+      @seats = seats
     }
   }
-
-  booking.hand_out(now)
-  booking
 }
 
 fn Booking.add(edit self, member_id: Text, has_companion: Bool) {
@@ -89,13 +122,30 @@ fn Booking.add(edit self, member_id: Text, has_companion: Bool) {
 
 // From the handout on, this seats the first in line for as long as their party fits.
 pub fn Booking.hand_out(edit self, now: Moment) {
+  claim is_fair(old self, self, now)
+  claim only_seats(old self, self)
+
   if @is_gathering and now < @handout_at { return }
   @is_gathering = false
 
   var free: Int = @seats - @taken()
-  for id in @line() {
+  line = @line()
+  for done, id in line {
+    invariant only_seats(old self, self) and not @is_gathering
+    invariant free == @seats - head_count(self) and (done == 0 or free >= 0)
+    invariant done > 0 or head_count(self) == head_count(old self)
+    invariant every other, place in @places {
+      place.is_seated == ((old self).places[other].is_seated or line[..done].has(other))
+    }
+
+    if @places[id].party() > free {
+      prove not @places[id].is_seated
+      prove every _, place in @places { place.is_seated or not is_ahead(place, @places[id]) }
+      proof first_does_not_fit(self, id)
+      return
+    }
+
     edit place = @places[id]
-    if place.party() > free { return }
     place.is_seated = true
     free -= place.party()
   }

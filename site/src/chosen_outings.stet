@@ -52,7 +52,11 @@ view ChosenOuting(vote: ShownVote, details: Details, is_final: Bool) {
       <KindPicture kind={details.kind}/>
       <div><h3>{details.title}</h3><p class="muted">{@leaves}</p></div>
     </div>
-    <a class="button" href="/committee/seats/{vote.id}" aria-label="Seats on {details.title}, {@leaves}">
+    <a
+      class="button"
+      href="/committee/seats/{vote.id}"
+      aria-label="Seats on {details.title}, {@leaves}"
+    >
       "Seats"
     </a>
     if is_final {
