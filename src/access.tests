@@ -4,7 +4,7 @@ import server/scenarios { TestClient, anonymous, as_user }
 import server/two_worlds
 import ./account { joined, signed_in }
 import ./main { play }
-import ./people { invited }
+import ./people { id_of, invited }
 import ./settling { close_vote, hold_vote }
 import ./votes { days_ahead, move_outing, open_vote }
 import ./ballots { tick }
@@ -96,6 +96,8 @@ fn set_up_users(name: Str) -> Customer {
   expect signed_out.post("/_calls/sign_out", "").status() == 204
   ((clerk, _), (leaver, leaver_id)) =
     (invited("clerk-{name}", :committee), invited("left-{name}", :committee))
+  admin.send(Server.people.invite("Guest", "guest-{name}@example.com", :member))
+  admin.send(Server.people.withdraw(id_of(admin, "guest-{name}")))
   give_credits(admin, user)
   for number in 1..=3 { user.send(Server.ideas.suggest("{name}'s idea {number}")) }
   Customer {
