@@ -3,11 +3,14 @@
 ## Open questions
 Each says what the program does today.
 
-- **Should seats be handed out if the server is down from before the handout until the outing has
-  left?** Today they aren't, since no booking can change from the leaving time, and nobody was told of
-  a seat. So everyone who asked gets a miss, unless the outing is then canceled, or moved, which hands
-  them out at once. The alternative is to record the seats anyway, which would clear those members'
-  misses.
+- **What should happen when a seated member adds a companion, and there's no seat to give?** The
+  ticket says that the companion gets one at once. Today it's refused with its reason, and the member
+  keeps their seat, if every seat is taken or if someone ahead of the member in line is waiting.
+  Otherwise it would overbook the outing, or jump the line. The alternative is to let a companion wait
+  in line alone, which would split a pair.
+- **May that companion have the last seat while a pair who are behind the member wait for two?** Today
+  they may, since a companion shares their member's turn. The pair then needs two seats to come free,
+  and not one. The alternative is to refuse whenever anyone is waiting.
 
 ## Rules that must always hold
 
@@ -67,13 +70,16 @@ A day is 24 hours.
   nobody has a seat before that. The outing leaves after the handout, however it's moved.
 - No outing has more seats taken than it has, and I have one place on it at most. A place is for me
   alone, or for me and a companion.
-- Only I ask for my place, drop my companion or give up my place. Asking again changes nothing, and a
-  request after giving up is a new one.
+- Only I ask for my place, add or drop my companion, or give up my place. I have one companion at
+  most. Asking again changes nothing, and a request after giving up is a new one.
+- Adding a companion never costs me my seat or my place in line. My request still dates from when I
+  first asked.
 - Once I have a seat, I keep it unless I give it up, I'm disabled or the outing is canceled.
 - Those with the most misses come first in line, and then those who asked first. A line uses the
   misses as they stood when its booking opened.
-- Nobody is given a seat while someone ahead of them waits. From the handout until booking ends, the
-  first in line never waits if their party fits. A pair is never split or passed over.
+- Nobody is given a seat while someone ahead of them waits, and a companion has their member's turn.
+  From the handout until booking ends, the first in line never waits if their party fits. A pair is
+  never split or passed over.
 - I have a miss for each outing that left while I was waiting on a request made before its handout. An
   outing that leaves with me seated clears my earlier misses. A canceled outing does neither.
 - From the leaving time, or a cancellation, no place or number of seats changes. A move keeps the
@@ -109,10 +115,19 @@ A day is 24 hours.
 - A request after the handout takes its place in line by its misses too, so it can go ahead of those
   who are waiting. It never takes a seat from anyone.
 - If the handout is late, as after a restart, it's made before any other change to that booking.
+- If the server is down from before the handout until the outing has left, nobody is seated, and those
+  who asked get a miss. Moving the outing then hands the seats out at once.
+- If I have a seat, a companion that I add gets one at once, with no mail, or else is refused (see the
+  open questions). Adding one when I have one changes nothing, even if the outing is full. It's refused
+  if I have no place, or booking has ended.
 - Misses go by the order in which outings left, and not that of their votes. If two leave at the same
   moment, a seat on one doesn't clear a miss on the other.
 - Someone who is disabled after an outing left stays on its list. If it's then moved while they're
   still disabled, they lose that place.
+- While a vote is open, a line above the ballot says where I stand on each outing that's being booked,
+  even if I haven't asked, and leads to its card.
+- The committee's first screen starts with a line for each outing on which booking could be opened
+  now, which leads to its seats. So it goes 48 hours before the outing leaves, even if nobody acted.
 - A canceled outing keeps its lists as they were, for the committee to see.
 - I'm not shown my place in line until the handout, since those who ask later may go ahead of me. The
   committee sees the order all along, but nobody's misses.
