@@ -215,6 +215,8 @@ test "there's no handout for an outing that was canceled, or left while the serv
 
     wait(1m)
     expect center.lists(center.museum) == " | ann bob+1 cy+1 dee"
+    expect center.members().map(it => it.send(Server.bookings.my_misses()))
+      == if is_canceled { [0, 0, 0, 0, 0] } else { [1, 1, 1, 1, 0] }
     if not is_canceled {
       center.committee.move(center.museum, leaves_at: at("04-25 09:00"))
       expect center.lists(center.museum) == "ann bob+1 | cy+1 dee"
