@@ -28,6 +28,7 @@ test "each route keeps users apart" with scenarios {
     // Any member may book on any outing, whose places are all in one row.
     :shared_table("bookings"),
     :shared_input("POST /_calls/bookings/ask", "id"),
+    :shared_input("POST /_calls/bookings/add_companion", "id"),
     :shared_input("POST /_calls/bookings/drop_companion", "id"),
     :shared_input("POST /_calls/bookings/give_up", "id"),
     :shared_input("POST /_calls/bookings/standing", "id"),

@@ -128,10 +128,10 @@ test "mail that was held up says all that's still true, and nothing else" (
 // ## Seats
 
 const booking_news = "You can now ask for a seat on Museum."
-const seat_news = "You have a seat on Museum."
+pub const seat_news = "You have a seat on Museum."
 
 // Returns a name for each time that those words were mailed.
-fn who_heard(news: Str, since: Checkpoint) -> Text {
+pub fn who_heard(news: Str, since: Checkpoint) -> Text {
   ["admin", "ann", "bob", "cy", "dee", "eve"]
     .flat_map(name => mail_to(name, since).filter(it => it == news).map(_ => Text(name)))
     .join(" ")

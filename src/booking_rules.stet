@@ -83,21 +83,29 @@ pub fn joins_in_turn(was: Booking, now: Booking, user_id: Str, time: Moment) -> 
   })
 }
 
-// A place that stays can only gain its seat, or have its own member drop their companion.
+// A place that stays can only gain its seat, or have its own member add or drop their companion.
 pub fn leaves_places_alone(was: Booking, now: Booking, user_id: Str) -> Bool {
   was.places.all((id, earlier) => {
     later = now.places.get(id) else return true
     later == Place {
       ..earlier,
       is_seated: earlier.is_seated or later.is_seated,
-      has_companion: earlier.has_companion and (later.has_companion or id != user_id),
+      has_companion: if id == user_id { later.has_companion } else { earlier.has_companion },
     }
   })
 }
 
+// A companion who is added to a seated member is given a seat too.
+fn gains_a_seat(was: Booking, member_id: Text, place: Place) -> Bool {
+  is_newly_seated(was, member_id, place)
+    or (place.is_seated
+      and place.has_companion
+      and was.places.get(member_id)?.has_companion != true)
+}
+
 pub fn seats_in_order(was: Booking, now: Booking) -> Bool {
   now.places.all((id, place) => {
-    not is_newly_seated(was, id, place) or now.places.all((other_id, other) => {
+    not gains_a_seat(was, id, place) or now.places.all((other_id, other) => {
       // A handout that's late is saved along with the next request, but came before it.
       came_after = was.is_gathering and was.places.has(id) and not was.places.has(other_id)
       other.is_seated or came_after or not is_ahead(other, place)

@@ -57,6 +57,12 @@ export mutation ask(edit db: State, edit tx: Tx, id: Text, has_companion: Bool) 
   apply(edit db, edit tx, id, booking, :ask(tx.user_id, has_companion))
 }
 
+export mutation add_companion(edit db: State, edit tx: Tx, id: Text) {
+  booking = changeable(db, id, tx.now)
+  check_has_place(booking, tx.user_id)
+  apply(edit db, edit tx, id, booking, :add_companion(tx.user_id))
+}
+
 export mutation drop_companion(edit db: State, edit tx: Tx, id: Text) {
   booking = changeable(db, id, tx.now)
   check_has_place(booking, tx.user_id)
@@ -173,7 +179,11 @@ fn check_is_to_leave(vote: Vote, now: Moment) {
 
 fn apply(edit db: State, edit tx: Tx, id: Str, booking: Booking, change: Change) {
   changed = booking.after(change, tx.now) catch refusal {
-    fail calls.invalid("{refusal.taken} seats are taken, so there can't be fewer than that.")
+    fail calls.invalid(match refusal {
+      :too_few_seats(taken) => "{taken} seats are taken, so there can't be fewer than that."
+      :full => "Every seat is taken, so there's none for a companion. You still have yours."
+      :out_of_turn => "A pair who are ahead of you in line are waiting, so your companion can't have the last seat. You still have yours."
+    })
   }
 
   save(edit db, edit tx, id, booking, changed)

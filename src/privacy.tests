@@ -160,6 +160,7 @@ test "booking gives away nobody's ticks, before the handout or after it" with sc
     for member in [copy admin, copy bo, copy cy] {
       ask_for(member, vote.id, 2)
       member.send(Server.bookings.drop_companion(vote.id))
+      member.send(Server.bookings.add_companion(vote.id))
       member.send(Server.bookings.give_up(vote.id))
     }
 

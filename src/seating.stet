@@ -56,11 +56,13 @@ pub fn Booking.line(self) -> List<Text> {
 
 pub type Change =
   | ask(member_id: Text, has_companion: Bool)
+  | add_companion(member_id: Text)
   | drop_companion(member_id: Text)
   | remove(member_ids: List<Text>)
   | set_seats(Seats)
 
-pub data TooFewSeats { taken: Int }
+// The last two are why a seated member's companion can't have a seat.
+pub type Refusal = too_few_seats(taken: Int) | full | out_of_turn
 
 // Returns the booking after a change, with everyone seated who then can be.
 pub fn Booking.after(self, change: Change, now: Moment) -> Booking {
@@ -86,6 +88,7 @@ fn Booking.make(edit self, change: Change) {
 
   match change {
     :ask(member_id, has_companion) => @add(member_id, has_companion)
+    :add_companion(member_id) => @add_companion(member_id)
     :drop_companion(member_id) => {
       if edit @places.get(member_id) is some(place) { place.has_companion = false }
     }
@@ -101,7 +104,7 @@ fn Booking.make(edit self, change: Change) {
       }
     }
     :set_seats(seats) => {
-      if seats < @taken() { fail TooFewSeats { taken: @taken() } }
+      if seats < @taken() { fail Refusal.too_few_seats(@taken()) }
       @seats = seats
     }
   }
@@ -118,6 +121,19 @@ fn Booking.add(edit self, member_id: Text, has_companion: Bool) {
   }
 
   @next_number += 1
+}
+
+// A companion shares their member's turn. They can't wait alone, since that would split a pair.
+fn Booking.add_companion(edit self, member_id: Text) {
+  place = @places.get(member_id) else return
+  if place.is_seated and not place.has_companion {
+    if @taken() >= @seats { fail Refusal.full }
+    if @places.any((_, other) => not other.is_seated and other.rank() < place.rank()) {
+      fail Refusal.out_of_turn
+    }
+  }
+
+  @places[member_id].has_companion = true
 }
 
 // From the handout on, this seats the first in line for as long as their party fits.

@@ -28,15 +28,17 @@ spec fn does_only(was: Booking, now: Booking, change: Change, time: Moment) -> B
     now.places.has(id) == match change {
       :ask(member_id, _) => was.places.has(id) or id == member_id
       :remove(member_ids) => was.places.has(id) and not member_ids.has(id)
-      :drop_companion(_) | :set_seats(_) => was.places.has(id)
+      :add_companion(_) | :drop_companion(_) | :set_seats(_) => was.places.has(id)
     }
   }
 
   has_right_members
     and now.seats == (if change is :set_seats(seats) { seats } else { was.seats })
     and every user_id: Text {
-      is_anothers =
-        change is :ask(member_id, _) | :drop_companion(member_id) and member_id != user_id
+      is_anothers = change is :ask(member_id, _)
+          | :add_companion(member_id)
+          | :drop_companion(member_id)
+        and member_id != user_id
       is_anothers
         or (state.joins_in_turn(was, now, user_id, time)
           and state.leaves_places_alone(was, now, user_id))
@@ -62,6 +64,10 @@ spec fn place_after(was: Booking, id: Text, change: Change) -> Place? {
       misses: was.misses.get(id) else 0,
       number: was.next_number,
       is_early: was.is_gathering,
+    }
+    (some(place), :add_companion(member_id)) if member_id == id => Place {
+      ..place,
+      has_companion: true,
     }
     (some(place), :drop_companion(member_id)) if member_id == id => Place {
       ..place,

@@ -560,13 +560,33 @@ test "I keep my place and my seat, unless I give up or am disabled" {
   expect broken_by_booking("dee", it => { it.places.swap_remove(each("ann", "cy")) }) == rule
   expect broken_by_booking("dee", it => { it.places["ann"].is_seated = false }) == rule
   expect broken_by_booking("dee", it => { it.places["ann"].has_companion = false }) == rule
-  expect broken_by_booking("cy", it => { it.places["cy"].has_companion = true }) == rule
+  expect broken_by_booking("dee", it => { it.places["cy"].has_companion = true }) == rule
+  expect broken_by_booking("cy", it => { it.places["cy"].has_companion = true }) is none
+  expect broken_by_booking("cy", it => { it.places["cy"].number = 3 }) == rule
   expect broken_by_booking("cy", it => { it.places["cy"].misses = 1 }) == rule
 }
 
 test "nobody is given a seat while someone ahead of them waits" {
   expect broken_by_booking("dee", it => seat(edit it, 3, ["cy"]))
     == "nobody is given a seat while someone ahead of them waits"
+}
+
+test "nor is a companion, while someone ahead of their member waits" {
+  misses = each(0, 1)
+  var before = booked()
+  _ = before.bookings.update("may", it => {
+    it.seats = 2
+    it.places["ann"].has_companion = false
+    it.places["bo"].misses = misses
+  })
+
+  adding =
+    broken_by_booking("ann", :member, before, it => { it.places["ann"].has_companion = true })
+  expect if misses == 0 {
+    adding is none
+  } else {
+    adding == "nobody is given a seat while someone ahead of them waits"
+  }
 }
 
 test "the first in line never waits if their party fits" {

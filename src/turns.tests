@@ -58,6 +58,22 @@ test "whoever was left behind comes first next time, until they've had a seat" w
   })
 }
 
+test "a companion can't have the last seat while a pair who were left behind wait for it"
+    with scenarios {
+  play(() => {
+    center = after_museum()
+    Center { bob, dee, .. } = center
+    garden = gather_for_garden(center)
+    dee.send(Server.bookings.give_up(garden))
+    skip_to(at("04-10 10:01"))
+    ask_for(dee, garden, 2)
+    center.set_seats(garden, 3)
+    expect bob.send(Server.bookings.add_companion(garden)) fails e
+      and e.message.starts_with("A pair who are ahead of you in line are waiting")
+    expect center.lists(garden) == "bob eve | dee+1 ann"
+  })
+}
+
 test "a canceled outing gives no miss, and returns what was paid, seated or not" with scenarios {
   play(() => {
     center = after_museum()
