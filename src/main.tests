@@ -51,6 +51,7 @@ test "the help page tells members what the committee can't do, what a result giv
       ("How often can there be a vote?", "until 21 days after the last one did"),
       ("Does paying credits reserve a seat?", "No. Credits only choose the outing"),
       ("How do I get a seat?", "Requests gather for 48 hours"),
+      ("Can I add a companion later?", "press “Add a companion”"),
       ("Who comes first in line?", "the most misses when booking opened"),
       ("What's a miss?", "if you asked before the handout"),
       ("What if the outing is canceled?", "From 7 days after it leaves, an outing is final."),

@@ -3,6 +3,7 @@ import calls { Edit }
 import test_tabs { css }
 import server/scenarios { becomes_true, wait }
 import ./bookings { Center, ask_for }
+import ./companions { four_alone, full_bus, half_empty_bus, no_seat }
 import ./limits { at }
 import ./main { play }
 import ./settling { cancel_outing }
@@ -49,7 +50,45 @@ test "a member asks for seats, and reads where they stand at each stage" with sc
     wait(30s)
     tab.click("Ask for one seat")
     expect tab.texts(standing) == ["You're number 2 in line.", "4 of 4 seats taken."]
-    expect tab.texts(css(".own-seat button")) == ["Give up my place"]
+    expect tab.texts(css(".own-seat button")) == ["Add a companion", "Give up my place"]
+  })
+}
+
+test "a member adds a companion before the handout" with scenarios, test_tabs {
+  play(() => {
+    tab = four_alone().ann.open_tab("/")
+    tab.click("Add a companion")
+    expect tab.texts(standing)[0] == "You've asked for a seat, with a companion."
+    expect tab.texts(css(".own-seat button")) == ["Drop my companion", "Give up my place"]
+  })
+}
+
+test "a seated member adds a companion, drops them and adds them back" with scenarios, test_tabs {
+  play(() => {
+    center = half_empty_bus()
+    expect not center.cy.open_tab("/").is_visible("Add a companion")
+    tab = center.ann.open_tab("/")
+    tab.click("Add a companion")
+    expect tab.texts(standing) == ["You have a seat, with a companion.", "4 of 6 seats taken."]
+    list = center.committee.admin.open_tab("/committee/seats/{center.museum}")
+    expect list.texts(css(".passengers p, .passengers li"))
+      == ["Head count, with companions: 4", "ann and a companion", "bob and a companion"]
+
+    tab.click("Drop my companion")
+    expect tab.has_text(css("dialog"), "You can add them again later")
+    tab.click("Go alone")
+    expect tab.texts(standing) == ["You have a seat.", "3 of 6 seats taken."]
+    tab.click("Add a companion")
+    expect tab.texts(standing) == ["You have a seat, with a companion.", "4 of 6 seats taken."]
+  })
+}
+
+test "a member is told why there's no seat for a companion" with scenarios, test_tabs {
+  play(() => {
+    tab = full_bus().bob.open_tab("/")
+    tab.click("Add a companion")
+    expect tab.screen().contains(no_seat)
+    expect tab.texts(standing) == ["You have a seat.", "4 of 4 seats taken."]
   })
 }
 

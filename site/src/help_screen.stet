@@ -36,6 +36,9 @@ view HelpScreen() at "/help" in MemberLayout {
     <Question asked="How do I get a seat?">
       "Once booking opens, ask on the first screen for one seat, or for two with a companion. Requests gather for {hours_until_handout} hours, and then seats are handed out. You can still ask after that. Until the outing leaves, you can also drop your companion and keep your place, or give it up."
     </Question>
+    <Question asked="Can I add a companion later?">
+      "Yes. Until the outing leaves, press “Add a companion”, beside “Give up my place”. If you're waiting, you stay where you are in line, and wait for two seats. If you have a seat, your companion gets one at once, so long as one is free and nobody ahead of you in line is waiting. If not, you're told why, and you keep your own."
+    </Question>
     <Question asked="Who comes first in line?">
       "Those with the most misses when booking opened, and then those who asked first. So someone who asks later can go ahead of you, but can never take your seat. From the handout on, the first in line is seated as soon as there's room. A pair is never split or passed over, so one seat may stay empty."
     </Question>

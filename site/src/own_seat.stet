@@ -49,7 +49,7 @@ view Buttons(vote_id: Text, title: Str, own: OwnPlace?) {
   fn drop_companion() {
     is_sure = await dialog.confirm(
       "Go without your companion?",
-      "You keep your own place. You can't add them back without giving it up.",
+      "You keep your own place. You can add them again later, but there may not be a seat for them by then.",
       accept: "Go alone",
       decline: "Keep my companion",
     )
@@ -71,6 +71,8 @@ view Buttons(vote_id: Text, title: Str, own: OwnPlace?) {
     if own is some(place) {
       if place.has_companion {
         <button on.click={await drop_companion()}>"Drop my companion"</button>
+      } else {
+        <button on.click={await Server.bookings.add_companion(vote_id)}>"Add a companion"</button>
       }
       <button on.click={await give_up()}>"Give up my place"</button>
     } else {
