@@ -68,6 +68,20 @@ label.tickable {
 .with-buttons { display: flex; flex-wrap: wrap; align-items: center; gap: 1rem }
 .with-buttons > :first-child { flex: 1 1 20rem; min-width: 0 }
 
+/* A line at the top of a screen, which leads to something that's easy to miss. */
+.signpost {
+  display: flex;
+  align-items: center;
+  justify-content: space-between;
+  gap: 0.75rem;
+  padding: 0.6rem 1rem;
+  border: 2px solid var(--primary);
+  border-radius: var(--radius);
+  background: var(--selected);
+  overflow-wrap: anywhere;
+}
+.signpost svg { flex: none }
+
 /* A main column, with a narrower one beside it where there's room. */
 .with-aside { display: grid; gap: 1.5rem; align-items: start; grid-template-columns: minmax(0, 1fr) }
 @media (width >= 60rem) {

@@ -1,13 +1,15 @@
 // Booking through the page. All times are UTC.
 import calls { Edit }
-import test_tabs { css }
+import test_tabs { BrowserTab, css }
 import server/scenarios { becomes_true, wait }
+import ./ballots { tick }
 import ./bookings { Center, ask_for }
 import ./companions { four_alone, full_bus, half_empty_bus, no_seat }
-import ./limits { at }
+import ./limits { Committee, at }
 import ./main { play }
-import ./settling { cancel_outing }
-import ./votes { shown, skip_to }
+import ./outings { add_outing }
+import ./settling { cancel_outing, close_vote }
+import ./votes { ShownVote, shown, skip_to }
 import ./account
 
 const standing = css(".own-seat p")
@@ -90,6 +92,81 @@ test "a member is told why there's no seat for a companion" with scenarios, test
     expect tab.screen().contains(no_seat)
     expect tab.texts(standing) == ["You have a seat.", "4 of 4 seats taken."]
   })
+}
+
+const signposts = css(".signpost")
+
+// Opens a vote on six outings, which closes on 7 April.
+pub fn open_long_ballot(center: Center) -> ShownVote {
+  admin = center.committee.admin
+  more = ["Farm", "Harbor", "Theater", "Market"].map(title => add_outing(admin, title))
+  Committee { admin, outing_ids: center.committee.outing_ids + more }.open(
+    at("04-07 17:00"),
+    at("04-18 09:00"),
+  )
+}
+
+test "a line above the ballot says where I stand and leads to my card, until the outing leaves"
+    with scenarios, test_tabs {
+  play(() => {
+    center = full_bus()
+    tab = center.dee.open_tab("/")
+    expect tab.count(signposts) == 0
+    _ = open_long_ballot(center)
+    expect becomes_true(15s, () => tab.texts(signposts) == ["Museum: You're number 1 in line."])
+    expect tab.texts(css(".signpost, .tickable, .own-seat"))[0].starts_with("Museum: You're")
+    tab.click(signposts)
+    card = css("#{tab.address().cut('#').1 else ""}")
+    expect tab.name_of(card) == "Your seat on Museum"
+
+    if each(true, false) {
+      skip_to(at("03-21 09:00"))
+    } else {
+      cancel_outing(center.committee.admin, shown(center.dee, center.museum))
+    }
+
+    expect becomes_true(15s, () => tab.count(signposts) == 0)
+  })
+}
+
+test "each outing has a line of its own, once its booking opens" with scenarios, test_tabs {
+  play(() => {
+    center = full_bus()
+    Center { committee, ann, .. } = center
+    committee.move(center.museum, leaves_at: at("04-25 09:00"))
+    garden = open_long_ballot(center)
+    tick(ann, garden, "Garden")
+    _ = close_vote(ann, garden)
+    _ = committee.open(at("05-05 17:00"))
+
+    (tab, museums) = (ann.open_tab("/"), "Museum: You have a seat, with a companion.")
+    expect tab.texts(signposts) == [museums]
+    center.open(garden.id, 4)
+    expect becomes_true(
+      15s,
+      () => tab.texts(signposts) == ["Garden: You haven't asked for a seat.", museums],
+    )
+  })
+}
+
+test "on a phone, that line is in view, and pressing it brings the card into view"
+    with scenarios, test_tabs {
+  play(() => {
+    center = full_bus()
+    _ = open_long_ballot(center)
+    tab = center.dee.open_tab("/")
+    tab.resize(360, 640)
+    expect is_in_view(tab, signposts) and not is_in_view(tab, css(".own-seat"))
+    tab.click(signposts)
+    wait(2s)
+    expect is_in_view(tab, css(".own-seat"))
+  })
+}
+
+// On a phone, the navigation covers the foot of the window.
+fn is_in_view(tab: BrowserTab, target: Str) -> Bool {
+  box = tab.bounding_box(target)
+  box.y >= 0 and box.y + box.height <= tab.bounding_box(css("header nav")).y
 }
 
 test "once an outing has left, a member sees their own miss, until it's canceled"

@@ -6,7 +6,7 @@ import ../../src/results { Result }
 import ./ballot { BallotPaper, Turnout }
 import ./dates { day_and_time }
 import ./layout { MemberLayout }
-import ./own_seat { OwnMisses, OwnSeat }
+import ./own_seat { OwnMisses, OwnSeat, SeatLink }
 import ./purse { Purse }
 import ./result_card { ResultCard }
 import ./steps { Steps }
@@ -17,6 +17,12 @@ view Home() at "/" in MemberLayout {
   live balance = await Server.credits.balance()
   live news = await Server.results.news()
 
+  if @current is not none {
+    for ended in @news key ended.vote.id {
+      winner = ended.vote.status.winner_among(ended.vote.choices) else continue
+      <SeatLink vote_id={ended.vote.id} title={winner.details.title}/>
+    }
+  }
   <Heading current={@current} has_news={not @news.is_empty()}/>
   <div class="with-aside">
     <div class="cards">

@@ -4,6 +4,9 @@
 .seated { border-color: var(--primary); background: var(--selected) }
 .row { --gap: 0.75rem; margin-top: 0.5rem }
 
+/* A link to the card leaves room above it, to show whose outing it is. */
+.own-seat { scroll-margin-top: 30vh }
+
 @media (width < 40rem) {
   button { flex: 1 1 100%; white-space: normal }
 }

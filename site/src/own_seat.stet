@@ -1,4 +1,5 @@
 // Where the reader stands for a seat on an outing, and what they can do about it.
+import icons { Icon }
 import widgets/dialog
 import ../../src/bookings { OwnPlace, SeatCount, Stage }
 import ./dates { day_and_time }
@@ -11,6 +12,7 @@ pub view OwnSeat(vote_id: Text, title: Str) {
     if standing.stage is :ended and standing.count is none { return }
 
     <section
+      id="seat-{vote_id}"
       class="stack own-seat"
       class.seated={standing.own?.position is some(:seated)}
       aria-label="Your seat on {title}"
@@ -24,6 +26,18 @@ pub view OwnSeat(vote_id: Text, title: Str) {
         <Buttons vote_id={vote_id} title={title} own={standing.own}/>
       }
     </section>
+  }
+}
+
+// While an outing is being booked, this sums up its card and leads to it.
+pub view SeatLink(vote_id: Text, title: Str) {
+  live standing = Server.bookings.standing(vote_id)
+
+  if @standing is some(standing) and standing.stage is :gathering(_) | :seating {
+    <a class="signpost" href="#seat-{vote_id}">
+      <span><strong>"{title}: "</strong>{where_i_stand(standing.stage, standing.own)}</span>
+      <Icon name={icons.arrow_down}/>
+    </a>
   }
 }
 
