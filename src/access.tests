@@ -116,6 +116,7 @@ fn set_up_users(name: Str) -> Customer {
       "/_calls/votes/call_off",
       "/_calls/votes/final_ids",
       "/_calls/votes/cancel_outing",
+      "/_calls/bookings/openable_ids",
       "/_calls/bookings/open",
       "/_calls/bookings/set_seats",
       "/_calls/bookings/roster",

@@ -81,12 +81,20 @@ fn check_has_place(booking: Booking, member_id: Str) {
 
 // ## The committee's part
 
+fn handout_if_opened(now: Moment) -> Moment { now + hours_until_handout * 1h }
+
+// Gives the ids for which `open` would be accepted now.
+export query openable_ids(_: Staff, db: State, now: Now) -> List<Text> {
+  db.votes.keys_in(:all)
+    .filter(id => not db.bookings.has(id) and db.vote(id).is_to_leave(handout_if_opened(now)))
+}
+
 export mutation open(_: Staff, edit db: State, edit tx: Tx, id: Text, seats: Seats) {
   vote = db.vote(id)
   check_is_to_leave(vote, tx.now)
   if db.bookings.has(id) { fail calls.invalid("Booking has already been opened.") }
 
-  handout_at = tx.now + hours_until_handout * 1h
+  handout_at = handout_if_opened(tx.now)
   if vote.schedule.leaves_at <= handout_at {
     fail calls.invalid(
       "Seats are handed out {hours_until_handout} hours after booking opens, and the outing has to leave after that."

@@ -20,15 +20,15 @@ pub data Center {
   museum: Text,
 }
 
-// Museum wins on 10 March, and leaves on the 21st. Dee doesn't vote. It's then 10:00 on the 11th.
-pub fn Center.new() -> Center {
+// Museum wins on 10 March, and leaves on the 21st. Dee doesn't vote.
+pub fn Center.new(now: Moment = at("03-11 10:00")) -> Center {
   (committee, ann, bob, cy) = (Committee(), joined("ann"), joined("bob"), joined("cy"))
   (dee, eve) = (joined("dee"), joined("eve"))
   vote = committee.open(at("03-10 17:00"), at("03-21 09:00"))
   for member in [copy ann, copy bob, copy cy] { tick(member, vote, "Museum") }
   tick(eve, vote, "Garden")
   _ = close_vote(ann, vote)
-  skip_to(at("03-11 10:00"))
+  skip_to(now)
   Center { committee, ann, bob, cy, dee, eve, museum: vote.id }
 }
 
@@ -105,6 +105,29 @@ test "booking only opens if the outing leaves after the handout" with scenarios 
     expect center.open(center.museum, 4) fails e and e.message.contains("48 hours")
     skip_to(at("03-19 08:59"))
     expect center.open(center.museum, 4) succeeds
+  })
+}
+
+type Fate = as_planned | canceled | moved
+
+test "the committee is prompted to open booking just when that would be accepted" with scenarios {
+  (fate, now) =
+    (each(Fate.as_planned, :canceled, :moved), each("03-19 08:59", "03-19 09:00", "03-21 09:01"))
+  play(() => {
+    center = Center()
+    Center { committee, ann, museum, .. } = center
+    _ = committee.open(at("04-07 17:00"), at("04-18 09:00"))
+    skip_to(at(now))
+    if fate is :canceled { cancel_outing(committee.admin, shown(ann, museum)) }
+    if fate is :moved { committee.move(museum, leaves_at: at("04-25 09:00")) }
+
+    if fate is :moved or (fate is :as_planned and now == "03-19 08:59") {
+      expect committee.admin.send(Server.bookings.openable_ids()) == [museum]
+      center.open(museum, 4)
+    }
+
+    expect committee.admin.send(Server.bookings.openable_ids()).is_empty()
+    expect center.open(museum, 4) fails e and e.kind is :invalid
   })
 }
 

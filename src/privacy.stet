@@ -117,7 +117,7 @@ pub fn no_ending_tells(
   })
 }
 
-pub type BookingQuery = standing | my_misses | roster
+pub type BookingQuery = standing | my_misses | roster | openable_ids
 
 // Booking shows the same with any ballots and accounts at all, including the caller's own.
 pub fn booking_ignores_votes(
@@ -136,6 +136,7 @@ pub fn booking_ignores_votes(
     :standing => reply_alike(db, other, rows => bookings.standing(user, rows, now, id))
     :my_misses => reply_alike(db, other, rows => bookings.my_misses(user, rows, now))
     :roster => reply_alike(db, other, rows => bookings.roster(staff, rows, now, id))
+    :openable_ids => reply_alike(db, other, rows => bookings.openable_ids(staff, rows, now))
   }
 }
 

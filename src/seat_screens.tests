@@ -202,6 +202,24 @@ test "the committee opens booking, and reads when the handout is" with scenarios
   })
 }
 
+test "the committee's first screen leads to booking, until that opens" with scenarios, test_tabs {
+  play(() => {
+    center = Center(now: at("03-11 09:00"))
+    tab = center.committee.admin.open_tab("/committee")
+    expect tab.texts(css(".signpost, h1")) == [
+      "Booking can be opened on Museum, which leaves on Sunday, March 21, 2027 at 9:00 AM.",
+      "Open the next vote",
+    ]
+
+    tab.click(signposts)
+    expect tab.address() == "/committee/seats/{center.museum}"
+    tab.type("Number of seats", "4")
+    tab.click("Open booking")
+    tab.click("Votes")
+    expect tab.texts(css(".signpost, h1")) == ["Open the next vote"]
+  })
+}
+
 test "the committee reads the line in order, and prints the passengers by name"
     with scenarios, test_tabs {
   play(() => {

@@ -1,6 +1,8 @@
 // Where the committee opens a vote, and looks after the one that's open.
 import calls
+import icons { Icon }
 import widgets/dialog
+import ../../src/bookings
 import ../../src/votes { ShownVote }
 import ./ballot { Turnout }
 import ./chosen_outings { ChosenOutings }
@@ -17,8 +19,12 @@ view CommitteeScreen() at "/committee" in CommitteeLayout {
   live final_ids = await Server.votes.final_ids()
   live listed = await Server.outings.list()
   live earliest_deadline = await Server.votes.earliest_deadline()
+  live openable_ids = await Server.bookings.openable_ids()
 
   <title>"Committee"</title>
+  for ended in @all_ended key ended.vote.id {
+    if @openable_ids.has(ended.vote.id) { <BookingPrompt vote={ended.vote}/> }
+  }
   if @current is some(vote) {
     <OpenVote vote={vote} key={vote.id}/>
   } else {
@@ -29,6 +35,18 @@ view CommitteeScreen() at "/committee" in CommitteeLayout {
     <NewVoteForm listed={@listed} earliest_deadline={@earliest_deadline}/>
   }
   <ChosenOutings all_ended={@all_ended} final_ids={@final_ids}/>
+}
+
+view BookingPrompt(vote: ShownVote) {
+  winner = vote.status.winner_among(vote.choices) else return
+  <a class="signpost" href="/committee/seats/{vote.id}">
+    <span>
+      "Booking can be opened on "
+      <strong>{winner.details.title}</strong>
+      ", which leaves on {day_and_time(vote.schedule.leaves_at)}."
+    </span>
+    <Icon name={icons.arrow_right}/>
+  </a>
 }
 
 view OpenVote(vote: ShownVote) {
