@@ -68,6 +68,12 @@ pub type Refusal = too_few_seats(taken: Int) | full | out_of_turn
 pub fn Booking.after(self, change: Change, now: Moment) -> Booking {
   claim if succeeds { is_fair(self, result, now) }
   claim if succeeds { does_only(self, result, change, now) }
+  claim if succeeds and change is :add_companion(id) { gains_companion(self, result, id) }
+
+  // This leaves out a handout that's running late, which may yet seat them.
+  claim if change is :add_companion(id) and (not @is_gathering or now < @handout_at) {
+    fails == has_no_seat_for_companion(self, id)
+  }
 
   var booking = copy self
 
@@ -84,6 +90,8 @@ pub fn Booking.after(self, change: Change, now: Moment) -> Booking {
 
 fn Booking.make(edit self, change: Change) {
   claim if succeeds { is_made(old self, self, change) }
+  claim if succeeds { state.seats_in_order(old self, self) }
+  claim if change is :add_companion(id) { fails == has_no_seat_for_companion(old self, id) }
   claim if succeeds and head_count(old self) <= old @seats { head_count(self) <= @seats }
 
   match change {

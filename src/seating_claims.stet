@@ -45,6 +45,24 @@ spec fn does_only(was: Booking, now: Booking, change: Change, time: Moment) -> B
     }
 }
 
+// The member has their companion, and has lost neither their seat, their turn nor their miss.
+spec fn gains_companion(was: Booking, now: Booking, id: Text) -> Bool {
+  earlier = was.places.get(id) else return not now.places.has(id)
+  now.places.get(id) is some(later)
+    and later.has_companion
+    and (later.is_seated or not earlier.is_seated)
+    and (later.misses, later.number, later.is_early)
+      == (earlier.misses, earlier.number, earlier.is_early)
+}
+
+spec fn has_no_seat_for_companion(booking: Booking, id: Text) -> Bool {
+  place = booking.places.get(id) else return false
+  is_out_of_turn = any _, other in booking.places { not other.is_seated and is_ahead(other, place) }
+  place.is_seated
+    and not place.has_companion
+    and (head_count(booking) >= booking.seats or is_out_of_turn)
+}
+
 // Just what a change does, before anyone is seated.
 spec fn is_made(was: Booking, now: Booking, change: Change) -> Bool {
   now.handout_at == was.handout_at
@@ -98,6 +116,7 @@ proof fn stays_in_order(
 ) {
   require only_seats(was, caught_up), is_made(caught_up, changed, change), only_seats(changed, now)
   require state.seats_in_order(was, caught_up), state.seats_in_order(changed, now)
+  require state.seats_in_order(caught_up, changed)
   require was.is_gathering or identical(was, caught_up)
   claim state.seats_in_order(was, now)
 }

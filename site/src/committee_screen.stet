@@ -39,6 +39,7 @@ view CommitteeScreen() at "/committee" in CommitteeLayout {
 
 view BookingPrompt(vote: ShownVote) {
   winner = vote.status.winner_among(vote.choices) else return
+
   <a class="signpost" href="/committee/seats/{vote.id}">
     <span>
       "Booking can be opened on "
