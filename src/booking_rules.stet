@@ -83,6 +83,12 @@ pub fn joins_in_turn(was: Booking, now: Booking, user_id: Str, time: Moment) -> 
   })
 }
 
+fn adds_only_own_companion(was: Booking, now: Booking, user_id: Str) -> Bool {
+  now.places.all((id, place) => {
+    id == user_id or not place.has_companion or was.places.get(id)?.has_companion == true
+  })
+}
+
 // A place that stays can only gain its seat, or have its own member add or drop their companion.
 pub fn leaves_places_alone(was: Booking, now: Booking, user_id: Str) -> Bool {
   was.places.all((id, earlier) => {

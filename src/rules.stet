@@ -167,6 +167,11 @@ pub State is saved_state.Stored {
       tx.keeps_rule("only I ask for my place, and I join the line in turn", own_request)
     proved require kept_requests
 
+    own_companion =
+      all_edits_obey(before, after, (was, now) => adds_only_own_companion(was, now, tx.user_id))
+    kept_companions = tx.keeps_rule("only I add my companion", own_companion)
+    proved require kept_companions
+
     stays_mine = all_edits_obey(before, after, (was, now) => {
       leaves_places_alone(was, now, tx.user_id) and was.places.all((id, _) => {
         now.places.has(id) or id == tx.user_id or tx.members.get(id)?.disabled == true

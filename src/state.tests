@@ -555,13 +555,17 @@ test "only I ask for my place, and I join the line in turn" {
   expect broken_by_asking("dee", wrong) == rule
 }
 
+test "only I add my companion" {
+  rule = "only I add my companion"
+  expect broken_by_booking("cy", :member, it => { it.places["cy"].has_companion = true }) is none
+  expect broken_by_booking("dee", :admin, it => { it.places["cy"].has_companion = true }) == rule
+}
+
 test "I keep my place and my seat, unless I give up or am disabled" {
   rule = "I keep my place and my seat, unless I give up or am disabled"
   expect broken_by_booking("dee", it => { it.places.swap_remove(each("ann", "cy")) }) == rule
   expect broken_by_booking("dee", it => { it.places["ann"].is_seated = false }) == rule
   expect broken_by_booking("dee", it => { it.places["ann"].has_companion = false }) == rule
-  expect broken_by_booking("dee", it => { it.places["cy"].has_companion = true }) == rule
-  expect broken_by_booking("cy", it => { it.places["cy"].has_companion = true }) is none
   expect broken_by_booking("cy", it => { it.places["cy"].number = 3 }) == rule
   expect broken_by_booking("cy", it => { it.places["cy"].misses = 1 }) == rule
 }
