@@ -2,7 +2,7 @@
 
 A senior center's monthly vote on outings, in which those who keep losing get their turn. Members privately tick the outings that they'd enjoy. When the vote closes, each voter gains 100 credits, the outing with the most credit behind it wins, and those who ticked it share its cost. Everyone else saves up, and counts for more next time.
 
-Members then ask for seats on the outing that won. Requests gather for 48 hours, and if the bus is full, those who were left behind come first next time. The committee can print a passenger list.
+Members then ask for seats on the outing that won. Requests gather for 48 hours, and if the bus is full, those who were left behind come first next time. A member can add a companion later, and keeps their place. The committee can print a passenger list.
 
 Members also get a statement of their credits, a worked example, a way to suggest outings, and an email when there's news. The committee keeps the list of outings, runs the votes and invites members. NOTES.md has the rules, and any open question.
 
@@ -43,11 +43,14 @@ That needs Node 22.15 or later. Open http://127.0.0.1:8081 and sign in as that a
 
 **Proved of seats for every mutation and job** (src/booking_rules.stet), and checked again as each change is saved:
 - No outing has more seats taken than it has. Places are saved by member, so I can't have two on one outing.
+- Only I add my companion, and a place has room for just one.
 - Only the committee opens booking or changes the seats, and an outing leaves after its handout.
 - No place or number of seats changes once an outing has left or been canceled, unless it's moved.
 - From the handout until booking ends, no change leaves the first in line waiting if their party fits.
 
-**Proved of the code that changes one booking** (src/seating.stet): nobody is seated before the handout, or while someone ahead of them waits, and I keep my place and my seat unless the change removes me by name. For the server as a whole, those are checked on every change and not proved. So is it that only I or my being disabled can remove me, and that a booking opens with a handout 48 hours later and the misses as they stand. Counting misses from my past trips is proved, and finding those trips is only tested.
+**Proved of the code that changes one booking** (src/seating.stet): nobody is seated before the handout, or while someone ahead of them waits, which goes for a companion too. I keep my place in line and my seat unless the change removes me by name, so adding a companion costs me neither. For the server as a whole, those are checked on every change and not proved. So is it that only I or my being disabled can remove me, and that a booking opens with a handout 48 hours later and the misses as they stand.
+
+That code is also proved to give me my companion unless it refuses, and to refuse just when I'm seated alone, and the outing is full or someone ahead of me waits. When it refuses during a handout that's running late is only tested. Counting misses from my past trips is proved, and finding those trips is only tested.
 
 **Privacy.** Ballots and accounts are private rows. The compiler checks that only settling, the rules and one function can open them, and that only closing and canceling call settling. It doesn't stop other code from comparing a row with a guess, or from closing a vote on a copy of the rows. These are proved:
 - That function opens only the given user's own rows, and settling saves nothing outside the private rows but the result and its time.
@@ -58,7 +61,7 @@ That proof starts from a vote's turnout, its result and my own payment as they a
 
 **Where the proofs stop.** They take the store's word for its tables, and the sign-in's for who is calling. Those about totals and about rows agreeing start from an empty server. Rows that another release saved are only checked, as the server starts, and that doesn't count their votes again or hold them to the limits on dates.
 
-**Only tested:** that a valid request is accepted, such as a tick just before the deadline, that a refusal gives its reason, that the balance, statement and results which I'm shown match my saved rows, that those numbers put a statement in order, and that a tick is saved as I sent it. So are that groups get turns in proportion to their sizes, the order of a ballot, closing on time, email, signing in, races, crashes, lost replies and everything on the page. So is it that a disabled member loses their places, that the handout comes on time, that the line and passenger list which are shown match the saved places, and that members aren't sent each other's names or misses. The winners, balances, statements, seats and misses are compared with a plain model.
+**Only tested:** that a valid request is accepted, such as a tick just before the deadline, that a refusal gives its reason, that the balance, statement and results which I'm shown match my saved rows, that those numbers put a statement in order, and that a tick is saved as I sent it. So are that groups get turns in proportion to their sizes, the order of a ballot, closing on time, email, signing in, races, crashes, lost replies and everything on the page. So is it that a disabled member loses their places, that the handout comes on time, that adding a companion sends no mail, that the committee is prompted just when it could open booking, that the line and passenger list which are shown match the saved places, and that members aren't sent each other's names or misses. The winners, balances, statements, seats and misses are compared with a plain model.
 
 ## Finding your way
 - share/count.stet is the count. The server closes votes with it, and the page's worked example runs it too.

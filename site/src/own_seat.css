@@ -4,7 +4,7 @@
 .seated { border-color: var(--primary); background: var(--selected) }
 .row { --gap: 0.75rem; margin-top: 0.5rem }
 
-/* A link to the card leaves room above it, to show whose outing it is. */
+/* A link brings this to the middle of the window, well clear of the header. */
 .own-seat { scroll-margin-top: 30vh }
 
 @media (width < 40rem) {
