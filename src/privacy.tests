@@ -183,6 +183,10 @@ test "a member can't tell who else has asked for a seat, or has a miss" with sce
     vote = hold_vote(admin, [copy bo], [])
     admin.send(Server.bookings.open(vote.id, 1))
     ask_for(bo, vote.id, 1)
+
+    // The outsiders copy these calls.
+    bo.send(Server.bookings.add_companion(vote.id))
+    bo.send(Server.bookings.drop_companion(vote.id))
     _ = worlds.secretly_either(
       owner: ann,
       outsiders: [bo, anonymous()],
