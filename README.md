@@ -25,43 +25,67 @@ That needs Node 22.15 or later. Open http://127.0.0.1:8081 and sign in as that a
 `stet test` runs the tests, `stet prove` the proofs, and `stet accept` records the saved types after they change.
 
 ## What's proved, and what's tested
+A *proved* rule holds for every input. A *checked* rule is enforced as the server runs, so a change that breaks it saves nothing. The rest has only been tested, on examples.
 
-**Proved for every mutation and job** (src/rules.stet), and checked again as each change is saved:
-- The winner is the outing on the ballot with the most credit behind it, going by the saved ticks and balances. A tie goes to the one that's listed first, and nothing wins only if nothing was ticked.
-- Its supporters pay the smallest equal share that covers the cost, or all that they hold if that's less. I never pay for an outing that I didn't tick, or that didn't win.
-- Once a vote is counted, each of its ballots has earned 100 credits, and none has before that.
-- Once an outing is canceled, each ballot has had back just what it paid, and none has before that.
-- I've earned just what my ballots gave me, and spent just what I paid and didn't get back. So nothing else moves credits.
-- Only I change my ticks, only while voting is open, and only among the outings on the ballot. My ballots and my account are saved as mine.
-- Only the committee lists outings and runs a vote, apart from its closing on time. One vote is open at most, and once it's due it can only be counted.
+### Credits and votes
+These are proved for every change that the server can make, and checked too (src/rules.stet):
+- The winner is the outing on the ballot with the most credit behind it. A tie goes to the one that's listed first, and nothing wins only if nothing was ticked.
+- It costs 100 credits for each voter. Each supporter pays the smallest equal share that covers that, or all that they hold if that's less. I never pay for an outing that I didn't tick, or that didn't win.
+- Each voter gains 100 credits when the vote is counted, and not before.
+- Each supporter gets back just what they paid when the outing is canceled, and not before.
+- Nothing else moves credits, so neither does booking a seat.
+- Only I change my ticks, only while voting is open, and only among the outings on the ballot. My ballots and my credits are saved as mine.
+- Only the committee lists outings and runs a vote, though a vote closes by itself. One vote is open at most, and after its deadline it can only be counted.
 - A vote opens at least 3 days before its deadline. That deadline is never put earlier, and the vote isn't counted before it.
-- A vote opens with a deadline at least 21 days after the last closing, leaving out any that's dated in the future. With the two rules above, that keeps credits 21 days apart on a clock that's right.
+- On a clock that's right, a vote's deadline is at least 21 days after the last closing, so nobody gains credits more often than that.
 - From 7 days after its leaving time or its closing, whichever is later, an outing is neither canceled nor moved, and what I paid for it stays paid.
-- A vote's outings, its winner and what each member paid never change. A closing or a cancellation is given the server's time and a number, and keeps both.
+- A vote's outings, its winner and what each member paid never change. Nor does the time of a closing or a cancellation, or the order that they're saved in.
 
-**Proved for closing and canceling** (src/settling_success.stet): my credits earned equal those spent plus those held, and none of those is negative. An account's type checks that whenever one is made, and it's proved that neither step can trip that check or loop forever, from any rows that the rules above allow. That leaves out a total too large for 64 bits, and the store's own limits. Nothing else saves an account today. New code that did would only be checked as it ran.
+The credits that I've earned equal those I've spent plus those I hold, and none of the three is negative. That's checked on every change, and proved for closing and canceling, the two steps that move credits. Neither of those can get stuck, short of a total too large for 64 bits or the store's own limits (src/settling_success.stet).
 
-**Proved of seats for every mutation and job** (src/booking_rules.stet), and checked again as each change is saved:
-- No outing has more seats taken than it has. Places are saved by member, so I can't have two on one outing.
-- Only I add my companion, and a place has room for just one.
-- Only the committee opens booking or changes the seats, and an outing leaves after its handout.
-- No place or number of seats changes once an outing has left or been canceled, unless it's moved.
-- From the handout until booking ends, no change leaves the first in line waiting if their party fits.
+### Seats
+The *handout* is when seats are first given out. In line, those with the most *misses*, or times left behind, come first, and then those who asked first.
 
-**Proved of the code that changes one booking** (src/seating.stet): nobody is seated before the handout, or while someone ahead of them waits, which goes for a companion too. I keep my place in line and my seat unless the change removes me by name, so adding a companion costs me neither. For the server as a whole, those are checked on every change and not proved. So is it that only I or my being disabled can remove me, and that a booking opens with a handout 48 hours later and the misses as they stand.
+These are proved for every change that the server can make, and checked too (src/booking_rules.stet):
+- No outing has more seats taken than it has. I have one place on it at most, with one companion at most.
+- Once booking has opened, only I ask for my place or add my companion.
+- Only the committee opens booking or changes the number of seats, and an outing leaves after its handout.
+- No place or number of seats changes once an outing has been canceled. The same goes once it has left, unless it's moved to a later day.
+- From the handout until booking ends, no change to a booking leaves the first in line waiting if there's room for them and any companion.
 
-That code is also proved to give me my companion unless it refuses, and to refuse just when I'm seated alone, and the outing is full or someone ahead of me waits. When it refuses during a handout that's running late is only tested. Counting misses from my past trips is proved, and finding those trips is only tested.
+These are checked on every change, and proved only for the code that changes one booking (src/seating.stet):
+- Nobody is seated before the handout, or while someone ahead of them waits. A companion has their member's turn.
+- I keep my seat and my turn unless I'm taken off the outing. Someone who asks later with more misses can still go ahead of me while I wait.
+- Adding a companion costs me neither that seat nor that turn. But if I have no seat yet, I then need two, and may get none where one was free.
 
-**Privacy.** Ballots and accounts are private rows. The compiler checks that only settling, the rules and one function can open them, and that only closing and canceling call settling. It doesn't stop other code from comparing a row with a guess, or from closing a vote on a copy of the rows. These are proved:
-- That function opens only the given user's own rows, and settling saves nothing outside the private rows but the result and its time.
-- Changing what's in another member's ballot or account changes nothing that I'm sent, whatever my role, and no refusal either (src/privacy.stet). Nor does it change if someone else voted in that member's place. That covers each query that takes the saved rows, and the replies to ticking, calling off and canceling. A new export isn't covered until it's listed there.
-- What I'm shown of seats and misses is the same whatever is in anyone's ballot or account, my own included. That the changes to a booking ignore those too is only tested.
+That code is also proved to add my companion if I have a place, with one exception: it refuses if I'm seated alone, and the outing is full or someone ahead of me waits. If the handout is overdue, as after a restart, which companions it refuses is only tested.
 
-That proof starts from a vote's turnout, its result and my own payment as they are, so it doesn't hide what those give away. Nor does it cover signing in, the list of people, the other mutations or how long a reply takes. All but the last are tested on the whole server, as is any new export, with secrets that differ in which outing, how many, "None of these for me", which outing is ahead, a balance carried into a later vote, and who voted. That the log names no voter is only tested, and whoever runs the server can read its files.
+Two rules are checked and not proved. I'm only taken off an outing if I give up my place or am disabled. Booking opens with nobody in line, 48 hours before its handout.
 
-**Where the proofs stop.** They take the store's word for its tables, and the sign-in's for who is calling. Those about totals and about rows agreeing start from an empty server. Rows that another release saved are only checked, as the server starts, and that doesn't count their votes again or hold them to the limits on dates.
+Counting my misses from my past trips is proved. Finding those trips, and so whether a line starts with the right misses, is only tested.
 
-**Only tested:** that a valid request is accepted, such as a tick just before the deadline, that a refusal gives its reason, that the balance, statement and results which I'm shown match my saved rows, that those numbers put a statement in order, and that a tick is saved as I sent it. So are that groups get turns in proportion to their sizes, the order of a ballot, closing on time, email, signing in, races, crashes, lost replies and everything on the page. So is it that a disabled member loses their places, that the handout comes on time, that adding a companion sends no mail, that the committee is prompted just when it could open booking, that the line and passenger list which are shown match the saved places, and that members aren't sent each other's names or misses. The winners, balances, statements, seats and misses are compared with a plain model.
+### Privacy
+The winner, the number of voters and my own share can give away other people's ticks, or who voted. No proof hides that, and NOTES.md has examples. Apart from those three, these are proved (src/privacy.stet):
+- Whatever my role, what I can look up doesn't depend on another member's ticks or credits, or on which other members voted. Nor does the reply when I tick, call off a vote or cancel an outing.
+- What I'm shown of seats and misses doesn't depend on anyone's ticks or credits, my own included.
+
+Those proofs leave out signing in, the list of people, the replies to other changes, and any query that's added and not listed in that file. Those are tested on the whole server, by changing one member's secret and comparing what others are sent. It's also only tested that seats are given without regard to ticks or credits, that mail and the log name no voter, and that members aren't sent each other's names or misses. How long a reply takes is neither proved nor tested, and whoever runs the server can read its files.
+
+The compiler also checks that only closing, canceling and the rules can open someone else's ballot or balance. Closing and canceling are proved to save nothing public but the result and when it came. New code could still compare a ballot with a guess, or close a copy of a vote.
+
+### Only tested
+- That a valid request is accepted, such as a tick just before the deadline, and that a refusal gives its reason.
+- That a tick or a request for seats is saved as I sent it, and that each button does what it says.
+- That the balance, statement, results, line and passenger list which are shown match what's saved, and are in order.
+- That groups get turns in proportion to their sizes, and that a ballot lists the outings that have waited longest first.
+- That a vote closes and seats are handed out on time, and that a disabled member loses their places.
+- Who is emailed and when, including that adding a companion sends no mail.
+- Signing in, giving roles, races, crashes, lost replies and everything on the page, such as the committee's prompt to open booking.
+
+The winners, balances, statements, seats and misses are compared with a plain model.
+
+### Where the proofs stop
+They trust the store to keep what's saved, and the sign-in to say who is calling and in what role. Those about totals, and about saved rows agreeing with each other, assume that the server began empty. Data from another release is checked as the server starts, but its votes aren't counted again or held to the limits on dates.
 
 ## Finding your way
 - share/count.stet is the count. The server closes votes with it, and the page's worked example runs it too.
