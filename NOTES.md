@@ -1,16 +1,7 @@
 # Notes
 
 ## Open questions
-Each says what the program does today.
-
-- **What should happen when a seated member adds a companion, and there's no seat to give?** The
-  ticket says that the companion gets one at once. Today it's refused with its reason, and the member
-  keeps their seat, if every seat is taken or if someone ahead of the member in line is waiting.
-  Otherwise it would overbook the outing, or jump the line. The alternative is to let a companion wait
-  in line alone, which would split a pair.
-- **May that companion have the last seat while a pair who are behind the member wait for two?** Today
-  they may, since a companion shares their member's turn. The pair then needs two seats to come free,
-  and not one. The alternative is to refuse whenever anyone is waiting.
+There are none.
 
 ## Rules that must always hold
 
@@ -79,7 +70,7 @@ A day is 24 hours.
   misses as they stood when its booking opened.
 - Nobody is given a seat while someone ahead of them waits, and a companion has their member's turn.
   From the handout until booking ends, the first in line never waits if their party fits. A pair is
-  never split or passed over.
+  never split, or passed over by anyone behind them.
 - I have a miss for each outing that left while I was waiting on a request made before its handout. An
   outing that leaves with me seated clears my earlier misses. A canceled outing does neither.
 - From the leaving time, or a cancellation, no place or number of seats changes. A move keeps the
@@ -117,9 +108,11 @@ A day is 24 hours.
 - If the handout is late, as after a restart, it's made before any other change to that booking.
 - If the server is down from before the handout until the outing has left, nobody is seated, and those
   who asked get a miss. Moving the outing then hands the seats out at once.
-- If I have a seat, a companion that I add gets one at once, with no mail, or else is refused (see the
-  open questions). Adding one when I have one changes nothing, even if the outing is full. It's refused
-  if I have no place, or booking has ended.
+- If I have a seat, a companion that I add gets one at once, with no mail. That may be the last seat,
+  while a pair who are behind me wait. If the outing is full, or someone ahead of me waits, it's
+  refused with the reason, and I keep my seat.
+- Adding a companion when I have one changes nothing, even if the outing is full. It's refused if I
+  have no place, or booking has ended.
 - Misses go by the order in which outings left, and not that of their votes. If two leave at the same
   moment, a seat on one doesn't clear a miss on the other.
 - Someone who is disabled after an outing left stays on its list. If it's then moved while they're

@@ -40,7 +40,7 @@ view HelpScreen() at "/help" in MemberLayout {
       "Yes. Until the outing leaves, press “Add a companion”, beside “Give up my place”. If you're waiting, you stay where you are in line, and wait for two seats. If you have a seat, your companion gets one at once, so long as one is free and nobody ahead of you in line is waiting. If not, you're told why, and you keep your own."
     </Question>
     <Question asked="Who comes first in line?">
-      "Those with the most misses when booking opened, and then those who asked first. So someone who asks later can go ahead of you, but can never take your seat. From the handout on, the first in line is seated as soon as there's room. A pair is never split or passed over, so one seat may stay empty."
+      "Those with the most misses when booking opened, and then those who asked first. So someone who asks later can go ahead of you, but can never take your seat. From the handout on, the first in line is seated as soon as there's room. A pair is never split, or passed over by anyone behind them, so one seat may stay empty."
     </Question>
     <Question asked="What's a miss?">
       "You get one if you asked before the handout, and were still waiting when the outing left. When an outing leaves with you seated, your misses go back to none. A canceled outing does neither. Nobody else is shown your misses."
