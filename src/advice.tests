@@ -1,0 +1,54 @@
+// What members are told about ticking, and that the count bears it out.
+import test_tabs { css }
+import server/scenarios
+import ./account { joined, signed_in }
+import ./ballots { tick }
+import ./main { play }
+import ./settling { balance, close_vote, winning_title }
+import ./votes { open_vote }
+
+test "a minority gets its turns only if it doesn't tick the majority's favorite too"
+    with scenarios {
+  set_time_limit(2m)
+  ticks_both = each(false, true)
+  play(() => {
+    admin = signed_in("admin")
+    members = ["ann", "bob", "cy", "dee", "eve"].map(name => joined(name))
+    for number in 1..=10 {
+      vote = open_vote(admin)
+      for member in members[..if ticks_both { 5 } else { 3 }] { tick(member, vote, "Garden") }
+      for member in members[3..] { tick(member, vote, "Museum") }
+
+      is_their_turn = not ticks_both and number is 2 | 4 | 7 | 9
+      expect winning_title(close_vote(admin, vote))
+        == if is_their_turn { "Museum" } else { "Garden" }
+    }
+
+    if ticks_both { expect members.all(it => balance(it).held == 0) }
+  })
+}
+
+const how_to_save_up = "To save up for a favorite, tick only that."
+
+test "the help says what ticking more outings can cost, and how to save up"
+    with scenarios, test_tabs {
+  play(() => {
+    tab = joined("ann").open_tab("/help")
+    tab.click("Does ticking more outings weaken my vote?")
+    answer = copy tab.texts(css("details[open] p"))[0]
+    expect answer.starts_with(
+      "In this vote, all of your credits stand behind each outing that you tick."
+    )
+    expect answer.contains("you pay if any outing that you ticked wins")
+    expect answer.contains(how_to_save_up)
+  })
+}
+
+test "the words above the ballot say when I pay, and how to save up" with scenarios, test_tabs {
+  play(() => {
+    _ = open_vote(signed_in("admin"))
+    tab = joined("ann").open_tab("/")
+    expect tab.has_text(css("hgroup p"), "You pay credits if one of your ticks wins.")
+    expect tab.has_text(css("hgroup p"), how_to_save_up)
+  })
+}
