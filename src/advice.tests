@@ -1,6 +1,6 @@
 // What members are told about ticking, and that the count bears it out.
 import test_tabs { css }
-import server/scenarios
+import server/scenarios { anonymous }
 import ./account { joined, signed_in }
 import ./ballots { tick }
 import ./main { play }
@@ -50,5 +50,18 @@ test "the words above the ballot say when I pay, and how to save up" with scenar
     tab = joined("ann").open_tab("/")
     expect tab.has_text(css("hgroup p"), "You pay credits if one of your ticks wins.")
     expect tab.has_text(css("hgroup p"), how_to_save_up)
+  })
+}
+
+test "every screen that tells me what to tick also says how to save up" with scenarios, test_tabs {
+  play(() => {
+    if each(false, true) { _ = open_vote(signed_in("admin")) }
+    reader = if each(false, true) { joined("ann") } else { anonymous() }
+    misleading = ["/", "/results", "/credits", "/help", "/ideas", "/account"].filter(address => {
+      words = reader.open_tab(address).screen()
+      words.contains("Tick ") and not words.contains(how_to_save_up)
+    })
+
+    expect misleading == []
   })
 }
