@@ -81,7 +81,8 @@ A day is 24 hours.
 
 ## Other rules
 - A tick counts with the voter's whole balance, this closing's 100 included, behind every outing
-  that they ticked.
+  that they ticked. They pay if any of those wins, so each screen that advises on ticking says how to
+  save up for a favorite, which is to tick only that.
 - Shares are rounded up to a whole credit, so that supporters pay alike. An outing can so collect a
   few credits over its cost.
 - A ballot lists the outings that have waited longest for a turn first, as of the day that it opens,

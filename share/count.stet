@@ -54,8 +54,8 @@ pub fn Decision.payment(self, voter: Voter) -> Credits {
   min(@share, voter.credits_behind(@winner))
 }
 
-// A voter's whole balance stands behind each outing that they tick, so a second tick never weakens
-// the first.
+// A voter's whole balance stands behind each outing that they tick, so within one vote, a second
+// tick never weakens the first.
 fn Voter.credits_behind(self, outing_id: Str) -> Credits {
   claim result == if @ticks.has(outing_id) { @credits } else { 0 }
 

@@ -163,6 +163,17 @@ test "on a phone, that line is in view, and pressing it brings the card into vie
   })
 }
 
+test "on a phone, the first outing is in view, below that line and the advice on ticking"
+    with scenarios, test_tabs {
+  play(() => {
+    center = full_bus()
+    _ = open_long_ballot(center)
+    tab = center.ann.open_tab("/")
+    tab.resize(360, 640)
+    expect is_in_view(tab, css("hgroup p")) and is_in_view(tab, css("li:first-child .tickable"))
+  })
+}
+
 // On a phone, the navigation covers the foot of the window.
 fn is_in_view(tab: BrowserTab, target: Str) -> Bool {
   box = tab.bounding_box(target)

@@ -14,7 +14,7 @@ view HelpScreen() at "/help" in MemberLayout {
   <h2>"Questions"</h2>
   <div class="card">
     <Question asked="Does ticking more outings weaken my vote?">
-      "No. All of your credits stand behind each outing that you tick, and you only pay if one of them wins."
+      "In this vote, all of your credits stand behind each outing that you tick. But you pay if any outing that you ticked wins, which leaves you less for the next vote. To save up for a favorite, tick only that."
     </Question>
     <Question asked="How much does the winning outing cost?">
       "It costs {grant} credits for each member who voted, so 2,000 if there were twenty. Those who ticked it pay equal shares, rounded up. Anyone who has less than a share pays what they have, and the others make up the rest as far as they can. Nobody ever owes anything."

@@ -5,7 +5,7 @@ import ../../share/count { grant }
 pub view Steps() {
   <ol class="steps">
     <Step icon={icons.square_check_big} title="Tick what you'd enjoy">
-      "Tick as many outings as you like. Nobody else sees your ticks."
+      "Tick as many outings as you like. To save up for a favorite, tick only that. Nobody else sees your ticks."
     </Step>
     <Step icon={icons.coins} title="Everyone gains credits">
       "Each voter gains {grant}, and the outing with the most credit behind it wins."
