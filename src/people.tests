@@ -1,5 +1,6 @@
+import tasks
 import test_tabs { css }
-import server/scenarios { TestClient, anonymous, checkpoint }
+import server/scenarios { TestClient, anonymous, checkpoint, wait }
 import ./account { mailed_code, signed_in }
 import ./main { play }
 import ./people
@@ -74,5 +75,83 @@ test "a member who has joined can't be invited again, or withdrawn" with scenari
     expect admin.send(Server.people.withdraw(ann_id)) fails e and e.kind is :invalid
     expect admin.send(Server.people.list()).size == 2
     expect ann.send(Server.account.my_name()) == "ann"
+  })
+}
+
+// ## One member to an address
+
+// Invites someone at smiths@example.com, and returns the code in their link.
+fn invite_smith(staff: TestClient, name: UserName, role: Role = :member) -> Text {
+  since = checkpoint()
+  staff.send(Server.people.invite(name, "smiths@example.com", role))
+  mailed_code("smiths", since)
+}
+
+fn accept(code: Str) {
+  anonymous().send(Server.reset.set_password(code, "a-password"))
+}
+
+fn invitees(staff: TestClient) -> List<Text> {
+  staff.send(Server.people.list())
+    .filter(it => it.is_invited)
+    .map(it => "{it.name}: {it.role.name}")
+}
+
+const held_by_ann = "Ann Smith has already been invited at that address, and each member needs their own. To free the address, the first invitation can be withdrawn."
+
+test "a second name at one address is refused, and the first invitation stands"
+    with scenarios, test_tabs {
+  play(() => {
+    admin = signed_in("admin")
+    anns_code = invite_smith(admin, "Ann Smith", :committee)
+    inviter = if each(true, false) { copy admin } else { invited("cy", :committee).0 }
+    (tab, since) = (inviter.open_tab("/committee/people"), checkpoint())
+    tab.type("Their name", "Bob Smith")
+    tab.type("Their email", "Smiths@Example.com")
+    tab.click("Invite")
+    expect invitees(admin) == ["Ann Smith: committee"]
+    expect tab.is_visible(held_by_ann)
+
+    wait(1m)
+    expect since.outgoing_calls("MAIL").is_empty()
+    accept(anns_code)
+    expect signed_in("smiths").send(Server.account.my_name()) == "Ann Smith"
+  })
+}
+
+test "an invitation can be sent again, and holds its address until it's withdrawn" with scenarios {
+  play(() => {
+    admin = signed_in("admin")
+    first_code = invite_smith(admin, "Ann Smith", :committee)
+    second_code = invite_smith(admin, "ann smith")
+    expect second_code != first_code
+
+    wait(30 * 24h)
+    expect accept(second_code) fails _
+    if each(false, true) {
+      admin.send(Server.people.set_disabled(id_of(admin, "smiths"), true))
+    }
+
+    expect invite_smith(admin, "Bob Smith") fails e
+      and e.message.starts_with("ann smith has already been invited")
+
+    admin.send(Server.people.withdraw(id_of(admin, "smiths")))
+    accept(invite_smith(admin, "Bob Smith"))
+    expect signed_in("smiths").send(Server.account.my_name()) == "Bob Smith"
+  })
+}
+
+test "of two who are invited at one address at once, one is refused" with scenarios {
+  play(() => {
+    admin = signed_in("admin")
+    simulate(only: [], () => {
+      replies = tasks.map(["Ann", "Bob"], name => {
+        admin.post_call(Server.people.invite(name, "smiths@example.com", :member))
+      })
+
+      first = if replies[0].status() == 200 { "Ann" } else { "Bob" }
+      expect replies.count(it => it.contains("{first} has already been invited")) == 1
+      expect invitees(admin) == ["{first}: member"]
+    })
   })
 }
