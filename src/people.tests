@@ -155,3 +155,42 @@ test "of two who are invited at one address at once, one is refused" with scenar
     })
   })
 }
+
+table Smith   | typed: Str         | person: Int {
+  ann         | "Ann Smith"        | 1
+  ann_again   | " ANN smith\u{a0}" | 1
+  anne        | "Anne Smith"       | 2
+  emile       | "Émile Smith"      | 3
+  emile_again | "émile smith"      | 3
+}
+
+type Step = invite(Smith, Role, is_in_capitals: Bool) | withdraw
+
+test "an invitation stands, with its link, until it's withdrawn or sent again" (steps: List<Step>)
+    with scenarios {
+  set_time_limit(5m)
+  play(() => {
+    admin = signed_in("admin")
+    var holder: Smith? = none, listed = List<Text>(), code = ""
+    for step in steps {
+      if step is :invite(smith, role, is_in_capitals) {
+        email = if is_in_capitals { "SMITHS@EXAMPLE.COM" } else { "smiths@example.com" }
+        (inviting, since) = (Server.people.invite(smith.typed, email, role), checkpoint())
+        if holder is some(first) and first.person != smith.person {
+          expect admin.send(inviting) fails e and e.message.contains(first.typed)
+        } else {
+          admin.send(inviting)
+          (holder, listed) = (smith, ["{smith.typed}: {role.name}"])
+          code = mailed_code("smiths", since)
+        }
+      } else if holder is not none {
+        admin.send(Server.people.withdraw(id_of(admin, "smiths")))
+        (holder, listed) = (none, [])
+      }
+
+      expect invitees(admin) == listed
+    }
+
+    if holder is not none { accept(code) }
+  })
+}

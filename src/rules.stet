@@ -18,6 +18,15 @@ pub State is saved_state.Stored {
     kept_names = tx.keeps_rule("only the committee sets someone else's name", own_name)
     proved require kept_names
 
+    // Otherwise one person's invitation or account could become another's.
+    is_same_person = names.all_changes(before.names, (id, was, now) => {
+      (some(earlier), some(later)) = (was, now) else return true
+      id == tx.user_id or unicode.name_key(earlier) == unicode.name_key(later)
+    })
+
+    kept_person = tx.keeps_rule("only I change my name to another", is_same_person)
+    proved require kept_person
+
     own_mail = mail_choices.all_changes(before.mail_choices, (id, _, _) => id == tx.user_id)
     kept_mail = tx.keeps_rule("only I choose whether I get email", own_mail)
     proved require kept_mail

@@ -9,6 +9,7 @@ part rules
 part timing_rules
 
 import calls
+import unicode
 import server/members
 import server/private_rows { Private }
 import server/saved_state

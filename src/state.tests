@@ -51,6 +51,16 @@ test "only the committee sets someone else's name" {
   expect broken("bo", :committee, db => db.names.put("ann", "Ann")) is none
 }
 
+test "only I change my name to another" {
+  rule = "only I change my name to another"
+  var before = State {}
+  before.names.put("ann", "Ann")
+  expect broken("bo", :admin, before, db => db.names.put("ann", "Bob")) == rule
+  expect broken("bo", :admin, before, db => db.names.put("ann", " ANN ")) is none
+  expect broken("bo", :admin, before, db => { db.names.remove("ann") }) is none
+  expect broken("ann", :member, before, db => db.names.put("ann", "Annie")) is none
+}
+
 test "only I choose whether I get email" {
   rule = "only I choose whether I get email"
   expect broken("ann", db => db.mail_choices.put("ann", false)) is none
