@@ -14,6 +14,7 @@ There are none.
   votes, change dates, cancel outings, and invite and disable members. They open booking, set the
   number of seats, and see who is seated and who is waiting.
 - An **admin** is on the committee, and also gives out roles.
+- Inviting someone never changes or ends an invitation under another name.
 - Nobody but me is shown my ticks, my balance or whether I voted, whatever their role.
 - Nobody is shown a total of ticks or credits, not even the committee. In a small group, the credit
   behind an outing can be one person's balance.
@@ -126,6 +127,11 @@ A day is 24 hours.
 - I'm not shown my place in line until the handout, since those who ask later may go ahead of me. The
   committee sees the order all along, but nobody's misses.
 - The credits chart labels each bar with its month and day.
+- An invitation is refused if its address has an unaccepted one under another name, even one that has
+  expired or been disabled. The reason names who was invited. Names are compared without regard to
+  capitals, spaces at the ends, or whether an accent was typed as a character of its own.
+- Inviting the same name again ends the old link and sends a new one. The invitation takes the role
+  and the spelling that were given last.
 - A disabled member keeps their credits, and a ballot that they've already cast still counts.
 - A suggestion is seen by its author, and by the committee with the author's name. A member can have
   five waiting for an answer.

@@ -6,6 +6,8 @@ Members then ask for seats on the outing that won. Requests gather for 48 hours,
 
 Members also get a statement of their credits, a worked example, a way to suggest outings, and an email when there's news. The committee keeps the list of outings, runs the votes and invites members. NOTES.md has the rules, and any open question.
 
+There's one member to an email address, so a couple need an address each. An invitation holds its address even after its link has expired, until the committee withdraws it.
+
 ## What the committee is trusted with
 The committee can't close a vote early, give members under 3 days to vote, hold closings under 21 days apart, or cancel or move an outing from 7 days after it leaves (or after its closing, if that's later). The app still trusts it:
 - To invite each member once, and only real ones, and to disable only those who have left. A disabled member can't vote.

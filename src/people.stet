@@ -4,7 +4,9 @@
 //
 // Nothing here sets a password or an address, since whoever can do that can sign in as anyone, and
 // read what's private to them. People choose their own passwords, by a link that's mailed to them.
+import calls
 import fields
+import unicode
 import server/backend { After, Staff, Tx }
 import server/members
 import server/password_reset
@@ -66,10 +68,24 @@ data Invitation { name: UserName, email: Text, role: Role }
 Invitation is backend.Change {
   fn save(self, staff: Staff, edit db: State, edit tx: Tx) {
     if @role is not :member { roles.check_at_least(staff.role, :admin) }
+    if tx.members.by_name(@email) is some(holder) and holder.invited {
+      @check_is_for(db, holder.id)
+    }
+
     member = password_reset.invite(edit tx, @email, members.as_staff(staff), database)
     members.set_role(edit tx, member.id, @role.rank(), members.as_staff(staff), database)
     db.names.put(member.id, @name)
   }
+}
+
+// An address has one account, so inviting it under a second name would hand that to someone else.
+fn Invitation.check_is_for(self, db: State, member_id: Str) {
+  invited = db.names.get(member_id) else return
+  if unicode.name_key(invited) == unicode.name_key(@name) { return }
+  fail calls.invalid(
+    "{invited} has already been invited at that address. Each member needs their own address. To free this one, the first invitation can be withdrawn.",
+    field: "email",
+  )
 }
 
 // Removes someone who hasn't accepted, which ends their link and frees their address.

@@ -17,7 +17,8 @@ pub fn invited(name: Str, role: Role = :member) -> (TestClient, Text) {
 
 pub fn id_of(staff: TestClient, name: Str) -> Text {
   everyone = staff.send(Server.people.list())
-  copy (everyone.first_where(it => it.email == "{name}@example.com") else panic("not listed")).id
+  copy (everyone.first_where(it => it.email.lower_ascii() == "{name}@example.com")
+    else panic("not listed")).id
 }
 
 test "an admin invites someone to the committee, demotes them, and disables them"
@@ -97,7 +98,7 @@ fn invitees(staff: TestClient) -> List<Text> {
     .map(it => "{it.name}: {it.role.name}")
 }
 
-const held_by_ann = "Ann Smith has already been invited at that address, and each member needs their own. To free the address, the first invitation can be withdrawn."
+const held_by_ann = "Ann Smith has already been invited at that address. Each member needs their own address. To free this one, the first invitation can be withdrawn."
 
 test "a second name at one address is refused, and the first invitation stands"
     with scenarios, test_tabs {
@@ -181,7 +182,12 @@ test "an invitation stands, with its link, until it's withdrawn or sent again" (
         } else {
           admin.send(inviting)
           (holder, listed) = (smith, ["{smith.typed}: {role.name}"])
-          code = mailed_code("smiths", since)
+
+          // The mail goes to the address as it was first typed, which `mailed_code` may not find.
+          wait(20s)
+          [sent] = since.outgoing_calls("MAIL") else panic("an invitation is one mail")
+          expect sent.header("to").lower_ascii().contains("smiths@example.com")
+          code = Text(sent.body.lines()[0].cut('#').1 else panic("it starts with the link"))
         }
       } else if holder is not none {
         admin.send(Server.people.withdraw(id_of(admin, "smiths")))

@@ -24,8 +24,7 @@ pub State is saved_state.Stored {
       id == tx.user_id or unicode.name_key(earlier) == unicode.name_key(later)
     })
 
-    kept_person = tx.keeps_rule("only I change my name to another", is_same_person)
-    proved require kept_person
+    tx.guard_rule("only I change my name to another", is_same_person)
 
     own_mail = mail_choices.all_changes(before.mail_choices, (id, _, _) => id == tx.user_id)
     kept_mail = tx.keeps_rule("only I choose whether I get email", own_mail)
