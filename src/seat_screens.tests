@@ -11,6 +11,7 @@ import ./outings { add_outing }
 import ./settling { cancel_outing, close_vote }
 import ./votes { ShownVote, shown, skip_to }
 import ./account
+import ./people
 
 const standing = css(".own-seat p")
 
@@ -91,6 +92,43 @@ test "a member is told why there's no seat for a companion" with scenarios, test
     tab.click("Add a companion")
     expect tab.screen().contains(no_seat)
     expect tab.texts(standing) == ["You have a seat.", "4 of 4 seats taken."]
+  })
+}
+
+const question = css("dialog")
+
+test "the committee is asked before it disables a member, and not before it enables one"
+    with scenarios, test_tabs {
+  play(() => {
+    center = full_bus()
+    Center { committee, bob, museum, .. } = center
+    tab = committee.admin.open_tab("/committee/people")
+    tab.click("Change bob@example.com")
+    tab.click("Disable their account")
+    expect center.lists(museum) == "ann+1 bob cy | dee"
+    expect tab.has_text(question, "Disable bob's account?")
+    expect tab.has_text(
+      question,
+      "They'll be signed out, and lose any seat or place in line on outings that are still to leave. Enabling them again won't bring those back.",
+    )
+
+    if each(true, false) { tab.click("Keep their account") } else { tab.press("escape") }
+    expect bob.send(Server.bookings.standing(museum)).own?.position == :seated
+
+    tab.click("Change bob@example.com")
+    tab.click("Disable their account")
+
+    // This moves Bob's row while the question is open.
+    committee.admin.send(Server.people.invite("Abe", "abe@example.com", :member))
+    wait(15s)
+    tab.click("Disable it")
+    expect center.lists(museum) == "ann+1 cy dee | "
+    expect bob.send(Server.account.my_name()) fails e and e.kind is :signed_out
+
+    tab.click("Change bob@example.com")
+    tab.click("Enable their account")
+    expect tab.count(question) == 0
+    expect account.signed_in("bob").send(Server.bookings.standing(museum)).own is none
   })
 }
 
