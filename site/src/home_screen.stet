@@ -62,7 +62,9 @@ view Heading(current: OwnBallot?, has_news: Bool) {
     if current is some(ballot) {
       month = locale.moment_date(ballot.vote.schedule.leaves_at, :month)
       <h1>"Where shall we go in {month}?"</h1>
-      <p>"Tick what you'd enjoy. You pay credits if one of your ticks wins. To save up for a favorite, tick only that. Nobody else can see your ticks."</p>
+      <p>
+        "Tick what you'd enjoy. You pay credits if one of your ticks wins. To save up for a favorite, tick only that. Nobody else can see your ticks."
+      </p>
     } else if has_news {
       <h1>"How the last vote went"</h1>
       <p>"The next ballot will be here when the committee opens it."</p>
