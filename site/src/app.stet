@@ -1,6 +1,7 @@
 // The page. Each screen is a view with an address, in one of the files that's imported here.
 import calls { CallError }
 import site
+import widgets/dialog
 import ./layout { Layout }
 import ./account_screen
 import ./committee_screen
@@ -14,8 +15,23 @@ import ./reset_screens
 import ./results_screen
 import ./seats_screen
 import ./welcome { Welcome }
+import ../../src/people
+import ../../src/bookings
+import ../../src/outings
+import ../../src/votes
 
 const config = site.Config {}
+
+// These can cost someone what they can't get back, so no screen does one without a yes.
+claim before Server.people.set_disabled(_, is_disabled) {
+  not is_disabled or dialog.confirm returned true
+}
+
+claim before Server.bookings.drop_companion(_) { dialog.confirm returned true }
+claim before Server.bookings.give_up(_) { dialog.confirm returned true }
+claim before Server.outings.remove(_) { dialog.confirm returned true }
+claim before Server.votes.call_off(_) { dialog.confirm returned true }
+claim before Server.votes.cancel_outing(_) { dialog.confirm returned true }
 
 // This takes a screen's place if there's no such address, or if a query that the screen awaits is
 // refused.
