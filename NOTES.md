@@ -15,6 +15,7 @@ There are none.
   number of seats, and see who is seated and who is waiting.
 - An **admin** is on the committee, and also gives out roles.
 - Inviting someone never changes or ends an invitation under another name.
+- The page disables nobody until that's confirmed.
 - Nobody but me is shown my ticks, my balance or whether I voted, whatever their role.
 - Nobody is shown a total of ticks or credits, not even the committee. In a small group, the credit
   behind an outing can be one person's balance.
@@ -132,6 +133,8 @@ A day is 24 hours.
   capitals, spaces at the ends, or whether an accent was typed as a character of its own.
 - Inviting the same name again ends the old link and sends a new one. The invitation takes the role
   and the spelling that were given last.
+- The question before disabling names the member. It says that they'll be signed out and lose their
+  places, and that enabling them won't bring those back. Enabling asks nothing.
 - A disabled member keeps their credits, and a ballot that they've already cast still counts.
 - A suggestion is seen by its author, and by the committee with the author's name. A member can have
   five waiting for an answer.

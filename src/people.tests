@@ -39,6 +39,7 @@ test "an admin invites someone to the committee, demotes them, and disables them
     expect ann.send(Server.people.list()) fails e and e.kind is :forbidden
     office.click("Change ann@example.com")
     office.click("Disable their account")
+    office.click("Disable it")
     expect office.texts(css("tbody td")) == [
       "Admin", "admin@example.com", "Admin", "", "ann", "ann@example.com", "Member Disabled",
       "Change",

@@ -1,5 +1,6 @@
 // The committee's list of accounts, and the form that invites a member.
 import extra/data_table
+import widgets/dialog
 import widgets/menus
 import widgets/toasts
 import ../../src/account
@@ -87,6 +88,17 @@ view Standing(person: Person) {
 }
 
 view ChangeMenu(person: Person, is_admin: Bool) {
+  fn disable() {
+    is_sure = await dialog.confirm(
+      "Disable {person.name}'s account?",
+      "They'll be signed out, and lose any seat or place in line on outings that are still to leave. Enabling them again won't bring those back.",
+      accept: "Disable it",
+      decline: "Keep their account",
+      is_destructive: true,
+    )
+    if is_sure { await Server.people.set_disabled(person.id, true) }
+  }
+
   if not person.may_change { return }
 
   <menus.Menu aria-label="Change {person.email}">
@@ -96,9 +108,13 @@ view ChangeMenu(person: Person, is_admin: Bool) {
         "Set role to {role_label(role)}"
       </menus.MenuItem>
     }
-    <menus.MenuItem on.click={await Server.people.set_disabled(person.id, not person.is_disabled)}>
-      if person.is_disabled { "Enable their account" } else { "Disable their account" }
-    </menus.MenuItem>
+    if person.is_disabled {
+      <menus.MenuItem on.click={await Server.people.set_disabled(person.id, false)}>
+        "Enable their account"
+      </menus.MenuItem>
+    } else {
+      <menus.MenuItem on.click={await disable()}>"Disable their account"</menus.MenuItem>
+    }
     if person.is_invited {
       <menus.MenuItem on.click={await Server.people.withdraw(person.id)}>
         "Withdraw their invitation"
