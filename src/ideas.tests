@@ -1,5 +1,5 @@
 import test_tabs { css }
-import server/scenarios
+import server/scenarios { TestClient }
 import ./account { joined, signed_in }
 import ./main { play }
 import ./outings
@@ -27,6 +27,27 @@ test "a member suggests outings, and reads the committee's answers" with scenari
       == ["Waiting for an answer", "Not this time", "Added to the list"]
     expect bo.send(Server.ideas.mine()).is_empty()
   })
+}
+
+test "an idea isn't declined until that's confirmed" with scenarios, test_tabs {
+  play(() => {
+    ann = joined("ann")
+    for title in ["Zoo", "Farm"] { ann.send(Server.ideas.suggest(title)) }
+    office = signed_in("admin").open_tab("/committee/outings")
+    office.click("Decline Zoo")
+    expect answers(ann) == ["Farm: waiting", "Zoo: waiting"]
+    expect office.has_text(css("dialog"), "Decline Zoo?")
+
+    if each(true, false) { office.click("Leave it waiting") } else { office.press("escape") }
+    expect answers(ann) == ["Farm: waiting", "Zoo: waiting"]
+    office.click("Decline Zoo")
+    office.click("Decline it")
+    expect answers(ann) == ["Farm: waiting", "Zoo: declined"]
+  })
+}
+
+fn answers(member: TestClient) -> List<Text> {
+  member.send(Server.ideas.mine()).map(it => "{it.title}: {it.answer.name}")
 }
 
 test "only the committee answers an idea, and only once" with scenarios {

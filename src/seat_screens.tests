@@ -14,6 +14,7 @@ import ./account
 import ./people
 
 const standing = css(".own-seat p")
+const question = css("dialog")
 
 test "a member asks for seats, and reads where they stand at each stage" with scenarios, test_tabs {
   play(() => {
@@ -57,6 +58,40 @@ test "a member asks for seats, and reads where they stand at each stage" with sc
   })
 }
 
+const needs_two = "You'll then need two seats, and may get none where one was free."
+
+test "a second press after asking for one seat adds no companion, until that's confirmed"
+    with scenarios, test_tabs {
+  play(() => {
+    tab = half_empty_bus().cy.open_tab("/")
+    tab.click("Ask for one seat")
+    wait(700ms)
+    tab.click("Add a companion")
+    expect tab.texts(standing) == ["You have a seat.", "4 of 6 seats taken."]
+    expect tab.has_text(question, "Add a companion on Museum?")
+    expect not tab.has_text(question, needs_two)
+
+    if each(true, false) { tab.click("Go alone") } else { tab.press("escape") }
+    expect tab.texts(standing) == ["You have a seat.", "4 of 6 seats taken."]
+    tab.click("Add a companion")
+    tab.click("Add my companion")
+    expect tab.texts(standing) == ["You have a seat, with a companion.", "5 of 6 seats taken."]
+  })
+}
+
+test "a member who has no seat yet is told that they'll need two" with scenarios, test_tabs {
+  play(() => {
+    center = if each(true, false) { four_alone() } else { full_bus() }
+    (tab, lists) = (center.dee.open_tab("/"), center.lists(center.museum))
+    tab.click("Add a companion")
+    expect center.lists(center.museum) == lists
+    expect tab.has_text(question, "Add a companion on Museum?")
+      and tab.has_text(question, needs_two)
+    tab.click("Go alone")
+    expect center.lists(center.museum) == lists
+  })
+}
+
 test "a member adds a companion before the handout" with scenarios, test_tabs {
   play(() => {
     tab = four_alone().ann.open_tab("/")
@@ -94,8 +129,6 @@ test "a member is told why there's no seat for a companion" with scenarios, test
     expect tab.texts(standing) == ["You have a seat.", "4 of 4 seats taken."]
   })
 }
-
-const question = css("dialog")
 
 test "the committee is asked before it disables a member, and not before it enables one"
     with scenarios, test_tabs {
