@@ -19,6 +19,7 @@ import ../../src/people
 import ../../src/bookings
 import ../../src/outings
 import ../../src/votes
+import ../../src/ideas
 
 const config = site.Config {}
 
@@ -27,8 +28,10 @@ claim before Server.people.set_disabled(_, is_disabled) {
   not is_disabled or dialog.confirm returned true
 }
 
+claim before Server.bookings.add_companion(_) { dialog.confirm returned true }
 claim before Server.bookings.drop_companion(_) { dialog.confirm returned true }
 claim before Server.bookings.give_up(_) { dialog.confirm returned true }
+claim before Server.ideas.decline(_) { dialog.confirm returned true }
 claim before Server.outings.remove(_) { dialog.confirm returned true }
 claim before Server.votes.call_off(_) { dialog.confirm returned true }
 claim before Server.votes.cancel_outing(_) { dialog.confirm returned true }
