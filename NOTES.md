@@ -15,7 +15,7 @@ There are none.
   number of seats, and see who is seated and who is waiting.
 - An **admin** is on the committee, and also gives out roles.
 - Inviting someone never changes or ends an invitation under another name.
-- The page disables nobody until that's confirmed.
+- The page disables nobody, adds no companion to my place and declines no idea until that's confirmed.
 - Nobody but me is shown my ticks, my balance or whether I voted, whatever their role.
 - Nobody is shown a total of ticks or credits, not even the committee. In a small group, the credit
   behind an outing can be one person's balance.
@@ -116,6 +116,8 @@ A day is 24 hours.
   refused with the reason, and I keep my seat.
 - Adding a companion when I have one changes nothing, even if the outing is full. It's refused if I
   have no place, or booking has ended.
+- The question before adding a companion names the outing. If I have no seat yet, it says that I'll
+  then need two, and may get none where one was free. Asking for one seat or two takes one press.
 - Misses go by the order in which outings left, and not that of their votes. If two leave at the same
   moment, a seat on one doesn't clear a miss on the other.
 - Someone who is disabled after an outing left stays on its list. If it's then moved while they're
@@ -137,7 +139,7 @@ A day is 24 hours.
   places, and that enabling them won't bring those back. Enabling asks nothing.
 - A disabled member keeps their credits, and a ballot that they've already cast still counts.
 - A suggestion is seen by its author, and by the committee with the author's name. A member can have
-  five waiting for an answer.
+  five waiting for an answer. The question before declining one names it.
 - The server's log never says who voted, or how. It says who opened, moved or called off a
   vote, and who canceled an outing.
 - A member stays signed in for a year, unless they sign out or stay away for 100 days.

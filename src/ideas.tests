@@ -1,5 +1,5 @@
 import test_tabs { css }
-import server/scenarios { TestClient }
+import server/scenarios { TestClient, wait }
 import ./account { joined, signed_in }
 import ./main { play }
 import ./outings
@@ -16,6 +16,7 @@ test "a member suggests outings, and reads the committee's answers" with scenari
     office = signed_in("admin").open_tab("/committee/outings", browser: "office")
     expect office.texts(css(".ideas small")) == ["From ann", "From ann", "From ann"]
     office.click("Decline Skydiving")
+    office.click("Decline it")
     office.click("Add Planetarium to the list")
     expect office.value("Name") == "Planetarium"
     office.click("Cancel")
@@ -43,6 +44,20 @@ test "an idea isn't declined until that's confirmed" with scenarios, test_tabs {
     office.click("Decline Zoo")
     office.click("Decline it")
     expect answers(ann) == ["Farm: waiting", "Zoo: declined"]
+  })
+}
+
+test "if an idea is answered while I'm asked about it, the question goes, and the next idea waits"
+    with scenarios, test_tabs {
+  play(() => {
+    (admin, ann) = (signed_in("admin"), joined("ann"))
+    for title in ["Zoo", "Farm"] { ann.send(Server.ideas.suggest(title)) }
+    office = admin.open_tab("/committee/outings")
+    office.click("Decline Zoo")
+    _ = admin.send(Server.ideas.accept(admin.send(Server.ideas.waiting())[0].id))
+    wait(15s)
+    expect office.count(css("dialog")) == 0
+    expect answers(ann) == ["Farm: waiting", "Zoo: listed"]
   })
 }
 

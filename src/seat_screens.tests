@@ -92,10 +92,22 @@ test "a member who has no seat yet is told that they'll need two" with scenarios
   })
 }
 
+test "a second press of Enter doesn't answer yes to a companion" with scenarios, test_tabs {
+  play(() => {
+    tab = half_empty_bus().ann.open_tab("/")
+    tab.press_in("Add a companion", "enter")
+    expect tab.count(question) == 1
+    wait(700ms)
+    tab.press("enter")
+    expect tab.texts(standing) == ["You have a seat.", "3 of 6 seats taken."]
+  })
+}
+
 test "a member adds a companion before the handout" with scenarios, test_tabs {
   play(() => {
     tab = four_alone().ann.open_tab("/")
     tab.click("Add a companion")
+    tab.click("Add my companion")
     expect tab.texts(standing)[0] == "You've asked for a seat, with a companion."
     expect tab.texts(css(".own-seat button")) == ["Drop my companion", "Give up my place"]
   })
@@ -107,6 +119,7 @@ test "a seated member adds a companion, drops them and adds them back" with scen
     expect not center.cy.open_tab("/").is_visible("Add a companion")
     tab = center.ann.open_tab("/")
     tab.click("Add a companion")
+    tab.click("Add my companion")
     expect tab.texts(standing) == ["You have a seat, with a companion.", "4 of 6 seats taken."]
     list = center.committee.admin.open_tab("/committee/seats/{center.museum}")
     expect list.texts(css(".passengers p, .passengers li"))
@@ -117,6 +130,7 @@ test "a seated member adds a companion, drops them and adds them back" with scen
     tab.click("Go alone")
     expect tab.texts(standing) == ["You have a seat.", "3 of 6 seats taken."]
     tab.click("Add a companion")
+    tab.click("Add my companion")
     expect tab.texts(standing) == ["You have a seat, with a companion.", "4 of 6 seats taken."]
   })
 }
@@ -125,6 +139,7 @@ test "a member is told why there's no seat for a companion" with scenarios, test
   play(() => {
     tab = full_bus().bob.open_tab("/")
     tab.click("Add a companion")
+    tab.click("Add my companion")
     expect tab.screen().contains(no_seat)
     expect tab.texts(standing) == ["You have a seat.", "4 of 4 seats taken."]
   })

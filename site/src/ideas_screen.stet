@@ -1,5 +1,6 @@
 // Where a member suggests an outing, and where the committee answers.
 import router
+import widgets/dialog
 import ../../src/ideas { WaitingIdea }
 import ./layout { Field, MemberLayout }
 
@@ -56,11 +57,22 @@ pub view WaitingIdeas(waiting: List<WaitingIdea>) {
           >
             "Add to the list"
           </button>
-          <button aria-label="Decline {idea.title}" on.click={await Server.ideas.decline(idea.id)}>
+          <button aria-label="Decline {idea.title}" on.click={await decline(idea)}>
             "Decline"
           </button>
         </li>
       }
     </ul>
   </div>
+}
+
+fn decline(idea: WaitingIdea) {
+  is_sure = await dialog.confirm(
+    "Decline {idea.title}?",
+    "{idea.author} will see that it wasn't taken up. This can't be undone.",
+    accept: "Decline it",
+    decline: "Leave it waiting",
+    is_destructive: true,
+  )
+  if is_sure { await Server.ideas.decline(idea.id) }
 }

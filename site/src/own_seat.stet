@@ -60,6 +60,22 @@ fn where_i_stand(stage: Stage, own: OwnPlace?) -> Text {
 }
 
 view Buttons(vote_id: Text, title: Str, own: OwnPlace?) {
+  fn add_companion() {
+    detail = if own?.position is some(:seated) {
+      "They'll take a second seat, if there's one for them. You keep your own either way."
+    } else {
+      "You'll then need two seats, and may get none where one was free."
+    }
+
+    is_sure = await dialog.confirm(
+      "Add a companion on {title}?",
+      detail,
+      accept: "Add my companion",
+      decline: "Go alone",
+    )
+    if is_sure { await Server.bookings.add_companion(vote_id) }
+  }
+
   fn drop_companion() {
     is_sure = await dialog.confirm(
       "Go without your companion?",
@@ -86,7 +102,7 @@ view Buttons(vote_id: Text, title: Str, own: OwnPlace?) {
       if place.has_companion {
         <button on.click={await drop_companion()}>"Drop my companion"</button>
       } else {
-        <button on.click={await Server.bookings.add_companion(vote_id)}>"Add a companion"</button>
+        <button on.click={await add_companion()}>"Add a companion"</button>
       }
       <button on.click={await give_up()}>"Give up my place"</button>
     } else {
