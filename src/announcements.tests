@@ -1,10 +1,12 @@
 import calls { Edit, Seen }
 import test_tabs
-import server/scenarios { Checkpoint, TestClient, checkpoint, set_peer, wait }
+import server/scenarios {
+  Checkpoint, TestClient, checkpoint, kill, move_clock, set_peer, start, wait,
+}
 import ./account { joined, signed_in }
 import ./ballots { tick }
 import ./bookings { Center, ask_for }
-import ./limits { at }
+import ./limits { Committee, at }
 import ./main { play }
 import ./people { invited }
 import ./settling { cancel_outing, close_vote, hold_vote }
@@ -122,6 +124,32 @@ test "mail that was held up says all that's still true, and nothing else" (
     set_peer("smtp", :ok)
     wait(1h)
     expect mail_to("admin", since).sorted() == news.sorted()
+  })
+}
+
+// ## Invitations to vote
+
+const invitation = "A new vote is open. Tick each outing that you'd enjoy:"
+
+test "after a restart, a held-up invitation only goes out before the deadline" with scenarios {
+  starts_at = each("03-02 09:00", "03-05 17:00", "03-06 09:00")
+  play(() => {
+    (committee, ann) = (Committee(), joined("ann"))
+    for name in ["bob", "cy", "dee", "eve"] { _ = joined(name) }
+    set_peer("smtp", :down)
+    tick(ann, committee.open(at("03-05 17:00"), at("03-15 09:00")), "Museum")
+    wait(1m)
+    kill()
+
+    since = checkpoint()
+    move_clock(at(starts_at) - Clock.now())
+    set_peer("smtp", :ok)
+    start([])
+    wait(1h)
+    (everyone, result) =
+      ("admin ann bob cy dee eve", "Museum won the vote. See the date, and your credits.")
+    expect (who_heard(invitation, since), who_heard(result, since))
+      == if starts_at == "03-02 09:00" { (everyone, "") } else { ("", everyone) }
   })
 }
 
