@@ -153,6 +153,66 @@ test "after a restart, a held-up invitation only goes out before the deadline" w
   })
 }
 
+type Deadline = as_planned | put_later | called_off
+
+// A vote that's put later closes two hours after it was to.
+fn Deadline.apply(self, committee: Committee, vote: ShownVote) {
+  match self {
+    :as_planned => {}
+    :put_later => committee.move(vote.id, closes_at: vote.schedule.closes_at + 2h)
+    :called_off => committee.admin.send(Server.votes.call_off(Seen.of(vote)))
+  }
+}
+
+fn can_vote(member: TestClient, vote: ShownVote) -> Bool {
+  member.post_call(Server.ballots.vote_for_none(vote.id)).status() == 200
+}
+
+test "whenever the server comes back, I'm invited just if I can still vote" with scenarios {
+  (hours_late, deadline) = (each(-1..=3), each(Deadline.as_planned, :put_later, :called_off))
+  play(() => {
+    committee = Committee()
+    set_peer("smtp", :down)
+    vote = committee.open(at("03-05 17:00"))
+    deadline.apply(committee, vote)
+    wait(1m)
+    kill()
+
+    since = checkpoint()
+    move_clock(vote.schedule.closes_at + 1h * hours_late - Clock.now())
+    set_peer("smtp", :ok, optional: true)
+    start([])
+    expect who_heard(invitation, since)
+      == if can_vote(committee.admin, vote) { "admin" } else { "" }
+  })
+}
+
+// The test plays the relay, since the fake one can't be slow before it has the whole mail.
+test "wherever a slow relay pauses, I'm invited just if I can still vote" with scenarios {
+  replies = ["220 ready", "250 hello", "250 sender", "250 recipient", "354 go on"]
+  (pause, deadline) = (each(0..replies.size), each(Deadline.as_planned, :put_later, :called_off))
+  play(() => {
+    scenarios.listen_at("relay", 2525)
+    start(["SMTP=127.0.0.1:2525"])
+    committee = Committee()
+    vote = committee.open(at("03-05 17:00"))
+    var heard = ""
+    for step, reply in replies {
+      if step == pause {
+        wait(1s)
+        deadline.apply(committee, vote)
+        skip_to(vote.schedule.closes_at)
+      }
+
+      heard.add(scenarios.write_bytes("relay", "{reply}\r\n".bytes, 1s).bytes().utf8_lossy())
+    }
+
+    // A relay only delivers a mail that ends in a line with just a dot.
+    expect heard.contains("DATA")
+    expect heard.contains("\r\n.\r\n") == can_vote(committee.admin, vote)
+  })
+}
+
 // ## Seats
 
 const booking_news = "You can now ask for a seat on Museum."
