@@ -55,6 +55,8 @@ A day is 24 hours.
 - From 7 days after its leaving time or its closing, whichever is later, an outing is final: it can be
   neither canceled nor moved.
 - Once a vote's deadline has passed, it can't be extended or called off.
+- I'm never mailed an invitation to a vote once voting has ended, which it has from its current
+  deadline on, even if it's still to be counted.
 - The time of a closing or a cancellation never changes, nor its place in the order. Once a vote has
   ended, the only date that can be moved is that of an outing which is still on.
 
@@ -148,3 +150,4 @@ A day is 24 hours.
   them to a vote that has ended, or announce an outing that has since been canceled.
 - The same choice covers the mail to everyone when booking opens, and to me alone when I get a seat.
   If one is held up, it isn't sent once booking has ended, or if I no longer have a seat.
+- A mail counts as sent once the relay has all of it. The relay may deliver it later.

@@ -87,7 +87,8 @@ pub fn send_letters() {
 fn Topic.is_current(self, db: State, member_id: Str, now: Moment) -> Bool {
   vote = db.votes.get(@vote_id) else panic("a vote is never removed")
   match @event {
-    :opened => vote.status is :open
+    // A vote can be counted late, so its status alone won't do.
+    :opened => vote.status is :open and now < vote.schedule.closes_at
     :closed | :moved => vote.status is :chosen(_)
     :canceled => true
     :booking_opened => vote.is_to_leave(now)
@@ -96,11 +97,16 @@ fn Topic.is_current(self, db: State, member_id: Str, now: Moment) -> Bool {
   }
 }
 
+fn Letter.is_current(self, db: State, now: Moment) -> Bool {
+  topic = @topic else return true
+  topic.is_current(db, @member_id, now)
+}
+
 // Since this was queued, its news may have changed, and its reader may have left or asked for no
 // more mail.
 fn send(mailer: Mailer, site_url: Href, job: jobs.Job<Letter>) {
-  Letter { member_id, subject, text, topic } = job.value
-  if topic is some(it) and not it.is_current(database.state(), member_id, Clock.now()) { return }
+  Letter { member_id, subject, text, .. } = job.value
+  if not job.value.is_current(database.state(), Clock.now()) { return }
 
   member = database.members().get(member_id) else return
   if member.disabled or member.invited or not database.state().wants_mail(member_id) { return }
@@ -114,7 +120,11 @@ fn send(mailer: Mailer, site_url: Href, job: jobs.Job<Letter>) {
     text: "{text}\n\n{site_url}\n\nYou can turn these emails off there, under your name.\n",
   }
 
-  with mail.Transport = mailer.relay {
-    jobs.require_sent(mail.try_send(job.idempotency_key, message))
-  }
+  // A relay can take minutes, so this looks again just before the mail's last line. If it's no
+  // longer true, the relay discards it, and the next try drops it.
+  verdict = mail.try_send_smtp_if(mailer.relay, job.idempotency_key, message, () => {
+    job.value.is_current(database.state(), Clock.now())
+  })
+
+  jobs.require_sent(verdict)
 }
