@@ -3,6 +3,8 @@ import test_tabs
 import server/scenarios {
   Checkpoint, TestClient, checkpoint, kill, move_clock, set_peer, start, wait,
 }
+import ../share/outing { Details }
+import ../share/vote { Choice, Schedule, Status }
 import ./account { joined, signed_in }
 import ./ballots { tick }
 import ./bookings { Center, ask_for }
@@ -211,6 +213,26 @@ test "wherever a slow relay pauses, I'm invited just if I can still vote" with s
     expect heard.contains("DATA")
     expect heard.contains("\r\n.\r\n") == can_vote(committee.admin, vote)
   })
+}
+
+test "an invitation that an earlier release queued, with no topic, only goes out during its vote" {
+  (status, title) = (each(Status.open, :called_off, :no_winner), each("Zoo", "Farm"))
+  schedule = Schedule { closes_at: at("03-05 17:00"), leaves_at: at("03-15 09:00") }
+  choices: List<Choice> = [Choice { id: title, details: Details { title } }]
+  var db = State {}
+  db.votes.insert("march", Vote { choices, schedule, status })
+
+  letter = Letter {
+    member_id: "ann",
+    subject: "Where shall we go next?",
+    text: "{invitation}\n\n- Zoo",
+  }
+
+  expect not letter.is_current(db, schedule.closes_at)
+  expect letter.is_current(db, schedule.closes_at - 1ms) == (status is :open and title == "Zoo")
+
+  other = Letter { member_id: "ann", subject: "Our outing is canceled", text: "Zoo is canceled." }
+  expect other.is_current(db, schedule.closes_at)
 }
 
 // ## Seats
