@@ -46,12 +46,14 @@ pub fn tell(db: State, edit tx: Tx, member_ids: [Text], vote_id: Str, event: Eve
   }
 }
 
+const invitation_subject = "Where shall we go next?"
+
 // Returns the subject and the text, or none if there's nothing worth a mail.
 fn wording(vote: Vote, event: Event) -> (Text, Text)? {
   if event is :opened {
     outings = vote.choices.map(choice => "- {choice.details.title}").join("\n")
     return (
-      "Where shall we go next?",
+      invitation_subject,
       "A new vote is open. Tick each outing that you'd enjoy:\n\n{outings}",
     )
   }
@@ -98,8 +100,14 @@ fn Topic.is_current(self, db: State, member_id: Str, now: Moment) -> Bool {
 }
 
 fn Letter.is_current(self, db: State, now: Moment) -> Bool {
-  topic = @topic else return true
-  topic.is_current(db, @member_id, now)
+  if @topic is some(topic) { return topic.is_current(db, @member_id, now) }
+  if @subject != invitation_subject { return true }
+
+  // With no topic, only its words say which vote an invitation is for.
+  vote_id = db.open_vote_id() else return false
+  vote = db.votes.get(vote_id) else panic("it was just found")
+  wording(vote, :opened) == some((@subject, @text))
+    and Topic { vote_id, event: :opened }.is_current(db, @member_id, now)
 }
 
 // Since this was queued, its news may have changed, and its reader may have left or asked for no
