@@ -66,6 +66,11 @@ Two rules are checked and not proved. I'm only taken off an outing if I give up 
 
 Counting my misses from my past trips is proved. Finding those trips, and so whether a line starts with the right misses, is only tested.
 
+### Accidents
+It's proved that no screen does any of these until that same press has asked a question and got a yes (site/src/app.stet): disabling a member, adding a companion to my place or dropping one, giving up my place, declining an idea, removing an outing from the list, calling off a vote, or canceling an outing. What each question says, and that the yes is used for the member, outing or idea that it names, are only tested. Asking for two seats at the start has no question, and the server doesn't require one of a caller who goes around the page.
+
+It's checked on every change, and not proved, that nobody but me changes my name to another, even while I'm only invited. That inviting someone under another name is refused with its reason, and leaves the first invitation's link and role alone, is only tested.
+
 ### Privacy
 The winner, the number of voters and my own share can give away other people's ticks, or who voted. No proof hides that, and NOTES.md has examples. Apart from those three, these are proved (src/privacy.stet):
 - Whatever my role, what I can look up doesn't depend on another member's ticks or credits, or on which other members voted. Nor does the reply when I tick, call off a vote or cancel an outing.
@@ -79,10 +84,10 @@ The compiler also checks that only closing, canceling and the rules can open som
 - That a valid request is accepted, such as a tick just before the deadline, and that a refusal gives its reason.
 - That a tick or a request for seats is saved as I sent it, and that each button does what it says.
 - That the balance, statement, results, line and passenger list which are shown match what's saved, and are in order.
-- That groups get turns in proportion to their sizes, and that a ballot lists the outings that have waited longest first.
+- That groups who each tick only their favorite get turns in proportion to their sizes, and that a ballot lists the outings that have waited longest first.
 - That a vote closes and seats are handed out on time, and that a disabled member loses their places.
-- Who is emailed and when, including that adding a companion sends no mail.
-- Signing in, giving roles, races, crashes, lost replies and everything on the page, such as the committee's prompt to open booking.
+- Who is emailed and when, including that adding a companion sends no mail, and that no invitation to a vote goes out from its deadline on.
+- Signing in, giving roles, races, crashes, lost replies and everything on the page, such as the advice on ticking and the committee's prompt to open booking.
 
 The winners, balances, statements, seats and misses are compared with a plain model.
 
