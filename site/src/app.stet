@@ -2,6 +2,11 @@
 import calls { CallError }
 import site
 import widgets/dialog
+import ../../src/bookings
+import ../../src/ideas
+import ../../src/outings
+import ../../src/people
+import ../../src/votes
 import ./layout { Layout }
 import ./account_screen
 import ./committee_screen
@@ -15,11 +20,6 @@ import ./reset_screens
 import ./results_screen
 import ./seats_screen
 import ./welcome { Welcome }
-import ../../src/people
-import ../../src/bookings
-import ../../src/outings
-import ../../src/votes
-import ../../src/ideas
 
 const config = site.Config {}
 
