@@ -2,12 +2,14 @@ import calls { Edit, Seen }
 import server/access_test { Customer }
 import server/scenarios { TestClient, anonymous, as_user }
 import server/two_worlds
-import ./account { joined, signed_in }
-import ./main { play }
-import ./people { id_of, invited }
-import ./settling { close_vote, hold_vote }
-import ./votes { days_ahead, move_outing, open_vote }
-import ./ballots { tick }
+import ./account
+import ./kit {
+  close_vote, days_ahead, hold_vote, id_of, invited, joined, move_outing, open_vote, play,
+  signed_in, tick,
+}
+import ./people
+import ./votes
+import ./ballots
 import ./ideas
 import ./bookings
 

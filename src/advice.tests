@@ -1,11 +1,7 @@
 // What members are told about ticking, and that the count bears it out.
 import test_tabs { css }
 import server/scenarios { anonymous }
-import ./account { joined, signed_in }
-import ./ballots { tick }
-import ./main { play }
-import ./settling { balance, close_vote, winning_title }
-import ./votes { open_vote }
+import ./kit { balance, close_vote, joined, open_vote, play, signed_in, tick, winning_title }
 
 test "a minority gets its turns only if it doesn't tick the majority's favorite too"
     with scenarios {

@@ -1,24 +1,16 @@
 import calls { Edit, Seen }
 import test_tabs
-import server/scenarios {
-  Checkpoint, TestClient, checkpoint, kill, move_clock, set_peer, start, wait,
-}
+import server/scenarios { TestClient, checkpoint, kill, move_clock, set_peer, start, wait }
 import ../share/outing { Details }
 import ../share/vote { Choice, Schedule, Status }
-import ./account { joined, signed_in }
-import ./ballots { tick }
-import ./bookings { Center, ask_for }
-import ./limits { Committee, at }
-import ./main { play }
-import ./people { invited }
-import ./settling { cancel_outing, close_vote, hold_vote }
-import ./votes { ShownVote, move_outing, open_vote, shown, skip_to }
-
-// Returns the first line of each mail that someone has been sent.
-fn mail_to(name: Str, since: Checkpoint) -> List<Text> {
-  wait(1m)
-  since.outgoing_calls("MAIL {name}@example.com").map(sent => Text(sent.body.lines()[0]))
+import ./ballots
+import ./bookings
+import ./kit {
+  Center, Committee, ask_for, at, cancel_outing, close_vote, hold_vote, invited, joined, mail_to,
+  move_outing, open_vote, play, seat_news, shown, signed_in, skip_to, tick, who_heard,
 }
+import ./people
+import ./votes { ShownVote }
 
 test "a member hears when a vote opens or closes, and when its outing changes" with scenarios {
   play(() => {
@@ -238,14 +230,6 @@ test "an invitation that an earlier release queued, with no topic, only goes out
 // ## Seats
 
 const booking_news = "You can now ask for a seat on Museum."
-pub const seat_news = "You have a seat on Museum."
-
-// Returns a name for each time that those words were mailed.
-pub fn who_heard(news: Str, since: Checkpoint) -> Text {
-  ["admin", "ann", "bob", "cy", "dee", "eve"]
-    .flat_map(name => mail_to(name, since).filter(it => it == news).map(_ => Text(name)))
-    .join(" ")
-}
 
 test "everyone hears that booking is open, and I alone that I have a seat" with scenarios {
   play(() => {

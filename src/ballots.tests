@@ -1,17 +1,8 @@
 import calls { Seen }
 import test_tabs { css }
 import server/scenarios { TestClient, anonymous, becomes_true, wait }
-import ./account { joined, signed_in }
-import ./main { play }
-import ./votes { open_vote }
-
-pub fn outing_id(vote: ShownVote, title: Str) -> Text {
-  vote.choices.first_where(it => it.details.title == title)?.id else panic("it's on the ballot")
-}
-
-pub fn tick(member: TestClient, vote: ShownVote, title: Str, is_ticked: Bool = true) {
-  member.send(Server.ballots.set_tick(outing_id(vote, title), vote.id, is_ticked))
-}
+import ./kit { joined, open_vote, play, signed_in, tick }
+import ./votes
 
 // Returns the titles of the outings that a member has ticked in the open vote.
 pub fn ticked(member: TestClient) -> List<Text>? {

@@ -1,79 +1,10 @@
 // Booking on the real server. All times are UTC.
 import tasks
-import server/scenarios { TestClient, becomes_true, kill, start, wait }
-import ./account { joined, signed_in }
-import ./ballots { tick }
-import ./limits { Committee, at }
-import ./main { play }
-import ./people { id_of }
-import ./settling { balance, cancel_outing, close_vote }
-import ./votes { shown, skip_to }
-
-// `museum` is the id of the vote that it won.
-pub data Center {
-  committee: Committee,
-  ann: TestClient,
-  bob: TestClient,
-  cy: TestClient,
-  dee: TestClient,
-  eve: TestClient,
-  museum: Text,
+import server/scenarios { becomes_true, kill, start, wait }
+import ./kit {
+  Center, ask_for, at, balance, cancel_outing, id_of, play, position_of, shown, signed_in, skip_to,
 }
-
-// Museum wins on 10 March, and leaves on the 21st. Dee doesn't vote.
-pub fn Center.new(now: Moment = at("03-11 10:00")) -> Center {
-  (committee, ann, bob, cy) = (Committee(), joined("ann"), joined("bob"), joined("cy"))
-  (dee, eve) = (joined("dee"), joined("eve"))
-  vote = committee.open(at("03-10 17:00"), at("03-21 09:00"))
-  for member in [copy ann, copy bob, copy cy] { tick(member, vote, "Museum") }
-  tick(eve, vote, "Garden")
-  _ = close_vote(ann, vote)
-  skip_to(now)
-  Center { committee, ann, bob, cy, dee, eve, museum: vote.id }
-}
-
-pub fn Center.open(self, id: Str, seats: Seats) {
-  @committee.admin.send(Server.bookings.open(id, seats))
-}
-
-pub fn Center.roster(self, id: Str) -> Roster { @committee.admin.send(Server.bookings.roster(id)) }
-
-pub fn Center.set_seats(self, id: Str, seats: Seats) {
-  was = (@roster(id).count else panic("booking is open")).seats
-  _ = @committee.admin.send(Server.bookings.set_seats(id, Edit.of(was, seats)))
-}
-
-// Returns who is seated and then the line, as in "ann bob+1 | cy+1 dee".
-pub fn Center.lists(self, id: Str) -> Text {
-  roster = @roster(id)
-  "{roster.seated.map(label).sorted().join(" ")} | {roster.waiting.map(label).join(" ")}"
-}
-
-fn label(party: Party) -> Text {
-  if party.has_companion { "{party.name}+1" } else { party.name }
-}
-
-pub fn Center.members(self) -> List<TestClient> { [@ann, @bob, @cy, @dee, @eve] }
-
-pub fn Center.set_disabled(self, name: Str, is_disabled: Bool) {
-  @committee.admin.send(Server.people.set_disabled(id_of(@committee.admin, name), is_disabled))
-}
-
-pub fn ask_for(member: TestClient, id: Str, seats: Int) {
-  member.send(Server.bookings.ask(id, seats == 2))
-}
-
-// Opens Museum with 4 seats, and has four members ask.
-pub fn Center.gather(self) {
-  @open(@museum, 4)
-  for (member, seats) in [(@ann, 1), (@bob, 2), (@cy, 2), (@dee, 1)] {
-    ask_for(member, @museum, seats)
-  }
-}
-
-fn position_of(member: TestClient, id: Str) -> Position? {
-  member.send(Server.bookings.standing(id)).own?.position
-}
+import ./people
 
 test "only the committee opens booking, once, with 1 to 500 seats" with scenarios {
   play(() => {
@@ -156,18 +87,6 @@ test "requests gather until the handout, even if the server is down for it" with
     expect center.members().map(it => position_of(it, museum))
       == [some(:seated), some(:seated), some(:waiting(1)), some(:waiting(2)), none]
   })
-}
-
-// Goes on from `gather`, to where Bob and Cy have Museum's seats.
-pub fn Center.trade_places(self) {
-  skip_to(at("03-14 10:00"))
-  ask_for(@eve, @museum, 1)
-  expect position_of(@eve, @museum) == :waiting(3)
-  expect @set_seats(@museum, 2) fails e
-    and e.message == "3 seats are taken, so there can't be fewer than that."
-  @ann.send(Server.bookings.give_up(@museum))
-  expect position_of(@cy, @museum) == :seated
-  ask_for(@ann, @museum, 1)
 }
 
 test "a seat that's given up goes to the first in line, and moves no credits" with scenarios {

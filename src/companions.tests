@@ -1,40 +1,10 @@
 // Adding a companion to a place, on the real server. All times are UTC.
 import tasks
-import server/scenarios { TestClient, checkpoint, wait }
-import ./announcements { seat_news, who_heard }
-import ./bookings { Center, SeatCount, ask_for }
-import ./limits { at }
-import ./main { play }
-import ./settling { balance, cancel_outing }
-import ./votes { shown, skip_to }
-
-fn add_companion(member: TestClient, id: Str) { member.send(Server.bookings.add_companion(id)) }
-
-// Four members ask for one each of Museum's 4 seats. It's then 12 March.
-pub fn four_alone() -> Center {
-  center = Center()
-  center.open(center.museum, 4)
-  for member in center.members()[..4] { ask_for(member, center.museum, 1) }
-  skip_to(at("03-12 10:00"))
-  center
-}
-
-// Ann and her companion, Bob and Cy have the seats, and Dee waits. It's then 14 March.
-pub fn full_bus() -> Center {
-  center = four_alone()
-  add_companion(center.ann, center.museum)
-  skip_to(at("03-14 10:00"))
-  center
-}
-
-// Ann, and Bob with a companion, have 3 of Museum's 6 seats. It's then 14 March.
-pub fn half_empty_bus() -> Center {
-  center = Center()
-  center.open(center.museum, 6)
-  ask_for(center.ann, center.museum, 1)
-  ask_for(center.bob, center.museum, 2)
-  skip_to(at("03-14 10:00"))
-  center
+import server/scenarios { checkpoint, wait }
+import ./bookings { SeatCount }
+import ./kit {
+  Center, add_companion, ask_for, at, balance, cancel_outing, four_alone, full_bus, half_empty_bus,
+  no_seat, play, seat_news, shown, skip_to, who_heard,
 }
 
 fn taken(center: Center) -> Int? { center.roster(center.museum).count?.taken }
@@ -121,8 +91,6 @@ test "a companion is refused without a place, or once booking has ended" with sc
     expect center.lists(museum) == "ann bob+1 | "
   })
 }
-
-pub const no_seat = "Every seat is taken, so there's none for a companion. You still have yours."
 
 test "a full outing refuses a new companion, and takes nobody's seat" with scenarios {
   play(() => {

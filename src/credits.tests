@@ -4,11 +4,8 @@ import server/backend
 import server/private_rows { Private }
 import server/scenarios { move_clock, wait }
 import ../share/vote { Schedule }
-import ./account { joined, signed_in }
-import ./ballots { tick }
-import ./main { play }
-import ./settling { cancel_outing, close_vote, hold_vote }
-import ./votes { move_outing, open_vote }
+import ./kit { cancel_outing, hold_vote, joined, move_outing, open_vote, play, signed_in, tick }
+import ./votes
 
 test "a newcomer has no credits, and is told how to gain some" with scenarios, test_tabs {
   play(() => {

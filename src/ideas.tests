@@ -1,7 +1,6 @@
 import test_tabs { css }
 import server/scenarios { TestClient, wait }
-import ./account { joined, signed_in }
-import ./main { play }
+import ./kit { joined, play, signed_in }
 import ./outings
 
 test "a member suggests outings, and reads the committee's answers" with scenarios, test_tabs {

@@ -1,44 +1,14 @@
 // The limits on when the committee may do what, tried on the real server. All times are UTC.
-import calls { Edit, Seen }
-import time
-import server/scenarios { TestClient, kill, start, start_build, wait }
-import ../share/vote { Schedule }
-import ./account { joined, signed_in }
-import ./ballots { tick }
+import calls { Seen }
+import server/scenarios { kill, start, start_build, wait }
+import ./ballots
 import ./credits { Balance }
-import ./main { play }
-import ./outings { add_outing }
-import ./settling { balance, cancel_outing, close_vote, winning_title }
-import ./votes { ShownVote, shown, skip_to }
+import ./kit {
+  Committee, at, balance, cancel_outing, close_vote, joined, play, shown, skip_to, tick,
+  winning_title,
+}
+import ./votes
 import ./bookings
-
-// Reads a time in 2027, such as "03-04 09:59".
-pub fn at(day_and_time: Str) -> Moment {
-  time.parse("2027-{day_and_time.replace(" ", "T")}:00Z") else panic("that isn't a time")
-}
-
-pub data Committee { admin: TestClient, outing_ids: List<Text> }
-
-pub fn Committee.new() -> Committee {
-  admin = signed_in("admin")
-  Committee { outing_ids: [add_outing(admin, "Garden"), add_outing(admin, "Museum")], admin }
-}
-
-// The outing leaves on the day after the deadline, unless it's given.
-pub fn Committee.open(self, closes_at: Moment, leaves_at: Moment? = none) -> ShownVote {
-  schedule = Schedule { closes_at, leaves_at: leaves_at else (closes_at + 24h) }
-  shown(@admin, @admin.send(Server.votes.open(@outing_ids, schedule)))
-}
-
-pub fn Committee.move(self, id: Str, closes_at: Moment? = none, leaves_at: Moment? = none) {
-  was = shown(@admin, id).schedule
-  moved = Schedule {
-    closes_at: closes_at else was.closes_at,
-    leaves_at: leaves_at else was.leaves_at,
-  }
-
-  _ = @admin.send(Server.votes.reschedule(id, Edit.of(was, moved)))
-}
 
 fn Committee.earliest_deadline(self) -> Moment { @admin.send(Server.votes.earliest_deadline()) }
 

@@ -1,12 +1,7 @@
 import test_tabs { css }
-import server/scenarios { TestClient }
+import server/scenarios
 import ../share/vote { Schedule }
-import ./account { joined, signed_in }
-import ./main { play }
-
-pub fn add_outing(committee: TestClient, title: Str) -> Text {
-  committee.send(Server.outings.add(Details { title }))
-}
+import ./kit { add_outing, joined, play, signed_in }
 
 test "the committee adds, edits and removes an outing" with scenarios, test_tabs {
   play(() => {

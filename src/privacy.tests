@@ -5,13 +5,13 @@
 import calls { Seen }
 import server/scenarios { Reply, TestClient, anonymous, checkpoint, wait }
 import server/two_worlds { Worlds }
-import ./account { joined, signed_in }
-import ./ballots { outing_id, tick }
-import ./bookings { ask_for }
-import ./main { play }
-import ./people { invited }
-import ./settling { cancel_outing, close_vote, hold_vote }
-import ./votes { move_outing, open_vote, skip_to }
+import ./ballots
+import ./bookings
+import ./kit {
+  ask_for, cancel_outing, close_vote, hold_vote, invited, joined, move_outing, open_vote, outing_id,
+  play, signed_in, skip_to, tick,
+}
+import ./votes
 
 // What Ann does in one world, and what she does in the other.
 type Difference = garden_or_museum | garden_or_none | one_tick_or_two

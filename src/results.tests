@@ -1,11 +1,10 @@
 import calls { Seen }
 import test_tabs { css }
 import server/scenarios { becomes_true, wait }
-import ./account { joined, signed_in }
-import ./ballots { tick }
-import ./main { play }
-import ./settling { cancel_outing, close_vote, hold_vote }
-import ./votes { open_vote, skip_to }
+import ./kit {
+  cancel_outing, close_vote, hold_vote, joined, open_vote, play, signed_in, skip_to, tick,
+}
+import ./votes
 
 const own_part = css(".own-part")
 

@@ -2,14 +2,12 @@
 import calls { Edit }
 import test_tabs { BrowserTab, css }
 import server/scenarios { becomes_true, wait }
-import ./ballots { tick }
-import ./bookings { Center, ask_for }
-import ./companions { four_alone, full_bus, half_empty_bus, no_seat }
-import ./limits { Committee, at }
-import ./main { play }
-import ./outings { add_outing }
-import ./settling { cancel_outing, close_vote }
-import ./votes { ShownVote, shown, skip_to }
+import ./bookings
+import ./kit {
+  Center, Committee, add_outing, ask_for, at, cancel_outing, close_vote, four_alone, full_bus,
+  half_empty_bus, no_seat, play, shown, signed_in, skip_to, tick,
+}
+import ./votes { ShownVote }
 import ./account
 import ./people
 
@@ -176,14 +174,14 @@ test "the committee is asked before it disables a member, and not before it enab
     tab.click("Change bob@example.com")
     tab.click("Enable their account")
     expect tab.count(question) == 0
-    expect account.signed_in("bob").send(Server.bookings.standing(museum)).own is none
+    expect signed_in("bob").send(Server.bookings.standing(museum)).own is none
   })
 }
 
 const signposts = css(".signpost")
 
 // Opens a vote on six outings, which closes on 7 April.
-pub fn open_long_ballot(center: Center) -> ShownVote {
+fn open_long_ballot(center: Center) -> ShownVote {
   admin = center.committee.admin
   more = ["Farm", "Harbor", "Theater", "Market"].map(title => add_outing(admin, title))
   Committee { admin, outing_ids: center.committee.outing_ids + more }.open(

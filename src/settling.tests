@@ -3,36 +3,14 @@ import sim
 import tasks
 import test_tabs { css }
 import server/scenarios { TestClient, becomes_true, kill, move_clock, start, wait }
-import ./account { joined, signed_in }
-import ./ballots { outing_id, tick }
+import ./ballots
 import ./credits { Balance }
-import ./main { play }
-import ./people { invited }
-import ./votes { ShownVote, days_ahead, move_outing, open_vote, shown, skip_to, titles }
-
-// Goes on to a vote's deadline, and returns the vote as it then is.
-pub fn close_vote(member: TestClient, vote: ShownVote) -> ShownVote {
-  skip_to(vote.schedule.closes_at)
-  shown(member, vote.id)
+import ./kit {
+  balance, cancel_outing, close_vote, days_ahead, hold_vote, invited, joined, move_outing,
+  open_vote, outing_id, play, shown, signed_in, skip_to, tick, titles, winning_title,
 }
-
-// Holds a whole vote, in which each of the gardeners ticks Garden and each historian Museum.
-pub fn hold_vote(
-  committee: TestClient,
-  gardeners: [TestClient],
-  historians: [TestClient],
-) -> ShownVote {
-  vote = open_vote(committee)
-  for member in gardeners { tick(member, vote, "Garden") }
-  for member in historians { tick(member, vote, "Museum") }
-  close_vote(committee, vote)
-}
-
-pub fn winning_title(vote: ShownVote) -> Text? {
-  Text((try vote.status.winner_among(vote.choices)).details.title)
-}
-
-pub fn balance(member: TestClient) -> Balance { member.send(Server.credits.balance()) }
+import ./people
+import ./votes
 
 test "a member who keeps losing builds up credit until their choice wins" with scenarios {
   play(() => {
@@ -191,10 +169,6 @@ test "an outing's wait starts from its latest trip, even one that was put off" w
 }
 
 // ## Canceling
-
-pub fn cancel_outing(committee: TestClient, vote: ShownVote) {
-  committee.send(Server.votes.cancel_outing(Seen.of(vote)))
-}
 
 test "canceling returns what each supporter paid, however unequal, even after its day"
     with scenarios {

@@ -1,14 +1,12 @@
 // How misses carry from one outing to the next. All times are UTC.
-import server/scenarios { TestClient }
+import server/scenarios
 import ../share/vote { Schedule }
-import ./ballots { tick }
-import ./bookings { Center, ask_for }
-import ./limits { at }
-import ./main { play }
+import ./bookings
+import ./kit {
+  Center, ask_for, at, balance, cancel_outing, close_vote, misses_of, play, shown, skip_to, tick,
+}
 import ./seating { Booking, Place }
-import ./settling { balance, cancel_outing, close_vote }
 import ./state { State, Vote }
-import ./votes { shown, skip_to }
 
 // Museum has left with Bob and Cy. Dee had asked before its handout, and Eve and Ann after it.
 fn after_museum() -> Center {
@@ -24,8 +22,6 @@ fn after_museum() -> Center {
 }
 
 fn misses(center: Center) -> List<Int> { center.members().map(it => misses_of(it)) }
-
-fn misses_of(member: TestClient) -> Int { member.send(Server.bookings.my_misses()) }
 
 // Garden wins, and four members ask for its two seats. Returns its vote's id.
 fn gather_for_garden(center: Center) -> Text {

@@ -1,47 +1,11 @@
 import test_tabs { css, open_blank_tab }
-import server/scenarios { TestClient, checkpoint, move_clock, wait }
-import ./account { joined, sign_in_by_form, signed_in }
-import ./ballots { tick }
-import ./main { play }
-import ./outings { add_outing }
-import ./people { invited }
-import ./results
-import ./settling { balance, cancel_outing, hold_vote }
-
-pub fn days_ahead(closes: Int, leaves: Int) -> Schedule {
-  today = Moment.from_ms(Clock.now().ms() / 60_000 * 60_000)
-  Schedule { closes_at: today + 24h * closes, leaves_at: today + 24h * leaves }
+import server/scenarios { checkpoint, move_clock, wait }
+import ./ballots
+import ./kit {
+  add_outing, balance, cancel_outing, days_ahead, hold_vote, invited, joined, open_vote, play,
+  shown, sign_in_by_form, signed_in, skip_to, tick, titles,
 }
-
-// Opens a vote on the outings with these titles, and lists any that are new. The first closes in a
-// week, and one that follows a closing in 22 days. Its outing leaves a week after that.
-pub fn open_vote(committee: TestClient, titles: [Str] = ["Garden", "Museum"]) -> ShownVote {
-  listed = committee.send(Server.outings.list())
-  ids = titles.map(title => {
-    listed.first_where(it => it.details.title == title)?.id else add_outing(committee, title)
-  })
-
-  is_first = not committee.send(Server.results.list()).any(it => it.vote.status.is_counted())
-  schedule = if is_first { days_ahead(7, 14) } else { days_ahead(22, 29) }
-  shown(committee, committee.send(Server.votes.open(ids, schedule)))
-}
-
-// Sets the server's clock, and gives its jobs the time to notice.
-pub fn skip_to(at: Moment) {
-  move_clock(at - Clock.now())
-  wait(3s)
-}
-
-// Moves a vote's outing to that many days from now, and returns the vote as it then is.
-pub fn move_outing(committee: TestClient, vote: ShownVote, days: Int) -> ShownVote {
-  moved = Schedule { ..vote.schedule, leaves_at: days_ahead(0, days).leaves_at }
-  _ = committee.send(Server.votes.reschedule(vote.id, Edit.of(vote.schedule, moved)))
-  shown(committee, vote.id)
-}
-
-pub fn shown(member: TestClient, id: Str) -> ShownVote { member.send(Server.votes.one(id)) }
-
-pub fn titles(vote: ShownVote) -> List<Text> { vote.choices.map(it => Text(it.details.title)) }
+import ./outings
 
 test "a vote needs two different outings that are on the list" with scenarios {
   play(() => {
