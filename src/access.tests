@@ -1,11 +1,10 @@
-import calls { Edit, Seen }
 import server/access_test { Customer }
 import server/scenarios { TestClient, anonymous, as_user }
 import server/two_worlds
 import ./account
 import ./kit {
-  close_vote, days_ahead, hold_vote, id_of, invited, joined, move_outing, open_vote, play,
-  signed_in, tick,
+  ask_for, call_off, close_vote, days_from_now, hold_vote, id_of, invited, joined, open_vote, play,
+  reschedule, signed_in, tick,
 }
 import ./people
 import ./votes
@@ -74,17 +73,18 @@ fn play_with_a_vote(scene: fn()) {
 // third. They vote alone, so that the next user's coming can't change their credits.
 fn give_credits(admin: TestClient, user: TestClient) {
   earlier = admin.send(Server.votes.current()) else panic("one is always left open")
-  admin.send(Server.votes.call_off(Seen.of(earlier)))
-  outing = move_outing(admin, hold_vote(admin, [copy user], []), 200)
+  call_off(admin, earlier)
+  outing = hold_vote(admin, [copy user], [])
+  reschedule(admin, outing.id, leaves_at: days_from_now(200))
   admin.send(Server.bookings.open(outing.id, 4))
-  user.send(Server.bookings.ask(outing.id, true))
+  ask_for(user, outing.id, 2)
   second = open_vote(admin)
   user.send(Server.ballots.vote_for_none(second.id))
   _ = close_vote(admin, second)
 
   // This has to stay open for as long as the next user's votes take.
   third = open_vote(admin)
-  _ = admin.send(Server.votes.reschedule(third.id, Edit.of(third.schedule, days_ahead(90, 97))))
+  reschedule(admin, third.id, days_from_now(90), days_from_now(97))
   tick(user, third, "Garden")
 }
 

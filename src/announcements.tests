@@ -1,4 +1,3 @@
-import calls { Edit, Seen }
 import test_tabs
 import server/scenarios { TestClient, checkpoint, kill, move_clock, set_peer, start, wait }
 import ../share/outing { Details }
@@ -6,8 +5,9 @@ import ../share/vote { Choice, Schedule, Status }
 import ./ballots
 import ./bookings
 import ./kit {
-  Center, Committee, ask_for, at, cancel_outing, close_vote, hold_vote, invited, joined, mail_to,
-  move_outing, open_vote, play, seat_news, shown, signed_in, skip_to, tick, who_heard,
+  Center, ask_for, at, call_off, cancel_outing, close_vote, days_from_now, hold_vote, invited,
+  joined, mail_to, open_vote, play, reschedule, seat_news, shown, signed_in, skip_to, tick,
+  who_heard,
 }
 import ./people
 import ./votes { ShownVote }
@@ -21,10 +21,7 @@ test "a member hears when a vote opens or closes, and when its outing changes" w
     wait(7 * 24h)
     expect mail_to("bo", since).size == 2
 
-    schedule = shown(admin, opened.id).schedule
-    var later = copy schedule
-    later.leaves_at += 24h
-    _ = admin.send(Server.votes.reschedule(opened.id, Edit.of(schedule, later)))
+    reschedule(admin, opened.id, leaves_at: opened.schedule.leaves_at + 24h)
     wait(1m)
     cancel_outing(admin, shown(admin, opened.id))
     expect mail_to("bo", since) == [
@@ -74,8 +71,8 @@ type Fate = called_off | no_winner | chosen(Changes)
 
 // Runs a vote to that end, and returns what's still worth saying of it.
 fn run_vote(admin: TestClient, title: Str, fate: Fate) -> List<Text> {
-  vote = open_vote(admin, [title, "Museum"])
-  if fate is :called_off { admin.send(Server.votes.call_off(Seen.of(vote))) }
+  vote = open_vote(admin, titles: [title, "Museum"])
+  if fate is :called_off { call_off(admin, vote) }
   if fate is :no_winner { _ = close_vote(admin, vote) }
   :chosen(changes) = fate else return []
 
@@ -87,7 +84,7 @@ fn run_vote(admin: TestClient, title: Str, fate: Fate) -> List<Text> {
 
 // Returns what's still worth saying of those changes.
 fn change_outing(admin: TestClient, vote: ShownVote, title: Str, changes: Changes) -> List<Text> {
-  if changes.is_moved { _ = move_outing(admin, vote, 90) }
+  if changes.is_moved { reschedule(admin, vote.id, leaves_at: days_from_now(90)) }
   if changes.is_canceled {
     cancel_outing(admin, shown(admin, vote.id))
     return ["{title} is canceled. Any credits that you paid for it have been returned."]
@@ -105,7 +102,8 @@ test "mail that was held up says all that's still true, and nothing else" (
   set_time_limit(5m)
   play(() => {
     admin = signed_in("admin")
-    garden = move_outing(admin, hold_vote(admin, [copy admin], []), 60)
+    garden = hold_vote(admin, [copy admin], [])
+    reschedule(admin, garden.id, leaves_at: days_from_now(60))
     wait(1m)
     set_peer("smtp", :down)
     var news = run_vote(admin, "Farm", fate) + change_outing(admin, garden, "Garden", earlier)
@@ -128,10 +126,10 @@ const invitation = "A new vote is open. Tick each outing that you'd enjoy:"
 test "after a restart, a held-up invitation only goes out before the deadline" with scenarios {
   starts_at = each("03-02 09:00", "03-05 17:00", "03-06 09:00")
   play(() => {
-    (committee, ann) = (Committee(), joined("ann"))
+    (admin, ann) = (signed_in("admin"), joined("ann"))
     for name in ["bob", "cy", "dee", "eve"] { _ = joined(name) }
     set_peer("smtp", :down)
-    tick(ann, committee.open(at("03-05 17:00"), at("03-15 09:00")), "Museum")
+    tick(ann, open_vote(admin, at("03-05 17:00"), at("03-15 09:00")), "Museum")
     wait(1m)
     kill()
 
@@ -150,11 +148,11 @@ test "after a restart, a held-up invitation only goes out before the deadline" w
 type Deadline = as_planned | put_later | called_off
 
 // A vote that's put later closes two hours after it was to.
-fn Deadline.apply(self, committee: Committee, vote: ShownVote) {
+fn Deadline.apply(self, admin: TestClient, vote: ShownVote) {
   match self {
     :as_planned => {}
-    :put_later => committee.move(vote.id, closes_at: vote.schedule.closes_at + 2h)
-    :called_off => committee.admin.send(Server.votes.call_off(Seen.of(vote)))
+    :put_later => reschedule(admin, vote.id, closes_at: vote.schedule.closes_at + 2h)
+    :called_off => call_off(admin, vote)
   }
 }
 
@@ -165,10 +163,10 @@ fn can_vote(member: TestClient, vote: ShownVote) -> Bool {
 test "whenever the server comes back, I'm invited just if I can still vote" with scenarios {
   (hours_late, deadline) = (each(-1..=3), each(Deadline.as_planned, :put_later, :called_off))
   play(() => {
-    committee = Committee()
+    admin = signed_in("admin")
     set_peer("smtp", :down)
-    vote = committee.open(at("03-05 17:00"))
-    deadline.apply(committee, vote)
+    vote = open_vote(admin, at("03-05 17:00"))
+    deadline.apply(admin, vote)
     wait(1m)
     kill()
 
@@ -176,8 +174,7 @@ test "whenever the server comes back, I'm invited just if I can still vote" with
     move_clock(vote.schedule.closes_at + 1h * hours_late - Clock.now())
     set_peer("smtp", :ok, optional: true)
     start([])
-    expect who_heard(invitation, since)
-      == if can_vote(committee.admin, vote) { "admin" } else { "" }
+    expect who_heard(invitation, since) == if can_vote(admin, vote) { "admin" } else { "" }
   })
 }
 
@@ -188,13 +185,13 @@ test "wherever a slow relay pauses, I'm invited just if I can still vote" with s
   play(() => {
     scenarios.listen_at("relay", 2525)
     start(["SMTP=127.0.0.1:2525"])
-    committee = Committee()
-    vote = committee.open(at("03-05 17:00"))
+    admin = signed_in("admin")
+    vote = open_vote(admin, at("03-05 17:00"))
     var heard = ""
     for step, reply in replies {
       if step == pause {
         wait(1s)
-        deadline.apply(committee, vote)
+        deadline.apply(admin, vote)
         skip_to(vote.schedule.closes_at)
       }
 
@@ -203,7 +200,7 @@ test "wherever a slow relay pauses, I'm invited just if I can still vote" with s
 
     // A relay only delivers a mail that ends in a line with just a dot.
     expect heard.contains("DATA")
-    expect heard.contains("\r\n.\r\n") == can_vote(committee.admin, vote)
+    expect heard.contains("\r\n.\r\n") == can_vote(admin, vote)
   })
 }
 
@@ -265,14 +262,14 @@ test "held-up mail about seats is only sent if it's still true" with scenarios {
   meanwhile = each(Meanwhile.nothing, :gave_up, :asked_again, :canceled, :left)
   play(() => {
     center = Center()
-    Center { committee, ann, museum, .. } = center
-    committee.move(museum, leaves_at: at("03-13 15:00"))
+    Center { admin, ann, museum, .. } = center
+    reschedule(admin, museum, leaves_at: at("03-13 15:00"))
     set_peer("smtp", :down)
     center.gather()
     skip_to(at("03-13 10:01"))
     if meanwhile is :gave_up | :asked_again { ann.send(Server.bookings.give_up(museum)) }
     if meanwhile is :asked_again { ask_for(ann, museum, 1) }
-    if meanwhile is :canceled { cancel_outing(committee.admin, shown(ann, museum)) }
+    if meanwhile is :canceled { cancel_outing(admin, shown(ann, museum)) }
     if meanwhile is :left { skip_to(at("03-13 15:00")) }
 
     since = checkpoint()

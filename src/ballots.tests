@@ -1,7 +1,6 @@
-import calls { Seen }
 import test_tabs { css }
 import server/scenarios { TestClient, anonymous, becomes_true, wait }
-import ./kit { joined, open_vote, play, signed_in, tick }
+import ./kit { call_off, joined, open_vote, play, signed_in, tick }
 import ./votes
 
 // Returns the titles of the outings that a member has ticked in the open vote.
@@ -46,7 +45,7 @@ test "a tick needs an account, an open vote and an outing that's on its ballot" 
       and e.message == "That outing isn't on this ballot."
     expect ann.send(Server.ballots.vote_for_none("no-such-vote")) fails e and e.kind is :not_found
 
-    admin.send(Server.votes.call_off(Seen.of(vote)))
+    call_off(admin, vote)
     _ = open_vote(admin)
     expect tick(ann, vote, "Garden") fails e
       and e.message == "The committee has called off this vote."

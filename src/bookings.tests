@@ -1,8 +1,9 @@
-// Booking on the real server. All times are UTC.
+// Booking on the real server.
 import tasks
 import server/scenarios { becomes_true, kill, start, wait }
 import ./kit {
-  Center, ask_for, at, balance, cancel_outing, id_of, play, position_of, shown, signed_in, skip_to,
+  Center, ask_for, at, balance, cancel_outing, id_of, misses_of, open_vote, play, position_of,
+  reschedule, shown, signed_in, skip_to,
 }
 import ./people
 
@@ -15,7 +16,7 @@ test "only the committee opens booking, once, with 1 to 500 seats" with scenario
     for seats in [0, 501, each(1, 500)] {
       expect center.roster(museum).stage is :not_open
       body: Text = "\{\"id\":\"{museum}\",\"seats\":{seats}}"
-      reply = center.committee.admin.post("/_calls/bookings/open", body)
+      reply = center.admin.post("/_calls/bookings/open", body)
       if seats is 1 | 500 {
         expect reply.status() == 200
       } else {
@@ -24,7 +25,7 @@ test "only the committee opens booking, once, with 1 to 500 seats" with scenario
     }
 
     expect center.open(museum, 4) fails e and e.message == "Booking has already been opened."
-    next = center.committee.open(at("04-07 17:00"), at("04-18 09:00"))
+    next = open_vote(center.admin, at("04-07 17:00"), at("04-18 09:00"))
     expect center.open(next.id, 4) fails e and e.message == "That vote hasn't chosen an outing."
   })
 }
@@ -46,18 +47,18 @@ test "the committee is prompted to open booking just when that would be accepted
     (each(Fate.as_planned, :canceled, :moved), each("03-19 08:59", "03-19 09:00", "03-21 09:01"))
   play(() => {
     center = Center()
-    Center { committee, ann, museum, .. } = center
-    _ = committee.open(at("04-07 17:00"), at("04-18 09:00"))
+    Center { admin, ann, museum, .. } = center
+    _ = open_vote(admin, at("04-07 17:00"), at("04-18 09:00"))
     skip_to(at(now))
-    if fate is :canceled { cancel_outing(committee.admin, shown(ann, museum)) }
-    if fate is :moved { committee.move(museum, leaves_at: at("04-25 09:00")) }
+    if fate is :canceled { cancel_outing(admin, shown(ann, museum)) }
+    if fate is :moved { reschedule(admin, museum, leaves_at: at("04-25 09:00")) }
 
     if fate is :moved or (fate is :as_planned and now == "03-19 08:59") {
-      expect committee.admin.send(Server.bookings.openable_ids()) == [museum]
+      expect admin.send(Server.bookings.openable_ids()) == [museum]
       center.open(museum, 4)
     }
 
-    expect committee.admin.send(Server.bookings.openable_ids()).is_empty()
+    expect admin.send(Server.bookings.openable_ids()).is_empty()
     expect center.open(museum, 4) fails e and e.kind is :invalid
   })
 }
@@ -68,7 +69,7 @@ test "requests gather until the handout, even if the server is down for it" with
     Center { ann, museum, .. } = center
     center.gather()
     ask_for(ann, museum, 2)
-    expect center.committee.move(museum, leaves_at: at("03-13 09:00")) fails e
+    expect reschedule(center.admin, museum, leaves_at: at("03-13 09:00")) fails e
       and e.message == "The outing has to leave after its seats are handed out."
 
     is_down = each(false, true)
@@ -120,18 +121,18 @@ test "dropping a companion keeps a place, and needs one" with scenarios {
 test "nothing changes once the outing has left or been canceled" with scenarios {
   play(() => {
     center = Center()
-    Center { committee, bob, museum, .. } = center
+    Center { admin, bob, museum, .. } = center
     center.gather()
     center.trade_places()
     reason = if each(true, false) {
       skip_to(at("03-21 09:01"))
       "That outing's leaving time has passed."
     } else {
-      cancel_outing(committee.admin, shown(bob, museum))
+      cancel_outing(admin, shown(bob, museum))
       "That outing has been canceled."
     }
 
-    expect ask_for(committee.admin, museum, 1) fails e and e.message == reason
+    expect ask_for(admin, museum, 1) fails e and e.message == reason
     expect bob.send(Server.bookings.give_up(museum)) fails e and e.message == reason
     expect bob.send(Server.bookings.drop_companion(museum)) fails e and e.message == reason
     expect center.set_seats(museum, 9) fails e and e.message == reason
@@ -147,7 +148,7 @@ test "there's no handout for an outing that was canceled, or left while the serv
     center.gather()
     is_canceled = each(true, false)
     if is_canceled {
-      cancel_outing(center.committee.admin, shown(center.ann, center.museum))
+      cancel_outing(center.admin, shown(center.ann, center.museum))
       skip_to(at("03-13 10:01"))
     } else {
       kill()
@@ -157,10 +158,10 @@ test "there's no handout for an outing that was canceled, or left while the serv
 
     wait(1m)
     expect center.lists(center.museum) == " | ann bob+1 cy+1 dee"
-    expect center.members().map(it => it.send(Server.bookings.my_misses()))
+    expect center.members().map(it => misses_of(it))
       == if is_canceled { [0, 0, 0, 0, 0] } else { [1, 1, 1, 1, 0] }
     if not is_canceled {
-      center.committee.move(center.museum, leaves_at: at("04-25 09:00"))
+      reschedule(center.admin, center.museum, leaves_at: at("04-25 09:00"))
       expect center.lists(center.museum) == "ann bob+1 | cy+1 dee"
     }
   })
@@ -178,7 +179,7 @@ test "someone who was disabled after an outing's day loses their place if it's m
 
     is_back = each(false, true)
     if is_back { center.set_disabled("bob", false) }
-    center.committee.move(center.museum, leaves_at: at("04-25 09:00"))
+    reschedule(center.admin, center.museum, leaves_at: at("04-25 09:00"))
     expect center.lists(center.museum)
       == if is_back { "ann bob+1 | cy+1 dee" } else { "ann cy+1 dee | " }
   })

@@ -1,10 +1,10 @@
-// Adding a companion to a place, on the real server. All times are UTC.
+// Adding a companion to a place, on the real server.
 import tasks
 import server/scenarios { checkpoint, wait }
 import ./bookings { SeatCount }
 import ./kit {
   Center, add_companion, ask_for, at, balance, cancel_outing, four_alone, full_bus, half_empty_bus,
-  no_seat, play, seat_news, shown, skip_to, who_heard,
+  misses_of, no_seat, play, seat_news, shown, skip_to, who_heard,
 }
 
 fn taken(center: Center) -> Int? { center.roster(center.museum).count?.taken }
@@ -39,7 +39,7 @@ test "a request still dates from when it was first made, so it earns its miss" w
     ask_for(center.eve, center.museum, 1)
     add_companion(center.dee, center.museum)
     skip_to(at("03-21 09:01"))
-    expect center.members().map(it => it.send(Server.bookings.my_misses())) == [0, 0, 0, 1, 0]
+    expect center.members().map(it => misses_of(it)) == [0, 0, 0, 1, 0]
   })
 }
 
@@ -74,13 +74,13 @@ test "a seated member's companion gets one seat at once, with no mail and no cre
 test "a companion is refused without a place, or once booking has ended" with scenarios {
   play(() => {
     center = half_empty_bus()
-    Center { committee, ann, bob, cy, museum, .. } = center
+    Center { admin, ann, bob, cy, museum, .. } = center
     expect add_companion(cy, museum) fails e and e.message == "You have no place on this outing."
     reason = if each(true, false) {
       skip_to(at("03-21 09:01"))
       "That outing's leaving time has passed."
     } else {
-      cancel_outing(committee.admin, shown(ann, museum))
+      cancel_outing(admin, shown(ann, museum))
       "That outing has been canceled."
     }
 

@@ -1,11 +1,12 @@
-import calls { Seen }
 import test_tabs { css }
 import server/backend
 import server/private_rows { Private }
 import server/scenarios { move_clock, wait }
 import ../share/vote { Schedule }
-import ./kit { cancel_outing, hold_vote, joined, move_outing, open_vote, play, signed_in, tick }
-import ./votes
+import ./kit {
+  call_off, cancel_outing, days_from_now, hold_vote, joined, open_vote, play, reschedule, shown,
+  signed_in, tick,
+}
 
 test "a newcomer has no credits, and is told how to gain some" with scenarios, test_tabs {
   play(() => {
@@ -22,12 +23,13 @@ test "the statement, the chart and the purse all follow a member's credits"
   play(() => {
     (admin, ann, bo, cy) = (signed_in("admin"), joined("ann"), joined("bo"), joined("cy"))
     _ = hold_vote(admin, [copy bo, copy cy], [copy ann])
-    museum = move_outing(admin, hold_vote(admin, [copy bo, copy cy], [copy ann]), 30)
+    museum = hold_vote(admin, [copy bo, copy cy], [copy ann]).id
+    reschedule(admin, museum, leaves_at: days_from_now(30))
 
     // Ann has 100 and Bo has 200, and they split a cost of 200.
     _ = hold_vote(admin, [copy ann, copy bo], [])
     wait(24h)
-    cancel_outing(admin, museum)
+    cancel_outing(admin, shown(admin, museum))
 
     // Ann has 300 and Bo has 200, and they split a cost of 300.
     _ = hold_vote(admin, [copy cy], [copy ann, copy bo])
@@ -35,7 +37,7 @@ test "the statement, the chart and the purse all follow a member's credits"
     // Neither a vote that was called off nor one that's still open is in the statement.
     mistake = open_vote(admin)
     tick(ann, mistake, "Garden")
-    admin.send(Server.votes.call_off(Seen.of(mistake)))
+    call_off(admin, mistake)
     tick(ann, open_vote(admin), "Garden")
 
     tab = ann.open_tab("/")

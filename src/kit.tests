@@ -45,10 +45,7 @@ pub fn at(day_and_time: Str) -> Moment {
   time.parse("2027-{day_and_time.replace(" ", "T")}:00Z") else panic("that isn't a time")
 }
 
-pub fn days_ahead(closes: Int, leaves: Int) -> Schedule {
-  today = Moment.from_ms(Clock.now().ms() / 60_000 * 60_000)
-  Schedule { closes_at: today + 24h * closes, leaves_at: today + 24h * leaves }
-}
+pub fn days_from_now(days: Int) -> Moment { Clock.now().round_down(1m) + days * 24h }
 
 // Sets the server's clock, and gives its jobs the time to notice.
 pub fn skip_to(at: Moment) {
@@ -92,47 +89,45 @@ pub fn add_outing(committee: TestClient, title: Str) -> Text {
   committee.send(Server.outings.add(Details { title }))
 }
 
-// Opens a vote on the outings with these titles, and lists any that are new. The first closes in a
-// week, and one that follows a closing in 22 days. Its outing leaves a week after that.
-pub fn open_vote(committee: TestClient, titles: [Str] = ["Garden", "Museum"]) -> ShownVote {
+// Opens a vote on the outings with these titles, and lists any that are new. Unless the dates are
+// given, the first closes in a week, one that follows a closing in 22 days, and its outing leaves a
+// week after that.
+pub fn open_vote(
+  committee: TestClient,
+  closes_at: Moment? = none,
+  leaves_at: Moment? = none,
+  titles: [Str] = ["Garden", "Museum"],
+) -> ShownVote {
   listed = committee.send(Server.outings.list())
   ids = titles.map(title => {
     listed.first_where(it => it.details.title == title)?.id else add_outing(committee, title)
   })
 
   is_first = not committee.send(Server.results.list()).any(it => it.vote.status.is_counted())
-  schedule = if is_first { days_ahead(7, 14) } else { days_ahead(22, 29) }
+  deadline = closes_at else days_from_now(if is_first { 7 } else { 22 })
+  schedule = Schedule { closes_at: deadline, leaves_at: leaves_at else (deadline + 7 * 24h) }
   shown(committee, committee.send(Server.votes.open(ids, schedule)))
 }
 
-// Moves a vote's outing to that many days from now, and returns the vote as it then is.
-pub fn move_outing(committee: TestClient, vote: ShownVote, days: Int) -> ShownVote {
-  moved = Schedule { ..vote.schedule, leaves_at: days_ahead(0, days).leaves_at }
-  _ = committee.send(Server.votes.reschedule(vote.id, Edit.of(vote.schedule, moved)))
-  shown(committee, vote.id)
-}
-
-pub data Committee { admin: TestClient, outing_ids: List<Text> }
-
-pub fn Committee.new() -> Committee {
-  admin = signed_in("admin")
-  Committee { outing_ids: [add_outing(admin, "Garden"), add_outing(admin, "Museum")], admin }
-}
-
-// The outing leaves on the day after the deadline, unless it's given.
-pub fn Committee.open(self, closes_at: Moment, leaves_at: Moment? = none) -> ShownVote {
-  schedule = Schedule { closes_at, leaves_at: leaves_at else (closes_at + 24h) }
-  shown(@admin, @admin.send(Server.votes.open(@outing_ids, schedule)))
-}
-
-pub fn Committee.move(self, id: Str, closes_at: Moment? = none, leaves_at: Moment? = none) {
-  was = shown(@admin, id).schedule
-  moved = Schedule {
+// Changes an open vote's dates, or moves its outing. A date that's left out stays as it is.
+pub fn reschedule(
+  committee: TestClient,
+  id: Str,
+  closes_at: Moment? = none,
+  leaves_at: Moment? = none,
+) {
+  was = shown(committee, id).schedule
+  changed = Schedule {
     closes_at: closes_at else was.closes_at,
     leaves_at: leaves_at else was.leaves_at,
   }
 
-  _ = @admin.send(Server.votes.reschedule(id, Edit.of(was, moved)))
+  saved = committee.send(Server.votes.reschedule(id, Edit.of(was, changed)))
+  expect saved == changed
+}
+
+pub fn call_off(committee: TestClient, vote: ShownVote) {
+  committee.send(Server.votes.call_off(Seen.of(vote)))
 }
 
 pub fn cancel_outing(committee: TestClient, vote: ShownVote) {
@@ -193,7 +188,7 @@ pub const no_seat = "Every seat is taken, so there's none for a companion. You s
 
 // `museum` is the id of the vote that it won.
 pub data Center {
-  committee: Committee,
+  admin: TestClient,
   ann: TestClient,
   bob: TestClient,
   cy: TestClient,
@@ -204,31 +199,29 @@ pub data Center {
 
 // Museum wins on 10 March, and leaves on the 21st. Dee doesn't vote.
 pub fn Center.new(now: Moment = at("03-11 10:00")) -> Center {
-  (committee, ann, bob, cy) = (Committee(), joined("ann"), joined("bob"), joined("cy"))
+  (admin, ann, bob, cy) = (signed_in("admin"), joined("ann"), joined("bob"), joined("cy"))
   (dee, eve) = (joined("dee"), joined("eve"))
-  vote = committee.open(at("03-10 17:00"), at("03-21 09:00"))
+  vote = open_vote(admin, at("03-10 17:00"), at("03-21 09:00"))
   for member in [copy ann, copy bob, copy cy] { tick(member, vote, "Museum") }
   tick(eve, vote, "Garden")
   _ = close_vote(ann, vote)
   skip_to(now)
-  Center { committee, ann, bob, cy, dee, eve, museum: vote.id }
+  Center { admin, ann, bob, cy, dee, eve, museum: vote.id }
 }
 
 pub fn Center.members(self) -> List<TestClient> { [@ann, @bob, @cy, @dee, @eve] }
 
-pub fn Center.open(self, id: Str, seats: Seats) {
-  @committee.admin.send(Server.bookings.open(id, seats))
-}
+pub fn Center.open(self, id: Str, seats: Seats) { @admin.send(Server.bookings.open(id, seats)) }
 
-pub fn Center.roster(self, id: Str) -> Roster { @committee.admin.send(Server.bookings.roster(id)) }
+pub fn Center.roster(self, id: Str) -> Roster { @admin.send(Server.bookings.roster(id)) }
 
 pub fn Center.set_seats(self, id: Str, seats: Seats) {
   was = (@roster(id).count else panic("booking is open")).seats
-  _ = @committee.admin.send(Server.bookings.set_seats(id, Edit.of(was, seats)))
+  _ = @admin.send(Server.bookings.set_seats(id, Edit.of(was, seats)))
 }
 
 pub fn Center.set_disabled(self, name: Str, is_disabled: Bool) {
-  @committee.admin.send(Server.people.set_disabled(id_of(@committee.admin, name), is_disabled))
+  @admin.send(Server.people.set_disabled(id_of(@admin, name), is_disabled))
 }
 
 // Returns who is seated and then the line, as in "ann bob+1 | cy+1 dee".

@@ -1,16 +1,15 @@
-// The limits on when the committee may do what, tried on the real server. All times are UTC.
-import calls { Seen }
-import server/scenarios { kill, start, start_build, wait }
+// The limits on when the committee may do what, tried on the real server.
+import server/scenarios { TestClient, kill, start, start_build, wait }
 import ./ballots
 import ./credits { Balance }
 import ./kit {
-  Committee, at, balance, cancel_outing, close_vote, joined, play, shown, skip_to, tick,
-  winning_title,
+  at, balance, call_off, cancel_outing, close_vote, days_from_now, joined, open_vote, play,
+  reschedule, shown, signed_in, skip_to, tick, winning_title,
 }
 import ./votes
 import ./bookings
 
-fn Committee.earliest_deadline(self) -> Moment { @admin.send(Server.votes.earliest_deadline()) }
+fn earliest_deadline(admin: TestClient) -> Moment { admin.send(Server.votes.earliest_deadline()) }
 
 const too_short = "Members need at least 3 days to vote."
 const too_soon = "Voting can't close until 21 days after the last vote did."
@@ -21,16 +20,16 @@ const too_late =
 
 test "a month meets each limit, from a minute on either side" with scenarios {
   play(() => {
-    (committee, ann, bob) = (Committee(), joined("ann"), joined("bob"))
+    (admin, ann, bob) = (signed_in("admin"), joined("ann"), joined("bob"))
     skip_to(at("03-01 10:00"))
-    expect committee.open(at("03-04 09:59"), at("03-20 09:00")) fails e and e.message == too_short
+    expect open_vote(admin, at("03-04 09:59"), at("03-20 09:00")) fails e and e.message == too_short
     expect ann.send(Server.votes.current()) is none
-    vote = committee.open(at("03-04 10:01"), at("03-20 09:00"))
+    vote = open_vote(admin, at("03-04 10:01"), at("03-20 09:00"))
 
     tick(ann, vote, "Museum")
-    committee.move(vote.id, closes_at: at("03-10 17:00"))
-    expect committee.move(vote.id, closes_at: at("03-09 17:00")) fails e and e.message == earlier
-    committee.move(vote.id, leaves_at: at("03-21 09:00"))
+    reschedule(admin, vote.id, closes_at: at("03-10 17:00"))
+    expect reschedule(admin, vote.id, closes_at: at("03-09 17:00")) fails e and e.message == earlier
+    reschedule(admin, vote.id, leaves_at: at("03-21 09:00"))
 
     skip_to(at("03-10 16:59"))
     for title in ["Garden", "Museum"] { tick(bob, vote, title) }
@@ -40,23 +39,22 @@ test "a month meets each limit, from a minute on either side" with scenarios {
     expect winning_title(chosen) == "Museum" and balance(ann) == paid_up and balance(bob) == paid_up
 
     skip_to(at("03-11 10:00"))
-    expect committee.open(at("03-31 16:59")) fails e and e.message == too_soon
-    for _ in 0..2 {
-      committee.admin.send(Server.votes.call_off(Seen.of(committee.open(at("03-31 17:01")))))
-    }
+    expect open_vote(admin, at("03-31 16:59")) fails e and e.message == too_soon
+    for _ in 0..2 { call_off(admin, open_vote(admin, at("03-31 17:01"))) }
 
     is_canceled_in_time = each(true, false)
     if is_canceled_in_time {
       skip_to(at("03-28 08:59"))
-      earliest = committee.earliest_deadline()
-      cancel_outing(committee.admin, chosen)
+      earliest = earliest_deadline(admin)
+      cancel_outing(admin, chosen)
       expect balance(ann).held == 100 and balance(bob).held == 100
-      expect committee.earliest_deadline() == earliest
-      expect committee.open(at("03-31 16:59")) fails e and e.message == too_soon
+      expect earliest_deadline(admin) == earliest
+      expect open_vote(admin, at("03-31 16:59")) fails e and e.message == too_soon
     } else {
       skip_to(at("03-28 09:01"))
-      expect cancel_outing(committee.admin, chosen) fails e and e.message == too_late
-      expect committee.move(vote.id, leaves_at: at("04-10 09:00")) fails e and e.message == too_late
+      expect cancel_outing(admin, chosen) fails e and e.message == too_late
+      expect reschedule(admin, vote.id, leaves_at: at("04-10 09:00")) fails e
+        and e.message == too_late
       expect shown(ann, vote.id) == chosen and balance(ann) == paid_up and balance(bob) == paid_up
     }
   })
@@ -65,8 +63,8 @@ test "a month meets each limit, from a minute on either side" with scenarios {
 test "an outing that wins after its day can be canceled for 7 days from its closing"
     with scenarios {
   play(() => {
-    (committee, ann) = (Committee(), joined("ann"))
-    vote = committee.open(at("03-10 17:00"), at("03-15 09:00"))
+    (admin, ann) = (signed_in("admin"), joined("ann"))
+    vote = open_vote(admin, at("03-10 17:00"), at("03-15 09:00"))
     tick(ann, vote, "Garden")
     kill()
     wait(at("03-23 09:00") - Clock.now())
@@ -74,28 +72,29 @@ test "an outing that wins after its day can be canceled for 7 days from its clos
     wait(3s)
     chosen = shown(ann, vote.id)
     expect winning_title(chosen) == "Garden" and balance(ann).spent == 100
-    expect committee.admin.send(Server.bookings.open(vote.id, 4)) fails e
+    expect admin.send(Server.bookings.open(vote.id, 4)) fails e
       and e.message == "That outing's leaving time has passed."
 
     if each(true, false) {
       skip_to(at("03-30 08:59"))
-      cancel_outing(committee.admin, chosen)
+      cancel_outing(admin, chosen)
       expect balance(ann) == Balance { earned: 100, spent: 0, held: 100 }
     } else {
       skip_to(at("03-30 09:01"))
-      expect cancel_outing(committee.admin, chosen) fails e and e.message == too_late
-      expect committee.move(vote.id, leaves_at: at("04-10 09:00")) fails e and e.message == too_late
+      expect cancel_outing(admin, chosen) fails e and e.message == too_late
+      expect reschedule(admin, vote.id, leaves_at: at("04-10 09:00")) fails e
+        and e.message == too_late
     }
   })
 }
 
 test "a vote in which nobody voted holds up the next" with scenarios {
   play(() => {
-    committee = Committee()
-    expect close_vote(committee.admin, committee.open(at("06-01 17:00"))).status is :no_winner
+    admin = signed_in("admin")
+    expect close_vote(admin, open_vote(admin, at("06-01 17:00"))).status is :no_winner
     skip_to(at("06-02 10:00"))
-    expect committee.open(at("06-21 17:00")) fails e and e.message == too_soon
-    expect committee.open(at("06-23 17:00")) succeeds
+    expect open_vote(admin, at("06-21 17:00")) fails e and e.message == too_soon
+    expect open_vote(admin, at("06-23 17:00")) succeeds
   })
 }
 
@@ -104,10 +103,10 @@ test "a vote in which nobody voted holds up the next" with scenarios {
 test "saved votes that broke the limits still open, and the open one is counted on time"
     with scenarios {
   play(() => {
-    (committee, ann, bob) = (Committee(), joined("ann"), joined("bob"))
+    (admin, ann, bob) = (signed_in("admin"), joined("ann"), joined("bob"))
     for deadline in ["03-10 17:00", "03-10 17:01", "03-10 18:01"] {
       skip_to(at("03-01 10:00"))
-      vote = committee.open(at(deadline))
+      vote = open_vote(admin, at(deadline))
       tick(ann, vote, "Garden")
       bob.send(Server.ballots.vote_for_none(vote.id))
       skip_to(min(vote.schedule.closes_at, at("03-10 17:02")))
@@ -118,7 +117,7 @@ test "saved votes that broke the limits still open, and the open one is counted 
     expect balance(bob) == Balance { earned: 200, spent: 0, held: 200 }
 
     vote = ann.send(Server.votes.current()) else panic("the third is open")
-    committee.move(vote.id, leaves_at: at("03-20 09:00"))
+    reschedule(admin, vote.id, leaves_at: at("03-20 09:00"))
     skip_to(at("03-10 18:00"))
     tick(bob, vote, "Museum")
     wait(1m)
@@ -135,36 +134,37 @@ data Attempt { days_to_vote: Days, shift: Shift, is_called_off: Bool, days_later
 test "the server accepts just what the limits allow" (attempts: [Attempt; 3]) with scenarios {
   set_time_limit(5m)
   play(() => {
-    committee = Committee()
-    admin = copy committee.admin
+    admin = signed_in("admin")
     var last_closing = Moment.epoch(), held = 0
     for attempt in attempts {
       least = max(Clock.now() + 3 * 24h, last_closing + 21 * 24h)
-      var deadline = days_from_now(attempt.days_to_vote)
+
+      // Here and below, the extra hour keeps the test's own seconds from deciding a case.
+      var deadline = days_from_now(attempt.days_to_vote) + 1h
       if deadline < least {
-        expect committee.open(deadline) fails e and e.kind is :invalid
-        deadline = committee.earliest_deadline()
+        expect open_vote(admin, deadline) fails e and e.kind is :invalid
+        deadline = earliest_deadline(admin)
         expect least <= deadline <= least + 2m
       }
 
-      vote = committee.open(deadline, deadline + 3 * 24h)
+      vote = open_vote(admin, deadline, deadline + 3 * 24h)
       shifted = deadline + attempt.shift * 24h
       if attempt.shift < 0 {
-        expect committee.move(vote.id, closes_at: shifted) fails e and e.message == earlier
+        expect reschedule(admin, vote.id, closes_at: shifted) fails e and e.message == earlier
       } else {
-        committee.move(vote.id, closes_at: shifted)
+        reschedule(admin, vote.id, closes_at: shifted)
         deadline = shifted
       }
 
       skip_to(deadline - 1m)
       tick(admin, vote, "Garden")
       if attempt.is_called_off {
-        admin.send(Server.votes.call_off(Seen.of(shown(admin, vote.id))))
+        call_off(admin, shown(admin, vote.id))
         continue
       }
 
       last_closing = close_vote(admin, shown(admin, vote.id)).schedule.closes_at
-      skip_to(days_from_now(attempt.days_later))
+      skip_to(days_from_now(attempt.days_later) + 1h)
       if Clock.now() < vote.schedule.leaves_at + 7 * 24h {
         cancel_outing(admin, shown(admin, vote.id))
         held += 100
@@ -176,6 +176,3 @@ test "the server accepts just what the limits allow" (attempts: [Attempt; 3]) wi
     }
   })
 }
-
-// The extra hour keeps the test's own seconds from deciding a case.
-fn days_from_now(days: Int) -> Moment { Clock.now().round_down(1m) + days * 24h + 1h }

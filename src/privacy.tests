@@ -2,14 +2,13 @@
 // votes or books, and fail if any route then sends someone else something different. That also
 // covers what privacy.stet's proofs don't: signing in, the lists of people, and whatever a mutation
 // saves.
-import calls { Seen }
 import server/scenarios { Reply, TestClient, anonymous, checkpoint, wait }
 import server/two_worlds { Worlds }
 import ./ballots
 import ./bookings
 import ./kit {
-  ask_for, cancel_outing, close_vote, hold_vote, invited, joined, move_outing, open_vote, outing_id,
-  play, signed_in, skip_to, tick,
+  add_companion, ask_for, call_off, cancel_outing, close_vote, days_from_now, hold_vote, invited,
+  joined, open_vote, outing_id, play, reschedule, signed_in, skip_to, tick,
 }
 import ./votes
 
@@ -32,7 +31,8 @@ fn Center.open_for_garden(self) -> ShownVote {
 
 fn Center.vote_in_secret(self, edit worlds: Worlds, difference: Difference) -> ShownVote {
   // This leaves an outing for the outsiders to try canceling, and everyone with no credits.
-  _ = move_outing(@admin, hold_vote(@admin, [@admin, @ann, @bo, @cy], []), 90)
+  earlier = hold_vote(@admin, [@admin, @ann, @bo, @cy], [])
+  reschedule(@admin, earlier.id, leaves_at: days_from_now(90))
 
   vote = @open_for_garden()
   if difference is :one_tick_or_two { tick(@ann, vote, "Museum") }
@@ -54,9 +54,7 @@ fn post_tick(member: TestClient, vote: ShownVote, title: Str) -> Reply {
 }
 
 // The outsiders can't make up a vote that's accepted, so between votes they copy these calls.
-fn open_and_call_off(committee: TestClient) {
-  committee.send(Server.votes.call_off(Seen.of(open_vote(committee))))
-}
+fn open_and_call_off(committee: TestClient) { call_off(committee, open_vote(committee)) }
 
 // Once the vote is counted, Ann has paid 100 in one world and nothing in the other.
 test "nobody else can tell what I ticked, how many or whether any, whatever their role"
@@ -119,7 +117,8 @@ test "nobody else can tell whether I voted, whatever their role" with scenarios 
   two_worlds.run(play, worlds => {
     (admin, (clerk, _), cy) = (signed_in("admin"), invited("clerk", :committee), joined("cy"))
     (ann, bob) = (joined("ann"), joined("bob"))
-    _ = move_outing(admin, hold_vote(admin, [copy cy], []), 90)  // an outing to try canceling
+    earlier = hold_vote(admin, [copy cy], [])  // an outing to try canceling
+    reschedule(admin, earlier.id, leaves_at: days_from_now(90))
     vote = open_vote(admin)
     if have_outsiders_voted {
       for member in [copy admin, copy clerk, copy cy] { tick(member, vote, "Museum") }
@@ -160,7 +159,7 @@ test "booking gives away nobody's ticks, before the handout or after it" with sc
     for member in [copy admin, copy bo, copy cy] {
       ask_for(member, vote.id, 2)
       member.send(Server.bookings.drop_companion(vote.id))
-      member.send(Server.bookings.add_companion(vote.id))
+      add_companion(member, vote.id)
       member.send(Server.bookings.give_up(vote.id))
     }
 
@@ -185,7 +184,7 @@ test "a member can't tell who else has asked for a seat, or has a miss" with sce
     ask_for(bo, vote.id, 1)
 
     // The outsiders copy these calls.
-    bo.send(Server.bookings.add_companion(vote.id))
+    add_companion(bo, vote.id)
     bo.send(Server.bookings.drop_companion(vote.id))
     _ = worlds.secretly_either(
       owner: ann,

@@ -1,10 +1,8 @@
-import calls { Seen }
 import test_tabs { css }
 import server/scenarios { becomes_true, wait }
 import ./kit {
-  cancel_outing, close_vote, hold_vote, joined, open_vote, play, signed_in, skip_to, tick,
+  call_off, cancel_outing, close_vote, hold_vote, joined, open_vote, play, signed_in, skip_to, tick,
 }
-import ./votes
 
 const own_part = css(".own-part")
 
@@ -20,7 +18,7 @@ test "each member reads the winners, and their own part in each vote" with scena
 
     // Ann has 300 and Bo has 200, and they split a cost of 300.
     _ = hold_vote(admin, [copy cy], [copy ann, copy bo])
-    admin.send(Server.votes.call_off(Seen.of(open_vote(admin))))
+    call_off(admin, open_vote(admin))
     _ = hold_vote(admin, [], [])
     _ = open_vote(admin)
 

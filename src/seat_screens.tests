@@ -1,11 +1,11 @@
-// Booking through the page. All times are UTC.
+// Booking through the page.
 import calls { Edit }
 import test_tabs { BrowserTab, css }
 import server/scenarios { becomes_true, wait }
 import ./bookings
 import ./kit {
-  Center, Committee, add_outing, ask_for, at, cancel_outing, close_vote, four_alone, full_bus,
-  half_empty_bus, no_seat, play, shown, signed_in, skip_to, tick,
+  Center, ask_for, at, cancel_outing, close_vote, four_alone, full_bus, half_empty_bus, no_seat,
+  open_vote, play, reschedule, shown, signed_in, skip_to, tick,
 }
 import ./votes { ShownVote }
 import ./account
@@ -19,7 +19,7 @@ test "a member asks for seats, and reads where they stand at each stage" with sc
     center = Center()
     Center { ann, bob, cy, museum, .. } = center
     if each(false, true) {
-      _ = center.committee.open(at("04-07 17:00"), at("04-18 09:00"))
+      _ = open_vote(center.admin, at("04-07 17:00"), at("04-18 09:00"))
     }
 
     early = cy.open_tab("/")
@@ -119,7 +119,7 @@ test "a seated member adds a companion, drops them and adds them back" with scen
     tab.click("Add a companion")
     tab.click("Add my companion")
     expect tab.texts(standing) == ["You have a seat, with a companion.", "4 of 6 seats taken."]
-    list = center.committee.admin.open_tab("/committee/seats/{center.museum}")
+    list = center.admin.open_tab("/committee/seats/{center.museum}")
     expect list.texts(css(".passengers p, .passengers li"))
       == ["Head count, with companions: 4", "ann and a companion", "bob and a companion"]
 
@@ -147,8 +147,8 @@ test "the committee is asked before it disables a member, and not before it enab
     with scenarios, test_tabs {
   play(() => {
     center = full_bus()
-    Center { committee, bob, museum, .. } = center
-    tab = committee.admin.open_tab("/committee/people")
+    Center { admin, bob, museum, .. } = center
+    tab = admin.open_tab("/committee/people")
     tab.click("Change bob@example.com")
     tab.click("Disable their account")
     expect center.lists(museum) == "ann+1 bob cy | dee"
@@ -165,7 +165,7 @@ test "the committee is asked before it disables a member, and not before it enab
     tab.click("Disable their account")
 
     // This moves Bob's row while the question is open.
-    committee.admin.send(Server.people.invite("Abe", "abe@example.com", :member))
+    admin.send(Server.people.invite("Abe", "abe@example.com", :member))
     wait(15s)
     tab.click("Disable it")
     expect center.lists(museum) == "ann+1 cy dee | "
@@ -182,12 +182,8 @@ const signposts = css(".signpost")
 
 // Opens a vote on six outings, which closes on 7 April.
 fn open_long_ballot(center: Center) -> ShownVote {
-  admin = center.committee.admin
-  more = ["Farm", "Harbor", "Theater", "Market"].map(title => add_outing(admin, title))
-  Committee { admin, outing_ids: center.committee.outing_ids + more }.open(
-    at("04-07 17:00"),
-    at("04-18 09:00"),
-  )
+  titles = ["Garden", "Museum", "Farm", "Harbor", "Theater", "Market"]
+  open_vote(center.admin, at("04-07 17:00"), at("04-18 09:00"), titles)
 }
 
 test "a line above the ballot says where I stand and leads to my card, until the outing leaves"
@@ -206,7 +202,7 @@ test "a line above the ballot says where I stand and leads to my card, until the
     if each(true, false) {
       skip_to(at("03-21 09:00"))
     } else {
-      cancel_outing(center.committee.admin, shown(center.dee, center.museum))
+      cancel_outing(center.admin, shown(center.dee, center.museum))
     }
 
     expect becomes_true(15s, () => tab.count(signposts) == 0)
@@ -216,12 +212,12 @@ test "a line above the ballot says where I stand and leads to my card, until the
 test "each outing has a line of its own, once its booking opens" with scenarios, test_tabs {
   play(() => {
     center = full_bus()
-    Center { committee, ann, .. } = center
-    committee.move(center.museum, leaves_at: at("04-25 09:00"))
+    Center { admin, ann, .. } = center
+    reschedule(admin, center.museum, leaves_at: at("04-25 09:00"))
     garden = open_long_ballot(center)
     tick(ann, garden, "Garden")
     _ = close_vote(ann, garden)
-    _ = committee.open(at("05-05 17:00"))
+    _ = open_vote(admin, at("05-05 17:00"))
 
     (tab, museums) = (ann.open_tab("/"), "Museum: You have a seat, with a companion.")
     expect tab.texts(signposts) == [museums]
@@ -277,14 +273,14 @@ test "once an outing has left, a member sees their own miss, until it's canceled
     expect dees.texts(standing)[0] == "Booking has ended. You didn't get a seat."
     expect dees.has_text(css(".misses"), "You have 1 miss.")
 
-    cancel_outing(center.committee.admin, shown(center.dee, center.museum))
+    cancel_outing(center.admin, shown(center.dee, center.museum))
     expect becomes_true(15s, () => dees.count(css(".own-seat, .misses")) == 0)
   })
 }
 
 test "the committee opens booking, and reads when the handout is" with scenarios, test_tabs {
   play(() => {
-    tab = Center().committee.admin.open_tab("/committee")
+    tab = Center().admin.open_tab("/committee")
     tab.click("Seats on Museum, Sunday, March 21, 2027 at 9:00 AM")
     tab.type("Number of seats", "501")
     tab.click("Open booking")
@@ -300,7 +296,7 @@ test "the committee opens booking, and reads when the handout is" with scenarios
 test "the committee's first screen leads to booking, until that opens" with scenarios, test_tabs {
   play(() => {
     center = Center(now: at("03-11 09:00"))
-    tab = center.committee.admin.open_tab("/committee")
+    tab = center.admin.open_tab("/committee")
     expect tab.texts(css(".signpost, h1")) == [
       "Booking can be opened on Museum, which leaves on Sunday, March 21, 2027 at 9:00 AM.",
       "Open the next vote",
@@ -322,7 +318,7 @@ test "the committee reads the line in order, and prints the passengers by name"
     center.gather()
     center.trade_places()
     _ = center.eve.send(Server.account.rename(Edit.of("eve", "Álvarez")))
-    tab = center.committee.admin.open_tab("/committee/seats/{center.museum}")
+    tab = center.admin.open_tab("/committee/seats/{center.museum}")
     expect tab.texts(css(".passengers li")) == ["bob and a companion", "cy and a companion"]
     expect tab.is_visible("Head count, with companions: 4")
     expect tab.texts(css(".waiting li")) == ["dee", "Álvarez", "ann"]

@@ -1,4 +1,4 @@
-import calls { Edit, ExportCall, Seen }
+import calls { ExportCall, Seen }
 import sim
 import tasks
 import test_tabs { css }
@@ -6,8 +6,8 @@ import server/scenarios { TestClient, becomes_true, kill, move_clock, start, wai
 import ./ballots
 import ./credits { Balance }
 import ./kit {
-  balance, cancel_outing, close_vote, days_ahead, hold_vote, invited, joined, move_outing,
-  open_vote, outing_id, play, shown, signed_in, skip_to, tick, titles, winning_title,
+  balance, call_off, cancel_outing, close_vote, days_from_now, hold_vote, invited, joined,
+  open_vote, outing_id, play, reschedule, shown, signed_in, skip_to, tick, titles, winning_title,
 }
 import ./people
 import ./votes
@@ -49,7 +49,7 @@ test "a vote closes by itself at its latest deadline, even if the server was dow
     (admin, ann) = (signed_in("admin"), joined("ann"))
     vote = open_vote(admin)
     tick(ann, vote, "Museum")
-    _ = admin.send(Server.votes.reschedule(vote.id, Edit.of(vote.schedule, days_ahead(9, 14))))
+    reschedule(admin, vote.id, days_from_now(9), days_from_now(14))
     wait(8 * 24h)
     expect shown(ann, vote.id).status is :open
 
@@ -72,10 +72,7 @@ test "an outing can be moved after a fast clock has closed its vote" with scenar
     wait(1m)
     move_clock(-60 * 24h)
 
-    schedule = shown(admin, vote.id).schedule
-    var later = copy schedule
-    later.leaves_at += 24h
-    expect admin.send(Server.votes.reschedule(vote.id, Edit.of(schedule, later))) == later
+    expect reschedule(admin, vote.id, leaves_at: vote.schedule.leaves_at + 24h) succeeds
   })
 }
 
@@ -92,12 +89,14 @@ test "an outing can be moved to just the days of the coming year, unless it's fi
     vote = hold_vote(admin, [copy admin], [])
     move_clock(-24h * clock_error)
 
-    moved = Schedule { ..vote.schedule, leaves_at: days_ahead(0, ahead).leaves_at }
-    moving = Server.votes.reschedule(vote.id, Edit.of(vote.schedule, moved))
+    (committee, leaves_at) = (signed_in("admin"), days_from_now(ahead))
 
     // The outing was to leave a week after the closing, so a slow clock may have made it final.
-    is_allowed = 1 <= ahead <= 366 and clock_error > -14
-    expect signed_in("admin").post_call(moving).status() == if is_allowed { 200 } else { 400 }
+    if 1 <= ahead <= 366 and clock_error > -14 {
+      expect reschedule(committee, vote.id, leaves_at: leaves_at) succeeds
+    } else {
+      expect reschedule(committee, vote.id, leaves_at: leaves_at) fails e and e.status == 400
+    }
   })
 }
 
@@ -105,10 +104,9 @@ test "a closed vote can't be called off or reopened" with scenarios {
   play(() => {
     (admin, ann) = (signed_in("admin"), joined("ann"))
     vote = hold_vote(admin, [copy ann], [])
-    expect admin.send(Server.votes.call_off(Seen.of(vote))) fails e
+    expect call_off(admin, vote) fails e and e.message == "Voting has closed."
+    expect reschedule(admin, vote.id, days_from_now(7), days_from_now(14)) fails e
       and e.message == "Voting has closed."
-    reopening = Server.votes.reschedule(vote.id, Edit.of(vote.schedule, days_ahead(7, 14)))
-    expect admin.send(reopening) fails e and e.message == "Voting has closed."
     expect balance(ann).earned == 100
   })
 }
@@ -118,7 +116,7 @@ test "a vote that's called off is never counted" with scenarios {
     (admin, ann) = (signed_in("admin"), joined("ann"))
     vote = open_vote(admin)
     tick(ann, vote, "Garden")
-    admin.send(Server.votes.call_off(Seen.of(vote)))
+    call_off(admin, vote)
     wait(8 * 24h)
     expect shown(ann, vote.id).status is :called_off and balance(ann).earned == 0
   })
@@ -128,7 +126,7 @@ test "a disabled member's ballot still counts, and they keep their credits" with
   play(() => {
     (admin, (ann, ann_id), bo) = (signed_in("admin"), invited("ann"), joined("bo"))
     _ = hold_vote(admin, [copy bo], [copy ann])
-    vote = open_vote(admin, ["Zoo", "Museum"])
+    vote = open_vote(admin, titles: ["Zoo", "Museum"])
     tick(bo, vote, "Zoo")
     for title in ["Zoo", "Museum"] { tick(ann, vote, title) }
     admin.send(Server.people.set_disabled(ann_id, true))
@@ -145,12 +143,12 @@ test "a ballot lists the outings that have waited longest first" with scenarios 
   play(() => {
     (admin, ann) = (signed_in("admin"), joined("ann"))
     for title in ["Zoo", "Garden", "Museum"] {
-      vote = open_vote(admin, ["Garden", "Museum", "Zoo", "Boat"])
+      vote = open_vote(admin, titles: ["Garden", "Museum", "Zoo", "Boat"])
       tick(ann, vote, title)
       _ = close_vote(admin, vote)
     }
 
-    expect titles(open_vote(admin, ["Museum", "Garden", "Boat", "Zoo"]))
+    expect titles(open_vote(admin, titles: ["Museum", "Garden", "Boat", "Zoo"]))
       == ["Boat", "Zoo", "Garden", "Museum"]
   })
 }
@@ -158,7 +156,8 @@ test "a ballot lists the outings that have waited longest first" with scenarios 
 test "an outing's wait starts from its latest trip, even one that was put off" with scenarios {
   play(() => {
     (admin, ann) = (signed_in("admin"), joined("ann"))
-    _ = move_outing(admin, hold_vote(admin, [copy ann], []), 90)
+    put_off = hold_vote(admin, [copy ann], [])
+    reschedule(admin, put_off.id, leaves_at: days_from_now(90))
     _ = hold_vote(admin, [copy ann], [])
     _ = hold_vote(admin, [], [copy ann])
     wait(50 * 24h)
@@ -177,12 +176,13 @@ test "canceling returns what each supporter paid, however unequal, even after it
     _ = hold_vote(admin, [copy ann, copy bo], [copy cy])
 
     // Bo pays all of his 100, and Cy all of her 200.
-    museum = move_outing(admin, hold_vote(admin, [copy ann], [copy bo, copy cy]), 36)
+    museum = hold_vote(admin, [copy ann], [copy bo, copy cy]).id
+    reschedule(admin, museum, leaves_at: days_from_now(36))
     _ = hold_vote(admin, [copy ann, copy cy], [])
     expect [balance(ann).held, balance(bo).held, balance(cy).held] == [100, 0, 0]
 
     wait(20 * 24h)
-    cancel_outing(admin, museum)
+    cancel_outing(admin, shown(admin, museum))
     expect balance(ann) == Balance { earned: 300, spent: 200, held: 100 }
     expect balance(bo) == Balance { earned: 200, spent: 100, held: 100 }
     expect balance(cy) == Balance { earned: 300, spent: 100, held: 200 }
@@ -213,7 +213,7 @@ test "a trip that took place can't be refunded a week later, even by moving it f
     vote = hold_vote(admin, [copy ann], [])
     skip_to(vote.schedule.leaves_at + 7 * 24h)
     if each(false, true) {
-      expect move_outing(admin, vote, 1) fails e and e.kind is :invalid
+      expect reschedule(admin, vote.id, leaves_at: days_from_now(1)) fails e and e.kind is :invalid
     }
 
     expect cancel_outing(admin, vote) fails e and e.kind is :invalid
@@ -251,10 +251,11 @@ test "of ticks that race with the closing, just those that were accepted count, 
 test "a cancellation that races with another, and with a closing, refunds once" with scenarios {
   play(() => {
     (admin, (clerk, _), ann) = (signed_in("admin"), invited("clerk", :committee), joined("ann"))
-    first = move_outing(admin, hold_vote(admin, [copy ann], []), 30)
+    first = hold_vote(admin, [copy ann], []).id
+    reschedule(admin, first, leaves_at: days_from_now(30))
     second = open_vote(admin)
     tick(ann, second, "Museum")
-    canceling = Server.votes.cancel_outing(Seen.of(first))
+    canceling = Server.votes.cancel_outing(Seen.of(shown(admin, first)))
     skip_to(second.schedule.closes_at - 5s)
     simulate(only: [], () => {
       is_accepted = tasks.map([copy admin, copy clerk], member => {

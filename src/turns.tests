@@ -1,9 +1,10 @@
-// How misses carry from one outing to the next. All times are UTC.
+// How misses carry from one outing to the next.
 import server/scenarios
 import ../share/vote { Schedule }
 import ./bookings
 import ./kit {
-  Center, ask_for, at, balance, cancel_outing, close_vote, misses_of, play, shown, skip_to, tick,
+  Center, add_companion, ask_for, at, balance, cancel_outing, close_vote, misses_of, open_vote,
+  play, reschedule, shown, skip_to, tick,
 }
 import ./seating { Booking, Place }
 import ./state { State, Vote }
@@ -25,7 +26,7 @@ fn misses(center: Center) -> List<Int> { center.members().map(it => misses_of(it
 
 // Garden wins, and four members ask for its two seats. Returns its vote's id.
 fn gather_for_garden(center: Center) -> Text {
-  vote = center.committee.open(at("04-07 17:00"), at("04-18 09:00"))
+  vote = open_vote(center.admin, at("04-07 17:00"), at("04-18 09:00"))
   tick(center.eve, vote, "Garden")
   _ = close_vote(center.eve, vote)
   skip_to(at("04-08 10:00"))
@@ -64,7 +65,7 @@ test "a companion can't have the last seat while a pair who were left behind wai
     skip_to(at("04-10 10:01"))
     ask_for(dee, garden, 2)
     center.set_seats(garden, 3)
-    expect bob.send(Server.bookings.add_companion(garden)) fails e
+    expect add_companion(bob, garden) fails e
       and e.message.starts_with("A pair who are ahead of you in line are waiting")
     expect center.lists(garden) == "bob eve | dee+1 ann"
   })
@@ -74,7 +75,7 @@ test "a canceled outing gives no miss, and returns what was paid, seated or not"
   play(() => {
     center = after_museum()
     expect center.members().map(it => balance(it).held) == [0, 0, 0, 0, 100]
-    cancel_outing(center.committee.admin, shown(center.ann, center.museum))
+    cancel_outing(center.admin, shown(center.ann, center.museum))
     expect center.members().map(it => balance(it).held) == [100, 100, 100, 0, 100]
 
     garden = gather_for_garden(center)
@@ -87,7 +88,7 @@ test "an outing that's moved after its day gives no miss, and can be booked agai
   play(() => {
     center = after_museum()
     museum = center.museum
-    center.committee.move(museum, leaves_at: at("04-25 09:00"))
+    reschedule(center.admin, museum, leaves_at: at("04-25 09:00"))
     garden = gather_for_garden(center)
     skip_to(at("04-11 10:00"))
     expect center.lists(garden) == "bob eve | ann dee"
@@ -107,10 +108,10 @@ test "a line keeps the misses that it opened with" with scenarios {
     center.gather()
     is_missed_first = each(true, false)
     leaves_at = at(if is_missed_first { "04-08 09:00" } else { "04-09 09:00" })
-    center.committee.move(center.museum, leaves_at: leaves_at)
+    reschedule(center.admin, center.museum, leaves_at: leaves_at)
     garden = gather_for_garden(center)
     if is_missed_first {
-      cancel_outing(center.committee.admin, shown(center.ann, center.museum))
+      cancel_outing(center.admin, shown(center.ann, center.museum))
     }
 
     skip_to(at("04-09 10:00"))

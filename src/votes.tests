@@ -2,8 +2,8 @@ import test_tabs { css, open_blank_tab }
 import server/scenarios { checkpoint, move_clock, wait }
 import ./ballots
 import ./kit {
-  add_outing, balance, cancel_outing, days_ahead, hold_vote, invited, joined, open_vote, play,
-  shown, sign_in_by_form, signed_in, skip_to, tick, titles,
+  add_outing, balance, call_off, cancel_outing, days_from_now, hold_vote, invited, joined,
+  open_vote, play, reschedule, shown, sign_in_by_form, signed_in, skip_to, tick, titles,
 }
 import ./outings
 
@@ -12,8 +12,9 @@ test "a vote needs two different outings that are on the list" with scenarios {
     admin = signed_in("admin")
     (zoo, farm) = (add_outing(admin, "Zoo"), add_outing(admin, "Farm"))
     attempts: List<List<Text>> = [[], [zoo], [zoo, zoo], [zoo, farm, "casino"]]
+    schedule = Schedule { closes_at: days_from_now(7), leaves_at: days_from_now(14) }
     for ids in attempts {
-      expect admin.send(Server.votes.open(ids, days_ahead(7, 14))) fails e and e.kind is :invalid
+      expect admin.send(Server.votes.open(ids, schedule)) fails e and e.kind is :invalid
     }
 
     expect admin.send(Server.votes.current()) is none
@@ -23,9 +24,8 @@ test "a vote needs two different outings that are on the list" with scenarios {
 test "a vote's dates have to make sense" with scenarios {
   play(() => {
     admin = signed_in("admin")
-    ids: List<Text> = [add_outing(admin, "Zoo"), add_outing(admin, "Farm")]
     for (closes, leaves, reason) in [(0, 9, "passed"), (7, 7, "after voting"), (7, 400, "a year")] {
-      expect admin.send(Server.votes.open(ids, days_ahead(closes, leaves))) fails e
+      expect open_vote(admin, days_from_now(closes), days_from_now(leaves)) fails e
         and e.message.contains(reason)
     }
   })
@@ -36,7 +36,7 @@ test "a second vote can't open until the first is called off" with scenarios {
     admin = signed_in("admin")
     first = open_vote(admin)
     expect open_vote(admin) fails e and e.message == "Another vote is already open."
-    admin.send(Server.votes.call_off(Seen.of(first)))
+    call_off(admin, first)
     second = open_vote(admin)
     expect admin.send(Server.votes.current()) == second
   })
@@ -56,10 +56,10 @@ test "a ballot keeps its wording when the list of outings changes" with scenario
 test "a vote isn't called off by someone who hasn't seen its new dates" with scenarios {
   play(() => {
     admin = signed_in("admin")
-    (vote, later) = (open_vote(admin), days_ahead(9, 20))
-    _ = admin.send(Server.votes.reschedule(vote.id, Edit.of(vote.schedule, later)))
-    expect admin.send(Server.votes.call_off(Seen.of(vote))) fails e
-      and e.code == "changed_elsewhere"
+    vote = open_vote(admin)
+    later = Schedule { closes_at: days_from_now(9), leaves_at: days_from_now(20) }
+    reschedule(admin, vote.id, later.closes_at, later.leaves_at)
+    expect call_off(admin, vote) fails e and e.code == "changed_elsewhere"
     expect shown(admin, vote.id) == ShownVote { ..vote, schedule: later }
   })
 }
@@ -67,9 +67,9 @@ test "a vote isn't called off by someone who hasn't seen its new dates" with sce
 test "a member can't open, move or call off a vote" with scenarios {
   play(() => {
     (ann, vote) = (joined("ann"), open_vote(signed_in("admin")))
-    moving = Server.votes.reschedule(vote.id, Edit.of(vote.schedule, days_ahead(1, 2)))
-    expect ann.send(moving) fails e and e.kind is :forbidden
-    expect ann.send(Server.votes.call_off(Seen.of(vote))) fails e and e.kind is :forbidden
+    expect reschedule(ann, vote.id, days_from_now(1), days_from_now(2)) fails e
+      and e.kind is :forbidden
+    expect call_off(ann, vote) fails e and e.kind is :forbidden
     expect ann.send(Server.votes.open([], vote.schedule)) fails e and e.kind is :forbidden
   })
 }
@@ -80,8 +80,8 @@ test "the log says who on the committee took each step" with scenarios {
     chosen = hold_vote(clerk, [copy clerk], [])
     cancel_outing(clerk, chosen)
     next = open_vote(clerk)
-    _ = clerk.send(Server.votes.reschedule(next.id, Edit.of(next.schedule, days_ahead(30, 40))))
-    clerk.send(Server.votes.call_off(Seen.of(shown(clerk, next.id))))
+    reschedule(clerk, next.id, days_from_now(30), days_from_now(40))
+    call_off(clerk, shown(clerk, next.id))
     expect since.log_lines().filter_map(line => line.cut_text("{clerk_id} ").1) == [
       "opened vote {chosen.id}",
       "canceled the outing of vote {chosen.id}",
@@ -114,14 +114,12 @@ test "not even an admin can close a vote before its deadline" with scenarios, te
 test "a deadline can't be two seconds away, as a vote opens or afterward" with scenarios {
   play(() => {
     admin = signed_in("admin")
-    soon = Schedule { ..days_ahead(7, 14), closes_at: Clock.now() + 2s }
+    soon = Clock.now() + 2s
     if each(true, false) {
-      ids: List<Text> = [add_outing(admin, "Zoo"), add_outing(admin, "Farm")]
-      expect admin.send(Server.votes.open(ids, soon)) fails e and e.kind is :invalid
+      expect open_vote(admin, closes_at: soon) fails e and e.kind is :invalid
     } else {
       vote = open_vote(admin)
-      expect admin.send(Server.votes.reschedule(vote.id, Edit.of(vote.schedule, soon))) fails e
-        and e.kind is :invalid
+      expect reschedule(admin, vote.id, closes_at: soon) fails e and e.kind is :invalid
     }
   })
 }
@@ -131,17 +129,16 @@ test "a deadline can't be two seconds away, as a vote opens or afterward" with s
 test "the committee can't make credits by holding one vote after another" with scenarios {
   play(() => {
     admin = signed_in("admin")
-    ids: List<Text> = [add_outing(admin, "Garden"), add_outing(admin, "Museum")]
     for _ in 0..20 {
-      schedule = Schedule { ..days_ahead(3, 10), closes_at: Clock.now() + 3 * 24h + 1m }
+      deadline = Clock.now() + 3 * 24h + 1m
       _ = {
-        id = admin.send(Server.votes.open(ids, schedule))
-        admin.send(Server.ballots.vote_for_none(id))
+        vote = open_vote(admin, closes_at: deadline)
+        admin.send(Server.ballots.vote_for_none(vote.id))
       } catch refusal {
         expect refusal.kind is :invalid
       }
 
-      skip_to(schedule.closes_at)
+      skip_to(deadline)
     }
 
     // Those closed on days 3, 24 and 45.
@@ -152,12 +149,11 @@ test "the committee can't make credits by holding one vote after another" with s
 test "a closing that a fast clock dated in the future holds nothing up" with scenarios {
   play(() => {
     admin = signed_in("admin")
-    ids: List<Text> = [add_outing(admin, "Garden"), add_outing(admin, "Museum")]
     _ = open_vote(admin)
     move_clock(60 * 24h)
     wait(1m)
     move_clock(-60 * 24h)
-    expect admin.send(Server.votes.open(ids, days_ahead(4, 11))) succeeds
+    expect open_vote(admin, closes_at: days_from_now(4)) succeeds
   })
 }
 
