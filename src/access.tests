@@ -42,14 +42,14 @@ test "each route keeps users apart" with scenarios {
 test "only staff can tell what a member's email address is" with scenarios {
   set_time_limit(5m)
   two_worlds.run(play, worlds => {
-    (admin, (bo, _)) = (signed_in("admin"), invited("bo"))
+    (admin, (bob, _)) = (signed_in("admin"), invited("bob"))
 
     // The test can't make up a vote, so this leaves it an outing to cancel and a vote to call off.
-    _ = hold_vote(admin, [copy bo], [])
+    _ = hold_vote(admin, [copy bob], [])
     _ = open_vote(admin)
     _ = worlds.secretly_either(
       owner: admin,
-      outsiders: [bo, anonymous()],
+      outsiders: [bob, anonymous()],
       () => admin.post_call(Server.people.invite("Ann", "ann@example.com", :member)),
       () => admin.post_call(Server.people.invite("Ann", "amy@example.com", :member)),
     )

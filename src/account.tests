@@ -26,8 +26,8 @@ test "nobody joins without the code that was mailed to their address" with scena
     _ = post_join("ann", none)
     code = if anyone_may_join { mailed_code("ann", since) } else { "" }
     refusal = if anyone_may_join { "That code is wrong" } else { "You need an invitation" }
-    expect post_join("bo", code).contains(refusal)
-    expect anonymous().send(Server.account.sign_in("bo@example.com", "a-password")) fails _
+    expect post_join("bob", code).contains(refusal)
+    expect anonymous().send(Server.account.sign_in("bob@example.com", "a-password")) fails _
   })
 }
 
@@ -50,13 +50,13 @@ test "a member who skips a month or two is still signed in" with scenarios {
 
 test "a member is signed out after 100 days away, or a year in all" with scenarios {
   play(() => {
-    (ann, bo) = (joined("ann"), joined("bo"))
+    (ann, bob) = (joined("ann"), joined("bob"))
     for _ in 0..2 {
       wait(51 * 24h)
       expect ann.send(Server.account.my_name()) == "ann"
     }
 
-    expect bo.send(Server.account.my_name()) fails e and e.kind is :signed_out
+    expect bob.send(Server.account.my_name()) fails e and e.kind is :signed_out
     for _ in 0..3 {
       wait(87 * 24h)
       expect ann.send(Server.account.my_name()) == "ann"

@@ -14,38 +14,39 @@ import ./votes { ShownVote }
 
 test "a member hears when a vote opens or closes, and when its outing changes" with scenarios {
   play(() => {
-    (admin, ann, _) = (signed_in("admin"), joined("ann"), joined("bo"))
+    (admin, ann, _) = (signed_in("admin"), joined("ann"), joined("bob"))
     since = checkpoint()
     opened = open_vote(admin)
     tick(ann, opened, "Museum")
     wait(7 * 24h)
-    expect mail_to("bo", since).size == 2
+    expect mail_to("bob", since).size == 2
 
     reschedule(admin, opened.id, leaves_at: opened.schedule.leaves_at + 24h)
     wait(1m)
     cancel_outing(admin, shown(admin, opened.id))
-    expect mail_to("bo", since) == [
+    expect mail_to("bob", since) == [
       "A new vote is open. Tick each outing that you'd enjoy:",
       "Museum won the vote. See the date, and your credits.",
       "Museum has been moved. Please check the new date.",
       "Museum is canceled. Any credits that you paid for it have been returned.",
     ]
 
-    expect mail_to("ann", since) == mail_to("bo", since)
+    expect mail_to("ann", since) == mail_to("bob", since)
   })
 }
 
 test "no mail goes to a member who has turned it off, or who has left" with scenarios, test_tabs {
   play(() => {
-    (admin, ann, (_, bo_id), cy) = (signed_in("admin"), joined("ann"), invited("bo"), joined("cy"))
+    (admin, ann, (_, bob_id), cy) =
+      (signed_in("admin"), joined("ann"), invited("bob"), joined("cy"))
     tab = ann.open_tab("/account")
     tab.click("Email me about votes, outings and seats")
-    admin.send(Server.people.set_disabled(bo_id, true))
+    admin.send(Server.people.set_disabled(bob_id, true))
 
     since = checkpoint()
     _ = hold_vote(admin, [cy], [])
     expect mail_to("cy", since).size == 2
-    expect mail_to("ann", since).is_empty() and mail_to("bo", since).is_empty()
+    expect mail_to("ann", since).is_empty() and mail_to("bob", since).is_empty()
   })
 }
 

@@ -12,15 +12,15 @@ pub fn ticked(member: TestClient) -> List<Text>? {
 
 test "each member has their own ticks, and can change their mind" with scenarios {
   play(() => {
-    (admin, ann, bo) = (signed_in("admin"), joined("ann"), joined("bo"))
+    (admin, ann, bob) = (signed_in("admin"), joined("ann"), joined("bob"))
     vote = open_vote(admin)
     for title in ["Garden", "Museum", "Garden"] { tick(ann, vote, title) }
-    tick(bo, vote, "Museum")
+    tick(bob, vote, "Museum")
     expect ticked(ann) == some(["Garden", "Museum"])
 
     tick(ann, vote, "Garden", is_ticked: false)
-    tick(bo, vote, "Museum", is_ticked: false)
-    expect ticked(ann) == some(["Museum"]) and ticked(bo) == some([]) and ticked(admin) is none
+    tick(bob, vote, "Museum", is_ticked: false)
+    expect ticked(ann) == some(["Museum"]) and ticked(bob) == some([]) and ticked(admin) is none
     expect admin.send(Server.votes.turnout(vote.id)) == 2
   })
 }
@@ -59,7 +59,7 @@ const standing = css(".standing p")
 
 test "a member ticks and unticks, and is told what's saved" with scenarios, test_tabs {
   play(() => {
-    (ann, bo, vote) = (joined("ann"), joined("bo"), open_vote(signed_in("admin")))
+    (ann, bob, vote) = (joined("ann"), joined("bob"), open_vote(signed_in("admin")))
     tab = ann.open_tab("/")
     expect tab.texts(css("h1")) == ["Where shall we go in March?"]
     expect tab.texts(css(".terms dd"))
@@ -74,7 +74,7 @@ test "a member ticks and unticks, and is told what's saved" with scenarios, test
     tab.reload()
     expect tab.is_checked("Museum") and not tab.is_checked("Garden")
 
-    tick(bo, vote, "Garden")
+    tick(bob, vote, "Garden")
     expect becomes_true(15s, () => tab.is_visible("2 members"))
     expect not tab.is_checked("Garden")
   })

@@ -66,10 +66,10 @@ fn Model.cancel(edit self, vote_number: Size) -> Bool {
 }
 
 // The real rows, and the time of their last change.
-data Center { db: State = State {}, now: Moment = Moment.epoch() }
+data Books { db: State = State {}, now: Moment = Moment.epoch() }
 
 // Makes a change an hour after the last one, and expects the rules to accept it.
-fn Center.change<E>(edit self, user_id: Str, make_edit: fn(edit State, edit Tx) fails E) {
+fn Books.change<E>(edit self, user_id: Str, make_edit: fn(edit State, edit Tx) fails E) {
   @now += 1h
   var tx = saved_state.fake_tx(user_id, @now, Role.committee.rank())
   before = copy @db
@@ -78,7 +78,7 @@ fn Center.change<E>(edit self, user_id: Str, make_edit: fn(edit State, edit Tx) 
   expect tx.broken_rule is none
 }
 
-fn Center.hold_vote(edit self, id: Text, cast: Map<Member, List<Place>>) {
+fn Books.hold_vote(edit self, id: Text, cast: Map<Member, List<Place>>) {
   choices = ["0", "1", "2"].map(place => Choice { id: place, details: Details { title: place } })
 
   // The outing is so far off that it can still be canceled after any number of steps.
@@ -100,24 +100,24 @@ fn Center.hold_vote(edit self, id: Text, cast: Map<Member, List<Place>>) {
 }
 
 test "every winner, balance and statement is the model's" (steps: [Step]) {
-  var center = Center {}, model = Model {}
+  var books = Books {}, model = Model {}
   for step in steps {
     match step {
       :vote(listed) => {
         (id, cast) = ("{model.payments.size}", Map.of(listed, it => it))
-        center.hold_vote(id, cast)
-        expect center.db.vote(id).status.winner() == model.hold_vote(cast).map(place => "{place}")
+        books.hold_vote(id, cast)
+        expect books.db.vote(id).status.winner() == model.hold_vote(cast).map(place => "{place}")
         for member, _ in cast { model.statements[member].push(model.held[member]) }
       }
       :cancel(number) => if model.cancel(number % 8) {
-        center.change("clerk", (db, tx) => settling.cancel(edit db, tx, "{number % 8}"))
+        books.change("clerk", (db, tx) => settling.cancel(edit db, tx, "{number % 8}"))
       }
-      :set_clock(days) => center.now += 24h * Int(days)
+      :set_clock(days) => books.now += 24h * Int(days)
     }
 
     for member, held in model.held {
       user = backend.fake_user("{member}")
-      (balance, statement) = (credits.balance(user, center.db), credits.statement(user, center.db))
+      (balance, statement) = (credits.balance(user, books.db), credits.statement(user, books.db))
       expect balance.held == held and statement.map(it => it.balance) == model.statements[member]
       expect balance.earned == statement.sum(it => it.gained)
       expect balance.spent == statement.sum(it => it.paid - it.returned)

@@ -21,18 +21,18 @@ test "a newcomer has no credits, and is told how to gain some" with scenarios, t
 test "the statement, the chart and the purse all follow a member's credits"
     with scenarios, test_tabs {
   play(() => {
-    (admin, ann, bo, cy) = (signed_in("admin"), joined("ann"), joined("bo"), joined("cy"))
-    _ = hold_vote(admin, [copy bo, copy cy], [copy ann])
-    museum = hold_vote(admin, [copy bo, copy cy], [copy ann]).id
+    (admin, ann, bob, cy) = (signed_in("admin"), joined("ann"), joined("bob"), joined("cy"))
+    _ = hold_vote(admin, [copy bob, copy cy], [copy ann])
+    museum = hold_vote(admin, [copy bob, copy cy], [copy ann]).id
     reschedule(admin, museum, leaves_at: days_from_now(30))
 
-    // Ann has 100 and Bo has 200, and they split a cost of 200.
-    _ = hold_vote(admin, [copy ann, copy bo], [])
+    // Ann has 100 and Bob has 200, and they split a cost of 200.
+    _ = hold_vote(admin, [copy ann, copy bob], [])
     wait(24h)
     cancel_outing(admin, shown(admin, museum))
 
-    // Ann has 300 and Bo has 200, and they split a cost of 300.
-    _ = hold_vote(admin, [copy cy], [copy ann, copy bo])
+    // Ann has 300 and Bob has 200, and they split a cost of 300.
+    _ = hold_vote(admin, [copy cy], [copy ann, copy bob])
 
     // Neither a vote that was called off nor one that's still open is in the statement.
     mistake = open_vote(admin)
@@ -63,11 +63,11 @@ test "the statement, the chart and the purse all follow a member's credits"
 
 test "a statement keeps its order when the server's clock is put back" with scenarios {
   play(() => {
-    (admin, ann, bo) = (signed_in("admin"), joined("ann"), joined("bo"))
+    (admin, ann, bob) = (signed_in("admin"), joined("ann"), joined("bob"))
     move_clock(48 * 24h)
-    _ = hold_vote(admin, [copy bo], [copy ann])
+    _ = hold_vote(admin, [copy bob], [copy ann])
     move_clock(-48 * 24h)
-    _ = hold_vote(admin, [copy bo], [copy ann])
+    _ = hold_vote(admin, [copy bob], [copy ann])
     expect ann.send(Server.credits.statement()).map(it => it.balance) == [100, 0]
   })
 }

@@ -5,7 +5,7 @@ import ./outings
 
 test "a member suggests outings, and reads the committee's answers" with scenarios, test_tabs {
   play(() => {
-    (ann, bo) = (joined("ann").open_tab("/"), joined("bo"))
+    (ann, bob) = (joined("ann").open_tab("/"), joined("bob"))
     ann.click("Suggest an outing")
     for title in ["Planetarium", "Skydiving", "Tram museum"] {
       ann.type("Where would you like to go?", title)
@@ -25,7 +25,7 @@ test "a member suggests outings, and reads the committee's answers" with scenari
     expect ann.texts(css(".ideas div")) == ["Tram museum", "Skydiving", "Planetarium"]
     expect ann.texts(css(".ideas .badge"))
       == ["Waiting for an answer", "Not this time", "Added to the list"]
-    expect bo.send(Server.ideas.mine()).is_empty()
+    expect bob.send(Server.ideas.mine()).is_empty()
   })
 }
 

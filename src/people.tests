@@ -36,7 +36,7 @@ test "an admin invites someone to the committee, demotes them, and disables them
 
 test "the committee can't give a role, or change their equals or an admin" with scenarios {
   play(() => {
-    ((ann, _), _) = (invited("ann", :committee), invited("bo", :committee))
+    ((ann, _), _) = (invited("ann", :committee), invited("bob", :committee))
     inviting = Server.people.invite("cy", "cy@example.com", :committee)
     expect ann.send(inviting) fails e and e.kind is :forbidden
     for person in ann.send(Server.people.list()) {

@@ -15,30 +15,31 @@ import ./votes
 // What Ann does in one world, and what she does in the other.
 type Difference = garden_or_museum | garden_or_none | one_tick_or_two
 
-data Center { admin: TestClient, ann: TestClient, bo: TestClient, cy: TestClient }
+// The admin and three members, any of whom may vote.
+data Voters { admin: TestClient, ann: TestClient, bob: TestClient, cy: TestClient }
 
-fn Center.new() -> Center {
-  Center { admin: signed_in("admin"), ann: joined("ann"), bo: joined("bo"), cy: joined("cy") }
+fn Voters.new() -> Voters {
+  Voters { admin: signed_in("admin"), ann: joined("ann"), bob: joined("bob"), cy: joined("cy") }
 }
 
 // The winner and one's own share are meant to be seen. So everyone else ticks the garden, which
 // then wins whatever Ann does, and costs each of them all that they hold.
-fn Center.open_for_garden(self) -> ShownVote {
+fn Voters.open_for_garden(self) -> ShownVote {
   vote = open_vote(@admin)
-  for member in [@admin, @bo, @cy] { tick(member, vote, "Garden") }
+  for member in [@admin, @bob, @cy] { tick(member, vote, "Garden") }
   vote
 }
 
-fn Center.vote_in_secret(self, edit worlds: Worlds, difference: Difference) -> ShownVote {
+fn Voters.vote_in_secret(self, edit worlds: Worlds, difference: Difference) -> ShownVote {
   // This leaves an outing for the outsiders to try canceling, and everyone with no credits.
-  earlier = hold_vote(@admin, [@admin, @ann, @bo, @cy], [])
+  earlier = hold_vote(@admin, [@admin, @ann, @bob, @cy], [])
   reschedule(@admin, earlier.id, leaves_at: days_from_now(90))
 
   vote = @open_for_garden()
   if difference is :one_tick_or_two { tick(@ann, vote, "Museum") }
   _ = worlds.secretly_either(
     owner: @ann,
-    outsiders: [@admin, @bo, anonymous()],
+    outsiders: [@admin, @bob, anonymous()],
     () => post_tick(@ann, vote, "Garden"),
     () => match difference {
       :garden_or_museum | :one_tick_or_two => post_tick(@ann, vote, "Museum")
@@ -63,13 +64,13 @@ test "nobody else can tell what I ticked, how many or whether any, whatever thei
   difference = each(Difference.garden_or_museum, :garden_or_none, :one_tick_or_two)
   (is_counted, is_canceled) = each((false, false), (true, false), (true, true))
   two_worlds.run(play, worlds => {
-    center = Center()
-    vote = center.vote_in_secret(edit worlds, difference)
+    voters = Voters()
+    vote = voters.vote_in_secret(edit worlds, difference)
     if is_counted {
-      chosen = close_vote(center.admin, vote)
-      expect cancel_outing(center.bo, chosen) fails e and e.kind is :forbidden
-      if is_canceled { cancel_outing(center.admin, chosen) }
-      open_and_call_off(center.admin)
+      chosen = close_vote(voters.admin, vote)
+      expect cancel_outing(voters.bob, chosen) fails e and e.kind is :forbidden
+      if is_canceled { cancel_outing(voters.admin, chosen) }
+      open_and_call_off(voters.admin)
     }
   })
 }
@@ -80,13 +81,13 @@ test "nobody else can tell what I carry into a later vote" with scenarios {
   set_time_limit(10m)
   (title, is_counted) = each(("Museum", false), ("Museum", true), ("Garden", true))
   two_worlds.run(play, worlds => {
-    center = Center()
-    _ = close_vote(center.admin, center.vote_in_secret(edit worlds, :garden_or_museum))
-    later = center.open_for_garden()
-    tick(center.ann, later, title)
+    voters = Voters()
+    _ = close_vote(voters.admin, voters.vote_in_secret(edit worlds, :garden_or_museum))
+    later = voters.open_for_garden()
+    tick(voters.ann, later, title)
     if is_counted {
-      _ = close_vote(center.admin, later)
-      open_and_call_off(center.admin)
+      _ = close_vote(voters.admin, later)
+      open_and_call_off(voters.admin)
     }
   })
 }
@@ -96,12 +97,12 @@ test "nobody else can tell what I carry into a later vote" with scenarios {
 test "nobody can tell which outing is ahead" with scenarios {
   set_time_limit(10m)
   two_worlds.run(play, worlds => {
-    (admin, ann, bo) = (signed_in("admin"), joined("ann"), joined("bo"))
-    _ = hold_vote(admin, [copy bo], [])  // so that there's an outing to try canceling
+    (admin, ann, bob) = (signed_in("admin"), joined("ann"), joined("bob"))
+    _ = hold_vote(admin, [copy bob], [])  // so that there's an outing to try canceling
     vote = open_vote(admin)
     _ = worlds.secretly_either(
       owner: ann,
-      outsiders: [admin, bo, anonymous()],
+      outsiders: [admin, bob, anonymous()],
       () => post_tick(ann, vote, "Garden"),
       () => post_tick(ann, vote, "Museum"),
     )
@@ -142,12 +143,12 @@ test "booking gives away nobody's ticks, before the handout or after it" with sc
   set_time_limit(10m)
   is_handed_out = each(false, true)
   two_worlds.run(play, worlds => {
-    Center { admin, ann, bo, cy } = Center()
+    Voters { admin, ann, bob, cy } = Voters()
     vote = open_vote(admin)
-    for member in [copy admin, copy bo, copy cy] { tick(member, vote, "Museum") }
+    for member in [copy admin, copy bob, copy cy] { tick(member, vote, "Museum") }
     _ = worlds.secretly_either(
       owner: ann,
-      outsiders: [admin, bo, cy],
+      outsiders: [admin, bob, cy],
       () => post_tick(ann, vote, "Museum"),
       () => post_tick(ann, vote, "Garden"),
     )
@@ -156,19 +157,19 @@ test "booking gives away nobody's ticks, before the handout or after it" with sc
     admin.send(Server.bookings.open(vote.id, 4))
 
     // The outsiders copy these calls.
-    for member in [copy admin, copy bo, copy cy] {
+    for member in [copy admin, copy bob, copy cy] {
       ask_for(member, vote.id, 2)
       member.send(Server.bookings.drop_companion(vote.id))
       add_companion(member, vote.id)
       member.send(Server.bookings.give_up(vote.id))
     }
 
-    for (member, seats) in [(ann, 1), (bo, 2), (cy, 2), (admin, 1)] {
+    for (member, seats) in [(ann, 1), (bob, 2), (cy, 2), (admin, 1)] {
       ask_for(member, vote.id, seats)
     }
 
     if is_handed_out { skip_to(Clock.now() + 48h) }
-    expect bo.send(Server.bookings.roster(vote.id)) fails e and e.kind is :forbidden
+    expect bob.send(Server.bookings.roster(vote.id)) fails e and e.kind is :forbidden
     open_and_call_off(admin)
   })
 }
@@ -178,26 +179,26 @@ test "a member can't tell who else has asked for a seat, or has a miss" with sce
   set_time_limit(10m)
   has_left = each(false, true)
   two_worlds.run(play, worlds => {
-    Center { admin, ann, bo, cy } = Center()
-    vote = hold_vote(admin, [copy bo], [])
+    Voters { admin, ann, bob, cy } = Voters()
+    vote = hold_vote(admin, [copy bob], [])
     admin.send(Server.bookings.open(vote.id, 1))
-    ask_for(bo, vote.id, 1)
+    ask_for(bob, vote.id, 1)
 
     // The outsiders copy these calls.
-    add_companion(bo, vote.id)
-    bo.send(Server.bookings.drop_companion(vote.id))
+    add_companion(bob, vote.id)
+    bob.send(Server.bookings.drop_companion(vote.id))
     _ = worlds.secretly_either(
       owner: ann,
-      outsiders: [bo, anonymous()],
+      outsiders: [bob, anonymous()],
       () => ann.post_call(Server.bookings.ask(vote.id, false)),
       () => cy.post_call(Server.bookings.ask(vote.id, false)),
     )
 
     skip_to(Clock.now() + 48h)
     if has_left {
-      next = hold_vote(admin, [copy bo], [])
+      next = hold_vote(admin, [copy bob], [])
       admin.send(Server.bookings.open(next.id, 1))
-      ask_for(bo, next.id, 1)
+      ask_for(bob, next.id, 1)
     }
   })
 }

@@ -8,16 +8,16 @@ const own_part = css(".own-part")
 
 test "each member reads the winners, and their own part in each vote" with scenarios, test_tabs {
   play(() => {
-    (admin, ann, bo, cy) = (signed_in("admin"), joined("ann"), joined("bo"), joined("cy"))
+    (admin, ann, bob, cy) = (signed_in("admin"), joined("ann"), joined("bob"), joined("cy"))
     tab = ann.open_tab("/results")
     expect tab.is_visible("No vote has closed yet.")
 
-    _ = hold_vote(admin, [copy bo, copy cy], [copy ann])
-    cancel_outing(admin, hold_vote(admin, [copy bo, copy cy], [copy ann]))
+    _ = hold_vote(admin, [copy bob, copy cy], [copy ann])
+    cancel_outing(admin, hold_vote(admin, [copy bob, copy cy], [copy ann]))
     _ = hold_vote(admin, [copy cy], [])
 
-    // Ann has 300 and Bo has 200, and they split a cost of 300.
-    _ = hold_vote(admin, [copy cy], [copy ann, copy bo])
+    // Ann has 300 and Bob has 200, and they split a cost of 300.
+    _ = hold_vote(admin, [copy cy], [copy ann, copy bob])
     call_off(admin, open_vote(admin))
     _ = hold_vote(admin, [], [])
     _ = open_vote(admin)
@@ -64,9 +64,9 @@ test "an open ballot gives way to the result, which stays until the outing has l
 test "a tick that arrives after the closing is refused, and the member is told"
     with scenarios, test_tabs {
   play(() => {
-    (admin, ann, bo) = (signed_in("admin"), joined("ann"), joined("bo"))
+    (admin, ann, bob) = (signed_in("admin"), joined("ann"), joined("bob"))
     vote = open_vote(admin)
-    tick(bo, vote, "Garden")
+    tick(bob, vote, "Garden")
     skip_to(vote.schedule.closes_at - 1m)
     tab = ann.open_tab("/")
     wait(vote.schedule.closes_at - 1s - Clock.now())  // The page tries again after 2 seconds.

@@ -57,7 +57,8 @@ test "a companion has the last seat, unless a pair who are ahead of their member
   }
 }
 
-// ## A plain model, from the ticket's words
+// ## A plain model
+// It restates the rules for seats in NOTES.md, and on purpose shares no code with seating.stet.
 
 type Member = Int where 0 <= it <= 5
 type Misses = Int where 0 <= it <= 2

@@ -14,8 +14,8 @@ import ./votes
 
 test "a member who keeps losing builds up credit until their choice wins" with scenarios {
   play(() => {
-    (admin, ann, bo, cy) = (signed_in("admin"), joined("ann"), joined("bo"), joined("cy"))
-    gardeners = [copy ann, bo]
+    (admin, ann, bob, cy) = (signed_in("admin"), joined("ann"), joined("bob"), joined("cy"))
+    gardeners = [copy ann, bob]
     expect winning_title(hold_vote(admin, gardeners, [copy cy])) == "Garden"
     expect balance(ann) == Balance { earned: 100, spent: 100, held: 0 }
     expect balance(cy) == Balance { earned: 100, spent: 0, held: 100 }
@@ -124,15 +124,15 @@ test "a vote that's called off is never counted" with scenarios {
 
 test "a disabled member's ballot still counts, and they keep their credits" with scenarios {
   play(() => {
-    (admin, (ann, ann_id), bo) = (signed_in("admin"), invited("ann"), joined("bo"))
-    _ = hold_vote(admin, [copy bo], [copy ann])
+    (admin, (ann, ann_id), bob) = (signed_in("admin"), invited("ann"), joined("bob"))
+    _ = hold_vote(admin, [copy bob], [copy ann])
     vote = open_vote(admin, titles: ["Zoo", "Museum"])
-    tick(bo, vote, "Zoo")
+    tick(bob, vote, "Zoo")
     for title in ["Zoo", "Museum"] { tick(ann, vote, title) }
     admin.send(Server.people.set_disabled(ann_id, true))
     expect tick(ann, vote, "Zoo", is_ticked: false) fails e and e.kind is :signed_out
 
-    // Ann has 200 and Bo has 100, and they split a cost of 200.
+    // Ann has 200 and Bob has 100, and they split a cost of 200.
     expect winning_title(close_vote(admin, vote)) == "Zoo"
     admin.send(Server.people.set_disabled(ann_id, false))
     expect balance(signed_in("ann")) == Balance { earned: 200, spent: 100, held: 100 }
@@ -172,19 +172,19 @@ test "an outing's wait starts from its latest trip, even one that was put off" w
 test "canceling returns what each supporter paid, however unequal, even after its day"
     with scenarios {
   play(() => {
-    (admin, ann, bo, cy) = (signed_in("admin"), joined("ann"), joined("bo"), joined("cy"))
-    _ = hold_vote(admin, [copy ann, copy bo], [copy cy])
+    (admin, ann, bob, cy) = (signed_in("admin"), joined("ann"), joined("bob"), joined("cy"))
+    _ = hold_vote(admin, [copy ann, copy bob], [copy cy])
 
-    // Bo pays all of his 100, and Cy all of her 200.
-    museum = hold_vote(admin, [copy ann], [copy bo, copy cy]).id
+    // Bob pays all of his 100, and Cy all of her 200.
+    museum = hold_vote(admin, [copy ann], [copy bob, copy cy]).id
     reschedule(admin, museum, leaves_at: days_from_now(36))
     _ = hold_vote(admin, [copy ann, copy cy], [])
-    expect [balance(ann).held, balance(bo).held, balance(cy).held] == [100, 0, 0]
+    expect [balance(ann).held, balance(bob).held, balance(cy).held] == [100, 0, 0]
 
     wait(20 * 24h)
     cancel_outing(admin, shown(admin, museum))
     expect balance(ann) == Balance { earned: 300, spent: 200, held: 100 }
-    expect balance(bo) == Balance { earned: 200, spent: 100, held: 100 }
+    expect balance(bob) == Balance { earned: 200, spent: 100, held: 100 }
     expect balance(cy) == Balance { earned: 300, spent: 100, held: 200 }
   })
 }
@@ -232,7 +232,7 @@ fn is_accepted_near<T: Owned>(deadline: Moment, member: TestClient, call: Export
 test "of ticks that race with the closing, just those that were accepted count, once"
     with scenarios {
   play(() => {
-    members = ["ann", "bo", "cy"].map(name => joined(name))
+    members = ["ann", "bob", "cy"].map(name => joined(name))
     vote = open_vote(signed_in("admin"))
     ticking = Server.ballots.set_tick(outing_id(vote, "Garden"), vote.id, true)
     skip_to(vote.schedule.closes_at - 5s)
@@ -273,15 +273,15 @@ test "a cancellation that races with another, and with a closing, refunds once" 
 test "a vote is counted once, even if the server crashes or its disk fails" with scenarios {
   set_time_limit(5m)
   play(() => {
-    (admin, ann, bo) = (signed_in("admin"), joined("ann"), joined("bo"))
+    (admin, ann, bob) = (signed_in("admin"), joined("ann"), joined("bob"))
     vote = open_vote(admin)
     tick(ann, vote, "Garden")
-    tick(bo, vote, "Museum")
+    tick(bob, vote, "Museum")
     skip_to(vote.schedule.closes_at - 5s)
     simulate(() => wait(3s))
     expect becomes_true(15m, () => shown(ann, vote.id).status is :chosen(_))
     expect balance(ann) == Balance { earned: 100, spent: 100, held: 0 }
-    expect balance(bo) == Balance { earned: 100, spent: 0, held: 100 }
+    expect balance(bob) == Balance { earned: 100, spent: 0, held: 100 }
   })
 }
 

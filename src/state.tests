@@ -47,24 +47,24 @@ fn broken(
 test "only the committee sets someone else's name" {
   rule = "only the committee sets someone else's name"
   expect broken("ann", db => db.names.put("ann", "Ann")) is none
-  expect broken("bo", db => db.names.put("ann", "Ann")) == rule
-  expect broken("bo", :committee, db => db.names.put("ann", "Ann")) is none
+  expect broken("bob", db => db.names.put("ann", "Ann")) == rule
+  expect broken("bob", :committee, db => db.names.put("ann", "Ann")) is none
 }
 
 test "only I change my name to another" {
   rule = "only I change my name to another"
   var before = State {}
   before.names.put("ann", "Ann")
-  expect broken("bo", :admin, before, db => db.names.put("ann", "Bob")) == rule
-  expect broken("bo", :admin, before, db => db.names.put("ann", " ANN ")) is none
-  expect broken("bo", :admin, before, db => { db.names.remove("ann") }) is none
+  expect broken("bob", :admin, before, db => db.names.put("ann", "Bob")) == rule
+  expect broken("bob", :admin, before, db => db.names.put("ann", " ANN ")) is none
+  expect broken("bob", :admin, before, db => { db.names.remove("ann") }) is none
   expect broken("ann", :member, before, db => db.names.put("ann", "Annie")) is none
 }
 
 test "only I choose whether I get email" {
   rule = "only I choose whether I get email"
   expect broken("ann", db => db.mail_choices.put("ann", false)) is none
-  expect broken("bo", :admin, db => db.mail_choices.put("ann", false)) == rule
+  expect broken("bob", :admin, db => db.mail_choices.put("ann", false)) == rule
 }
 
 test "only the committee changes the list of outings" {
@@ -78,14 +78,14 @@ test "an idea is its author's, and only the committee answers it" {
   rule = "an idea is its author's, and only the committee answers it"
   idea = Idea { author_id: "ann", title: "Zoo" }
   expect broken("ann", db => db.ideas.put("1", idea)) is none
-  expect broken("bo", :admin, db => db.ideas.put("1", idea)) == rule
+  expect broken("bob", :admin, db => db.ideas.put("1", idea)) == rule
 
   var suggested = State {}
   suggested.ideas.insert("1", idea)
   (listed, reworded) = (Idea { ..idea, answer: :listed }, Idea { ..idea, title: "Gym" })
-  expect broken("bo", :committee, suggested, db => db.ideas.put("1", listed)) is none
+  expect broken("bob", :committee, suggested, db => db.ideas.put("1", listed)) is none
   expect broken("ann", :member, suggested, db => db.ideas.put("1", listed)) == rule
-  expect broken("bo", :admin, suggested, db => db.ideas.put("1", reworded)) == rule
+  expect broken("bob", :admin, suggested, db => db.ideas.put("1", reworded)) == rule
 }
 
 // ## Votes
@@ -260,11 +260,11 @@ test "only I change my ticks, and only while voting is open" {
   var voted = state_with(:open)
   put_ballot(edit voted, "ann", zoo)
   expect broken("ann", :member, voted, db => put_ballot(edit db, "ann", farm)) is none
-  expect broken("bo", :admin, voted, db => put_ballot(edit db, each("ann", "cy"), farm)) == rule
-  expect broken("bo", :admin, voted, db => db.ballots.remove(("may", "ann"))) == rule
+  expect broken("bob", :admin, voted, db => put_ballot(edit db, each("ann", "cy"), farm)) == rule
+  expect broken("bob", :admin, voted, db => db.ballots.remove(("may", "ann"))) == rule
 
-  as_bos = Private("bo", zoo)
-  expect broken("bo", :admin, voted, db => db.ballots.put(("may", "ann"), as_bos)) == rule
+  as_bobs = Private("bob", zoo)
+  expect broken("bob", :admin, voted, db => db.ballots.put(("may", "ann"), as_bobs)) == rule
   expect broken("ann", :member, voted, deadline, db => put_ballot(edit db, "ann", farm)) == rule
 
   called_off = state_with(:called_off)
@@ -293,7 +293,7 @@ fn broken_by_closing(status: Status, voters: [Voter]) -> Text? {
     put_account(edit voted, "{i}", voter.held, 0)
   }
 
-  broken("bo", :committee, voted, deadline, db => {
+  broken("bob", :committee, voted, deadline, db => {
     db.votes.put("may", vote_with(status))
     for i, Voter { ticks, held, earned, paid } in voters {
       put_ballot(edit db, "{i}", Ballot { ticks, earned, paid })
@@ -310,7 +310,7 @@ test "every voter gains the same credits when a vote is counted" {
   var voted = state_with(:open)
   put_ballot(edit voted, "ann", Ballot { ticks: [] })
   uncounted = vote_with(each(Status.open, :called_off))
-  granting = broken("bo", :committee, voted, db => {
+  granting = broken("bob", :committee, voted, db => {
     db.votes.put("may", uncounted)
     put_ballot(edit db, "ann", Ballot { ticks: [], earned: 100 })
     put_account(edit db, "ann", 100, 0)
@@ -361,10 +361,10 @@ test "supporters pay the smallest equal share that covers the cost, or all that 
 }
 
 test "whoever closes a vote can't slip in a tick of their own" {
-  closing = broken("bo", :committee, now: deadline, db => {
+  closing = broken("bob", :committee, now: deadline, db => {
     db.votes.put("may", vote_with(:no_winner))
-    put_ballot(edit db, "bo", Ballot { ticks: ["zoo"], earned: 100 })
-    put_account(edit db, "bo", 100, 0)
+    put_ballot(edit db, "bob", Ballot { ticks: ["zoo"], earned: 100 })
+    put_account(edit db, "bob", 100, 0)
   })
 
   expect closing == "only I change my ticks, and only while voting is open"
@@ -376,7 +376,7 @@ fn broken_by_rows(winner: Text, ballot: Ballot) -> Text? {
   var saved = state_with(:chosen(winner))
   put_ballot(edit saved, "ann", ballot)
   broken(
-    "bo",
+    "bob",
     :committee,
     saved,
     db => db.votes.put("may", rescheduled(:chosen(winner), leaves: 1h)),
@@ -400,8 +400,8 @@ test "my account can't be saved as someone else's" {
   var counted = state_with(:no_winner)
   put_ballot(edit counted, "ann", Ballot { ticks: [], earned: 100 })
   put_account(edit counted, "ann", 100, 0)
-  as_bos = Private("bo", Account { earned: 100, held: 100 })
-  expect broken("bo", :admin, counted, db => db.accounts.put("ann", as_bos))
+  as_bobs = Private("bob", Account { earned: 100, held: 100 })
+  expect broken("bob", :admin, counted, db => db.accounts.put("ann", as_bobs))
     == "my ballots and my account are saved as mine"
 }
 
@@ -411,9 +411,9 @@ test "nobody can give, take or edit credits" {
   var counted = state_with(:no_winner)
   put_ballot(edit counted, "ann", Ballot { ticks: [], earned: 100 })
   put_account(edit counted, "ann", 100, 0)
-  expect broken("bo", :admin, counted, db => put_account(edit db, "ann", 500, 0)) == earning_rule
-  expect broken("bo", :admin, counted, db => put_account(edit db, "ann", 100, 40)) == spending_rule
-  expect broken("bo", :admin, counted, db => db.accounts.remove("ann")) == earning_rule
+  expect broken("bob", :admin, counted, db => put_account(edit db, "ann", 500, 0)) == earning_rule
+  expect broken("bob", :admin, counted, db => put_account(edit db, "ann", 100, 40)) == spending_rule
+  expect broken("bob", :admin, counted, db => db.accounts.remove("ann")) == earning_rule
 }
 
 // Ann has paid 60 for the zoo. The vote is then left like this.
@@ -426,7 +426,7 @@ fn broken_by_amending(
   var chosen = state_with(:chosen("zoo"))
   put_ballot(edit chosen, "ann", Ballot { ticks: ["zoo"], earned: 100, paid: 60 })
   put_account(edit chosen, "ann", 100, 60)
-  broken("bo", :committee, chosen, now, db => {
+  broken("bob", :committee, chosen, now, db => {
     db.votes.put("may", vote_with(status))
     put_ballot(edit db, "ann", Ballot { ticks: ["zoo"], earned: 100, paid, returned })
     put_account(edit db, "ann", 100, paid - returned)
@@ -457,10 +457,10 @@ test "once an outing is final, what I paid for it stays paid" {
 
 const handout = deadline + 12h
 
-// Of three seats, Ann has two. Bo wants two as well, and Cy is behind him.
+// Of three seats, Ann has two. Bob wants two as well, and Cy is behind him.
 fn booked() -> State {
   var booking = Booking { seats: 3, handout_at: handout, is_gathering: false, next_number: 3 }
-  for number, id in ["ann", "bo", "cy"] {
+  for number, id in ["ann", "bob", "cy"] {
     booking.places[id] = Place {
       has_companion: id != "cy",
       misses: 0,
@@ -543,7 +543,7 @@ test "requests gather until the handout" {
   (now, is_gathering) = (each(handout - 1ms, handout), each(true, false))
   seating = broken_by_booking("dee", :admin, gathering, now, it => {
     it.is_gathering = is_gathering
-    seat(edit it, 4, ["bo"])
+    seat(edit it, 4, ["bob"])
   })
 
   expect if now == handout and not is_gathering { seating is none } else { seating == rule }
@@ -591,7 +591,7 @@ test "nor is a companion, while someone ahead of their member waits" {
   _ = before.bookings.update("may", it => {
     it.seats = 2
     it.places["ann"].has_companion = false
-    it.places["bo"].misses = misses
+    it.places["bob"].misses = misses
   })
 
   adding =
@@ -606,8 +606,8 @@ test "nor is a companion, while someone ahead of their member waits" {
 test "the first in line never waits if their party fits" {
   rule = "the first in line never waits if their party fits"
   expect broken_by_booking("dee", it => seat(edit it, 4, [])) == rule
-  expect broken_by_booking("dee", it => seat(edit it, 5, ["bo"])) == rule
-  expect broken_by_booking("dee", it => seat(edit it, 5, ["bo", "cy"])) is none
+  expect broken_by_booking("dee", it => seat(edit it, 5, ["bob"])) == rule
+  expect broken_by_booking("dee", it => seat(edit it, 5, ["bob", "cy"])) is none
 
   // Moving an outing after its day has to fill any seat that's free.
   var unfilled = booked()
@@ -618,6 +618,6 @@ test "the first in line never waits if their party fits" {
 
 test "no outing has more seats taken than it has" {
   rule = "no outing has more seats taken than it has"
-  expect broken_by_booking("dee", it => seat(edit it, 3, ["bo"])) == rule
+  expect broken_by_booking("dee", it => seat(edit it, 3, ["bob"])) == rule
   expect broken_by_booking("dee", it => seat(edit it, 1, [])) == rule
 }

@@ -1,13 +1,10 @@
-// How misses carry from one outing to the next.
+// How misses carry from one outing to the next, on the real server. misses.tests has the count.
 import server/scenarios
-import ../share/vote { Schedule }
 import ./bookings
 import ./kit {
   Center, add_companion, ask_for, at, balance, cancel_outing, close_vote, misses_of, open_vote,
   play, reschedule, shown, skip_to, tick,
 }
-import ./seating { Booking, Place }
-import ./state { State, Vote }
 
 // Museum has left with Bob and Cy. Dee had asked before its handout, and Eve and Ann after it.
 fn after_museum() -> Center {
@@ -120,47 +117,4 @@ test "a line keeps the misses that it opened with" with scenarios {
     expect center.lists(garden)
       == if is_missed_first { " | dee cy bob eve ann" } else { " | bob eve ann dee cy" }
   })
-}
-
-// ## A plain model, from the ticket's words
-
-type Day = Int where 0 <= it <= 5
-data Outing { day: Day, is_canceled: Bool, has_asked: Bool, is_early: Bool, is_seated: Bool }
-
-fn start_of(day: Day) -> Moment { Moment.epoch() + day * 24h }
-
-test "misses match a count that's kept day by day, in any order of votes" (
-  outings: List<Outing>,
-  today: Day,
-) {
-  var db = State {}
-  db.names.insert("ann", "Ann")
-  for i, Outing { day, is_canceled, has_asked, is_early, is_seated } in outings {
-    db.votes.insert("{i}", Vote {
-      choices: [],
-      schedule: Schedule { closes_at: start_of(0), leaves_at: start_of(day) },
-      status: if is_canceled { :canceled("zoo", start_of(0)) } else { :chosen("zoo") },
-    })
-
-    var booking = Booking { seats: 1, handout_at: start_of(0) }
-    booking.places[if has_asked { "ann" } else { "bob" }] = Place {
-      has_companion: false,
-      misses: 0,
-      number: 0,
-      is_early,
-      is_seated,
-    }
-
-    db.bookings.insert("{i}", booking)
-  }
-
-  var count = 0
-  for day in 0..=today {
-    trips = outings.filter(it => it.day == day and it.has_asked and not it.is_canceled)
-    if trips.any(it => it.is_seated) { count = 0 }
-    count += trips.count(it => it.is_early and not it.is_seated)
-  }
-
-  expect db.misses_of("ann", start_of(today)) == count
-  expect (db.everyones_misses(start_of(today)).get("ann") else 0) == count
 }
