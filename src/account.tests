@@ -31,6 +31,20 @@ test "nobody joins without the code that was mailed to their address" with scena
   })
 }
 
+// This spells out the call, since no screen makes it.
+test "a call to join is refused, and sends no mail" with scenarios {
+  code = each("", `, "code": null`, `, "code": "k7qm-2x9d-ht4b"`)
+  play(() => {
+    since = checkpoint()
+    body: Text = `{"name": "Ann", "email": "ann@example.com", "password": "a-password"` + code + "}"
+    reply = anonymous().post("/_calls/account/join", body)
+    expect reply.status() == 403 and reply.text_at("message") == "You need an invitation to join."
+    wait(1m)
+    expect since.outgoing_calls("MAIL").is_empty()
+    expect anonymous().send(Server.account.sign_in("ann@example.com", "a-password")) fails _
+  })
+}
+
 test "a member corrects their name" with scenarios, test_tabs {
   play(() => {
     tab = joined("ann").open_tab("/account")

@@ -67,6 +67,41 @@ test "after an outage of mail, nobody is told that a canceled outing is on" with
   })
 }
 
+test "mail that's held up is tried for 3 days, and then dropped" with scenarios {
+  (hours_down, told) = each((70, "admin ann bob cy dee eve"), (74, ""))
+  play(() => {
+    Center { admin, museum, .. } = Center()
+    wait(1m)
+    since = checkpoint()
+    set_peer("smtp", :down)
+    cancel_outing(admin, shown(admin, museum))
+    wait(hours_down * 1h)
+    set_peer("smtp", :ok)
+    wait(6h)
+    news = "Museum is canceled. Any credits that you paid for it have been returned."
+    expect who_heard(news, since) == told
+  })
+}
+
+test "those who have joined hear that a vote is open, but not of its new dates or its calling off"
+    with scenarios {
+  play(() => {
+    (admin, _) = (signed_in("admin"), joined("ann"))
+    admin.send(Server.people.invite("bob", "bob@example.com", :member))
+    wait(1m)
+    since = checkpoint()
+    vote = open_vote(admin, at("03-05 17:00"), at("03-15 09:00"))
+    expect who_heard(invitation, since) == "admin ann"
+
+    reschedule(admin, vote.id, closes_at: at("03-08 17:00"))
+    reschedule(admin, vote.id, leaves_at: at("03-20 09:00"))
+    wait(1m)
+    call_off(admin, shown(admin, vote.id))
+    wait(30 * 24h)
+    expect since.outgoing_calls("MAIL").size == 2
+  })
+}
+
 data Changes { is_moved: Bool, is_canceled: Bool }
 type Fate = called_off | no_winner | chosen(Changes)
 

@@ -2,8 +2,8 @@
 import tasks
 import server/scenarios { becomes_true, kill, start, wait }
 import ./kit {
-  Center, ask_for, at, balance, cancel_outing, id_of, misses_of, open_vote, play, position_of,
-  reschedule, shown, signed_in, skip_to,
+  Center, ask_for, at, balance, cancel_outing, close_vote, id_of, joined, misses_of, open_vote,
+  play, position_of, reschedule, shown, signed_in, skip_to, tick,
 }
 import ./people
 
@@ -37,6 +37,23 @@ test "booking only opens if the outing leaves after the handout" with scenarios 
     expect center.open(center.museum, 4) fails e and e.message.contains("48 hours")
     skip_to(at("03-19 08:59"))
     expect center.open(center.museum, 4) succeeds
+  })
+}
+
+test "an outing that leaves too soon to be booked is paid for, and can be booked once it's moved"
+    with scenarios {
+  play(() => {
+    (admin, ann) = (signed_in("admin"), joined("ann"))
+    vote = open_vote(admin, at("03-05 17:00"), at("03-07 09:00"))
+    tick(ann, vote, "Museum")
+    _ = close_vote(admin, vote)
+    expect (balance(ann).earned, balance(ann).spent) == (100, 100)
+    expect admin.send(Server.bookings.openable_ids()).is_empty()
+    expect admin.send(Server.bookings.open(vote.id, 4)) fails e and e.message.contains("48 hours")
+
+    reschedule(admin, vote.id, leaves_at: at("03-15 09:00"))
+    expect admin.send(Server.bookings.openable_ids()) == [vote.id]
+    expect admin.send(Server.bookings.open(vote.id, 4)) succeeds
   })
 }
 
@@ -99,6 +116,19 @@ test "a seat that's given up goes to the first in line, and moves no credits" wi
     expect center.lists(center.museum) == "bob+1 cy+1 | dee eve ann"
     expect center.roster(center.museum).count == SeatCount { seats: 4, taken: 4 }
     expect center.members().map(it => balance(it)) == balances
+  })
+}
+
+test "two members with the same name each have their own place" with scenarios {
+  play(() => {
+    center = Center()
+    Center { ann, bob, museum, .. } = center
+    center.open(museum, 1)
+    for member in [copy ann, copy bob] { ask_for(member, museum, 1) }
+    expect bob.send(Server.account.rename(Edit.of("bob", "ann"))) == "ann"
+    skip_to(at("03-13 10:01"))
+    expect position_of(ann, museum) == :seated and position_of(bob, museum) == :waiting(1)
+    expect center.lists(museum) == "ann | ann"
   })
 }
 

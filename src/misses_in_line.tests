@@ -68,6 +68,20 @@ test "a companion can't have the last seat while a pair who were left behind wai
   })
 }
 
+test "a pair who can never fit hold up the whole line, and everyone in it gets a miss"
+    with scenarios {
+  play(() => {
+    center = Center()
+    center.open(center.museum, 1)
+    for member in center.members() { ask_for(member, center.museum, 1) }
+    add_companion(center.ann, center.museum)
+    skip_to(at("03-13 10:01"))
+    expect center.lists(center.museum) == " | ann+1 bob cy dee eve"
+    skip_to(at("03-21 09:01"))
+    expect misses(center) == [1, 1, 1, 1, 1]
+  })
+}
+
 test "a canceled outing gives no miss, and returns what was paid, seated or not" with scenarios {
   play(() => {
     center = after_museum()

@@ -107,6 +107,18 @@ test "a second name at one address is refused, and the first invitation stands"
   })
 }
 
+test "inviting someone again takes the last role, and ends the first link" with scenarios {
+  play(() => {
+    admin = signed_in("admin")
+    first_code = invite_smith(admin, "Ann Smith", :committee)
+    second_code = invite_smith(admin, "Ann Smith", :member)
+    expect invitees(admin) == ["Ann Smith: member"]
+    expect accept(first_code) fails e and e.message == "This link has been used or has expired."
+    accept(second_code)
+    expect not signed_in("smiths").send(Server.account.is_committee())
+  })
+}
+
 test "an invitation can be sent again, and holds its address until it's withdrawn" with scenarios {
   play(() => {
     admin = signed_in("admin")

@@ -6,11 +6,13 @@ import server/scenarios { TestClient, becomes_true, kill, move_clock, start, wai
 import ./ballots
 import ./credits { Balance }
 import ./kit {
-  balance, call_off, cancel_outing, close_vote, days_from_now, hold_vote, invited, joined,
-  open_vote, outing_id, play, reschedule, shown, signed_in, skip_to, tick, titles, winning_title,
+  add_outing, balance, call_off, cancel_outing, close_vote, days_from_now, hold_vote, invited,
+  joined, open_vote, outing_id, play, reschedule, shown, signed_in, skip_to, tick, titles,
+  winning_title,
 }
 import ./people
 import ./votes
+import ./outings
 
 test "a member who keeps losing builds up credit until their choice wins" with scenarios {
   play(() => {
@@ -150,6 +152,23 @@ test "a ballot lists the outings that have waited longest first" with scenarios 
 
     expect titles(open_vote(admin, titles: ["Museum", "Garden", "Boat", "Zoo"]))
       == ["Boat", "Zoo", "Garden", "Museum"]
+  })
+}
+
+test "an outing that's removed and listed again counts as never having had a turn" with scenarios {
+  (is_listed_again, first) = each((false, "Museum"), (true, "Garden"))
+  play(() => {
+    (admin, ann) = (signed_in("admin"), joined("ann"))
+    _ = hold_vote(admin, [], [copy ann])
+    _ = hold_vote(admin, [copy ann], [])
+    if is_listed_again {
+      garden = admin.send(Server.outings.list()).first_where(it => it.details.title == "Garden")
+      admin.send(Server.outings.remove(Seen.of(garden else panic("it has just won"))))
+      _ = add_outing(admin, "Garden")
+    }
+
+    third = hold_vote(admin, [copy ann], [copy ann])
+    expect titles(third)[0] == first and winning_title(third) == first
   })
 }
 
