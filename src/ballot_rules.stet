@@ -54,21 +54,21 @@ fn is_refunded_if_canceled(ballot: Ballot, vote: Vote) -> Bool {
 
 // A rule about a ballot and its vote can be broken by a change to either of them.
 fn all_ballots_obey(before: State, after: State, rule: fn(Ballot, Vote) -> Bool) -> Bool {
-  changed_ballots_obey = after.ballots.all_changes(before.ballots, ((vote_id, _), _, now) => {
-    now is some(row) and after.votes.get(vote_id) is some(vote) and rule(unsealed(row), vote)
+  changed_ballots_obey = after.ballots.all_changes(before.ballots, ((vote_id, _), _, changed) => {
+    changed is some(row) and after.votes.get(vote_id) is some(vote) and rule(unsealed(row), vote)
   })
 
-  changed_ballots_obey and after.votes.all_changes(before.votes, (id, _, now) => {
-    now is some(vote)
+  changed_ballots_obey and after.votes.all_changes(before.votes, (id, _, changed) => {
+    changed is some(vote)
       and after.ballots.all().under(id).values().all(row => rule(unsealed(row), vote))
   })
 }
 
-fn have_same_ticks(was: Private<Ballot>?, now: Private<Ballot>?) -> Bool {
-  (some(a), some(b)) = (was, now) else return false
+fn have_same_ticks(was: Private<Ballot>?, changed: Private<Ballot>?) -> Bool {
+  (some(a), some(b)) = (was, changed) else return false
   a.owner == b.owner and unsealed(a).ticks == unsealed(b).ticks
 }
 
-fn have_same_payment(was: Private<Ballot>?, now: Private<Ballot>?) -> Bool {
-  was.map(row => unsealed(row).paid) == now.map(row => unsealed(row).paid)
+fn have_same_payment(was: Private<Ballot>?, changed: Private<Ballot>?) -> Bool {
+  was.map(row => unsealed(row).paid) == changed.map(row => unsealed(row).paid)
 }

@@ -2,45 +2,45 @@
 // nothing in seating.stet, so that a mistake there can't also be one here.
 part of state
 
-// Tests each booking that was edited, as it was and as it is now.
+// Tests each booking that was edited, as it was and as it has been changed.
 fn all_edits_obey(before: State, after: State, rule: fn(Booking, Booking) -> Bool) -> Bool {
-  after.bookings.all_changes(before.bookings, (_, was, now) => {
-    (some(earlier), some(later)) = (was, now) else return true
+  after.bookings.all_changes(before.bookings, (_, was, changed) => {
+    (some(earlier), some(later)) = (was, changed) else return true
     rule(earlier, later)
   })
 }
 
 // A rule about a booking and its outing can be broken by a change to either of them.
 fn all_bookings_obey(before: State, after: State, rule: fn(Booking, Vote) -> Bool) -> Bool {
-  changed_bookings_obey = after.bookings.all_changes(before.bookings, (id, _, now) => {
-    now is some(booking) and after.votes.get(id) is some(vote) and rule(booking, vote)
+  changed_bookings_obey = after.bookings.all_changes(before.bookings, (id, _, changed) => {
+    changed is some(booking) and after.votes.get(id) is some(vote) and rule(booking, vote)
   })
 
-  changed_bookings_obey and after.votes.all_changes(before.votes, (id, was, now) => {
+  changed_bookings_obey and after.votes.all_changes(before.votes, (id, was, changed) => {
     if was?.status is not some(:chosen(_)) { return true }
     booking = after.bookings.get(id) else return true
-    now is some(vote) and rule(booking, vote)
+    changed is some(vote) and rule(booking, vote)
   })
 }
 
-fn keeps_its_terms(before: State, was: Booking?, now: Booking?, time: Moment) -> Bool {
-  later = now else return false
+fn keeps_its_terms(before: State, was: Booking?, changed: Booking?, now: Moment) -> Bool {
+  later = changed else return false
   if was is some(earlier) {
     return later.handout_at == earlier.handout_at and later.misses == earlier.misses
   }
 
-  later.handout_at == time + 48h
-    and later.misses == before.everyones_misses(time)
+  later.handout_at == now + 48h
+    and later.misses == before.everyones_misses(now)
     and later.is_gathering
     and later.places.is_empty()
 }
 
-fn is_still_on(vote: Vote?, time: Moment) -> Bool {
-  vote is some(it) and it.status is :chosen(_) and time < it.schedule.leaves_at
+fn is_still_on(vote: Vote?, now: Moment) -> Bool {
+  vote is some(it) and it.status is :chosen(_) and now < it.schedule.leaves_at
 }
 
-fn have_same_places(was: Booking?, now: Booking?) -> Bool {
-  (some(earlier), some(later)) = (was, now) else return false
+fn have_same_places(was: Booking?, changed: Booking?) -> Bool {
+  (some(earlier), some(later)) = (was, changed) else return false
   later.seats == earlier.seats and later.places == earlier.places
 }
 
@@ -50,8 +50,8 @@ fn State.leaves_after_handout(self, vote_id: Str) -> Bool {
 }
 
 // Once the handout has been made, putting the clock back doesn't undo it.
-pub fn is_before_handout(booking: Booking, time: Moment) -> Bool {
-  booking.is_gathering and time < booking.handout_at
+pub fn is_before_handout(booking: Booking, now: Moment) -> Bool {
+  booking.is_gathering and now < booking.handout_at
 }
 
 pub fn head_count(booking: Booking) -> Int {
@@ -67,32 +67,33 @@ fn is_newly_seated(was: Booking, member_id: Text, place: Place) -> Bool {
   place.is_seated and was.places.get(member_id)?.is_seated != true
 }
 
-pub fn waits_for_handout(was: Booking, now: Booking, time: Moment) -> Bool {
-  now.is_gathering == is_before_handout(was, time)
-    and not (now.is_gathering and now.places.any((id, place) => is_newly_seated(was, id, place)))
+pub fn waits_for_handout(was: Booking, changed: Booking, now: Moment) -> Bool {
+  changed.is_gathering == is_before_handout(was, now)
+    and not (changed.is_gathering
+      and changed.places.any((id, place) => is_newly_seated(was, id, place)))
 }
 
 // Each new place is the user's own, and is behind every earlier one that has as many misses.
-pub fn joins_in_turn(was: Booking, now: Booking, user_id: Str, time: Moment) -> Bool {
-  now.next_number >= was.next_number and now.places.all((id, place) => {
+pub fn joins_in_turn(was: Booking, changed: Booking, user_id: Str, now: Moment) -> Bool {
+  changed.next_number >= was.next_number and changed.places.all((id, place) => {
     if was.places.has(id) { return true }
     id == user_id
       and place.misses == (was.misses.get(id) else 0)
-      and was.next_number <= place.number < now.next_number
-      and place.is_early == is_before_handout(was, time)
+      and was.next_number <= place.number < changed.next_number
+      and place.is_early == is_before_handout(was, now)
   })
 }
 
-fn adds_only_own_companion(was: Booking, now: Booking, user_id: Str) -> Bool {
-  now.places.all((id, place) => {
+fn adds_only_own_companion(was: Booking, changed: Booking, user_id: Str) -> Bool {
+  changed.places.all((id, place) => {
     id == user_id or not place.has_companion or was.places.get(id)?.has_companion == true
   })
 }
 
 // A place that stays can only gain its seat, or have its own member add or drop their companion.
-pub fn leaves_places_alone(was: Booking, now: Booking, user_id: Str) -> Bool {
+pub fn leaves_places_alone(was: Booking, changed: Booking, user_id: Str) -> Bool {
   was.places.all((id, earlier) => {
-    later = now.places.get(id) else return true
+    later = changed.places.get(id) else return true
     later == Place {
       ..earlier,
       is_seated: earlier.is_seated or later.is_seated,
@@ -109,9 +110,9 @@ fn gains_a_seat(was: Booking, member_id: Text, place: Place) -> Bool {
       and was.places.get(member_id)?.has_companion != true)
 }
 
-pub fn seats_in_order(was: Booking, now: Booking) -> Bool {
-  now.places.all((id, place) => {
-    not gains_a_seat(was, id, place) or now.places.all((other_id, other) => {
+pub fn seats_in_order(was: Booking, changed: Booking) -> Bool {
+  changed.places.all((id, place) => {
+    not gains_a_seat(was, id, place) or changed.places.all((other_id, other) => {
       // A handout that's late is saved along with the next request, but came before it.
       came_after = was.is_gathering and was.places.has(id) and not was.places.has(other_id)
       other.is_seated or came_after or not is_ahead(other, place)

@@ -2,9 +2,9 @@
 // or settling.stet, so that a mistake there can't also be one here.
 part of state
 
-// Returns the vote as it is now, if this is the change that counts it.
-fn just_counted(was: Vote?, now: Vote?) -> Vote? {
-  if was?.status is some(:open) and now?.status.is_counted() == true { now } else { none }
+// Returns the changed vote, if this is the change that counts it.
+fn just_counted(was: Vote?, changed: Vote?) -> Vote? {
+  if was?.status is some(:open) and changed?.status.is_counted() == true { changed } else { none }
 }
 
 fn State.voters(self, vote_id: Str) -> List<BallotKey> { @ballots.keys_in(:under(vote_id)) }

@@ -81,10 +81,10 @@ pub fn Booking.after(self, change: Change, now: Moment) -> Booking {
   if booking.is_gathering { booking.hand_out(now) }
   spec caught_up = booking
   booking.make(change)
-  spec changed = booking
+  spec made = booking
   booking.hand_out(now)
-  proof stays_in_order(self, caught_up, changed, booking, change)
-  proof touches_no_others(self, caught_up, changed, booking, change, now)
+  proof stays_in_order(self, caught_up, made, booking, change)
+  proof touches_no_others(self, caught_up, made, booking, change, now)
   booking
 }
 

@@ -5,11 +5,11 @@ part of settling
 // charged just what their ballot says that they paid.
 spec fn is_settled(before: State, after: State, key: BallotKey, winner: Text?) -> Bool {
   was = before.ballots.row(key) else return false
-  now = after.ballots.row(key) else return false
-  paid = unsealed(now).paid
-  now.owner == was.owner
+  changed = after.ballots.row(key) else return false
+  paid = unsealed(changed).paid
+  changed.owner == was.owner
     and after.accounts.row(key.1)?.owner == key.1
-    and unsealed(now) == Ballot { ..unsealed(was), earned: grant, paid }
+    and unsealed(changed) == Ballot { ..unsealed(was), earned: grant, paid }
     and (paid == 0 or (winner is some(id) and unsealed(was).ticks.has(id)))
     and earned_by(after, key.1) == earned_by(before, key.1) + grant
     and held_by(after, key.1) == held_by(before, key.1) + grant - paid
@@ -24,11 +24,11 @@ spec fn is_charged(before: State, after: State, key: BallotKey, decision: Decisi
 // The voter gets back what they paid, and keeps what they earned.
 spec fn is_refunded(before: State, after: State, key: BallotKey) -> Bool {
   was = before.ballots.row(key) else return false
-  now = after.ballots.row(key) else return false
+  changed = after.ballots.row(key) else return false
   paid = unsealed(was).paid
-  now.owner == was.owner
+  changed.owner == was.owner
     and after.accounts.row(key.1)?.owner == key.1
-    and unsealed(now) == Ballot { ..unsealed(was), returned: paid }
+    and unsealed(changed) == Ballot { ..unsealed(was), returned: paid }
     and earned_by(after, key.1) == earned_by(before, key.1)
     and held_by(after, key.1) == held_by(before, key.1) + paid
 }
@@ -46,17 +46,18 @@ spec fn leaves_the_rest(before: State, after: State, vote_id: Str, keys: [Ballot
 }
 
 // All that's saved outside the private tables is the vote's new status, and when it got that.
-spec fn tells_only_the_result(before: State, after: State, vote_id: Str, time: Moment) -> Bool {
-  (some(was), some(now)) = (before.votes.row(vote_id), after.votes.row(vote_id)) else return false
-  closes_at = if was.status is :open { time } else { was.schedule.closes_at }
-  ended = Vote { ..was, status: now.status, schedule: Schedule { ..was.schedule, closes_at } }
+spec fn tells_only_the_result(before: State, after: State, vote_id: Str, now: Moment) -> Bool {
+  (some(was), some(changed)) =
+    (before.votes.row(vote_id), after.votes.row(vote_id)) else return false
+  closes_at = if was.status is :open { now } else { was.schedule.closes_at }
+  ended = Vote { ..was, status: changed.status, schedule: Schedule { ..was.schedule, closes_at } }
   numbered = if was.status is :open {
     Vote { ..ended, closing_number: before.next_number() }
   } else {
     Vote { ..ended, cancellation_number: before.next_number() }
   }
 
-  now == numbered
+  changed == numbered
     and after.votes.differs_only_at(before.votes, vote_id)
     and identical(after, State {
       ..before,
