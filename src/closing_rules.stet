@@ -2,6 +2,24 @@
 // or settling.stet, so that a mistake there can't also be one here.
 part of state
 
+fn closing_rules(before: State, after: State, edit tx: saved_state.Tx) {
+  is_won = after.votes.all_changes(before.votes, (id, was, changed) => {
+    vote = just_counted(was, changed) else return true
+    has_right_winner(before, before.voters(id), vote)
+  })
+
+  kept_winner = tx.keeps_rule("the outing with the most credit behind it wins", is_won)
+  proved require kept_winner
+
+  is_shared = after.votes.all_changes(before.votes, (id, was, changed) => {
+    winner = just_counted(was, changed)?.status.winner() else return true
+    has_right_shares(before, after, before.voters(id), winner)
+  })
+
+  kept_shares = tx.keeps_rule("the winner's supporters share its cost equally", is_shared)
+  proved require kept_shares
+}
+
 // Returns the changed vote, if this is the change that counts it.
 fn just_counted(was: Vote?, changed: Vote?) -> Vote? {
   if was?.status is some(:open) and changed?.status.is_counted() == true { changed } else { none }

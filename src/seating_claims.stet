@@ -1,4 +1,4 @@
-// What a change to a booking promises, mostly in booking_rules.stet's terms. Only proofs use these.
+// What a change to a booking promises, mostly in seat_rules.stet's terms. Only proofs use these.
 part of seating
 
 spec fn is_fair(was: Booking, changed: Booking, now: Moment) -> Bool {

@@ -1,12 +1,16 @@
 // What the server saves. rules.stet says how it may change. Rows are held in memory, and each
 // change is synced to a log on disk before the reply is sent.
-part account_rules
 part ballot_rules
 part booking_rules
 part closing_rules
+part credit_rules
+part member_rules
 part misses
+part outing_rules
 part rules
+part seat_rules
 part timing_rules
+part vote_rules
 
 import calls
 import unicode

@@ -2,6 +2,45 @@
 // the server's can't also be one here.
 part of state
 
+fn timing_rules(before: State, after: State, edit tx: saved_state.Tx) {
+  has_time = after.votes.all_changes(
+    before.votes,
+    (_, was, changed) => gives_time_to_vote(was, changed, tx.now),
+  )
+  kept_time = tx.keeps_rule("a vote opens at least 3 days before its deadline", has_time)
+  proved require kept_time
+
+  is_as_promised = after.votes.all_changes(
+    before.votes,
+    (_, was, changed) => keeps_promised_deadline(was, changed, tx.now),
+  )
+  kept_promise = tx.keeps_rule("I can vote until the deadline that I was shown", is_as_promised)
+  proved require kept_promise
+
+  // A change that both counted one vote and opened the next would hide that closing.
+  is_apart = after.votes.all_changes(before.votes, (_, was, _) => was is not none)
+    or after.votes.all_changes(before.votes, (_, was, changed) => {
+      just_counted(was, changed) is none and waits_after_closing(before, was, changed, tx.now)
+    })
+
+  kept_apart = tx.keeps_rule("a deadline is at least 21 days after the last closing", is_apart)
+  proved require kept_apart
+
+  stays_paid = after.ballots.all_changes(before.ballots, ((vote_id, _), was, changed) => {
+    not is_past_undoing(before.votes.get(vote_id), tx.now) or was == changed
+  })
+
+  kept_paid = tx.keeps_rule("once an outing is final, what I paid for it stays paid", stays_paid)
+  proved require kept_paid
+
+  stays_put = after.votes.all_changes(
+    before.votes,
+    (_, was, changed) => not is_past_undoing(was, tx.now) or was == changed,
+  )
+  kept_put = tx.keeps_rule("a final outing is neither canceled nor moved", stays_put)
+  proved require kept_put
+}
+
 fn gives_time_to_vote(was: Vote?, changed: Vote?, now: Moment) -> Bool {
   (none, some(opened)) = (was, changed) else return true
   opened.schedule.closes_at >= now + 3 * 24h

@@ -1,5 +1,29 @@
-// How each account has to agree with its member's ballots. Only proofs use these.
+// How each account has to agree with its member's ballots.
 part of state
+
+fn credit_invariants(before: State, after: State, edit checks: saved_state.Checks) {
+  earned_adds_up = after.ballots.totals_match(
+    before.ballots,
+    key: row => row.owner,
+    amount: row => unsealed(row).earned,
+    totals: after.accounts,
+    totals_before: before.accounts,
+    total: row => unsealed(row).earned,
+  )
+  checks.guard_rule("I've earned just what my votes gave me", earned_adds_up)
+
+  spent_adds_up = after.ballots.totals_match(
+    before.ballots,
+    key: row => row.owner,
+    amount: row => unsealed(row).paid - unsealed(row).returned,
+    totals: after.accounts,
+    totals_before: before.accounts,
+    total: row => unsealed(row).spent,
+  )
+  checks.guard_rule("I've spent just what I paid and didn't get back", spent_adds_up)
+}
+
+// ## For the proofs
 
 // Everyone has earned just what their ballots gave them, and spent just what they paid and didn't
 // get back.
