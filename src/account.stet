@@ -1,8 +1,6 @@
-// Joining, signing in, and a user's own account.
+// Signing in, and a member's own name and password.
 import calls { Edit }
 import server/backend { Password, Session, User }
-import ../share/joining { anyone_may_join }
-import ./account_mail
 import ./roles { Role }
 import ./state { database, State }
 
@@ -21,10 +19,9 @@ export mutation rename(user: User, edit db: State, change: Edit<UserName>) -> Us
 export query is_committee(user: User) -> Bool { user.role >= Role.committee.rank() }
 export query is_admin(user: User) -> Bool { user.role >= Role.admin.rank() }
 
-// The page calls this twice: the first call mails a code, and the second brings it. Without that, a
-// stranger could take someone's address, and be given their records by staff who go by it. The
-// function that's passed last runs in the transaction that adds the user. It can refuse them or
-// save rows.
+// A second account would be a second vote, so the only way in is `people.invite`. No screen calls
+// this, and it's only here to tell a caller so.
+// allow(unread): a call is only refused in these words if its arguments fit these parameters.
 export mutation join(
   edit session: Session,
   name: UserName,
@@ -34,11 +31,7 @@ export mutation join(
 ) by anyone {
   safe to repeat
 
-  if not anyone_may_join { fail calls.forbidden("You need an invitation to join.") }
-  account_mail.check_can_send()
-  backend.sign_up_with_code(edit session, email, password, code, database, (draft, user) => {
-    draft.state.names.insert(user.id, name)
-  })
+  fail calls.forbidden("You need an invitation to join.")
 }
 
 export mutation sign_in(edit session: Session, email: Text, password: Password) by anyone {

@@ -1,10 +1,6 @@
 import test_tabs { css, open_tab }
-import server/scenarios { Reply, anonymous, checkpoint, wait }
-import ./kit { joined, mailed_code, play, sign_in_by_form }
-
-fn post_join(name: Str, code: Text?) -> Reply {
-  anonymous().post_call(Server.account.join(name, "{name}@example.com", "a-password", code))
-}
+import server/scenarios { anonymous, checkpoint, wait }
+import ./kit { joined, play, sign_in_by_form }
 
 test "signing in takes the right password, which its owner can change" with scenarios, test_tabs {
   play(() => {
@@ -20,20 +16,9 @@ test "signing in takes the right password, which its owner can change" with scen
   })
 }
 
-test "nobody joins without the code that was mailed to their address" with scenarios {
-  play(() => {
-    since = checkpoint()
-    _ = post_join("ann", none)
-    code = if anyone_may_join { mailed_code("ann", since) } else { "" }
-    refusal = if anyone_may_join { "That code is wrong" } else { "You need an invitation" }
-    expect post_join("bob", code).contains(refusal)
-    expect anonymous().send(Server.account.sign_in("bob@example.com", "a-password")) fails _
-  })
-}
-
 // This spells out the call, since no screen makes it.
 test "a call to join is refused, and sends no mail" with scenarios {
-  code = each("", `, "code": null`, `, "code": "k7qm-2x9d-ht4b"`)
+  code = each("", `, "code": null`, `, "code": ""`, `, "code": "k7qm-2x9d-ht4b"`)
   play(() => {
     since = checkpoint()
     body: Text = `{"name": "Ann", "email": "ann@example.com", "password": "a-password"` + code + "}"

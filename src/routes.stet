@@ -45,7 +45,6 @@ pub fn add(edit router: backend.Router) {
   })
 
   router.background(() => announcements.send_letters())
-  router.background(() => account_mail.send_codes(database))
   router.background(() => account_mail.send_links(database))
 }
 
