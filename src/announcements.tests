@@ -12,6 +12,22 @@ import ./kit {
 import ./people
 import ./votes { ShownVote }
 
+test "each mail has its own subject and words" {
+  choices = ["Zoo", "Farm"].map(title => Choice { id: title, details: Details { title } })
+  schedule = Schedule { closes_at: at("03-05 17:00"), leaves_at: at("03-15 09:00") }
+  vote = Vote { choices, schedule, status: :chosen("Farm") }
+  expect Event.all.filter_map(event => wording(vote, event)).map(it => Text("{it.0} | {it.1}")) == [
+    "Where shall we go next? | A new vote is open. Tick each outing that you'd enjoy:\n\n- Zoo\n- Farm",
+    "Our next outing has been chosen | Farm won the vote. See the date, and your credits.",
+    "Our outing has a new date | Farm has been moved. Please check the new date.",
+    "Our outing is canceled | Farm is canceled. Any credits that you paid for it have been returned.",
+    "Booking is open | You can now ask for a seat on Farm.\n\nPaying credits doesn't reserve one, so please ask if you'd like to come.",
+    "You have a seat | You have a seat on Farm.\n\nIf you can't come, please give it up, so that someone else can.",
+  ]
+
+  expect wording(Vote { ..vote, status: :no_winner }, :closed) is none
+}
+
 test "a member hears when a vote opens or closes, and when its outing changes" with scenarios {
   play(() => {
     (admin, ann, _) = (signed_in("admin"), joined("ann"), joined("bob"))

@@ -1,9 +1,9 @@
 import test_tabs { css, open_blank_tab }
-import server/scenarios { checkpoint, move_clock, wait }
+import server/scenarios { TestClient, checkpoint, move_clock, wait }
 import ./ballots
 import ./kit {
-  add_outing, balance, call_off, cancel_outing, days_from_now, hold_vote, invited, joined,
-  open_vote, play, reschedule, shown, sign_in_by_form, signed_in, skip_to, tick, titles,
+  Center, add_outing, at, balance, call_off, cancel_outing, days_from_now, hold_vote, invited,
+  joined, open_vote, play, reschedule, shown, sign_in_by_form, signed_in, skip_to, tick, titles,
 }
 import ./outings
 
@@ -89,6 +89,70 @@ test "the log says who on the committee took each step" with scenarios {
       "set the dates of vote {next.id}",
       "called off vote {next.id}",
     ]
+  })
+}
+
+// ## Which refusal comes first
+
+// Returns the field and the words with which those dates are refused.
+fn refusal_of(admin: TestClient, id: Str, closes_at: Moment?, leaves_at: Moment?) -> Text {
+  reschedule(admin, id, closes_at, leaves_at) catch refusal {
+    return "{refusal.field else "no field"}: {refusal.message}"
+  }
+
+  "accepted"
+}
+
+test "an open vote's new dates are refused for the first thing that's wrong with them"
+    with scenarios {
+  play(() => {
+    admin = signed_in("admin")
+    id = open_vote(admin, at("03-10 17:00")).id
+    (past, early, late) = (at("02-01 09:00"), at("03-09 17:00"), at("03-11 17:00"))
+    too_far = days_from_now(400)
+    expect refusal_of(admin, id, past, past) == "closes_at: That time has already passed."
+    expect refusal_of(admin, id, early, past)
+      == "leaves_at: The outing has to come after voting closes."
+    expect refusal_of(admin, id, early, too_far)
+      == "closes_at: Members were promised that time, so it can be put later, but never earlier."
+    expect refusal_of(admin, id, late, too_far)
+      == "leaves_at: That's over a year away. Please check the year."
+
+    call_off(admin, shown(admin, id))
+    expect refusal_of(admin, id, past, past) == "no field: The committee has called off this vote."
+    ended = hold_vote(admin, [], []).id
+    expect refusal_of(admin, ended, none, past) == "no field: Voting has closed."
+  })
+}
+
+test "an outing's move is refused for the first thing that's wrong with it" with scenarios {
+  play(() => {
+    center = Center()
+    Center { admin, museum, .. } = center
+    center.open(museum, 4)
+    past = at("02-01 09:00")
+    expect refusal_of(admin, museum, past, past) == "no field: Voting has closed."
+    expect refusal_of(admin, museum, none, past) == "leaves_at: That time has already passed."
+    expect refusal_of(admin, museum, none, days_from_now(400))
+      == "leaves_at: That's over a year away. Please check the year."
+    expect refusal_of(admin, museum, none, at("03-12 09:00"))
+      == "leaves_at: The outing has to leave after its seats are handed out."
+
+    is_canceled = each(true, false)
+    if is_canceled { cancel_outing(admin, shown(admin, museum)) }
+    skip_to(at("03-28 09:00"))
+    expect refusal_of(admin, museum, past, past)
+      == if is_canceled {
+        "no field: That outing has been canceled."
+      } else {
+        "no field: That outing left at least 7 days ago, so it's final. It can't be canceled or moved."
+      }
+
+    // Before any of those, it's refused if someone else has changed the dates.
+    stale = Schedule { closes_at: past, leaves_at: past }
+    moving = Edit.of(stale, Schedule { ..stale, leaves_at: at("04-01 09:00") })
+    expect admin.send(Server.votes.reschedule(museum, moving)) fails e
+      and e.code == "changed_elsewhere"
   })
 }
 
