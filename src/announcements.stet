@@ -8,15 +8,17 @@ import server/backend { Tx, User }
 import server/jobs
 import server/mail
 import ./mail_settings { Mailer }
+import ./old_letters
 import ./state { State, Vote, database }
 
 pub type Event = opened | closed | moved | canceled | booking_opened | seated
 pub Event is Json
 
-// What a letter is about. One that an earlier release queued doesn't say.
+// What a letter is about.
 data Topic { vote_id: Text, event: Event }
 Topic is Json
 
+// One member's mail, as it waits to be sent. Only an old one has no topic (old_letters.stet).
 data Letter { member_id: Text, subject: Text, text: Text, topic: Topic? = none }
 Letter is Json { is_saved = true }
 
@@ -33,6 +35,7 @@ export mutation set_wanted(user: User, edit db: State, is_wanted: Bool) {
   db.mail_choices.put(user.id, is_wanted)
 }
 
+// Tells every member.
 pub fn announce(db: State, edit tx: Tx, vote_id: Str, event: Event) {
   tell(db, edit tx, db.names.all().keys(), vote_id, event)
 }
@@ -46,37 +49,59 @@ pub fn tell(db: State, edit tx: Tx, member_ids: [Text], vote_id: Str, event: Eve
   }
 }
 
-const invitation_subject = "Where shall we go next?"
+// ## What each mail says
 
-// Returns the subject and the text, or none if there's nothing worth a mail.
+// Returns the subject and the text. There's no mail if it would name a winner and there isn't one,
+// as when a vote closes with nothing ticked.
 fn wording(vote: Vote, event: Event) -> (Text, Text)? {
-  if event is :opened {
-    outings = vote.choices.map(choice => "- {choice.details.title}").join("\n")
-    return (
-      invitation_subject,
-      "A new vote is open. Tick each outing that you'd enjoy:\n\n{outings}",
-    )
-  }
-
-  title = (try vote.status.winner_among(vote.choices)).details.title
+  winner = vote.status.winner_among(vote.choices).map(it => Text(it.details.title))
   match event {
-    :moved => ("Our outing has a new date", "{title} has been moved. Please check the new date.")
+    :opened => (
+      "Where shall we go next?",
+      "A new vote is open. Tick each outing that you'd enjoy:\n\n{list_of_outings(vote)}",
+    )
+    :closed => (
+      "Our next outing has been chosen",
+      "{try winner} won the vote. See the date, and your credits.",
+    )
+    :moved =>
+      ("Our outing has a new date", "{try winner} has been moved. Please check the new date.")
     :canceled => (
       "Our outing is canceled",
-      "{title} is canceled. Any credits that you paid for it have been returned.",
+      "{try winner} is canceled. Any credits that you paid for it have been returned.",
     )
     :booking_opened => (
       "Booking is open",
-      "You can now ask for a seat on {title}.\n\nPaying credits doesn't reserve one, so please ask if you'd like to come.",
+      "You can now ask for a seat on {try winner}.\n\nPaying credits doesn't reserve one, so please ask if you'd like to come.",
     )
     :seated => (
       "You have a seat",
-      "You have a seat on {title}.\n\nIf you can't come, please give it up, so that someone else can.",
+      "You have a seat on {try winner}.\n\nIf you can't come, please give it up, so that someone else can.",
     )
-    :opened | :closed =>
-      ("Our next outing has been chosen", "{title} won the vote. See the date, and your credits.")
   }
 }
+
+fn list_of_outings(vote: Vote) -> Text {
+  vote.choices.map(choice => "- {choice.details.title}").join("\n")
+}
+
+// ## When it's still true
+
+// Letters can wait for up to 3 days, and then go out in any order.
+fn Letter.is_still_true(self, db: State, now: Moment) -> Bool {
+  topic = @topic else return old_letters.is_worth_sending(@subject, @text, db, now)
+  vote = db.votes.get(topic.vote_id) else panic("a vote is never removed")
+  match topic.event {
+    :opened => vote.takes_ticks(now)
+    :closed | :moved => vote.status is :chosen(_)
+    :canceled => true
+    :booking_opened => vote.is_to_leave(now)
+    :seated => vote.is_to_leave(now)
+      and db.bookings.read(topic.vote_id, it => it.is_seated(@member_id)) == true
+  }
+}
+
+// ## Sending
 
 // Sends the queued mail until the server stops. account_mail logs what's wrong with the settings.
 pub fn send_letters() {
@@ -85,36 +110,11 @@ pub fn send_letters() {
   Letters {}.run_calls(database, :one_peer, job => send(mailer, site_url, job))
 }
 
-// Letters can wait for days, and then go out in any order.
-fn Topic.is_current(self, db: State, member_id: Str, now: Moment) -> Bool {
-  vote = db.votes.get(@vote_id) else panic("a vote is never removed")
-  match @event {
-    // A vote can be counted late, so its status alone won't do.
-    :opened => vote.status is :open and now < vote.schedule.closes_at
-    :closed | :moved => vote.status is :chosen(_)
-    :canceled => true
-    :booking_opened => vote.is_to_leave(now)
-    :seated =>
-      vote.is_to_leave(now) and db.bookings.read(@vote_id, it => it.is_seated(member_id)) == true
-  }
-}
-
-fn Letter.is_current(self, db: State, now: Moment) -> Bool {
-  if @topic is some(topic) { return topic.is_current(db, @member_id, now) }
-  if @subject != invitation_subject { return true }
-
-  // With no topic, only its words say which vote an invitation is for.
-  vote_id = db.open_vote_id() else return false
-  vote = db.votes.get(vote_id) else panic("it was just found")
-  wording(vote, :opened) == some((@subject, @text))
-    and Topic { vote_id, event: :opened }.is_current(db, @member_id, now)
-}
-
 // Since this was queued, its news may have changed, and its reader may have left or asked for no
 // more mail.
 fn send(mailer: Mailer, site_url: Href, job: jobs.Job<Letter>) {
   Letter { member_id, subject, text, .. } = job.value
-  if not job.value.is_current(database.state(), Clock.now()) { return }
+  if not job.value.is_still_true(database.state(), Clock.now()) { return }
 
   member = database.members().get(member_id) else return
   if member.disabled or member.invited or not database.state().wants_mail(member_id) { return }
@@ -131,7 +131,7 @@ fn send(mailer: Mailer, site_url: Href, job: jobs.Job<Letter>) {
   // A relay can take minutes, so this looks again just before the mail's last line. If it's no
   // longer true, the relay discards it, and the next try drops it.
   verdict = mail.try_send_smtp_if(mailer.relay, job.idempotency_key, message, () => {
-    job.value.is_current(database.state(), Clock.now())
+    job.value.is_still_true(database.state(), Clock.now())
   })
 
   jobs.require_sent(verdict)

@@ -107,7 +107,7 @@ test "those who have joined hear that a vote is open, but not of its new dates o
     wait(1m)
     since = checkpoint()
     vote = open_vote(admin, at("03-05 17:00"), at("03-15 09:00"))
-    expect who_heard(invitation, since) == "admin ann"
+    expect who_heard(vote_news, since) == "admin ann"
 
     reschedule(admin, vote.id, closes_at: at("03-08 17:00"))
     reschedule(admin, vote.id, leaves_at: at("03-20 09:00"))
@@ -171,11 +171,11 @@ test "mail that was held up says all that's still true, and nothing else" (
   })
 }
 
-// ## Invitations to vote
+// ## The mail that opens a vote
 
-const invitation = "A new vote is open. Tick each outing that you'd enjoy:"
+const vote_news = "A new vote is open. Tick each outing that you'd enjoy:"
 
-test "after a restart, a held-up invitation only goes out before the deadline" with scenarios {
+test "after a restart, held-up news of a vote only goes out before the deadline" with scenarios {
   starts_at = each("03-02 09:00", "03-05 17:00", "03-06 09:00")
   play(() => {
     (admin, ann) = (signed_in("admin"), joined("ann"))
@@ -192,7 +192,7 @@ test "after a restart, a held-up invitation only goes out before the deadline" w
     wait(1h)
     (everyone, result) =
       ("admin ann bob cy dee eve", "Museum won the vote. See the date, and your credits.")
-    expect (who_heard(invitation, since), who_heard(result, since))
+    expect (who_heard(vote_news, since), who_heard(result, since))
       == if starts_at == "03-02 09:00" { (everyone, "") } else { ("", everyone) }
   })
 }
@@ -212,7 +212,7 @@ fn can_vote(member: TestClient, vote: ShownVote) -> Bool {
   member.post_call(Server.ballots.vote_for_none(vote.id)).status() == 200
 }
 
-test "whenever the server comes back, I'm invited just if I can still vote" with scenarios {
+test "whenever the server comes back, I hear of a vote just if I can still vote" with scenarios {
   (hours_late, deadline) = (each(-1..=3), each(Deadline.as_planned, :put_later, :called_off))
   play(() => {
     admin = signed_in("admin")
@@ -226,12 +226,12 @@ test "whenever the server comes back, I'm invited just if I can still vote" with
     move_clock(vote.schedule.closes_at + 1h * hours_late - Clock.now())
     set_peer("smtp", :ok, optional: true)
     start([])
-    expect who_heard(invitation, since) == if can_vote(admin, vote) { "admin" } else { "" }
+    expect who_heard(vote_news, since) == if can_vote(admin, vote) { "admin" } else { "" }
   })
 }
 
 // The test plays the relay, since the fake one can't be slow before it has the whole mail.
-test "wherever a slow relay pauses, I'm invited just if I can still vote" with scenarios {
+test "wherever a slow relay pauses, I hear of a vote just if I can still vote" with scenarios {
   replies = ["220 ready", "250 hello", "250 sender", "250 recipient", "354 go on"]
   (pause, deadline) = (each(0..replies.size), each(Deadline.as_planned, :put_later, :called_off))
   play(() => {
@@ -256,7 +256,8 @@ test "wherever a slow relay pauses, I'm invited just if I can still vote" with s
   })
 }
 
-test "an invitation that an earlier release queued, with no topic, only goes out during its vote" {
+// These are an early release's words, so they stay if today's mail is reworded.
+test "an old letter that opens a vote, and has no topic, only goes out during that vote" {
   (status, title) = (each(Status.open, :called_off, :no_winner), each("Zoo", "Farm"))
   schedule = Schedule { closes_at: at("03-05 17:00"), leaves_at: at("03-15 09:00") }
   choices: List<Choice> = [Choice { id: title, details: Details { title } }]
@@ -266,14 +267,14 @@ test "an invitation that an earlier release queued, with no topic, only goes out
   letter = Letter {
     member_id: "ann",
     subject: "Where shall we go next?",
-    text: "{invitation}\n\n- Zoo",
+    text: "A new vote is open. Tick each outing that you'd enjoy:\n\n- Zoo",
   }
 
-  expect not letter.is_current(db, schedule.closes_at)
-  expect letter.is_current(db, schedule.closes_at - 1ms) == (status is :open and title == "Zoo")
+  expect not letter.is_still_true(db, schedule.closes_at)
+  expect letter.is_still_true(db, schedule.closes_at - 1ms) == (status is :open and title == "Zoo")
 
   other = Letter { member_id: "ann", subject: "Our outing is canceled", text: "Zoo is canceled." }
-  expect other.is_current(db, schedule.closes_at)
+  expect other.is_still_true(db, schedule.closes_at)
 }
 
 // ## Seats

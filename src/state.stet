@@ -55,6 +55,10 @@ pub data Vote {
 pub fn Vote.offers(self, outing_id: Str) -> Bool { @choices.any(choice => choice.id == outing_id) }
 
 // The job that closes a vote can run late, so this goes by the time as well as the status.
+pub fn Vote.takes_ticks(self, now: Moment) -> Bool {
+  @status is :open and now < @schedule.closes_at
+}
+
 pub fn Vote.check_open(self, now: Moment) {
   claim succeeds == (@status is :open and now < @schedule.closes_at)
 
@@ -62,7 +66,7 @@ pub fn Vote.check_open(self, now: Moment) {
     fail calls.invalid("The committee has called off this vote.")
   }
 
-  if @status is not :open or now >= @schedule.closes_at { fail calls.invalid("Voting has closed.") }
+  if not @takes_ticks(now) { fail calls.invalid("Voting has closed.") }
 }
 
 // Returns whether it chose an outing that's still to leave. Only then can a booking change.
