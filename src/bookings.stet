@@ -157,13 +157,14 @@ pub fn hand_out_when_due(edit db: State, edit tx: Tx, id: Str) {
   save(edit db, edit tx, id, booking, changed)
 }
 
-// Takes disabled members off every outing that's still to leave.
+// Takes disabled members off every outing that's still to leave, and hands out what's then due.
 pub fn release_all_disabled(edit db: State, edit tx: Tx) {
-  for id in db.bookings.keys_in(:all) { release_disabled(edit db, edit tx, id) }
+  for id in db.bookings.keys_in(:all) { release_disabled_and_hand_out(edit db, edit tx, id) }
 }
 
-// Does that for one outing, and seats whoever then fits.
-pub fn release_disabled(edit db: State, edit tx: Tx, id: Str) {
+// Takes disabled members off an outing that's still to leave. From its handout time on, this also
+// seats whoever fits, even if nobody is disabled, which makes up for a handout that was missed.
+pub fn release_disabled_and_hand_out(edit db: State, edit tx: Tx, id: Str) {
   if not db.vote(id).is_to_leave(tx.now) { return }
   booking = db.bookings.get(id) else return
   disabled = booking.places.keys().filter(it => tx.members.get(it)?.disabled == true)

@@ -28,6 +28,8 @@ export query current(_: User, db: State) -> ShownVote? {
 // This is all that anyone learns of other people's ballots, apart from the winner.
 export query turnout(_: User, db: State, id: Text) -> Int { db.ballots.count_under(id) }
 
+// ## Opening a vote
+
 export mutation open(
   _: Staff,
   edit db: State,
@@ -37,8 +39,9 @@ export mutation open(
 ) -> Text {
   if db.open_vote_id() is not none { fail calls.invalid("Another vote is already open.") }
   choices = choices_for(db, outing_ids)
-  check_closing_time(schedule, tx.now)
-  check_leaving_time(schedule, tx.now)
+  check_closing_time(schedule.closes_at, tx.now)
+  check_leaves_after_closing(schedule)
+  check_leaving_time(schedule.leaves_at, tx.now)
   limit = deadline_limit(db, tx.now)
   if schedule.closes_at < limit.earliest { fail calls.invalid(limit.reason, field: "closes_at") }
 
@@ -86,7 +89,9 @@ fn choices_for(db: State, outing_ids: [Text]) -> List<Choice> {
   choices.sorted_by(choice => (last_turns.get(choice.id) else Moment.epoch(), choice.id[..]))
 }
 
-// After the vote has closed, only the outing can be moved, as for bad weather.
+// ## Changing its dates
+
+// Changes an open vote's dates, or moves the outing that a vote chose.
 export mutation reschedule(
   _: Staff,
   edit db: State,
@@ -96,13 +101,21 @@ export mutation reschedule(
 ) -> Schedule {
   vote = db.vote(id)
   schedule = change.over(vote.schedule)
-  if vote.status is :canceled(_, _) { fail calls.invalid("That outing has been canceled.") }
-  check_not_final(vote, tx.now)
-  if vote.status is not :chosen(_) or schedule.closes_at != vote.schedule.closes_at {
-    vote.check_open(tx.now)
-    check_closing_time(schedule, tx.now)
+  match vote.status {
+    :open | :called_off | :no_winner => change_dates(edit db, id, vote, schedule, tx.now)
+    :chosen(_) => move_outing(edit db, edit tx, id, vote, schedule)
+    :canceled(_, _) => fail calls.invalid("That outing has been canceled.")
   }
 
+  log_step(edit tx, "set the dates of", id)
+  schedule
+}
+
+// While a vote is open, both of its dates can change. Nobody is mailed.
+fn change_dates(edit db: State, id: Str, vote: Vote, schedule: Schedule, now: Moment) {
+  vote.check_open(now)
+  check_closing_time(schedule.closes_at, now)
+  check_leaves_after_closing(schedule)
   if schedule.closes_at < vote.schedule.closes_at {
     fail calls.invalid(
       "Members were promised that time, so it can be put later, but never earlier.",
@@ -110,7 +123,21 @@ export mutation reschedule(
     )
   }
 
-  check_leaving_time(schedule, tx.now)
+  check_leaving_time(schedule.leaves_at, now)
+
+  // The proof that an outing leaves after its handout needs this.
+  if db.bookings.has(id) {
+    panic("booking only opens once a vote has chosen its outing")
+  }
+
+  db.votes.put(id, Vote { ..vote, schedule })
+}
+
+// Once a vote has chosen an outing, only that can be moved, as for bad weather.
+fn move_outing(edit db: State, edit tx: Tx, id: Str, vote: Vote, schedule: Schedule) {
+  check_not_final(vote, tx.now)
+  if schedule.closes_at != vote.schedule.closes_at { fail calls.invalid("Voting has closed.") }
+  check_leaving_time(schedule.leaves_at, tx.now)
   if db.bookings.get(id) is some(booking) and schedule.leaves_at <= booking.handout_at {
     fail calls.invalid(
       "The outing has to leave after its seats are handed out.",
@@ -121,31 +148,33 @@ export mutation reschedule(
   db.votes.put(id, Vote { ..vote, schedule })
 
   // If its day had passed, its booking couldn't change until now.
-  bookings.release_disabled(edit db, edit tx, id)
+  bookings.release_disabled_and_hand_out(edit db, edit tx, id)
   if schedule != vote.schedule { announce(db, edit tx, id, :moved) }
-  log_step(edit tx, "set the dates of", id)
-  schedule
 }
 
-fn check_closing_time(schedule: Schedule, now: Moment) {
-  if schedule.closes_at <= now {
+fn check_closing_time(closes_at: Moment, now: Moment) {
+  if closes_at <= now {
     fail calls.invalid("That time has already passed.", field: "closes_at")
   }
+}
 
+fn check_leaves_after_closing(schedule: Schedule) {
   if schedule.leaves_at <= schedule.closes_at {
     fail calls.invalid("The outing has to come after voting closes.", field: "leaves_at")
   }
 }
 
-fn check_leaving_time(schedule: Schedule, now: Moment) {
-  if schedule.leaves_at <= now {
+fn check_leaving_time(leaves_at: Moment, now: Moment) {
+  if leaves_at <= now {
     fail calls.invalid("That time has already passed.", field: "leaves_at")
   }
 
-  if schedule.leaves_at > now + furthest_ahead {
+  if leaves_at > now + furthest_ahead {
     fail calls.invalid("That's over a year away. Please check the year.", field: "leaves_at")
   }
 }
+
+// ## Ending it
 
 // The server runs this for each open vote whose time has come. Nothing else closes one.
 pub fn close_when_due(edit db: State, edit tx: Tx, id: Str) {
