@@ -1,9 +1,9 @@
-// Who may see what. Ballots and accounts are private rows, and this is the only way for a query to
-// look inside one, so no role gives a view of anyone else's. What's only for the committee takes
-// `Staff`.
+// Who may see what. Ballots and credit accounts are private rows, and this is the only way for a
+// query to look inside one, so no role gives a view of anyone else's. What's only for the committee
+// takes `Staff`.
 import server/backend { User }
 import server/private_rows { Private }
-import ./state { Account, Ballot, Idea, State }
+import ./state { Ballot, CreditAccount, Idea, State }
 
 // Returns none if the row is someone else's.
 pub fn own<T>(user: User, stored: Private<T>) -> read T? {
@@ -20,9 +20,9 @@ pub fn own_ballot(db: State, user: User, vote_id: Str) -> Ballot? {
   own(user, stored) else panic("a ballot is saved under its owner's id")
 }
 
-pub fn own_account(db: State, user: User) -> Account {
-  stored = db.accounts.get(user.id) else return Account {}
-  own(user, stored) else panic("an account is saved under its owner's id")
+pub fn own_credit_account(db: State, user: User) -> CreditAccount {
+  stored = db.accounts.get(user.id) else return CreditAccount {}
+  own(user, stored) else panic("a credit account is saved under its owner's id")
 }
 
 // Returns the ideas that the user has suggested, oldest first, with their ids.

@@ -1,5 +1,5 @@
 // Booking seats on the outing that a vote chose. Each `id` is that vote's. Nothing here reads a
-// ballot or an account.
+// ballot or a credit account.
 import calls { Edit }
 import server/backend { Now, Staff, Tx, User }
 import ../share/booking { Seats, hours_until_handout }

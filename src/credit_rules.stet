@@ -1,4 +1,4 @@
-// How each account has to agree with its member's ballots.
+// How each credit account has to agree with its member's ballots.
 part of state
 
 fn credit_invariants(before: State, after: State, edit checks: saved_state.Checks) {
@@ -29,15 +29,15 @@ fn credit_invariants(before: State, after: State, edit checks: saved_state.Check
 // get back.
 pub spec fn State.books_add_up(self) -> Bool {
   every member_id: Text {
-    @account(member_id).earned == @earned_on_ballots(member_id)
-      and @account(member_id).spent == @spent_on_ballots(member_id)
+    @credit_account(member_id).earned == @earned_on_ballots(member_id)
+      and @credit_account(member_id).spent == @spent_on_ballots(member_id)
   }
 }
 
 pub proof fn new_books_add_up() { claim State {}.books_add_up() }
 
-pub spec fn State.account(self, member_id: Text) -> Account {
-  if @accounts.row(member_id) is some(row) { unsealed(row) } else { Account {} }
+pub spec fn State.credit_account(self, member_id: Text) -> CreditAccount {
+  if @accounts.row(member_id) is some(row) { unsealed(row) } else { CreditAccount {} }
 }
 
 spec fn State.earned_on_ballots(self, member_id: Text) -> Int {
@@ -56,7 +56,7 @@ spec fn spent_on(row: Private<Ballot>, member_id: Text) -> Int {
 pub proof fn spent_covers_payment(db: State, key: BallotKey) {
   require db.is_sound(), db.books_add_up()
   claim if db.ballots.row(key) is some(row) {
-    unsealed(row).paid - unsealed(row).returned <= db.account(key.1).spent
+    unsealed(row).paid - unsealed(row).returned <= db.credit_account(key.1).spent
   }
 
   prove db.has_sound_ballot(key)

@@ -7,7 +7,7 @@ import ./state { Ballot, State, Vote }
 pub data Balance { earned: Int, spent: Int, held: Int }
 
 export query balance(user: User, db: State) -> Balance {
-  account = access.own_account(db, user)
+  account = access.own_credit_account(db, user)
   Balance { earned: account.earned, spent: account.spent, held: account.held }
 }
 

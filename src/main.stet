@@ -20,8 +20,8 @@ import ./settling
 import ./state { database }
 import ./votes
 
-// A member can look inside their own ballots and account. The only other code that can is what
-// settles credits and the rules, and those return nothing.
+// A member can look inside their own ballots and credit account. The only other code that can is
+// what settles credits and the rules, and those return nothing.
 claim never uses private_rows.read_as except [
   access.own,
   settling.close,

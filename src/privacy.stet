@@ -12,17 +12,17 @@ import ./credits
 import ./ideas
 import ./outings
 import ./results
-import ./state { Account, Ballot, State }
+import ./state { Ballot, CreditAccount, State }
 import ./votes { ShownVote }
 
-// Any other ballot and account, for a member who took part in a vote. They're saved for
+// Any other ballot and credit account, for a member who took part in a vote. They're saved for
 // `stand_in_id`, who is either that member or one who didn't take part.
 pub data Secret {
   member_id: Text,
   stand_in_id: Text,
   vote_id: Text,
   ballot: Ballot,
-  account: Account,
+  account: CreditAccount,
 }
 
 // Every query that takes the State, apart from booking's. `id` stands for any argument.
@@ -119,7 +119,7 @@ pub fn no_ending_tells(
 
 pub type BookingQuery = standing | my_misses | roster | openable_ids
 
-// Booking shows the same with any ballots and accounts at all, including the caller's own.
+// Booking shows the same with any ballots and credit accounts at all, including the caller's own.
 pub fn booking_ignores_votes(
   db: State,
   elsewhere: State,

@@ -1,4 +1,4 @@
-// The only code that moves credits. It reads everyone's ballots and accounts, so it returns
+// The only code that moves credits. It reads everyone's ballots and credit accounts, so it returns
 // nothing. settling_claims.stet spells out what it promises each member.
 part settling_claims
 part settling_lemmas
@@ -9,7 +9,7 @@ import server/private_rows { Private }
 import server/store
 import ../share/count { Credits, Decision, Voter, grant }
 import ../share/vote { Schedule }
-import ./state { Account, Ballot, BallotKey, State, Vote, unsealed }
+import ./state { Ballot, BallotKey, CreditAccount, State, Vote, unsealed }
 
 // Counts a vote that's open. Every voter gains the grant, and the winner's supporters pay for it.
 pub inline fn close(edit db: State, tx: Tx, vote_id: Str) fails nothing {
@@ -60,7 +60,7 @@ pub inline fn close(edit db: State, tx: Tx, vote_id: Str) fails nothing {
 }
 
 inline fn voter_at(db: State, key: BallotKey) -> Voter {
-  Voter { ticks: ballot_at(db, key).ticks, credits: with_grant(account_of(db, key.1).held) }
+  Voter { ticks: ballot_at(db, key).ticks, credits: with_grant(credit_account_of(db, key.1).held) }
 }
 
 fn with_grant(credits: Credits) -> Credits { credits + grant }
@@ -71,9 +71,9 @@ inline fn settle(edit db: State, key: BallotKey, decision: Decision?) {
   claim if (old db).books_add_up() and is_uncounted(old db, key) { db.books_add_up() }
 
   paid = decision?.payment(voter_at(db, key)) else 0
-  Account { earned, spent, held } = account_of(db, key.1)
+  CreditAccount { earned, spent, held } = credit_account_of(db, key.1)
   ballot = Ballot { ..ballot_at(db, key), earned: grant, paid }
-  account = Account {
+  account = CreditAccount {
     earned: with_grant(earned),
     spent: spent + paid,
     held: with_grant(held) - paid,
@@ -125,8 +125,8 @@ inline fn refund(edit db: State, key: BallotKey) {
   claim if (old db).books_add_up() and is_unrefunded(old db, key) { db.books_add_up() }
 
   ballot = ballot_at(db, key)
-  Account { earned, spent, held } = account_of(db, key.1)
-  account = Account { earned, spent: spent - ballot.paid, held: held + ballot.paid }
+  CreditAccount { earned, spent, held } = credit_account_of(db, key.1)
+  account = CreditAccount { earned, spent: spent - ballot.paid, held: held + ballot.paid }
   save(edit db, key, Ballot { ..ballot, returned: ballot.paid }, account)
 }
 
@@ -136,11 +136,11 @@ inline fn row_at(db: State, key: BallotKey) -> Private<Ballot> {
 
 inline fn ballot_at(db: State, key: BallotKey) -> Ballot { unsealed(row_at(db, key)) }
 
-fn account_of(db: State, member_id: Str) -> Account {
-  unsealed(db.accounts.get(member_id) else return Account {})
+fn credit_account_of(db: State, member_id: Str) -> CreditAccount {
+  unsealed(db.accounts.get(member_id) else return CreditAccount {})
 }
 
-inline fn save(edit db: State, key: BallotKey, ballot: Ballot, account: Account) {
+inline fn save(edit db: State, key: BallotKey, ballot: Ballot, account: CreditAccount) {
   db.ballots.put(key, Private(row_at(db, key).owner, ballot))
   db.accounts.put(key.1, Private(key.1, account))
 }

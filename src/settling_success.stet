@@ -1,5 +1,5 @@
-// An Account's `where` panics rather than let credits go missing or a balance go negative. That
-// alone could leave a vote that can never be counted, or an outing that can never be refunded.
+// A CreditAccount's `where` panics rather than let credits go missing or a balance go negative.
+// That alone could leave a vote that can never be counted, or an outing that can never be refunded.
 // These prove that it doesn't come to that, from any rows that the rules allow. Nothing calls them.
 //
 // They let off only a total that overflows an Int, and the store's own checks on its keys and size.

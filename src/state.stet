@@ -94,7 +94,7 @@ pub type BallotKey = (Text, Text)
 pub data Ballot { ticks: List<Text>, earned: Credits = 0, paid: Credits = 0, returned: Credits = 0 }
 
 // What a member's ballots add up to. What was returned doesn't count as spent.
-pub data Account { earned: Credits = 0, spent: Credits = 0, held: Credits = 0 }
+pub data CreditAccount { earned: Credits = 0, spent: Credits = 0, held: Credits = 0 }
   where earned == spent + held
 
 pub data BookingIndexes { handout: store.Due }
@@ -122,8 +122,9 @@ pub type State {
   // Each belongs to its voter.
   pub ballots: store.Table<BallotKey, Private<Ballot>> = store.Table(),
 
-  // By member. There's none until their first vote has been counted.
-  pub accounts: store.Table<Text, Private<Account>> = store.Table(),
+  // Each member's credits. There's no row until their first vote has been counted. What they sign
+  // in with isn't here, but among the store's members.
+  pub accounts: store.Table<Text, Private<CreditAccount>> = store.Table(),
 
   // By the id of the vote that chose the outing. There's none until booking opens.
   pub bookings: store.Table<Text, Booking, store.InMemory, BookingIndexes> = store.Table(),

@@ -279,7 +279,11 @@ test "I only tick an outing that's on the ballot, and only once" {
 }
 
 fn put_account(edit db: State, member_id: Str, earned: Credits, spent: Credits) {
-  db.accounts.put(member_id, Private(member_id, Account { earned, spent, held: earned - spent }))
+  db.accounts.put(member_id, Private(member_id, CreditAccount {
+    earned,
+    spent,
+    held: earned - spent,
+  }))
 }
 
 // Someone who has `held` credits from earlier votes, and whom a closing leaves like this.
@@ -400,7 +404,7 @@ test "my account can't be saved as someone else's" {
   var counted = state_with(:no_winner)
   put_ballot(edit counted, "ann", Ballot { ticks: [], earned: 100 })
   put_account(edit counted, "ann", 100, 0)
-  as_bobs = Private("bob", Account { earned: 100, held: 100 })
+  as_bobs = Private("bob", CreditAccount { earned: 100, held: 100 })
   expect broken("bob", :admin, counted, db => db.accounts.put("ann", as_bobs))
     == "my ballots and my account are saved as mine"
 }
