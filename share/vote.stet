@@ -41,3 +41,9 @@ pub fn Status.winner_among(self, choices: [Choice]) -> Choice? {
   winner = try @winner()
   choices.first_where(choice => choice.id == winner)
 }
+
+// A vote as the page is sent it.
+pub data ShownVote { key id: Text, choices: List<Choice>, schedule: Schedule, status: Status }
+
+// This is the outing that won, even if it has since been canceled.
+pub fn ShownVote.winning_choice(self) -> Choice? { @status.winner_among(@choices) }

@@ -54,7 +54,7 @@ pub fn tell(db: State, edit tx: Tx, member_ids: [Text], vote_id: Str, event: Eve
 // Returns the subject and the text. There's no mail if it would name a winner and there isn't one,
 // as when a vote closes with nothing ticked.
 fn wording(vote: Vote, event: Event) -> (Text, Text)? {
-  winner = vote.status.winner_among(vote.choices).map(it => Text(it.details.title))
+  winner = vote.winning_choice().map(it => Text(it.details.title))
   match event {
     :opened => (
       "Where shall we go next?",

@@ -1,7 +1,7 @@
 import test_tabs
 import server/scenarios { TestClient, checkpoint, kill, move_clock, set_peer, start, wait }
 import ../share/outing { Details }
-import ../share/vote { Choice, Schedule, Status }
+import ../share/vote { Choice, Schedule, ShownVote, Status }
 import ./ballots
 import ./bookings
 import ./kit {
@@ -10,7 +10,6 @@ import ./kit {
   who_heard,
 }
 import ./people
-import ./votes { ShownVote }
 
 test "each mail has its own subject and words" {
   choices = ["Zoo", "Farm"].map(title => Choice { id: title, details: Details { title } })

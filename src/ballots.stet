@@ -2,16 +2,16 @@
 import calls
 import server/backend { Tx, User }
 import server/private_rows { Private }
+import ../share/vote { ShownVote }
 import ./access
 import ./state { Ballot, State, Vote, are_among }
-import ./votes { ShownVote }
 
 // `ticks` is none until the member has voted, and empty if they'd enjoy none of the outings.
 pub data OwnBallot { vote: ShownVote, ticks: List<Text>? }
 
 export query current(user: User, db: State) -> OwnBallot? {
   id = try db.open_vote_id()
-  OwnBallot { vote: ShownVote(id, db.vote(id)), ticks: access.own_ballot(db, user, id)?.ticks }
+  OwnBallot { vote: db.vote(id).shown(id), ticks: access.own_ballot(db, user, id)?.ticks }
 }
 
 // Each tick is saved by itself, so a screen that's out of date can't undo the others.

@@ -55,7 +55,7 @@ test "a tick needs an account, an open vote and an outing that's on its ballot" 
 
 // ## Through the page
 
-const standing = css(".standing p")
+const saved_notice = css(".standing p")
 
 test "a member ticks and unticks, and is told what's saved" with scenarios, test_tabs {
   play(() => {
@@ -64,12 +64,12 @@ test "a member ticks and unticks, and is told what's saved" with scenarios, test
     expect tab.texts(css("h1")) == ["Where shall we go in March?"]
     expect tab.texts(css(".terms dd"))
       == ["Monday, March 8, 2027 at 9:00 AM", "Monday, March 15, 2027 at 9:00 AM", "Nobody yet"]
-    expect tab.texts(standing) == ["You haven't voted yet."]
+    expect tab.texts(saved_notice) == ["You haven't voted yet."]
 
     tab.click("None of these for me")
-    expect tab.has_text(standing, "You've ticked nothing, but you'll still gain credits.")
+    expect tab.has_text(saved_notice, "You've ticked nothing, but you'll still gain credits.")
     for title in ["Garden", "Museum"] { tab.click(title) }
-    expect tab.texts(standing) == ["Your vote is saved. You've ticked 2 outings."]
+    expect tab.texts(saved_notice) == ["Your vote is saved. You've ticked 2 outings."]
     tab.click("Garden")
     tab.reload()
     expect tab.is_checked("Museum") and not tab.is_checked("Garden")
@@ -88,7 +88,7 @@ test "a tick is saved, whatever the network does" with scenarios, test_tabs {
     for title in ["Garden", "Museum", "Garden"] { tab.click(title) }
     wait(45s)
     expect ticked(ann) == some(["Museum"])
-    expect tab.texts(standing) == ["Your vote is saved. You've ticked 1 outing."]
+    expect tab.texts(saved_notice) == ["Your vote is saved. You've ticked 1 outing."]
   })
 }
 
@@ -98,8 +98,8 @@ test "a tick that can't be saved is never called saved, and goes back" with scen
     tab = ann.open_tab("/")
     tab.set_network(:offline)
     tab.click("Garden")
-    expect tab.is_checked("Garden") and tab.texts(standing) == ["Saving…"]
+    expect tab.is_checked("Garden") and tab.texts(saved_notice) == ["Saving…"]
     wait(1m)
-    expect not tab.is_checked("Garden") and tab.texts(standing) == ["You haven't voted yet."]
+    expect not tab.is_checked("Garden") and tab.texts(saved_notice) == ["You haven't voted yet."]
   })
 }

@@ -29,12 +29,12 @@ fn count_of(booking: Booking) -> SeatCount {
 // The first in line is `waiting(1)`.
 pub type Position = asked | waiting(Int) | seated
 pub data OwnPlace { position: Position, has_companion: Bool }
-pub data Standing { stage: Stage, count: SeatCount?, own: OwnPlace? }
+pub data SeatStanding { stage: Stage, count: SeatCount?, own: OwnPlace? }
 
-export query standing(user: User, db: State, now: Now, id: Text) -> Standing {
+export query standing(user: User, db: State, now: Now, id: Text) -> SeatStanding {
   booking = db.bookings.get(id)
   own = if booking is some(opened) { own_place(opened, user.id) } else { none }
-  Standing { stage: stage_of(db.vote(id), booking, now), count: booking.map(count_of), own }
+  SeatStanding { stage: stage_of(db.vote(id), booking, now), count: booking.map(count_of), own }
 }
 
 fn own_place(booking: Booking, member_id: Text) -> OwnPlace? {

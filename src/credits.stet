@@ -51,7 +51,7 @@ fn entries_for(id: Str, vote: Vote, own_ballot: Ballot?) -> List<Numbered> {
   ballot = own_ballot else return []
   if not vote.status.is_counted() { return [] }
 
-  title = Text(vote.status.winner_among(vote.choices)?.details.title else "")
+  title = Text(vote.winning_choice()?.details.title else "")
   closing = Entry {
     id,
     at: vote.schedule.closes_at,

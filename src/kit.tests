@@ -12,7 +12,7 @@ import server/scenarios {
 }
 import ../share/booking { Seats }
 import ../share/outing { Details }
-import ../share/vote { Schedule }
+import ../share/vote { Schedule, ShownVote }
 import ./account
 import ./ballots
 import ./bookings { Party, Position, Roster }
@@ -23,7 +23,7 @@ import ./people
 import ./reset
 import ./results
 import ./roles { Role }
-import ./votes { ShownVote }
+import ./votes
 
 // Starts the server and runs a scene.
 pub fn play(scene: fn()) {
@@ -164,9 +164,7 @@ pub fn shown(member: TestClient, id: Str) -> ShownVote { member.send(Server.vote
 
 pub fn titles(vote: ShownVote) -> List<Text> { vote.choices.map(it => Text(it.details.title)) }
 
-pub fn winning_title(vote: ShownVote) -> Text? {
-  Text((try vote.status.winner_among(vote.choices)).details.title)
-}
+pub fn winning_title(vote: ShownVote) -> Text? { Text((try vote.winning_choice()).details.title) }
 
 pub fn balance(member: TestClient) -> Balance { member.send(Server.credits.balance()) }
 

@@ -4,6 +4,7 @@
 import calls { Seen }
 import server/backend { Now, Staff, Tx, User }
 import server/private_rows { Private }
+import ../share/vote { ShownVote }
 import ./account
 import ./announcements
 import ./ballots
@@ -13,7 +14,7 @@ import ./ideas
 import ./outings
 import ./results
 import ./state { Ballot, CreditAccount, State }
-import ./votes { ShownVote }
+import ./votes
 
 // Any other ballot and credit account, for a member who took part in a vote. They're saved for
 // `stand_in_id`, who is either that member or one who didn't take part.

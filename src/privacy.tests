@@ -10,7 +10,6 @@ import ./kit {
   add_companion, ask_for, call_off, cancel_outing, close_vote, days_from_now, hold_vote, invited,
   joined, open_vote, outing_id, play, reschedule, signed_in, skip_to, tick,
 }
-import ./votes
 
 // What Ann does in one world, and what she does in the other.
 type Difference = garden_or_museum | garden_or_none | one_tick_or_two

@@ -1,8 +1,8 @@
 // How each vote ended, and what that meant for the member who is asking.
 import server/backend { Now, User }
+import ../share/vote { ShownVote }
 import ./access
 import ./state { State, Vote }
-import ./votes { ShownVote }
 
 pub data OwnPart { ticks: List<Text>, earned: Int, paid: Int, returned: Int }
 
@@ -44,5 +44,5 @@ fn result_for(db: State, user: User, id: Str, vote: Vote) -> Result {
     returned: ballot.returned,
   })
 
-  Result { vote: ShownVote(id, vote), voters: db.ballots.count_under(id), own }
+  Result { vote: vote.shown(id), voters: db.ballots.count_under(id), own }
 }

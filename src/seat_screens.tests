@@ -2,16 +2,16 @@
 import calls { Edit }
 import test_tabs { BrowserTab, css }
 import server/scenarios { becomes_true, wait }
+import ../share/vote { ShownVote }
 import ./bookings
 import ./kit {
   Center, ask_for, at, cancel_outing, close_vote, four_alone, full_bus, half_empty_bus, no_seat,
   open_vote, play, reschedule, shown, signed_in, skip_to, tick,
 }
-import ./votes { ShownVote }
 import ./account
 import ./people
 
-const standing = css(".own-seat p")
+const seat_standing = css(".own-seat p")
 const question = css("dialog")
 
 test "a member asks for seats, and reads where they stand at each stage" with scenarios, test_tabs {
@@ -23,14 +23,14 @@ test "a member asks for seats, and reads where they stand at each stage" with sc
     }
 
     early = cy.open_tab("/")
-    expect early.texts(standing) == ["Booking isn't open yet."]
+    expect early.texts(seat_standing) == ["Booking isn't open yet."]
     expect early.count(css(".own-seat button")) == 0
     center.open(museum, 4)
     ask_for(ann, museum, 1)
     ask_for(bob, museum, 2)
     expect becomes_true(15s, () => early.is_visible("You haven't asked for a seat."))
     early.click("Ask for two, with a companion")
-    expect early.texts(standing) == [
+    expect early.texts(seat_standing) == [
       "You've asked for a seat, with a companion.",
       "Seats will be handed out on Saturday, March 13, 2027 at 10:00 AM.",
       "0 of 4 seats taken.",
@@ -39,11 +39,11 @@ test "a member asks for seats, and reads where they stand at each stage" with sc
 
     skip_to(at("03-13 10:01"))
     tab = cy.open_tab("/")
-    expect tab.texts(standing)
+    expect tab.texts(seat_standing)
       == ["You're number 1 in line, with a companion.", "3 of 4 seats taken."]
     tab.click("Drop my companion")
     tab.click("Go alone")
-    expect tab.texts(standing) == ["You have a seat.", "4 of 4 seats taken."]
+    expect tab.texts(seat_standing) == ["You have a seat.", "4 of 4 seats taken."]
 
     for member in [center.dee, center.eve] { ask_for(member, museum, 1) }
     tab.click("Give up my place")
@@ -51,7 +51,7 @@ test "a member asks for seats, and reads where they stand at each stage" with sc
     tab.click("Give it up")
     wait(30s)
     tab.click("Ask for one seat")
-    expect tab.texts(standing) == ["You're number 2 in line.", "4 of 4 seats taken."]
+    expect tab.texts(seat_standing) == ["You're number 2 in line.", "4 of 4 seats taken."]
     expect tab.texts(css(".own-seat button")) == ["Add a companion", "Give up my place"]
   })
 }
@@ -65,15 +65,15 @@ test "a second press after asking for one seat adds no companion, until that's c
     tab.click("Ask for one seat")
     wait(700ms)
     tab.click("Add a companion")
-    expect tab.texts(standing) == ["You have a seat.", "4 of 6 seats taken."]
+    expect tab.texts(seat_standing) == ["You have a seat.", "4 of 6 seats taken."]
     expect tab.has_text(question, "Add a companion on Museum?")
     expect not tab.has_text(question, needs_two)
 
     if each(true, false) { tab.click("Go alone") } else { tab.press("escape") }
-    expect tab.texts(standing) == ["You have a seat.", "4 of 6 seats taken."]
+    expect tab.texts(seat_standing) == ["You have a seat.", "4 of 6 seats taken."]
     tab.click("Add a companion")
     tab.click("Add my companion")
-    expect tab.texts(standing) == ["You have a seat, with a companion.", "5 of 6 seats taken."]
+    expect tab.texts(seat_standing) == ["You have a seat, with a companion.", "5 of 6 seats taken."]
   })
 }
 
@@ -97,7 +97,7 @@ test "a second press of Enter doesn't answer yes to a companion" with scenarios,
     expect tab.count(question) == 1
     wait(700ms)
     tab.press("enter")
-    expect tab.texts(standing) == ["You have a seat.", "3 of 6 seats taken."]
+    expect tab.texts(seat_standing) == ["You have a seat.", "3 of 6 seats taken."]
   })
 }
 
@@ -106,7 +106,7 @@ test "a member adds a companion before the handout" with scenarios, test_tabs {
     tab = four_alone().ann.open_tab("/")
     tab.click("Add a companion")
     tab.click("Add my companion")
-    expect tab.texts(standing)[0] == "You've asked for a seat, with a companion."
+    expect tab.texts(seat_standing)[0] == "You've asked for a seat, with a companion."
     expect tab.texts(css(".own-seat button")) == ["Drop my companion", "Give up my place"]
   })
 }
@@ -118,7 +118,7 @@ test "a seated member adds a companion, drops them and adds them back" with scen
     tab = center.ann.open_tab("/")
     tab.click("Add a companion")
     tab.click("Add my companion")
-    expect tab.texts(standing) == ["You have a seat, with a companion.", "4 of 6 seats taken."]
+    expect tab.texts(seat_standing) == ["You have a seat, with a companion.", "4 of 6 seats taken."]
     list = center.admin.open_tab("/committee/seats/{center.museum}")
     expect list.texts(css(".passengers p, .passengers li"))
       == ["Head count, with companions: 4", "ann and a companion", "bob and a companion"]
@@ -126,10 +126,10 @@ test "a seated member adds a companion, drops them and adds them back" with scen
     tab.click("Drop my companion")
     expect tab.has_text(css("dialog"), "You can add them again later")
     tab.click("Go alone")
-    expect tab.texts(standing) == ["You have a seat.", "3 of 6 seats taken."]
+    expect tab.texts(seat_standing) == ["You have a seat.", "3 of 6 seats taken."]
     tab.click("Add a companion")
     tab.click("Add my companion")
-    expect tab.texts(standing) == ["You have a seat, with a companion.", "4 of 6 seats taken."]
+    expect tab.texts(seat_standing) == ["You have a seat, with a companion.", "4 of 6 seats taken."]
   })
 }
 
@@ -139,7 +139,7 @@ test "a member is told why there's no seat for a companion" with scenarios, test
     tab.click("Add a companion")
     tab.click("Add my companion")
     expect tab.screen().contains(no_seat)
-    expect tab.texts(standing) == ["You have a seat.", "4 of 4 seats taken."]
+    expect tab.texts(seat_standing) == ["You have a seat.", "4 of 4 seats taken."]
   })
 }
 
@@ -268,9 +268,9 @@ test "once an outing has left, a member sees their own miss, until it's canceled
     center.trade_places()
     skip_to(at("03-21 09:01"))
     (bobs, dees) = (center.bob.open_tab("/"), center.dee.open_tab("/"))
-    expect bobs.texts(standing)[0] == "Booking has ended. You had a seat, with a companion."
+    expect bobs.texts(seat_standing)[0] == "Booking has ended. You had a seat, with a companion."
     expect bobs.count(css(".own-seat button, .misses")) == 0
-    expect dees.texts(standing)[0] == "Booking has ended. You didn't get a seat."
+    expect dees.texts(seat_standing)[0] == "Booking has ended. You didn't get a seat."
     expect dees.has_text(css(".misses"), "You have 1 miss.")
 
     cancel_outing(center.admin, shown(center.dee, center.museum))

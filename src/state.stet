@@ -20,7 +20,7 @@ import server/saved_state
 import server/store
 import ../share/count { Credits, grant }
 import ../share/outing { Details, Title }
-import ../share/vote { Choice, Schedule, Status }
+import ../share/vote { Choice, Schedule, ShownVote, Status }
 import ./roles { Role }
 import ./seating { Booking, Place }
 
@@ -53,6 +53,12 @@ pub data Vote {
 }
 
 pub fn Vote.offers(self, outing_id: Str) -> Bool { @choices.any(choice => choice.id == outing_id) }
+
+pub fn Vote.shown(self, id: Str) -> ShownVote {
+  ShownVote { id, choices: @choices, schedule: @schedule, status: @status }
+}
+
+pub fn Vote.winning_choice(self) -> Choice? { @status.winner_among(@choices) }
 
 // The job that closes a vote can run late, so this goes by the time as well as the status.
 pub fn Vote.takes_ticks(self, now: Moment) -> Bool {

@@ -2,7 +2,7 @@
 import calls { Edit, Seen }
 import server/backend { Now, Staff, Tx, User }
 import ../share/vote {
-  Choice, Schedule, Status, days_until_final, least_days_between_closings, least_days_to_vote,
+  Choice, Schedule, ShownVote, days_until_final, least_days_between_closings, least_days_to_vote,
 }
 import ./announcements { announce }
 import ./bookings
@@ -12,17 +12,11 @@ import ./state { State, Vote }
 const fewest_choices = 2
 const furthest_ahead = 366 * 24h
 
-pub data ShownVote { key id: Text, choices: List<Choice>, schedule: Schedule, status: Status }
-
-pub fn ShownVote.new(id: Str, vote: Vote) -> ShownVote {
-  ShownVote { id, choices: vote.choices, schedule: vote.schedule, status: vote.status }
-}
-
-export query one(_: User, db: State, id: Text) -> ShownVote { ShownVote(id, db.vote(id)) }
+export query one(_: User, db: State, id: Text) -> ShownVote { db.vote(id).shown(id) }
 
 export query current(_: User, db: State) -> ShownVote? {
   id = try db.open_vote_id()
-  ShownVote(id, db.vote(id))
+  db.vote(id).shown(id)
 }
 
 // This is all that anyone learns of other people's ballots, apart from the winner.
@@ -189,7 +183,7 @@ export mutation call_off(_: Staff, edit db: State, edit tx: Tx, seen: Seen<Shown
   id = seen.value.id
   vote = db.vote(id)
   vote.check_open(tx.now)
-  seen.check_unchanged(ShownVote(id, vote))
+  seen.check_unchanged(vote.shown(id))
   db.votes.put(id, Vote { ..vote, status: :called_off })
   log_step(edit tx, "called off", id)
 }
@@ -220,7 +214,7 @@ export mutation cancel_outing(_: Staff, edit db: State, edit tx: Tx, seen: Seen<
   vote = db.vote(id)
   check_not_final(vote, tx.now)
   match vote.status {
-    :chosen(_) => seen.check_unchanged(ShownVote(id, vote))
+    :chosen(_) => seen.check_unchanged(vote.shown(id))
     :canceled(_, _) => fail calls.invalid("That outing has already been canceled.")
     :open | :called_off | :no_winner => fail calls.invalid("That vote hasn't chosen an outing.")
   }

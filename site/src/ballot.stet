@@ -15,7 +15,7 @@ pub view BallotPaper(ballot: OwnBallot) {
       }
     </ul>
     <div class="standing" class.voted={ballot.ticks is not none}>
-      <Standing ballot={ballot}/>
+      <SavedNotice ballot={ballot}/>
       if ballot.ticks is none {
         <button on.click={await Server.ballots.vote_for_none(ballot.vote.id)}>
           "None of these for me"
@@ -42,7 +42,7 @@ view TickRow(choice: Choice, vote_id: Str, is_saved: Bool) {
 }
 
 // This only says that a vote is saved once the server has it.
-view Standing(ballot: OwnBallot) {
+view SavedNotice(ballot: OwnBallot) {
   <p role="status">
     if not Server.ballots.set_tick.pending.is_empty() {
       "Saving…"

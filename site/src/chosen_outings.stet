@@ -3,9 +3,9 @@ import calls
 import widgets/dialog
 import widgets/toasts
 import ../../share/outing { Details }
-import ../../share/vote { days_until_final }
+import ../../share/vote { ShownVote, days_until_final }
 import ../../src/results { Result }
-import ../../src/votes { ShownVote }
+import ../../src/votes
 import ./dates { day_and_time }
 import ./outing_summary { KindPicture }
 import ./result_card { StatusBadge }
@@ -20,7 +20,7 @@ pub view ChosenOutings(all_ended: List<Result>, final_ids: List<Text>) {
   </p>
   <ul class="cards">
     for ended in all_ended key ended.vote.id {
-      winner = ended.vote.status.winner_among(ended.vote.choices) else continue
+      winner = ended.vote.winning_choice() else continue
       <ChosenOuting
         vote={ended.vote}
         details={winner.details}

@@ -2,8 +2,9 @@
 import calls
 import icons { Icon }
 import widgets/dialog
+import ../../share/vote { ShownVote }
 import ../../src/bookings
-import ../../src/votes { ShownVote }
+import ../../src/votes
 import ./ballot { Turnout }
 import ./chosen_outings { ChosenOutings }
 import ./dates { day_and_time, month_of }
@@ -38,7 +39,7 @@ view CommitteeScreen() at "/committee" in CommitteeLayout {
 }
 
 view BookingPrompt(vote: ShownVote) {
-  winner = vote.status.winner_among(vote.choices) else return
+  winner = vote.winning_choice() else return
 
   <a class="signpost" href="/committee/seats/{vote.id}">
     <span>

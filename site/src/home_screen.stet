@@ -19,7 +19,7 @@ view Home() at "/" in MemberLayout {
 
   if @current is not none {
     for ended in @news key ended.vote.id {
-      winner = ended.vote.status.winner_among(ended.vote.choices) else continue
+      winner = ended.vote.winning_choice() else continue
       <SeatLink vote_id={ended.vote.id} title={winner.details.title}/>
     }
   }
@@ -51,7 +51,7 @@ view NewsCard(ended: Result) {
   live vote = ended.vote
 
   <ResultCard ended={ended}>
-    if @vote.status is :chosen(_) and @vote.status.winner_among(@vote.choices) is some(winner) {
+    if @vote.status is :chosen(_) and @vote.winning_choice() is some(winner) {
       <OwnSeat vote_id={@vote.id} title={winner.details.title}/>
     }
   </ResultCard>

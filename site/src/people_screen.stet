@@ -69,7 +69,7 @@ view PeopleTable(everyone: List<Person>, is_admin: Bool) {
   <data_table.Table table={@table} label="People">
     view cell(person, field) {
       match field {
-        "role" => <Standing person={person}/>
+        "role" => <RoleAndBadge person={person}/>
         "actions" => <ChangeMenu person={person} is_admin={is_admin}/>
         else => "{@table.cell_text(person, field)}"
       }
@@ -78,7 +78,7 @@ view PeopleTable(everyone: List<Person>, is_admin: Bool) {
   if @table.page_count > 1 { <data_table.Footer table={@table}/> }
 }
 
-view Standing(person: Person) {
+view RoleAndBadge(person: Person) {
   "{role_label(person.role)} "
   if person.is_disabled {
     <span class="badge danger">"Disabled"</span>

@@ -15,7 +15,7 @@ pub view ResultCard(ended: Result, children: view()) {
       <h2>{month_of(@vote.schedule)}</h2>
       <StatusBadge status={@vote.status}/>
     </div>
-    if @vote.status.winner_among(@vote.choices) is some(winner) {
+    if @vote.winning_choice() is some(winner) {
       <OutingSummary details={winner.details}>
         <p class="when">
           <Icon name={icons.calendar}/>

@@ -15,7 +15,7 @@ import ./own_seat { seats_taken }
 view SeatsScreen(id: Text) at "/committee/seats/{id}" in CommitteeLayout {
   live vote = await Server.votes.one(id)
   live roster = await Server.bookings.roster(id)
-  live title = @vote.status.winner_among(@vote.choices)?.details.title else "No outing was chosen"
+  live title = @vote.winning_choice()?.details.title else "No outing was chosen"
 
   <title>"Seats: {@title}"</title>
   <hgroup>

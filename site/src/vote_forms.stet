@@ -3,8 +3,9 @@ import editing { Draft }
 import locale
 import time
 import widgets/dialog
+import ../../share/vote { ShownVote }
 import ../../src/outings { Outing }
-import ../../src/votes { ShownVote }
+import ../../src/votes
 import ./dates { day_and_time }
 import ./layout { Field }
 import ./outing_summary { OutingSummary }
