@@ -1,6 +1,11 @@
-// Proves that no reply depends on what's in another member's ballot or account, or on which other
-// members have voted, whatever the caller's role. Nothing calls this code. Add each new query here,
-// and each mutation that reads either table.
+// Proves that the replies which are listed here don't depend on what's in another member's ballot
+// or credit account, or on which other members have voted, whatever the caller's role. They're
+// those of each query that takes the State, and of ticking, calling off and canceling. Signing in,
+// the list of people and the replies to other changes are only tested, in privacy.tests.
+//
+// The turnout, the winner and the caller's own share are taken as given, and can give ticks away.
+//
+// Nothing calls this code. Add each new query here, and each mutation that reads either table.
 import calls { Seen }
 import server/backend { Now, Staff, Tx, User }
 import server/private_rows { Private }

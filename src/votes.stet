@@ -19,7 +19,8 @@ export query current(_: User, db: State) -> ShownVote? {
   db.vote(id).shown(id)
 }
 
-// This is all that anyone learns of other people's ballots, apart from the winner.
+// Everyone is shown this. Like the winner and a member's own share, it can give away something of
+// other people's ballots.
 export query turnout(_: User, db: State, id: Text) -> Int { db.ballots.count_under(id) }
 
 // ## Opening a vote
