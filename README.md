@@ -1,15 +1,59 @@
 # Everyone's Turn
 
-A senior center's monthly vote on outings, in which those who keep losing get their turn. Members privately tick the outings that they'd enjoy. When the vote closes, each voter gains 100 credits, the outing with the most credit behind it wins, and those who ticked it share its cost. Everyone else saves up, and counts for more next time.
+This web app runs a senior center's monthly vote on outings, so that those who keep losing get their turn. Members privately tick the outings that they'd enjoy. Each voter gains 100 credits, the outing with the most credit behind it wins, and those who ticked it share its cost. Everyone else saves up, and counts for more next time.
 
-Members then ask for seats on the outing that won. Requests gather for 48 hours, and if the bus is full, those who were left behind come first next time. A member can add a companion later, and keeps their place. The committee can print a passenger list.
+Members then ask for seats on the outing that won. If the bus is full, those who were left behind come first next time. Members can also read a statement of their credits, suggest outings, and get an email when there's news. A committee lists the outings, runs the votes, invites the members and prints the passenger list.
 
-Members also get a statement of their credits, a worked example, a way to suggest outings, and an email when there's news. The committee keeps the list of outings, runs the votes and invites members. NOTES.md has the rules, and any open question.
+## Running a vote
+You need Stet, and Node 22.15 or later. Start the server from this folder:
 
-There's one member to an email address, so a couple need an address each. An invitation holds its address even after its link has expired, until the committee withdraws it.
+    ADMIN_EMAIL=you@example.com ADMIN_PASSWORD=a-long-password stet run
+
+It saves its data in the folder data/. Once it prints `ready 8080`, go on in a browser:
+
+1. Open http://127.0.0.1:8080, and sign in as `you@example.com` with `a-long-password`.
+2. Press **Committee**, and then **Outings**. Press **Add an outing**, name it Garden, and press **Save**. Add Museum in the same way.
+3. Press **Votes**, tick Garden and Museum, and press **Open the vote**. The dates that it suggests will do.
+4. Press **Vote** at the top, and tick Garden. The page says "Your vote is saved. You've ticked 1 outing."
+
+To add two more voters:
+
+5. Under **Committee** and **People**, invite Ann at `ann@example.com` and Bob at `bob@example.com`. With no mail settings, the server prints each invitation in your terminal. Its link starts with `http://127.0.0.1:8080/reset#`, and is printed in quotes.
+6. Open Ann's link, without the quotes. Type a password, press **Set password** and **Sign in with it**, and sign in as Ann. Tick Garden.
+7. Do the same with Bob's link, but tick Museum.
+
+### What the count does to each balance
+The vote closes by itself at its deadline, about ten days from now, and nobody can close it sooner. Each of the three voters then gains 100 credits. That puts 200 behind Garden and 100 behind Museum, so Garden wins. It costs 100 for each voter, which is 300. Its two supporters only hold 200, so they pay all of that, and owe nothing more.
+
+| Voter | Ticked | Had | Gains | Pays | Has |
+|-|-|-|-|-|-|
+| You | Garden | 0 | 100 | 100 | 0 |
+| Ann | Garden | 0 | 100 | 100 | 0 |
+| Bob | Museum | 0 | 100 | 0 | 100 |
+
+If everyone ticks the same next month, Bob's 200 ties with Garden's 200. Museum has waited longer, so it wins. Bob pays his 200, and you and Ann each keep 100.
+
+## Words used here
+- A *closing* is the moment when a vote is counted. That's its deadline, or later if the server was down.
+- An outing is *final* from 7 days after it leaves, or 7 days after its closing if that's later.
+- A *place* is one member's request to come on an outing, alone or with a companion. It either has its seats or waits in line.
+- The *handout* is when seats are first given out, 48 hours after the committee opens booking.
+- A *miss* is a time that a member asked before the handout, and was left behind. Those with the most misses come first in line, and then those who asked first.
+
+In the rules, "I" is any member. NOTES.md has the rules in full, and any open question.
+
+## Limits
+- Mail is dropped after 3 days without a relay, which is the server that delivers it.
+- Nobody is mailed when a vote is called off, or when its dates change while it's open.
+- The mail that opens booking doesn't mention the 48 hours until the handout.
+- A vote can be opened for an outing that leaves too soon to be booked. The committee then has to move the outing before it can open booking.
+- A vote that's counted after its outing's day, because the server was down, still charges for it.
+- An outing that's removed from the list and added again counts as never having had a turn.
+- Two members may have the same name, and the passenger list doesn't tell them apart.
+- There's one member to an email address, so a couple need an address each. An invitation holds its address even after its link has expired, until the committee withdraws it.
 
 ## What the committee is trusted with
-The committee can't close a vote early, give members under 3 days to vote, hold closings under 21 days apart, or cancel or move an outing from 7 days after it leaves (or after its closing, if that's later). The app still trusts it:
+The committee can't close a vote early, give members under 3 days to vote, hold closings under 21 days apart, or cancel or move an outing that's final. The app still trusts it:
 - To invite each member once, and only real ones, and to disable only those who have left. A disabled member can't vote.
 - To open a vote each month, and to offer a fair ballot.
 - To call off a vote only if it was a mistake, and to put a deadline later only for a good reason. It sees the turnout as it decides, and may know who has just voted.
@@ -18,87 +62,84 @@ The committee can't close a vote early, give members under 3 days to vote, hold 
 
 Admins give roles, and can demote or disable each other. Every limit goes by the server's clock, so whoever runs the server is trusted to keep that right.
 
-## Starting it
+## What's proved, checked and tested
+- A *proved* rule holds for every input.
+- A *checked* rule is enforced as the server runs, so a change that breaks it saves nothing.
+- A *tested* rule has only been tried on examples.
 
-    ADMIN_EMAIL=you@example.com ADMIN_PASSWORD=a-long-password stet run --watch
-
-That needs Node 22.15 or later. Open http://127.0.0.1:8081 and sign in as that admin. Under Committee, add two outings, invite some members and open a vote. `stet run` prints each invitation's link in place of mailing it. The server also starts with no settings, but nobody can get in until there's an admin.
-
-`stet test` runs the tests, `stet prove` the proofs, and `stet accept` records the saved types after they change.
-
-## What's proved, and what's tested
-A *proved* rule holds for every input. A *checked* rule is enforced as the server runs, so a change that breaks it saves nothing. The rest has only been tested, on examples.
+In short, the count, the payments, the limits of 3, 21 and 7 days, and the number of seats taken are proved and checked. Privacy and the order of the line are partly proved. Mail, signing in and nearly all of the page are only tested. src/rules.stet leads to each checked rule.
 
 ### Credits and votes
-These are proved for every change that the server can make, and checked too (src/rules.stet):
-- The winner is the outing on the ballot with the most credit behind it. A tie goes to the one that's listed first, and nothing wins only if nothing was ticked.
-- It costs 100 credits for each voter. Each supporter pays the smallest equal share that covers that, or all that they hold if that's less. I never pay for an outing that I didn't tick, or that didn't win.
-- Each voter gains 100 credits when the vote is counted, and not before.
-- Each supporter gets back just what they paid when the outing is canceled, and not before.
-- Nothing else moves credits, so neither does booking a seat.
-- Only I change my ticks, only while voting is open, and only among the outings on the ballot. My ballots and my credits are saved as mine.
-- Only the committee lists outings and runs a vote, though a vote closes by itself. One vote is open at most, and after its deadline it can only be counted.
-- A vote opens at least 3 days before its deadline. That deadline is never put earlier, and the vote isn't counted before it.
-- On a clock that's right, a vote's deadline is at least 21 days after the last closing, so nobody gains credits more often than that.
-- From 7 days after its leaving time or its closing, whichever is later, an outing is neither canceled nor moved, and what I paid for it stays paid.
-- A vote's outings, its winner and what each member paid never change. Nor does the time of a closing or a cancellation, or the order that they're saved in.
+**These are proved for every change, and checked:**
+- The outing on the ballot with the most credit behind it wins, and a tie goes to the one that's listed first. There's always a winner, unless nothing was ticked.
+- It costs 100 credits for each voter. Each supporter pays the smallest equal share that covers that, or all that they hold if that's less. I pay for no outing unless I ticked it and it won.
+- Each voter gains 100 credits at the closing, and canceling returns just what each supporter paid. Nothing else moves credits.
+- Only I change my ticks, only while voting is open, and only among the outings on the ballot. My ballots and credits are saved as mine.
+- Only the committee lists outings and runs votes, and one vote is open at most.
+- A deadline is at least 3 days after its vote opens and, on a clock that's right, 21 days after the last closing. It's never put earlier. The vote isn't counted before it, and can't be extended or called off after it.
+- A final outing is neither canceled nor moved, and what I paid for it stays paid.
+- A vote's outings, winner and payments never change. Nor do the times and the order of closings and cancellations.
 
-The credits that I've earned equal those I've spent plus those I hold, and none of the three is negative. That's checked on every change, and proved for closing and canceling, the two steps that move credits. Neither of those can get stuck, short of a total too large for 64 bits or the store's own limits (src/settling_success.stet).
+**These are checked, and proved for closing and canceling,** the two steps that move credits. What I've earned equals what I've spent plus what I hold, and none of the three is negative. It's also proved that neither step can get stuck, short of a total too large for 64 bits or the store's own limits (src/settling_success.stet).
 
 ### Seats
-The *handout* is when seats are first given out. In line, those with the most *misses*, or times left behind, come first, and then those who asked first.
-
-These are proved for every change that the server can make, and checked too (src/booking_rules.stet):
+**These are proved for every change, and checked:**
 - No outing has more seats taken than it has. I have one place on it at most, with one companion at most.
 - Once booking has opened, only I ask for my place or add my companion.
 - Only the committee opens booking or changes the number of seats, and an outing leaves after its handout.
-- No place or number of seats changes once an outing has been canceled. The same goes once it has left, unless it's moved to a later day.
+- No place or number of seats changes once an outing is canceled, or once it has left, unless it's then moved to a later day.
 - From the handout until booking ends, no change to a booking leaves the first in line waiting if there's room for them and any companion.
 
-These are checked on every change, and proved only for the code that changes one booking (src/seating.stet):
+**These are checked, but proved only for the code that changes one booking** (src/seating.stet):
 - Nobody is seated before the handout, or while someone ahead of them waits. A companion has their member's turn.
-- I keep my seat and my turn unless I'm taken off the outing. Someone who asks later with more misses can still go ahead of me while I wait.
-- Adding a companion costs me neither that seat nor that turn. But if I have no seat yet, I then need two, and may get none where one was free.
+- I keep my seat and my turn unless I'm taken off the outing, even if I add a companion. While I wait, though, someone with more misses can go ahead of me, and a companion means that I need two seats.
 
-That code is also proved to add my companion if I have a place, with one exception: it refuses if I'm seated alone, and the outing is full or someone ahead of me waits. If the handout is overdue, as after a restart, which companions it refuses is only tested.
+That code is also proved to add my companion if I have a place, unless I'm seated alone and either the outing is full or someone ahead of me waits. That proof leaves out a handout that's overdue. Counting my misses from my past trips is proved too.
 
-Two rules are checked and not proved. I'm only taken off an outing if I give up my place or am disabled. Booking opens with nobody in line, 48 hours before its handout.
-
-Counting my misses from my past trips is proved. Finding those trips, and so whether a line starts with the right misses, is only tested.
-
-### Accidents
-It's proved that no screen does any of these until that same press has asked a question and got a yes (site/src/app.stet): disabling a member, adding a companion to my place or dropping one, giving up my place, declining an idea, removing an outing from the list, calling off a vote, or canceling an outing. What each question says, and that the yes is used for the member, outing or idea that it names, are only tested. Asking for two seats at the start has no question, and the server doesn't require one of a caller who goes around the page.
-
-It's checked on every change, and not proved, that nobody but me changes my name to another, even while I'm only invited. That inviting someone under another name is refused with its reason, and leaves the first invitation's link and role alone, is only tested.
+**These are only checked.** I'm only taken off an outing if I give up my place or am disabled. Booking opens with nobody in line, 48 hours before its handout.
 
 ### Privacy
-The winner, the number of voters and my own share can give away other people's ticks, or who voted. No proof hides that, and NOTES.md has examples. Apart from those three, these are proved (src/privacy.stet):
+The winner, the number of voters and my own share can give away other people's ticks, or who voted. NOTES.md has examples. **Apart from those three, these are proved** (src/privacy.stet):
 - Whatever my role, what I can look up doesn't depend on another member's ticks or credits, or on which other members voted. Nor does the reply when I tick, call off a vote or cancel an outing.
-- What I'm shown of seats and misses doesn't depend on anyone's ticks or credits, my own included.
+- What I'm shown of seats and misses doesn't depend on anyone's ticks or credits, even my own.
 
-Those proofs leave out signing in, the list of people, the replies to other changes, and any query that's added and not listed in that file. Those are tested on the whole server, by changing one member's secret and comparing what others are sent. It's also only tested that seats are given without regard to ticks or credits, that mail and the log name no voter, and that members aren't sent each other's names or misses. How long a reply takes is neither proved nor tested, and whoever runs the server can read its files.
+Those proofs leave out signing in, the list of people, the replies to other changes, and any new query that isn't listed in that file. Those are tested, by changing one member's secret and comparing what others are sent.
 
-The compiler also checks that only closing, canceling and the rules can open someone else's ballot or balance. Closing and canceling are proved to save nothing public but the result and when it came. New code could still compare a ballot with a guess, or close a copy of a vote.
+The compiler lets only closing, canceling and the rules open someone else's ballot or balance. Closing and canceling are proved to save nothing public but the result and when it came. New code could still compare a ballot with a guess, or close a copy of a vote. How long a reply takes is neither proved nor tested, and whoever runs the server can read its files.
+
+### Accidents
+**It's proved that the page asks first,** and gets a yes, each time that it does one of these (site/src/app.stet). The server doesn't ask a caller who goes around the page.
+- It adds a companion to my place, drops one, or gives up my place.
+- It disables a member, declines an idea, or removes an outing from the list.
+- It calls off a vote, or cancels an outing.
+
+**It's only checked** that nobody but me changes my name to another, even while I'm only invited.
 
 ### Only tested
-- That a valid request is accepted, such as a tick just before the deadline, and that a refusal gives its reason.
-- That a tick or a request for seats is saved as I sent it, and that each button does what it says.
-- That the balance, statement, results, line and passenger list which are shown match what's saved, and are in order.
-- That groups who each tick only their favorite get turns in proportion to their sizes, and that a ballot lists the outings that have waited longest first.
-- That a vote closes and seats are handed out on time, and that a disabled member loses their places.
-- Who is emailed and when, including that adding a companion sends no mail, and that no invitation to a vote goes out from its deadline on.
-- Signing in, giving roles, races, crashes, lost replies and everything on the page, such as the advice on ticking and the committee's prompt to open booking.
+- A valid request is accepted and saved as I sent it, and a refusal gives its reason. Inviting a second name at one address leaves the first invitation alone.
+- The balances, statements, results and lists that are shown match what's saved, and are in order.
+- Groups who each tick only their favorite get turns in proportion to their sizes, and a ballot lists the outings that have waited longest first.
+- Votes close and seats are handed out on time, and a disabled member loses their places.
+- My past trips are found, so that a line starts with the right misses. The right companions are refused when a handout is overdue.
+- Seats are given without regard to ticks or credits. Mail and the log name no voter, and members aren't sent each other's names or misses.
+- The right members are emailed, and only while the news is still true.
+- Each button does what it says. Each question has the right words, and its yes is used for what it names.
+- Signing in, roles and the rest of the page work, and races, crashes and lost replies do no harm.
 
-The winners, balances, statements, seats and misses are compared with a plain model.
+The tests also compare winners, balances, statements, seats and misses with plain models.
 
 ### Where the proofs stop
 They trust the store to keep what's saved, and the sign-in to say who is calling and in what role. Those about totals, and about saved rows agreeing with each other, assume that the server began empty. Data from another release is checked as the server starts, but its votes aren't counted again or held to the limits on dates.
 
-## Finding your way
-- share/count.stet is the count. The server closes votes with it, and the page's worked example runs it too.
-- src/state.stet is what's saved, src/rules.stet how it may change, and src/access.stet who may see it. src/settling.stet is the only code that moves credits. The files that end in _rules spell out the rules, and privacy.stet and settling's parts hold proofs that never run. Most other files in src/ export what the page calls.
+## Working on the code
+`stet test` runs the tests, `stet prove` runs the proofs, and `stet accept` records the saved types after they change. `stet run --watch` serves the page at http://127.0.0.1:8081, and updates it as you edit. The server also starts with no settings, but nobody can get in until there's an admin.
+
+- share/count.stet is the count. The server closes votes with it, and the help page's worked example runs it too.
+- src/state.stet is what's saved, and src/access.stet says who may see it. src/rules.stet says how it may change, with each subject's rules in a file that ends in _rules.
+- src/settling.stet is the only code that moves credits. Its parts and src/privacy.stet hold proofs that never run.
 - src/seating.stet is one outing's seats and line, and src/misses.stet works out who has been left behind.
-- site/src/ is the page, which starts in app.stet.
+- Most other files in src/ export what the page calls. The page is in site/src/, and starts in app.stet.
+- src/kit.tests has the helpers that the tests share.
 
 The page uses Stet's look, data_table, dialog, toasts, menus, icons and avatar. It leaves out tabs, since each of the committee's sections has its own address, and so is a link. It leaves out combobox's MultiSelect, since outings are easier to pick with their descriptions in view, and tooltips, since many members use a touch screen. The passenger list and the line are numbered lists and not data tables, since each has one column in a fixed order, and a data table draws only a page or a window of its rows.
 

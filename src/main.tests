@@ -1,6 +1,9 @@
 import test_tabs { css, open_tab }
 import server/scenarios
-import ./kit { joined, open_vote, play, signed_in }
+import ./kit {
+  balance, close_vote, hold_vote, joined, open_vote, play, sign_in_by_form, signed_in, tick,
+  winning_title,
+}
 
 test "a visitor is told how it works and how to get in, and nothing more"
     with scenarios, test_tabs {
@@ -10,6 +13,37 @@ test "a visitor is told how it works and how to get in, and nothing more"
     expect tab.count(css(".steps li")) == 3 and tab.is_visible("Sign in")
     expect tab.is_visible("New here? Ask someone on the committee to invite you.")
     expect not tab.screen().contains("Garden")
+  })
+}
+
+test "the README's example runs as shown, and leaves the balances that it gives"
+    with scenarios, test_tabs {
+  play(() => {
+    tab = open_tab("/")
+    sign_in_by_form(tab, "admin", "a-password")
+    for link in ["Committee", "Outings"] { tab.click(link) }
+    for title in ["Garden", "Museum"] {
+      tab.click("Add an outing")
+      tab.type("Name", title)
+      tab.click("Save")
+    }
+
+    for target in ["Votes", "Garden", "Museum", "Open the vote", "Vote", "Garden"] {
+      tab.click(target)
+    }
+
+    expect tab.texts(css(".standing p")) == ["Your vote is saved. You've ticked 1 outing."]
+    tab.close()
+
+    (admin, ann, bob) = (signed_in("admin"), joined("ann"), joined("bob"))
+    vote = admin.send(Server.votes.current()) else panic("it has just opened")
+    tick(ann, vote, "Garden")
+    tick(bob, vote, "Museum")
+    expect winning_title(close_vote(admin, vote)) == "Garden"
+    expect [balance(admin).held, balance(ann).held, balance(bob).held] == [0, 0, 100]
+
+    expect winning_title(hold_vote(admin, [copy admin, copy ann], [copy bob])) == "Museum"
+    expect [balance(admin).held, balance(ann).held, balance(bob).held] == [100, 100, 0]
   })
 }
 
